@@ -35,3 +35,16 @@ pub spec fn spans_in_order(parts: [Node], text: [Char], from: Int, to: Int) -> B
       and spans(parts[parts.size - 1], text, middle, to)
   }
 }
+
+// Whether `wide` matches all that `narrow` does.
+pub spec fn covers(wide: Node, narrow: Node) -> Bool {
+  every text: List<Char>, from: Int, to: Int {
+    if spans(narrow, text, from, to) { spans(wide, text, from, to) }
+  }
+}
+
+pub spec fn covers_in_order(wide: [Node], narrow: [Node]) -> Bool {
+  every text: List<Char>, from: Int, to: Int {
+    if spans_in_order(narrow, text, from, to) { spans_in_order(wide, text, from, to) }
+  }
+}
