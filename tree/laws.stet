@@ -1,7 +1,7 @@
 // Facts about what trees match, which the other modules' proofs use.
 
 import ./chars { CharSet }
-import ./nodes { Node, covers, spans, spans_in_order }
+import ./nodes { Node, covers, is_equivalent_in_order, is_pair, spans, spans_in_order }
 
 pub proof fn run_covers_parts(set: CharSet, parts: [Node]) {
   require every part in parts { covers(:run(set), part) }
@@ -10,4 +10,77 @@ pub proof fn run_covers_parts(set: CharSet, parts: [Node]) {
   }
 
   if parts.size > 0 { run_covers_parts(set, parts[..parts.size - 1]) }
+}
+
+pub proof fn joined(front: [Node], back: [Node]) {
+  claim every text: List<Char>, from: Int, to: Int {
+    spans_in_order(front + back, text, from, to) == any middle in from..=to {
+      spans_in_order(front, text, from, middle) and spans_in_order(back, text, middle, to)
+    }
+  }
+
+  if back.size > 0 {
+    joined(front, back[..back.size - 1])
+    prove (front + back)[..front.size + back.size - 1] == front + back[..back.size - 1]
+  }
+}
+
+// The last part and the one after it can be replaced by a node that matches just what they do.
+pub proof fn last_two(parts: [Node], next: Node, both: Node) {
+  require parts.size > 0 and is_pair(both, parts[parts.size - 1], next)
+  claim is_equivalent_in_order(parts[..parts.size - 1] + [both], parts + [next])
+}
+
+pub proof fn sequence_of_two(first: Node, second: Node) {
+  claim is_pair(:sequence([first, second]), first, second)
+
+  prove every text: List<Char>, from: Int, to: Int {
+    spans_in_order([first], text, from, to) == spans(first, text, from, to)
+  }
+
+  prove [first, second][..1] == [first]
+}
+
+pub proof fn run_commutes_with_one(set: CharSet) {
+  claim is_pair(:sequence([:one(set), :run(set)]), :run(set), :one(set))
+
+  sequence_of_two(:one(set), :run(set))
+  prove every text: List<Char>, from: Int, to: Int {
+    if from < to and spans(:run(set), text, from, to) {
+      spans(:one(set), text, from, from + 1)
+        and spans(:run(set), text, from + 1, to)
+        and spans(:run(set), text, from, to - 1)
+        and spans(:one(set), text, to - 1, to)
+    }
+  }
+
+  prove every text: List<Char>, from: Int, to: Int {
+    spans(:sequence([:one(set), :run(set)]), text, from, to)
+      == (from < to and spans(:run(set), text, from, to))
+  }
+}
+
+pub proof fn segments_then_run(separator: Char, set: CharSet) {
+  require every char: Char { char == separator or set.holds(char) }
+  claim is_pair(:run(CharSet.full()), :segments(separator), :run(set))
+
+  prove every text: List<Char>, from: Int, to: Int {
+    if 0 <= from <= to <= text.size {
+      any middle in from..=to {
+        spans(:segments(separator), text, from, middle) and spans(:run(set), text, middle, to)
+      }
+    }
+  } by {
+    middle = last_segment_start(separator, text, from, to)
+    prove spans(:segments(separator), text, from, middle) and spans(:run(set), text, middle, to)
+  }
+}
+
+spec fn last_segment_start(separator: Char, text: [Char], from: Int, to: Int) -> Int {
+  require 0 <= from <= to <= text.size
+  claim from <= result <= to and (result == from or text[result - 1] == separator)
+  claim every at in result..to { text[at] != separator }
+
+  if to == from or text[to - 1] == separator { return to }
+  last_segment_start(separator, text, from, to - 1)
 }

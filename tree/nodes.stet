@@ -36,6 +36,10 @@ pub spec fn spans_in_order(parts: [Node], text: [Char], from: Int, to: Int) -> B
   }
 }
 
+pub spec fn any_spans(options: [Node], text: [Char], from: Int, to: Int) -> Bool {
+  any option in options { spans(option, text, from, to) }
+}
+
 // Whether `wide` matches all that `narrow` does.
 pub spec fn covers(wide: Node, narrow: Node) -> Bool {
   every text: List<Char>, from: Int, to: Int {
@@ -46,5 +50,20 @@ pub spec fn covers(wide: Node, narrow: Node) -> Bool {
 pub spec fn covers_in_order(wide: [Node], narrow: [Node]) -> Bool {
   every text: List<Char>, from: Int, to: Int {
     if spans_in_order(narrow, text, from, to) { spans_in_order(wide, text, from, to) }
+  }
+}
+
+pub spec fn is_equivalent(a: Node, b: Node) -> Bool { covers(a, b) and covers(b, a) }
+
+pub spec fn is_equivalent_in_order(a: [Node], b: [Node]) -> Bool {
+  covers_in_order(a, b) and covers_in_order(b, a)
+}
+
+// Whether `both` matches just what `first` and then `second` do.
+pub spec fn is_pair(both: Node, first: Node, second: Node) -> Bool {
+  every text: List<Char>, from: Int, to: Int {
+    spans(both, text, from, to) == any middle in from..=to {
+      spans(first, text, from, middle) and spans(second, text, middle, to)
+    }
   }
 }

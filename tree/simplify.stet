@@ -1,0 +1,152 @@
+// Builds sequences and choices in their simplest form, without changing what they match. Given
+// simple children, each builder returns a simple tree.
+
+import ./chars { CharSet }
+import ./inclusion { includes, stays_within }
+import ./laws
+import ./nodes {
+  Node, any_spans, is_equivalent, is_equivalent_in_order, is_pair, spans, spans_in_order,
+}
+
+pub fn sequence(parts: [Node]) -> Node {
+  claim every text: List<Char>, from: Int, to: Int {
+    spans(result, text, from, to) == spans_in_order(parts, text, from, to)
+  }
+
+  var simple = List<Node>()
+  for at, part in parts {
+    invariant is_equivalent_in_order(simple, parts[..at])
+
+    append(edit simple, part)
+  }
+
+  if simple is [only] { only } else { :sequence(simple) }
+}
+
+// The parts that a node matches one after another.
+pub fn parts_of(take node: Node) -> List<Node> {
+  claim every text: List<Char>, from: Int, to: Int {
+    spans_in_order(result, text, from, to) == spans(old node, text, from, to)
+  }
+
+  match take node {
+    :sequence(parts) => parts
+    other => [other]
+  }
+}
+
+// allow(may-not-terminate): each rewrite removes a part, or moves a run to the right.
+fn append(edit parts: List<Node>, next: Node) {
+  claim is_equivalent_in_order(parts, old parts + [next])
+
+  if next is :sequence(inner) {
+    for at, part in inner {
+      invariant is_equivalent_in_order(parts, old parts + inner[..at])
+
+      append(edit parts, part)
+    }
+
+    proof laws.joined(old parts, inner)
+  } else if parts.last() is some(last) and simpler_pair(last, next) is some(simpler) {
+    parts.truncate(parts.size - 1)
+    proof laws.last_two(old parts, next, simpler)
+    append(edit parts, simpler)
+  } else {
+    parts.push(next)
+  }
+}
+
+// Returns a better way to say `first` and then `second`, if there is one.
+fn simpler_pair(first: Node, second: Node) -> Node? {
+  claim if result is some(simpler) { is_pair(simpler, first, second) }
+
+  if first is :choice([]) or second is :choice([]) { return :choice([]) }
+  if absorbs(first, second) { return first }
+  if absorbs(second, first) { return second }
+
+  match (first, second) {
+    // `*?` becomes `?*`, so that the runs of `*?*` meet.
+    (:run(many), :one(single)) if many == single => {
+      proof laws.run_commutes_with_one(many)
+      :sequence([second, first])
+    }
+    // `**/*` matches anything.
+    (:segments(separator), :run(set)) if set.union(CharSet.single(separator)).is_full() => {
+      proof laws.segments_then_run(separator, set)
+      :run(CharSet.full())
+    }
+    else => none
+  }
+}
+
+// Whether a node matches the same with `neighbor` on either side of it as it does alone.
+fn absorbs(node: Node, neighbor: Node) -> Bool {
+  claim if result {
+    is_pair(node, node, neighbor) and is_pair(node, neighbor, node)
+  }
+
+  match node {
+    :run(set) => can_be_empty(neighbor) and stays_within(neighbor, set)
+    :segments(_) => neighbor == node
+    else => false
+  }
+}
+
+fn can_be_empty(node: Node) -> Bool {
+  claim if result {
+    every text: List<Char>, at: Int {
+      if 0 <= at <= text.size { spans(node, text, at, at) }
+    }
+  }
+
+  node is :segments(_) or includes(node, :sequence([]))
+}
+
+// Leaves out each option that another includes. That compares every pair of options.
+pub fn choice(options: [Node]) -> Node {
+  claim every text: List<Char>, from: Int, to: Int {
+    spans(result, text, from, to) == any_spans(options, text, from, to)
+  }
+
+  var kept = List<Node>()
+  add_options(edit kept, options)
+  if kept is [only] { only } else { :choice(kept) }
+}
+
+fn add_options(edit kept: List<Node>, options: [Node]) {
+  claim every text: List<Char>, from: Int, to: Int {
+    any_spans(kept, text, from, to)
+      == (any_spans(old kept, text, from, to) or any_spans(options, text, from, to))
+  }
+
+  for at, option in options {
+    invariant every text: List<Char>, from: Int, to: Int {
+      any_spans(kept, text, from, to)
+        == (any_spans(old kept, text, from, to) or any_spans(options[..at], text, from, to))
+    }
+
+    if option is :choice(inner) {
+      add_options(edit kept, inner)
+    } else if not kept.any(earlier => includes(earlier, option)) {
+      kept.retain(earlier => not includes(option, earlier))
+      kept.push(option)
+    }
+  }
+}
+
+// Like `choice`, but it also gathers the options that are one character long into a single set.
+pub fn choice_with_class(options: [Node]) -> Node {
+  claim every text: List<Char>, from: Int, to: Int {
+    spans(result, text, from, to) == any_spans(options, text, from, to)
+  }
+
+  class =
+    CharSet.union_of(options.map(option => if option is :one(set) { set } else { CharSet.empty() }))
+  choice([one(class)] + options.filter(option => option is not :one(_)))
+}
+
+pub fn one(take set: CharSet) -> Node {
+  claim is_equivalent(result, :one(old set))
+
+  if set.is_empty() { :choice([]) } else { :one(set) }
+}
