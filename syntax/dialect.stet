@@ -1,0 +1,150 @@
+// How a user describes a dialect, and what its wildcards then mean.
+
+import ../tree/chars { CharSet }
+import ./letter_case { Case, cases_of }
+
+// A dialect has only the features that are given here. With none, a pattern is a literal string.
+pub data Syntax {
+  // Matches any number of characters, as `*` and `%` do.
+  any_run: Char? = none,
+  // Matches one character, as `?` and `_` do.
+  any_char: Char? = none,
+  // Matches one of 0 to 9, as `#` does in Access.
+  any_digit: Char? = none,
+  run_places: RunPlaces = :anywhere,
+  extent: Extent = :whole,
+  classes: Classes? = none,
+  alternatives: Alternatives? = none,
+  // Makes the next character literal.
+  escape: Char? = none,
+  // Other characters that are special to the target, and so must never be written bare.
+  reserved: Text = "",
+  case: Case = :sensitive,
+  // A character that no wildcard or class matches, apart from a globstar.
+  separator: Char? = none,
+  globstar: Globstar? = none,
+}
+
+// Where in a pattern `any_run` may be written.
+pub table RunPlaces | has_start: Bool | has_end: Bool {
+  anywhere          | true            | true
+  start             | true            | false
+  end               | false           | true
+  both_ends         | true            | true
+}
+
+// How much of a string a pattern has to match.
+pub table Extent | has_open_start: Bool | has_open_end: Bool {
+  whole          | false                | false
+  prefix         | false                | true
+  suffix         | true                 | false
+  substring      | true                 | true
+}
+
+// A globstar is a doubled `any_run`, which also matches separators. With `whole_segment` it only
+// counts where it's a segment by itself, and `**/` can also match nothing at all.
+pub type Globstar = anywhere | whole_segment
+
+// A class such as `[a-z]`. `close` is a member if it comes first, and so is `range` if it comes
+// first or last.
+pub data Classes {
+  open: Char = '[',
+  close: Char = ']',
+  // Any of these negates a class that it begins. The first is the one that's written.
+  negators: Text = "^",
+  range: Char? = '-',
+  // Whether the dialect's escape also works inside a class.
+  has_escapes: Bool = true,
+}
+
+// A group such as `{jpg,png}`. Groups can be nested, and an alternative can be empty.
+pub data Alternatives { open: Char = '{', divider: Char = ',', close: Char = '}' }
+
+pub type DialectError = two_meanings(Char) | has_other_case(Char) | unusable_globstar
+
+DialectError is Shown {
+  fn text(self) -> Text {
+    match self {
+      :two_meanings(char) => "'{char}' has two meanings"
+      :has_other_case(char) => "'{char}' can't be special, since the dialect ignores its case"
+      :unusable_globstar =>
+        "a globstar needs a separator, an any_run that may go anywhere, and the extent `whole`"
+    }
+  }
+}
+
+// A syntax that has been checked, so that each of its patterns has one meaning.
+pub type Dialect { pub readonly syntax: Syntax }
+
+pub fn Dialect.new(take syntax: Syntax) -> Dialect fails DialectError {
+  check_marks(marks(syntax) + present([syntax.separator]), syntax.case)
+  if syntax.classes is some(classes) {
+    inner = present([classes.close, classes.range, class_escape(syntax)])
+    check_marks(inner + classes.negators.char_list(), syntax.case)
+  }
+
+  if syntax.separator is some(separator) and syntax.reserved.char_list().has(separator) {
+    fail :two_meanings(separator)
+  }
+
+  dialect = Dialect { syntax }
+  can_have_globstar =
+    syntax.separator is not none and has_runs_anywhere(dialect) and syntax.extent == :whole
+  if syntax.globstar is not none and not can_have_globstar { fail :unusable_globstar }
+  dialect
+}
+
+fn check_marks(chars: [Char], case: Case) fails DialectError {
+  for at, char in chars {
+    if chars[..at].has(char) { fail :two_meanings(char) }
+    if cases_of(char, case).count() > 1 { fail :has_other_case(char) }
+  }
+}
+
+// The characters that mean something outside a class.
+fn marks(syntax: Syntax) -> List<Char> {
+  var chars = present([
+    syntax.any_run,
+    syntax.any_char,
+    syntax.any_digit,
+    syntax.escape,
+    syntax.classes?.open,
+  ])
+  if syntax.alternatives is some(group) { chars.extend([group.open, group.divider, group.close]) }
+  chars
+}
+
+fn present(chars: [Char?]) -> List<Char> { chars.filter_map(char => char) }
+
+internal fn class_escape(syntax: Syntax) -> Char? {
+  if (try syntax.classes).has_escapes { syntax.escape } else { none }
+}
+
+// Whether a literal character has to be protected when it's written outside a class.
+internal fn is_special(dialect: Dialect, char: Char) -> Bool {
+  marks(dialect.syntax).has(char) or dialect.syntax.reserved.char_list().has(char)
+}
+
+// The characters that `any_run`, `any_char` and classes can match.
+pub fn wildcard_chars(dialect: Dialect) -> CharSet {
+  separator = dialect.syntax.separator else return CharSet.full()
+  CharSet.single(separator).complement()
+}
+
+internal fn digits(dialect: Dialect) -> CharSet {
+  without_separator(dialect, CharSet.range('0', '9'))
+}
+
+internal fn without_separator(dialect: Dialect, set: CharSet) -> CharSet {
+  separator = dialect.syntax.separator else return set
+  set.without(CharSet.single(separator))
+}
+
+pub fn has_runs_anywhere(dialect: Dialect) -> Bool {
+  dialect.syntax.any_run is not none and dialect.syntax.run_places == :anywhere
+}
+
+// The separator, if the dialect's globstar has to be a whole segment.
+pub fn segment_separator(dialect: Dialect) -> Char? {
+  if dialect.syntax.globstar == :whole_segment { dialect.syntax.separator } else { none }
+}
