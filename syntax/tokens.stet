@@ -4,11 +4,16 @@ import ../tree/chars { CharSet }
 import ./dialect { Classes, Dialect, class_escape, digits, wildcard_chars, without_separator }
 import ./letter_case { with_other_cases }
 
-pub table Problem | message: Str {
-  dangling_escape | "nothing follows the escape"
-  unclosed_class  | "the class isn't closed"
+pub table Problem  | message: Str {
+  dangling_escape  | "nothing follows the escape"
+  unclosed_class   | "the class isn't closed"
   // Engines disagree about `[z-a]`, so any reading could miss what its author meant.
-  backward_range  | "the range runs backward"
+  backward_range   | "the range runs backward"
+  unclosed_group   | "the group of alternatives isn't closed"
+  too_deep         | "groups are nested more than 100 deep"
+  misplaced_run    | "this dialect doesn't allow a wildcard here"
+  // Engines that expand groups first read `{a,b/}**` one way, and the others another.
+  unclear_globstar | "a group hides whether the globstar is a whole segment"
 }
 
 // `position` counts characters, from 0.
