@@ -79,8 +79,7 @@ pub type Dialect { pub readonly syntax: Syntax }
 pub fn Dialect.new(take syntax: Syntax) -> Dialect fails DialectError {
   check_marks(marks(syntax) + present([syntax.separator]), syntax.case)
   if syntax.classes is some(classes) {
-    inner = present([classes.close, classes.range, class_escape(syntax)])
-    check_marks(inner + classes.negators.char_list(), syntax.case)
+    check_marks(class_marks(classes) + present([class_escape(syntax)]), syntax.case)
   }
 
   if syntax.separator is some(separator) and syntax.reserved.char_list().has(separator) {
@@ -112,6 +111,11 @@ fn marks(syntax: Syntax) -> List<Char> {
   ])
   if syntax.alternatives is some(group) { chars.extend([group.open, group.divider, group.close]) }
   chars
+}
+
+// The characters that mean something inside a class, apart from the escape.
+internal fn class_marks(classes: Classes) -> List<Char> {
+  present([classes.close, classes.range]) + classes.negators.char_list()
 }
 
 fn present(chars: [Char?]) -> List<Char> { chars.filter_map(char => char) }

@@ -1,0 +1,38 @@
+import ../dialects { literal, path_glob, sql_like, sqlite_glob, sqlite_like }
+import ./dialect { Syntax }
+import ./reading { read_pattern }
+
+fn set_of(members: Str) -> CharSet {
+  CharSet.union_of(members.char_list().map(char => CharSet.single(char)))
+}
+
+fn spell(members: Str, dialect: Dialect) -> Text? { spell_set(set_of(members), dialect, 100) }
+
+expect spell("%", sql_like) == `\%` and spell("*", sql_like) == "*"
+expect spell("*", sqlite_glob) == "[*]" and spell("[", sqlite_glob) == "[[]"
+expect spell("*", Dialect(Syntax { any_run: '*' })) is none
+expect spell("+", Dialect(Syntax { reserved: "+-", escape: '!' })) == "!+"
+
+expect spell("Aa", sqlite_like) == "a" and spell("A", sqlite_like) is none
+expect spell("ab", literal) is none and spell("a/", path_glob) is none
+
+expect spell("abcxy", path_glob) == "[a-cxy]" and spell("!]", path_glob) == `[\!\]]`
+expect spell("-^]a", sqlite_glob) == "[]a^-]" and spell("^-", sqlite_glob) == "[-^]"
+expect spell_set(set_of("a/").complement(), path_glob, 100) == "[!a]"
+expect spell_set(set_of("aceg"), path_glob, 5) is none
+
+test "every class of awkward characters reads back" {
+  dialect =
+    Dialect(Syntax { classes: Classes { range: each('-', none) }, escape: each('\\', none) })
+  awkward = `,-.[\]^_`.char_list()
+  for bits in 1..256 {
+    var members = ""
+    for at in 0..8 {
+      if (bits >> at) & 1 == 1 { members.push_char(awkward[at]) }
+    }
+
+    for set in [set_of(members), set_of(members).complement()] {
+      expect spell_set(set, dialect, 100) is some(text) and read_pattern(text, dialect) == :one(set)
+    }
+  }
+}
