@@ -33,6 +33,10 @@ pub table RunPlaces | has_start: Bool | has_end: Bool {
   both_ends         | true            | true
 }
 
+internal fn RunPlaces.allows(self, is_first: Bool, is_last: Bool) -> Bool {
+  self == :anywhere or (@has_start and is_first) or (@has_end and is_last)
+}
+
 // How much of a string a pattern has to match.
 pub table Extent | has_open_start: Bool | has_open_end: Bool {
   whole          | false                | false

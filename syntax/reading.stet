@@ -60,10 +60,7 @@ fn Parser.read_group(edit self, open: Token, before: Neighbor) -> Node {
 
 fn Parser.read_run(edit self, token: Token, before: Neighbor) -> Node {
   syntax = @dialect.syntax
-  places = syntax.run_places
-  is_allowed = places == :anywhere
-    or (places.has_start and @at == 1)
-    or (places.has_end and @at == @tokens.size)
+  is_allowed = syntax.run_places.allows(is_first: @at == 1, is_last: @at == @tokens.size)
   if not is_allowed {
     fail PatternError { problem: :misplaced_run, position: token.position }
   }
