@@ -139,9 +139,7 @@ pub fn wildcard_chars(dialect: Dialect) -> CharSet {
   CharSet.single(separator).complement()
 }
 
-internal fn digits(dialect: Dialect) -> CharSet {
-  without_separator(dialect, CharSet.range('0', '9'))
-}
+pub fn digits(dialect: Dialect) -> CharSet { without_separator(dialect, CharSet.range('0', '9')) }
 
 internal fn without_separator(dialect: Dialect, set: CharSet) -> CharSet {
   separator = dialect.syntax.separator else return set

@@ -8,3 +8,5 @@ expect cases_of('ς', :ignore_unicode).members() == ['Σ', 'ς', 'σ']
 
 expect with_other_cases(CharSet.range('Y', 'b'), :ignore_ascii).ranges()
   == [('A', 'B'), ('Y', 'b'), ('y', 'z')]
+
+expect case_pairs.all(pair => cases_of(pair.0, :ignore_unicode).count() <= most_cases)

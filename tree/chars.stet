@@ -169,7 +169,13 @@ pub fn CharSet.is_full(self) -> Bool {
 
 pub fn CharSet.count(self) -> Int { @spans.sum(span => span.last - span.first + 1) }
 
-pub fn CharSet.first(self) -> Char? { char_at((try @spans.first()).first) }
+pub fn CharSet.first(self) -> Char? {
+  claim if result is none {
+    every char: Char { not @holds(char) }
+  }
+
+  char_at((try @spans.first()).first)
+}
 
 // Returns the first and last character of each stretch of members, in order.
 pub fn CharSet.ranges(self) -> List<(Char, Char)> {

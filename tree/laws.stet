@@ -1,7 +1,9 @@
 // Facts about what trees match, which the other modules' proofs use.
 
 import ./chars { CharSet }
-import ./nodes { Node, covers, is_equivalent_in_order, is_pair, spans, spans_in_order }
+import ./nodes {
+  Node, covers, covers_in_order, is_equivalent_in_order, is_pair, spans, spans_in_order,
+}
 
 pub proof fn run_covers_parts(set: CharSet, parts: [Node]) {
   require every part in parts { covers(:run(set), part) }
@@ -83,4 +85,13 @@ spec fn last_segment_start(separator: Char, text: [Char], from: Int, to: Int) ->
 
   if to == from or text[to - 1] == separator { return to }
   last_segment_start(separator, text, from, to - 1)
+}
+
+pub proof fn part_by_part(wide: [Node], narrow: [Node]) {
+  require wide.size == narrow.size and every at, part in wide { covers(part, narrow[at]) }
+  claim covers_in_order(wide, narrow)
+
+  if wide.size > 0 {
+    part_by_part(wide[..wide.size - 1], narrow[..narrow.size - 1])
+  }
 }

@@ -1,0 +1,37 @@
+import ../dialects { path_glob, prefix, sql_like, sqlite_glob, sqlite_like }
+import ../syntax/dialect { Syntax }
+import ../syntax/reading { read_pattern }
+import ../tree/sketch { tree, trees }
+
+fn lower(text: Str, source: Dialect, target: Dialect, max_options: Int = 2) -> Rewrite {
+  Lowering { source, target, max_class_length: 100, max_options }.lower(read_pattern(text, source))
+}
+
+fn exact(options: [Str]) -> Rewrite { Rewrite { node: :choice(trees(options)) } }
+fn wider(text: Str, loss: Loss) -> Rewrite { Rewrite { node: tree(text), lost: [loss] } }
+
+test "a set that the target can't spell becomes alternatives" {
+  expect lower("[ab]", path_glob, sql_like) == exact(["a", "b"])
+  expect lower("a", sqlite_like, sql_like) == exact(["A", "a"])
+  expect lower("_", sql_like, path_glob) == exact(["?", "/"])
+}
+
+test "otherwise it becomes the narrowest wildcard, and the loss is named" {
+  expect lower("[abc]", path_glob, sql_like) == wider("_", :class)
+  expect lower("[1-5]", path_glob, Dialect(Syntax { any_char: '?', any_digit: '#' }))
+    == wider("#", :class)
+  expect lower("a1", sqlite_like, sql_like, max_options: 1) == wider("_1", :letter_case)
+  expect lower("a_", sql_like, prefix) == wider("a%", :any_char)
+  expect lower("a?", sql_like, Dialect(Syntax { any_char: '?' })) == wider("a_", :literal)
+}
+
+test "wildcards that stop at a separator are widened if the target's don't" {
+  expect lower("?a*", path_glob, sql_like) == wider("_a%", :separator)
+  expect lower("?", path_glob, sqlite_glob) == Rewrite { node: tree("?") }
+  expect lower("**/", path_glob, sql_like) == exact(["", "%/"])
+}
+
+test "a target that ignores case only loses something if case mattered" {
+  expect lower("a", path_glob, sqlite_like).lost == [:letter_case]
+  expect lower("[aA]1é", path_glob, sqlite_like).lost == []
+}
