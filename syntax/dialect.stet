@@ -154,3 +154,14 @@ pub fn has_runs_anywhere(dialect: Dialect) -> Bool {
 pub fn segment_separator(dialect: Dialect) -> Char? {
   if dialect.syntax.globstar == :whole_segment { dialect.syntax.separator } else { none }
 }
+
+// Whether a pattern can leave the start of a string open, by a wildcard or by its extent.
+pub fn can_open_start(dialect: Dialect) -> Bool {
+  syntax = dialect.syntax
+  syntax.extent.has_open_start or (syntax.any_run is not none and syntax.run_places.has_start)
+}
+
+pub fn can_open_end(dialect: Dialect) -> Bool {
+  syntax = dialect.syntax
+  syntax.extent.has_open_end or (syntax.any_run is not none and syntax.run_places.has_end)
+}

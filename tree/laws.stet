@@ -95,3 +95,20 @@ pub proof fn part_by_part(wide: [Node], narrow: [Node]) {
     part_by_part(wide[..wide.size - 1], narrow[..narrow.size - 1])
   }
 }
+
+pub proof fn side_by_side(wide_front: [Node], front: [Node], wide_back: [Node], back: [Node]) {
+  require covers_in_order(wide_front, front) and covers_in_order(wide_back, back)
+  claim covers_in_order(wide_front + wide_back, front + back)
+
+  joined(wide_front, wide_back)
+  joined(front, back)
+}
+
+pub proof fn replaced(parts: [Node], from: Int, to: Int, wider: Node) {
+  require 0 <= from <= to <= parts.size and covers_in_order([wider], parts[from..to])
+  claim covers_in_order(parts[..from] + [wider] + parts[to..], parts)
+
+  side_by_side(parts[..from], parts[..from], [wider], parts[from..to])
+  side_by_side(parts[..from] + [wider], parts[..from] + parts[from..to], parts[to..], parts[to..])
+  prove parts[..from] + parts[from..to] + parts[to..] == parts
+}
