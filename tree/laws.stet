@@ -112,3 +112,35 @@ pub proof fn replaced(parts: [Node], from: Int, to: Int, wider: Node) {
   side_by_side(parts[..from] + [wider], parts[..from] + parts[from..to], parts[to..], parts[to..])
   prove parts[..from] + parts[from..to] + parts[to..] == parts
 }
+
+// A sequence matches with `either` in its middle just when it does with `left` or `right` there.
+pub proof fn distributes(front: [Node], either: Node, left: [Node], right: [Node], back: [Node]) {
+  require every text: List<Char>, from: Int, to: Int {
+    spans(either, text, from, to)
+      == (spans_in_order(left, text, from, to) or spans_in_order(right, text, from, to))
+  }
+
+  claim every text: List<Char>, from: Int, to: Int {
+    spans_in_order(front + [either] + back, text, from, to)
+      == (spans_in_order(front + left + back, text, from, to)
+        or spans_in_order(front + right + back, text, from, to))
+  }
+
+  joined(front, [either])
+  joined(front, left)
+  joined(front, right)
+  joined(front + [either], back)
+  joined(front + left, back)
+  joined(front + right, back)
+}
+
+pub proof fn in_the_middle(front: [Node], wide: Node, narrow: Node, back: [Node]) {
+  claim if covers(wide, narrow) {
+    covers_in_order(front + [wide] + back, front + [narrow] + back)
+  }
+
+  if covers(wide, narrow) {
+    side_by_side(front, front, [wide], [narrow])
+    side_by_side(front + [wide], front + [narrow], back, back)
+  }
+}

@@ -1,0 +1,165 @@
+// Merges similar alternatives into wider ones, until a tree has few enough branches. A branch is
+// one way to pick an option from each choice.
+
+import ../syntax/dialect { Dialect }
+import ../tree/laws
+import ../tree/nodes { Node, any_spans, covers, is_equivalent, spans }
+import ../tree/simplify { choice, parts_of, sequence }
+import ./losses { Rewrite, any_of, are_faithful, blurred, in_order, widened }
+import ./lowering { Lowering }
+
+// `lowering` is for the sets that merging makes, and mustn't turn them back into alternatives.
+internal fn limit_branches(node: Node, budget: Int, lowering: Lowering) -> Rewrite {
+  require budget >= 1 and lowering.max_options == 1
+  claim result.is_faithful_to(node)
+
+  var done = List<Rewrite>(), left = budget
+  match node {
+    :one(_) | :run(_) | :segments(_) => Rewrite { node }
+    // Earlier choices are served first, since an index can only use the start of a pattern.
+    :sequence(parts) => {
+      for at, part in parts {
+        invariant are_faithful(done, parts[..at])
+
+        limited = limit_branches(part, left, lowering)
+        left /= branch_count(limited.node)
+        done.push(limited)
+      }
+
+      in_order(done)
+    }
+    :choice(options) if options.size > budget => merge_into(options, budget, lowering)
+    :choice(options) => {
+      for at, option in options {
+        invariant are_faithful(done, options[..at])
+
+        limited = limit_branches(option, left - (options.size - at - 1), lowering)
+        left -= branch_count(limited.node)
+        done.push(limited)
+      }
+
+      any_of(done)
+    }
+  }
+}
+
+// This is only for trees that are within a budget, since others can have too many to count.
+fn branch_count(node: Node) -> Int {
+  match node {
+    :one(_) | :run(_) | :segments(_) => 1
+    :choice(options) => options.sum(option => branch_count(option))
+    :sequence(parts) => {
+      var count = 1
+      for part in parts { count *= branch_count(part) }
+      count
+    }
+  }
+}
+
+// Merges the options into at most `budget` branches.
+fn merge_into(options: [Node], budget: Int, lowering: Lowering) -> Rewrite {
+  claim result.is_faithful_to(:choice(options))
+
+  singles = any_of(options.map(option => limit_branches(option, 1, lowering)))
+  :choice(branches) = singles.node else return singles
+  sorted = branches.sorted_by(branch => sort_key(branch))
+  singles.then(merge_neighbors(sorted, group_starts(sorted, budget), lowering))
+}
+
+fn sort_key(branch: Node) -> List<Char> {
+  parts_of(branch).filter_map(part => if part is :one(set) { set.first() } else { none })
+}
+
+// Divides sorted branches at the places where neighbors have the least in common.
+fn group_starts(sorted: [Node], group_count: Int) -> Set<Int> {
+  shared = List.filled_by(
+    sorted.size - 1,
+    at => (common_start(parts_of(sorted[at]), parts_of(sorted[at + 1])), at + 1),
+  )
+  Set.of(shared.sorted().first_items(group_count - 1).map(((_, start)) => start))
+}
+
+fn merge_neighbors(branches: [Node], starts: Set<Int>, lowering: Lowering) -> Rewrite {
+  claim result.is_faithful_to(:choice(branches))
+
+  var merged = List<Node>(), is_exact = true
+  for at, branch in branches {
+    invariant every text: List<Char>, from: Int, to: Int {
+      if any_spans(branches[..at], text, from, to) { any_spans(merged, text, from, to) }
+    }
+
+    invariant every text: List<Char>, from: Int, to: Int {
+      if is_exact and any_spans(merged, text, from, to) {
+        any_spans(branches[..at], text, from, to)
+      }
+    }
+
+    if not starts.has(at) and merged.pop() is some(group) {
+      both = merge_two(group, branch, lowering.target)
+      is_exact = is_exact and both.lost.is_empty()
+      merged.push(both.node)
+    } else {
+      merged.push(branch)
+    }
+  }
+
+  all = Rewrite { node: choice(merged), lost: if is_exact { [] } else { [:alternatives] } }
+  all.then(lowering.lower(all.node))
+}
+
+// Keeps what two branches start and end with, and finds one way to match what's between.
+fn merge_two(first: Node, second: Node, target: Dialect) -> Rewrite {
+  claim result.is_faithful_to(:choice([first, second]))
+
+  (a, b) = (parts_of(first), parts_of(second))
+  start = common_start(a, b)
+  end = common_start(a[start..].reversed(), b[start..].reversed())
+  (front, back) = (a[..start], a[a.size - end..])
+  (left, right) = (a[start..a.size - end], b[start..b.size - end])
+  middle = merge_middles(left, right, target)
+
+  spec either = Node.choice([:sequence(left), :sequence(right)])
+  prove a == front + left + back and b == front + right + back
+  proof laws.distributes(front, either, left, right, back)
+  proof laws.in_the_middle(front, middle.node, either, back)
+  proof laws.in_the_middle(front, either, middle.node, back)
+  Rewrite { node: sequence(front + [middle.node] + back), lost: middle.lost }
+}
+
+fn common_start(a: [Node], b: [Node]) -> Size {
+  claim result <= min(a.size, b.size) and a[..result] == b[..result]
+
+  var size: Size = 0
+  while size < min(a.size, b.size) and a[size] == b[size] { size += 1 }
+  size
+}
+
+fn merge_middles(left: [Node], right: [Node], target: Dialect) -> Rewrite {
+  claim result.is_faithful_to(:choice([:sequence(left), :sequence(right)]))
+
+  if left is [:one(a)] and right is [:one(b)] { return Rewrite { node: :one(a.union(b)) } }
+  either = Node.choice([:sequence(left), :sequence(right)])
+  widened(either, by_position(left, right) else blurred(either, target), :alternatives)
+}
+
+// Merges `jpg` and `png` into `[jp][np]g`. Returns none unless both have the same fixed length.
+fn by_position(left: [Node], right: [Node]) -> Node? {
+  claim if result is some(both) {
+    covers(both, :sequence(left)) and covers(both, :sequence(right))
+  }
+
+  if left.size != right.size { return none }
+  var parts = List<Node>()
+  for at in 0..left.size {
+    invariant parts.size == at
+    invariant every i, part in parts { covers(part, left[i]) and covers(part, right[i]) }
+
+    :one(a) = left[at] else return none
+    :one(b) = right[at] else return none
+    parts.push(:one(a.union(b)))
+  }
+
+  proof laws.part_by_part(parts, left)
+  proof laws.part_by_part(parts, right)
+  :sequence(parts)
+}
