@@ -26,6 +26,11 @@ internal spec fn Rewrite.is_faithful_to(self, original: Node) -> Bool {
   covers(@node, original) and (@lost.size > 0 or covers(original, @node))
 }
 
+// A later rewrite is faithful to an earlier one, and doesn't forget that it lost something.
+internal spec fn Rewrite.follows(self, earlier: Rewrite) -> Bool {
+  @is_faithful_to(earlier.node) and (@lost.size > 0 or earlier.lost.size == 0)
+}
+
 // Reports the loss unless the wider tree turns out to match nothing more.
 internal fn widened(original: Node, take wider: Node, loss: Loss) -> Rewrite {
   proved require covers(wider, original)

@@ -1,0 +1,68 @@
+// Turns one tree into one target pattern, and cuts it short if it has to.
+
+import ../syntax/dialect { Dialect, can_open_end }
+import ../syntax/writing { write_pattern }
+import ../tree/chars { CharSet }
+import ../tree/nodes { Node }
+import ../tree/simplify { parts_of, sequence }
+import ./losses { Loss, Rewrite, widened }
+import ./placing { add_implied_runs, keep_only, place_runs }
+
+// A pattern and what it means. The text is none if the target can't say it.
+internal data Draft { meaning: Rewrite, text: Text? }
+
+internal fn Draft.is_longer_than(self, max_length: Int) -> Bool {
+  @text is some(text) and text.size > max_length
+}
+
+internal fn Draft.fits(self, max_length: Int) -> Bool {
+  @text is some(text) and text.size <= max_length
+}
+
+// Drafts a tree whose runs have been placed.
+internal fn draft(placed: Rewrite, target: Dialect, max_length: Int) -> Draft {
+  claim result.meaning.follows(placed)
+
+  opened = placed.then(add_implied_runs(placed.node, target))
+  Draft {
+    meaning: Rewrite { node: sequence([opened.node]), lost: opened.lost },
+    text: write_pattern(opened.node, target, max_length),
+  }
+}
+
+// Keeps as much of a branch as fits, and has a run match the rest. If that can't be written either,
+// the draft matches everything and has no text.
+internal fn shortened(branch: Rewrite, target: Dialect, max_length: Int) -> Draft {
+  claim result.meaning.follows(branch) and not result.is_longer_than(max_length)
+
+  // Each part takes at least a byte, apart from a run that the target implies.
+  parts = parts_of(branch.node)
+  var fitting = 0, too_many = min(parts.size - 2, max_length) + 2
+  while too_many - fitting > 1 {
+    count = (fitting + too_many) / 2
+    is_too_long = draft(cut(parts, count, target), target, max_length).is_longer_than(max_length)
+    if is_too_long { too_many = count } else { fitting = count }
+  }
+
+  longest = draft(branch.then(cut(parts, fitting, target)), target, max_length)
+  if longest.fits(max_length) { return longest }
+
+  loss = obstacle(branch, target, max_length)
+  Draft { meaning: branch.then(widened(branch.node, :run(CharSet.full()), loss)), text: none }
+}
+
+// Why no part of a branch can be written.
+fn obstacle(branch: Rewrite, target: Dialect, max_length: Int) -> Loss {
+  if draft(branch, target, max_length).text is not none { return :length }
+  has_runs_that_stop = target.syntax.any_run is not none and target.syntax.separator is not none
+  if has_runs_that_stop { :separator } else { :wildcard_position }
+}
+
+// Keeps `count` parts, from the start unless the target can only match a string's end.
+fn cut(parts: [Node], count: Int, target: Dialect) -> Rewrite {
+  claim result.is_faithful_to(:sequence(parts))
+
+  from = if can_open_end(target) { 0 } else { parts.size - count }
+  short = sequence(keep_only(parts, from, from + count, target))
+  widened(:sequence(parts), short, :length).then(place_runs(short, target))
+}
