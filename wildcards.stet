@@ -3,12 +3,16 @@
 
 pub module
 
+import ./rewrite/drafts { Draft }
+import ./rewrite/fitting
+import ./rewrite/losses
 import ./syntax/dialect
 import ./syntax/letter_case
 import ./syntax/reading
 import ./syntax/tokens
+import ./tree/chars { CharSet }
 import ./tree/matching
-import ./tree/nodes { Node, spans }
+import ./tree/nodes { Node, covers, spans }
 
 pub type Dialect = dialect.Dialect
 pub type DialectError = dialect.DialectError
@@ -21,12 +25,15 @@ pub type Globstar = dialect.Globstar
 pub type Case = letter_case.Case
 pub type PatternError = tokens.PatternError
 pub type Problem = tokens.Problem
+pub type Limit = fitting.Limit
+pub type Limits = fitting.Limits
+pub type Loss = losses.Loss
 
 // A pattern that has been read and simplified.
-pub type Pattern { node: Node }
+pub type Pattern { node: Node, source: Dialect }
 
 pub fn parse(text: Str, source: Dialect) -> Pattern fails PatternError {
-  Pattern { node: reading.read_pattern(text, source) }
+  Pattern { node: reading.read_pattern(text, source), source }
 }
 
 // The second check. Its time is at most the pattern's length times the text's.
@@ -34,4 +41,55 @@ pub fn Pattern.matches(self, text: Str) -> Bool {
   claim result == spans(@node, text.char_list(), 0, text.char_list().size)
 
   matching.matches(@node, text.char_list())
+}
+
+// What to ask the target for.
+pub type Filter =
+  // The strings that match any of these patterns. If there are no patterns, nothing can match.
+  | any_of(List<Text>)
+  // All strings, because the target has no pattern that's wide enough.
+  | everything
+
+pub type Translation =
+  // The filter matches just what the original does.
+  | exact(Filter)
+  // The filter may match more, so put what it finds through `Pattern.matches`.
+  | wider(Filter, List<Loss>)
+
+pub fn Translation.filter(self) -> read Filter {
+  match self {
+    :exact(filter) | :wider(filter, _) => filter
+  }
+}
+
+pub fn Translation.needs_second_check(self) -> Bool { self is :wider(_, _) }
+
+pub fn Pattern.translate(self, target: Dialect, limits: Limits = Limits {}) -> Translation {
+  claim if result.filter() is :any_of(patterns) {
+    patterns.size <= limits.max_patterns
+      and every pattern in patterns { pattern.size <= limits.max_length }
+  }
+
+  claim if result is :wider(_, lost) { lost.size > 0 }
+
+  // The filter has every draft's text, so `fit`'s claims are about what the caller gets.
+  spec fitted = fitting.fit(@node, @source, target, limits)
+  claim if result.filter() is :any_of(patterns) {
+    patterns.size == fitted.size and every at, draft in fitted { draft.text == patterns[at] }
+  }
+
+  claim if result is :exact(:everything) { covers(@node, :run(CharSet.full())) }
+  claim if result is :exact(_) {
+    every draft in fitted { covers(@node, draft.meaning.node) }
+  }
+
+  drafts = fitting.fit(@node, @source, target, limits)
+  lost = losses.lost_by(drafts.map(draft => draft.meaning))
+  if lost.is_empty() { :exact(filter_of(drafts)) } else { :wider(filter_of(drafts), lost) }
+}
+
+fn filter_of(drafts: [Draft]) -> Filter {
+  var patterns = List<Text>()
+  for draft in drafts { patterns.push(draft.text else return :everything) }
+  :any_of(patterns)
 }

@@ -7,3 +7,72 @@ test "a pattern matches by the rules of its own dialect" {
   expect parse("é_b", dialects.sqlite_like).matches("é🙂B")
   expect not parse("é_b", dialects.sqlite_like).matches("É🙂B")
 }
+
+fn from_glob(text: Str, target: Dialect, limits: Limits = Limits {}) -> Translation {
+  parse(text, dialects.path_glob).translate(target, limits)
+}
+
+fn from_stars(text: Str, target: Dialect, limits: Limits = Limits {}) -> Translation {
+  parse(text, dialects.stars).translate(target, limits)
+}
+
+fn exact(take patterns: List<Text>) -> Translation { :exact(:any_of(patterns)) }
+
+fn wider(take patterns: List<Text>, take lost: List<Loss>) -> Translation {
+  :wider(:any_of(patterns), lost)
+}
+
+test "stars become percent signs, and literals stay literal" {
+  expect from_stars("report-??.*", dialects.sql_like) == exact(["report-__.%"])
+  expect from_stars(`100%_\*\\*`, dialects.sql_like) == exact([`100\%\_*\\%`])
+  expect from_stars(`[\?]*`, dialects.sqlite_glob) == exact(["[[][?]]*"])
+}
+
+test "a store of prefixes gets what comes before the first wildcard" {
+  expect from_stars("logs/*", dialects.prefix) == exact(["logs/"])
+  expect from_stars("logs/*.gz", dialects.prefix) == wider(["logs/"], [:wildcard_position])
+  expect from_glob(`{eu,us}/202[56]/**`, dialects.prefix)
+    == exact(["eu/2025/", "eu/2026/", "us/2025/", "us/2026/"])
+}
+
+test "a globstar also matches no segments at all" {
+  expect from_glob("src/**/main.c", dialects.sql_like) == exact(["src/main.c", "src/%/main.c"])
+  expect from_glob("src/**/*.c", dialects.sql_like) == exact(["src/%.c"])
+}
+
+test "a pattern that another covers is left out, with its losses" {
+  one = Limits { max_patterns: 1 }
+  expect from_glob(`{a,a/b}{/**,/c}`, dialects.prefix, one) == exact(["a/"])
+}
+
+test "alternatives that don't fit are widened" {
+  pictures = `**/*.{jpg,jpeg,png}`
+  expect from_glob(pictures, dialects.sql_like, Limits { max_patterns: 3 })
+    == exact(["%.jpg", "%.jpeg", "%.png"])
+  expect from_glob(pictures, dialects.sql_like, Limits { max_patterns: 2 })
+    == wider(["%.jp%g", "%.png"], [:alternatives])
+  expect from_glob(pictures, dialects.sql_like, Limits { max_length: 4 })
+    == wider(["%.j%", "%.p%"], [:length])
+}
+
+test "a group that's too long is shared among patterns" {
+  expect from_glob(`{one,two,six,ten}`, dialects.path_glob, Limits { max_length: 9 })
+    == exact([`{one,two}`, `{six,ten}`])
+}
+
+test "2^100 alternatives are never listed" {
+  many = `{ab,cd}`.repeat(100)
+  expect from_glob(many, dialects.path_glob) == exact([many])
+  expect from_glob(many, dialects.sql_like, Limits { max_patterns: 2 })
+    == wider(["ab" + "_".repeat(198), "cd" + "_".repeat(198)], [:alternatives])
+}
+
+test "a target with no pattern that's wide enough is asked for everything" {
+  expect from_stars("a*", dialects.literal) == :wider(:everything, [:wildcard_position])
+  expect from_stars("*", dialects.literal) == :exact(:everything)
+  expect from_stars("a*", Dialect(Syntax { any_run: '*', separator: '/' }))
+    == :wider(:everything, [:separator])
+}
+
+expect from_glob("a[/]*", dialects.prefix) == exact([])
+expect from_stars("", dialects.sql_like) == exact([""])

@@ -9,9 +9,14 @@ import ./losses { Loss, Rewrite, widened }
 import ./placing { add_implied_runs, keep_only, place_runs }
 
 // A pattern and what it means. The text is none if the target can't say it.
-internal data Draft { meaning: Rewrite, text: Text? }
+pub data Draft { meaning: Rewrite, text: Text? }
 
-internal fn Draft.is_longer_than(self, max_length: Int) -> Bool {
+// A finished draft has a text that fits, unless it matches everything.
+pub spec fn Draft.is_finished(self, max_length: Int) -> Bool {
+  if @text is some(text) { text.size <= max_length } else { @meaning.node == :run(CharSet.full()) }
+}
+
+fn Draft.is_longer_than(self, max_length: Int) -> Bool {
   @text is some(text) and text.size > max_length
 }
 
@@ -33,7 +38,7 @@ internal fn draft(placed: Rewrite, target: Dialect, max_length: Int) -> Draft {
 // Keeps as much of a branch as fits, and has a run match the rest. If that can't be written either,
 // the draft matches everything and has no text.
 internal fn shortened(branch: Rewrite, target: Dialect, max_length: Int) -> Draft {
-  claim result.meaning.follows(branch) and not result.is_longer_than(max_length)
+  claim result.meaning.follows(branch) and result.is_finished(max_length)
 
   // Each part takes at least a byte, apart from a run that the target implies.
   parts = parts_of(branch.node)

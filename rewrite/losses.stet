@@ -19,7 +19,7 @@ pub table Loss      | explanation: Str {
   length            | "a pattern was cut short to fit the length limit"
 }
 
-internal data Rewrite { node: Node, lost: List<Loss> = [] }
+pub data Rewrite { node: Node, lost: List<Loss> = [] }
 
 // A rewrite misses nothing, and matches nothing extra unless it reports a loss.
 internal spec fn Rewrite.is_faithful_to(self, original: Node) -> Bool {
@@ -48,17 +48,12 @@ internal fn Rewrite.then(self, take next: Rewrite) -> Rewrite {
   next
 }
 
-// Lists each loss that occurs once, in the order of their declaration.
-internal fn distinct(losses: [Loss]) -> List<Loss> {
-  claim (result.size > 0) == (losses.size > 0)
-
-  Loss.all.filter(loss => losses.has(loss))
-}
-
-fn lost_by(rewrites: [Rewrite]) -> List<Loss> {
+// Lists each of the rewrites' losses once, in the order that they're declared.
+pub fn lost_by(rewrites: [Rewrite]) -> List<Loss> {
   claim result.size > 0 or every rewrite in rewrites { rewrite.lost.size == 0 }
 
-  distinct(rewrites.flat_map(rewrite => rewrite.lost))
+  all = rewrites.flat_map(rewrite => rewrite.lost)
+  Loss.all.filter(loss => all.has(loss))
 }
 
 // Joins the rewrites of a sequence's parts.

@@ -103,8 +103,9 @@ fn merge_neighbors(branches: [Node], starts: Set<Int>, lowering: Lowering) -> Re
     }
   }
 
-  all = Rewrite { node: choice(merged), lost: if is_exact { [] } else { [:alternatives] } }
-  all.then(lowering.lower(all.node))
+  // A set that a lossy merge made was never in the pattern, so it isn't reported as a lost class.
+  lowered = lowering.lower(choice(merged))
+  if is_exact { lowered } else { Rewrite { node: lowered.node, lost: [:alternatives] } }
 }
 
 // Keeps what two branches start and end with, and finds one way to match what's between.

@@ -1,0 +1,174 @@
+// Runs the stages of a translation, and divides the result among patterns that fit the limits.
+
+import ../syntax/dialect { Dialect }
+import ../tree/inclusion { includes }
+import ../tree/laws
+import ../tree/nodes { Node, covers, spans }
+import ../tree/simplify { parts_of, sequence }
+import ./drafts { Draft, draft, shortened }
+import ./losses { Rewrite }
+import ./lowering { Lowering }
+import ./merging { limit_branches }
+import ./placing { place_runs }
+
+pub type Limit = Int where it >= 1
+
+pub data Limits {
+  max_patterns: Limit = 16,
+  // The bytes of UTF-8 in each pattern.
+  max_length: Limit = 1000,
+}
+
+// Pieces often turn out to be covered by others, as `a` and `ab` are when they become prefixes. So
+// a tree is split into this many times the limit before its alternatives are merged.
+const slack = 4
+
+// The drafts miss nothing, and each one that reports no loss matches nothing extra.
+pub spec fn stand_for(drafts: [Draft], node: Node) -> Bool {
+  (every text: List<Char>, from: Int, to: Int {
+    if spans(node, text, from, to) {
+      any each in drafts { spans(each.meaning.node, text, from, to) }
+    }
+  }) and every each in drafts { is_honest(each.meaning, node) }
+}
+
+spec fn is_honest(piece: Rewrite, whole: Node) -> Bool {
+  piece.lost.size > 0 or covers(whole, piece.node)
+}
+
+pub fn fit(node: Node, source: Dialect, target: Dialect, limits: Limits) -> List<Draft> {
+  claim stand_for(result, node)
+  claim result.size <= limits.max_patterns
+  claim every each in result { each.is_finished(limits.max_length) }
+
+  // A target that has groups can hold many alternatives in one pattern.
+  has_groups = target.syntax.alternatives is not none
+  var budget = if has_groups {
+    max(limits.max_patterns, limits.max_length)
+  } else {
+    limits.max_patterns
+  }
+
+  lowering = Lowering { source, target, max_class_length: limits.max_length, max_options: budget }
+  lowered = lowering.lower(node)
+  whole = lowered.then(place_runs(lowered.node, target))
+  if divide(whole, target, limits) is some(drafts) { return drafts }
+
+  loop {
+    decreases budget
+
+    merged = limit_branches(whole.node, budget, Lowering { ..lowering, max_options: 1 })
+    if divide(whole.then(merged), target, limits) is some(drafts) { return drafts }
+    if budget <= limits.max_patterns { panic("each branch needs only one pattern") }
+    budget = max(budget / 2, limits.max_patterns)
+  }
+}
+
+// Splits a tree at its choices until each piece can be written. Returns none if there are too many.
+fn divide(whole: Rewrite, target: Dialect, limits: Limits) -> List<Draft>? {
+  claim if result is some(drafts) {
+    stand_for(drafts, whole.node) and drafts.size <= limits.max_patterns and every each in drafts {
+      keeps_losses(each.meaning, whole) and each.is_finished(limits.max_length)
+    }
+  }
+
+  var pending: List<Rewrite> = [whole], drafts = List<Draft>()
+
+  // allow(may-not-terminate): each pass finishes a piece or replaces it with two smaller ones.
+  while pending.pop() is some(next) {
+    invariant every text: List<Char>, from: Int, to: Int {
+      if spans(whole.node, text, from, to) {
+        (any each in drafts { spans(each.meaning.node, text, from, to) })
+          or any each in pending { spans(each.node, text, from, to) }
+      }
+    }
+
+    invariant every each in pending { is_honest(each, whole.node) and keeps_losses(each, whole) }
+    invariant every each in drafts {
+      is_honest(each.meaning, whole.node)
+        and keeps_losses(each.meaning, whole)
+        and each.is_finished(limits.max_length)
+    }
+
+    if (drafts.size + pending.size) / slack >= limits.max_patterns { return none }
+    if next.node is :choice([]) { continue }
+
+    piece = next.then(place_runs(next.node, target))
+    attempt = draft(piece, target, limits.max_length)
+    if attempt.fits(limits.max_length) {
+      drafts.push(attempt)
+    } else if halves(piece.node, target) is some((first, second)) {
+      pending.push(Rewrite { node: second, lost: piece.lost })
+      pending.push(Rewrite { node: first, lost: piece.lost })
+    } else {
+      drafts.push(shortened(piece, target, limits.max_length))
+    }
+  }
+
+  needed = without_covered(drafts)
+  if needed.size <= limits.max_patterns { needed } else { none }
+}
+
+spec fn keeps_losses(piece: Rewrite, whole: Rewrite) -> Bool {
+  piece.lost.size > 0 or whole.lost.size == 0
+}
+
+// Returns two trees that each have half of one choice's options, or none if there's no choice.
+fn halves(node: Node, target: Dialect) -> (Node, Node)? {
+  claim if result is some((first, second)) {
+    every text: List<Char>, from: Int, to: Int {
+      spans(node, text, from, to) == (spans(first, text, from, to) or spans(second, text, from, to))
+    }
+  }
+
+  parts = parts_of(node)
+  at = try choice_to_split(parts, target)
+  :choice(options) = parts[at] else return none
+  (front, back) = (parts[..at], parts[at + 1..])
+  (left, right) = (regrouped(options[..options.size / 2]), regrouped(options[options.size / 2..]))
+
+  prove parts == front + [parts[at]] + back
+  proof laws.distributes(front, parts[at], [left], [right], back)
+  (sequence(front + [left] + back), sequence(front + [right] + back))
+}
+
+// With groups, splitting the largest choice saves the most. Without them every choice has to go,
+// and starting with the first keeps the patterns in order.
+fn choice_to_split(parts: [Node], target: Dialect) -> Int? {
+  if target.syntax.alternatives is none { return parts.find_where(part => part is :choice(_)) }
+  parts.find_max_by(part => if part is :choice(_) { node_count(part) } else { 0 })
+}
+
+fn node_count(node: Node) -> Int {
+  match node {
+    :one(_) | :run(_) | :segments(_) => 1
+    :sequence(children) | :choice(children) => 1 + children.sum(child => node_count(child))
+  }
+}
+
+// Some of a simplified choice's options need no more simplifying.
+fn regrouped(options: [Node]) -> Node {
+  if options is [only] { only } else { :choice(options) }
+}
+
+// A draft that's left out takes its losses with it, since the one that covers it has its own.
+fn without_covered(drafts: [Draft]) -> List<Draft> {
+  claim every each in result { drafts.has(each) }
+  claim every each in drafts {
+    any kept in result { covers(kept.meaning.node, each.meaning.node) }
+  }
+
+  var needed = List<Draft>()
+  for at, next in drafts {
+    invariant every each in needed { drafts.has(each) }
+    invariant every each in drafts[..at] {
+      any kept in needed { covers(kept.meaning.node, each.meaning.node) }
+    }
+
+    if needed.any(earlier => includes(earlier.meaning.node, next.meaning.node)) { continue }
+    needed.retain(earlier => not includes(next.meaning.node, earlier.meaning.node))
+    needed.push(next)
+  }
+
+  needed
+}
