@@ -76,3 +76,12 @@ test "a target with no pattern that's wide enough is asked for everything" {
 
 expect from_glob("a[/]*", dialects.prefix) == exact([])
 expect from_stars("", dialects.sql_like) == exact([""])
+
+test "a run that crosses separators is exact in a glob, if there's room" {
+  no_groups = Dialect(Syntax { ..dialects.path_glob.syntax, alternatives: none })
+  expect from_stars("*.c", no_groups) == exact(["**/*.c"])
+  expect from_stars("src/a*", dialects.path_glob) == exact([`src/a{*,*/**}`])
+  expect from_stars("src/a*b", no_groups) == exact(["src/a*b", "src/a*/**/*b"])
+  expect from_stars("src/a*b", no_groups, Limits { max_patterns: 1 })
+    == wider(["src/**/*b"], [:wildcard_position, :alternatives])
+}

@@ -6,6 +6,7 @@ import ../tree/laws
 import ../tree/nodes { Node, covers, spans }
 import ../tree/simplify { parts_of, sequence }
 import ./drafts { Draft, draft, shortened }
+import ./globstars { align_globstars }
 import ./losses { Rewrite }
 import ./lowering { Lowering }
 import ./merging { limit_branches }
@@ -51,7 +52,7 @@ pub fn fit(node: Node, source: Dialect, target: Dialect, limits: Limits) -> List
 
   lowering = Lowering { source, target, max_class_length: limits.max_length, max_options: budget }
   lowered = lowering.lower(node)
-  whole = lowered.then(place_runs(lowered.node, target))
+  whole = lowered.then(place_runs(align_globstars(lowered.node, target), target))
   if divide(whole, target, limits) is some(drafts) { return drafts }
 
   loop {

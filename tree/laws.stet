@@ -144,3 +144,29 @@ pub proof fn in_the_middle(front: [Node], wide: Node, narrow: Node, back: [Node]
     side_by_side(front + [wide], front + [narrow], back, back)
   }
 }
+
+// A text is all inside a set, or has a first character that's outside it.
+pub proof fn stays_or_leaves(inside: CharSet, outside: CharSet, full: CharSet) {
+  require every char: Char {
+    full.holds(char) and (inside.holds(char) or outside.holds(char))
+  }
+
+  claim every text: List<Char>, from: Int, to: Int {
+    if 0 <= from <= to <= text.size and not spans(:run(inside), text, from, to) {
+      spans_in_order([:run(inside), :one(outside), :run(full)], text, from, to)
+    }
+  } by {
+    at = first_outside(inside, text, from, to)
+    prove spans_in_order([:run(inside)], text, from, at)
+    prove spans_in_order([:run(inside), :one(outside)], text, from, at + 1)
+  }
+}
+
+spec fn first_outside(set: CharSet, text: [Char], from: Int, to: Int) -> Int {
+  require 0 <= from <= to <= text.size
+  claim from <= result <= to and (result == to or not set.holds(text[result]))
+  claim every at in from..result { set.holds(text[at]) }
+
+  if from == to or not set.holds(text[from]) { return from }
+  first_outside(set, text, from + 1, to)
+}
