@@ -93,3 +93,12 @@ fn filter_of(drafts: [Draft]) -> Filter {
   for draft in drafts { patterns.push(draft.text else return :everything) }
   :any_of(patterns)
 }
+
+// Rewrites a pattern in its own dialect, so that it matches the same strings and is no longer.
+pub fn simplify(text: Str, source: Dialect) -> Text fails PatternError {
+  claim if succeeds { result.size <= text.size }
+
+  max_length = Limit.of(text.size) else return text
+  translation = parse(text, source).translate(source, Limits { max_patterns: 1, max_length })
+  if translation is :exact(:any_of([simpler])) { simpler } else { text }
+}

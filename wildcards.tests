@@ -85,3 +85,13 @@ test "a run that crosses separators is exact in a glob, if there's room" {
   expect from_stars("src/a*b", no_groups, Limits { max_patterns: 1 })
     == wider(["src/**/*b"], [:wildcard_position, :alternatives])
 }
+
+test "a pattern is simplified in its own dialect" {
+  expect simplify(`%%_%\a`, dialects.sql_like) == "_%a"
+  expect simplify(`**/**/{b,a,c}.{txt,t*}`, dialects.path_glob) == "**/[a-c].t*"
+}
+
+test "a pattern with no simpler spelling is left as it is" {
+  text = each("", "a?*", "a[/]")
+  expect simplify(text, dialects.path_glob) == text
+}
