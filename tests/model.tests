@@ -1,0 +1,160 @@
+// A slow matcher that's written from the description of a dialect, and shares no code with the
+// package. It multiplies groups out and then backtracks, and it only takes valid patterns.
+
+import unicode
+import wildcards { Case, Classes, Syntax }
+
+pub type Piece =
+  | literal(Char)
+  | any_char
+  | class(is_negated: Bool, ranges: List<(Char, Char)>)
+  | stars(Int)
+
+pub type Model { syntax: Syntax, pub readonly branches: List<List<Piece>> }
+
+pub fn Model.new(pattern: Str, syntax: Syntax) -> Model {
+  var unread = pattern.char_list().reversed()
+  Model { syntax, branches: read_branches(edit unread, syntax, is_in_group: false) }
+}
+
+// `unread` has the next character last.
+fn read_branches(edit unread: List<Char>, syntax: Syntax, is_in_group: Bool) -> List<List<Piece>> {
+  group = syntax.alternatives
+  var branches: List<List<Piece>> = [[]]
+  while unread.last() is some(char) {
+    if is_in_group and (char == group?.divider or char == group?.close) { break }
+
+    var endings = List<List<Piece>>()
+    if char == group?.open {
+      while unread.pop() != group?.close {
+        endings += read_branches(edit unread, syntax, is_in_group: true)
+      }
+    } else {
+      endings.push([read_piece(edit unread, syntax)])
+    }
+
+    branches = branches.flat_map(branch => endings.map(ending => branch + ending))
+  }
+
+  branches
+}
+
+fn next(edit unread: List<Char>) -> Char { unread.pop() else panic("the pattern ends too soon") }
+
+fn read_piece(edit unread: List<Char>, syntax: Syntax) -> Piece {
+  char = next(edit unread)
+  if char == syntax.escape { return :literal(next(edit unread)) }
+  if char == syntax.any_char { return :any_char }
+  if char == syntax.any_digit { return :class(false, [('0', '9')]) }
+  if syntax.classes is some(classes) and char == classes.open {
+    return read_class(edit unread, classes, if classes.has_escapes { syntax.escape } else { none })
+  }
+
+  if char != syntax.any_run { return :literal(char) }
+  var count = 1
+  while unread.last() == char {
+    _ = next(edit unread)
+    count += 1
+  }
+
+  :stars(count)
+}
+
+fn read_class(edit unread: List<Char>, classes: Classes, escape: Char?) -> Piece {
+  is_negated = classes.negators.char_list().any(negator => unread.last() == negator)
+  if is_negated { _ = next(edit unread) }
+
+  // Each character, and whether it's the mark of a range.
+  var inside = List<(Char, Bool)>()
+  loop {
+    char = next(edit unread)
+    if char == classes.close and not inside.is_empty() { break }
+    inside.push(
+      if char == escape { (next(edit unread), false) } else { (char, char == classes.range) }
+    )
+  }
+
+  var ranges = List<(Char, Char)>(), at = 0
+  while at < inside.size {
+    last = if at + 2 < inside.size and inside[at + 1].1 { at + 2 } else { at }
+    ranges.push((inside[at].0, inside[last].0))
+    at = last + 1
+  }
+
+  :class(is_negated, ranges)
+}
+
+pub fn Model.matches(self, text: Str) -> Bool {
+  chars = text.char_list()
+  for from in 0..=chars.size {
+    for to in from..=chars.size {
+      is_enough = match @syntax.extent {
+        :whole => from == 0 and to == chars.size
+        :prefix => from == 0
+        :suffix => to == chars.size
+        :substring => true
+      }
+
+      if is_enough and @branches.any(branch => @rest_matches(branch, 0, chars[from..to])) {
+        return true
+      }
+    }
+  }
+
+  false
+}
+
+fn Model.rest_matches(self, branch: [Piece], at: Int, text: [Char]) -> Bool {
+  piece = branch.get(at) else return text.is_empty()
+  :stars(count) = piece else return text.size > 0
+    and @accepts(piece, text[0])
+    and @rest_matches(branch, at + 1, text[1..])
+
+  is_segment = count > 1
+    and @syntax.globstar == :whole_segment
+    and @is_edge(branch, at - 1)
+    and @is_edge(branch, at + 1)
+  if is_segment and at + 1 < branch.size and @rest_matches(branch, at + 2, text) { return true }
+
+  can_cross = is_segment or (count > 1 and @syntax.globstar == :anywhere)
+  for taken in 0..=text.size {
+    if @rest_matches(branch, at + 1, text[taken..]) { return true }
+    if not can_cross and text.get(taken) == @syntax.separator { break }
+  }
+
+  false
+}
+
+fn Model.is_edge(self, branch: [Piece], at: Int) -> Bool {
+  piece = branch.get(at) else return true
+  piece is :literal(char) and char == @syntax.separator
+}
+
+fn Model.accepts(self, piece: Piece, char: Char) -> Bool {
+  match piece {
+    :literal(wanted) => are_alike(wanted, char, @syntax.case)
+    :any_char | :stars(_) => char != @syntax.separator
+    :class(is_negated, ranges) => {
+      // Of the letters in these tests, only k has a third form.
+      forms = [
+        char,
+        unicode.lower_char(char),
+        unicode.upper_char(unicode.lower_char(char)),
+        '\u{212a}',
+      ]
+      is_listed = forms.any(
+        form => are_alike(form, char, @syntax.case)
+          and ranges.any(((first, last)) => first <= form <= last)
+      )
+      char != @syntax.separator and is_listed != is_negated
+    }
+  }
+}
+
+fn are_alike(a: Char, b: Char, case: Case) -> Bool {
+  match case {
+    :sensitive => a == b
+    :ignore_ascii => a.lower_ascii() == b.lower_ascii()
+    :ignore_unicode => unicode.fold_char(a) == unicode.fold_char(b)
+  }
+}

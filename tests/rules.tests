@@ -1,0 +1,109 @@
+// Tries the rules of NOTES.md from end to end, so that reading and writing are covered too.
+
+import random { Rng }
+import wildcards { Dialect, Filter, Limits, Translation, parse, simplify }
+import wildcards/dialects
+import ./model { Model }
+import ./samples { pick, some_dialect, some_pattern, text_near }
+
+const rounds = 20
+
+test "a translation misses nothing, and an exact one matches nothing extra" (seed: Int) {
+  var rng = random.new(seed)
+  for _ in 0..rounds {
+    (source, target) = (some_dialect(edit rng), some_dialect(edit rng))
+    limits = Limits {
+      max_patterns: pick(edit rng, [1, 2, 3, 16]),
+      max_length: pick(edit rng, [1, 3, 6, 12, 60, 60]),
+    }
+
+    pattern = some_pattern(edit rng, source.syntax)
+    check_translation(edit rng, pattern, source, target, limits)
+  }
+}
+
+fn check_translation(
+  edit rng: Rng,
+  pattern: Str,
+  source: Dialect,
+  target: Dialect,
+  limits: Limits,
+) {
+  parsed = parse(pattern, source) catch _ { return }
+  translation = parsed.translate(target, limits)
+  original = Model(pattern, source.syntax)
+  var results = List<Model>()
+  if translation.filter() is :any_of(patterns) {
+    expect patterns.size <= limits.max_patterns
+    for written in patterns {
+      expect written.size <= limits.max_length
+      _ = parse(written, target)
+      results.push(Model(written, target.syntax))
+    }
+  }
+
+  for model in List.filled(4, original) + results {
+    for _ in 0..5 {
+      text = text_near(edit rng, model)
+      is_wanted = original.matches(text)
+      is_found = translation.filter() is :everything or results.any(result => result.matches(text))
+      expect parsed.matches(text) == is_wanted
+      if is_wanted or translation is :exact(_) { expect is_found == is_wanted }
+    }
+  }
+}
+
+test "a simplified pattern matches what the original does" (seed: Int) {
+  var rng = random.new(seed)
+  for _ in 0..rounds {
+    dialect = some_dialect(edit rng)
+    pattern = some_pattern(edit rng, dialect.syntax)
+    simpler = Model(simplify(pattern, dialect) catch _ { continue }, dialect.syntax)
+    original = Model(pattern, dialect.syntax)
+    for _ in 0..5 {
+      for text in [text_near(edit rng, original), text_near(edit rng, simpler)] {
+        expect simpler.matches(text) == original.matches(text)
+      }
+    }
+  }
+}
+
+// Without this, a translator that always gave up would pass.
+test "a dialect with an escape can say any of its own patterns exactly" (seed: Int) {
+  var rng = random.new(seed)
+  for _ in 0..rounds {
+    dialect = some_dialect(edit rng)
+    if dialect.syntax.escape is none { continue }
+    pattern = some_pattern(edit rng, dialect.syntax)
+    parsed = parse(pattern, dialect) catch _ { continue }
+    expect parsed.translate(dialect) is :exact(:any_of(_))
+  }
+}
+
+test "every character stays literal in every dialect" (seed: Int, other: Char) {
+  var rng = random.new(seed)
+  target = some_dialect(edit rng)
+  for char in `*?%_#[]!^-\{},+/.`.char_list() + [other] {
+    text = "1{char}{char}2"
+    translation = parse(text, dialects.literal).translate(target)
+    can_be_exact = target.syntax.escape is not none
+      and target.syntax.extent == :whole
+      and target.syntax.case == :sensitive
+    if can_be_exact { expect translation is :exact(:any_of([_])) }
+
+    :any_of(patterns) = translation.filter() else continue
+    models = patterns.map(pattern => Model(pattern, target.syntax))
+    expect models.any(model => model.matches(text))
+    if translation is :exact(_) {
+      for near in ["12", "1{char}2", "1xy2", "1342"] {
+        expect not models.any(model => model.matches(near))
+      }
+    }
+  }
+}
+
+test "any text is either refused or translated" (text: Text, seed: Int) {
+  var rng = random.new(seed)
+  parsed = parse(text, some_dialect(edit rng)) catch _ { return }
+  _ = parsed.translate(some_dialect(edit rng))
+}
