@@ -95,3 +95,9 @@ test "a pattern with no simpler spelling is left as it is" {
   text = each("", "a?*", "a[/]")
   expect simplify(text, dialects.path_glob) == text
 }
+
+test "an implied run absorbs a written one that's next to it" {
+  suffixes =
+    Dialect(Syntax { ..dialects.stars.syntax, run_places: :start, extent: :suffix, separator: '.' })
+  expect parse("*?a", suffixes).translate(suffixes) == exact(["?a"])
+}

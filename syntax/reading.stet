@@ -15,7 +15,7 @@ type Parser { dialect: read Dialect, tokens: List<Token>, at: Int = 0 }
 pub fn read_pattern(text: Str, dialect: Dialect) -> Node fails PatternError {
   var parser = Parser { dialect, tokens: tokenize(text, dialect) }, parts = List<Node>()
   if dialect.syntax.extent.has_open_start { parts.push(:run(CharSet.full())) }
-  parts.push(parser.read_sequence(:segment_edge) catch TooDeep(_) {
+  parts.append(parser.read_sequence(:segment_edge) catch TooDeep(_) {
     fail PatternError { problem: :too_deep, position: parser.tokens[parser.at - 1].position }
   })
 
@@ -24,7 +24,7 @@ pub fn read_pattern(text: Str, dialect: Dialect) -> Node fails PatternError {
 }
 
 // Reads to the end of the pattern, or of one alternative.
-fn Parser.read_sequence(edit self, outer: Neighbor) -> Node {
+fn Parser.read_sequence(edit self, outer: Neighbor) -> List<Node> {
   // Everything that walks a tree recurses, so this keeps a hostile pattern from using up the stack.
   max_depth 101
 
@@ -43,13 +43,13 @@ fn Parser.read_sequence(edit self, outer: Neighbor) -> Node {
     before = @neighbor_at(@at - 1)
   }
 
-  simplify.sequence(parts)
+  parts
 }
 
 fn Parser.read_group(edit self, open: Token, before: Neighbor) -> Node {
   var options = List<Node>()
   loop {
-    options.push(@read_sequence(before))
+    options.push(simplify.sequence(@read_sequence(before)))
     end = @tokens.get(@at)
       else fail PatternError { problem: :unclosed_group, position: open.position }
     is_closed = end.kind is :close
