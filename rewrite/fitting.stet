@@ -4,6 +4,7 @@ import ../syntax/dialect { Dialect }
 import ../tree/inclusion { includes }
 import ../tree/laws
 import ../tree/nodes { Node, covers, spans }
+import ../tree/pruning { are_needed, only_where }
 import ../tree/simplify { parts_of, sequence }
 import ./drafts { Draft, draft, shortened }
 import ./globstars { align_globstars }
@@ -106,7 +107,8 @@ fn divide(whole: Rewrite, target: Dialect, limits: Limits) -> List<Draft>? {
     }
   }
 
-  needed = without_covered(drafts)
+  // A draft that's left out takes its losses with it, since the one that covers it has its own.
+  needed = only_where(are_needed(drafts.map(each => each.meaning.node)), drafts)
   if needed.size <= limits.max_patterns { needed } else { none }
 }
 
@@ -150,26 +152,4 @@ fn node_count(node: Node) -> Int {
 // Some of a simplified choice's options need no more simplifying.
 fn regrouped(options: [Node]) -> Node {
   if options is [only] { only } else { :choice(options) }
-}
-
-// A draft that's left out takes its losses with it, since the one that covers it has its own.
-fn without_covered(drafts: [Draft]) -> List<Draft> {
-  claim every each in result { drafts.has(each) }
-  claim every each in drafts {
-    any kept in result { covers(kept.meaning.node, each.meaning.node) }
-  }
-
-  var needed = List<Draft>()
-  for at, next in drafts {
-    invariant every each in needed { drafts.has(each) }
-    invariant every each in drafts[..at] {
-      any kept in needed { covers(kept.meaning.node, each.meaning.node) }
-    }
-
-    if needed.any(earlier => includes(earlier.meaning.node, next.meaning.node)) { continue }
-    needed.retain(earlier => not includes(next.meaning.node, earlier.meaning.node))
-    needed.push(next)
-  }
-
-  needed
 }

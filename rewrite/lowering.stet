@@ -1,9 +1,9 @@
 // Replaces each literal, class and wildcard with what the target has for it.
 
 import ../syntax/dialect { Dialect, digits, segment_separator, wildcard_chars }
-import ../syntax/letter_case { cases_of, most_cases, with_other_cases }
+import ../syntax/letter_case { cases_of, with_other_cases }
 import ../syntax/spelling { spell_set }
-import ../tree/chars { CharSet }
+import ../tree/chars { CharSet, most_cases }
 import ../tree/laws
 import ../tree/nodes { Node, covers, is_equivalent }
 import ./losses { Loss, Rewrite, any_of, blurred, in_order, widened }

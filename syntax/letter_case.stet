@@ -5,9 +5,6 @@ import ../tree/chars { CharSet }
 // in which k, K and the Kelvin sign are one letter, but ß isn't ss.
 pub type Case = sensitive | ignore_ascii | ignore_unicode
 
-// No letter has more forms than θ, which is also Θ, ϑ and ϴ.
-pub const most_cases = 4
-
 // Each pair of characters that differ only by case, in both orders, sorted by the first.
 const case_pairs: List<(Char, Char)> =
   unicode.case_pairs().chunks(2).map(pair => (char_of(pair[0]), char_of(pair[1])))

@@ -1,3 +1,5 @@
+import ../tree/chars { most_cases }
+
 const kelvin: Char = '\u{212a}'
 
 expect cases_of('k', :sensitive).members() == ['k']

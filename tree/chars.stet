@@ -5,6 +5,9 @@ const first_surrogate = 0xd800
 const surrogate_count = 0x800
 const rank_count = 0x11_0000 - surrogate_count
 
+// No letter has more forms than θ, which is also Θ, ϑ and ϴ.
+pub const most_cases = 4
+
 // A character's position among all characters. Unlike code points, ranks have no gap for the
 // surrogates, so a range of ranks is never secretly empty.
 pub type Rank = Int where 0 <= it < rank_count

@@ -7,6 +7,7 @@ import ./laws
 import ./nodes {
   Node, any_spans, is_equivalent, is_equivalent_in_order, is_pair, spans, spans_in_order,
 }
+import ./pruning { are_needed, only_where }
 
 pub fn sequence(parts: [Node]) -> Node {
   claim every text: List<Char>, from: Int, to: Int {
@@ -102,35 +103,31 @@ fn can_be_empty(node: Node) -> Bool {
   node is :segments(_) or includes(node, :sequence([]))
 }
 
-// Leaves out each option that another includes. That compares every pair of options.
+// Leaves out each option that another includes.
 pub fn choice(options: [Node]) -> Node {
   claim every text: List<Char>, from: Int, to: Int {
     spans(result, text, from, to) == any_spans(options, text, from, to)
   }
 
-  var kept = List<Node>()
-  add_options(edit kept, options)
+  var flat = List<Node>()
+  add_options(edit flat, options)
+  kept = only_where(are_needed(flat), flat)
   if kept is [only] { only } else { :choice(kept) }
 }
 
-fn add_options(edit kept: List<Node>, options: [Node]) {
+fn add_options(edit flat: List<Node>, options: [Node]) {
   claim every text: List<Char>, from: Int, to: Int {
-    any_spans(kept, text, from, to)
-      == (any_spans(old kept, text, from, to) or any_spans(options, text, from, to))
+    any_spans(flat, text, from, to)
+      == (any_spans(old flat, text, from, to) or any_spans(options, text, from, to))
   }
 
   for at, option in options {
     invariant every text: List<Char>, from: Int, to: Int {
-      any_spans(kept, text, from, to)
-        == (any_spans(old kept, text, from, to) or any_spans(options[..at], text, from, to))
+      any_spans(flat, text, from, to)
+        == (any_spans(old flat, text, from, to) or any_spans(options[..at], text, from, to))
     }
 
-    if option is :choice(inner) {
-      add_options(edit kept, inner)
-    } else if not kept.any(earlier => includes(earlier, option)) {
-      kept.retain(earlier => not includes(option, earlier))
-      kept.push(option)
-    }
+    if option is :choice(inner) { add_options(edit flat, inner) } else { flat.push(option) }
   }
 }
 
