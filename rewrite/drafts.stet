@@ -4,7 +4,7 @@ import ../syntax/dialect { Dialect, can_open_end }
 import ../syntax/writing { write_pattern }
 import ../tree/chars { CharSet }
 import ../tree/nodes { Node }
-import ../tree/simplify { parts_of, sequence }
+import ../tree/simplify { can_be_empty, parts_of, sequence }
 import ./losses { Loss, Rewrite, widened }
 import ./placing { add_implied_runs, keep_only, place_runs }
 
@@ -35,13 +35,17 @@ internal fn draft(placed: Rewrite, target: Dialect, max_length: Int) -> Draft {
   }
 }
 
-// Keeps as much of a branch as fits, and has a run match the rest. If that can't be written either,
-// the draft matches everything and has no text.
-internal fn shortened(branch: Rewrite, target: Dialect, max_length: Int) -> Draft {
-  claim result.meaning.follows(branch) and result.is_finished(max_length)
+// Keeps as much of a draft as fits, and has a run match the rest. If that can't be written either,
+// the result matches everything and has no text.
+internal fn finished(attempt: Draft, target: Dialect, max_length: Int) -> Draft {
+  claim result.meaning.follows(attempt.meaning) and result.is_finished(max_length)
+
+  if attempt.fits(max_length) { return attempt }
+
+  branch = attempt.meaning
+  parts = parts_of(branch.node)
 
   // Each part takes at least a byte, apart from a run that the target implies.
-  parts = parts_of(branch.node)
   var fitting = 0, too_many = min(parts.size - 2, max_length) + 2
   while too_many - fitting > 1 {
     count = (fitting + too_many) / 2
@@ -52,15 +56,25 @@ internal fn shortened(branch: Rewrite, target: Dialect, max_length: Int) -> Draf
   longest = draft(branch.then(cut(parts, fitting, target)), target, max_length)
   if longest.fits(max_length) { return longest }
 
-  loss = obstacle(branch, target, max_length)
+  loss = obstacle(attempt, target)
   Draft { meaning: branch.then(widened(branch.node, :run(CharSet.full()), loss)), text: none }
 }
 
-// Why no part of a branch can be written.
-fn obstacle(branch: Rewrite, target: Dialect, max_length: Int) -> Loss {
-  if draft(branch, target, max_length).text is not none { return :length }
+// Why no part of a draft can be written.
+fn obstacle(attempt: Draft, target: Dialect) -> Loss {
+  if attempt.text is not none { return :length }
   has_runs_that_stop = target.syntax.any_run is not none and target.syntax.separator is not none
   if has_runs_that_stop { :separator } else { :wildcard_position }
+}
+
+// Cuts a tree whose shortest match is already too long to spell, so that later stages don't work on
+// parts that could never be kept.
+internal fn trimmed(node: Node, target: Dialect, max_length: Int) -> Rewrite {
+  claim result.is_faithful_to(node)
+
+  parts = parts_of(node)
+  if parts.count(part => not can_be_empty(part)) <= max_length { return Rewrite { node } }
+  cut(parts, max_length, target)
 }
 
 // Keeps `count` parts, from the start unless the target can only match a string's end.

@@ -3,7 +3,7 @@ import ../syntax/dialect { Syntax }
 import ../tree/sketch { tree }
 
 fn short(text: Str, target: Dialect, max_length: Int) -> Text? {
-  found = shortened(Rewrite { node: tree(text) }, target, max_length)
+  found = finished(draft(Rewrite { node: tree(text) }, target, max_length), target, max_length)
   expect found.meaning.lost.has(:length)
   found.text
 }
@@ -25,4 +25,9 @@ test "the run that ends a cut pattern crosses separators only if it has to" {
 test "there's no pattern if even a wildcard won't fit" {
   expect short("abcdef", literal, 4) is none
   expect short("a/b", path_glob, 1) is none
+}
+
+test "a tree is only trimmed if it can't possibly fit" {
+  expect trimmed(tree("%abc%"), stars, 3) == Rewrite { node: tree("%abc%") }
+  expect trimmed(tree("abcd"), stars, 3) == Rewrite { node: tree("abc%"), lost: [:length] }
 }

@@ -6,7 +6,7 @@ import ../tree/laws
 import ../tree/nodes { Node, covers, spans }
 import ../tree/pruning { are_needed, only_where }
 import ../tree/simplify { parts_of, sequence }
-import ./drafts { Draft, draft, shortened }
+import ./drafts { Draft, draft, finished, trimmed }
 import ./globstars { align_globstars }
 import ./losses { Rewrite }
 import ./lowering { Lowering }
@@ -53,7 +53,8 @@ pub fn fit(node: Node, source: Dialect, target: Dialect, limits: Limits) -> List
 
   lowering = Lowering { source, target, max_class_length: limits.max_length, max_options: budget }
   lowered = lowering.lower(node)
-  whole = lowered.then(place_runs(align_globstars(lowered.node, target), target))
+  placed = lowered.then(place_runs(align_globstars(lowered.node, target), target))
+  whole = placed.then(trimmed(placed.node, target, limits.max_length))
   if divide(whole, target, limits) is some(drafts) { return drafts }
 
   loop {
@@ -66,12 +67,27 @@ pub fn fit(node: Node, source: Dialect, target: Dialect, limits: Limits) -> List
   }
 }
 
-// Splits a tree at its choices until each piece can be written. Returns none if there are too many.
+// Returns none if the tree needs too many patterns.
 fn divide(whole: Rewrite, target: Dialect, limits: Limits) -> List<Draft>? {
   claim if result is some(drafts) {
     stand_for(drafts, whole.node) and drafts.size <= limits.max_patterns and every each in drafts {
       keeps_losses(each.meaning, whole) and each.is_finished(limits.max_length)
     }
+  }
+
+  drafts =
+    (try split(whole, target, limits)).map(attempt => finished(attempt, target, limits.max_length))
+
+  // A draft that's left out takes its losses with it, since the one that covers it has its own.
+  needed = only_where(are_needed(drafts.map(each => each.meaning.node)), drafts)
+  if needed.size <= limits.max_patterns { needed } else { none }
+}
+
+// Splits a tree at its choices until each piece fits or has no choice left. Returns none as soon as
+// there are far too many pieces.
+fn split(whole: Rewrite, target: Dialect, limits: Limits) -> List<Draft>? {
+  claim if result is some(drafts) {
+    stand_for(drafts, whole.node) and every each in drafts { keeps_losses(each.meaning, whole) }
   }
 
   var pending: List<Rewrite> = [whole], drafts = List<Draft>()
@@ -87,9 +103,7 @@ fn divide(whole: Rewrite, target: Dialect, limits: Limits) -> List<Draft>? {
 
     invariant every each in pending { is_honest(each, whole.node) and keeps_losses(each, whole) }
     invariant every each in drafts {
-      is_honest(each.meaning, whole.node)
-        and keeps_losses(each.meaning, whole)
-        and each.is_finished(limits.max_length)
+      is_honest(each.meaning, whole.node) and keeps_losses(each.meaning, whole)
     }
 
     if (drafts.size + pending.size) / slack >= limits.max_patterns { return none }
@@ -97,19 +111,15 @@ fn divide(whole: Rewrite, target: Dialect, limits: Limits) -> List<Draft>? {
 
     piece = next.then(place_runs(next.node, target))
     attempt = draft(piece, target, limits.max_length)
-    if attempt.fits(limits.max_length) {
-      drafts.push(attempt)
-    } else if halves(piece.node, target) is some((first, second)) {
+    if not attempt.fits(limits.max_length) and halves(piece.node, target) is some((first, second)) {
       pending.push(Rewrite { node: second, lost: piece.lost })
       pending.push(Rewrite { node: first, lost: piece.lost })
     } else {
-      drafts.push(shortened(piece, target, limits.max_length))
+      drafts.push(attempt)
     }
   }
 
-  // A draft that's left out takes its losses with it, since the one that covers it has its own.
-  needed = only_where(are_needed(drafts.map(each => each.meaning.node)), drafts)
-  if needed.size <= limits.max_patterns { needed } else { none }
+  drafts
 }
 
 spec fn keeps_losses(piece: Rewrite, whole: Rewrite) -> Bool {

@@ -93,7 +93,7 @@ fn absorbs(node: Node, neighbor: Node) -> Bool {
   }
 }
 
-fn can_be_empty(node: Node) -> Bool {
+pub fn can_be_empty(node: Node) -> Bool {
   claim if result {
     every text: List<Char>, at: Int {
       if 0 <= at <= text.size { spans(node, text, at, at) }
