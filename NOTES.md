@@ -12,3 +12,16 @@
 4. A translation fits my size limit, and gets there by widening and never by dropping an alternative.
 5. Simplifying my pattern doesn't change what it matches.
 6. The second check accepts just the strings that my pattern matches.
+
+## Other rules that a user would notice
+- An escape makes any character literal, even an ordinary one. A divider or a closing mark outside a group or a class is literal.
+- A pattern is refused if it ends in an escape, leaves a class or a group open, has a backward range, has a run where its dialect allows none, or nests groups over 100 deep.
+- Classes have no POSIX names, so `[[:alpha:]]` is a class and then a `]`. A leading `]` can start a range, as in POSIX and unlike in SQLite. Neither form is ever written.
+- Where case is ignored, `[^a]` matches neither "a" nor "A".
+- Stars in a row are one run, unless they're a globstar. Stars on both sides of a group's edge never join into one.
+- `a/**` matches "a/" but not "a". A globstar is refused if a group hides whether it's a whole segment, as in `{a,b/}**` or `{a/**,b}/c`.
+- A dialect with a globstar has to have a separator, allow runs anywhere and match whole strings.
+- When alternatives don't fit, the earliest are kept apart, and those that start most alike are merged first.
+- A pattern that's too long keeps its start, or its end if the target can only match suffixes.
+- A target whose runs go only at the ends gets the longest stretch between runs that it can match.
+- `simplify` returns the pattern as it is if it finds no exact spelling that's as short.
