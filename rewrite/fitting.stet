@@ -102,9 +102,6 @@ fn split(whole: Rewrite, target: Dialect, limits: Limits) -> List<Draft>? {
     }
 
     invariant every each in pending { is_honest(each, whole.node) and keeps_losses(each, whole) }
-    invariant every each in drafts {
-      is_honest(each.meaning, whole.node) and keeps_losses(each.meaning, whole)
-    }
 
     if (drafts.size + pending.size) / slack >= limits.max_patterns { return none }
     if next.node is :choice([]) { continue }
@@ -140,7 +137,6 @@ fn halves(node: Node, target: Dialect) -> (Node, Node)? {
   (front, back) = (parts[..at], parts[at + 1..])
   (left, right) = (regrouped(options[..options.size / 2]), regrouped(options[options.size / 2..]))
 
-  prove parts == front + [parts[at]] + back
   proof laws.distributes(front, parts[at], [left], [right], back)
   (sequence(front + [left] + back), sequence(front + [right] + back))
 }

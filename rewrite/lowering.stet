@@ -4,7 +4,6 @@ import ../syntax/dialect { Dialect, digits, segment_separator, wildcard_chars }
 import ../syntax/letter_case { cases_of, with_other_cases }
 import ../syntax/spelling { spell_set }
 import ../tree/chars { CharSet, most_cases }
-import ../tree/laws
 import ../tree/nodes { Node, covers, is_equivalent }
 import ./losses { Loss, Rewrite, any_of, blurred, in_order, widened }
 
@@ -43,7 +42,6 @@ fn without_globstar(separator: Char) -> Node {
   claim is_equivalent(result, :segments(separator))
 
   (anything, end) = (Node.run(CharSet.full()), Node.one(CharSet.single(separator)))
-  proof laws.sequence_of_two(anything, end)
   :choice([:sequence([]), :sequence([anything, end])])
 }
 

@@ -18,9 +18,7 @@ internal fn limit_branches(node: Node, budget: Int, lowering: Lowering) -> Rewri
     :one(_) | :run(_) | :segments(_) => Rewrite { node }
     // Earlier choices are served first, since an index can only use the start of a pattern.
     :sequence(parts) => {
-      for at, part in parts {
-        invariant are_faithful(done, parts[..at])
-
+      for part in parts {
         limited = limit_branches(part, left, lowering)
         left /= branch_count(limited.node)
         done.push(limited)
@@ -31,8 +29,6 @@ internal fn limit_branches(node: Node, budget: Int, lowering: Lowering) -> Rewri
     :choice(options) if options.size > budget => merge_into(options, budget, lowering)
     :choice(options) => {
       for at, option in options {
-        invariant are_faithful(done, options[..at])
-
         limited = limit_branches(option, left - (options.size - at - 1), lowering)
         left -= branch_count(limited.node)
         done.push(limited)
@@ -152,9 +148,6 @@ fn by_position(left: [Node], right: [Node]) -> Node? {
   if left.size != right.size { return none }
   var parts = List<Node>()
   for at in 0..left.size {
-    invariant parts.size == at
-    invariant every i, part in parts { covers(part, left[i]) and covers(part, right[i]) }
-
     :one(a) = left[at] else return none
     :one(b) = right[at] else return none
     parts.push(:one(a.union(b)))

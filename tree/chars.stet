@@ -83,11 +83,7 @@ fn merged(sorted: [Span]) -> List<Span> {
   claim every position: Rank { hold(result, position) == hold(sorted, position) }
 
   var spans = List<Span>()
-  for at, span in sorted {
-    invariant are_apart(spans)
-    invariant spans.is_empty() or (at > 0 and spans[spans.size - 1].first <= sorted[at - 1].first)
-    invariant every position: Rank { hold(spans, position) == hold(sorted[..at], position) }
-
+  for span in sorted {
     if spans.last() is some(top) and span.first <= top.last + 1 {
       spans[spans.size - 1] = Span { first: top.first, last: max(top.last, span.last) }
     } else {
@@ -110,7 +106,6 @@ pub fn CharSet.complement(self) -> CharSet {
   var gaps = List<Span>(), next = 0
   for at, span in @spans {
     invariant next == if at == 0 { 0 } else { @spans[at - 1].last + 1 }
-    invariant are_apart(gaps) and every gap in gaps { gap.last + 1 < next }
     invariant every position: Rank {
       hold(gaps, position) == (position < next and not hold(@spans, position))
     }

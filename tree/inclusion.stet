@@ -30,7 +30,6 @@ fn lines_up(wide: [Node], narrow: [Node]) -> Bool {
 
   var used: Size = 0, done: Size = 0, used_at_run: Size = 0, done_at_run: Size = 0
   while used < wide.size or done < narrow.size {
-    invariant used_at_run <= used <= wide.size and done_at_run <= done <= narrow.size
     invariant used_at_run == 0 or wide[used_at_run - 1] is :run(_)
     invariant covers_in_order(wide[..used], narrow[..done])
     invariant covers_in_order(wide[..used_at_run], narrow[..done_at_run])

@@ -35,12 +35,6 @@ pub proof fn last_two(parts: [Node], next: Node, both: Node) {
 
 pub proof fn sequence_of_two(first: Node, second: Node) {
   claim is_pair(:sequence([first, second]), first, second)
-
-  prove every text: List<Char>, from: Int, to: Int {
-    spans_in_order([first], text, from, to) == spans(first, text, from, to)
-  }
-
-  prove [first, second][..1] == [first]
 }
 
 pub proof fn run_commutes_with_one(set: CharSet) {
@@ -55,11 +49,6 @@ pub proof fn run_commutes_with_one(set: CharSet) {
         and spans(:one(set), text, to - 1, to)
     }
   }
-
-  prove every text: List<Char>, from: Int, to: Int {
-    spans(:sequence([:one(set), :run(set)]), text, from, to)
-      == (from < to and spans(:run(set), text, from, to))
-  }
 }
 
 pub proof fn segments_then_run(separator: Char, set: CharSet) {
@@ -72,19 +61,7 @@ pub proof fn segments_then_run(separator: Char, set: CharSet) {
         spans(:segments(separator), text, from, middle) and spans(:run(set), text, middle, to)
       }
     }
-  } by {
-    middle = last_segment_start(separator, text, from, to)
-    prove spans(:segments(separator), text, from, middle) and spans(:run(set), text, middle, to)
   }
-}
-
-spec fn last_segment_start(separator: Char, text: [Char], from: Int, to: Int) -> Int {
-  require 0 <= from <= to <= text.size
-  claim from <= result <= to and (result == from or text[result - 1] == separator)
-  claim every at in result..to { text[at] != separator }
-
-  if to == from or text[to - 1] == separator { return to }
-  last_segment_start(separator, text, from, to - 1)
 }
 
 pub proof fn part_by_part(wide: [Node], narrow: [Node]) {
@@ -108,9 +85,7 @@ pub proof fn replaced(parts: [Node], from: Int, to: Int, wider: Node) {
   require 0 <= from <= to <= parts.size and covers_in_order([wider], parts[from..to])
   claim covers_in_order(parts[..from] + [wider] + parts[to..], parts)
 
-  side_by_side(parts[..from], parts[..from], [wider], parts[from..to])
   side_by_side(parts[..from] + [wider], parts[..from] + parts[from..to], parts[to..], parts[to..])
-  prove parts[..from] + parts[from..to] + parts[to..] == parts
 }
 
 // A sequence matches with `either` in its middle just when it does with `left` or `right` there.
@@ -139,10 +114,7 @@ pub proof fn in_the_middle(front: [Node], wide: Node, narrow: Node, back: [Node]
     covers_in_order(front + [wide] + back, front + [narrow] + back)
   }
 
-  if covers(wide, narrow) {
-    side_by_side(front, front, [wide], [narrow])
-    side_by_side(front + [wide], front + [narrow], back, back)
-  }
+  if covers(wide, narrow) { side_by_side(front, front, [wide], [narrow]) }
 }
 
 // A text is all inside a set, or has a first character that's outside it.

@@ -29,7 +29,6 @@ fn advance(node: Node, text: [Char], starts: [Bool]) -> List<Bool> {
     :sequence(parts) => {
       var ends = copy starts
       for at, part in parts {
-        invariant ends.size == starts.size
         invariant every to in 0..=text.size {
           ends[to]
             == any from in 0..=to { starts[from] and spans_in_order(parts[..at], text, from, to) }
@@ -43,7 +42,6 @@ fn advance(node: Node, text: [Char], starts: [Bool]) -> List<Bool> {
     :choice(options) => {
       var ends = List.filled(starts.size, false)
       for at, option in options {
-        invariant ends.size == starts.size
         invariant every to in 0..=text.size {
           ends[to] == any from in 0..=to {
             starts[from] and any i in 0..at { spans(options[i], text, from, to) }
@@ -67,14 +65,7 @@ fn advance_run(set: CharSet, text: [Char], starts: [Bool]) -> List<Bool> {
   }
 
   var ends: List<Bool> = [starts[0]]
-  for at, char in text {
-    invariant ends.size == at + 1
-    invariant every to in 0..=at {
-      ends[to] == any from in 0..=to { starts[from] and spans(:run(set), text, from, to) }
-    }
-
-    ends.push(starts[at + 1] or (ends[at] and set.has(char)))
-  }
+  for at, char in text { ends.push(starts[at + 1] or (ends[at] and set.has(char))) }
 
   ends
 }

@@ -12,6 +12,7 @@ pub fn are_needed(nodes: [Node]) -> List<Bool> {
   index = StartIndex(nodes)
   var is_needed = List.filled(nodes.size, true)
   for at, node in reverse nodes {
+    // A tree is only dropped for one that's still needed, so two can't drop each other.
     invariant is_needed.size == nodes.size and cover_the_rest(is_needed, nodes)
 
     if index.rivals(at)

@@ -121,12 +121,7 @@ fn add_options(edit flat: List<Node>, options: [Node]) {
       == (any_spans(old flat, text, from, to) or any_spans(options, text, from, to))
   }
 
-  for at, option in options {
-    invariant every text: List<Char>, from: Int, to: Int {
-      any_spans(flat, text, from, to)
-        == (any_spans(old flat, text, from, to) or any_spans(options[..at], text, from, to))
-    }
-
+  for option in options {
     if option is :choice(inner) { add_options(edit flat, inner) } else { flat.push(option) }
   }
 }
