@@ -10,15 +10,21 @@ import local/wildcards/dialects
 fn main() {
   pattern = wildcards.parse("sale_*.csv", dialects.stars)
 
-  // exact(any_of(["sale\\_%.csv"]))
-  Console.print("{pattern.translate(dialects.sql_like)}")
+  if pattern.translate(dialects.sql_like) is :exact(:any_of([like])) {
+    Console.print(like)  // sale\_%.csv
+  }
 
   // A dialect of your own, whose only wildcard is a star at the end.
   store = Dialect(Syntax { any_run: '*', run_places: :end })
   translation = pattern.translate(store, Limits { max_patterns: 4, max_length: 64 })
+  match translation.filter() {
+    :any_of(patterns) => Console.print("ask for {patterns.join(" or ")}")  // ask for sale_*
+    :everything => Console.print("ask for every key")
+  }
 
-  // wider(any_of(["sale_*"]), [wildcard_position])
-  Console.print("{translation}")
+  if translation is :wider(_, lost) {
+    for loss in lost { Console.print(loss.name) }  // wildcard_position
+  }
 
   // Say that the store found these. The second check leaves ["sale_may.csv"].
   var found: List<Text> = ["sale_may.csv", "sale_may.pdf"]
