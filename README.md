@@ -76,6 +76,6 @@ A pattern is read into a tree, the tree is rewritten, and the results are writte
 Reading and writing are only tested, and that includes escaping literals and folding case. The tests try the rules from end to end against an independent matcher, on thousands of made-up dialects. Also only tested: which losses are named, that a translation is exact when it can be, how narrow a wider one is, and that a call ends without a panic.
 
 ## Cost
-An everyday pattern takes well under a millisecond to translate. With the default limits, a group of 10,000 names takes about 0.2 s, and the slowest patterns of 100 KB that start their alternatives with literal text took under 3 s. Alternatives that share all their text before a wildcard, as in `{*.a,*.b}`, are compared in pairs, so limit the length of patterns from strangers. `matches` never backtracks.
+An everyday pattern takes well under a millisecond to translate. With the default limits, a group of 10,000 names or extensions takes under a second, and the slowest other pattern of 100 KB that we tried took 3 s. But alternatives that only differ between their wildcards, as in `{*a*,*b*}`, are compared in pairs, which is slow for thousands of them. So limit the length of patterns from strangers. `matches` never backtracks.
 
 Set the limits to what your target really takes, since they're used to stay exact: `[^a]` is a million alternatives.

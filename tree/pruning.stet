@@ -9,14 +9,16 @@ import ./nodes { Node, covers }
 pub fn are_needed(nodes: [Node]) -> List<Bool> {
   claim result.size == nodes.size and cover_the_rest(result, nodes)
 
-  index = StartIndex(nodes)
+  by_start = EdgeIndex(nodes.map(node => literal_edge(node, :start)))
+  by_end = EdgeIndex(nodes.map(node => literal_edge(node, :end)))
   var is_needed = List.filled(nodes.size, true)
   for at, node in reverse nodes {
     // A tree is only dropped for one that's still needed, so two can't drop each other.
     invariant is_needed.size == nodes.size and cover_the_rest(is_needed, nodes)
 
-    if index.rivals(at)
-        .any(rival => rival != at and is_needed[rival] and includes(nodes[rival], node)) {
+    (same_start, same_end) = (by_start.rivals(at), by_end.rivals(at))
+    rivals = if same_start.size <= same_end.size { same_start } else { same_end }
+    if rivals.any(rival => rival != at and is_needed[rival] and includes(nodes[rival], node)) {
       is_needed[at] = false
     }
   }
@@ -45,32 +47,38 @@ pub fn only_where<T: Copy + Equal>(is_needed: [Bool], items: [T]) -> List<T> {
   kept
 }
 
-// Files trees by the literal text that they start with.
-type StartIndex { starts: List<List<Char>>, sizes: Set<Int>, by_start: Map<List<Char>, List<Int>> }
+// Files trees by the literal text at one of their ends.
+type EdgeIndex { edges: List<List<Char>>, sizes: Set<Int>, by_edge: Map<List<Char>, List<Int>> }
 
-fn StartIndex.new(nodes: [Node]) -> StartIndex {
-  starts = nodes.map(node => literal_start(node))
-  var by_start = Map<List<Char>, List<Int>>()
-  for at, start in starts { by_start.get_or_insert(start, []).push(at) }
-  StartIndex { sizes: Set.of(starts.map(start => start.size)), starts, by_start }
+fn EdgeIndex.new(take edges: List<List<Char>>) -> EdgeIndex {
+  var by_edge = Map<List<Char>, List<Int>>()
+  for at, edge in edges { by_edge.get_or_insert(edge, []).push(at) }
+  EdgeIndex { sizes: Set.of(edges.map(edge => edge.size)), edges, by_edge }
 }
 
-// The trees that might include this one, because its literal start begins with theirs.
-fn StartIndex.rivals(self, at: Int) -> List<Int> {
-  start = @starts[at]
+// The trees that might include this one, because its literal text begins with theirs.
+fn EdgeIndex.rivals(self, at: Int) -> List<Int> {
+  edge = @edges[at]
   var rivals = List<Int>()
   for size in @sizes {
-    if size <= start.size and @by_start.get(start[..size]) is some(found) { rivals.extend(found) }
+    if size <= edge.size and @by_edge.get(edge[..size]) is some(found) { rivals.extend(found) }
   }
 
   rivals
 }
 
-fn literal_start(node: Node) -> List<Char> {
+type Side = start | end
+
+// The literal text at one end of a tree, from the outside in.
+fn literal_edge(node: Node, side: Side) -> List<Char> {
   :sequence(parts) = node else return [literal_of(node) else return []]
-  var start = List<Char>()
-  for part in parts { start.push(literal_of(part) else break) }
-  start
+  var edge = List<Char>()
+  for step in 0..parts.size {
+    at = if side == :start { step } else { parts.size - 1 - step }
+    edge.push(literal_of(parts[at]) else break)
+  }
+
+  edge
 }
 
 // The character that a node matches, if it matches only one apart from case.
