@@ -64,6 +64,7 @@ pub fn Translation.filter(self) -> read Filter {
 
 pub fn Translation.needs_second_check(self) -> Bool { self is :wider(_, _) }
 
+// Rewrites the pattern for the target. What the target can't say within the limits is widened.
 pub fn Pattern.translate(self, target: Dialect, limits: Limits = Limits {}) -> Translation {
   claim if result.filter() is :any_of(patterns) {
     patterns.size <= limits.max_patterns

@@ -1,7 +1,6 @@
 // Runs the stages of a translation, and divides the result among patterns that fit the limits.
 
 import ../syntax/dialect { Dialect }
-import ../tree/inclusion { includes }
 import ../tree/laws
 import ../tree/nodes { Node, covers, spans }
 import ../tree/pruning { are_needed, only_where }
@@ -57,6 +56,7 @@ pub fn fit(node: Node, source: Dialect, target: Dialect, limits: Limits) -> List
   whole = placed.then(trimmed(placed.node, target, limits.max_length))
   if divide(whole, target, limits) is some(drafts) { return drafts }
 
+  // How many branches fit in a pattern's groups depends on their lengths, so try fewer and fewer.
   loop {
     decreases budget
 

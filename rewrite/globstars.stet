@@ -5,7 +5,7 @@ import ../syntax/dialect { Dialect, segment_separator }
 import ../syntax/writing { ends_segment }
 import ../tree/chars { CharSet }
 import ../tree/laws
-import ../tree/nodes { Node, is_equivalent, spans }
+import ../tree/nodes { Node, is_equivalent }
 
 internal fn align_globstars(node: Node, target: Dialect, starts_segment: Bool = true) -> Node {
   claim is_equivalent(result, node)

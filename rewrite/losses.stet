@@ -5,7 +5,7 @@ import ../syntax/dialect { Dialect, wildcard_chars }
 import ../tree/chars { CharSet }
 import ../tree/inclusion { includes, stays_within }
 import ../tree/laws
-import ../tree/nodes { Node, covers, spans, spans_in_order }
+import ../tree/nodes { Node, covers }
 import ../tree/simplify
 
 pub table Loss      | explanation: Str {

@@ -3,9 +3,9 @@
 
 import ../syntax/dialect { Dialect }
 import ../tree/laws
-import ../tree/nodes { Node, any_spans, covers, is_equivalent, spans }
+import ../tree/nodes { Node, any_spans, covers }
 import ../tree/simplify { choice, parts_of, sequence }
-import ./losses { Rewrite, any_of, are_faithful, blurred, in_order, widened }
+import ./losses { Rewrite, any_of, blurred, in_order, widened }
 import ./lowering { Lowering }
 
 // `lowering` is for the sets that merging makes, and mustn't turn them back into alternatives.

@@ -1,7 +1,7 @@
 // Tries the rules of NOTES.md from end to end, so that reading and writing are covered too.
 
 import random { Rng }
-import wildcards { Dialect, Filter, Limits, Translation, parse, simplify }
+import wildcards { Dialect, Limits, parse, simplify }
 import wildcards/dialects
 import ./model { Model }
 import ./samples { pick, some_dialect, some_pattern, text_near }

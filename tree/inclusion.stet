@@ -3,7 +3,7 @@
 
 import ./chars { CharSet }
 import ./laws
-import ./nodes { Node, covers, covers_in_order, spans, spans_in_order }
+import ./nodes { Node, covers, covers_in_order }
 
 pub fn includes(wide: Node, narrow: Node) -> Bool {
   claim if result { covers(wide, narrow) }
