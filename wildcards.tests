@@ -101,3 +101,8 @@ test "an implied run absorbs a written one that's next to it" {
     Dialect(Syntax { ..dialects.stars.syntax, run_places: :start, extent: :suffix, separator: '.' })
   expect parse("*?a", suffixes).translate(suffixes) == exact(["?a"])
 }
+
+test "a leading run stays first when the wildcard after it becomes a choice" {
+  suffixes = Dialect(Syntax { any_char: '?', extent: :suffix, separator: '/' })
+  expect from_stars("*?a", suffixes) == exact(["?a", "/a"])
+}

@@ -10,7 +10,7 @@ import ./globstars { align_globstars }
 import ./losses { Rewrite }
 import ./lowering { Lowering }
 import ./merging { limit_branches }
-import ./placing { place_runs }
+import ./placing { place_runs, run_first }
 
 pub type Limit = Int where it >= 1
 
@@ -51,7 +51,9 @@ pub fn fit(node: Node, source: Dialect, target: Dialect, limits: Limits) -> List
   }
 
   lowering = Lowering { source, target, max_class_length: limits.max_length, max_options: budget }
-  lowered = lowering.lower(node)
+
+  // A run can't be moved back to the start once the `?` before it has become a choice.
+  lowered = lowering.lower(:sequence(run_first(parts_of(node))))
   placed = lowered.then(place_runs(align_globstars(lowered.node, target), target))
   whole = placed.then(trimmed(placed.node, target, limits.max_length))
   if divide(whole, target, limits) is some(drafts) { return drafts }

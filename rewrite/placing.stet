@@ -73,7 +73,7 @@ fn at_segment_starts(parts: [Node], target: Dialect) -> List<Node> {
 }
 
 // Turns `?*a` back into `*?a`.
-fn run_first(parts: [Node]) -> List<Node> {
+internal fn run_first(parts: [Node]) -> List<Node> {
   claim is_equivalent_in_order(result, parts)
 
   at = parts.find_where(part => part is :run(_)) else return parts
