@@ -106,3 +106,8 @@ test "a leading run stays first when the wildcard after it becomes a choice" {
   suffixes = Dialect(Syntax { any_char: '?', extent: :suffix, separator: '/' })
   expect from_stars("*?a", suffixes) == exact(["?a", "/a"])
 }
+
+test "a negated class can stand in for a missing wildcard" {
+  no_ranges = Dialect(Syntax { classes: Classes { range: none } })
+  expect from_stars("a?", no_ranges) == exact(["a[^0]", "a0"])
+}

@@ -57,7 +57,7 @@ fn Lowering.exactly(self, set: CharSet) -> Node? {
   claim if result is some(node) { is_equivalent(node, :one(set)) }
 
   if @can_spell(set) { return :one(set) }
-  pieces = try (@split_off_separator(set) else @split_into_literals(set))
+  pieces = try (@split_in_two(set) else @split_into_literals(set))
   :choice(pieces.map(piece => Node.one(piece)))
 }
 
@@ -67,16 +67,16 @@ spec fn make_up(pieces: [CharSet], set: CharSet) -> Bool {
   }
 }
 
-fn Lowering.split_off_separator(self, set: CharSet) -> List<CharSet>? {
+// Splits off the separator, which no class can match. If there's none it tries a zero, since a
+// target with neither `?` nor ranges can still match any character as `[^0]` or `0`.
+fn Lowering.split_in_two(self, set: CharSet) -> List<CharSet>? {
   claim if result is some(pieces) { make_up(pieces, set) }
 
-  separator = set.without(wildcard_chars(@target))
-  rest = set.without(separator)
-  if @max_options >= 2 and @can_spell(rest) and @can_spell(separator) {
-    [rest, separator]
-  } else {
-    none
-  }
+  char = @target.syntax.separator else '0'
+  if @max_options < 2 or not set.has(char) { return none }
+  odd = CharSet.single(char)
+  rest = set.without(odd)
+  if @can_spell(rest) and @can_spell(odd) { [rest, odd] } else { none }
 }
 
 fn Lowering.split_into_literals(self, set: CharSet) -> List<CharSet>? {
