@@ -111,3 +111,66 @@ test "a negated class can stand in for a missing wildcard" {
   no_ranges = Dialect(Syntax { classes: Classes { range: none } })
   expect from_stars("a?", no_ranges) == exact(["a[^0]", "a0"])
 }
+
+fn from_sqlite(text: Str, target: Dialect, limits: Limits = Limits {}) -> Translation {
+  parse(text, dialects.sqlite_glob).translate(target, limits)
+}
+
+// Whether the target finds a text, by patterns that have to be free of U+0000.
+fn finds(patterns: [Text], target: Dialect, text: Str) -> Bool {
+  expect not patterns.any(pattern => pattern.contains("\u{0}"))
+  patterns.any(pattern => parse(pattern, target).matches(text))
+}
+
+test "a class that matches U+0000 is written without it" {
+  :exact(:any_of([glob])) = from_sqlite("*[^ -~]*", dialects.sqlite_glob) else panic("not exact")
+  expect finds([glob], dialects.sqlite_glob, each("café.txt", "a\u{0}"))
+  expect not finds([glob], dialects.sqlite_glob, each("cafe.txt", "a]^-b", ""))
+}
+
+test "a path glob loses nothing more for being written without U+0000" {
+  :wider(:any_of([glob]), [:separator]) =
+    from_glob("**/*[! -~]*", dialects.sqlite_glob) else panic("only the separator should be lost")
+  expect finds([glob], dialects.sqlite_glob, "docs/café.txt")
+  expect not finds([glob], dialects.sqlite_glob, "docs/cafe.txt")
+}
+
+test "a class that leaves out U+0000 is written without it" {
+  :exact(:any_of([glob])) =
+    from_sqlite("[!-\u{10ffff}]x", dialects.sqlite_glob) else panic("not exact")
+  expect finds([glob], dialects.sqlite_glob, each("ax", "]x"))
+  expect not finds([glob], dialects.sqlite_glob, each(" x", "\u{0}x"))
+}
+
+expect simplify("[\u{1}-\u{10ffff}]x", dialects.sqlite_glob) == "[\u{1}-\u{10ffff}]x"
+
+test "a class that can't be written without U+0000 is widened" {
+  no_negators = Dialect(Syntax { any_run: '*', any_char: '?', classes: Classes { negators: "" } })
+  expect from_sqlite("[^a]x", no_negators) == wider(["?x"], [:class])
+  expect from_sqlite("[^\u{2}-\u{10ffff}]x", dialects.sql_like) == wider(["_x"], [:class])
+}
+
+test "a missing wildcard takes more patterns, and not a U+0000" {
+  target = Dialect(Syntax { any_run: '*', classes: Classes {} })
+  :exact(:any_of(patterns)) = from_stars("a?c", target) else panic("not exact")
+  expect finds(patterns, target, each("abc", "a0c", "a\u{0}c"))
+  expect not finds(patterns, target, each("ac", "abbc"))
+}
+
+test "a U+0000 that was asked for is passed on" {
+  expect from_stars("user\u{0}*", dialects.prefix) == exact(["user\u{0}"])
+  expect from_glob("\{\u{0},a}", dialects.sql_like) == exact(["\u{0}", "a"])
+  expect from_glob("\{[!\u{1}-\u{10ffff}],a}", dialects.sql_like) == exact(["\u{0}", "a"])
+
+  fields = Dialect(Syntax { any_char: '?', separator: '\u{0}' })
+  expect from_stars("a?", fields) == exact(["a?", "a\u{0}"])
+  expect parse("a?", fields).translate(dialects.sqlite_glob) == exact(["a[^\u{0}]"])
+}
+
+test "a spelling that never needed U+0000 isn't affected by avoiding it" {
+  expect from_sqlite("*[^0-9]*", dialects.sqlite_glob) == exact(["*[^0-9]*"])
+  expect from_sqlite("[0-z]", dialects.sqlite_glob) == exact([`[]0-\_-z^]`])
+  expect from_sqlite("abc[^ -~]", dialects.sqlite_glob, Limits { max_length: 11 })
+    == wider(["abc*"], [:length])
+  expect simplify("[^ -~]**abcdefg", dialects.sqlite_glob) == "[^ -~]**abcdefg"
+}
