@@ -12,6 +12,7 @@
 4. A translation fits my size limit, and gets there by widening and never by dropping an alternative.
 5. Simplifying my pattern doesn't change what it matches.
 6. The second check accepts just the strings that my pattern matches.
+7. A pattern that I get back has no U+0000 that I didn't ask for.
 
 ## Other rules that a user would notice
 - An escape makes any character literal, even an ordinary one. A divider or a closing mark outside a group or a class is literal.

@@ -104,6 +104,19 @@ pub fn Model.matches(self, text: Str) -> Bool {
   false
 }
 
+// Whether one of the pattern's classes matches U+0000 and nothing else.
+pub fn Model.has_class_of_nul(self) -> Bool {
+  @branches.any(branch => branch.any(piece => {
+    :class(_, ranges) = piece else return false
+
+    // Another member would be in a range, or just after a range, the separator or U+0000.
+    ends = ranges.map(range => range.1) + ['\u{0}', @syntax.separator else '\u{0}']
+    others =
+      (ends + ends.filter_map(end => Char.of(u32(Int(end) + 1)))).filter(char => char != '\u{0}')
+    @accepts(piece, '\u{0}') and not others.any(char => @accepts(piece, char))
+  }))
+}
+
 fn Model.rest_matches(self, branch: [Piece], at: Int, text: [Char]) -> Bool {
   piece = branch.get(at) else return text.is_empty()
   :stars(count) = piece else return text.size > 0

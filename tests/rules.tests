@@ -4,7 +4,7 @@ import random { Rng }
 import wildcards { Dialect, Limits, parse, simplify }
 import wildcards/dialects
 import ./model { Model }
-import ./samples { pick, some_dialect, some_pattern, text_near }
+import ./samples { some_dialect, some_limits, some_pattern, text_near }
 
 const rounds = 20
 
@@ -12,11 +12,7 @@ test "a translation misses nothing, and an exact one matches nothing extra" (see
   var rng = random.new(seed)
   for _ in 0..rounds {
     (source, target) = (some_dialect(edit rng), some_dialect(edit rng))
-    limits = Limits {
-      max_patterns: pick(edit rng, [1, 2, 3, 16]),
-      max_length: pick(edit rng, [1, 3, 6, 12, 60, 60]),
-    }
-
+    limits = some_limits(edit rng)
     pattern = some_pattern(edit rng, source.syntax)
     check_translation(edit rng, pattern, source, target, limits)
   }
@@ -65,6 +61,24 @@ test "a simplified pattern matches what the original does" (seed: Int) {
         expect simpler.matches(text) == original.matches(text)
       }
     }
+  }
+}
+
+test "a pattern that's returned has no U+0000 that wasn't asked for" (seed: Int) {
+  var rng = random.new(seed)
+  for _ in 0..rounds {
+    (source, target) = (some_dialect(edit rng), some_dialect(edit rng))
+    pattern = some_pattern(edit rng, source.syntax)
+    parsed = parse(pattern, source) catch _ { continue }
+    if pattern.has(0) or Model(pattern, source.syntax).has_class_of_nul() { continue }
+
+    // The separator is the only place where a made-up dialect has a U+0000.
+    if source.syntax.separator == '\u{0}' { continue }
+    expect not simplify(pattern, source).has(0)
+
+    if target.syntax.separator == '\u{0}' { continue }
+    :any_of(patterns) = parsed.translate(target, some_limits(edit rng)).filter() else continue
+    for written in patterns { expect not written.has(0) }
   }
 }
 

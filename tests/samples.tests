@@ -1,11 +1,22 @@
 // Makes up dialects, patterns and texts from few enough characters that they often collide.
 
 import random { Rng }
-import wildcards { Alternatives, Case, Classes, Dialect, Extent, Globstar, RunPlaces, Syntax }
+import wildcards {
+  Alternatives, Case, Classes, Dialect, Extent, Globstar, Limits, RunPlaces, Syntax,
+}
 import ./model { Model }
 
 const common: List<Char> = "aab/".char_list()
-const awkward: List<Char> = (`AB.17*?%_#[]!^-\{},+ékK` + "É\u{212a}").char_list()
+const awkward: List<Char> = (`AB.17*?%_#[]!^-\{},+ékK` + "É\u{212a}\u{0}\u{1}").char_list()
+
+// These start or stop just short of U+0000, so that a class or its opposite has it as an end.
+const wide_ranges: List<Text> = [
+  " -~",
+  "!-\u{10ffff}",
+  "\u{1}-\u{10ffff}",
+  "\u{2}-\u{10ffff}",
+  "\u{1}-Ac-\u{10ffff}",
+]
 
 pub fn pick<T: Copy>(edit rng: Rng, items: [T]) -> T { items[rng.below(items.size)] }
 
@@ -36,11 +47,18 @@ pub fn some_dialect(edit rng: Rng) -> Dialect {
       escape: maybe(edit rng, 0.7, ['\\', '!']),
       reserved: pick(edit rng, ["", "+-"]),
       case: maybe(edit rng, 0.5, Case.all) else :sensitive,
-      separator: maybe(edit rng, 0.5, ['/', '/', '.']),
+      separator: maybe(edit rng, 0.5, ['/', '/', '/', '/', '.', '.', '\u{0}']),
       globstar: maybe(edit rng, 0.6, Globstar.all),
     }
 
     return Dialect(syntax) catch _ { continue }
+  }
+}
+
+pub fn some_limits(edit rng: Rng) -> Limits {
+  Limits {
+    max_patterns: pick(edit rng, [1, 2, 3, 16]),
+    max_length: pick(edit rng, [1, 3, 6, 9, 12, 60, 60]),
   }
 }
 
@@ -55,7 +73,7 @@ pub fn some_pattern(edit rng: Rng, syntax: Syntax, max_pieces: Int = 6) -> Text 
 }
 
 fn some_piece(edit rng: Rng, syntax: Syntax, max_pieces: Int) -> Text? {
-  match rng.below(14) {
+  match rng.below(15) {
     0 | 1 => "{try syntax.any_run}"
     2 => pick(edit rng, ["**", "**/", "/**", "/**/"]).replace("*", "{try syntax.any_run}")
     3 => "{try syntax.any_char}"
@@ -70,6 +88,7 @@ fn some_piece(edit rng: Rng, syntax: Syntax, max_pieces: Int) -> Text? {
         List.filled_by(rng.below(3) + 1, _ => some_pattern(edit rng, syntax, max_pieces / 2))
       "\{{options.join(",")}}"
     }
+    9 if syntax.classes is not none => "[{pick(edit rng, ["", "^"])}{pick(edit rng, wide_ranges)}]"
     else => none
   }
 }
@@ -86,6 +105,7 @@ pub fn text_near(edit rng: Rng, pattern: Model) -> Text {
       :literal(char) if rng.chance(0.8) => "{char}"
       :literal(char) if rng.chance(0.5) => "{char.upper_ascii()}"
       :class(false, ranges) if rng.chance(0.7) => "{pick(edit rng, ranges).1}"
+      :class(_, _) | :any_char if rng.chance(0.1) => "\u{0}"
       :class(_, _) | :any_char => "{some_char(edit rng)}"
       :literal(_) | :stars(_) => some_chars(edit rng)
     }
