@@ -30,10 +30,14 @@ pub type Limits = fitting.Limits
 pub type Loss = losses.Loss
 
 // A pattern that has been read and simplified.
-pub type Pattern { node: Node, source: Dialect }
+pub type Pattern { node: Node, source: Dialect, allows_nul: Bool }
 
 pub fn parse(text: Str, source: Dialect) -> Pattern fails PatternError {
-  Pattern { node: reading.read_pattern(text, source), source }
+  Pattern {
+    node: reading.read_pattern(text, source),
+    source,
+    allows_nul: reading.asks_for_nul(text, source),
+  }
 }
 
 // The second check. Its time is at most the pattern's length times the text's.
@@ -74,7 +78,7 @@ pub fn Pattern.translate(self, target: Dialect, limits: Limits = Limits {}) -> T
   claim if result is :wider(_, lost) { lost.size > 0 }
 
   // The filter has every draft's text, so `fit`'s claims are about what the caller gets.
-  spec fitted = fitting.fit(@node, @source, target, limits)
+  spec fitted = fitting.fit(@node, @source, target, limits, @allows_nul)
   claim if result.filter() is :any_of(patterns) {
     patterns.size == fitted.size and every at, draft in fitted { draft.text == patterns[at] }
   }
@@ -84,7 +88,7 @@ pub fn Pattern.translate(self, target: Dialect, limits: Limits = Limits {}) -> T
     every draft in fitted { covers(@node, draft.meaning.node) }
   }
 
-  drafts = fitting.fit(@node, @source, target, limits)
+  drafts = fitting.fit(@node, @source, target, limits, @allows_nul)
   lost = losses.lost_by(drafts.map(draft => draft.meaning))
   if lost.is_empty() { :exact(filter_of(drafts)) } else { :wider(filter_of(drafts), lost) }
 }

@@ -1,6 +1,6 @@
 // Runs the stages of a translation, and divides the result among patterns that fit the limits.
 
-import ../syntax/dialect { Dialect }
+import ../syntax/dialect { Dialect, mentions_nul, without_nul }
 import ../tree/laws
 import ../tree/nodes { Node, covers, spans }
 import ../tree/pruning { are_needed, only_where }
@@ -37,7 +37,25 @@ spec fn is_honest(piece: Rewrite, whole: Node) -> Bool {
   piece.lost.size > 0 or covers(whole, piece.node)
 }
 
-pub fn fit(node: Node, source: Dialect, target: Dialect, limits: Limits) -> List<Draft> {
+pub fn fit(
+  node: Node,
+  source: Dialect,
+  target: Dialect,
+  limits: Limits,
+  allows_nul: Bool,
+) -> List<Draft> {
+  claim stand_for(result, node)
+  claim result.size <= limits.max_patterns
+  claim every each in result { each.is_finished(limits.max_length) }
+
+  // A ban changes what fits, so it's only imposed on a translation that turns out to need it.
+  usual = run_stages(node, source, target, limits)
+  has_nul = usual.any(each => each.text is some(text) and text.has(0))
+  if not has_nul or allows_nul or mentions_nul(target) { return usual }
+  run_stages(node, source, without_nul(target), limits)
+}
+
+fn run_stages(node: Node, source: Dialect, target: Dialect, limits: Limits) -> List<Draft> {
   claim stand_for(result, node)
   claim result.size <= limits.max_patterns
   claim every each in result { each.is_finished(limits.max_length) }

@@ -1,6 +1,6 @@
 // How a user describes a dialect, and what its wildcards then mean.
 
-import ../tree/chars { CharSet }
+import ../tree/chars { CharSet, nul }
 import ./letter_case { Case, cases_of }
 
 // A dialect has only the features that are given here. With none, a pattern is a literal string.
@@ -78,7 +78,9 @@ DialectError is Shown {
 }
 
 // A syntax that has been checked, so that each of its patterns has one meaning.
-pub type Dialect { pub readonly syntax: Syntax }
+pub type Dialect { pub readonly syntax: Syntax, bans_nul: Bool = false }
+
+Dialect is Equal
 
 pub fn Dialect.new(take syntax: Syntax) -> Dialect fails DialectError {
   check_marks(marks(syntax) + present([syntax.separator]), syntax.case)
@@ -132,6 +134,21 @@ internal fn class_escape(syntax: Syntax) -> Char? {
 internal fn is_special(dialect: Dialect, char: Char) -> Bool {
   marks(dialect.syntax).has(char) or dialect.syntax.reserved.char_list().has(char)
 }
+
+pub fn mentions_nul(dialect: Dialect) -> Bool {
+  is_special(dialect, nul)
+    or dialect.syntax.separator == nul
+    or (dialect.syntax.classes is some(classes) and class_marks(classes).has(nul))
+}
+
+// The same dialect, in which U+0000 can still be matched but can't be written.
+pub fn without_nul(dialect: Dialect) -> Dialect {
+  require not mentions_nul(dialect)
+
+  Dialect { ..dialect, bans_nul: true }
+}
+
+pub fn bans_nul(dialect: Dialect) -> Bool { dialect.bans_nul }
 
 // The characters that `any_run`, `any_char` and classes can match.
 pub fn wildcard_chars(dialect: Dialect) -> CharSet {

@@ -1,9 +1,9 @@
 // Reads a pattern into a simplified tree.
 
-import ../tree/chars { CharSet }
+import ../tree/chars { CharSet, nul }
 import ../tree/nodes { Node }
 import ../tree/simplify
-import ./dialect { Dialect, wildcard_chars }
+import ./dialect { Dialect, mentions_nul, wildcard_chars }
 import ./letter_case { cases_of }
 import ./tokens { PatternError, Token, tokenize }
 
@@ -21,6 +21,15 @@ pub fn read_pattern(text: Str, dialect: Dialect) -> Node fails PatternError {
 
   if dialect.syntax.extent.has_open_end { parts.push(:run(CharSet.full())) }
   simplify.sequence(parts)
+}
+
+// Whether a pattern or its dialect has a U+0000, or one of its classes matches that alone. A tree
+// can't tell, since it has one set for a group such as `{a,b}`.
+pub fn asks_for_nul(text: Str, dialect: Dialect) -> Bool fails PatternError {
+  if text.has(0) or mentions_nul(dialect) { return true }
+  only_nul = CharSet.single(nul)
+  dialect.syntax.classes is not none
+    and tokenize(text, dialect).any(token => token.kind is :set(set) and set == only_nul)
 }
 
 // Reads to the end of the pattern, or of one alternative.

@@ -1,9 +1,9 @@
 // Spells one set of characters in a dialect, as a wildcard, a literal or a class.
 
 import unicode
-import ../tree/chars { CharSet }
+import ../tree/chars { CharSet, nul }
 import ./dialect {
-  Classes, Dialect, class_escape, class_marks, digits, is_special, wildcard_chars,
+  Classes, Dialect, bans_nul, class_escape, class_marks, digits, is_special, wildcard_chars,
   without_separator,
 }
 import ./letter_case { cases_of, with_other_cases }
@@ -17,9 +17,11 @@ pub fn spell_set(set: CharSet, dialect: Dialect, max_length: Int) -> Text? {
   spell_class(set, dialect, max_length)
 }
 
+fn can_list(set: CharSet, dialect: Dialect) -> Bool { not (bans_nul(dialect) and set.has(nul)) }
+
 fn spell_literal(set: CharSet, dialect: Dialect) -> Text? {
   first = try set.first()
-  if set != cases_of(first, dialect.syntax.case) { return none }
+  if set != cases_of(first, dialect.syntax.case) or not can_list(set, dialect) { return none }
 
   // Any member would do, and lower case is the easiest to read.
   char = if set.has(unicode.fold_char(first)) { unicode.fold_char(first) } else { first }
@@ -54,7 +56,8 @@ fn spell_class(set: CharSet, dialect: Dialect, max_length: Int) -> Text? {
 }
 
 fn spell_members(set: CharSet, dialect: Dialect, classes: Classes, max_length: Int) -> Text? {
-  if set.is_empty() or (classes.range is none and set.count() > max_length) { return none }
+  if set.is_empty() or not can_list(set, dialect) { return none }
+  if classes.range is none and set.count() > max_length { return none }
   escape = class_escape(dialect.syntax) else return spell_unescaped(set, classes)
   marks = class_marks(classes)
   spell_ranges(set, classes, char => if marks.has(char) or is_special(dialect, char) {

@@ -5,6 +5,9 @@ const first_surrogate = 0xd800
 const surrogate_count = 0x800
 const rank_count = 0x11_0000 - surrogate_count
 
+// Many engines stop reading a pattern at this character, or refuse it.
+pub const nul: Char = '\u{0}'
+
 // No letter has more forms than θ, which is also Θ, ϑ and ϴ.
 pub const most_cases = 4
 
