@@ -104,6 +104,11 @@ pub fn simplify(text: Str, source: Dialect) -> Text fails PatternError {
   claim if succeeds { result.size <= text.size }
 
   max_length = Limit.of(text.size) else return text
-  translation = parse(text, source).translate(source, Limits { max_patterns: 1, max_length })
-  if translation is :exact(:any_of([simpler])) { simpler } else { text }
+  (pattern, limits) = (parse(text, source), Limits { max_patterns: 1, max_length })
+
+  // As in a translation, U+0000 is only avoided if the usual answer would have one.
+  usual = Pattern { ..pattern, allows_nul: true }.translate(source, limits)
+  :exact(:any_of([simpler])) = usual else return text
+  if not simpler.has(0) { return simpler }
+  if pattern.translate(source, limits) is :exact(:any_of([respelled])) { respelled } else { text }
 }

@@ -174,3 +174,13 @@ test "a spelling that never needed U+0000 isn't affected by avoiding it" {
     == wider(["abc*"], [:length])
   expect simplify("[^ -~]**abcdefg", dialects.sqlite_glob) == "[^ -~]**abcdefg"
 }
+
+test "a class that avoids U+0000 spans marks and separators, so that it still fits" {
+  expect from_sqlite("*[^ -~]*", dialects.sqlite_glob, Limits { max_patterns: 1, max_length: 13 })
+    == exact(["*[^ -~]*"])
+
+  (text, dialect) = ("[\u{1}-\u{10ffff}]x", each(dialects.sqlite_glob, dialects.path_glob))
+  limits = Limits { max_patterns: 1, max_length: text.size }
+  expect parse(text, dialect).translate(dialect, limits) == exact([text])
+  expect simplify("{text}**", dialect) == "{text}*"
+}

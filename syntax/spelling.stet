@@ -58,7 +58,18 @@ fn spell_class(set: CharSet, dialect: Dialect, max_length: Int) -> Text? {
 fn spell_members(set: CharSet, dialect: Dialect, classes: Classes, max_length: Int) -> Text? {
   if set.is_empty() or not can_list(set, dialect) { return none }
   if classes.range is none and set.count() > max_length { return none }
-  escape = class_escape(dialect.syntax) else return spell_unescaped(set, classes)
+  plain = list_members(set, dialect, classes)
+  if not bans_nul(dialect) or classes.range is none { return plain }
+
+  // Avoiding U+0000 costs bytes. A range can save some by spanning the separator, which it won't
+  // match.
+  bridged = set.union(wildcard_chars(dialect).complement())
+  if bridged.ranges().size >= set.ranges().size { return plain }
+  [plain, list_members(bridged, dialect, classes)].min_by(body => body.size)
+}
+
+fn list_members(set: CharSet, dialect: Dialect, classes: Classes) -> Text {
+  escape = class_escape(dialect.syntax) else return spell_unescaped(set, dialect, classes)
   marks = class_marks(classes)
   spell_ranges(set, classes, char => if marks.has(char) or is_special(dialect, char) {
     "{escape}{char}"
@@ -68,13 +79,31 @@ fn spell_members(set: CharSet, dialect: Dialect, classes: Classes, max_length: I
 }
 
 // Without escapes, a class's own marks are members only in certain places.
-fn spell_unescaped(set: CharSet, classes: Classes) -> Text {
-  marks = CharSet.union_of(class_marks(classes).map(mark => CharSet.single(mark)))
-  front =
-    if_member(classes.close, set) + spell_ranges(set.without(marks), classes, char => "{char}")
-  negators = classes.negators.char_list().map(negator => if_member(negator, set)).join("")
-  range = if_member(classes.range, set)
+fn spell_unescaped(set: CharSet, dialect: Dialect, classes: Classes) -> Text {
+  ranged = without_marks(set, dialect, classes)
+  loose = set.without(ranged)
+  front = if_member(classes.close, loose) + spell_ranges(ranged, classes, char => "{char}")
+  negators = classes.negators.char_list().map(negator => if_member(negator, loose)).join("")
+  range = if_member(classes.range, loose)
   if front.is_empty() { range + negators } else { front + negators + range }
+}
+
+// To make up for avoiding U+0000, a mark is left where it's inside a range and so isn't written.
+fn without_marks(set: CharSet, dialect: Dialect, classes: Classes) -> CharSet {
+  marks = CharSet.union_of(class_marks(classes).map(mark => CharSet.single(mark)))
+  if not bans_nul(dialect) or classes.range is none { return set.without(marks) }
+
+  // Taking a mark off the end of a range can expose another.
+  var rest = copy set
+  for _ in 0..marks.count() {
+    for (first, last) in rest.ranges() {
+      for end in [first, last] {
+        if marks.has(end) { rest = rest.without(CharSet.single(end)) }
+      }
+    }
+  }
+
+  rest
 }
 
 fn if_member(mark: Char?, set: CharSet) -> Text {

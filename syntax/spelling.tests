@@ -1,5 +1,5 @@
 import ../dialects { literal, path_glob, sql_like, sqlite_glob, sqlite_like }
-import ./dialect { Syntax }
+import ./dialect { Syntax, without_nul }
 import ./reading { read_pattern }
 
 fn set_of(members: Str) -> CharSet {
@@ -21,9 +21,16 @@ expect spell("-^]a", sqlite_glob) == "[]a^-]" and spell("^-", sqlite_glob) == "[
 expect spell_set(set_of("a/").complement(), path_glob, 100) == "[!a]"
 expect spell_set(set_of("aceg"), path_glob, 5) is none
 
+test "where U+0000 is banned, a mark is only listed by itself if it would end a range" {
+  dialect = without_nul(sqlite_glob)
+  expect spell(`[\]^_`, dialect) == "[[-_]" and spell(`Z[\]^`, dialect) == `[]Z-\^]`
+  expect spell("\u{0}", dialect) == "[^\u{1}-\u{10ffff}]"
+  expect spell("\u{0}", without_nul(sql_like)) is none
+}
+
 test "every class of awkward characters reads back" {
-  dialect =
-    Dialect(Syntax { classes: Classes { range: each('-', none) }, escape: each('\\', none) })
+  usual = Dialect(Syntax { classes: Classes { range: each('-', none) }, escape: each('\\', none) })
+  dialect = if each(false, true) { without_nul(usual) } else { usual }
   awkward = `,-.[\]^_`.char_list()
   for bits in 1..256 {
     var members = ""
