@@ -184,3 +184,20 @@ test "a class that avoids U+0000 spans marks and separators, so that it still fi
   expect parse(text, dialect).translate(dialect, limits) == exact([text])
   expect simplify("{text}**", dialect) == "{text}*"
 }
+
+test "a class that's too long without U+0000 is shared among patterns" {
+  consonants = "[\u{1}-`b-df-hj-\u{10ffff}]"
+  expect from_sqlite(consonants, dialects.sqlite_glob, Limits { max_length: 12 })
+    == exact(["[\u{1}-`b-df-h]", "[j-\u{10ffff}]"])
+  expect from_sqlite("[^ -`b-df-hj-~]", dialects.sqlite_glob, Limits { max_length: 14 })
+    == exact(["[^ -`b-df-~]", "i"])
+
+  // The class would fit by itself, but not with what's around it.
+  expect from_sqlite("name-{consonants}*", dialects.sqlite_glob, Limits { max_length: 18 })
+    == exact(["name-[\u{1}-`b-df-h]*", "name-[j-\u{10ffff}]*"])
+}
+
+test "if it can't be shared, the class is widened and the rest is kept" {
+  expect from_sqlite("[\u{1}-\u{10ffff}].txt", dialects.sqlite_glob, Limits { max_length: 8 })
+    == wider(["?.txt"], [:class])
+}

@@ -37,6 +37,13 @@ spec fn is_honest(piece: Rewrite, whole: Node) -> Bool {
   piece.lost.size > 0 or covers(whole, piece.node)
 }
 
+pub spec fn are_fitted(drafts: [Draft], node: Node, limits: Limits) -> Bool {
+  stand_for(drafts, node)
+    and drafts.size <= limits.max_patterns
+    and every each in drafts { each.is_finished(limits.max_length) }
+}
+
+// `allows_nul` says whether the original pattern asked for U+0000.
 pub fn fit(
   node: Node,
   source: Dialect,
@@ -44,21 +51,48 @@ pub fn fit(
   limits: Limits,
   allows_nul: Bool,
 ) -> List<Draft> {
-  claim stand_for(result, node)
-  claim result.size <= limits.max_patterns
-  claim every each in result { each.is_finished(limits.max_length) }
+  claim are_fitted(result, node, limits)
 
   // A ban changes what fits, so it's only imposed on a translation that turns out to need it.
-  usual = run_stages(node, source, target, limits)
+  usual = run_stages(node, source, target, limits, limits.max_length)
   has_nul = usual.any(each => each.text is some(text) and text.has(0))
   if not has_nul or allows_nul or mentions_nul(target) { return usual }
-  run_stages(node, source, without_nul(target), limits)
+
+  strict = without_nul(target)
+  drafts = run_stages(node, source, strict, limits, limits.max_length)
+  if is_cut(usual) or not is_cut(drafts) { return drafts }
+  with_shorter_classes(node, source, strict, limits) else drafts
 }
 
-fn run_stages(node: Node, source: Dialect, target: Dialect, limits: Limits) -> List<Draft> {
-  claim stand_for(result, node)
-  claim result.size <= limits.max_patterns
-  claim every each in result { each.is_finished(limits.max_length) }
+fn is_cut(drafts: [Draft]) -> Bool { drafts.any(each => each.meaning.lost.has(:length)) }
+
+// Finds the longest that classes can be and still leave room for the rest of the pattern.
+fn with_shorter_classes(
+  node: Node,
+  source: Dialect,
+  target: Dialect,
+  limits: Limits,
+) -> List<Draft>? {
+  claim if result is some(drafts) { are_fitted(drafts, node, limits) }
+
+  var best: List<Draft>? = none, fitting = 0, too_long: Int = limits.max_length
+  while too_long - fitting > 1 {
+    length = (fitting + too_long) / 2
+    drafts = run_stages(node, source, target, limits, length)
+    if is_cut(drafts) { too_long = length } else { (best, fitting) = (drafts, length) }
+  }
+
+  best
+}
+
+fn run_stages(
+  node: Node,
+  source: Dialect,
+  target: Dialect,
+  limits: Limits,
+  max_class_length: Int,
+) -> List<Draft> {
+  claim are_fitted(result, node, limits)
 
   // A target that has groups can hold many alternatives in one pattern.
   has_groups = target.syntax.alternatives is not none
@@ -68,7 +102,7 @@ fn run_stages(node: Node, source: Dialect, target: Dialect, limits: Limits) -> L
     limits.max_patterns
   }
 
-  lowering = Lowering { source, target, max_class_length: limits.max_length, max_options: budget }
+  lowering = Lowering { source, target, max_class_length, max_options: budget }
 
   // A run can't be moved back to the start once the `?` before it has become a choice.
   lowered = lowering.lower(:sequence(run_first(parts_of(node))))

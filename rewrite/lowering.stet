@@ -1,9 +1,9 @@
 // Replaces each literal, class and wildcard with what the target has for it.
 
-import ../syntax/dialect { Dialect, digits, segment_separator, wildcard_chars }
+import ../syntax/dialect { Dialect, bans_nul, digits, segment_separator, wildcard_chars }
 import ../syntax/letter_case { cases_of, with_other_cases }
 import ../syntax/spelling { spell_set }
-import ../tree/chars { CharSet, most_cases }
+import ../tree/chars { CharSet, most_cases, nul }
 import ../tree/nodes { Node, covers, is_equivalent }
 import ./losses { Loss, Rewrite, any_of, blurred, in_order, widened }
 
@@ -57,7 +57,7 @@ fn Lowering.exactly(self, set: CharSet) -> Node? {
   claim if result is some(node) { is_equivalent(node, :one(set)) }
 
   if @can_spell(set) { return :one(set) }
-  pieces = try (@split_in_two(set) else @split_into_literals(set))
+  pieces = try (@split_in_two(set) else @split_into_classes(set) else @split_into_literals(set))
   :choice(pieces.map(piece => Node.one(piece)))
 }
 
@@ -79,10 +79,53 @@ fn Lowering.split_in_two(self, set: CharSet) -> List<CharSet>? {
   if @can_spell(rest) and @can_spell(odd) { [rest, odd] } else { none }
 }
 
+// A class that's too long without U+0000 can still be exact as several.
+fn Lowering.split_into_classes(self, set: CharSet) -> List<CharSet>? {
+  claim if result is some(pieces) { make_up(pieces, set) }
+
+  if not bans_nul(@target) or @target.syntax.classes?.range is none { return none }
+  @split_by(set, (rest, _) => @longest_class(rest))
+}
+
+// As many of a set's ranges as one class can hold, and at least the first. A separator comes last.
+fn Lowering.longest_class(self, set: CharSet) -> CharSet {
+  listable = set.without(wildcard_chars(@target).complement())
+  var ranges = listable.ranges().map(((first, last)) => CharSet.range(first, last))
+  if ranges.is_empty() { return set }
+
+  // The class that matches U+0000 is negated, so it gets shorter by taking in the last range too.
+  if ranges.size > 1 and set.has(nul) and set.has('\u{10ffff}') {
+    ranges[0] = ranges[0].union(ranges[ranges.size - 1])
+    ranges.truncate(ranges.size - 1)
+  }
+
+  var fitting = 1, too_many = ranges.size + 1
+  while too_many - fitting > 1 {
+    count = (fitting + too_many) / 2
+    if @can_spell(@class_of(ranges[..count])) { fitting = count } else { too_many = count }
+  }
+
+  @class_of(ranges[..fitting])
+}
+
+fn Lowering.class_of(self, ranges: [CharSet]) -> CharSet {
+  with_other_cases(CharSet.union_of(ranges), @target.syntax.case)
+}
+
 fn Lowering.split_into_literals(self, set: CharSet) -> List<CharSet>? {
   claim if result is some(pieces) { make_up(pieces, set) }
 
   if set.count().ceil_div(most_cases) > @max_options { return none }
+  @split_by(set, (_, first) => cases_of(first, @target.syntax.case))
+}
+
+// `next_piece` is given what's left of the set, and its first member.
+fn Lowering.split_by(
+  self,
+  set: CharSet,
+  next_piece: fn(CharSet, Char) -> CharSet,
+) -> List<CharSet>? {
+  claim if result is some(pieces) { make_up(pieces, set) }
 
   var pieces = List<CharSet>(), rest = copy set
   while rest.first() is some(first) {
@@ -92,13 +135,11 @@ fn Lowering.split_into_literals(self, set: CharSet) -> List<CharSet>? {
 
     decreases @max_options - pieces.size
 
-    literal = cases_of(first, @target.syntax.case)
-    if pieces.size >= @max_options or not set.has_all(literal) or not @can_spell(literal) {
-      return none
-    }
+    next = next_piece(rest, first)
+    if pieces.size >= @max_options or not set.has_all(next) or not @can_spell(next) { return none }
 
-    rest = rest.without(literal)
-    pieces.push(literal)
+    rest = rest.without(next)
+    pieces.push(next)
   }
 
   pieces
