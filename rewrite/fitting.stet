@@ -60,7 +60,10 @@ pub fn fit(
 
   strict = without_nul(target)
   drafts = run_stages(node, source, strict, limits, limits.max_length)
-  if is_cut(usual) or not is_cut(drafts) { return drafts }
+
+  // The search runs the stages many times, so it's only made where exactness is at stake.
+  was_exact = usual.all(each => each.meaning.lost.is_empty())
+  if not was_exact or not is_cut(drafts) { return drafts }
   with_shorter_classes(node, source, strict, limits) else drafts
 }
 
