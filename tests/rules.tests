@@ -97,7 +97,7 @@ test "a dialect with an escape can say any of its own patterns exactly" (seed: I
 test "every character stays literal in every dialect" (seed: Int, other: Char) {
   var rng = random.new(seed)
   target = some_dialect(edit rng)
-  for char in `*?%_#[]!^-\{},+/.`.char_list() + [other] {
+  for char in `*?%_#[]!^-\{},+/.`.char_list() + ['\u{0}', other] {
     text = "1{char}{char}2"
     translation = parse(text, dialects.literal).translate(target)
     can_be_exact = target.syntax.escape is not none
