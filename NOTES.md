@@ -2,6 +2,8 @@
 
 ## Open questions about the spec
 - "An exact equivalent where possible": deciding that for every pattern takes exponential time. So exactness comes from rewriting rules, and a translation can be marked wider although it matches nothing extra. That only costs a needless second check.
+- The same goes for staying exact without U+0000. A class is respelled, or shared among patterns, but not every spelling is tried. Five `?`s are widened in a target that has only classes, since they'd take 32 patterns of `[^0]` and `0`, though six cleverer ones would do.
+- Once a pattern or a dialect asks for U+0000, it isn't avoided anywhere in that translation. So a pattern that has both a literal U+0000 and `[^ -~]` may get another in the class. Should it be avoided there too?
 - The spec doesn't say what the size limit counts. Here it's the number of target patterns, and the bytes in each.
 - Some targets have no pattern that's wide enough, such as one with no wildcards. The translation then says to fetch everything, and doesn't fail.
 
@@ -25,4 +27,6 @@
 - When alternatives don't fit, the earliest are kept apart, and those that start most alike are merged first.
 - A pattern that's too long keeps its start, or its end if the target can only match suffixes.
 - A target whose runs go only at the ends gets the longest stretch between runs that it can match.
-- `simplify` returns the pattern as it is if it finds no exact spelling that's as short.
+- U+0000 is only avoided when the usual spelling would have one. Classes are then written more tightly, so the same class can be spelled in two ways.
+- If avoiding U+0000 makes an exact pattern too long, its longest classes are split or widened before its end is cut.
+- `simplify` returns the pattern as it is if it finds no exact spelling that's as short, both as usual and without a U+0000 that wasn't asked for.

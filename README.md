@@ -66,6 +66,13 @@ A filter is `:any_of(patterns)`, or `:everything` if the target has no pattern t
 
 A character is a Unicode code point. A translation is only as right as its dialects, and they can't describe an engine whose `?` matches a byte, or a collation that ignores accents.
 
+## U+0000
+SQLite stops reading a pattern at U+0000, and many other engines stop there or refuse it. So no translated or simplified pattern contains U+0000, unless your pattern or one of the two dialects contains it, or one of your classes matches that character alone.
+
+The translation stays exact if the target has another spelling within your limits, even one that's longer or takes more patterns, as `?` can become `[^0]` and `0`. Otherwise it's widened, and names what was lost. A string that contains U+0000 is matched like any other.
+
+A U+0000 that you type is passed on, since some stores use it in their keys. Some engines can't take it, so if yours can't, don't send it a pattern that has one.
+
 ## What's proved and what's tested
 A pattern is read into a tree, the tree is rewritten, and the results are written out. These are proved for every tree, dialect and limit, of the calls that return:
 - The rewritten trees miss nothing that the original tree matches.
@@ -73,9 +80,9 @@ A pattern is read into a tree, the tree is rewritten, and the results are writte
 - The patterns that you get fit your limits. Their number is checked on every call, and that merging always brings it down far enough is only tested.
 - Simplifying a tree doesn't change what it matches, and `matches` accepts just what the tree does.
 
-Reading and writing are only tested, and that includes escaping literals and folding case. The tests try the rules from end to end against an independent matcher, on thousands of made-up dialects. Also only tested: which losses are named, that a translation is exact when it can be, how narrow a wider one is, and that a call ends without a panic.
+Reading and writing are only tested, and that includes escaping literals and folding case. The tests try the rules from end to end against an independent matcher, on thousands of made-up dialects. Also only tested: that no pattern has a U+0000 that you didn't ask for, which losses are named, that a translation is exact when it can be, how narrow a wider one is, and that a call ends without a panic.
 
 ## Cost
 An everyday pattern takes well under a millisecond to translate. With the default limits, a group of 10,000 names or extensions takes under a second, and the slowest other pattern of 100 KB that we tried took 3 s. But alternatives that only differ between their wildcards, as in `{*a*,*b*}`, are compared in pairs, which is slow for thousands of them. So limit the length of patterns from strangers. `matches` never backtracks.
 
-Set the limits to what your target really takes, since they're used to stay exact: `[^a]` is a million alternatives.
+Set the limits to what your target really takes, since they're used to stay exact: `[^a]` is a million alternatives, and where `?` becomes `[^0]` and `0`, each one doubles the patterns.
