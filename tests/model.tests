@@ -1,5 +1,6 @@
 // A slow matcher that's written from the description of a dialect, and shares no code with the
-// package. It multiplies groups out and then backtracks, and it only takes valid patterns.
+// package. It multiplies groups out and then backtracks. It refuses what NOTES.md says is refused,
+// apart from groups that are nested too deep.
 
 import unicode
 import wildcards { Case, Classes, Syntax }
@@ -9,12 +10,52 @@ pub type Piece =
   | any_char
   | class(is_negated: Bool, ranges: List<(Char, Char)>)
   | stars(Int)
+  // Where a branch goes into a group, or comes out of one. These are dropped once it's checked.
+  | enter
+  | leave
+
+pub type Invalid {}
 
 pub type Model { syntax: Syntax, pub readonly branches: List<List<Piece>> }
 
 pub fn Model.new(pattern: Str, syntax: Syntax) -> Model {
   var unread = pattern.char_list().reversed()
-  Model { syntax, branches: read_branches(edit unread, syntax, is_in_group: false) }
+  branches = read_branches(edit unread, syntax, is_in_group: false)
+  for branch in branches {
+    for at, piece in branch {
+      :stars(count) = piece else continue
+      (before, after) = (branch[..at], branch[at + 1..])
+      if is_misplaced(before, after, syntax) { fail Invalid {} }
+      if count > 1 and is_hidden_globstar(before, after, syntax) { fail Invalid {} }
+    }
+  }
+
+  Model {
+    syntax,
+    branches: branches.map(branch => branch.filter(piece => piece is not :enter | :leave)),
+  }
+}
+
+fn is_misplaced(before: [Piece], after: [Piece], syntax: Syntax) -> Bool {
+  match syntax.run_places {
+    :anywhere => false
+    :start => before.size > 0
+    :end => after.size > 0
+    :both_ends => before.size > 0 and after.size > 0
+  }
+}
+
+// Whether there's a group between a double star and an edge of what may be its segment.
+fn is_hidden_globstar(before: [Piece], after: [Piece], syntax: Syntax) -> Bool {
+  if syntax.globstar != :whole_segment { return false }
+  separator = Piece.literal(syntax.separator else panic("a globstar needs a separator"))
+  previous = before.last_where(piece => piece != :enter) else separator
+  following = after.first_where(piece => piece != :leave)
+  may_start = previous == separator or previous == :leave
+  may_end = following is none or following == separator or following == :enter
+  may_start
+    and may_end
+    and (previous == :leave or (following is not none and after[0] != separator))
 }
 
 // `unread` has the next character last.
@@ -26,8 +67,10 @@ fn read_branches(edit unread: List<Char>, syntax: Syntax, is_in_group: Bool) -> 
 
     var endings = List<List<Piece>>()
     if char == group?.open {
-      while unread.pop() != group?.close {
-        endings += read_branches(edit unread, syntax, is_in_group: true)
+      while next(edit unread) != group?.close {
+        for option in read_branches(edit unread, syntax, is_in_group: true) {
+          endings.push([Piece.enter] + option + [Piece.leave])
+        }
       }
     } else {
       endings.push([read_piece(edit unread, syntax)])
@@ -39,7 +82,7 @@ fn read_branches(edit unread: List<Char>, syntax: Syntax, is_in_group: Bool) -> 
   branches
 }
 
-fn next(edit unread: List<Char>) -> Char { unread.pop() else panic("the pattern ends too soon") }
+fn next(edit unread: List<Char>) -> Char { unread.pop() else fail Invalid {} }
 
 fn read_piece(edit unread: List<Char>, syntax: Syntax) -> Piece {
   char = next(edit unread)
@@ -77,6 +120,7 @@ fn read_class(edit unread: List<Char>, classes: Classes, escape: Char?) -> Piece
   var ranges = List<(Char, Char)>(), at = 0
   while at < inside.size {
     last = if at + 2 < inside.size and inside[at + 1].1 { at + 2 } else { at }
+    if inside[last].0 < inside[at].0 { fail Invalid {} }
     ranges.push((inside[at].0, inside[last].0))
     at = last + 1
   }
@@ -147,6 +191,7 @@ fn Model.accepts(self, piece: Piece, char: Char) -> Bool {
   match piece {
     :literal(wanted) => are_alike(wanted, char, @syntax.case)
     :any_char | :stars(_) => char != @syntax.separator
+    :enter | :leave => false
     :class(is_negated, ranges) => {
       // Of the letters in these tests, only k has a third form.
       forms = [

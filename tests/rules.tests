@@ -1,12 +1,42 @@
 // Tries the rules of NOTES.md from end to end, so that reading and writing are covered too.
 
 import random { Rng }
-import wildcards { Dialect, Limits, parse, simplify }
+import wildcards { Dialect, Limits, PatternError, parse, simplify }
 import wildcards/dialects
 import ./model { Model }
-import ./samples { some_dialect, some_limits, some_pattern, text_near }
+import ./samples { some_attempt, some_dialect, some_limits, some_pattern, text_near }
 
 const rounds = 20
+
+test "a pattern is refused just when it's invalid" (seed: Int) {
+  var rng = random.new(seed)
+  for _ in 0..rounds {
+    dialect = some_dialect(edit rng)
+    for _ in 0..5 {
+      check_refusal(some_attempt(edit rng, dialect.syntax), dialect)
+    }
+  }
+}
+
+// Groups and globstars seldom meet in a made-up pattern.
+test "each short glob is refused just when it's invalid" {
+  symbols = ["**", "/", "a", `{`, ",", "}"]
+  var patterns: List<Text> = [""]
+  for _ in 0..5 {
+    patterns = patterns.flat_map(start => symbols.map(symbol => "{start}{symbol}"))
+    for pattern in patterns { check_refusal(pattern, dialects.path_glob) }
+  }
+}
+
+fn check_refusal(pattern: Str, dialect: Dialect) {
+  _ = Model(pattern, dialect.syntax) catch _ {
+    expect parse(pattern, dialect) fails PatternError { .. }
+    expect simplify(pattern, dialect) fails PatternError { .. }
+    return
+  }
+
+  expect parse(pattern, dialect) succeeds
+}
 
 test "a translation misses nothing, and an exact one matches nothing extra" (seed: Int) {
   var rng = random.new(seed)
@@ -25,7 +55,7 @@ fn check_translation(
   target: Dialect,
   limits: Limits,
 ) {
-  parsed = parse(pattern, source) catch _ { return }
+  parsed = parse(pattern, source)
   translation = parsed.translate(target, limits)
   original = Model(pattern, source.syntax)
   var results = List<Model>()
@@ -54,7 +84,7 @@ test "a simplified pattern matches what the original does" (seed: Int) {
   for _ in 0..rounds {
     dialect = some_dialect(edit rng)
     pattern = some_pattern(edit rng, dialect.syntax)
-    simpler = Model(simplify(pattern, dialect) catch _ { continue }, dialect.syntax)
+    simpler = Model(simplify(pattern, dialect), dialect.syntax)
     original = Model(pattern, dialect.syntax)
     for _ in 0..5 {
       for text in [text_near(edit rng, original), text_near(edit rng, simpler)] {
@@ -69,7 +99,7 @@ test "a pattern that's returned has no U+0000 that wasn't asked for" (seed: Int)
   for _ in 0..rounds {
     (source, target) = (some_dialect(edit rng), some_dialect(edit rng))
     pattern = some_pattern(edit rng, source.syntax)
-    parsed = parse(pattern, source) catch _ { continue }
+    parsed = parse(pattern, source)
     if pattern.has(0) or Model(pattern, source.syntax).has_class_of_nul() { continue }
 
     // The separator is the only place where a made-up dialect has a U+0000.
@@ -89,7 +119,7 @@ test "a dialect with an escape can say any of its own patterns exactly" (seed: I
     dialect = some_dialect(edit rng)
     if dialect.syntax.escape is none { continue }
     pattern = some_pattern(edit rng, dialect.syntax)
-    parsed = parse(pattern, dialect) catch _ { continue }
+    parsed = parse(pattern, dialect)
     expect parsed.translate(dialect) is :exact(:any_of(_))
   }
 }

@@ -62,8 +62,24 @@ pub fn some_limits(edit rng: Rng) -> Limits {
   }
 }
 
-// The pattern may not be valid.
-pub fn some_pattern(edit rng: Rng, syntax: Syntax, max_pieces: Int = 6) -> Text {
+// It's the model that says what's valid, so that a test fails if the package refuses this.
+pub fn some_pattern(edit rng: Rng, syntax: Syntax) -> Text {
+  loop {
+    pattern = some_pieces(edit rng, syntax)
+    _ = Model(pattern, syntax) catch _ { continue }
+    return pattern
+  }
+}
+
+// A pattern that may be invalid, and may have lost a character or its end.
+pub fn some_attempt(edit rng: Rng, syntax: Syntax) -> Text {
+  var chars = some_pieces(edit rng, syntax).char_list()
+  if chars.size > 0 and rng.chance(0.2) { _ = chars.remove(rng.below(chars.size)) }
+  if rng.chance(0.2) { chars.truncate(rng.below(chars.size + 1)) }
+  Text.from_chars(chars)
+}
+
+fn some_pieces(edit rng: Rng, syntax: Syntax, max_pieces: Int = 6) -> Text {
   var text = ""
   for _ in 0..rng.below(max_pieces + 1) {
     text += some_piece(edit rng, syntax, max_pieces) else "{some_char(edit rng)}"
@@ -84,8 +100,7 @@ fn some_piece(edit rng: Rng, syntax: Syntax, max_pieces: Int) -> Text? {
       "[{start}{some_char(edit rng)}{some_chars(edit rng)}]"
     }
     7 | 8 if syntax.alternatives is not none => {
-      options =
-        List.filled_by(rng.below(3) + 1, _ => some_pattern(edit rng, syntax, max_pieces / 2))
+      options = List.filled_by(rng.below(3) + 1, _ => some_pieces(edit rng, syntax, max_pieces / 2))
       "\{{options.join(",")}}"
     }
     9 if syntax.classes is not none => "[{pick(edit rng, ["", "^"])}{pick(edit rng, wide_ranges)}]"
@@ -107,7 +122,7 @@ pub fn text_near(edit rng: Rng, pattern: Model) -> Text {
       :class(false, ranges) if rng.chance(0.7) => "{pick(edit rng, ranges).1}"
       :class(_, _) | :any_char if rng.chance(0.1) => "\u{0}"
       :class(_, _) | :any_char => "{some_char(edit rng)}"
-      :literal(_) | :stars(_) => some_chars(edit rng)
+      :literal(_) | :stars(_) | :enter | :leave => some_chars(edit rng)
     }
   }
 
