@@ -167,6 +167,45 @@ test "a U+0000 that was asked for is passed on" {
   expect parse("a?", fields).translate(dialects.sqlite_glob) == exact(["a[^\u{0}]"])
 }
 
+test "a dialect asks for U+0000 by having it as any of its marks" {
+  nul = '\u{0}'
+  plain = Syntax { any_char: '?', classes: Classes { negators: "" } }
+  marked = Dialect(
+    each(
+      Syntax { ..plain, any_run: nul },
+      Syntax { ..plain, any_char: nul },
+      Syntax { ..plain, any_digit: nul },
+      Syntax { ..plain, escape: nul },
+      Syntax { ..plain, reserved: "+{nul}" },
+      Syntax { ..plain, alternatives: Alternatives { open: nul } },
+      Syntax { ..plain, alternatives: Alternatives { divider: nul } },
+      Syntax { ..plain, alternatives: Alternatives { close: nul } },
+    )
+  )
+
+  // Without a negator, this class can only be exact by listing U+0000.
+  class = "[^\u{2}-\u{10ffff}]"
+  expect from_sqlite(class, Dialect(plain)) == wider(["?"], [:class])
+  expect from_sqlite(class, marked) is :exact(:any_of([_]))
+
+  source = Dialect(Syntax { ..marked.syntax, classes: Classes {} })
+  expect parse(class, source).translate(Dialect(plain)) == exact(["[{nul}\u{1}]"])
+}
+
+test "so does a dialect that has it as a mark of its classes" {
+  nul = '\u{0}'
+  classes = each(
+    Classes { open: nul },
+    Classes { close: nul },
+    Classes { range: nul },
+    Classes { negators: "^{nul}" },
+  )
+
+  source = Dialect(Syntax { any_char: '?', classes })
+  no_negators = Dialect(Syntax { classes: Classes { negators: "" }, escape: '\\' })
+  expect parse("?", source).translate(no_negators) == exact(["[{nul}-\u{10ffff}]"])
+}
+
 test "a spelling that never needed U+0000 isn't affected by avoiding it" {
   expect from_sqlite("*[^0-9]*", dialects.sqlite_glob) == exact(["*[^0-9]*"])
   expect from_sqlite("[0-z]", dialects.sqlite_glob) == exact([`[]0-\_-z^]`])

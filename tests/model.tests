@@ -216,3 +216,25 @@ fn are_alike(a: Char, b: Char, case: Case) -> Bool {
     :ignore_unicode => unicode.fold_char(a) == unicode.fold_char(b)
   }
 }
+
+// Each character that a syntax declares, whatever for.
+pub fn declared_chars(syntax: Syntax) -> List<Char> {
+  (class, group) = (syntax.classes, syntax.alternatives)
+  marks = [
+    syntax.any_run,
+    syntax.any_char,
+    syntax.any_digit,
+    syntax.escape,
+    syntax.separator,
+    class?.open,
+    class?.close,
+    class?.range,
+    group?.open,
+    group?.divider,
+    group?.close,
+  ]
+
+  marks.filter_map(mark => mark)
+    + (class?.negators else "").char_list()
+    + syntax.reserved.char_list()
+}

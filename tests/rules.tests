@@ -3,7 +3,7 @@
 import random { Rng }
 import wildcards { Dialect, Limits, PatternError, parse, simplify }
 import wildcards/dialects
-import ./model { Model }
+import ./model { Model, declared_chars }
 import ./samples { some_attempt, some_dialect, some_limits, some_pattern, text_near }
 
 const rounds = 20
@@ -102,11 +102,10 @@ test "a pattern that's returned has no U+0000 that wasn't asked for" (seed: Int)
     parsed = parse(pattern, source)
     if pattern.has(0) or Model(pattern, source.syntax).has_class_of_nul() { continue }
 
-    // The separator is the only place where a made-up dialect has a U+0000.
-    if source.syntax.separator == '\u{0}' { continue }
+    if declared_chars(source.syntax).has('\u{0}') { continue }
     expect not simplify(pattern, source).has(0)
 
-    if target.syntax.separator == '\u{0}' { continue }
+    if declared_chars(target.syntax).has('\u{0}') { continue }
     :any_of(patterns) = parsed.translate(target, some_limits(edit rng)).filter() else continue
     for written in patterns { expect not written.has(0) }
   }
@@ -127,7 +126,7 @@ test "a dialect with an escape can say any of its own patterns exactly" (seed: I
 test "every character stays literal in every dialect" (seed: Int, other: Char) {
   var rng = random.new(seed)
   target = some_dialect(edit rng)
-  for char in `*?%_#[]!^-\{},+/.`.char_list() + ['\u{0}', other] {
+  for char in `*?%_#[]!^-\{},+/.`.char_list() + ['\u{0}', other] + declared_chars(target.syntax) {
     text = "1{char}{char}2"
     translation = parse(text, dialects.literal).translate(target)
     can_be_exact = target.syntax.escape is not none

@@ -9,6 +9,8 @@ import ./model { Model }
 const common: List<Char> = "aab/".char_list()
 const awkward: List<Char> = (`AB.17*?%_#[]!^-\{},+ékK` + "É\u{212a}\u{0}\u{1}").char_list()
 
+const odd_marks: List<Char> = (`*?%_#[]!^-\{},+/.()<>|~:1X§🙂` + "\u{0}").char_list()
+
 // These start or stop just short of U+0000, so that a class or its opposite has it as an end.
 const wide_ranges: List<Text> = [
   " -~",
@@ -25,33 +27,58 @@ fn maybe<T: Copy>(edit rng: Rng, probability: F64, items: [T]) -> T? {
 }
 
 fn some_char(edit rng: Rng) -> Char {
-  if rng.chance(0.65) { pick(edit rng, common) } else { pick(edit rng, awkward) }
+  if rng.chance(0.65) { return pick(edit rng, common) }
+  pick(edit rng, if rng.chance(0.8) { awkward[..] } else { odd_marks[..] })
 }
 
+// Half of the dialects have only the usual marks.
 pub fn some_dialect(edit rng: Rng) -> Dialect {
+  oddness = pick(edit rng, [0.0, 0.0, 0.2, 0.9])
   loop {
-    classes = Classes {
-      negators: pick(edit rng, ["", "^", "!^"]),
-      range: maybe(edit rng, 0.8, ['-']),
-      has_escapes: rng.chance(0.5),
-    }
+    return Dialect(some_syntax(edit rng, oddness)) catch _ { continue }
+  }
+}
 
-    syntax = Syntax {
-      any_run: maybe(edit rng, 0.85, ['*', '%']),
-      any_char: maybe(edit rng, 0.7, ['?', '_']),
-      any_digit: maybe(edit rng, 0.2, ['#']),
-      run_places: maybe(edit rng, 0.3, RunPlaces.all) else :anywhere,
-      extent: maybe(edit rng, 0.3, Extent.all) else :whole,
-      classes: maybe(edit rng, 0.5, [classes]),
-      alternatives: maybe(edit rng, 0.5, [Alternatives {}]),
-      escape: maybe(edit rng, 0.7, ['\\', '!']),
-      reserved: pick(edit rng, ["", "+-"]),
-      case: maybe(edit rng, 0.5, Case.all) else :sensitive,
-      separator: maybe(edit rng, 0.5, ['/', '/', '/', '/', '.', '.', '\u{0}']),
-      globstar: maybe(edit rng, 0.6, Globstar.all),
-    }
+fn some_mark(edit rng: Rng, oddness: F64, usual: Str) -> Char {
+  maybe(edit rng, oddness, odd_marks) else pick(edit rng, usual.char_list())
+}
 
-    return Dialect(syntax) catch _ { continue }
+fn maybe_mark(edit rng: Rng, probability: F64, oddness: F64, usual: Str) -> Char? {
+  if rng.chance(probability) { some_mark(edit rng, oddness, usual) } else { none }
+}
+
+fn some_marks(edit rng: Rng, oddness: F64, usual: Str) -> Text {
+  Text.from_chars(List.filled_by(rng.below(3), _ => some_mark(edit rng, oddness, usual)))
+}
+
+fn some_syntax(edit rng: Rng, oddness: F64) -> Syntax {
+  classes = Classes {
+    open: some_mark(edit rng, oddness, "["),
+    close: some_mark(edit rng, oddness, "]"),
+    negators: some_marks(edit rng, oddness, "!^"),
+    range: maybe_mark(edit rng, 0.8, oddness, "-"),
+    has_escapes: rng.chance(0.5),
+  }
+
+  group = Alternatives {
+    open: some_mark(edit rng, oddness, `{`),
+    divider: some_mark(edit rng, oddness, ","),
+    close: some_mark(edit rng, oddness, "}"),
+  }
+
+  Syntax {
+    any_run: maybe_mark(edit rng, 0.85, oddness, "*%"),
+    any_char: maybe_mark(edit rng, 0.7, oddness, "?_"),
+    any_digit: maybe_mark(edit rng, 0.2, oddness, "#"),
+    run_places: maybe(edit rng, 0.3, RunPlaces.all) else :anywhere,
+    extent: maybe(edit rng, 0.3, Extent.all) else :whole,
+    classes: maybe(edit rng, 0.5, [classes]),
+    alternatives: maybe(edit rng, 0.5, [group]),
+    escape: maybe_mark(edit rng, 0.7, oddness, `\!`),
+    reserved: some_marks(edit rng, oddness, "+-b"),
+    case: maybe(edit rng, 0.5, Case.all) else :sensitive,
+    separator: maybe_mark(edit rng, 0.5, oddness, "////..\u{0}"),
+    globstar: maybe(edit rng, 0.6, Globstar.all),
   }
 }
 
@@ -89,23 +116,41 @@ fn some_pieces(edit rng: Rng, syntax: Syntax, max_pieces: Int = 6) -> Text {
 }
 
 fn some_piece(edit rng: Rng, syntax: Syntax, max_pieces: Int) -> Text? {
-  match rng.below(15) {
+  match rng.below(16) {
     0 | 1 => "{try syntax.any_run}"
-    2 => pick(edit rng, ["**", "**/", "/**", "/**/"]).replace("*", "{try syntax.any_run}")
+    2 => {
+      (stars, edge) = ("{try syntax.any_run}".repeat(2), "{syntax.separator else '/'}")
+      pick(edit rng, ["", edge]) + stars + pick(edit rng, ["", edge])
+    }
     3 => "{try syntax.any_char}"
     4 => "{try syntax.any_digit}"
     5 => "{try syntax.escape}{some_char(edit rng)}"
-    6 if syntax.classes is not none => {
-      start = pick(edit rng, ["", "", "^", "!", "a-c", "0-9", "+-a"])
-      "[{start}{some_char(edit rng)}{some_chars(edit rng)}]"
+    6 => {
+      start = pick(edit rng, ["", "", "^", "¬", "a-c", "0-9", "+-a"])
+      class_of(start, "{some_char(edit rng)}{some_chars(edit rng)}", try syntax.classes)
     }
-    7 | 8 if syntax.alternatives is not none => {
+    7 | 8 => {
+      group = try syntax.alternatives
       options = List.filled_by(rng.below(3) + 1, _ => some_pieces(edit rng, syntax, max_pieces / 2))
-      "\{{options.join(",")}}"
+      "{group.open}{options.join("{group.divider}")}{group.close}"
     }
-    9 if syntax.classes is not none => "[{pick(edit rng, ["", "^"])}{pick(edit rng, wide_ranges)}]"
+    9 => class_of(pick(edit rng, ["", "^"]) + pick(edit rng, wide_ranges), "", try syntax.classes)
+    10 => "{try syntax.separator}"
     else => none
   }
+}
+
+// In `start`, `^` and `¬` stand for the first and last negators, and `-` for the mark of a range.
+fn class_of(start: Str, members: Str, classes: Classes) -> Text {
+  negators = classes.negators.char_list()
+  marked = start.char_list().map(char => match char {
+    '^' => negators.first() else char
+    '¬' => negators.last() else char
+    '-' => classes.range else char
+    else => char
+  })
+
+  "{classes.open}{Text.from_chars(marked)}{members}{classes.close}"
 }
 
 fn some_chars(edit rng: Rng) -> Text {
