@@ -13,6 +13,14 @@ expect spell("*", sqlite_glob) == "[*]" and spell("[", sqlite_glob) == "[[]"
 expect spell("*", Dialect(Syntax { any_run: '*' })) is none
 expect spell("+", Dialect(Syntax { reserved: "+-", escape: '!' })) == "!+"
 
+test "a reserved character is escaped in a class too, unless the class alone has to protect it" {
+  syntax = Syntax { reserved: "+", escape: '!', classes: Classes {} }
+  expect spell("+a", Dialect(syntax)) == "[!+a]"
+  expect spell("+a", Dialect(Syntax { ..syntax, classes: Classes { has_escapes: false } }))
+    == "[+a]"
+  expect spell("+", Dialect(Syntax { ..syntax, escape: none })) == "[+]"
+}
+
 expect spell("Aa", sqlite_like) == "a" and spell("A", sqlite_like) is none
 expect spell("ab", literal) is none and spell("a/", path_glob) is none
 

@@ -16,11 +16,16 @@ pub type Piece =
 
 pub type Invalid {}
 
-pub type Model { syntax: Syntax, pub readonly branches: List<List<Piece>> }
+pub type Model {
+  syntax: Syntax,
+  pub readonly branches: List<List<Piece>>,
+  // The characters that stand for themselves with no escape, apart from in a class that has none.
+  bare: List<Char>,
+}
 
 pub fn Model.new(pattern: Str, syntax: Syntax) -> Model {
-  var unread = pattern.char_list().reversed()
-  branches = read_branches(edit unread, syntax, is_in_group: false)
+  var unread = pattern.char_list().reversed(), bare = List<Char>()
+  branches = read_branches(edit unread, edit bare, syntax, is_in_group: false)
   for branch in branches {
     for at, piece in branch {
       :stars(count) = piece else continue
@@ -33,6 +38,7 @@ pub fn Model.new(pattern: Str, syntax: Syntax) -> Model {
   Model {
     syntax,
     branches: branches.map(branch => branch.filter(piece => piece is not :enter | :leave)),
+    bare,
   }
 }
 
@@ -59,7 +65,12 @@ fn is_hidden_globstar(before: [Piece], after: [Piece], syntax: Syntax) -> Bool {
 }
 
 // `unread` has the next character last.
-fn read_branches(edit unread: List<Char>, syntax: Syntax, is_in_group: Bool) -> List<List<Piece>> {
+fn read_branches(
+  edit unread: List<Char>,
+  edit bare: List<Char>,
+  syntax: Syntax,
+  is_in_group: Bool,
+) -> List<List<Piece>> {
   group = syntax.alternatives
   var branches: List<List<Piece>> = [[]]
   while unread.last() is some(char) {
@@ -68,12 +79,12 @@ fn read_branches(edit unread: List<Char>, syntax: Syntax, is_in_group: Bool) -> 
     var endings = List<List<Piece>>()
     if char == group?.open {
       while next(edit unread) != group?.close {
-        for option in read_branches(edit unread, syntax, is_in_group: true) {
+        for option in read_branches(edit unread, edit bare, syntax, is_in_group: true) {
           endings.push([Piece.enter] + option + [Piece.leave])
         }
       }
     } else {
-      endings.push([read_piece(edit unread, syntax)])
+      endings.push([read_piece(edit unread, edit bare, syntax)])
     }
 
     branches = branches.flat_map(branch => endings.map(ending => branch + ending))
@@ -84,16 +95,25 @@ fn read_branches(edit unread: List<Char>, syntax: Syntax, is_in_group: Bool) -> 
 
 fn next(edit unread: List<Char>) -> Char { unread.pop() else fail Invalid {} }
 
-fn read_piece(edit unread: List<Char>, syntax: Syntax) -> Piece {
+fn read_piece(edit unread: List<Char>, edit bare: List<Char>, syntax: Syntax) -> Piece {
   char = next(edit unread)
   if char == syntax.escape { return :literal(next(edit unread)) }
   if char == syntax.any_char { return :any_char }
   if char == syntax.any_digit { return :class(false, [('0', '9')]) }
   if syntax.classes is some(classes) and char == classes.open {
-    return read_class(edit unread, classes, if classes.has_escapes { syntax.escape } else { none })
+    return read_class(
+      edit unread,
+      edit bare,
+      classes,
+      if classes.has_escapes { syntax.escape } else { none },
+    )
   }
 
-  if char != syntax.any_run { return :literal(char) }
+  if char != syntax.any_run {
+    bare.push(char)
+    return :literal(char)
+  }
+
   var count = 1
   while unread.last() == char {
     _ = next(edit unread)
@@ -103,24 +123,32 @@ fn read_piece(edit unread: List<Char>, syntax: Syntax) -> Piece {
   :stars(count)
 }
 
-fn read_class(edit unread: List<Char>, classes: Classes, escape: Char?) -> Piece {
+fn read_class(
+  edit unread: List<Char>,
+  edit bare: List<Char>,
+  classes: Classes,
+  escape: Char?,
+) -> Piece {
   is_negated = classes.negators.char_list().any(negator => unread.last() == negator)
   if is_negated { _ = next(edit unread) }
 
-  // Each character, and whether it's the mark of a range.
+  // Each character, and whether it's escaped.
   var inside = List<(Char, Bool)>()
   loop {
     char = next(edit unread)
     if char == classes.close and not inside.is_empty() { break }
-    inside.push(
-      if char == escape { (next(edit unread), false) } else { (char, char == classes.range) }
-    )
+    inside.push(if char == escape { (next(edit unread), true) } else { (char, false) })
   }
 
   var ranges = List<(Char, Char)>(), at = 0
   while at < inside.size {
-    last = if at + 2 < inside.size and inside[at + 1].1 { at + 2 } else { at }
+    is_range = at + 2 < inside.size and inside[at + 1].0 == classes.range and not inside[at + 1].1
+    last = if is_range { at + 2 } else { at }
     if inside[last].0 < inside[at].0 { fail Invalid {} }
+    for (char, is_escaped) in [inside[at], inside[last]] {
+      if escape is not none and not is_escaped { bare.push(char) }
+    }
+
     ranges.push((inside[at].0, inside[last].0))
     at = last + 1
   }
@@ -146,6 +174,10 @@ pub fn Model.matches(self, text: Str) -> Bool {
   }
 
   false
+}
+
+pub fn Model.has_bare_reserved(self) -> Bool {
+  @bare.any(char => @syntax.reserved.char_list().has(char))
 }
 
 // Whether one of the pattern's classes matches U+0000 and nothing else.

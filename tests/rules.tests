@@ -64,7 +64,9 @@ fn check_translation(
     for written in patterns {
       expect written.size <= limits.max_length
       _ = parse(written, target)
-      results.push(Model(written, target.syntax))
+      result = Model(written, target.syntax)
+      expect not result.has_bare_reserved()
+      results.push(result)
     }
   }
 
@@ -84,8 +86,9 @@ test "a simplified pattern matches what the original does" (seed: Int) {
   for _ in 0..rounds {
     dialect = some_dialect(edit rng)
     pattern = some_pattern(edit rng, dialect.syntax)
-    simpler = Model(simplify(pattern, dialect), dialect.syntax)
-    original = Model(pattern, dialect.syntax)
+    written = simplify(pattern, dialect)
+    (original, simpler) = (Model(pattern, dialect.syntax), Model(written, dialect.syntax))
+    expect written == pattern or not simpler.has_bare_reserved()
     for _ in 0..5 {
       for text in [text_near(edit rng, original), text_near(edit rng, simpler)] {
         expect simpler.matches(text) == original.matches(text)
@@ -137,6 +140,7 @@ test "every character stays literal in every dialect" (seed: Int, other: Char) {
     :any_of(patterns) = translation.filter() else continue
     models = patterns.map(pattern => Model(pattern, target.syntax))
     expect models.any(model => model.matches(text))
+    expect not models.any(model => model.has_bare_reserved())
     if translation is :exact(_) {
       for near in ["12", "1{char}2", "1xy2", "1342"] {
         expect not models.any(model => model.matches(near))
