@@ -66,7 +66,11 @@ pub fn Translation.filter(self) -> read Filter {
   }
 }
 
-pub fn Translation.needs_second_check(self) -> Bool { self is :wider(_, _) }
+pub fn Translation.needs_second_check(self) -> Bool {
+  claim result == (self is not :exact(_))
+
+  self is :wider(_, _)
+}
 
 // Rewrites the pattern for the target. What the target can't say within the limits is widened.
 pub fn Pattern.translate(self, target: Dialect, limits: Limits = Limits {}) -> Translation {

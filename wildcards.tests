@@ -74,6 +74,12 @@ test "a target with no pattern that's wide enough is asked for everything" {
     == :wider(:everything, [:separator])
 }
 
+test "only a wider translation needs a second check, whatever its filter" {
+  target = each(dialects.prefix, dialects.literal)
+  expect from_stars("a*b", target).needs_second_check()
+  expect not from_stars("*", target).needs_second_check()
+}
+
 expect from_glob("a[/]*", dialects.prefix) == exact([])
 expect from_stars("", dialects.sql_like) == exact([""])
 

@@ -77,6 +77,10 @@ fn check_translation(
       is_found = translation.filter() is :everything or results.any(result => result.matches(text))
       expect parsed.matches(text) == is_wanted
       if is_wanted or translation is :exact(_) { expect is_found == is_wanted }
+
+      // A caller who only checks again when told to gets just what they wanted.
+      is_kept = is_found and (not translation.needs_second_check() or parsed.matches(text))
+      expect is_kept == is_wanted
     }
   }
 }
