@@ -178,8 +178,15 @@ pub fn CharSet.first(self) -> Char? {
   char_at((try @spans.first()).first)
 }
 
+pub spec fn in_ranges(ranges: [(Char, Char)], char: Char) -> Bool {
+  any range in ranges { range.0 <= char <= range.1 }
+}
+
 // Returns the first and last character of each stretch of members, in order.
 pub fn CharSet.ranges(self) -> List<(Char, Char)> {
+  claim every range in result { range.0 <= range.1 }
+  claim every char: Char { @holds(char) == in_ranges(result, char) }
+
   @spans.map(span => (char_at(span.first), char_at(span.last)))
 }
 
