@@ -1,7 +1,7 @@
 // How a user describes a dialect, and what its wildcards then mean.
 
 import ../tree/chars { CharSet, nul }
-import ./letter_case { Case, cases_of }
+import ./letter_case { Case, are_alike, cases_of }
 
 // A dialect has only the features that are given here. With none, a pattern is a literal string.
 pub data Syntax {
@@ -77,12 +77,72 @@ DialectError is Shown {
   }
 }
 
+// How many things a character means outside a class. Being the separator counts as one.
+pub spec fn Syntax.outer_meanings(self, char: Char) -> Int {
+  tally(@any_run == char)
+    + tally(@any_char == char)
+    + tally(@any_digit == char)
+    + tally(@escape == char)
+    + tally(@separator == char)
+    + tally(@classes?.open == char)
+    + tally(@alternatives?.open == char)
+    + tally(@alternatives?.divider == char)
+    + tally(@alternatives?.close == char)
+}
+
+// How many things it means inside one.
+pub spec fn Syntax.inner_meanings(self, char: Char) -> Int {
+  classes = @classes else return 0
+  tally(classes.close == char)
+    + tally(classes.range == char)
+    + tally(@escapes_in_class(char))
+    + classes.negators.chars.remaining().count_of(char)
+}
+
+spec fn tally(is_counted: Bool) -> Int {
+  if is_counted { 1 } else { 0 }
+}
+
+pub spec fn Syntax.escapes_in_class(self, char: Char) -> Bool {
+  @classes is some(classes) and classes.has_escapes and @escape == char
+}
+
+pub spec fn Syntax.reserves(self, char: Char) -> Bool { @reserved.chars.remaining().has(char) }
+
+pub spec fn Syntax.declares(self, char: Char) -> Bool {
+  @outer_meanings(char) > 0 or @inner_meanings(char) > 0 or @reserves(char)
+}
+
+pub spec fn Syntax.is_unambiguous(self) -> Bool {
+  (every char: Char { is_clear(char, @outer_meanings(char), @case) })
+    and (every char: Char { is_clear(char, @inner_meanings(char), @case) })
+    and not (@separator is some(separator) and @reserves(separator))
+    and (@globstar is none or @can_have_globstar())
+}
+
+pub spec fn is_clear(char: Char, meanings: Int, case: Case) -> Bool {
+  meanings <= 0 or (meanings == 1 and has_one_case(char, case))
+}
+
+pub spec fn has_one_case(char: Char, case: Case) -> Bool {
+  every other: Char { other == char or not are_alike(char, other, case) }
+}
+
+spec fn Syntax.can_have_globstar(self) -> Bool {
+  @separator is not none and @any_run is not none and @run_places == :anywhere and @extent == :whole
+}
+
 // A syntax that has been checked, so that each of its patterns has one meaning.
 pub type Dialect { pub readonly syntax: Syntax, bans_nul: Bool = false }
+  claim @syntax.is_unambiguous()
+  claim not (@bans_nul and @syntax.declares(nul))
 
 Dialect is Equal
 
 pub fn Dialect.new(take syntax: Syntax) -> Dialect fails DialectError {
+  claim succeeds == (old syntax).is_unambiguous()
+  claim if succeeds { result.syntax == old syntax and not bans_nul(result) }
+
   check_marks(marks(syntax) + present([syntax.separator]), syntax.case)
   if syntax.classes is some(classes) {
     check_marks(class_marks(classes) + present([class_escape(syntax)]), syntax.case)
@@ -92,39 +152,74 @@ pub fn Dialect.new(take syntax: Syntax) -> Dialect fails DialectError {
     fail :two_meanings(separator)
   }
 
-  dialect = Dialect { syntax }
-  can_have_globstar =
-    syntax.separator is not none and has_runs_anywhere(dialect) and syntax.extent == :whole
+  has_free_runs = syntax.any_run is not none and syntax.run_places == :anywhere
+  can_have_globstar = syntax.separator is not none and has_free_runs and syntax.extent == :whole
   if syntax.globstar is not none and not can_have_globstar { fail :unusable_globstar }
-  dialect
+  Dialect { syntax }
 }
 
 fn check_marks(chars: [Char], case: Case) fails DialectError {
+  claim succeeds == every char: Char { is_clear(char, chars.count_of(char), case) }
+
   for at, char in chars {
+    invariant every each: Char { is_clear(each, chars[..at].count_of(each), case) }
+
+    prove chars.count_of(char) >= chars[..at].count_of(char) + 1
     if chars[..at].has(char) { fail :two_meanings(char) }
-    if cases_of(char, case).count() > 1 { fail :has_other_case(char) }
+    if cases_of(char, case).without(CharSet.single(char)).first() is not none {
+      fail :has_other_case(char)
+    }
   }
 }
 
 // The characters that mean something outside a class.
 fn marks(syntax: Syntax) -> List<Char> {
-  var chars = present([
-    syntax.any_run,
-    syntax.any_char,
-    syntax.any_digit,
-    syntax.escape,
-    syntax.classes?.open,
-  ])
-  if syntax.alternatives is some(group) { chars.extend([group.open, group.divider, group.close]) }
+  claim every char: Char {
+    result.count_of(char) + tally(syntax.separator == char) == syntax.outer_meanings(char)
+  }
+
+  var chars = List<Char>()
+  add_mark(edit chars, syntax.any_run)
+  add_mark(edit chars, syntax.any_char)
+  add_mark(edit chars, syntax.any_digit)
+  add_mark(edit chars, syntax.escape)
+  add_mark(edit chars, syntax.classes?.open)
+  add_mark(edit chars, syntax.alternatives?.open)
+  add_mark(edit chars, syntax.alternatives?.divider)
+  add_mark(edit chars, syntax.alternatives?.close)
   chars
+}
+
+fn add_mark(edit chars: List<Char>, mark: Char?) {
+  claim every char: Char {
+    chars.count_of(char) == (old chars).count_of(char) + tally(mark == char)
+  }
+
+  if mark is some(char) { chars.push(char) }
 }
 
 // The characters that mean something inside a class, apart from the escape.
 internal fn class_marks(classes: Classes) -> List<Char> {
+  claim every char: Char {
+    result.count_of(char)
+      == tally(classes.close == char)
+        + tally(classes.range == char)
+        + classes.negators.chars.remaining().count_of(char)
+  }
+
   present([classes.close, classes.range]) + classes.negators.char_list()
 }
 
-fn present(chars: [Char?]) -> List<Char> { chars.filter_map(char => char) }
+fn present(chars: [Char?]) -> List<Char> {
+  claim every char: Char { result.count_of(char) == chars.count_of(char) }
+
+  var found = List<Char>()
+  for char in chars {
+    if char is some(mark) { found.push(mark) }
+  }
+
+  found
+}
 
 internal fn class_escape(syntax: Syntax) -> Char? {
   if (try syntax.classes).has_escapes { syntax.escape } else { none }
@@ -132,10 +227,16 @@ internal fn class_escape(syntax: Syntax) -> Char? {
 
 // Whether a literal character has to be protected when it's written outside a class.
 internal fn is_special(dialect: Dialect, char: Char) -> Bool {
+  claim result
+    == (dialect.syntax.reserves(char)
+      or (dialect.syntax.outer_meanings(char) > 0 and dialect.syntax.separator != char))
+
   marks(dialect.syntax).has(char) or dialect.syntax.reserved.char_list().has(char)
 }
 
 pub fn mentions_nul(dialect: Dialect) -> Bool {
+  claim result == dialect.syntax.declares(nul)
+
   is_special(dialect, nul)
     or dialect.syntax.separator == nul
     or (dialect.syntax.classes is some(classes) and class_marks(classes).has(nul))
@@ -144,6 +245,7 @@ pub fn mentions_nul(dialect: Dialect) -> Bool {
 // The same dialect, in which U+0000 can still be matched but can't be written.
 pub fn without_nul(dialect: Dialect) -> Dialect {
   require not mentions_nul(dialect)
+  claim result.syntax == dialect.syntax and bans_nul(result)
 
   Dialect { ..dialect, bans_nul: true }
 }
@@ -152,13 +254,25 @@ pub fn bans_nul(dialect: Dialect) -> Bool { dialect.bans_nul }
 
 // The characters that `any_run`, `any_char` and classes can match.
 pub fn wildcard_chars(dialect: Dialect) -> CharSet {
+  claim every char: Char { result.holds(char) == (dialect.syntax.separator != char) }
+
   separator = dialect.syntax.separator else return CharSet.full()
   CharSet.single(separator).complement()
 }
 
-pub fn digits(dialect: Dialect) -> CharSet { without_separator(dialect, CharSet.range('0', '9')) }
+pub fn digits(dialect: Dialect) -> CharSet {
+  claim every char: Char {
+    result.holds(char) == ('0' <= char <= '9' and dialect.syntax.separator != char)
+  }
+
+  without_separator(dialect, CharSet.range('0', '9'))
+}
 
 internal fn without_separator(dialect: Dialect, set: CharSet) -> CharSet {
+  claim every char: Char {
+    result.holds(char) == (set.holds(char) and dialect.syntax.separator != char)
+  }
+
   separator = dialect.syntax.separator else return set
   set.without(CharSet.single(separator))
 }

@@ -67,7 +67,11 @@ pub fn CharSet.range(first: Char, last: Char) -> CharSet {
   CharSet { spans: [Span { first: rank(first), last: rank(last) }] }
 }
 
-pub fn CharSet.single(char: Char) -> CharSet { CharSet.range(char, char) }
+pub fn CharSet.single(char: Char) -> CharSet {
+  claim every other: Char { result.holds(other) == (other == char) }
+
+  CharSet.range(char, char)
+}
 
 pub fn CharSet.union_of(sets: [CharSet]) -> CharSet {
   claim every char: Char {
@@ -171,6 +175,7 @@ pub fn CharSet.is_full(self) -> Bool {
 pub fn CharSet.count(self) -> Int { @spans.sum(span => span.last - span.first + 1) }
 
 pub fn CharSet.first(self) -> Char? {
+  claim if result is some(char) { @holds(char) }
   claim if result is none {
     every char: Char { not @holds(char) }
   }
@@ -192,9 +197,19 @@ pub fn CharSet.ranges(self) -> List<(Char, Char)> {
 
 // A set can have over a million members, so look at its count first.
 pub fn CharSet.members(self) -> List<Char> {
+  claim every char: Char { result.has(char) == @holds(char) }
+
   var members = List<Char>()
-  for span in @spans {
-    for position in span.first..=span.last { members.push(char_at(position)) }
+  for at, span in @spans {
+    invariant every char: Char { members.has(char) == hold(@spans[..at], rank(char)) }
+
+    for position in span.first..span.last + 1 {
+      invariant every char: Char {
+        members.has(char) == (hold(@spans[..at], rank(char)) or span.first <= rank(char) < position)
+      }
+
+      members.push(char_at(position))
+    }
   }
 
   members
