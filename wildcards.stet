@@ -7,6 +7,7 @@ import ./rewrite/drafts { Draft }
 import ./rewrite/fitting
 import ./rewrite/losses
 import ./syntax/dialect
+import ./syntax/laws { stands_for }
 import ./syntax/letter_case
 import ./syntax/reading
 import ./syntax/tokens
@@ -33,6 +34,10 @@ pub type Loss = losses.Loss
 pub type Pattern { node: Node, source: Dialect, allows_nul: Bool }
 
 pub fn parse(text: Str, source: Dialect) -> Pattern fails PatternError {
+  claim if succeeds {
+    stands_for(text.chars.remaining(), source.syntax, result.node)
+  }
+
   Pattern {
     node: reading.read_pattern(text, source),
     source,

@@ -1,26 +1,55 @@
 // Reads a pattern into a simplified tree.
 
 import ../tree/chars { CharSet, nul }
-import ../tree/nodes { Node }
+import ../tree/nodes { Node, any_spans, spans }
 import ../tree/simplify
 import ./dialect { Dialect, mentions_nul, wildcard_chars }
+import ./laws { is_piece, is_rest, means, stands_for }
 import ./letter_case { cases_of }
-import ./tokens { PatternError, Token, tokenize }
+import ./meaning { Cursor, PatternText }
+import ./tokens { PatternError, Token, are_tokens, open_after, position_after, token_at, tokenize }
 
 // What's on one side of a token. A segment's edge is a separator or an end of the pattern.
 type Neighbor = segment_edge | group | other
 
-type Parser { dialect: read Dialect, tokens: List<Token>, at: Int = 0 }
+type Parser {
+  dialect: read Dialect,
+  chars: ProofOnly<List<Char>>,
+  tokens: List<Token>,
+  at: Int = 0,
+}
+  claim 0 <= @at <= @tokens.size
+  claim are_tokens(PatternText { chars: @chars, syntax: @dialect.syntax }, @tokens)
+
+spec fn Parser.pattern(self) -> PatternText {
+  PatternText { chars: @chars, syntax: @dialect.syntax }
+}
+
+// Where a token is in the pattern's text.
+spec fn Parser.position(self, at: Int) -> Int { position_after(@pattern(), @tokens, at) }
+
+spec fn Parser.cursor(self, at: Int, before: Neighbor) -> Cursor {
+  Cursor {
+    at: @position(at),
+    depth: open_after(@tokens, at),
+    starts_segment: before == :segment_edge,
+  }
+}
 
 pub fn read_pattern(text: Str, dialect: Dialect) -> Node fails PatternError {
-  var parser = Parser { dialect, tokens: tokenize(text, dialect) }, parts = List<Node>()
-  if dialect.syntax.extent.has_open_start { parts.push(:run(CharSet.full())) }
-  parts.append(parser.read_sequence(:segment_edge) catch TooDeep(_) {
-    fail PatternError { problem: :too_deep, position: parser.tokens[parser.at - 1].position }
-  })
+  spec chars = text.chars.remaining()
+  claim if succeeds { stands_for(chars, dialect.syntax, result) }
 
-  if dialect.syntax.extent.has_open_end { parts.push(:run(CharSet.full())) }
-  simplify.sequence(parts)
+  var parser = Parser { dialect, chars: proof_only(chars), tokens: tokenize(text, dialect) }
+  written = parser.read_sequence(:segment_edge) catch TooDeep(_) {
+    fail PatternError { problem: :too_deep, position: parser.tokens[parser.at - 1].position }
+  }
+
+  extent = dialect.syntax.extent
+  front: List<Node> = if extent.has_open_start { [:run(CharSet.full())] } else { [] }
+  back: List<Node> = if extent.has_open_end { [:run(CharSet.full())] } else { [] }
+  proof laws.with_extent(parser.pattern(), front, written, back)
+  simplify.sequence(front + written + back)
 }
 
 // Whether a pattern or its dialect has a U+0000, or one of its classes matches that alone. A tree
@@ -37,28 +66,83 @@ fn Parser.read_sequence(edit self, outer: Neighbor) -> List<Node> {
   // Everything that walks a tree recurses, so this keeps a hostile pattern from using up the stack.
   max_depth 101
 
-  var parts = List<Node>(), before = outer
-  while @at < @tokens.size and @tokens[@at].kind is not :divider | :close {
-    token = @tokens[@at]
-    @at += 1
-    parts.push(match token.kind {
-      :literal(char) => :one(cases_of(char, @dialect.syntax.case))
-      :set(set) => simplify.one(set)
-      :star | :double_star => @read_run(token, before)
-      :open => @read_group(token, before)
-      :divider | :close => panic("the loop stops at the end of an alternative")
-    })
+  spec pattern = old @pattern()
+  spec start = old @cursor(@at, outer)
+  claim if succeeds { is_rest(pattern, start, :sequence(result)) }
+  claim if succeeds {
+    open_after(@tokens, @at) == start.depth and pattern.ends_option(@position(@at), start.depth)
+  }
 
+  claim if succeeds and start.depth > 0 { @position(@at) == pattern.option_end(start.at) }
+
+  var parts = List<Node>(), before = outer
+  proof laws.no_pieces(pattern, start)
+  while @at < @tokens.size and @tokens[@at].kind is not :divider | :close {
+    invariant means(pattern, start, @cursor(@at, before), :sequence(parts))
+
+    spec piece = @cursor(@at, before)
+    proof token_at(pattern, @tokens, @at)
+    part = @read_piece(before)
+    proof laws.one_piece(pattern, piece, part)
+    spec earlier = parts
+    parts.push(part)
+    prove parts[..parts.size - 1] == earlier
+    proof laws.one_more(pattern, start, piece, pattern.next_piece(piece), parts)
     before = @neighbor_at(@at - 1)
   }
 
+  proof token_at(pattern, @tokens, @at)
+  proof laws.up_to_the_end(pattern, start, @cursor(@at, before), :sequence(parts))
   parts
 }
 
+fn Parser.read_piece(edit self, before: Neighbor) -> Node {
+  spec piece = old @cursor(@at, before)
+  claim if succeeds { is_piece(@pattern(), piece, result) }
+  claim if succeeds {
+    @cursor(@at, @neighbor_at(@at - 1)) == @pattern().next_piece(piece)
+  }
+
+  proof token_at(@pattern(), @tokens, @at)
+  token = @tokens[@at]
+  @at += 1
+  match token.kind {
+    :literal(char) => :one(cases_of(char, @dialect.syntax.case))
+    :set(set) => simplify.one(set)
+    :star | :double_star => @read_run(token, before)
+    :open => @read_group(token, before)
+    :divider | :close => panic("a piece doesn't start at the end of an alternative")
+  }
+}
+
 fn Parser.read_group(edit self, open: Token, before: Neighbor) -> Node {
+  spec pattern = old @pattern()
+  spec first = old @cursor(@at, before)
+  proved require open_after(@tokens, @at) > 0
+  claim if succeeds {
+    every text: List<Char>, from: Int, to: Int {
+      spans(result, text, from, to) == pattern.options_span(first, text, from, to)
+    }
+  }
+
+  claim if succeeds {
+    @position(@at) == pattern.group_end(first.at) and open_after(@tokens, @at) == first.depth - 1
+  }
+
+  claim if succeeds { @at > 0 and @tokens[@at - 1].kind is :close }
+
   var options = List<Node>()
   loop {
+    invariant open_after(@tokens, @at) == first.depth
+    invariant pattern.group_end(@position(@at)) == pattern.group_end(first.at)
+    invariant every text: List<Char>, from: Int, to: Int {
+      pattern.options_span(first, text, from, to)
+        == (any_spans(options, text, from, to)
+          or pattern.options_span(@cursor(@at, before), text, from, to))
+    }
+
     options.push(simplify.sequence(@read_sequence(before)))
+    proof token_at(pattern, @tokens, @at)
     end = @tokens.get(@at)
       else fail PatternError { problem: :unclosed_group, position: open.position }
     is_closed = end.kind is :close
@@ -68,6 +152,16 @@ fn Parser.read_group(edit self, open: Token, before: Neighbor) -> Node {
 }
 
 fn Parser.read_run(edit self, token: Token, before: Neighbor) -> Node {
+  spec stars = old @cursor(@at - 1, before)
+  proved require @tokens.get(@at - 1) is some(last)
+    and identical(last, token)
+    and token.kind is :star | :double_star
+  claim if succeeds { is_piece(@pattern(), stars, result) }
+  claim if succeeds {
+    @cursor(@at, @neighbor_at(@at - 1)) == @pattern().next_piece(stars)
+  }
+
+  proof token_at(@pattern(), @tokens, @at - 1)
   syntax = @dialect.syntax
   is_allowed = syntax.run_places.allows(is_first: @at == 1, is_last: @at == @tokens.size)
   if not is_allowed {
@@ -84,6 +178,25 @@ fn Parser.read_run(edit self, token: Token, before: Neighbor) -> Node {
 
 // Returns none if the stars share a segment with something else, as in `a**`.
 fn Parser.read_globstar(edit self, token: Token, before: Neighbor) -> Node? {
+  spec pattern = old @pattern()
+  spec end = old @cursor(@at, before)
+  spec is_last = end.starts_segment and pattern.ends_pattern(end.at, end.depth)
+  spec is_segments = end.starts_segment and not is_last and pattern.is_separator(end.at)
+  claim if succeeds and is_segments {
+    result is some(:segments(separator))
+      and separator == @dialect.syntax.separator
+      and @position(@at) == pattern.token_end(end.at)
+      and open_after(@tokens, @at) == end.depth
+      and @neighbor_at(@at - 1) == :segment_edge
+  }
+
+  claim if succeeds and not is_segments { @at == old @at and (result is not none) == is_last }
+  claim if succeeds and is_last {
+    result is some(:run(set)) and every char: Char { set.holds(char) }
+  }
+
+  proof token_at(pattern, @tokens, @at)
+  proof laws.separator_is_plain(pattern, end.at)
   next = @next_after_groups_end()
   after = @neighbor_at(next)
   if before == :other or after == :other { return none }
@@ -98,16 +211,51 @@ fn Parser.read_globstar(edit self, token: Token, before: Neighbor) -> Node? {
 
 // The position of the token that's matched next, skipping the rest of any groups that end here.
 fn Parser.next_after_groups_end(self) -> Int {
+  claim @at <= result <= @tokens.size
+  claim result == @at or @tokens[@at].kind is :divider | :close
+  claim (result == @tokens.size) == @is_at_end(@at)
+
   var next = @at
   while @tokens.get(next)?.kind is some(:divider | :close) {
-    var depth = 1
-    while depth > 0 and next < @tokens.size {
-      if @tokens[next].kind is :open { depth += 1 }
-      if @tokens[next].kind is :close { depth -= 1 }
-      next += 1
-    }
+    invariant @at <= next <= @tokens.size and @is_at_end(next) == @is_at_end(@at)
+    invariant next == @at or @tokens[@at].kind is :divider | :close
+
+    proof token_at(@pattern(), @tokens, next)
+    next = @after_group(next)
+    proof token_at(@pattern(), @tokens, next)
   }
 
+  proof token_at(@pattern(), @tokens, next)
+  next
+}
+
+spec fn Parser.is_at_end(self, at: Int) -> Bool {
+  @pattern().ends_pattern(@position(at), open_after(@tokens, at))
+}
+
+// The position of the token after the group that this one is in.
+fn Parser.after_group(self, inside: Int) -> Int {
+  spec pattern = @pattern()
+  proved require 0 <= inside < @tokens.size and open_after(@tokens, inside) > 0
+  claim inside < result <= @tokens.size
+  claim @position(result) == pattern.group_end(@position(inside))
+  claim result == @tokens.size or open_after(@tokens, result) == open_after(@tokens, inside) - 1
+
+  var next = inside, depth = 1
+  while depth > 0 and next < @tokens.size {
+    invariant inside <= next <= @tokens.size and depth >= 0 and (next > inside or depth == 1)
+    invariant open_after(@tokens, next) == open_after(@tokens, inside) + depth - 1
+    invariant laws.after_groups(pattern, @position(next), depth)
+      == pattern.group_end(@position(inside))
+
+    proof token_at(pattern, @tokens, next)
+    proof laws.one_token_on(pattern, @position(next), depth)
+    if @tokens[next].kind is :open { depth += 1 }
+    if @tokens[next].kind is :close { depth -= 1 }
+    next += 1
+  }
+
+  proof token_at(pattern, @tokens, next)
   next
 }
 

@@ -84,6 +84,13 @@ internal spec fn are_tokens(pattern: PatternText, tokens: [Token]) -> Bool {
     and every at in 0..tokens.size { is_in_step(pattern, tokens, at) }
 }
 
+internal proof fn token_at(pattern: PatternText, tokens: [Token], at: Int) {
+  require are_tokens(pattern, tokens) and 0 <= at <= tokens.size
+  claim is_in_step(pattern, tokens, at)
+  claim (at == tokens.size) == (pattern.symbol(position_after(pattern, tokens, at)) == :end)
+  claim at < tokens.size or position_after(pattern, tokens, at) == pattern.chars.size
+}
+
 type Lexer { dialect: read Dialect, chars: List<Char>, at: Int = 0, open_groups: Int = 0 }
   claim 0 <= @at <= @chars.size and @open_groups >= 0
 
