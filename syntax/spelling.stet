@@ -1,43 +1,112 @@
 // Spells one set of characters in a dialect, as a wildcard, a literal or a class.
 
 import unicode
-import ../tree/chars { CharSet, nul }
+import ../tree/chars { CharSet, in_ranges, nul }
 import ./dialect {
   Classes, Dialect, bans_nul, class_escape, class_marks, digits, is_special, wildcard_chars,
   without_separator,
 }
 import ./letter_case { cases_of, with_other_cases }
+import ./spelling_laws as laws { are_placed, item_text, items_text, lists_set, member_text, spells }
+
+// A range of a class, or one member if both ends are the same.
+type Item = (Char, Char)
 
 // Returns none if the dialect can't match just this set, or needs a class of over `max_length`
 // bytes for it.
-pub fn spell_set(set: CharSet, dialect: Dialect, max_length: Int) -> Text? {
+pub fn spell_set(set: CharSet, dialect: Dialect, max_length: Int) -> List<Char>? {
+  claim if result is some(written) {
+    spells(written, set, dialect.syntax) and keeps_ban(written, dialect)
+  }
+
   if spell_literal(set, dialect) is some(literal) { return literal }
-  if dialect.syntax.any_char is some(mark) and set == wildcard_chars(dialect) { return "{mark}" }
-  if dialect.syntax.any_digit is some(mark) and set == digits(dialect) { return "{mark}" }
+  if dialect.syntax.any_char is some(mark) and set == wildcard_chars(dialect) {
+    proof laws.spelled_wildcard(mark, set, dialect.syntax)
+    return [mark]
+  }
+
+  if dialect.syntax.any_digit is some(mark) and set == digits(dialect) {
+    prove dialect.syntax.outer_meanings(mark) <= 1
+    proof laws.spelled_wildcard(mark, set, dialect.syntax)
+    return [mark]
+  }
+
   spell_class(set, dialect, max_length)
+}
+
+pub spec fn keeps_ban(written: [Char], dialect: Dialect) -> Bool {
+  not (bans_nul(dialect) and written.has(nul))
 }
 
 fn can_list(set: CharSet, dialect: Dialect) -> Bool { not (bans_nul(dialect) and set.has(nul)) }
 
-fn spell_literal(set: CharSet, dialect: Dialect) -> Text? {
-  first = try set.first()
-  if set != cases_of(first, dialect.syntax.case) or not can_list(set, dialect) { return none }
+fn byte_count(chars: [Char]) -> Int { chars.sum(char => char.utf8_size()) }
+
+fn spell_literal(set: CharSet, dialect: Dialect) -> List<Char>? {
+  claim if result is some(written) {
+    spells(written, set, dialect.syntax) and keeps_ban(written, dialect)
+  }
 
   // Any member would do, and lower case is the easiest to read.
-  char = if set.has(unicode.fold_char(first)) { unicode.fold_char(first) } else { first }
-  if is_special(dialect, char) { "{try dialect.syntax.escape}{char}" } else { "{char}" }
+  first = try set.first()
+  folded = unicode.fold_char(first)
+  char = if set.has(folded) { folded } else { first }
+  if set != cases_of(char, dialect.syntax.case) or not can_list(set, dialect) { return none }
+
+  written: List<Char> = if is_special(dialect, char) {
+    [try dialect.syntax.escape, char]
+  } else {
+    [char]
+  }
+
+  prove dialect.syntax.outer_meanings(char) <= 1
+  proof laws.spelled_literal(written, char, set, dialect.syntax)
+  written
 }
 
-fn spell_class(set: CharSet, dialect: Dialect, max_length: Int) -> Text? {
+fn spell_class(set: CharSet, dialect: Dialect, max_length: Int) -> List<Char>? {
+  claim if result is some(written) {
+    spells(written, set, dialect.syntax) and keeps_ban(written, dialect)
+  }
+
   classes = try dialect.syntax.classes
   if set != without_separator(dialect, with_other_cases(set, dialect.syntax.case)) { return none }
 
-  var bodies = List<Text>()
-  negators = classes.negators.char_list()
-  if spell_members(set, dialect, classes, max_length) is some(body)
-      and not negators.any(negator => body.starts_with("{negator}")) {
-    bodies.push(body)
+  prove laws.suits_class(set, dialect.syntax)
+  class = try shorter(
+    spell_listed(set, dialect, classes, max_length),
+    spell_negated(set, dialect, classes, max_length),
+  )
+
+  if byte_count(class) <= max_length { class } else { none }
+}
+
+fn shorter(take first: List<Char>?, take second: List<Char>?) -> List<Char>? {
+  claim result == old first or result == old second
+
+  if first is some(a) and second is some(b) and byte_count(b) < byte_count(a) { return second }
+  first else second
+}
+
+fn spell_listed(set: CharSet, dialect: Dialect, classes: Classes, max_length: Int) -> List<Char>? {
+  proved require dialect.syntax.classes == classes and laws.suits_class(set, dialect.syntax)
+  claim if result is some(written) {
+    spells(written, set, dialect.syntax) and keeps_ban(written, dialect)
   }
+
+  body = try spell_members(set, dialect, classes, max_length)
+  if classes.negators.char_list().has(body[0]) { return none }
+  proof laws.spelled_class([classes.open], body, set, set, classes, dialect.syntax)
+  [classes.open] + body + [classes.close]
+}
+
+fn spell_negated(set: CharSet, dialect: Dialect, classes: Classes, max_length: Int) -> List<Char>? {
+  proved require dialect.syntax.classes == classes and laws.suits_class(set, dialect.syntax)
+  claim if result is some(written) {
+    spells(written, set, dialect.syntax) and keeps_ban(written, dialect)
+  }
+
+  negator = try classes.negators.char_list().first()
 
   // A negated class leaves out the separator anyway, but it has to list something.
   others = if set == wildcard_chars(dialect) {
@@ -46,78 +115,180 @@ fn spell_class(set: CharSet, dialect: Dialect, max_length: Int) -> Text? {
     wildcard_chars(dialect).without(set)
   }
 
-  if negators.first() is some(negator)
-      and spell_members(others, dialect, classes, max_length) is some(body) {
-    bodies.push("{negator}{body}")
-  }
-
-  class = "{classes.open}{try bodies.min_by(body => body.size)}{classes.close}"
-  if class.size <= max_length { class } else { none }
+  body = try spell_members(others, dialect, classes, max_length)
+  proof laws.spelled_class([classes.open, negator], body, others, set, classes, dialect.syntax)
+  [classes.open, negator] + body + [classes.close]
 }
 
-fn spell_members(set: CharSet, dialect: Dialect, classes: Classes, max_length: Int) -> Text? {
-  if set.is_empty() or not can_list(set, dialect) { return none }
+fn spell_members(set: CharSet, dialect: Dialect, classes: Classes, max_length: Int) -> List<Char>? {
+  proved require dialect.syntax.classes == classes
+  claim if result is some(body) {
+    body.size > 0 and lists_set(body, set, dialect.syntax) and keeps_ban(body, dialect)
+  }
+
+  first = try set.first()
+  if not can_list(set, dialect) { return none }
   if classes.range is none and set.count() > max_length { return none }
-  plain = list_members(set, dialect, classes)
-  if not bans_nul(dialect) or classes.range is none { return plain }
+  plain = items_for(set, dialect, classes)
+  prove in_ranges(plain, first)
+  proof laws.listed(plain, set, dialect.syntax)
+  if not bans_nul(dialect) or classes.range is none { return spell_items(plain, dialect, classes) }
 
   // Avoiding U+0000 costs bytes. A range can save some by spanning the separator, which it won't
   // match.
   bridged = set.union(wildcard_chars(dialect).complement())
-  if bridged.ranges().size >= set.ranges().size { return plain }
-  [plain, list_members(bridged, dialect, classes)].min_by(body => body.size)
+  if bridged.ranges().size >= set.ranges().size { return spell_items(plain, dialect, classes) }
+  spanning = items_for(bridged, dialect, classes)
+  prove in_ranges(spanning, first)
+  proof laws.listed(spanning, set, dialect.syntax)
+  shorter(spell_items(plain, dialect, classes), spell_items(spanning, dialect, classes))
 }
 
-fn list_members(set: CharSet, dialect: Dialect, classes: Classes) -> Text {
-  escape = class_escape(dialect.syntax) else return spell_unescaped(set, dialect, classes)
-  marks = class_marks(classes)
-  spell_ranges(set, classes, char => if marks.has(char) or is_special(dialect, char) {
-    "{escape}{char}"
-  } else {
-    "{char}"
-  })
-}
+// The items that list a set, in an order that they can be written in.
+fn items_for(set: CharSet, dialect: Dialect, classes: Classes) -> List<Item> {
+  proved require dialect.syntax.classes == classes
+  claim are_placed(result, dialect.syntax) and make_up(result, set)
 
-// Without escapes, a class's own marks are members only in certain places.
-fn spell_unescaped(set: CharSet, dialect: Dialect, classes: Classes) -> Text {
-  ranged = without_marks(set, dialect, classes)
-  loose = set.without(ranged)
-  front = if_member(classes.close, loose) + spell_ranges(ranged, classes, char => "{char}")
-  negators = classes.negators.char_list().map(negator => if_member(negator, loose)).join("")
+  if class_escape(dialect.syntax) is not none { return items_of(set, classes) }
+
+  // Without escapes, a class's own marks are members only in certain places.
+  (ranged, loose) = without_marks(set, dialect, classes)
+  front = if_member(classes.close, loose) + ranged
+  negators = classes.negators.char_list()
+    .filter(negator => loose.has(negator))
+    .map(negator => (negator, negator))
   range = if_member(classes.range, loose)
-  if front.is_empty() { range + negators } else { front + negators + range }
+  prove every char: Char {
+    in_ranges(negators, char)
+      == (loose.holds(char) and classes.negators.chars.remaining().has(char))
+  }
+
+  prove every char: Char {
+    set.holds(char)
+      == (in_ranges(front, char) or in_ranges(negators, char) or in_ranges(range, char))
+  }
+
+  if front.is_empty() { joined(range, negators) } else { joined(joined(front, negators), range) }
 }
 
-// To make up for avoiding U+0000, a mark is left where it's inside a range and so isn't written.
-fn without_marks(set: CharSet, dialect: Dialect, classes: Classes) -> CharSet {
-  marks = CharSet.union_of(class_marks(classes).map(mark => CharSet.single(mark)))
-  if not bans_nul(dialect) or classes.range is none { return set.without(marks) }
+fn joined(take front: List<Item>, back: [Item]) -> List<Item> {
+  claim result == old front + back
+  claim every char: Char {
+    in_ranges(result, char) == (in_ranges(old front, char) or in_ranges(back, char))
+  }
 
-  // Taking a mark off the end of a range can expose another.
-  var rest = copy set
-  for _ in 0..marks.count() {
-    for (first, last) in rest.ranges() {
-      for end in [first, last] {
-        if marks.has(end) { rest = rest.without(CharSet.single(end)) }
-      }
+  front + back
+}
+
+spec fn make_up(items: [Item], set: CharSet) -> Bool {
+  every char: Char { in_ranges(items, char) == set.holds(char) }
+}
+
+spec fn can_write(item: Item, classes: Classes) -> Bool {
+  item.0 == item.1 or (item.0 < item.1 and classes.range is not none)
+}
+
+// Divides a set into items that don't start or end with a mark, and the marks that are left over.
+// To make up for avoiding U+0000, a mark is left where it's inside a range and so isn't written.
+fn without_marks(set: CharSet, dialect: Dialect, classes: Classes) -> (List<Item>, CharSet) {
+  claim every item in result.0 {
+    can_write(item, classes) and not is_mark(item.0, classes) and not is_mark(item.1, classes)
+  }
+
+  claim every char: Char {
+    set.holds(char) == (in_ranges(result.0, char) or result.1.holds(char))
+  }
+
+  claim every char: Char {
+    if result.1.holds(char) { is_mark(char, classes) }
+  }
+
+  marks = CharSet.union_of(class_marks(classes).map(mark => CharSet.single(mark)))
+  prove every char: Char { marks.holds(char) == is_mark(char, classes) }
+  var rest = if bans_nul(dialect) and classes.range is not none {
+    copy set
+  } else {
+    set.without(marks)
+  }
+
+  // allow(may-not-terminate): taking a mark off the end of a range can expose another, but each pass takes one.
+  loop {
+    invariant every char: Char {
+      rest.holds(char) == set.holds(char) or (set.holds(char) and marks.holds(char))
+    }
+
+    items = items_of(rest, classes)
+    (first, last) = items.first_where(item => marks.has(item.0) or marks.has(item.1))
+      else return (items, set.without(rest))
+    rest = rest.without(CharSet.single(if marks.has(first) { first } else { last }))
+  }
+}
+
+spec fn is_mark(char: Char, classes: Classes) -> Bool {
+  char == classes.close or char == classes.range or classes.negators.chars.remaining().has(char)
+}
+
+fn if_member(mark: Char?, set: CharSet) -> List<Item> {
+  if mark is some(char) and set.has(char) { [(char, char)] } else { [] }
+}
+
+// Two neighbors are shorter as members than as a range.
+fn items_of(set: CharSet, classes: Classes) -> List<Item> {
+  claim make_up(result, set) and every item in result { can_write(item, classes) }
+
+  if classes.range is none { return set.members().map(char => (char, char)) }
+
+  ranges = set.ranges()
+  var items = List<Item>()
+  for at, range in ranges {
+    invariant every char: Char { in_ranges(items, char) == in_ranges(ranges[..at], char) }
+    invariant every item in items { item.0 <= item.1 }
+
+    if Int(range.1) - Int(range.0) == 1 {
+      items.push((range.0, range.0))
+      items.push((range.1, range.1))
+    } else {
+      items.push(range)
     }
   }
 
-  rest
+  items
 }
 
-fn if_member(mark: Char?, set: CharSet) -> Text {
-  if mark is some(char) and set.has(char) { "{char}" } else { "" }
-}
+fn spell_items(items: [Item], dialect: Dialect, classes: Classes) -> List<Char> {
+  proved require dialect.syntax.classes == classes
+  claim result == items_text(items, dialect.syntax)
+  claim if every item in items { item.0 != nul and item.1 != nul } { keeps_ban(result, dialect) }
 
-fn spell_ranges(set: CharSet, classes: Classes, spell: fn(Char) -> Text) -> Text {
-  mark = classes.range else return set.members().map(char => spell(char)).join("")
-  var text = ""
-  for (first, last) in set.ranges() {
-    text += spell(first)
-    if Int(last) - Int(first) > 1 { text.push_char(mark) }
-    if last != first { text += spell(last) }
+  var written = List<Char>()
+  for at, item in items {
+    invariant written == items_text(items[..at], dialect.syntax)
+    invariant if every i in 0..at { items[i].0 != nul and items[i].1 != nul } {
+      keeps_ban(written, dialect)
+    }
+
+    spec before = written
+    add_member(edit written, item.0, dialect, classes)
+    if item.0 != item.1 and classes.range is some(mark) {
+      written.push(mark)
+      add_member(edit written, item.1, dialect, classes)
+    }
+
+    prove written == before + item_text(item, dialect.syntax)
   }
 
-  text
+  written
+}
+
+fn add_member(edit written: List<Char>, member: Char, dialect: Dialect, classes: Classes) {
+  proved require dialect.syntax.classes == classes
+  claim written == old written + member_text(member, dialect.syntax)
+  claim if member != nul and keeps_ban(old written, dialect) { keeps_ban(written, dialect) }
+
+  if class_escape(dialect.syntax) is some(escape)
+      and (class_marks(classes).has(member) or is_special(dialect, member)) {
+    written.push(escape)
+  }
+
+  written.push(member)
 }

@@ -6,7 +6,11 @@ fn set_of(members: Str) -> CharSet {
   CharSet.union_of(members.char_list().map(char => CharSet.single(char)))
 }
 
-fn spell(members: Str, dialect: Dialect) -> Text? { spell_set(set_of(members), dialect, 100) }
+fn spelling(set: CharSet, dialect: Dialect, max_length: Int) -> Text? {
+  Text.from_chars(try spell_set(set, dialect, max_length))
+}
+
+fn spell(members: Str, dialect: Dialect) -> Text? { spelling(set_of(members), dialect, 100) }
 
 expect spell("%", sql_like) == `\%` and spell("*", sql_like) == "*"
 expect spell("*", sqlite_glob) == "[*]" and spell("[", sqlite_glob) == "[[]"
@@ -26,8 +30,8 @@ expect spell("ab", literal) is none and spell("a/", path_glob) is none
 
 expect spell("abcxy", path_glob) == "[a-cxy]" and spell("!]", path_glob) == `[\!\]]`
 expect spell("-^]a", sqlite_glob) == "[]a^-]" and spell("^-", sqlite_glob) == "[-^]"
-expect spell_set(set_of("a/").complement(), path_glob, 100) == "[!a]"
-expect spell_set(set_of("aceg"), path_glob, 5) is none
+expect spelling(set_of("a/").complement(), path_glob, 100) == "[!a]"
+expect spelling(set_of("aceg"), path_glob, 5) is none
 
 test "where U+0000 is banned, a mark is only listed by itself if it would end a range" {
   dialect = without_nul(sqlite_glob)
@@ -47,7 +51,7 @@ test "every class of awkward characters reads back" {
     }
 
     for set in [set_of(members), set_of(members).complement()] {
-      expect spell_set(set, dialect, 100) is some(text) and read_pattern(text, dialect) == :one(set)
+      expect spelling(set, dialect, 100) is some(text) and read_pattern(text, dialect) == :one(set)
     }
   }
 }

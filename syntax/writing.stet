@@ -39,7 +39,7 @@ pub fn ends_segment(node: Node, dialect: Dialect) -> Bool {
 
 fn Writer.write(self, node: Node, place: Place) -> Text? {
   match node {
-    :one(set) => spell_set(set, @dialect, @max_class_length)
+    :one(set) => Text.from_chars(try spell_set(set, @dialect, @max_class_length))
     :run(set) => @write_run(set, place)
     :segments(separator) => @write_segments(separator, place)
     :sequence(parts) => @write_sequence(parts, place)
