@@ -1,97 +1,262 @@
 // Writes a tree as a pattern that means just the same.
 
 import ../tree/chars { CharSet }
+import ../tree/laws as tree_laws
 import ../tree/nodes { Node }
 import ../tree/simplify { parts_of }
 import ./dialect { Dialect, segment_separator, wildcard_chars }
-import ./spelling { spell_set }
+import ./laws { stands_for }
+import ./meaning { PatternText, is_well_formed }
+import ./spelling { keeps_ban, spell_set }
+import ./writing_laws { Saying, is_segment_end, says, says_options, starts_without_star }
 
 // Where a node stands in the pattern that's being written.
-type Place { is_in_group: Bool, starts_pattern: Bool, starts_segment: Bool, ends_pattern: Bool }
+internal data Place {
+  is_in_group: Bool,
+  starts_pattern: Bool,
+  starts_segment: Bool,
+  ends_pattern: Bool,
+  may_precede_star: Bool,
+}
 
 type Writer { dialect: read Dialect, max_class_length: Int }
 
+// Whether a pattern can be given to an engine of this dialect, and matches just what the tree does.
+pub spec fn is_written_for(pattern: [Char], node: Node, dialect: Dialect) -> Bool {
+  is_well_formed(pattern, dialect.syntax)
+    and stands_for(pattern, dialect.syntax, node)
+    and keeps_ban(pattern, dialect)
+}
+
 // Returns none if the dialect can't say this in one pattern.
 pub fn write_pattern(node: Node, dialect: Dialect, max_class_length: Int) -> Text? {
+  claim if result is some(text) { is_written_for(text.chars.remaining(), node, dialect) }
+
   // The wildcards that the dialect implies have to be there, and aren't written.
-  var parts = parts_of(node)
-  anything = Node.run(CharSet.full())
-  if dialect.syntax.extent.has_open_end and parts.pop() != anything { return none }
-  if dialect.syntax.extent.has_open_start and (parts.is_empty() or parts.remove(0) != anything) {
-    return none
-  }
+  parts = parts_of(node)
+  from = if dialect.syntax.extent.has_open_start { 1 } else { 0 }
+  to = if dialect.syntax.extent.has_open_end { parts.size - 1 } else { parts.size }
+  if to < from or not are_all_open(parts[..from]) or not are_all_open(parts[to..]) { return none }
 
   whole = Place {
     is_in_group: false,
     starts_pattern: true,
     starts_segment: true,
     ends_pattern: true,
+    may_precede_star: false,
   }
 
-  Writer { dialect, max_class_length }.write_sequence(parts, whole)
+  written = try Writer { dialect, max_class_length }.write_sequence(parts[from..to], whole)
+  spec pattern = PatternText { chars: written, syntax: dialect.syntax }
+  proof writing_laws.says_pattern(written, :sequence(parts[from..to]), whole, dialect.syntax)
+  proof laws.with_extent(pattern, parts[..from], parts[from..to], parts[to..])
+  prove parts == parts[..from] + parts[from..to] + parts[to..]
+  text_of(written)
+}
+
+fn are_all_open(parts: [Node]) -> Bool {
+  claim if result and parts.size <= 1 { laws.is_margin(parts, parts.size == 1) }
+
+  parts.all(part => part is :run(set) and set.is_full())
+}
+
+fn text_of(chars: [Char]) -> Text {
+  claim result.chars.remaining() == chars
+
+  text = Text.from_chars(chars)
+  prove text.char_list().map(char => Int(u32(char))) == chars.map(char => Int(u32(char)))
+  text
 }
 
 // Whether what comes after this node starts a segment, as a whole-segment globstar has to.
 pub fn ends_segment(node: Node, dialect: Dialect) -> Bool {
+  claim if result { is_segment_end(node, dialect.syntax) }
+
   separator = segment_separator(dialect) else return false
   node == :one(CharSet.single(separator)) or node == :segments(separator)
 }
 
-fn Writer.write(self, node: Node, place: Place) -> Text? {
+fn may_start_with_star(node: Node) -> Bool { node is not :one(_) | :choice(_) }
+
+spec fn Writer.wrote(self, written: [Char], node: Node, place: Place) -> Bool {
+  says(written, node, place, is_segment_end(node, @dialect.syntax), @dialect.syntax)
+    and keeps_ban(written, @dialect)
+}
+
+fn Writer.write(self, node: Node, place: Place) -> List<Char>? {
+  claim if result is some(written) { @wrote(written, node, place) }
+  claim if result is some(written) {
+    may_start_with_star(node) or starts_without_star(written, @dialect.syntax)
+  }
+
   match node {
-    :one(set) => Text.from_chars(try spell_set(set, @dialect, @max_class_length))
+    :one(set) => {
+      written = try spell_set(set, @dialect, @max_class_length)
+      proof writing_laws.says_one(written, set, place, @dialect.syntax)
+      written
+    }
     :run(set) => @write_run(set, place)
     :segments(separator) => @write_segments(separator, place)
     :sequence(parts) => @write_sequence(parts, place)
-    :choice(options) => @write_choice(options, Place { ..place, is_in_group: true })
+    :choice(options) => @write_choice(options, place)
   }
 }
 
-fn Writer.write_sequence(self, parts: [Node], place: Place) -> Text? {
-  var text = ""
+fn Writer.write_sequence(self, parts: [Node], place: Place) -> List<Char>? {
+  claim if result is some(written) { @wrote(written, :sequence(parts), place) }
+
+  spec syntax = @dialect.syntax
+  var written = List<Char>()
+  spec var is_after_segment = place.starts_segment
+  proof writing_laws.says_nothing(place.before(parts, 0), syntax)
   for at, part in parts {
-    text += try @write(part, Place {
-      is_in_group: place.is_in_group,
+    invariant says(
+      written,
+      :sequence(parts[..at]),
+      place.before(parts, at),
+      is_after_segment,
+      syntax,
+    )
+    invariant keeps_ban(written, @dialect)
+    invariant if at == 0 {
+      written.size == 0 and is_after_segment == place.starts_segment
+    } else {
+      is_after_segment == is_segment_end(parts[at - 1], syntax)
+    }
+
+    so_far = place.before(parts, at + 1)
+    own = Place {
+      ..so_far,
       starts_pattern: place.starts_pattern and at == 0,
       starts_segment: if at == 0 {
         place.starts_segment
       } else {
         ends_segment(parts[at - 1], @dialect)
       },
-      ends_pattern: place.ends_pattern and at == parts.size - 1,
-    })
+    }
+
+    more = try @write(part, own)
+    spec front = Saying {
+      written,
+      node: :sequence(parts[..at]),
+      place: place.before(parts, at),
+      ends_segment: is_after_segment,
+    }
+
+    spec back = Saying {
+      written: more,
+      node: part,
+      place: own,
+      ends_segment: is_segment_end(part, syntax),
+    }
+
+    proof tree_laws.one_more(parts, at)
+    proof writing_laws.says_both(front, back, :sequence(parts[..at + 1]), so_far, syntax)
+    spec is_after_segment = back.ends_segment
+    written.append(more)
   }
 
-  text
+  prove parts[..parts.size] == parts
+  proof writing_laws.says_less(written, :sequence(parts), place, is_after_segment, syntax)
+  written
 }
 
-fn Writer.write_choice(self, options: [Node], place: Place) -> Text? {
+// The place of what comes before `parts[at]`, in a sequence that has this place.
+fn Place.before(self, parts: [Node], at: Int) -> Place {
+  next = parts.get(at) else return self
+  Place { ..self, ends_pattern: false, may_precede_star: may_start_with_star(next) }
+}
+
+fn Writer.write_choice(self, options: [Node], place: Place) -> List<Char>? {
+  claim if result is some(written) {
+    @wrote(written, :choice(options), place) and starts_without_star(written, @dialect.syntax)
+  }
+
   group = try @dialect.syntax.alternatives
   if options.is_empty() { return none }
 
-  var texts = List<Text>()
-  for option in options { texts.push(try @write(option, place)) }
-  "{group.open}{texts.join("{group.divider}")}{group.close}"
+  spec syntax = @dialect.syntax
+  proof writing_laws.group_marks(group, syntax)
+  inside = Place { ..place, is_in_group: true, may_precede_star: false }
+  var written = List<Char>()
+  for at, option in options {
+    invariant if at == 0 {
+      written.size == 0
+    } else {
+      says_options(written, :choice(options[..at]), inside, syntax)
+    }
+
+    invariant keeps_ban(written, @dialect)
+
+    more = try @write(option, inside)
+    spec saying = Saying {
+      written: more,
+      node: option,
+      place: inside,
+      ends_segment: is_segment_end(option, syntax),
+    }
+
+    if at == 0 {
+      proof writing_laws.says_option(saying, :choice(options[..1]), syntax)
+      written = more
+    } else {
+      proof writing_laws.says_option(saying, option, syntax)
+      proof writing_laws.says_either(
+        written,
+        :choice(options[..at]),
+        group.divider,
+        more,
+        option,
+        :choice(options[..at + 1]),
+        inside,
+        syntax,
+      )
+      written.push(group.divider)
+      written.append(more)
+    }
+  }
+
+  prove options[..options.size] == options
+  proof writing_laws.says_group(group, written, :choice(options), place, syntax)
+  [group.open] + written + [group.close]
 }
 
-fn Writer.write_run(self, set: CharSet, place: Place) -> Text? {
+fn Writer.write_run(self, set: CharSet, place: Place) -> List<Char>? {
+  claim if result is some(written) { @wrote(written, :run(set), place) }
+
   syntax = @dialect.syntax
   star = try syntax.any_run
   is_first = place.starts_pattern and not place.is_in_group
   is_last = place.ends_pattern and not place.is_in_group
-  if not syntax.run_places.allows(is_first, is_last) { return none }
-  if set == wildcard_chars(@dialect) { return "{star}" }
-  if not set.is_full() { return none }
 
-  match try syntax.globstar {
-    :anywhere => "{star}{star}"
-    :whole_segment if place.starts_segment and place.ends_pattern => "{star}{star}"
-    :whole_segment => "{try @write_segments(try syntax.separator, place)}{star}"
+  // Two runs side by side would be read as one, which could be a globstar.
+  if place.may_precede_star or not syntax.run_places.allows(is_first, is_last) { return none }
+  inside = wildcard_chars(@dialect)
+  if set == inside {
+    proof writing_laws.says_star(star, set, place, syntax)
+    return [star]
   }
+
+  if not set.is_full() { return none }
+  globstar = try syntax.globstar
+  if globstar == :anywhere or (place.starts_segment and place.ends_pattern) {
+    proof writing_laws.says_globstar(star, set, place, syntax)
+    return [star, star]
+  }
+
+  // Elsewhere it takes whole segments, and then the start of another.
+  separator = try syntax.separator
+  front = Place { ..place, ends_pattern: false, may_precede_star: true }
+  segments = try @write_segments(separator, front)
+  proof writing_laws.says_segments_and_star(segments, star, separator, inside, set, place, syntax)
+  segments + [star]
 }
 
-fn Writer.write_segments(self, separator: Char, place: Place) -> Text? {
+fn Writer.write_segments(self, separator: Char, place: Place) -> List<Char>? {
+  claim if result is some(written) { @wrote(written, :segments(separator), place) }
+
   if segment_separator(@dialect) != separator or not place.starts_segment { return none }
   star = try @dialect.syntax.any_run
-  "{star}{star}{separator}"
+  proof writing_laws.says_segments(star, separator, place, @dialect.syntax)
+  [star, star, separator]
 }

@@ -13,6 +13,10 @@ test "a glob is written as it was read" {
   expect write(read_pattern(text, path_glob), path_glob) == text
 }
 
+test "two runs aren't written side by side, where they'd be read as a globstar" {
+  expect write(tree(each("**", "a/**/b")), path_glob) is none
+}
+
 test "what a dialect can't say isn't written" {
   expect write(tree(each("ab", "a%b%")), prefix) is none
   expect write(tree(each("a%", "a@b", "_")), path_glob) is none
