@@ -9,6 +9,7 @@ import ./rewrite/losses
 import ./syntax/dialect
 import ./syntax/laws { stands_for }
 import ./syntax/letter_case
+import ./syntax/meaning { accepts, is_well_formed }
 import ./syntax/reading
 import ./syntax/tokens
 import ./tree/chars { CharSet }
@@ -31,14 +32,19 @@ pub type Limits = fitting.Limits
 pub type Loss = losses.Loss
 
 // A pattern that has been read and simplified.
-pub type Pattern { node: Node, source: Dialect, allows_nul: Bool }
+pub type Pattern { text: ProofOnly<List<Char>>, node: Node, source: Dialect, allows_nul: Bool }
+  claim stands_for(@text, @source.syntax, @node)
+
+// Whether the pattern, as it was typed, matches a string.
+spec fn Pattern.wants(self, text: [Char]) -> Bool { accepts(@text, @source.syntax, text) }
 
 pub fn parse(text: Str, source: Dialect) -> Pattern fails PatternError {
   claim if succeeds {
-    stands_for(text.chars.remaining(), source.syntax, result.node)
+    result.text == text.chars.remaining() and result.source == source
   }
 
   Pattern {
+    text: proof_only(text.chars.remaining()),
     node: reading.read_pattern(text, source),
     source,
     allows_nul: reading.asks_for_nul(text, source),
@@ -48,6 +54,7 @@ pub fn parse(text: Str, source: Dialect) -> Pattern fails PatternError {
 // The second check. Its time is at most the pattern's length times the text's.
 pub fn Pattern.matches(self, text: Str) -> Bool {
   claim result == spans(@node, text.char_list(), 0, text.char_list().size)
+  claim result == @wants(text.chars.remaining())
 
   matching.matches(@node, text.char_list())
 }
@@ -58,6 +65,12 @@ pub type Filter =
   | any_of(List<Text>)
   // All strings, because the target has no pattern that's wide enough.
   | everything
+
+// Whether a target that's asked for this filter finds a string.
+spec fn Filter.finds(self, text: [Char], target: Dialect) -> Bool {
+  :any_of(patterns) = self else return true
+  any pattern in patterns { accepts(pattern.chars.remaining(), target.syntax, text) }
+}
 
 pub type Translation =
   // The filter matches just what the original does.
@@ -79,6 +92,19 @@ pub fn Translation.needs_second_check(self) -> Bool {
 
 // Rewrites the pattern for the target. What the target can't say within the limits is widened.
 pub fn Pattern.translate(self, target: Dialect, limits: Limits = Limits {}) -> Translation {
+  // The target finds all that the pattern matches, and nothing more if the translation is exact.
+  claim every text: List<Char> {
+    if @wants(text) { result.filter().finds(text, target) }
+  }
+
+  claim if result is :exact(filter) {
+    every text: List<Char> { filter.finds(text, target) == @wants(text) }
+  }
+
+  claim if result.filter() is :any_of(patterns) {
+    every pattern in patterns { is_well_formed(pattern.chars.remaining(), target.syntax) }
+  }
+
   claim if result.filter() is :any_of(patterns) {
     patterns.size <= limits.max_patterns
       and every pattern in patterns { pattern.size <= limits.max_length }
@@ -99,10 +125,46 @@ pub fn Pattern.translate(self, target: Dialect, limits: Limits = Limits {}) -> T
 
   drafts = fitting.fit(@node, @source, target, limits, @allows_nul)
   lost = losses.lost_by(drafts.map(draft => draft.meaning))
-  if lost.is_empty() { :exact(filter_of(drafts)) } else { :wider(filter_of(drafts), lost) }
+  filter = filter_of(drafts)
+  proof finds_what_drafts_do(filter, drafts, target, limits.max_length)
+  if lost.is_empty() { :exact(filter) } else { :wider(filter, lost) }
+}
+
+proof fn finds_what_drafts_do(filter: Filter, drafts: [Draft], target: Dialect, max_length: Int) {
+  require has_texts_of(filter, drafts)
+  require every draft in drafts {
+    draft.is_true_to_tree(target) and draft.is_finished(max_length)
+  }
+
+  claim every text: List<Char> {
+    filter.finds(text, target)
+      == any draft in drafts { spans(draft.meaning.node, text, 0, text.size) }
+  }
+
+  claim if filter is :any_of(patterns) {
+    every pattern in patterns {
+      is_well_formed(pattern.chars.remaining(), target.syntax) and pattern.size <= max_length
+    }
+  }
+
+  if filter is :any_of(patterns) {
+    prove every at, pattern in patterns {
+      stands_for(pattern.chars.remaining(), target.syntax, drafts[at].meaning.node)
+    }
+  }
+}
+
+spec fn has_texts_of(filter: Filter, drafts: [Draft]) -> Bool {
+  match filter {
+    :any_of(patterns) => patterns.size == drafts.size
+      and every at, draft in drafts { draft.text == patterns[at] }
+    :everything => any draft in drafts { draft.text is none }
+  }
 }
 
 fn filter_of(drafts: [Draft]) -> Filter {
+  claim has_texts_of(result, drafts)
+
   var patterns = List<Text>()
   for draft in drafts { patterns.push(draft.text else return :everything) }
   :any_of(patterns)
@@ -111,6 +173,16 @@ fn filter_of(drafts: [Draft]) -> Filter {
 // Rewrites a pattern in its own dialect, so that it matches the same strings and is no longer.
 pub fn simplify(text: Str, source: Dialect) -> Text fails PatternError {
   claim if succeeds { result.size <= text.size }
+  claim if succeeds {
+    every other: List<Char> {
+      accepts(result.chars.remaining(), source.syntax, other)
+        == accepts(text.chars.remaining(), source.syntax, other)
+    }
+  }
+
+  claim if succeeds {
+    result == text or is_well_formed(result.chars.remaining(), source.syntax)
+  }
 
   max_length = Limit.of(text.size) else return text
   (pattern, limits) = (parse(text, source), Limits { max_patterns: 1, max_length })

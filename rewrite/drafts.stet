@@ -1,7 +1,7 @@
 // Turns one tree into one target pattern, and cuts it short if it has to.
 
 import ../syntax/dialect { Dialect, can_open_end }
-import ../syntax/writing { write_pattern }
+import ../syntax/writing { is_written_for, write_pattern }
 import ../tree/chars { CharSet }
 import ../tree/nodes { Node }
 import ../tree/simplify { can_be_empty, parts_of, sequence }
@@ -10,6 +10,15 @@ import ./placing { add_implied_runs, keep_only, place_runs }
 
 // A pattern and what it means. The text is none if the target can't say it.
 pub data Draft { meaning: Rewrite, text: Text? }
+
+// The text, if there is one, is a pattern of the target that matches just what the tree does.
+pub spec fn Draft.is_true_to_tree(self, target: Dialect) -> Bool {
+  if @text is some(text) {
+    is_written_for(text.chars.remaining(), @meaning.node, target)
+  } else {
+    true
+  }
+}
 
 // A finished draft has a text that fits, unless it matches everything.
 pub spec fn Draft.is_finished(self, max_length: Int) -> Bool {
@@ -26,7 +35,7 @@ internal fn Draft.fits(self, max_length: Int) -> Bool {
 
 // Drafts a tree whose runs have been placed.
 internal fn draft(placed: Rewrite, target: Dialect, max_length: Int) -> Draft {
-  claim result.meaning.follows(placed)
+  claim result.meaning.follows(placed) and result.is_true_to_tree(target)
 
   opened = placed.then(add_implied_runs(placed.node, target))
   Draft {
@@ -38,7 +47,9 @@ internal fn draft(placed: Rewrite, target: Dialect, max_length: Int) -> Draft {
 // Keeps as much of a draft as fits, and has a run match the rest. If that can't be written either,
 // the result matches everything and has no text.
 internal fn finished(attempt: Draft, target: Dialect, max_length: Int) -> Draft {
+  proved require attempt.is_true_to_tree(target)
   claim result.meaning.follows(attempt.meaning) and result.is_finished(max_length)
+  claim result.is_true_to_tree(target)
 
   if attempt.fits(max_length) { return attempt }
 

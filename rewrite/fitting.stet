@@ -43,6 +43,10 @@ pub spec fn are_fitted(drafts: [Draft], node: Node, limits: Limits) -> Bool {
     and every each in drafts { each.is_finished(limits.max_length) }
 }
 
+pub spec fn are_true_to_trees(drafts: [Draft], target: Dialect) -> Bool {
+  every each in drafts { each.is_true_to_tree(target) }
+}
+
 // `allows_nul` says whether the original pattern asked for U+0000.
 pub fn fit(
   node: Node,
@@ -51,7 +55,7 @@ pub fn fit(
   limits: Limits,
   allows_nul: Bool,
 ) -> List<Draft> {
-  claim are_fitted(result, node, limits)
+  claim are_fitted(result, node, limits) and are_true_to_trees(result, target)
 
   // A ban changes what fits, so it's only imposed on a translation that turns out to need it.
   usual = run_stages(node, source, target, limits, limits.max_length)
@@ -76,7 +80,9 @@ fn with_shorter_classes(
   target: Dialect,
   limits: Limits,
 ) -> List<Draft>? {
-  claim if result is some(drafts) { are_fitted(drafts, node, limits) }
+  claim if result is some(drafts) {
+    are_fitted(drafts, node, limits) and are_true_to_trees(drafts, target)
+  }
 
   var best: List<Draft>? = none, fitting = 0, too_long: Int = limits.max_length
   while too_long - fitting > 1 {
@@ -95,7 +101,7 @@ fn run_stages(
   limits: Limits,
   max_class_length: Int,
 ) -> List<Draft> {
-  claim are_fitted(result, node, limits)
+  claim are_fitted(result, node, limits) and are_true_to_trees(result, target)
 
   // A target that has groups can hold many alternatives in one pattern.
   has_groups = target.syntax.alternatives is not none
@@ -132,6 +138,8 @@ fn divide(whole: Rewrite, target: Dialect, limits: Limits) -> List<Draft>? {
     }
   }
 
+  claim if result is some(drafts) { are_true_to_trees(drafts, target) }
+
   drafts =
     (try split(whole, target, limits)).map(attempt => finished(attempt, target, limits.max_length))
 
@@ -147,6 +155,8 @@ fn split(whole: Rewrite, target: Dialect, limits: Limits) -> List<Draft>? {
     stand_for(drafts, whole.node) and every each in drafts { keeps_losses(each.meaning, whole) }
   }
 
+  claim if result is some(drafts) { are_true_to_trees(drafts, target) }
+
   var pending: List<Rewrite> = [whole], drafts = List<Draft>()
 
   // allow(may-not-terminate): each pass finishes a piece or replaces it with two smaller ones.
@@ -159,6 +169,7 @@ fn split(whole: Rewrite, target: Dialect, limits: Limits) -> List<Draft>? {
     }
 
     invariant every each in pending { is_honest(each, whole.node) and keeps_losses(each, whole) }
+    invariant are_true_to_trees(drafts, target)
 
     if (drafts.size + pending.size) / slack >= limits.max_patterns { return none }
     if next.node is :choice([]) { continue }
