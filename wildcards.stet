@@ -9,10 +9,10 @@ import ./rewrite/losses
 import ./syntax/dialect
 import ./syntax/laws { stands_for }
 import ./syntax/letter_case
-import ./syntax/meaning { accepts, is_well_formed }
+import ./syntax/meaning { accepts, is_well_formed, wants_nul }
 import ./syntax/reading
 import ./syntax/tokens
-import ./tree/chars { CharSet }
+import ./tree/chars { CharSet, nul }
 import ./tree/matching
 import ./tree/nodes { Node, covers, spans }
 
@@ -42,6 +42,8 @@ pub fn parse(text: Str, source: Dialect) -> Pattern fails PatternError {
   claim if succeeds {
     result.text == text.chars.remaining() and result.source == source
   }
+
+  claim if succeeds and result.allows_nul { wants_nul(result.text, source.syntax) }
 
   Pattern {
     text: proof_only(text.chars.remaining()),
@@ -108,6 +110,12 @@ pub fn Pattern.translate(self, target: Dialect, limits: Limits = Limits {}) -> T
   claim if result.filter() is :any_of(patterns) {
     patterns.size <= limits.max_patterns
       and every pattern in patterns { pattern.size <= limits.max_length }
+  }
+
+  claim if result.filter() is :any_of(patterns)
+      and not @allows_nul
+      and not target.syntax.declares(nul) {
+    every pattern in patterns { not pattern.chars.remaining().has(nul) }
   }
 
   claim if result is :wider(_, lost) { lost.size > 0 }
@@ -184,12 +192,16 @@ pub fn simplify(text: Str, source: Dialect) -> Text fails PatternError {
     result == text or is_well_formed(result.chars.remaining(), source.syntax)
   }
 
+  claim if succeeds and result.chars.remaining().has(nul) {
+    wants_nul(text.chars.remaining(), source.syntax)
+  }
+
   max_length = Limit.of(text.size) else return text
   (pattern, limits) = (parse(text, source), Limits { max_patterns: 1, max_length })
 
   // As in a translation, U+0000 is only avoided if the usual answer would have one.
   usual = Pattern { ..pattern, allows_nul: true }.translate(source, limits)
   :exact(:any_of([simpler])) = usual else return text
-  if not simpler.has(0) { return simpler }
+  if not simpler.char_list().has(nul) { return simpler }
   if pattern.translate(source, limits) is :exact(:any_of([respelled])) { respelled } else { text }
 }

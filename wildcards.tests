@@ -174,7 +174,6 @@ test "a U+0000 that was asked for is passed on" {
 }
 
 test "a dialect asks for U+0000 by having it as any of its marks" {
-  nul = '\u{0}'
   plain = Syntax { any_char: '?', classes: Classes { negators: "" } }
   marked = Dialect(
     each(
@@ -199,7 +198,6 @@ test "a dialect asks for U+0000 by having it as any of its marks" {
 }
 
 test "so does a dialect that has it as a mark of its classes" {
-  nul = '\u{0}'
   classes = each(
     Classes { open: nul },
     Classes { close: nul },

@@ -2,7 +2,7 @@
 
 import ../syntax/dialect { Dialect, can_open_end }
 import ../syntax/writing { is_written_for, write_pattern }
-import ../tree/chars { CharSet }
+import ../tree/chars { CharSet, nul }
 import ../tree/nodes { Node }
 import ../tree/simplify { can_be_empty, parts_of, sequence }
 import ./losses { Loss, Rewrite, widened }
@@ -18,6 +18,10 @@ pub spec fn Draft.is_true_to_tree(self, target: Dialect) -> Bool {
   } else {
     true
   }
+}
+
+pub spec fn Draft.is_free_of_nul(self) -> Bool {
+  not (@text is some(text) and text.chars.remaining().has(nul))
 }
 
 // A finished draft has a text that fits, unless it matches everything.

@@ -1,6 +1,7 @@
 // Runs the stages of a translation, and divides the result among patterns that fit the limits.
 
 import ../syntax/dialect { Dialect, mentions_nul, without_nul }
+import ../tree/chars { nul }
 import ../tree/laws
 import ../tree/nodes { Node, covers, spans }
 import ../tree/pruning { are_needed, only_where }
@@ -56,10 +57,11 @@ pub fn fit(
   allows_nul: Bool,
 ) -> List<Draft> {
   claim are_fitted(result, node, limits) and are_true_to_trees(result, target)
+  claim allows_nul or target.syntax.declares(nul) or every each in result { each.is_free_of_nul() }
 
   // A ban changes what fits, so it's only imposed on a translation that turns out to need it.
   usual = run_stages(node, source, target, limits, limits.max_length)
-  has_nul = usual.any(each => each.text is some(text) and text.has(0))
+  has_nul = usual.any(each => each.text is some(text) and text.char_list().has(nul))
   if not has_nul or allows_nul or mentions_nul(target) { return usual }
 
   strict = without_nul(target)

@@ -1,6 +1,7 @@
 // What the text of a pattern means in a dialect. This is only for claims, and shares nothing with
 // the code that reads and writes patterns, which is proved to agree with it.
 
+import ../tree/chars { nul }
 import ./dialect { Syntax }
 import ./letter_case { are_alike }
 
@@ -23,6 +24,16 @@ pub spec fn is_well_formed(pattern: [Char], syntax: Syntax) -> Bool {
   opaque
 
   PatternText { chars: pattern, syntax }.is_rest_legal(beginning())
+}
+
+// Whether a pattern or its dialect has a U+0000, or the pattern has a class that matches only that.
+pub spec fn wants_nul(pattern: [Char], syntax: Syntax) -> Bool {
+  text = PatternText { chars: pattern, syntax }
+  pattern.has(nul) or syntax.declares(nul) or any at in 0..pattern.size {
+    text.starts_token(at)
+      and text.symbol(at) == :class
+      and every char: Char { text.token_holds(at, char) == (char == nul) }
+  }
 }
 
 pub spec data PatternText { chars: List<Char>, syntax: Syntax }
@@ -79,6 +90,12 @@ pub spec fn PatternText.token_end(self, at: Int) -> Int {
     :class => min(@items_end(@first_item(at)) + 1, @chars.size)
     else => at + 1
   }
+}
+
+pub spec fn PatternText.starts_token(self, at: Int) -> Bool {
+  decreases at
+
+  at == 0 or any earlier in 0..at { @starts_token(earlier) and @token_end(earlier) == at }
 }
 
 pub spec fn PatternText.stars_end(self, at: Int) -> Int {

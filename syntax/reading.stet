@@ -6,7 +6,7 @@ import ../tree/simplify
 import ./dialect { Dialect, mentions_nul, wildcard_chars }
 import ./laws { is_piece, is_rest, means, stands_for }
 import ./letter_case { cases_of }
-import ./meaning { Cursor, PatternText }
+import ./meaning { Cursor, PatternText, wants_nul }
 import ./tokens { PatternError, Token, are_tokens, open_after, position_after, token_at, tokenize }
 
 // What's on one side of a token. A segment's edge is a separator or an end of the pattern.
@@ -55,10 +55,21 @@ pub fn read_pattern(text: Str, dialect: Dialect) -> Node fails PatternError {
 // Whether a pattern or its dialect has a U+0000, or one of its classes matches that alone. A tree
 // can't tell, since it has one set for a group such as `{a,b}`.
 pub fn asks_for_nul(text: Str, dialect: Dialect) -> Bool fails PatternError {
-  if text.has(0) or mentions_nul(dialect) { return true }
-  only_nul = CharSet.single(nul)
-  dialect.syntax.classes is not none
-    and tokenize(text, dialect).any(token => token.kind is :set(set) and set == only_nul)
+  spec pattern = PatternText { chars: text.chars.remaining(), syntax: dialect.syntax }
+  claim if succeeds and result { wants_nul(pattern.chars, pattern.syntax) }
+  claim if succeeds and not result {
+    not pattern.chars.has(nul) and not dialect.syntax.declares(nul)
+  }
+
+  if text.char_list().has(nul) or mentions_nul(dialect) { return true }
+  if dialect.syntax.classes is none { return false }
+
+  (tokens, only_nul) = (tokenize(text, dialect), CharSet.single(nul))
+  at = tokens.find_where(token => token.kind is :set(set) and set == only_nul) else return false
+  proof token_at(pattern, tokens, at)
+  prove not pattern.token_holds(tokens[at].position, '1')
+    and not pattern.token_holds(tokens[at].position, '2')
+  true
 }
 
 // Reads to the end of the pattern, or of one alternative.

@@ -74,6 +74,7 @@ internal spec fn is_in_step(pattern: PatternText, tokens: [Token], at: Int) -> B
   token.position == position_after(pattern, tokens, at)
     and token.depth == open_after(tokens, at)
     and token.depth >= 0
+    and pattern.starts_token(token.position)
     and is_token(pattern, token.position, token.depth, token.kind)
 }
 
@@ -106,6 +107,7 @@ internal fn tokenize(text: Str, dialect: Dialect) -> List<Token> {
   while lexer.next() is some(char) {
     invariant lexer.pattern() == pattern
     invariant lexer.at == position_after(pattern, tokens, tokens.size)
+    invariant pattern.starts_token(lexer.at)
     invariant lexer.open_groups == open_after(tokens, tokens.size)
     invariant every at in 0..tokens.size { is_in_step(pattern, tokens, at) }
 
