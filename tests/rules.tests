@@ -3,7 +3,7 @@
 import random { Rng }
 import wildcards { Dialect, Limits, PatternError, parse, simplify }
 import wildcards/dialects
-import ./model { Model, declared_chars }
+import ./model { Invalid, Model, declared_chars }
 import ./samples { some_attempt, some_dialect, some_limits, some_pattern, text_near }
 
 const rounds = 20
@@ -153,8 +153,18 @@ test "every character stays literal in every dialect" (seed: Int, other: Char) {
   }
 }
 
-test "any text is either refused or translated" (text: Text, seed: Int) {
+test "any text is either invalid or translated" (text: Text, seed: Int) {
   var rng = random.new(seed)
-  parsed = parse(text, some_dialect(edit rng)) catch _ { return }
+  source = some_dialect(edit rng)
+  parsed = parse(text, source) catch error {
+    // The model has no limit on depth, and its time doubles with each divider.
+    dividers = text.char_list().count(char => char == source.syntax.alternatives?.divider)
+    if error.problem != :too_deep and dividers <= 4 {
+      expect Model(text, source.syntax) fails Invalid {}
+    }
+
+    return
+  }
+
   _ = parsed.translate(some_dialect(edit rng))
 }
