@@ -154,12 +154,6 @@ proof fn finds_what_drafts_do(filter: Filter, drafts: [Draft], target: Dialect, 
       is_well_formed(pattern.chars.remaining(), target.syntax) and pattern.size <= max_length
     }
   }
-
-  if filter is :any_of(patterns) {
-    prove every at, pattern in patterns {
-      stands_for(pattern.chars.remaining(), target.syntax, drafts[at].meaning.node)
-    }
-  }
 }
 
 spec fn has_texts_of(filter: Filter, drafts: [Draft]) -> Bool {

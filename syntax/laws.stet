@@ -43,10 +43,6 @@ pub spec fn is_rest(pattern: PatternText, start: Cursor, node: Node) -> Bool {
   }
 }
 
-pub proof fn no_pieces(pattern: PatternText, at: Cursor) {
-  claim means(pattern, at, at, :sequence([]))
-}
-
 pub proof fn one_piece(pattern: PatternText, piece: Cursor, node: Node) {
   require pattern.syntax.is_unambiguous()
   require not pattern.ends_option(piece.at, piece.depth) and is_piece(pattern, piece, node)
@@ -62,14 +58,11 @@ proof fn stays_in_option(pattern: PatternText, piece: Cursor) {
 
   end = pattern.token_end(piece.at)
   separator_is_plain(pattern, end)
-  prove if pattern.symbol(piece.at) == :open { end == piece.at + 1 }
 }
 
-pub proof fn separator_is_plain(pattern: PatternText, at: Int) {
+proof fn separator_is_plain(pattern: PatternText, at: Int) {
   require pattern.syntax.is_unambiguous()
   claim if pattern.is_separator(at) { pattern.symbol(at) is :plain | :escape }
-
-  if pattern.chars.get(at) is some(char) { prove pattern.syntax.outer_meanings(char) <= 1 }
 }
 
 pub proof fn in_a_row(
@@ -147,16 +140,7 @@ pub proof fn with_extent(pattern: PatternText, front: [Node], written: [Node], b
         and spans_in_order(back, text, to, text.size) {
       accepts(pattern.chars, pattern.syntax, text)
     }
-  } by {
-    accepted(pattern, text, from, to)
   }
-}
-
-proof fn accepted(pattern: PatternText, text: [Char], from: Int, to: Int) {
-  require pattern.rest_spans(beginning(), text, from, to)
-  require from == 0 or pattern.syntax.extent.has_open_start
-  require to == text.size or pattern.syntax.extent.has_open_end
-  claim accepts(pattern.chars, pattern.syntax, text)
 }
 
 // Where a pattern goes on after leaving this many groups.

@@ -87,22 +87,19 @@ fn Parser.read_sequence(edit self, outer: Neighbor) -> List<Node> {
   claim if succeeds and start.depth > 0 { @position(@at) == pattern.option_end(start.at) }
 
   var parts = List<Node>(), before = outer
-  proof laws.no_pieces(pattern, start)
   while @at < @tokens.size and @tokens[@at].kind is not :divider | :close {
+    // The parts so far match just what the text so far does.
     invariant means(pattern, start, @cursor(@at, before), :sequence(parts))
 
     spec piece = @cursor(@at, before)
     proof token_at(pattern, @tokens, @at)
     part = @read_piece(before)
     proof laws.one_piece(pattern, piece, part)
-    spec earlier = parts
     parts.push(part)
-    prove parts[..parts.size - 1] == earlier
     proof laws.one_more(pattern, start, piece, pattern.next_piece(piece), parts)
     before = @neighbor_at(@at - 1)
   }
 
-  proof token_at(pattern, @tokens, @at)
   proof laws.up_to_the_end(pattern, start, @cursor(@at, before), :sequence(parts))
   parts
 }
@@ -207,7 +204,6 @@ fn Parser.read_globstar(edit self, token: Token, before: Neighbor) -> Node? {
   }
 
   proof token_at(pattern, @tokens, @at)
-  proof laws.separator_is_plain(pattern, end.at)
   next = @next_after_groups_end()
   after = @neighbor_at(next)
   if before == :other or after == :other { return none }
@@ -229,14 +225,11 @@ fn Parser.next_after_groups_end(self) -> Int {
   var next = @at
   while @tokens.get(next)?.kind is some(:divider | :close) {
     invariant @at <= next <= @tokens.size and @is_at_end(next) == @is_at_end(@at)
-    invariant next == @at or @tokens[@at].kind is :divider | :close
 
     proof token_at(@pattern(), @tokens, next)
     next = @after_group(next)
-    proof token_at(@pattern(), @tokens, next)
   }
 
-  proof token_at(@pattern(), @tokens, next)
   next
 }
 
@@ -254,7 +247,6 @@ fn Parser.after_group(self, inside: Int) -> Int {
 
   var next = inside, depth = 1
   while depth > 0 and next < @tokens.size {
-    invariant inside <= next <= @tokens.size and depth >= 0 and (next > inside or depth == 1)
     invariant open_after(@tokens, next) == open_after(@tokens, inside) + depth - 1
     invariant laws.after_groups(pattern, @position(next), depth)
       == pattern.group_end(@position(inside))
@@ -266,7 +258,6 @@ fn Parser.after_group(self, inside: Int) -> Int {
     next += 1
   }
 
-  proof token_at(pattern, @tokens, next)
   next
 }
 

@@ -26,6 +26,7 @@ pub fn spell_set(set: CharSet, dialect: Dialect, max_length: Int) -> List<Char>?
   }
 
   if dialect.syntax.any_digit is some(mark) and set == digits(dialect) {
+    // The mark isn't also `any_char`, so it's read as a digit.
     prove dialect.syntax.outer_meanings(mark) <= 1
     proof laws.spelled_wildcard(mark, set, dialect.syntax)
     return [mark]
@@ -59,7 +60,6 @@ fn spell_literal(set: CharSet, dialect: Dialect) -> List<Char>? {
     [char]
   }
 
-  prove dialect.syntax.outer_meanings(char) <= 1
   proof laws.spelled_literal(written, char, set, dialect.syntax)
   written
 }
@@ -72,7 +72,6 @@ fn spell_class(set: CharSet, dialect: Dialect, max_length: Int) -> List<Char>? {
   classes = try dialect.syntax.classes
   if set != without_separator(dialect, with_other_cases(set, dialect.syntax.case)) { return none }
 
-  prove laws.suits_class(set, dialect.syntax)
   class = try shorter(
     spell_listed(set, dialect, classes, max_length),
     spell_negated(set, dialect, classes, max_length),
@@ -139,7 +138,6 @@ fn spell_members(set: CharSet, dialect: Dialect, classes: Classes, max_length: I
   bridged = set.union(wildcard_chars(dialect).complement())
   if bridged.ranges().size >= set.ranges().size { return spell_items(plain, dialect, classes) }
   spanning = items_for(bridged, dialect, classes)
-  prove in_ranges(spanning, first)
   proof laws.listed(spanning, set, dialect.syntax)
   shorter(spell_items(plain, dialect, classes), spell_items(spanning, dialect, classes))
 }
@@ -161,11 +159,6 @@ fn items_for(set: CharSet, dialect: Dialect, classes: Classes) -> List<Item> {
   prove every char: Char {
     in_ranges(negators, char)
       == (loose.holds(char) and classes.negators.chars.remaining().has(char))
-  }
-
-  prove every char: Char {
-    set.holds(char)
-      == (in_ranges(front, char) or in_ranges(negators, char) or in_ranges(range, char))
   }
 
   if front.is_empty() { joined(range, negators) } else { joined(joined(front, negators), range) }
@@ -242,7 +235,6 @@ fn items_of(set: CharSet, classes: Classes) -> List<Item> {
   var items = List<Item>()
   for at, range in ranges {
     invariant every char: Char { in_ranges(items, char) == in_ranges(ranges[..at], char) }
-    invariant every item in items { item.0 <= item.1 }
 
     if Int(range.1) - Int(range.0) == 1 {
       items.push((range.0, range.0))
@@ -261,12 +253,7 @@ fn spell_items(items: [Item], dialect: Dialect, classes: Classes) -> List<Char> 
   claim if every item in items { item.0 != nul and item.1 != nul } { keeps_ban(result, dialect) }
 
   var written = List<Char>()
-  for at, item in items {
-    invariant written == items_text(items[..at], dialect.syntax)
-    invariant if every i in 0..at { items[i].0 != nul and items[i].1 != nul } {
-      keeps_ban(written, dialect)
-    }
-
+  for item in items {
     spec before = written
     add_member(edit written, item.0, dialect, classes)
     if item.0 != item.1 and classes.range is some(mark) {

@@ -43,16 +43,6 @@ pub proof fn spelled_literal(written: [Char], char: Char, set: CharSet, syntax: 
   require (written == [char] and symbol_of(char, syntax) == :plain and not syntax.reserves(char))
     or (written.size == 2 and written[0] == syntax.escape and written[1] == char)
   claim spells(written, set, syntax)
-
-  prove every pattern: PatternText, token: Cursor {
-    if pattern.syntax == syntax and has_at(pattern, token.at, written) {
-      is_token_for(pattern, token, written.size, set)
-    }
-  } by {
-    prove pattern.chars[token.at] == written[0]
-    prove pattern.symbol(token.at) == symbol_of(written[0], syntax)
-    prove pattern.literal(token.at) == char
-  }
 }
 
 pub proof fn spelled_wildcard(mark: Char, set: CharSet, syntax: Syntax) {
@@ -63,16 +53,6 @@ pub proof fn spelled_wildcard(mark: Char, set: CharSet, syntax: Syntax) {
   }
 
   claim spells([mark], set, syntax)
-
-  prove syntax.outer_meanings(mark) <= 1
-  prove every pattern: PatternText, token: Cursor {
-    if pattern.syntax == syntax and has_at(pattern, token.at, [mark]) {
-      is_token_for(pattern, token, 1, set)
-    }
-  } by {
-    prove pattern.chars[token.at] == mark
-    prove pattern.symbol(token.at) == symbol_of(mark, syntax)
-  }
 }
 
 // Classes
@@ -175,8 +155,6 @@ proof fn first_and_rest(items: [(Char, Char)], syntax: Syntax) {
   require items.size > 0
   claim items_text(items, syntax) == item_text(items[0], syntax) + items_text(items[1..], syntax)
   claim items.size > 1 or items_text(items, syntax) == item_text(items[0], syntax)
-
-  prove items == [items[0]] + items[1..]
 }
 
 proof fn items_read(pattern: PatternText, at: Int, items: [(Char, Char)]) {
@@ -224,7 +202,6 @@ proof fn starts_item(pattern: PatternText, at: Int, item: (Char, Char), is_last:
   claim at < pattern.chars.size and not pattern.closes_class(at) and not pattern.marks_range(at)
 
   members_found(pattern, at, item)
-  member_read(pattern, at, item.0)
 }
 
 proof fn members_found(pattern: PatternText, at: Int, item: (Char, Char)) {
@@ -242,11 +219,6 @@ proof fn members_found(pattern: PatternText, at: Int, item: (Char, Char)) {
       and pattern.chars.get(at + first.size) == syntax.classes?.range
       and has_at(pattern, at + first.size + 1, last)
   }
-
-  if item.0 != item.1 and syntax.classes?.range is some(mark) {
-    has_both(pattern, at, first + [mark], last)
-    has_both(pattern, at, first, [mark])
-  }
 }
 
 proof fn member_read(pattern: PatternText, at: Int, member: Char) {
@@ -258,9 +230,6 @@ proof fn member_read(pattern: PatternText, at: Int, member: Char) {
   claim pattern.member(at) == member and pattern.is_protected(at)
   claim is_awkward(member, syntax) or not (pattern.closes_class(at) or pattern.marks_range(at))
   claim member == syntax.classes?.close or not pattern.closes_class(at)
-
-  prove pattern.chars[at] == member_text(member, syntax)[0]
-  prove syntax.inner_meanings(pattern.chars[at]) <= 1
 }
 
 proof fn item_read(pattern: PatternText, at: Int, item: (Char, Char)) {
@@ -273,9 +242,7 @@ proof fn item_read(pattern: PatternText, at: Int, item: (Char, Char)) {
   claim pattern.item_end(at) == end and pattern.is_item_legal(at)
   claim every char: Char { pattern.item_holds(at, char) == (item.0 <= char <= item.1) }
 
-  members_found(pattern, at, item)
   member_read(pattern, at, item.0)
-  if item.0 != item.1 { member_read(pattern, pattern.member_end(at) + 1, item.1) }
 }
 
 // Whether a class could match just this set: it has no separator, and each member's other cases.
@@ -333,10 +300,6 @@ proof fn class_found(pattern: PatternText, at: Int, front: [Char], body: [Char],
   claim pattern.symbol(at) == :class and pattern.is_negated(at) == (front.size == 2)
   claim has_at(pattern, at + front.size, body)
   claim pattern.closes_class(at + front.size + body.size)
-
-  has_both(pattern, at, front + body, [classes.close])
-  has_both(pattern, at, front, body)
-  prove pattern.chars[at + 1] == written[1]
 }
 
 proof fn list_found(pattern: PatternText, item: Cursor, body: [Char], set: CharSet) {

@@ -105,11 +105,8 @@ internal fn tokenize(text: Str, dialect: Dialect) -> List<Token> {
 
   var lexer = Lexer { dialect, chars: text.char_list() }, tokens = List<Token>()
   while lexer.next() is some(char) {
-    invariant lexer.pattern() == pattern
     invariant lexer.at == position_after(pattern, tokens, tokens.size)
-    invariant pattern.starts_token(lexer.at)
     invariant lexer.open_groups == open_after(tokens, tokens.size)
-    invariant every at in 0..tokens.size { is_in_step(pattern, tokens, at) }
 
     position = lexer.at - 1
     spec depth = lexer.open_groups
@@ -173,7 +170,6 @@ fn Lexer.read_stars(edit self, star: Char) -> Kind {
   var kind = Kind.star
   while @eat(star) {
     invariant @at >= old @at and @pattern().stars_end(@at) == @pattern().stars_end(old @at)
-    invariant if @at == old @at { kind is :star } else { kind is :double_star }
 
     kind = :double_star
   }

@@ -1,7 +1,6 @@
 // Writes a tree as a pattern that means just the same.
 
 import ../tree/chars { CharSet }
-import ../tree/laws as tree_laws
 import ../tree/nodes { Node }
 import ../tree/simplify { parts_of }
 import ./dialect { Dialect, segment_separator, wildcard_chars }
@@ -50,7 +49,6 @@ pub fn write_pattern(node: Node, dialect: Dialect, max_class_length: Int) -> Tex
   spec pattern = PatternText { chars: written, syntax: dialect.syntax }
   proof writing_laws.says_pattern(written, :sequence(parts[from..to]), whole, dialect.syntax)
   proof laws.with_extent(pattern, parts[..from], parts[from..to], parts[to..])
-  prove parts == parts[..from] + parts[from..to] + parts[to..]
   text_of(written)
 }
 
@@ -110,6 +108,7 @@ fn Writer.write_sequence(self, parts: [Node], place: Place) -> List<Char>? {
   spec var is_after_segment = place.starts_segment
   proof writing_laws.says_nothing(place.before(parts, 0), syntax)
   for at, part in parts {
+    // What's written so far says the parts so far, given what may come next.
     invariant says(
       written,
       :sequence(parts[..at]),
@@ -117,7 +116,6 @@ fn Writer.write_sequence(self, parts: [Node], place: Place) -> List<Char>? {
       is_after_segment,
       syntax,
     )
-    invariant keeps_ban(written, @dialect)
     invariant if at == 0 {
       written.size == 0 and is_after_segment == place.starts_segment
     } else {
@@ -150,13 +148,11 @@ fn Writer.write_sequence(self, parts: [Node], place: Place) -> List<Char>? {
       ends_segment: is_segment_end(part, syntax),
     }
 
-    proof tree_laws.one_more(parts, at)
     proof writing_laws.says_both(front, back, :sequence(parts[..at + 1]), so_far, syntax)
     spec is_after_segment = back.ends_segment
     written.append(more)
   }
 
-  prove parts[..parts.size] == parts
   proof writing_laws.says_less(written, :sequence(parts), place, is_after_segment, syntax)
   written
 }
@@ -186,8 +182,6 @@ fn Writer.write_choice(self, options: [Node], place: Place) -> List<Char>? {
       says_options(written, :choice(options[..at]), inside, syntax)
     }
 
-    invariant keeps_ban(written, @dialect)
-
     more = try @write(option, inside)
     spec saying = Saying {
       written: more,
@@ -216,7 +210,6 @@ fn Writer.write_choice(self, options: [Node], place: Place) -> List<Char>? {
     }
   }
 
-  prove options[..options.size] == options
   proof writing_laws.says_group(group, written, :choice(options), place, syntax)
   [group.open] + written + [group.close]
 }

@@ -115,14 +115,6 @@ pub proof fn says_less(
 
 pub proof fn says_nothing(place: Place, syntax: Syntax) {
   claim says([], :sequence([]), place, place.starts_segment, syntax)
-
-  prove every pattern: PatternText, start: Cursor {
-    if is_put(pattern, start, [], place, syntax) {
-      is_read_as(pattern, start, start.at, :sequence([]), place.starts_segment)
-    }
-  } by {
-    laws.no_pieces(pattern, start)
-  }
 }
 
 pub proof fn says_one(written: [Char], set: CharSet, place: Place, syntax: Syntax) {
@@ -138,8 +130,6 @@ pub proof fn says_one(written: [Char], set: CharSet, place: Place, syntax: Synta
       is_read_as(pattern, start, start.at + written.size, :one(set), ends_segment)
     }
   } by {
-    prove is_token_for(pattern, start, written.size, set)
-    prove pattern.symbol(start.at) == symbol_of(written[0], syntax)
     token_read(pattern, start, written.size, set)
   }
 }
@@ -155,11 +145,9 @@ proof fn token_read(pattern: PatternText, start: Cursor, size: Int, set: CharSet
     is_segment_end(:one(set), pattern.syntax),
   )
 
-  alike_both_ways(pattern.syntax.case)
   if is_segment_end(:one(set), pattern.syntax) and pattern.syntax.separator is some(separator) {
     prove pattern.token_holds(start.at, separator)
     if pattern.literal(start.at) is some(char) { prove pattern.token_holds(start.at, char) }
-    prove pattern.is_separator(start.at)
   }
 
   laws.one_piece(pattern, start, :one(set))
@@ -174,8 +162,6 @@ proof fn stars_found(pattern: PatternText, at: Int, written: [Char], count: Int)
   claim pattern.symbol(at) == :stars and pattern.token_end(at) == at + count
   claim not pattern.is_separator(at)
 
-  prove pattern.syntax.outer_meanings(written[0]) <= 1
-  prove pattern.chars[at + count - 1] == written[count - 1]
   prove pattern.symbol(at + count - 1) == :stars
   prove pattern.stars_end(at + count) == at + count
 }
@@ -197,7 +183,6 @@ pub proof fn says_star(star: Char, set: CharSet, place: Place, syntax: Syntax) {
     }
   } by {
     stars_found(pattern, start.at, [star], 1)
-    prove pattern.is_token_legal(start)
     laws.one_piece(pattern, start, :run(set))
   }
 }
@@ -215,7 +200,6 @@ pub proof fn says_globstar(star: Char, set: CharSet, place: Place, syntax: Synta
     }
   } by {
     stars_found(pattern, start.at, [star, star], 2)
-    prove pattern.reach(start) == :anything and pattern.is_token_legal(start)
     laws.one_piece(pattern, start, :run(set))
   }
 }
@@ -229,14 +213,11 @@ pub proof fn says_segments(star: Char, separator: Char, place: Place, syntax: Sy
   claim says(written, :segments(separator), place, true, syntax)
 
   prove syntax.outer_meanings(separator) <= 1
-  prove symbol_of(separator, syntax) == :plain
   prove every pattern: PatternText, start: Cursor {
     if is_put(pattern, start, written, place, syntax) {
       is_read_as(pattern, start, start.at + 3, :segments(separator), true)
     }
   } by {
-    prove pattern.chars[start.at + 2] == written[2]
-    prove pattern.symbol(start.at + 2) == :plain and pattern.token_end(start.at + 2) == start.at + 3
     stars_found(pattern, start.at, written, 2)
     prove pattern.reach(start) == :whole_segments and pattern.is_token_legal(start)
     laws.one_piece(pattern, start, :segments(separator))
@@ -280,9 +261,6 @@ pub proof fn says_both(front: Saying, back: Saying, both: Node, place: Place, sy
       is_read_as(pattern, start, start.at + written.size, both, back.ends_segment)
     }
   } by {
-    has_both(pattern, start.at, front.written, back.written)
-    prove back.written.size == 0
-      or pattern.symbol(start.at + front.written.size) == symbol_of(back.written[0], syntax)
     spec middle =
       read_back(pattern, start, front.written, front.node, front.place, front.ends_segment)
     spec end = read_back(pattern, middle, back.written, back.node, back.place, back.ends_segment)
@@ -422,8 +400,6 @@ pub proof fn says_either(
     }
   } by {
     spec between = start.at + front.size
-    has_both(pattern, start.at, front + [divider], back)
-    has_both(pattern, start.at, front, [divider])
     prove pattern.symbol(between) == :divider and pattern.option_end(between) == between
     options_read_back(pattern, Cursor { ..start, at: between + 1 }, back, second, place)
     prove pattern.group_end(between) == pattern.group_end(start.at + written.size)
@@ -464,8 +440,6 @@ pub proof fn says_group(
     }
   } by {
     spec close = start.at + 1 + options.size
-    has_both(pattern, start.at, [group.open] + options, [group.close])
-    has_both(pattern, start.at, [group.open], options)
     prove pattern.symbol(start.at) == :open and pattern.symbol(close) == :close
     prove pattern.option_end(close) == close and pattern.group_end(close) == close + 1
     options_read_back(pattern, first_option(start), options, node, inside)
@@ -494,7 +468,6 @@ pub proof fn says_pattern(written: [Char], node: Node, place: Place, syntax: Syn
   claim laws.is_rest(PatternText { chars: written, syntax }, beginning(), node)
 
   spec pattern = PatternText { chars: written, syntax }
-  prove has_at(pattern, 0, written) and pattern.symbol(written.size) == :end
   spec end = read_back(pattern, beginning(), written, node, place, false)
   laws.up_to_the_end(pattern, beginning(), end, node)
 }

@@ -201,8 +201,6 @@ pub fn CharSet.members(self) -> List<Char> {
 
   var members = List<Char>()
   for at, span in @spans {
-    invariant every char: Char { members.has(char) == hold(@spans[..at], rank(char)) }
-
     for position in span.first..span.last + 1 {
       invariant every char: Char {
         members.has(char) == (hold(@spans[..at], rank(char)) or span.first <= rank(char) < position)

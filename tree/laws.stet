@@ -37,13 +37,6 @@ pub proof fn sequence_of_two(first: Node, second: Node) {
   claim is_pair(:sequence([first, second]), first, second)
 }
 
-pub proof fn one_more(parts: [Node], at: Int) {
-  require 0 <= at < parts.size <= Size.max_items()
-  claim is_pair(:sequence(parts[..at + 1]), :sequence(parts[..at]), parts[at])
-
-  prove parts[..at + 1][..at] == parts[..at]
-}
-
 pub proof fn run_commutes_with_one(set: CharSet) {
   claim is_pair(:sequence([:one(set), :run(set)]), :run(set), :one(set))
 
