@@ -204,8 +204,8 @@ fn without_marks(set: CharSet, dialect: Dialect, classes: Classes) -> (List<Item
     set.without(marks)
   }
 
-  // allow(may-not-terminate): taking a mark off the end of a range can expose another, but each pass takes one.
-  loop {
+  // Taking a mark off the end of a range can expose another.
+  for _ in 0..marks.count() + 1 {
     invariant every char: Char {
       rest.holds(char) == set.holds(char) or (set.holds(char) and marks.holds(char))
     }
@@ -215,6 +215,8 @@ fn without_marks(set: CharSet, dialect: Dialect, classes: Classes) -> (List<Item
       else return (items, set.without(rest))
     rest = rest.without(CharSet.single(if marks.has(first) { first } else { last }))
   }
+
+  panic("each pass takes away one of the marks")
 }
 
 spec fn is_mark(char: Char, classes: Classes) -> Bool {
