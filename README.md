@@ -74,13 +74,24 @@ The translation stays exact if the target has another spelling within your limit
 A U+0000 that you type is passed on, since some stores use it in their keys. Some engines can't take it, so if yours can't, don't send it a pattern that has one.
 
 ## What's proved and what's tested
-A pattern is read into a tree, the tree is rewritten, and the results are written out. These are proved for every tree, dialect and limit, of the calls that return:
-- The rewritten trees miss nothing that the original tree matches.
-- If the translation is marked exact, they match nothing extra. Otherwise it names at least one loss.
-- The patterns that you get fit your limits. Their number is checked on every call, and that merging always brings it down far enough is only tested.
-- Simplifying a tree doesn't change what it matches, and `matches` accepts just what the tree does.
+`accepts` in syntax/meaning.stet defines which strings the text of a pattern matches in a dialect. By that definition, these are proved for every pattern, dialect and limit, of the calls that return:
+- The patterns that you get miss nothing that yours matches.
+- If the translation is marked exact, they match nothing extra, so a literal stays literal. Otherwise it names at least one loss, and `needs_second_check` is true.
+- Each translated pattern is well formed. Its escapes, classes and groups are complete, and its runs are where the target allows them. Each reserved character in it is escaped, or is in a class that has no escapes.
+- The patterns fit your limits. Their number is checked on every call, and that merging always brings it down far enough is only tested.
+- `matches` accepts just what your pattern does.
+- What `simplify` returns matches just what your pattern does, and is no longer.
+- No pattern that you get has a U+0000 that you didn't ask for.
+- `Dialect` accepts a syntax just when no character has two meanings or is a mark whose case is ignored, and any globstar has the features that it needs.
 
-Reading and writing are only tested, and that includes escaping literals and folding case. The tests try the rules from end to end against an independent matcher, on thousands of made-up dialects. Also only tested: that no pattern has a U+0000 that you didn't ask for, which losses are named, that a translation is exact when it can be, how narrow a wider one is, and that a call ends without a panic.
+The proofs stop at that definition, and at the tables that it shares with the code: which letters differ only by case, and what each `extent` and `run_places` allows. The case tables are tested against the `unicode` package's folding, for every character. The rest is tested from end to end against an independent matcher, on thousands of made-up dialects in which every mark varies. Nothing here runs a real engine, so nothing checks that a dialect describes one rightly.
+
+The proofs would also hold of code that refused every pattern or always fetched everything. So these are only tested:
+- A pattern is refused just when it's invalid, with the right problem and position.
+- A translation is exact when it can be, a wider one is narrow, and it names the right losses.
+- `simplify` finds a simpler spelling.
+- A U+0000 that you asked for is passed on.
+- A call ends without a panic.
 
 ## Cost
 An everyday pattern takes well under a millisecond to translate. With the default limits, a group of 10,000 names or extensions takes under a second, and the slowest other pattern of 100 KB that we tried took 3 s. But alternatives that only differ between their wildcards, as in `{*a*,*b*}`, are compared in pairs, which is slow for thousands of them. So limit the length of patterns from strangers. `matches` never backtracks.

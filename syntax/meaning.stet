@@ -1,5 +1,5 @@
-// What the text of a pattern means in a dialect. This is only for claims, and shares nothing with
-// the code that reads and writes patterns, which is proved to agree with it.
+// What the text of a pattern means in a dialect. This is only for claims, and calls none of the
+// code that reads and writes patterns, which is proved to agree with it.
 
 import ../tree/chars { nul }
 import ./dialect { Syntax }
