@@ -17,10 +17,13 @@ internal fn align_globstars(node: Node, target: Dialect, starts_segment: Bool = 
     :choice(options) =>
       :choice(options.map(option => align_globstars(option, target, starts_segment)))
     :sequence(parts) => {
-      aligned = List.filled_by(parts.size, at => {
+      var aligned = List<Node>()
+      for at, part in parts {
+        invariant aligned.size == at and every i in 0..at { is_equivalent(aligned[i], parts[i]) }
+
         is_at_start = if at == 0 { starts_segment } else { ends_segment(parts[at - 1], target) }
-        align_globstars(parts[at], target, is_at_start)
-      })
+        aligned.push(align_globstars(part, target, is_at_start))
+      }
 
       proof laws.part_by_part(aligned, parts)
       proof laws.part_by_part(parts, aligned)
