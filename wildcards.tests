@@ -244,3 +244,12 @@ test "if it can't be shared, the class is widened and the rest is kept" {
   expect from_sqlite("[\u{1}-\u{10ffff}].txt", dialects.sqlite_glob, Limits { max_length: 8 })
     == wider(["?.txt"], [:class])
 }
+
+test "a leading `]` starts no range in SQLite's GLOB" {
+  expect from_sqlite("[]-_]", dialects.sql_like) == exact(["-", "]", `\_`])
+  expect from_sqlite("[]-.]", dialects.sql_like) == exact(["-", ".", "]"])
+  expect from_sqlite("[]--/]", dialects.sql_like) == exact(["-", ".", "/", "]"])
+  expect simplify("[^]-a]", dialects.sqlite_glob) == "[^]a-]"
+}
+
+expect from_glob("[]-_]", dialects.sql_like) == exact(["]", "^", `\_`])
