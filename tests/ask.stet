@@ -1,0 +1,43 @@
+// Lets the scripts in test/ call the built package. Each line of input is a question in JSON, and
+// gets a line with its answer.
+
+import io
+import json { Json }
+import wildcards { Dialect }
+import wildcards/dialects
+
+data Question is Json { pattern: Text, source: Text, target: Text, texts: List<Text> = [] }
+
+// `patterns` is none if the filter is `:everything`.
+data Translated { patterns: List<Text>?, is_exact: Bool, matches: List<Bool> }
+
+type Answer = refused(Text) | translated(Translated)
+
+Answer is Json
+
+fn dialect_named(name: Str) -> Dialect {
+  match name {
+    "stars" => dialects.stars
+    "path_glob" => dialects.path_glob
+    "sqlite_like" => dialects.sqlite_like
+    "sqlite_glob" => dialects.sqlite_glob
+    else => panic("the scripts only name these dialects")
+  }
+}
+
+fn answer(question: Question) -> Answer {
+  pattern = wildcards.parse(question.pattern, dialect_named(question.source)) catch error {
+    return :refused(error.problem.name)
+  }
+
+  translation = pattern.translate(dialect_named(question.target))
+  :translated(Translated {
+    patterns: if translation.filter() is :any_of(patterns) { patterns } else { none },
+    is_exact: not translation.needs_second_check(),
+    matches: question.texts.map(text => pattern.matches(text)),
+  })
+}
+
+fn main() {
+  io.each_stdin_line(line => Console.print(json.encode(answer(json.decode<Question>(line)))))
+}
