@@ -20,7 +20,7 @@
 - An escape makes any character literal, even an ordinary one. A divider or a closing mark outside a group or a class is literal.
 - A pattern is refused if it ends in an escape, leaves a class or a group open, has a backward range, has a run where its dialect allows none, or nests groups over 100 deep.
 - A translation can nest groups deeper than the original, as when a class becomes alternatives. So from a pattern that's near the limit of 100, it may be too deep for `parse`.
-- Classes have no POSIX names, so `[[:alpha:]]` is a class and then a `]`. A leading `]` can start a range, as in POSIX and unlike in SQLite. Neither form is ever written.
+- Classes have no POSIX names, so `[[:alpha:]]` is a class and then a `]`. That form is never written, and nor is a range that starts with a bare `]`.
 - A reserved character that's typed bare is literal. One that's written is escaped, even in a class, unless that class has no escapes.
 - Where case is ignored, `[^a]` matches neither "a" nor "A".
 - Stars in a row are one run, unless they're a globstar. Stars on both sides of a group's edge never join into one.

@@ -56,7 +56,7 @@ A filter is `:any_of(patterns)`, or `:everything` if the target has no pattern t
 | `any_run`, `any_char`, `any_digit` | The wildcards, such as `'*'`, `'?'` and `'#'` |
 | `run_places` | Where `any_run` may go: `:anywhere` (the default), `:start`, `:end` or `:both_ends` |
 | `extent` | How much of a string a pattern matches: `:whole` (the default), `:prefix`, `:suffix` or `:substring` |
-| `classes` | `Classes {}` for `[^a-z]`. Its fields are `open`, `close`, `negators`, `range` and `has_escapes` |
+| `classes` | `Classes {}` for `[^a-z]`. Its fields are `open`, `close`, `negators`, `range`, `has_escapes` and `close_starts_range`, which is false if `[]-a]` is three characters, as in SQLite |
 | `alternatives` | `Alternatives {}` for `{a,b}`. Its fields are `open`, `divider` and `close` |
 | `escape` | The character that makes the next one literal |
 | `reserved` | Other characters that must be escaped when they're written |
@@ -84,7 +84,7 @@ A U+0000 that you type is passed on, since some stores use it in their keys. Som
 - No pattern that you get has a U+0000 that you didn't ask for.
 - `Dialect` accepts a syntax just when no character has two meanings or is a mark whose case is ignored, and any globstar has the features that it needs.
 
-The proofs stop at that definition, and at the tables that it shares with the code: which letters differ only by case, and what each `extent` and `run_places` allows. The case tables are tested against the `unicode` package's folding, for every character. The rest is tested from end to end against an independent matcher, on thousands of made-up dialects in which every mark varies. Nothing here runs a real engine, so nothing checks that a dialect describes one rightly.
+The proofs stop at that definition, and at the tables that it shares with the code: which letters differ only by case, and what each `extent` and `run_places` allows. The case tables are tested against the `unicode` package's folding, for every character. The rest is tested from end to end against an independent matcher, on thousands of made-up dialects in which every mark varies. The two SQLite dialects are tested against SQLite itself, on short patterns. Nothing checks that any other dialect describes its engine rightly.
 
 The proofs would also hold of code that refused every pattern or always fetched everything. So these are only tested:
 - A pattern is refused just when it's invalid, with the right problem and position.

@@ -25,7 +25,7 @@ pub const sqlite_like: Dialect = declare(Syntax { ..sql_like.syntax, case: :igno
 
 // SQLite's `GLOB`, which has classes but no escape.
 pub const sqlite_glob: Dialect =
-  declare(Syntax { any_run: '*', any_char: '?', classes: Classes {} })
+  declare(Syntax { any_run: '*', any_char: '?', classes: Classes { close_starts_range: false } })
 
 // A store that lists the keys which start with a given text.
 pub const prefix: Dialect = declare(Syntax { extent: :prefix })

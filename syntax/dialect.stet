@@ -59,6 +59,9 @@ pub data Classes {
   range: Char? = '-',
   // Whether the dialect's escape also works inside a class.
   has_escapes: Bool = true,
+  // Whether a `close` that comes first can start a range, as in POSIX. If it can't, `[]-a]` has
+  // three members.
+  close_starts_range: Bool = true,
 }
 
 // A group such as `{jpg,png}`. Groups can be nested, and an alternative can be empty.

@@ -158,9 +158,14 @@ pub spec fn PatternText.marks_range(self, at: Int) -> Bool {
   @chars.get(at) is some(char) and char == @syntax.classes?.range and not @closes_class(at + 1)
 }
 
+pub spec fn PatternText.may_start_range(self, item: Int) -> Bool {
+  not @closes_class(item) or @syntax.classes?.close_starts_range == true
+}
+
 // Where the last member of an item is.
 pub spec fn PatternText.last_member(self, item: Int) -> Int {
-  if @marks_range(@member_end(item)) { @member_end(item) + 1 } else { item }
+  is_range = @may_start_range(item) and @marks_range(@member_end(item))
+  if is_range { @member_end(item) + 1 } else { item }
 }
 
 pub spec fn PatternText.item_end(self, item: Int) -> Int {

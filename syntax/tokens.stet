@@ -229,8 +229,9 @@ fn Lexer.read_range(edit self, classes: Classes) -> CharSet? {
   }
 
   position = @at
+  may_start_range = classes.close_starts_range or @chars.get(@at) != classes.close
   first = try @read_member()
-  is_range = @chars.get(@at + 1) != classes.close and @eat(classes.range)
+  is_range = may_start_range and @chars.get(@at + 1) != classes.close and @eat(classes.range)
   last = if is_range { try @read_member() } else { first }
   if last < first { fail PatternError { problem: :backward_range, position } }
   CharSet.range(first, last)

@@ -142,7 +142,11 @@ fn read_class(
 
   var ranges = List<(Char, Char)>(), at = 0
   while at < inside.size {
-    is_range = at + 2 < inside.size and inside[at + 1].0 == classes.range and not inside[at + 1].1
+    is_alone = inside[at] == (classes.close, false) and not classes.close_starts_range
+    is_range = not is_alone
+      and at + 2 < inside.size
+      and inside[at + 1].0 == classes.range
+      and not inside[at + 1].1
     last = if is_range { at + 2 } else { at }
     if inside[last].0 < inside[at].0 { fail Invalid {} }
     for (char, is_escaped) in [inside[at], inside[last]] {

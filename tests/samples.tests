@@ -58,6 +58,7 @@ fn some_syntax(edit rng: Rng, oddness: F64) -> Syntax {
     negators: some_marks(edit rng, oddness, "!^"),
     range: maybe_mark(edit rng, 0.8, oddness, "-"),
     has_escapes: rng.chance(0.5),
+    close_starts_range: rng.chance(0.5),
   }
 
   group = Alternatives {
@@ -126,7 +127,7 @@ fn some_piece(edit rng: Rng, syntax: Syntax, max_pieces: Int) -> Text? {
     4 => "{try syntax.any_digit}"
     5 => "{try syntax.escape}{some_char(edit rng)}"
     6 => {
-      start = pick(edit rng, ["", "", "^", "¬", "a-c", "0-9", "+-a"])
+      start = pick(edit rng, ["", "", "^", "¬", "a-c", "0-9", "+-a", "]-a"])
       class_of(start, "{some_char(edit rng)}{some_chars(edit rng)}", try syntax.classes)
     }
     7 | 8 => {
@@ -140,13 +141,15 @@ fn some_piece(edit rng: Rng, syntax: Syntax, max_pieces: Int) -> Text? {
   }
 }
 
-// In `start`, `^` and `¬` stand for the first and last negators, and `-` for the mark of a range.
+// In `start`, `^` and `¬` stand for the first and last negators, `-` for the mark of a range, and
+// `]` for the closing mark.
 fn class_of(start: Str, members: Str, classes: Classes) -> Text {
   negators = classes.negators.char_list()
   marked = start.char_list().map(char => match char {
     '^' => negators.first() else char
     '¬' => negators.last() else char
     '-' => classes.range else char
+    ']' => classes.close
     else => char
   })
 
