@@ -253,3 +253,25 @@ test "a leading `]` starts no range in SQLite's GLOB" {
 }
 
 expect from_glob("[]-_]", dialects.sql_like) == exact(["]", "^", `\_`])
+
+test "a store of prefixes keeps the start of a pattern, even if its own star stops at separators" {
+  store = Dialect(Syntax {
+    any_run: '*',
+    run_places: each(RunPlaces.all),
+    extent: :prefix,
+    separator: '/',
+  })
+
+  expect from_stars("logs/*.gz", store) == wider(["logs/"], [:wildcard_position])
+  expect from_glob("a/**/report/**", store) == wider(["a/"], [:wildcard_position])
+}
+
+test "a star that stops at separators is kept where it can be" {
+  stars = Syntax { any_run: '*', separator: '/' }
+  expect from_glob("a/*/b/**/c", Dialect(Syntax { ..stars, extent: :prefix }))
+    == wider(["a/*/b/"], [:wildcard_position])
+  expect from_glob("a/**/*.gz", Dialect(Syntax { ..stars, extent: :suffix }))
+    == wider([".gz"], [:wildcard_position])
+  expect from_glob("a/b*.json", Dialect(Syntax { ..stars, run_places: :both_ends }))
+    == wider(["a/b*"], [:wildcard_position])
+}
