@@ -1,7 +1,7 @@
 // Tries the rules of NOTES.md from end to end, so that reading and writing are covered too.
 
 import random { Rng }
-import wildcards { Dialect, Limits, PatternError, parse, simplify }
+import wildcards { Dialect, Limits, PatternError, Syntax, parse, simplify }
 import wildcards/dialects
 import ./model { Invalid, Model, declared_chars }
 import ./samples { some_attempt, some_dialect, some_limits, some_pattern, text_near }
@@ -128,6 +128,27 @@ test "a dialect with an escape can say any of its own patterns exactly" (seed: I
     parsed = parse(pattern, dialect)
     expect parsed.translate(dialect) is :exact(:any_of(_))
   }
+}
+
+test "a target that has a pattern for all strings is always given patterns" (seed: Int) {
+  var rng = random.new(seed)
+  for _ in 0..rounds {
+    (source, target) = (some_dialect(edit rng), some_dialect(edit rng))
+    limits = some_limits(edit rng)
+    if not (pattern_for_all(target.syntax) is some(all) and all.size <= limits.max_length) {
+      continue
+    }
+
+    parsed = parse(some_pattern(edit rng, source.syntax), source)
+    expect parsed.translate(target, limits).filter() is :any_of(_)
+  }
+}
+
+fn pattern_for_all(syntax: Syntax) -> Text? {
+  if syntax.extent != :whole { return "" }
+  star = try syntax.any_run
+  if syntax.separator is none { return "{star}" }
+  if syntax.globstar is none { none } else { "{star}{star}" }
 }
 
 test "every character stays literal in every dialect" (seed: Int, other: Char) {
