@@ -28,7 +28,7 @@
 - A dialect with a globstar has to have a separator, allow runs anywhere and match whole strings.
 - When alternatives don't fit, the earliest are kept apart, and those that start most alike are merged first.
 - A pattern that's too long keeps its start, or its end if the target can only match suffixes.
-- A target whose runs go only at the ends gets the longest stretch between runs that it can match.
+- A target whose runs go only at the ends gets the longest stretch between runs that it can match. So does one that can only cross separators by its `extent`.
 - U+0000 is only avoided when the usual spelling would have one. Classes are then written more tightly, so the same class can be spelled in two ways.
 - If avoiding U+0000 makes an exact pattern too long, its longest classes are split or widened before its end is cut.
 - `simplify` returns the pattern as it is if it finds no exact spelling that's as short, both as usual and without a U+0000 that wasn't asked for.

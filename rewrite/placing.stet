@@ -1,10 +1,11 @@
 // Widens a pattern until its runs are only where the target allows them.
 
 import ../syntax/dialect {
-  Dialect, can_open_end, can_open_start, has_runs_anywhere, segment_separator,
+  Dialect, can_open_end, can_open_start, has_runs_anywhere, segment_separator, wildcard_chars,
 }
 import ../syntax/writing { ends_segment }
 import ../tree/chars { CharSet }
+import ../tree/inclusion { stays_within }
 import ../tree/laws
 import ../tree/nodes { Node, covers, covers_in_order, is_equivalent_in_order }
 import ../tree/simplify { parts_of, sequence }
@@ -20,6 +21,8 @@ internal fn place_runs(node: Node, target: Dialect) -> Rewrite {
     parts = at_segment_starts(parts, target)
   } else if not has_runs_anywhere(target) {
     parts = at_ends(if can_open_start(target) { run_first(parts) } else { parts }, target)
+  } else if target.syntax.extent != :whole {
+    parts = at_ends(parts, target)
   }
 
   moved(node, parts)
@@ -86,21 +89,35 @@ internal fn run_first(parts: [Node]) -> List<Node> {
 fn at_ends(parts: [Node], target: Dialect) -> List<Node> {
   claim covers_in_order(result, parts)
 
-  (from, to) = stretches(parts)
+  // A run that's implied can stand for any parts, but one that's written may stop at a separator.
+  extent = target.syntax.extent
+  first_crossing = parts.find_where(part => not fits_in_run(part, target)) else parts.size
+  last_crossing = parts.find_last_where(part => not fits_in_run(part, target)) else -1
+  (from, to) = stretches(parts, target)
       .filter(
         ((first, end)) => (first == 0 or can_open_start(target))
           and (end == parts.size or can_open_end(target))
       )
-      .min_by(((first, end)) => first - end)
+      .min_by(((first, end)) => {
+        can_be_written = (extent.has_open_start or first <= first_crossing)
+          and (extent.has_open_end or end > last_crossing)
+        (not can_be_written, first - end)
+      })
     else return parts
   keep_only(parts, from, to, target)
 }
 
-// Where each stretch of parts between runs starts and ends, including the empty ones.
-fn stretches(parts: [Node]) -> List<(Int, Int)> {
+// Whether the widest run that the target can write matches all that a part does.
+fn fits_in_run(part: Node, target: Dialect) -> Bool {
+  target.syntax.globstar is not none or stays_within(part, wildcard_chars(target))
+}
+
+// Where each stretch of parts starts and ends, including the empty ones. They're divided by the
+// runs that the target can't have in the middle of a pattern.
+fn stretches(parts: [Node], target: Dialect) -> List<(Int, Int)> {
   var found = List<(Int, Int)>(), from = 0
   for at, part in parts {
-    if part is :run(_) {
+    if part is :run(_) and not (has_runs_anywhere(target) and fits_in_run(part, target)) {
       found.push((from, at))
       from = at + 1
     }
