@@ -275,3 +275,10 @@ test "a star that stops at separators is kept where it can be" {
   expect from_glob("a/b*.json", Dialect(Syntax { ..stars, run_places: :both_ends }))
     == wider(["a/b*"], [:wildcard_position])
 }
+
+test "a run stays last when the wildcard before it becomes a choice" {
+  store = Dialect(Syntax { any_char: '?', extent: each(:prefix, :substring), separator: '/' })
+  expect from_stars("?*", store) == exact(["?", "/"])
+  expect from_stars("?*", Dialect(Syntax { any_run: '*', run_places: :end, classes: Classes {} }))
+    == exact(["[^0]*", "0*"])
+}
