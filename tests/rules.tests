@@ -1,7 +1,9 @@
 // Tries the rules of NOTES.md from end to end, so that reading and writing are covered too.
 
 import random { Rng }
-import wildcards { Dialect, Limits, PatternError, Syntax, parse, simplify }
+import wildcards {
+  Alternatives, Classes, Dialect, Extent, Limits, PatternError, RunPlaces, Syntax, parse, simplify,
+}
 import wildcards/dialects
 import ./model { Invalid, Model, declared_chars }
 import ./samples { some_attempt, some_dialect, some_limits, some_pattern, text_near }
@@ -127,6 +129,33 @@ test "a dialect with an escape can say any of its own patterns exactly" (seed: I
     pattern = some_pattern(edit rng, dialect.syntax)
     parsed = parse(pattern, dialect)
     expect parsed.translate(dialect) is :exact(:any_of(_))
+  }
+}
+
+// Wildcards change places when they're simplified, and here a group is the only way to match any
+// character.
+test "each short pattern of wildcards is exact in its own dialect, wherever runs may go" {
+  plain = Syntax {
+    any_run: '*',
+    run_places: each(RunPlaces.all),
+    extent: each(Extent.all),
+    alternatives: Alternatives {},
+  }
+
+  (syntax, any_char) = each(
+    (Syntax { ..plain, any_char: '?' }, "?"),
+    (Syntax { ..plain, any_char: '?', separator: '/' }, `{?,/}`),
+    (Syntax { ..plain, classes: Classes {} }, `{[^0],0}`),
+  )
+
+  dialect = Dialect(syntax)
+  var patterns: List<Text> = [""]
+  for _ in 0..4 {
+    patterns = patterns.flat_map(start => ["{start}*", "{start}{any_char}", "{start}a"])
+    for pattern in patterns {
+      _ = Model(pattern, syntax) catch _ { continue }
+      expect parse(pattern, dialect).translate(dialect) is :exact(:any_of(_))
+    }
   }
 }
 
