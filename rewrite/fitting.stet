@@ -11,7 +11,7 @@ import ./globstars { align_globstars }
 import ./losses { Rewrite }
 import ./lowering { Lowering }
 import ./merging { limit_branches }
-import ./placing { place_runs, run_first }
+import ./placing { place_runs, run_outward }
 
 pub type Limit = Int where it >= 1
 
@@ -114,9 +114,7 @@ fn run_stages(
   }
 
   lowering = Lowering { source, target, max_class_length, max_options: budget }
-
-  // A run can't be moved back to the start once the `?` before it has become a choice.
-  lowered = lowering.lower(:sequence(run_first(parts_of(node))))
+  lowered = lowering.lower(:sequence(run_outward(parts_of(node), target)))
   placed = lowered.then(place_runs(align_globstars(lowered.node, target), target))
   whole = placed.then(trimmed(placed.node, target, limits.max_length))
   if divide(whole, target, limits) is some(drafts) { return drafts }

@@ -75,8 +75,26 @@ fn at_segment_starts(parts: [Node], target: Dialect) -> List<Node> {
   placed
 }
 
+// A run can't pass the `?` before it once that has become a choice. So this moves it beforehand, to
+// the ends that the target can leave open.
+internal fn run_outward(parts: [Node], target: Dialect) -> List<Node> {
+  claim is_equivalent_in_order(result, parts)
+
+  if not can_open_start(target) { return parts }
+  (extent, reordered) = (target.syntax.extent, run_first(parts))
+  if not extent.has_open_end or reordered.last() == parts.last() { return reordered }
+
+  // The pattern is like `??*`, and needs its run for the end that the target always leaves open.
+  at_both_ends = reordered + parts.last_items(1)
+  if extent.has_open_start and sequence(at_both_ends) == sequence(parts) {
+    at_both_ends
+  } else {
+    parts
+  }
+}
+
 // Turns `?*a` back into `*?a`.
-internal fn run_first(parts: [Node]) -> List<Node> {
+fn run_first(parts: [Node]) -> List<Node> {
   claim is_equivalent_in_order(result, parts)
 
   at = parts.find_where(part => part is :run(_)) else return parts
