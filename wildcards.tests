@@ -282,3 +282,8 @@ test "a run stays last when the wildcard before it becomes a choice" {
   expect from_stars("?*", Dialect(Syntax { any_run: '*', run_places: :end, classes: Classes {} }))
     == exact(["[^0]*", "0*"])
 }
+
+test "a long pattern that ends in an empty class doesn't use up the stack" {
+  set_time_limit(120s)
+  expect from_glob("a".repeat(2_000_000) + "[/]", dialects.sql_like) == exact([])
+}
