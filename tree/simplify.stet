@@ -40,20 +40,29 @@ pub fn parts_of(take node: Node) -> List<Node> {
 fn append(edit parts: List<Node>, next: Node) {
   claim is_equivalent_in_order(parts, old parts + [next])
 
-  if next is :sequence(inner) {
+  // One node can absorb any number of parts, so this is a loop and doesn't use the stack.
+  var pending = copy next
+  while pending is not :sequence(_)
+      and parts.last() is some(last)
+      and simpler_pair(last, pending) is some(simpler) {
+    invariant is_equivalent_in_order(parts + [pending], old parts + [next])
+
+    proof laws.last_two(parts, pending, simpler)
+    parts.truncate(parts.size - 1)
+    pending = simpler
+  }
+
+  if pending is :sequence(inner) {
+    spec front = parts
     for at, part in inner {
-      invariant is_equivalent_in_order(parts, old parts + inner[..at])
+      invariant is_equivalent_in_order(parts, front + inner[..at])
 
       append(edit parts, part)
     }
 
-    proof laws.joined(old parts, inner)
-  } else if parts.last() is some(last) and simpler_pair(last, next) is some(simpler) {
-    parts.truncate(parts.size - 1)
-    proof laws.last_two(old parts, next, simpler)
-    append(edit parts, simpler)
+    proof laws.joined(front, inner)
   } else {
-    parts.push(next)
+    parts.push(pending)
   }
 }
 
