@@ -287,3 +287,26 @@ test "a long pattern that ends in an empty class doesn't use up the stack" {
   set_time_limit(120s)
   expect from_glob("a".repeat(2_000_000) + "[/]", dialects.sql_like) == exact([])
 }
+
+// Ten thousand different words of letters.
+fn group_of(before: Str, after: Str) -> Text {
+  words = List.filled_by(10_000, number => {
+    Text.from_chars(number.zero_pad(4).bytes.map(digit => Char(digit - '0' + 'a')))
+  })
+
+  `{` + words.map(word => "{before}{word}{after}").join(",") + "}"
+}
+
+test "many extensions are quickly widened to a prefix" {
+  expect from_glob(group_of("*.", ""), dialects.prefix).filter() == :any_of([""])
+}
+
+test "many names whose case is ignored are quickly widened" {
+  caseless = Dialect(Syntax { ..dialects.path_glob.syntax, case: :ignore_ascii })
+  expect parse(group_of("customer", ""), caseless).translate(dialects.sql_like).filter()
+    == :any_of(["_".repeat(12)])
+}
+
+test "many words between wildcards are read quickly" {
+  expect parse(group_of("*", "*"), dialects.path_glob).matches("xjihgx")
+}
