@@ -3,7 +3,7 @@
 
 import io
 import json { Json }
-import wildcards { Dialect }
+import wildcards { Dialect, Syntax }
 import wildcards/dialects
 
 data Question is Json { pattern: Text, source: Text, target: Text, texts: List<Text> = [] }
@@ -21,16 +21,20 @@ fn dialect_named(name: Str) -> Dialect {
     "path_glob" => dialects.path_glob
     "sqlite_like" => dialects.sqlite_like
     "sqlite_glob" => dialects.sqlite_glob
+    "prefix" => dialects.prefix
+    "caseless_glob" => Dialect(Syntax { ..dialects.path_glob.syntax, case: :ignore_ascii })
+    "substring" => Dialect(Syntax { extent: :substring })
     else => panic("the scripts only name these dialects")
   }
 }
 
 fn answer(question: Question) -> Answer {
-  pattern = wildcards.parse(question.pattern, dialect_named(question.source)) catch error {
+  (source, target) = (dialect_named(question.source), dialect_named(question.target))
+  pattern = wildcards.parse(question.pattern, source) catch error {
     return :refused(error.problem.name)
   }
 
-  translation = pattern.translate(dialect_named(question.target))
+  translation = pattern.translate(target)
   :translated(Translated {
     patterns: if translation.filter() is :any_of(patterns) { patterns } else { none },
     is_exact: not translation.needs_second_check(),

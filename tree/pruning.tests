@@ -1,3 +1,4 @@
+import random
 import ./sketch { tree, trees }
 
 expect are_needed(trees(["ab", "cd", "a*", "cd"])) == [false, true, true, false]
@@ -11,4 +12,21 @@ test "many names are pruned quickly" {
 test "many extensions are pruned quickly" {
   extensions = List.filled_by(10_000, number => tree("*.x{number}"))
   expect are_needed(extensions + [tree("*7")]).count(is_needed => not is_needed) == 1000
+}
+
+test "the indexes find each tree that another includes" (seed: Int) {
+  var rng = random.new(seed)
+  symbols = "aaabb/*%?".char_list()
+  nodes = List.filled_by(rng.below(40), _ => {
+    tree(Text.from_chars(List.filled_by(rng.below(10), _ => symbols[rng.below(symbols.size)])))
+  })
+
+  is_needed = are_needed(nodes)
+  for at, node in nodes {
+    for other in 0..nodes.size {
+      if other != at and is_needed[at] and is_needed[other] {
+        expect not includes(nodes[other], node)
+      }
+    }
+  }
 }
