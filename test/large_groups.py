@@ -6,7 +6,7 @@ import string
 
 from support.ask import ask, built
 
-# Each takes about a second, and would take over half a minute if it compared every pair.
+# Each takes a second or two, and would take over half a minute if it compared every pair.
 COUNT = 20_000
 SECONDS = 20
 SHAPES = ["%s", "*.%s", "*%s*", "src/**/%s/*.c"]

@@ -28,6 +28,11 @@ pub fn includes(wide: Node, narrow: Node) -> Bool {
 fn lines_up(wide: [Node], narrow: [Node]) -> Bool {
   claim if result { covers_in_order(wide, narrow) }
 
+  // Each part but a run needs one of its own. Finding that out later can take a long time.
+  if wide.size > narrow.size and wide.count(part => part is not :run(_)) > narrow.size {
+    return false
+  }
+
   var used: Size = 0, done: Size = 0, used_at_run: Size = 0, done_at_run: Size = 0
   while used < wide.size or done < narrow.size {
     invariant used_at_run == 0 or wide[used_at_run - 1] is :run(_)

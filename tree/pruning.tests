@@ -17,8 +17,8 @@ test "many extensions are pruned quickly" {
 test "the indexes find each tree that another includes" (seed: Int) {
   var rng = random.new(seed)
   symbols = "aaabb/*%?".char_list()
-  nodes = List.filled_by(rng.below(40), _ => {
-    tree(Text.from_chars(List.filled_by(rng.below(10), _ => symbols[rng.below(symbols.size)])))
+  nodes = List.filled_by(rng.below(200), _ => {
+    tree(Text.from_chars(List.filled_by(rng.below(7) + 4, _ => symbols[rng.below(symbols.size)])))
   })
 
   is_needed = are_needed(nodes)
