@@ -23,3 +23,10 @@ with built() as program:
                 question = {"pattern": pattern, "source": source, "target": target}
                 [answer] = ask(program, [question], timeout=SECONDS)
                 assert "translated" in answer
+
+    # Looking for the end of the group from each globstar is quick, so it takes more to show.
+    print("globstars that end their alternatives", flush=True)
+    pattern = "{" + ",".join(f"{number}/**" for number in range(5 * COUNT)) + "}"
+    question = {"pattern": pattern, "source": "path_glob", "target": "prefix"}
+    [answer] = ask(program, [question], timeout=SECONDS)
+    assert "translated" in answer
