@@ -142,21 +142,3 @@ pub proof fn with_extent(pattern: PatternText, front: [Node], written: [Node], b
     }
   }
 }
-
-// Where a pattern goes on after leaving this many groups.
-pub spec fn after_groups(pattern: PatternText, at: Int, count: Int) -> Int {
-  decreases count
-  claim if at >= pattern.chars.size { result == at }
-
-  if count <= 0 { at } else { after_groups(pattern, pattern.group_end(at), count - 1) }
-}
-
-pub proof fn one_token_on(pattern: PatternText, at: Int, count: Int) {
-  require count > 0 and pattern.symbol(at) != :end
-  claim after_groups(pattern, at, count)
-    == after_groups(pattern, pattern.token_end(at), match pattern.symbol(at) {
-      :open => count + 1
-      :close => count - 1
-      else => count
-    })
-}

@@ -4,6 +4,7 @@ import ../tree/chars { CharSet, nul }
 import ../tree/nodes { Node, any_spans, spans }
 import ../tree/simplify
 import ./dialect { Dialect, mentions_nul, wildcard_chars }
+import ./groups { are_group_ends, find_group_ends, group_end_at }
 import ./laws { is_piece, is_rest, means, stands_for }
 import ./letter_case { cases_of }
 import ./meaning { Cursor, PatternText, wants_nul }
@@ -16,10 +17,12 @@ type Parser {
   dialect: read Dialect,
   chars: ProofOnly<List<Char>>,
   tokens: List<Token>,
+  group_ends: List<Int>,
   at: Int = 0,
 }
   claim 0 <= @at <= @tokens.size
   claim are_tokens(PatternText { chars: @chars, syntax: @dialect.syntax }, @tokens)
+  claim are_group_ends(PatternText { chars: @chars, syntax: @dialect.syntax }, @tokens, @group_ends)
 
 spec fn Parser.pattern(self) -> PatternText {
   PatternText { chars: @chars, syntax: @dialect.syntax }
@@ -40,7 +43,9 @@ pub fn read_pattern(text: Str, dialect: Dialect) -> Node fails PatternError {
   spec chars = text.chars.remaining()
   claim if succeeds { stands_for(chars, dialect.syntax, result) }
 
-  var parser = Parser { dialect, chars: proof_only(chars), tokens: tokenize(text, dialect) }
+  found = tokenize(text, dialect)
+  group_ends = find_group_ends(found, proof_only(PatternText { chars, syntax: dialect.syntax }))
+  var parser = Parser { dialect, chars: proof_only(chars), tokens: found, group_ends }
   written = parser.read_sequence(:segment_edge) catch TooDeep(_) {
     fail PatternError { problem: :too_deep, position: parser.tokens[parser.at - 1].position }
   }
@@ -227,7 +232,8 @@ fn Parser.next_after_groups_end(self) -> Int {
     invariant @at <= next <= @tokens.size and @is_at_end(next) == @is_at_end(@at)
 
     proof token_at(@pattern(), @tokens, next)
-    next = @after_group(next)
+    proof group_end_at(@pattern(), @tokens, @group_ends, next)
+    next = @group_ends[next]
   }
 
   next
@@ -235,30 +241,6 @@ fn Parser.next_after_groups_end(self) -> Int {
 
 spec fn Parser.is_at_end(self, at: Int) -> Bool {
   @pattern().ends_pattern(@position(at), open_after(@tokens, at))
-}
-
-// The position of the token after the group that this one is in.
-fn Parser.after_group(self, inside: Int) -> Int {
-  spec pattern = @pattern()
-  proved require 0 <= inside < @tokens.size and open_after(@tokens, inside) > 0
-  claim inside < result <= @tokens.size
-  claim @position(result) == pattern.group_end(@position(inside))
-  claim result == @tokens.size or open_after(@tokens, result) == open_after(@tokens, inside) - 1
-
-  var next = inside, depth = 1
-  while depth > 0 and next < @tokens.size {
-    invariant open_after(@tokens, next) == open_after(@tokens, inside) + depth - 1
-    invariant laws.after_groups(pattern, @position(next), depth)
-      == pattern.group_end(@position(inside))
-
-    proof token_at(pattern, @tokens, next)
-    proof laws.one_token_on(pattern, @position(next), depth)
-    if @tokens[next].kind is :open { depth += 1 }
-    if @tokens[next].kind is :close { depth -= 1 }
-    next += 1
-  }
-
-  next
 }
 
 fn Parser.neighbor_at(self, at: Int) -> Neighbor {

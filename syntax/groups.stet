@@ -1,0 +1,69 @@
+// Finds where each group of a pattern ends.
+
+import ./meaning { PatternText }
+import ./tokens { Token, are_tokens, open_after, position_after, token_at }
+
+internal spec fn is_group_end(
+  pattern: PatternText,
+  tokens: [Token],
+  inside: Int,
+  end: Int,
+) -> Bool {
+  inside < end <= tokens.size
+    and if open_after(tokens, inside) > 0 {
+      position_after(pattern, tokens, end)
+          == pattern.group_end(position_after(pattern, tokens, inside))
+        and (end == tokens.size or open_after(tokens, end) == open_after(tokens, inside) - 1)
+    } else {
+      true
+    }
+}
+
+internal spec fn are_group_ends(pattern: PatternText, tokens: [Token], ends: [Int]) -> Bool {
+  opaque
+
+  ends.size == tokens.size and every at, end in ends { is_group_end(pattern, tokens, at, end) }
+}
+
+internal proof fn group_end_at(pattern: PatternText, tokens: [Token], ends: [Int], at: Int) {
+  require are_group_ends(pattern, tokens, ends) and 0 <= at < tokens.size
+  claim ends.size == tokens.size and is_group_end(pattern, tokens, at, ends[at])
+}
+
+// For each token, the position of the one after the group that it's in. Working backward finds them
+// all in one pass.
+internal fn find_group_ends(tokens: [Token], pattern: ProofOnly<PatternText>) -> List<Int> {
+  proved require are_tokens(pattern, tokens)
+  claim are_group_ends(pattern, tokens, result)
+
+  var ends = List.filled(tokens.size, tokens.size)
+  for at, token in reverse tokens {
+    invariant ends.size == tokens.size
+    invariant every later in at..tokens.size { is_group_end(pattern, tokens, later, ends[later]) }
+
+    proof token_at(pattern, tokens, at)
+    proof token_at(pattern, tokens, at + 1)
+    next_end = ends.get(at + 1) else tokens.size
+    end = match token.kind {
+      :close => at + 1
+      :open => ends.get(next_end) else tokens.size
+      else => next_end
+    }
+
+    proof token_at(pattern, tokens, next_end)
+    proof one_token_on(pattern, token.position)
+    prove is_group_end(pattern, tokens, at, end) by { cases token.kind }
+    ends[at] = end
+  }
+
+  ends
+}
+
+proof fn one_token_on(pattern: PatternText, at: Int) {
+  require pattern.symbol(at) != :end
+  claim pattern.group_end(at) == match pattern.symbol(at) {
+    :open => pattern.group_end(pattern.group_end(pattern.token_end(at)))
+    :close => pattern.token_end(at)
+    else => pattern.group_end(pattern.token_end(at))
+  }
+}
