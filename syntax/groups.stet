@@ -3,12 +3,7 @@
 import ./meaning { PatternText }
 import ./tokens { Token, are_tokens, open_after, position_after, token_at }
 
-internal spec fn is_group_end(
-  pattern: PatternText,
-  tokens: [Token],
-  inside: Int,
-  end: Int,
-) -> Bool {
+spec fn is_group_end(pattern: PatternText, tokens: [Token], inside: Int, end: Int) -> Bool {
   inside < end <= tokens.size
     and if open_after(tokens, inside) > 0 {
       position_after(pattern, tokens, end)
@@ -25,11 +20,6 @@ internal spec fn are_group_ends(pattern: PatternText, tokens: [Token], ends: [In
   ends.size == tokens.size and every at, end in ends { is_group_end(pattern, tokens, at, end) }
 }
 
-internal proof fn group_end_at(pattern: PatternText, tokens: [Token], ends: [Int], at: Int) {
-  require are_group_ends(pattern, tokens, ends) and 0 <= at < tokens.size
-  claim ends.size == tokens.size and is_group_end(pattern, tokens, at, ends[at])
-}
-
 // For each token, the position of the one after the group that it's in. Working backward finds them
 // all in one pass.
 internal fn find_group_ends(tokens: [Token], pattern: ProofOnly<PatternText>) -> List<Int> {
@@ -38,11 +28,11 @@ internal fn find_group_ends(tokens: [Token], pattern: ProofOnly<PatternText>) ->
 
   var ends = List.filled(tokens.size, tokens.size)
   for at, token in reverse tokens {
+    // The later tokens have their ends, and this one's comes from theirs.
     invariant ends.size == tokens.size
     invariant every later in at..tokens.size { is_group_end(pattern, tokens, later, ends[later]) }
 
     proof token_at(pattern, tokens, at)
-    proof token_at(pattern, tokens, at + 1)
     next_end = ends.get(at + 1) else tokens.size
     end = match token.kind {
       :close => at + 1
@@ -50,9 +40,7 @@ internal fn find_group_ends(tokens: [Token], pattern: ProofOnly<PatternText>) ->
       else => next_end
     }
 
-    proof token_at(pattern, tokens, next_end)
     proof one_token_on(pattern, token.position)
-    prove is_group_end(pattern, tokens, at, end) by { cases token.kind }
     ends[at] = end
   }
 

@@ -4,7 +4,7 @@ import ../tree/chars { CharSet, nul }
 import ../tree/nodes { Node, any_spans, spans }
 import ../tree/simplify
 import ./dialect { Dialect, mentions_nul, wildcard_chars }
-import ./groups { are_group_ends, find_group_ends, group_end_at }
+import ./groups { are_group_ends, find_group_ends }
 import ./laws { is_piece, is_rest, means, stands_for }
 import ./letter_case { cases_of }
 import ./meaning { Cursor, PatternText, wants_nul }
@@ -232,7 +232,6 @@ fn Parser.next_after_groups_end(self) -> Int {
     invariant @at <= next <= @tokens.size and @is_at_end(next) == @is_at_end(@at)
 
     proof token_at(@pattern(), @tokens, next)
-    proof group_end_at(@pattern(), @tokens, @group_ends, next)
     next = @group_ends[next]
   }
 
