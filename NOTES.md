@@ -6,6 +6,11 @@
 - Once a pattern or a dialect asks for U+0000, it isn't avoided anywhere in that translation. So a pattern that has both a literal U+0000 and `[^ -~]` may get another in the class. Should it be avoided there too?
 - The spec doesn't say what the size limit counts. Here it's the number of target patterns, and the bytes in each.
 - Some targets have no pattern that's wide enough, such as one with no wildcards. The translation then says to fetch everything, and doesn't fail.
+- A target whose wildcards can't cross separators is also told to fetch everything if a merge or a cut takes in a separator. With one pattern allowed, that happens to `{ab/cd,xyz/w}`, though `*/*` would do. Should merging and cutting keep separators?
+- Stars on both sides of a group's edge are kept apart here, but an engine that expands groups first joins them. So `{*,a/}*` is an exact path glob, yet in bash it has a `**` and finds more. Should that be refused and never written, as `{a,b/}**` is?
+- In a target that has groups but no escape or classes, a literal `,` or `}` is widened, even outside a group, where we'd read it as a literal. Should it be written bare there? That would be exact, if the engine agrees.
+- The limits are the only bound on the work done to stay exact, so huge limits or many large classes are slow (see Cost in README.md). Should a class be widened beyond some fixed number of alternatives, at the price of a second check?
+- A translation can nest groups deeper than the original, as when a class becomes alternatives. So from a pattern that's near the limit of 100, it may be too deep for `parse`. Should it be widened instead?
 
 ## Rules that must always hold
 1. A translation never misses a string that my pattern matches.
@@ -19,7 +24,6 @@
 ## Other rules that a user would notice
 - An escape makes any character literal, even an ordinary one. A divider or a closing mark outside a group or a class is literal.
 - A pattern is refused if it ends in an escape, leaves a class or a group open, has a backward range, has a run where its dialect allows none, or nests groups over 100 deep.
-- A translation can nest groups deeper than the original, as when a class becomes alternatives. So from a pattern that's near the limit of 100, it may be too deep for `parse`.
 - Classes have no POSIX names, so `[[:alpha:]]` is a class and then a `]`. That form is never written, and nor is a range that starts with a bare `]`.
 - A reserved character that's typed bare is literal. One that's written is escaped, even in a class, unless that class has no escapes.
 - Where case is ignored, `[^a]` matches neither "a" nor "A".

@@ -44,7 +44,7 @@ demo/main.stet is a longer example, which runs a glob on a store of prefixes.
 | `pattern.matches(text)` | The second check, by the rules of the pattern's own dialect. |
 | `simplify(text, dialect)` | Tidies a pattern in its own dialect, so the glob `**/**/{b,a,c}.{txt,t*}` becomes `**/[a-c].t*`. |
 
-A filter is `:any_of(patterns)`, or `:everything` if the target has no pattern that's wide enough. No patterns means that nothing can match. Patterns may overlap, so remove duplicates if you run them one at a time. They aren't quoted for SQL or a shell, so pass them as parameters.
+A filter is `:any_of(patterns)`, or `:everything` if no pattern of the target was found that's wide enough. That only happens if the target can't match all strings within your limits. No patterns means that nothing can match. Patterns may overlap, so remove duplicates if you run them one at a time. They aren't quoted for SQL or a shell, so pass them as parameters.
 
 `lost` lists some of `literal`, `letter_case`, `any_char`, `class`, `separator`, `wildcard_position`, `alternatives` and `length`. Each has an `explanation` to show people.
 
@@ -77,7 +77,7 @@ A U+0000 that you type is passed on, since some stores use it in their keys. Som
 `accepts` in syntax/meaning.stet defines which strings the text of a pattern matches in a dialect. By that definition, these are proved for every pattern, dialect and limit, of the calls that return:
 - The patterns that you get miss nothing that yours matches.
 - If the translation is marked exact, they match nothing extra, so a literal stays literal. Otherwise it names at least one loss, and `needs_second_check` is true.
-- Each translated pattern is well formed. Its escapes, classes and groups are complete, and its runs are where the target allows them. Each reserved character in it is escaped, or is in a class that has no escapes.
+- Each translated pattern is well formed. Its escapes, classes and groups are complete, and its runs are where the target allows them. Each reserved character that it uses as a literal is escaped, or is in a class that has no escapes.
 - The patterns fit your limits. Their number is checked on every call, and that merging always brings it down far enough is only tested.
 - `matches` accepts just what your pattern does.
 - What `simplify` returns matches just what your pattern does, and is no longer.
@@ -89,11 +89,17 @@ The proofs stop at that definition, and at the tables that it shares with the co
 The proofs would also hold of code that refused every pattern or always fetched everything. So these are only tested:
 - A pattern is refused just when it's invalid, with the right problem and position.
 - A translation is exact when it can be, a wider one is narrow, and it names the right losses.
+- A target that can match all strings is never told to fetch `:everything`.
 - `simplify` finds a simpler spelling.
 - A U+0000 that you asked for is passed on.
 - A call ends without a panic.
 
 ## Cost
-An everyday pattern takes well under a millisecond to translate. With the default limits, a group of 10,000 names or extensions takes under a second, and the slowest other pattern of 100 KB that we tried took 3 s. But alternatives that only differ between their wildcards, as in `{*a*,*b*}`, are compared in pairs, which is slow for thousands of them. So limit the length of patterns from strangers. `matches` never backtracks.
+An everyday pattern takes well under a millisecond to translate. With the default limits, a group of 10,000 names, extensions or words between stars takes about a second at most. `matches` never backtracks.
 
-Set the limits to what your target really takes, since they're used to stay exact: `[^a]` is a million alternatives, and where `?` becomes `[^0]` and `0`, each one doubles the patterns.
+Some odd patterns are far slower, so limit the length of patterns from strangers:
+- Alternatives whose literal text doesn't differ, as in `{[ab][cd],[ab][ce]}`, are compared in pairs. 10,000 of them take 8 s.
+- Long repetitive text after a star, such as 60 KB of one letter, can take 10 s.
+- In a target that has groups but no classes, a class can become 1,000 alternatives. 1 KB of such classes takes 3 s, and 10 KB takes gigabytes of memory.
+
+Set the limits to what your target really takes, since they're used to stay exact: `[^a]` is a million alternatives, and where `?` becomes `[^0]` and `0`, each one doubles the patterns. So don't use a huge number to mean no limit. With an unlimited `max_patterns`, the glob `?.c` takes over 10 s to become `_.c`, since its `?` is `[^/]`.
