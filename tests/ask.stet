@@ -3,13 +3,20 @@
 
 import io
 import json { Json }
-import wildcards { Dialect, Syntax }
+import wildcards { Dialect, Limit, Limits, Syntax }
 import wildcards/dialects
 
-data Question is Json { pattern: Text, source: Text, target: Text, texts: List<Text> = [] }
+data Question is Json {
+  pattern: Text,
+  source: Text,
+  target: Text,
+  max_patterns: Limit = Limits {}.max_patterns,
+  max_length: Limit = Limits {}.max_length,
+  texts: List<Text> = [],
+}
 
 // `patterns` is none if the filter is `:everything`.
-data Translated { patterns: List<Text>?, is_exact: Bool, matches: List<Bool> }
+data Translated { patterns: List<Text>?, is_exact: Bool, lost: List<Text>, matches: List<Bool> }
 
 type Answer = refused(Text) | translated(Translated)
 
@@ -19,6 +26,7 @@ fn dialect_named(name: Str) -> Dialect {
   match name {
     "stars" => dialects.stars
     "path_glob" => dialects.path_glob
+    "sql_like" => dialects.sql_like
     "sqlite_like" => dialects.sqlite_like
     "sqlite_glob" => dialects.sqlite_glob
     "prefix" => dialects.prefix
@@ -34,10 +42,12 @@ fn answer(question: Question) -> Answer {
     return :refused(error.problem.name)
   }
 
-  translation = pattern.translate(target)
+  limits = Limits { max_patterns: question.max_patterns, max_length: question.max_length }
+  translation = pattern.translate(target, limits)
   :translated(Translated {
     patterns: if translation.filter() is :any_of(patterns) { patterns } else { none },
     is_exact: not translation.needs_second_check(),
+    lost: if translation is :wider(_, lost) { lost.map(loss => "{loss.name}") } else { [] },
     matches: question.texts.map(text => pattern.matches(text)),
   })
 }

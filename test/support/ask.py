@@ -2,6 +2,7 @@
 
 import contextlib
 import json
+import resource
 import subprocess
 import tempfile
 
@@ -22,3 +23,15 @@ def ask(program, questions, timeout=None):
     answers = [json.loads(line) for line in output.splitlines()]
     assert len(answers) == len(questions)
     return answers
+
+
+def translate(program, pattern, source, target, seconds, **limits):
+    """Fails unless the translation takes less than this much of the processor's time."""
+    print(f"{pattern[:50]} from {source} to {target} {limits}", flush=True)
+    question = {"pattern": pattern, "source": source, "target": target, **limits}
+    before = resource.getrusage(resource.RUSAGE_CHILDREN)
+    [answer] = ask(program, [question], timeout=4 * seconds + 2)
+    after = resource.getrusage(resource.RUSAGE_CHILDREN)
+    spent = after.ru_utime + after.ru_stime - before.ru_utime - before.ru_stime
+    assert spent < seconds, f"took {spent:.1f} s"
+    return answer["translated"]
