@@ -1,5 +1,6 @@
 import random
-import ./sketch { tree, trees }
+import ./chars { CharSet }
+import ./sketch { parts, tree, trees }
 
 expect are_needed(trees(["ab", "cd", "a*", "cd"])) == [false, true, true, false]
 expect are_needed(trees(["ab", "?b", "a", ""])) == [false, true, true, true]
@@ -21,6 +22,28 @@ test "the indexes find each tree that another includes" (seed: Int) {
     tree(Text.from_chars(List.filled_by(rng.below(7) + 4, _ => symbols[rng.below(symbols.size)])))
   })
 
+  expect_none_includes_another(nodes)
+}
+
+test "they also find it among cases, classes and choices" (seed: Int) {
+  var rng = random.new(seed)
+  class = Node.one(CharSet.range('a', 'b'))
+  caseless = Node.one(CharSet.single('a').union(CharSet.single('A')))
+  choices = [Node.choice(trees(["A", "a"])), :choice(trees(["b", "a*"]))]
+  kinds = parts("aAaAb/*%?@") + [class, caseless] + choices
+  nodes = List.filled_by(150, _ => {
+    options = List.filled_by(rng.below(2) + 1, _ => {
+      middle = List.filled_by(rng.below(3) + 4, _ => kinds[rng.below(kinds.size)])
+      Node.sequence(parts("%") + middle + parts("%"))
+    })
+
+    if options is [only] { only } else { Node.choice(options) }
+  })
+
+  expect_none_includes_another(nodes)
+}
+
+fn expect_none_includes_another(nodes: [Node]) {
   is_needed = are_needed(nodes)
   for at, node in nodes {
     for other in 0..nodes.size {
