@@ -1,5 +1,4 @@
 import random
-import ./chars { CharSet }
 import ./sketch { parts, tree, trees }
 
 expect are_needed(trees(["ab", "cd", "a*", "cd"])) == [false, true, true, false]
@@ -13,6 +12,15 @@ test "many names are pruned quickly" {
 test "many extensions are pruned quickly" {
   extensions = List.filled_by(10_000, number => tree("*.x{number}"))
   expect are_needed(extensions + [tree("*7")]).count(is_needed => not is_needed) == 1000
+}
+
+test "many trees that differ first in a class are pruned quickly" {
+  nodes = List.filled_by(2000, number => {
+    class = CharSet.range('a', Char.of(u32(0x100 + number)) else panic("it's below the surrogates"))
+    Node.sequence(parts("%") + [Node.one(class)] + parts("{number}.%"))
+  })
+
+  expect are_needed(nodes + [tree("%xa1999.%")]).find(false) == 2000
 }
 
 test "the indexes find each tree that another includes" (seed: Int) {
