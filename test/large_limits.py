@@ -3,6 +3,7 @@
 
 from support.ask import built, translate
 
+NO_LIMIT = 1_000_000_000
 PHRASE = "%quarterly report for the northern region%"
 
 with built() as program:
@@ -15,3 +16,20 @@ with built() as program:
         for target in ["sql_like", "substring"]:
             pattern = "**/*" + piece * 15 + "*/**"
             translate(program, pattern, "caseless_glob", target, 10, max_patterns=10_000)
+
+    for limit in [10_000, 100_000, NO_LIMIT]:
+        answer = translate(program, "[0-9]" * 10, "path_glob", "sql_like", 5, max_patterns=limit)
+        assert answer["lost"] == ["class"]
+        assert answer["patterns"] == [f"{number:04}______" for number in range(10_000)]
+
+    answer = translate(program, PHRASE, "sqlite_like", "sql_like", 5, max_patterns=NO_LIMIT)
+    assert answer["lost"] == ["letter_case"] and len(answer["patterns"]) == 2**13
+
+    # Alternatives that were typed raise the ceiling to their number.
+    names = [f"n{number}" for number in range(20_000)]
+    group = "{" + ",".join(names) + "}"
+    answer = translate(program, group, "path_glob", "literal", 10, max_patterns=NO_LIMIT)
+    assert answer["is_exact"] and answer["patterns"] == names
+
+    answer = translate(program, group + "{x,y}", "path_glob", "sql_like", 10, max_patterns=NO_LIMIT)
+    assert answer["lost"] == ["class"] and answer["patterns"] == [f"{name}_" for name in names]

@@ -30,6 +30,7 @@ fn dialect_named(name: Str) -> Dialect {
     "sqlite_like" => dialects.sqlite_like
     "sqlite_glob" => dialects.sqlite_glob
     "prefix" => dialects.prefix
+    "literal" => dialects.literal
     "caseless_glob" => Dialect(Syntax { ..dialects.path_glob.syntax, case: :ignore_ascii })
     "substring" => Dialect(Syntax { extent: :substring })
     else => panic("the scripts only name these dialects")
