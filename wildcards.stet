@@ -6,6 +6,7 @@ pub module
 import ./rewrite/drafts { Draft }
 import ./rewrite/fitting
 import ./rewrite/losses
+import ./syntax/census { Census, take_census }
 import ./syntax/dialect
 import ./syntax/laws { stands_for }
 import ./syntax/letter_case
@@ -32,7 +33,13 @@ pub type Limits = fitting.Limits
 pub type Loss = losses.Loss
 
 // A pattern that has been read and simplified.
-pub type Pattern { text: ProofOnly<List<Char>>, node: Node, source: Dialect, allows_nul: Bool }
+pub type Pattern {
+  text: ProofOnly<List<Char>>,
+  node: Node,
+  source: Dialect,
+  allows_nul: Bool,
+  census: Census,
+}
   claim stands_for(@text, @source.syntax, @node)
 
 // Whether the pattern, as it was typed, matches a string.
@@ -50,6 +57,7 @@ pub fn parse(text: Str, source: Dialect) -> Pattern fails PatternError {
     node: reading.read_pattern(text, source),
     source,
     allows_nul: reading.asks_for_nul(text, source),
+    census: take_census(text, source),
   }
 }
 
@@ -110,6 +118,11 @@ pub fn Pattern.translate(self, target: Dialect, limits: Limits = Limits {}) -> T
   claim if result.filter() is :any_of(patterns) {
     patterns.size <= limits.max_patterns
       and every pattern in patterns { pattern.size <= limits.max_length }
+  }
+
+  // No limit is large enough to get more patterns than this.
+  claim if result.filter() is :any_of(patterns) {
+    patterns.size <= 10_000 or patterns.size <= @census.alternatives
   }
 
   claim if result.filter() is :any_of(patterns)
