@@ -20,6 +20,7 @@
 5. Simplifying my pattern doesn't change what it matches.
 6. The second check accepts just the strings that my pattern matches.
 7. A pattern that I get back has no U+0000 that I didn't ask for.
+8. No limit, however large, gets me more patterns than the ceiling. It's met by widening.
 
 ## Other rules that a user would notice
 - An escape makes any character literal, even an ordinary one. A divider or a closing mark outside a group or a class is literal.
@@ -30,6 +31,7 @@
 - Stars in a row are one run, unless they're a globstar. Stars on both sides of a group's edge never join into one.
 - `a/**` matches "a/" but not "a". A globstar is refused if a group hides whether it's a whole segment, as in `{a,b/}**` or `{a/**,b}/c`.
 - A dialect with a globstar has to have a separator, allow runs anywhere and match whole strings.
+- For the ceiling, each alternative of each group counts as it was typed, even a repeat. So `{a,a,{b,c}}` has five.
 - When alternatives don't fit, the earliest are kept apart, and those that start most alike are merged first.
 - A pattern that's too long keeps its start, or its end if the target can only match suffixes.
 - A target whose runs go only at the ends gets the longest stretch between runs that it can match. So does one that can only cross separators by its `extent`.

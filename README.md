@@ -48,6 +48,10 @@ A filter is `:any_of(patterns)`, or `:everything` if no pattern of the target wa
 
 `lost` lists some of `literal`, `letter_case`, `any_char`, `class`, `separator`, `wildcard_position`, `alternatives` and `length`. Each has an `explanation` to show people.
 
+## Ceilings
+You can use a huge number to mean no limit. A translation is still widened to stay under these, and names what was lost:
+- A `max_patterns` above 10,000 counts as 10,000. If you typed more alternatives than that, in all your groups together, the ceiling is their number instead.
+
 ## Dialects
 `wildcards/dialects` has `stars`, `path_glob`, `sql_like`, `sqlite_like`, `sqlite_glob`, `prefix` and `literal`. Use the two `LIKE` dialects with `ESCAPE '\'`. To describe another, give a `Syntax` the fields that it needs:
 
@@ -79,6 +83,7 @@ A U+0000 that you type is passed on, since some stores use it in their keys. Som
 - If the translation is marked exact, they match nothing extra, so a literal stays literal. Otherwise it names at least one loss, and `needs_second_check` is true.
 - Each translated pattern is well formed. Its escapes, classes and groups are complete, and its runs are where the target allows them. Each reserved character that it uses as a literal is escaped, or is in a class that has no escapes.
 - The patterns fit your limits. Their number is checked on every call, and that merging always brings it down far enough is only tested.
+- No limit gets you more patterns than the ceiling. Counting the alternatives that you typed is only tested.
 - `matches` accepts just what your pattern does.
 - What `simplify` returns matches just what your pattern does, and is no longer.
 - No pattern that you get has a U+0000 that you didn't ask for.

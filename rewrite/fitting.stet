@@ -1,5 +1,6 @@
 // Runs the stages of a translation, and divides the result among patterns that fit the limits.
 
+import ../syntax/census { Census }
 import ../syntax/dialect { Dialect, mentions_nul, without_nul }
 import ../tree/chars { nul }
 import ../tree/laws
@@ -16,10 +17,13 @@ import ./placing { place_runs, run_outward }
 pub type Limit = Int where it >= 1
 
 pub data Limits {
+  // Over 10,000 counts as 10,000, or as the number of alternatives typed if that's more.
   max_patterns: Limit = 16,
   // The bytes of UTF-8 in each pattern.
   max_length: Limit = 1000,
 }
+
+const pattern_ceiling = 10_000
 
 // Pieces often turn out to be covered by others, as `a` and `ab` are when they become prefixes. So
 // a tree is split into this many times the limit before its alternatives are merged.
@@ -53,11 +57,16 @@ pub fn fit(
   node: Node,
   source: Dialect,
   target: Dialect,
-  limits: Limits,
+  asked: Limits,
   allows_nul: Bool,
+  census: Census,
 ) -> List<Draft> {
-  claim are_fitted(result, node, limits) and are_true_to_trees(result, target)
+  claim are_fitted(result, node, asked) and are_true_to_trees(result, target)
+  claim result.size <= max(pattern_ceiling, census.alternatives)
   claim allows_nul or target.syntax.declares(nul) or every each in result { each.is_free_of_nul() }
+
+  ceiling = max(pattern_ceiling, census.alternatives)
+  limits = Limits { ..asked, max_patterns: min(asked.max_patterns, ceiling) }
 
   // A ban changes what fits, so it's only imposed on a translation that turns out to need it.
   usual = run_stages(node, source, target, limits, limits.max_length)
