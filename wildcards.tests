@@ -310,3 +310,22 @@ test "many names whose case is ignored are quickly widened" {
 test "many words between wildcards are read quickly" {
   expect parse(group_of("*", "*"), dialects.path_glob).matches("xjihgx")
 }
+
+const no_limit = 1_000_000_000
+
+fn groups() -> Dialect {
+  Dialect(Syntax { ..dialects.stars.syntax, alternatives: Alternatives {} })
+}
+
+test "a wildcard isn't spelled out, whatever the limits" {
+  expect from_glob("?.c", dialects.sql_like, Limits { max_patterns: no_limit })
+    == wider(["_.c"], [:separator])
+  expect from_glob("?.c", groups(), Limits { max_length: no_limit }) == wider(["?.c"], [:separator])
+}
+
+test "a class is only spelled out if it has at most 1,000 characters" {
+  limits = Limits { max_patterns: no_limit }
+  expect from_glob("[\u{100}-\u{4e7}]", dialects.sql_like, limits) is :exact(:any_of(patterns))
+    and patterns.size == 1000
+  expect from_glob("[\u{100}-\u{4e8}]", dialects.sql_like, limits) == wider(["_"], [:class])
+}

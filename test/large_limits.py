@@ -33,3 +33,8 @@ with built() as program:
 
     answer = translate(program, group + "{x,y}", "path_glob", "sql_like", 10, max_patterns=NO_LIMIT)
     assert answer["lost"] == ["class"] and answer["patterns"] == [f"{name}_" for name in names]
+
+    cases = [("sql_like", "max_patterns", "_.c"), ("groups", "max_length", "?.c")]
+    for target, limit, wider in cases:
+        answer = translate(program, "?.c", "path_glob", target, 0.1, **{limit: NO_LIMIT})
+        assert answer["lost"] == ["separator"] and answer["patterns"] == [wider]

@@ -3,7 +3,7 @@
 
 import io
 import json { Json }
-import wildcards { Dialect, Limit, Limits, Syntax }
+import wildcards { Alternatives, Dialect, Limit, Limits, Syntax }
 import wildcards/dialects
 
 data Question is Json {
@@ -32,6 +32,7 @@ fn dialect_named(name: Str) -> Dialect {
     "prefix" => dialects.prefix
     "literal" => dialects.literal
     "caseless_glob" => Dialect(Syntax { ..dialects.path_glob.syntax, case: :ignore_ascii })
+    "groups" => Dialect(Syntax { ..dialects.stars.syntax, alternatives: Alternatives {} })
     "substring" => Dialect(Syntax { extent: :substring })
     else => panic("the scripts only name these dialects")
   }
