@@ -329,3 +329,10 @@ test "a class is only spelled out if it has at most 1,000 characters" {
     and patterns.size == 1000
   expect from_glob("[\u{100}-\u{4e8}]", dialects.sql_like, limits) == wider(["_"], [:class])
 }
+
+test "characters that are typed as alternatives stay exact, however many there are" {
+  chars = List.filled_by(1100, at => "{Char.of(u32(0x4e00 + at)) else panic("no surrogate")}")
+  group =
+    each(`{` + chars.join(",") + "}", "\{[{chars[0]}-{chars[599]}],[{chars[600]}-{chars[1099]}]}")
+  expect from_glob(group, dialects.literal, Limits { max_patterns: no_limit }) == exact(chars)
+}

@@ -6,7 +6,7 @@ import wildcards {
 }
 import wildcards/dialects
 import ./model { Invalid, Model, declared_chars }
-import ./samples { some_attempt, some_dialect, some_limits, some_pattern, text_near }
+import ./samples { pick, some_attempt, some_dialect, some_limits, some_pattern, text_near }
 
 const rounds = 20
 
@@ -178,6 +178,19 @@ fn pattern_for_all(syntax: Syntax) -> Text? {
   star = try syntax.any_run
   if syntax.separator is none { return "{star}" }
   if syntax.globstar is none { none } else { "{star}{star}" }
+}
+
+test "no target is given a class of over 1,000 characters one at a time" (seed: Int) {
+  var rng = random.new(seed)
+  (target, limits) = (some_dialect(edit rng), Limits { max_patterns: 10_000, max_length: 10_000 })
+  last = Char.of(u32(0x4e00 + 1000 + rng.below(3))) else panic("it's below the surrogates")
+  class = "[\u{4e00}-{last}]"
+
+  // A group makes one set of all its single characters.
+  pattern = pick(edit rng, [class, "a{class}*", "\{{class},a}", "\{{class}b,a}"])
+  :any_of(patterns) =
+    parse(pattern, dialects.path_glob).translate(target, limits).filter() else return
+  expect patterns.sum(written => Model(written, target.syntax).branches.size) < 100
 }
 
 test "every character stays literal in every dialect" (seed: Int, other: Char) {
