@@ -32,6 +32,7 @@
 - `a/**` matches "a/" but not "a". A globstar is refused if a group hides whether it's a whole segment, as in `{a,b/}**` or `{a/**,b}/c`.
 - A dialect with a globstar has to have a separator, allow runs anywhere and match whole strings.
 - For the ceiling, each alternative of each group counts as it was typed, even a repeat. So `{a,a,{b,c}}` has five.
+- Characters or small classes that are typed as alternatives aren't one class, so they can be spelled out even if they match over 1,000 characters together. They aren't if they take in all of a large class from elsewhere in the pattern.
 - When alternatives don't fit, the earliest are kept apart, and those that start most alike are merged first.
 - A pattern that's too long keeps its start, or its end if the target can only match suffixes.
 - A target whose runs go only at the ends gets the longest stretch between runs that it can match. So does one that can only cross separators by its `extent`.

@@ -51,6 +51,7 @@ A filter is `:any_of(patterns)`, or `:everything` if no pattern of the target wa
 ## Ceilings
 You can use a huge number to mean no limit. A translation is still widened to stay under these, and names what was lost:
 - A `max_patterns` above 10,000 counts as 10,000. If you typed more alternatives than that, in all your groups together, the ceiling is their number instead.
+- A class or a wildcard that matches over 1,000 characters is never spelled out one character at a time, as alternatives or as patterns.
 
 ## Dialects
 `wildcards/dialects` has `stars`, `path_glob`, `sql_like`, `sqlite_like`, `sqlite_glob`, `prefix` and `literal`. Use the two `LIKE` dialects with `ESCAPE '\'`. To describe another, give a `Syntax` the fields that it needs:

@@ -56,10 +56,10 @@ pub spec fn are_true_to_trees(drafts: [Draft], target: Dialect) -> Bool {
 pub fn fit(
   node: Node,
   source: Dialect,
+  census: Census,
   target: Dialect,
   asked: Limits,
   allows_nul: Bool,
-  census: Census,
 ) -> List<Draft> {
   claim are_fitted(result, node, asked) and are_true_to_trees(result, target)
   claim result.size <= max(pattern_ceiling, census.alternatives)
@@ -69,17 +69,17 @@ pub fn fit(
   limits = Limits { ..asked, max_patterns: min(asked.max_patterns, ceiling) }
 
   // A ban changes what fits, so it's only imposed on a translation that turns out to need it.
-  usual = run_stages(node, source, target, limits, limits.max_length)
+  usual = run_stages(node, source, census, target, limits, limits.max_length)
   has_nul = usual.any(each => each.text is some(text) and text.char_list().has(nul))
   if not has_nul or allows_nul or mentions_nul(target) { return usual }
 
   strict = without_nul(target)
-  drafts = run_stages(node, source, strict, limits, limits.max_length)
+  drafts = run_stages(node, source, census, strict, limits, limits.max_length)
 
   // The search runs the stages many times, so it's only made where exactness is at stake.
   was_exact = usual.all(each => each.meaning.lost.is_empty())
   if not was_exact or not is_cut(drafts) { return drafts }
-  with_shorter_classes(node, source, strict, limits) else drafts
+  with_shorter_classes(node, source, census, strict, limits) else drafts
 }
 
 fn is_cut(drafts: [Draft]) -> Bool { drafts.any(each => each.meaning.lost.has(:length)) }
@@ -88,6 +88,7 @@ fn is_cut(drafts: [Draft]) -> Bool { drafts.any(each => each.meaning.lost.has(:l
 fn with_shorter_classes(
   node: Node,
   source: Dialect,
+  census: Census,
   target: Dialect,
   limits: Limits,
 ) -> List<Draft>? {
@@ -98,7 +99,7 @@ fn with_shorter_classes(
   var best: List<Draft>? = none, fitting = 0, too_long: Int = limits.max_length
   while too_long - fitting > 1 {
     length = (fitting + too_long) / 2
-    drafts = run_stages(node, source, target, limits, length)
+    drafts = run_stages(node, source, census, target, limits, length)
     if is_cut(drafts) { too_long = length } else { (best, fitting) = (drafts, length) }
   }
 
@@ -108,6 +109,7 @@ fn with_shorter_classes(
 fn run_stages(
   node: Node,
   source: Dialect,
+  census: Census,
   target: Dialect,
   limits: Limits,
   max_class_length: Int,
@@ -122,7 +124,7 @@ fn run_stages(
     limits.max_patterns
   }
 
-  lowering = Lowering { source, target, max_class_length, max_options: budget }
+  lowering = Lowering { source, census, target, max_class_length, max_options: budget }
   lowered = lowering.lower(:sequence(run_outward(parts_of(node), target)))
   placed = lowered.then(place_runs(align_globstars(lowered.node, target), target))
   whole = placed.then(trimmed(placed.node, target, limits.max_length))

@@ -1,5 +1,6 @@
 // Replaces each literal, class and wildcard with what the target has for it.
 
+import ../syntax/census { Census }
 import ../syntax/dialect { Dialect, bans_nul, digits, segment_separator, wildcard_chars }
 import ../syntax/letter_case { cases_of, with_other_cases }
 import ../syntax/spelling { spell_set }
@@ -9,6 +10,7 @@ import ./losses { Loss, Rewrite, any_of, blurred, in_order, widened }
 
 internal data Lowering {
   source: read Dialect,
+  census: read Census,
   target: read Dialect,
   max_class_length: Int,
   // How many alternatives may stand in for one class.
@@ -84,7 +86,10 @@ fn Lowering.split_into_classes(self, set: CharSet) -> List<CharSet>? {
   claim if result is some(pieces) { make_up(pieces, set) }
 
   if not bans_nul(@target) or @target.syntax.classes?.range is none { return none }
-  @split_by(set, (rest, _) => @longest_class(rest))
+  pieces = try @split_by(set, (rest, _) => @longest_class(rest))
+
+  // Classes that are this short would spell the set out.
+  if set.count() <= pieces.size * most_cases and @census.is_too_large(set) { none } else { pieces }
 }
 
 // As many of a set's ranges as one class can hold, and at least the first. A separator comes last.
@@ -115,7 +120,7 @@ fn Lowering.class_of(self, ranges: [CharSet]) -> CharSet {
 fn Lowering.split_into_literals(self, set: CharSet) -> List<CharSet>? {
   claim if result is some(pieces) { make_up(pieces, set) }
 
-  if set.count().ceil_div(most_cases) > @max_options { return none }
+  if set.count().ceil_div(most_cases) > @max_options or @census.is_too_large(set) { return none }
   @split_by(set, (_, first) => cases_of(first, @target.syntax.case))
 }
 

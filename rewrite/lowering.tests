@@ -1,10 +1,14 @@
 import ../dialects { path_glob, prefix, sql_like, sqlite_glob, sqlite_like }
-import ../syntax/dialect { Syntax }
+import ../syntax/census { take_census }
+import ../syntax/dialect { Syntax, without_nul }
 import ../syntax/reading { read_pattern }
 import ../tree/sketch { tree, trees }
 
 fn lower(text: Str, source: Dialect, target: Dialect, max_options: Int = 2) -> Rewrite {
-  Lowering { source, target, max_class_length: 100, max_options }.lower(read_pattern(text, source))
+  census = take_census(text, source)
+  Lowering { source, census, target, max_class_length: 100, max_options }.lower(
+    read_pattern(text, source)
+  )
 }
 
 fn exact(options: [Str]) -> Rewrite { Rewrite { node: :choice(trees(options)) } }
@@ -34,4 +38,12 @@ test "wildcards that stop at a separator are widened if the target's don't" {
 test "a target that ignores case only loses something if case mattered" {
   expect lower("a", path_glob, sqlite_like).lost == [:letter_case]
   expect lower("[aA]1é", path_glob, sqlite_like).lost == []
+}
+
+test "a large class isn't shared among classes that have one member each" {
+  members = List.filled_by(1001, at => Char.of(u32(0x4e00 + 2 * at)) else panic("no surrogate"))
+  (text, source) = ("[{Text.from_chars(members)}]", sqlite_glob)
+  (census, target) = (take_census(text, source), without_nul(source))
+  lowering = Lowering { source, census, target, max_class_length: 5, max_options: 2000 }
+  expect lowering.lower(read_pattern(text, source)) == wider("_", :class)
 }

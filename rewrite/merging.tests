@@ -1,11 +1,14 @@
 import ../dialects { path_glob }
+import ../syntax/census { take_census }
 import ../syntax/reading { read_pattern }
 import ../syntax/writing { write_pattern }
 import ./losses { Loss }
 
 fn limit(text: Str, budget: Int) -> (Text, List<Loss>) {
+  census = take_census(text, path_glob)
   lowering = Lowering {
     source: path_glob,
+    census,
     target: path_glob,
     max_class_length: 100,
     max_options: 1,

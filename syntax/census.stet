@@ -1,15 +1,36 @@
 // What the ceilings on a translation need to know about a pattern as it was typed. Its tree can't
 // tell, since that has been simplified.
 
+import ../tree/chars { CharSet }
 import ./dialect { Dialect }
 import ./tokens { PatternError, tokenize }
+
+// A class or a wildcard that matches more characters than this is never spelled out.
+const class_ceiling = 1000
 
 pub data Census {
   // In all of the groups together.
   alternatives: Int,
+  // What each class or wildcard that's over the ceiling matches.
+  large_sets: Set<CharSet>,
 }
 
 pub fn take_census(text: Str, dialect: Dialect) -> Census fails PatternError {
-  tokens = tokenize(text, dialect)
-  Census { alternatives: tokens.count(token => token.kind is :open | :divider) }
+  var census = Census { alternatives: 0, large_sets: Set() }
+  for token in tokenize(text, dialect) {
+    match token.kind {
+      :open | :divider => census.alternatives += 1
+      :set(set) if set.count() > class_ceiling => _ = census.large_sets.add(set)
+      else => {}
+    }
+  }
+
+  census
+}
+
+// Whether a set has all of a class or a wildcard that's over the ceiling. One that doesn't can be
+// just as large, if a group gathered it from many alternatives.
+pub fn Census.is_too_large(self, set: CharSet) -> Bool {
+  set.count() > class_ceiling
+    and (set.is_full() or @large_sets.has(set) or @large_sets.any(large => set.has_all(large)))
 }
