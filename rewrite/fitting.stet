@@ -124,7 +124,9 @@ fn run_stages(
     limits.max_patterns
   }
 
-  lowering = Lowering { source, census, target, max_class_length, max_options: budget }
+  // A character that's spelled out takes at least a byte. Small limits aren't worth the saving.
+  max_spelled = max(total_bytes(limits), total_bytes(Limits {}))
+  lowering = Lowering { source, census, target, max_class_length, max_options: budget, max_spelled }
   lowered = lowering.lower(:sequence(run_outward(parts_of(node), target)))
   placed = lowered.then(place_runs(align_globstars(lowered.node, target), target))
   whole = placed.then(trimmed(placed.node, target, limits.max_length))
@@ -139,6 +141,10 @@ fn run_stages(
     if budget <= limits.max_patterns { panic("each branch needs only one pattern") }
     budget = max(budget / 2, limits.max_patterns)
   }
+}
+
+fn total_bytes(limits: Limits) -> Int {
+  limits.max_patterns.checked_mul(limits.max_length) else Int.max_value()
 }
 
 // Returns none if the tree needs too many patterns.

@@ -6,7 +6,7 @@ import ../syntax/letter_case { cases_of, with_other_cases }
 import ../syntax/spelling { spell_set }
 import ../tree/chars { CharSet, most_cases, nul }
 import ../tree/nodes { Node, covers, is_equivalent }
-import ./losses { Loss, Rewrite, any_of, blurred, in_order, widened }
+import ./losses { Loss, Rewrite, any_of, are_faithful, blurred, in_order, widened }
 
 internal data Lowering {
   source: read Dialect,
@@ -15,29 +15,47 @@ internal data Lowering {
   max_class_length: Int,
   // How many alternatives may stand in for one class.
   max_options: Int,
+  // Once about this many characters have been spelled out, the classes that are left are widened.
+  max_spelled: Int,
 }
 
 internal fn Lowering.lower(self, node: Node) -> Rewrite {
   claim result.is_faithful_to(node)
 
+  var spelled = 0
+  @lower_node(node, edit spelled)
+}
+
+// `spelled` counts the characters that have been spelled out so far.
+fn Lowering.lower_node(self, node: Node, edit spelled: Int) -> Rewrite {
+  claim result.is_faithful_to(node)
+
   match node {
     :one(set) => {
       cased = with_other_cases(set, @target.syntax.case)
-      widened(node, :one(cased), :letter_case).then(@lower_set(cased))
+      widened(node, :one(cased), :letter_case).then(@lower_set(cased, edit spelled))
     }
     :run(_) => widened(node, blurred(node, @target), :separator)
-    :segments(separator) => @lower_segments(separator)
-    :sequence(parts) => in_order(parts.map(part => @lower(part)))
-    :choice(options) => any_of(options.map(option => @lower(option)))
+    :segments(separator) => @lower_segments(separator, edit spelled)
+    :sequence(parts) => in_order(@lower_each(parts, edit spelled))
+    :choice(options) => any_of(@lower_each(options, edit spelled))
   }
 }
 
+fn Lowering.lower_each(self, nodes: [Node], edit spelled: Int) -> List<Rewrite> {
+  claim are_faithful(result, nodes)
+
+  var lowered = List<Rewrite>()
+  for node in nodes { lowered.push(@lower_node(node, edit spelled)) }
+  lowered
+}
+
 // allow(may-not-terminate): what replaces the segments has none of its own.
-fn Lowering.lower_segments(self, separator: Char) -> Rewrite {
+fn Lowering.lower_segments(self, separator: Char, edit spelled: Int) -> Rewrite {
   claim result.is_faithful_to(:segments(separator))
 
   if segment_separator(@target) == separator { return Rewrite { node: :segments(separator) } }
-  @lower(without_globstar(separator))
+  @lower_node(without_globstar(separator), edit spelled)
 }
 
 fn without_globstar(separator: Char) -> Node {
@@ -47,19 +65,21 @@ fn without_globstar(separator: Char) -> Node {
   :choice([:sequence([]), :sequence([anything, end])])
 }
 
-fn Lowering.lower_set(self, set: CharSet) -> Rewrite {
+fn Lowering.lower_set(self, set: CharSet, edit spelled: Int) -> Rewrite {
   claim result.is_faithful_to(:one(set))
 
-  if @exactly(set) is some(node) { return Rewrite { node } }
-  widened(:one(set), @wildcard_for(set), @feature_of(set))
+  if @exactly(set, edit spelled) is some(node) { return Rewrite { node } }
+  widened(:one(set), @wildcard_for(set, edit spelled), @feature_of(set))
 }
 
 // Returns a tree that the target can write and that matches just this set, if there is one.
-fn Lowering.exactly(self, set: CharSet) -> Node? {
+fn Lowering.exactly(self, set: CharSet, edit spelled: Int) -> Node? {
   claim if result is some(node) { is_equivalent(node, :one(set)) }
 
   if @can_spell(set) { return :one(set) }
-  pieces = try (@split_in_two(set) else @split_into_classes(set) else @split_into_literals(set))
+  pieces = try (@split_in_two(set)
+    else @split_into_classes(set)
+    else @split_into_literals(set, edit spelled))
   :choice(pieces.map(piece => Node.one(piece)))
 }
 
@@ -117,10 +137,14 @@ fn Lowering.class_of(self, ranges: [CharSet]) -> CharSet {
   with_other_cases(CharSet.union_of(ranges), @target.syntax.case)
 }
 
-fn Lowering.split_into_literals(self, set: CharSet) -> List<CharSet>? {
+fn Lowering.split_into_literals(self, set: CharSet, edit spelled: Int) -> List<CharSet>? {
   claim if result is some(pieces) { make_up(pieces, set) }
 
-  if set.count().ceil_div(most_cases) > @max_options or @census.is_too_large(set) { return none }
+  if set.count().ceil_div(most_cases) > @max_options or spelled > @max_spelled { return none }
+  if @census.is_too_large(set) { return none }
+
+  // An attempt that fails can cost as much as one that doesn't.
+  spelled += min(set.count(), @max_options)
   @split_by(set, (_, first) => cases_of(first, @target.syntax.case))
 }
 
@@ -151,14 +175,15 @@ fn Lowering.split_by(
 }
 
 // The narrowest of the target's wildcards that matches all of the set.
-fn Lowering.wildcard_for(self, set: CharSet) -> Node {
+fn Lowering.wildcard_for(self, set: CharSet, edit spelled: Int) -> Node {
   claim covers(result, :one(set))
 
   for wider in [digits(@target), wildcard_chars(@target)] {
     if wider.has_all(set) and @can_spell(wider) { return :one(wider) }
   }
 
-  if not wildcard_chars(@target).has_all(set) and @exactly(CharSet.full()) is some(node) {
+  if not wildcard_chars(@target).has_all(set)
+      and @exactly(CharSet.full(), edit spelled) is some(node) {
     return node
   }
 

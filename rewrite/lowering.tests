@@ -2,11 +2,11 @@ import ../dialects { path_glob, prefix, sql_like, sqlite_glob, sqlite_like }
 import ../syntax/census { take_census }
 import ../syntax/dialect { Syntax, without_nul }
 import ../syntax/reading { read_pattern }
-import ../tree/sketch { tree, trees }
+import ../tree/sketch { parts, tree, trees }
 
 fn lower(text: Str, source: Dialect, target: Dialect, max_options: Int = 2) -> Rewrite {
   census = take_census(text, source)
-  Lowering { source, census, target, max_class_length: 100, max_options }.lower(
+  Lowering { source, census, target, max_class_length: 100, max_options, max_spelled: 4 }.lower(
     read_pattern(text, source)
   )
 }
@@ -29,6 +29,12 @@ test "otherwise it becomes the narrowest wildcard, and the loss is named" {
   expect lower("a?", sql_like, Dialect(Syntax { any_char: '?' })) == wider("a_", :literal)
 }
 
+test "once too many characters have been spelled out, the later classes are widened" {
+  class = Node.choice(trees(["a", "b"]))
+  expect lower("[ab]".repeat(4) + "c", path_glob, sql_like)
+    == Rewrite { node: :sequence([class, class, class] + parts("_c")), lost: [:class] }
+}
+
 test "wildcards that stop at a separator are widened if the target's don't" {
   expect lower("?a*", path_glob, sql_like) == wider("_a%", :separator)
   expect lower("?", path_glob, sqlite_glob) == Rewrite { node: tree("?") }
@@ -44,6 +50,14 @@ test "a large class isn't shared among classes that have one member each" {
   members = List.filled_by(1001, at => Char.of(u32(0x4e00 + 2 * at)) else panic("no surrogate"))
   (text, source) = ("[{Text.from_chars(members)}]", sqlite_glob)
   (census, target) = (take_census(text, source), without_nul(source))
-  lowering = Lowering { source, census, target, max_class_length: 5, max_options: 2000 }
+  lowering = Lowering {
+    source,
+    census,
+    target,
+    max_class_length: 5,
+    max_options: 2000,
+    max_spelled: 2000,
+  }
+
   expect lowering.lower(read_pattern(text, source)) == wider("_", :class)
 }

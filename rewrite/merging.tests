@@ -12,6 +12,7 @@ fn limit(text: Str, budget: Int) -> (Text, List<Loss>) {
     target: path_glob,
     max_class_length: 100,
     max_options: 1,
+    max_spelled: 100,
   }
 
   limited = limit_branches(read_pattern(text, path_glob), budget, lowering)

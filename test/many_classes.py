@@ -17,7 +17,7 @@ with built() as program:
         "*".join(classes),
         "{" + ",".join(f"{each}x" for each in classes) + "}",
         "".join(f"{{{each}x,y}}" for each in classes[:800]),
-        "[!-~]" * 2000,
+        "[0-~]" * 2000,
     ]
     for pattern in shapes:
         for source in ["path_glob", "caseless_glob"]:
