@@ -26,3 +26,8 @@ with built() as program:
 
     # Classes that the limits have room for are all spelled out.
     assert translate(program, CLASS * 100, "path_glob", "groups", 4, max_length=300_000)["is_exact"]
+
+    # A large limit mustn't bring the cost back, where no number of patterns would do.
+    for target in ["groups", "sql_like"]:
+        answer = translate(program, CLASS * 300, "path_glob", target, 10, max_patterns=10_000)
+        assert answer["lost"] == ["class"]
