@@ -336,3 +336,8 @@ test "characters that are typed as alternatives stay exact, however many there a
     each(`{` + chars.join(",") + "}", "\{[{chars[0]}-{chars[599]}],[{chars[600]}-{chars[1099]}]}")
   expect from_glob(group, dialects.literal, Limits { max_patterns: no_limit }) == exact(chars)
 }
+
+test "a pattern with many groups is still split if a run takes them in" {
+  expect from_glob(`{a*,b*}` + `{cd,ef}`.repeat(20), dialects.prefix)
+    == wider(["a", "b"], [:separator, :wildcard_position])
+}

@@ -6,7 +6,7 @@ import ../tree/chars { nul }
 import ../tree/laws
 import ../tree/nodes { Node, covers, spans }
 import ../tree/pruning { are_needed, only_where }
-import ../tree/simplify { parts_of, sequence }
+import ../tree/simplify { can_be_empty, parts_of, sequence }
 import ./drafts { Draft, draft, finished, trimmed }
 import ./globstars { align_globstars }
 import ./losses { Rewrite }
@@ -192,6 +192,8 @@ fn split(whole: Rewrite, target: Dialect, limits: Limits) -> List<Draft>? {
     if next.node is :choice([]) { continue }
 
     piece = next.then(place_runs(next.node, target))
+    if is_hopeless(piece.node, target, limits) { return none }
+
     attempt = draft(piece, target, limits.max_length)
     if not attempt.fits(limits.max_length) and halves(piece.node, target) is some((first, second)) {
       pending.push(Rewrite { node: second, lost: piece.lost })
@@ -202,6 +204,33 @@ fn split(whole: Rewrite, target: Dialect, limits: Limits) -> List<Draft>? {
   }
 
   drafts
+}
+
+// Whether a tree is sure to have far too many pieces. To find that out by splitting a long one
+// would take gigabytes.
+fn is_hopeless(node: Node, target: Dialect, limits: Limits) -> Bool {
+  :sequence(parts) = node else return false
+
+  // A run can take in other choices once its own is split, and any run can absorb an empty one.
+  if parts.any(part => part is :choice(_) and has_run(part)) { return false }
+  sizes = parts.filter_map(part => if part is :choice(options) and not can_be_empty(part) {
+    options.size
+  } else {
+    none
+  })
+
+  // Each split doubles the pieces, so some piece keeps all but a few of these choices whole.
+  var kept = sizes.sorted(), pieces = 1
+  while pieces <= slack * limits.max_patterns and kept.pop() is not none { pieces *= 2 }
+  kept.sum() > if target.syntax.alternatives is none { 0 } else { limits.max_length }
+}
+
+fn has_run(node: Node) -> Bool {
+  match node {
+    :one(_) => false
+    :run(_) | :segments(_) => true
+    :sequence(children) | :choice(children) => children.any(child => has_run(child))
+  }
 }
 
 spec fn keeps_losses(piece: Rewrite, whole: Rewrite) -> Bool {
