@@ -341,3 +341,28 @@ test "a pattern with many groups is still split if a run takes them in" {
   expect from_glob(`{a*,b*}` + `{cd,ef}`.repeat(20), dialects.prefix)
     == wider(["a", "b"], [:separator, :wildcard_position])
 }
+
+fn flat() -> Dialect {
+  Dialect(Syntax { ..dialects.stars.syntax, classes: Classes {}, separator: '/' })
+}
+
+test "a merge or a cut that takes in a separator doesn't fetch everything" {
+  expect from_glob(`{ab/cd,xyz/w}`, flat(), Limits { max_patterns: 1 })
+    == wider(["*/*"], [:alternatives])
+  expect from_glob("reports/2026/summary.csv", flat(), Limits { max_length: 12 })
+    == wider(["*/*/*"], [:length])
+
+  paths = List.filled_by(17, at => "{Char('a' + u8(at))}{"x".repeat(at)}/{at}")
+  expect from_glob(`{` + paths.join(",") + "}", flat()) == wider(["*/*"], [:alternatives])
+}
+
+test "each number of separators gets a pattern, if they all fit" {
+  expect from_glob(`{a/b,xyz/w,c/d/e/f}`, flat(), Limits { max_patterns: 2, max_length: 7 })
+      .filter()
+    is :any_of([_, _])
+  expect from_stars("a???", flat(), Limits { max_patterns: 4 })
+    == wider(["*", "*/*", "*/*/*", "*/*/*/*"], [:separator])
+  expect from_stars("a???", flat(), Limits { max_patterns: 3 }).filter() == :everything
+  expect from_glob(`{a/b,c/d/e}`, flat(), Limits { max_patterns: 1 }).filter() == :everything
+  expect from_glob("ab/cd/ef", flat(), Limits { max_length: 4 }).filter() == :everything
+}
