@@ -197,6 +197,30 @@ pub fn Model.has_class_of_nul(self) -> Bool {
   }))
 }
 
+// Has each number of times that a match can have this character, and maybe others. It's none if
+// there may be no end to them.
+pub fn Model.counts_of(self, char: Char) -> Set<Int>? {
+  if @syntax.extent != :whole { return none }
+  var counts = Set<Int>()
+  for branch in @branches {
+    var least = 0, most = 0
+    for piece in branch {
+      if piece is :stars(count) {
+        if char != @syntax.separator or (count > 1 and @syntax.globstar is not none) { return none }
+      } else if @accepts(piece, char) {
+        most += 1
+        if piece == :literal(char) and unicode.lower_char(char) == unicode.upper_char(char) {
+          least += 1
+        }
+      }
+    }
+
+    for count in least..=most { counts.add(count) }
+  }
+
+  counts
+}
+
 fn Model.rest_matches(self, branch: [Piece], at: Int, text: [Char]) -> Bool {
   piece = branch.get(at) else return text.is_empty()
   :stars(count) = piece else return text.size > 0

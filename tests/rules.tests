@@ -180,6 +180,32 @@ fn pattern_for_all(syntax: Syntax) -> Text? {
   if syntax.globstar is none { none } else { "{star}{star}" }
 }
 
+test "a target is given patterns if one for each number of separators would fit" (seed: Int) {
+  var rng = random.new(seed)
+  for _ in 0..rounds {
+    (star, separator) = (pick(edit rng, ['*', '§']), pick(edit rng, ['/', '/', '.']))
+    target = Dialect(Syntax {
+      ..some_dialect(edit rng).syntax,
+      any_run: star,
+      run_places: :anywhere,
+      extent: :whole,
+      separator,
+      globstar: none,
+    }) catch _ {
+      continue
+    }
+
+    source = pick(edit rng, [dialects.path_glob, some_dialect(edit rng)])
+    (pattern, limits) = (some_pattern(edit rng, source.syntax), some_limits(edit rng))
+    counts = Model(pattern, source.syntax).counts_of(separator) else continue
+    all = counts.map(count => "{star}" + "{separator}{star}".repeat(count))
+    if all.size <= limits.max_patterns and all.all(each => each.size <= limits.max_length) {
+      expect parse(pattern, source).translate(target, limits).filter() is :any_of(_)
+      check_translation(edit rng, pattern, source, target, limits)
+    }
+  }
+}
+
 test "no target is given a class of over 1,000 characters one at a time" (seed: Int) {
   var rng = random.new(seed)
   (target, limits) = (some_dialect(edit rng), Limits { max_patterns: 10_000, max_length: 10_000 })
