@@ -6,7 +6,6 @@
 - Once a pattern or a dialect asks for U+0000, it isn't avoided anywhere in that translation. So a pattern that has both a literal U+0000 and `[^ -~]` may get another in the class. Should it be avoided there too?
 - The spec doesn't say what the size limit counts. Here it's the number of target patterns, and the bytes in each.
 - Some targets have no pattern that's wide enough, such as one with no wildcards. The translation then says to fetch everything, and doesn't fail.
-- A target whose wildcards can't cross separators is also told to fetch everything if a merge or a cut takes in a separator. With one pattern allowed, that happens to `{ab/cd,xyz/w}`, though `*/*` would do. Should merging and cutting keep separators?
 - Stars on both sides of a group's edge are kept apart here, but an engine that expands groups first joins them. So `{*,a/}*` is an exact path glob, yet in bash it has a `**` and finds more. Should that be refused and never written, as `{a,b/}**` is?
 - In a target that has groups but no escape or classes, a literal `,` or `}` is widened, even outside a group, where we'd read it as a literal. Should it be written bare there? That would be exact, if the engine agrees.
 - The limits are the only bound on the work done to stay exact, so huge limits or many large classes are slow (see Cost in README.md). Should a class be widened beyond some fixed number of alternatives, at the price of a second check?
@@ -36,6 +35,7 @@
 - Classes are spelled out from the start of a pattern. Once they come to more characters than all the patterns could hold, and to over 16,000, the later ones are widened.
 - When alternatives don't fit, the earliest are kept apart, and those that start most alike are merged first.
 - A pattern that's too long keeps its start, or its end if the target can only match suffixes.
+- `*`, `*/*` and so on are only given in place of `:everything`, and keep none of the pattern's text.
 - A target whose runs go only at the ends gets the longest stretch between runs that it can match. So does one that can only cross separators by its `extent`.
 - U+0000 is only avoided when the usual spelling would have one. Classes are then written more tightly, so the same class can be spelled in two ways.
 - If avoiding U+0000 makes an exact pattern too long, its longest classes are split or widened before its end is cut.

@@ -44,7 +44,7 @@ demo/main.stet is a longer example, which runs a glob on a store of prefixes.
 | `pattern.matches(text)` | The second check, by the rules of the pattern's own dialect. |
 | `simplify(text, dialect)` | Tidies a pattern in its own dialect, so the glob `**/**/{b,a,c}.{txt,t*}` becomes `**/[a-c].t*`. |
 
-A filter is `:any_of(patterns)`, or `:everything` if no pattern of the target was found that's wide enough. That only happens if the target can't match all strings within your limits. No patterns means that nothing can match. Patterns may overlap, so remove duplicates if you run them one at a time. They aren't quoted for SQL or a shell, so pass them as parameters.
+A filter is `:any_of(patterns)`, or `:everything` if no pattern of the target was found that's wide enough. That only happens if the target can't match all strings within your limits. If its runs may go anywhere but stop at a separator, you get one pattern for each number of separators that your matches can have instead, such as `*/*` and `*/*/*`, so long as those fit. No patterns means that nothing can match. Patterns may overlap, so remove duplicates if you run them one at a time. They aren't quoted for SQL or a shell, so pass them as parameters.
 
 `lost` lists some of `literal`, `letter_case`, `any_char`, `class`, `separator`, `wildcard_position`, `alternatives` and `length`. Each has an `explanation` to show people.
 
@@ -95,7 +95,7 @@ The proofs stop at that definition, and at the tables that it shares with the co
 The proofs would also hold of code that refused every pattern or always fetched everything. So these are only tested:
 - A pattern is refused just when it's invalid, with the right problem and position.
 - A translation is exact when it can be, a wider one is narrow, and it names the right losses.
-- A target that can match all strings is never told to fetch `:everything`.
+- A target that can match all strings is never told to fetch `:everything`, and nor is one that has room for a pattern for each number of separators.
 - `simplify` finds a simpler spelling.
 - A U+0000 that you asked for is passed on.
 - A call ends without a panic.

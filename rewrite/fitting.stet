@@ -9,9 +9,10 @@ import ../tree/pruning { are_needed, only_where }
 import ../tree/simplify { can_be_empty, parts_of, sequence }
 import ./drafts { Draft, draft, finished, trimmed }
 import ./globstars { align_globstars }
-import ./losses { Rewrite }
+import ./losses { Loss, Rewrite }
 import ./lowering { Lowering }
 import ./merging { limit_branches }
+import ./outlines { outlines_of }
 import ./placing { place_runs, run_outward }
 
 pub type Limit = Int where it >= 1
@@ -130,17 +131,46 @@ fn run_stages(
   lowered = lowering.lower(:sequence(run_outward(parts_of(node), target)))
   placed = lowered.then(place_runs(align_globstars(lowered.node, target), target))
   whole = placed.then(trimmed(placed.node, target, limits.max_length))
-  if divide(whole, target, limits) is some(drafts) { return drafts }
+  if divide(whole, target, limits) is some(drafts) {
+    return outlined(node, drafts, whole.lost, target, limits) else drafts
+  }
 
   // How many branches fit in a pattern's groups depends on their lengths, so try fewer and fewer.
   loop {
     decreases budget
 
-    merged = limit_branches(whole.node, budget, Lowering { ..lowering, max_options: 1 })
-    if divide(whole.then(merged), target, limits) is some(drafts) { return drafts }
+    merged = whole.then(limit_branches(whole.node, budget, Lowering { ..lowering, max_options: 1 }))
+    if divide(merged, target, limits) is some(drafts) {
+      return outlined(node, drafts, merged.lost, target, limits) else drafts
+    }
+
     if budget <= limits.max_patterns { panic("each branch needs only one pattern") }
     budget = max(budget / 2, limits.max_patterns)
   }
+}
+
+// If the drafts would fetch everything, returns the tree's outlines in their place, if those fit.
+fn outlined(
+  node: Node,
+  drafts: [Draft],
+  lost_earlier: [Loss],
+  target: Dialect,
+  limits: Limits,
+) -> List<Draft>? {
+  claim if result is some(outlines) {
+    are_fitted(outlines, node, limits) and are_true_to_trees(outlines, target)
+  }
+
+  everything = try drafts.first_where(each => each.text is none)
+  outlines = try outlines_of(node, target, limits.max_patterns, limits.max_length)
+
+  // That draft blames the separator for the run that it couldn't write, which is no longer needed.
+  lost = everything.meaning.lost.filter(loss => loss != :separator or lost_earlier.has(loss))
+  divide(
+    Rewrite { node: outlines, lost: if lost.is_empty() { [:separator] } else { lost } },
+    target,
+    limits,
+  )
 }
 
 fn total_bytes(limits: Limits) -> Int {
