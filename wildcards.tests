@@ -366,3 +366,13 @@ test "each number of separators gets a pattern, if they all fit" {
   expect from_glob(`{a/b,c/d/e}`, flat(), Limits { max_patterns: 1 }).filter() == :everything
   expect from_glob("ab/cd/ef", flat(), Limits { max_length: 4 }).filter() == :everything
 }
+
+test "stars aren't written where they'd meet once the groups were expanded" {
+  one = Limits { max_patterns: 1 }
+  expect from_glob(`{*,a/}*`, dialects.path_glob, each(Limits {}, one)) == exact([`{*,a/*}`])
+  expect from_glob(`*{,a/}*`, dialects.path_glob, one) == exact([`{*,*a/*}`])
+
+  :exact(:any_of([glob])) =
+    parse(`*{*/,a/,b*}`, groups()).translate(dialects.path_glob, one) else panic("not exact")
+  expect not glob.contains(`*{*`) and not glob.contains(`*{{`)
+}
