@@ -184,6 +184,18 @@ pub fn Model.has_bare_reserved(self) -> Bool {
   @bare.any(char => @syntax.reserved.char_list().has(char))
 }
 
+// Whether an engine that expands the groups first would find a globstar that wasn't written as one.
+pub fn Model.has_stars_that_meet(self) -> Bool {
+  if @syntax.globstar is none { return false }
+  for branch in @branches {
+    for at in 1..branch.size {
+      if branch[at - 1] is :stars(_) and branch[at] is :stars(_) { return true }
+    }
+  }
+
+  false
+}
+
 // Whether one of the pattern's classes matches U+0000 and nothing else.
 pub fn Model.has_class_of_nul(self) -> Bool {
   @branches.any(branch => branch.any(piece => {

@@ -6,7 +6,9 @@ import wildcards {
 }
 import wildcards/dialects
 import ./model { Invalid, Model, declared_chars }
-import ./samples { pick, some_attempt, some_dialect, some_limits, some_pattern, text_near }
+import ./samples {
+  pick, some_attempt, some_dialect, some_limits, some_pattern, stars_and_groups, text_near,
+}
 
 const rounds = 20
 
@@ -67,7 +69,7 @@ fn check_translation(
       expect written.size <= limits.max_length
       _ = parse(written, target)
       result = Model(written, target.syntax)
-      expect not result.has_bare_reserved()
+      expect not result.has_bare_reserved() and not result.has_stars_that_meet()
       results.push(result)
     }
   }
@@ -87,6 +89,31 @@ fn check_translation(
   }
 }
 
+// Stars are seldom on both sides of a group's edge in a made-up pattern.
+test "stars around groups are kept apart, and stay exact in one pattern" (seed: Int) {
+  var rng = random.new(seed)
+  glob = dialects.path_glob.syntax
+  syntaxes = [
+    glob,
+    Syntax { ..glob, globstar: :anywhere },
+    Syntax { ..glob, any_char: none, classes: none },
+  ]
+  for _ in 0..5 {
+    target = Dialect(pick(edit rng, syntaxes))
+    source =
+      Dialect(pick(edit rng, syntaxes[..] + [Syntax { ..glob, separator: none, globstar: none }]))
+    pattern = stars_and_groups(edit rng, 3)
+    _ = Model(pattern, source.syntax) catch _ { continue }
+
+    roomy = Limits { max_patterns: 1, max_length: 2000 }
+    check_translation(edit rng, pattern, source, target, some_limits(edit rng))
+    check_translation(edit rng, pattern, source, target, roomy)
+    if source == target {
+      expect parse(pattern, source).translate(target, roomy) is :exact(_)
+    }
+  }
+}
+
 test "a simplified pattern matches what the original does" (seed: Int) {
   var rng = random.new(seed)
   for _ in 0..rounds {
@@ -95,6 +122,7 @@ test "a simplified pattern matches what the original does" (seed: Int) {
     written = simplify(pattern, dialect)
     (original, simpler) = (Model(pattern, dialect.syntax), Model(written, dialect.syntax))
     expect written == pattern or not simpler.has_bare_reserved()
+    expect written == pattern or not simpler.has_stars_that_meet()
     for _ in 0..5 {
       for text in [text_near(edit rng, original), text_near(edit rng, simpler)] {
         expect simpler.matches(text) == original.matches(text)

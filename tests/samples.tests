@@ -160,6 +160,21 @@ fn some_chars(edit rng: Rng) -> Text {
   List.filled_by(rng.below(3), _ => "{some_char(edit rng)}").join("")
 }
 
+// A glob in which most groups start or end with a star, or can be empty.
+pub fn stars_and_groups(edit rng: Rng, max_pieces: Int) -> Text {
+  var text = ""
+  for _ in 0..rng.below(max_pieces) + 1 {
+    if max_pieces > 1 and rng.chance(0.5) {
+      options = List.filled_by(2, _ => stars_and_groups(edit rng, max_pieces - 1))
+      text += `{` + options.join(",") + "}"
+    } else {
+      text += pick(edit rng, ["*", "*", "**", "a*", "*b", "a/", "/", ""])
+    }
+  }
+
+  text
+}
+
 // Returns a text that the pattern matches, or nearly does.
 pub fn text_near(edit rng: Rng, pattern: Model) -> Text {
   var text = if rng.chance(0.15) { some_chars(edit rng) } else { "" }
