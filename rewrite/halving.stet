@@ -1,0 +1,43 @@
+// Splits a tree in two at one of its choices.
+
+import ../syntax/dialect { Dialect }
+import ../tree/laws
+import ../tree/nodes { Node, spans }
+import ../tree/simplify { parts_of, sequence }
+
+// Returns two trees that each have half of one choice's options, or none if there's no choice.
+internal fn halves(node: Node, target: Dialect) -> (Node, Node)? {
+  claim if result is some((first, second)) {
+    every text: List<Char>, from: Int, to: Int {
+      spans(node, text, from, to) == (spans(first, text, from, to) or spans(second, text, from, to))
+    }
+  }
+
+  parts = parts_of(node)
+  at = try choice_to_split(parts, target)
+  :choice(options) = parts[at] else return none
+  (front, back) = (parts[..at], parts[at + 1..])
+  (left, right) = (regrouped(options[..options.size / 2]), regrouped(options[options.size / 2..]))
+
+  proof laws.distributes(front, parts[at], [left], [right], back)
+  (sequence(front + [left] + back), sequence(front + [right] + back))
+}
+
+// With groups, splitting the largest choice saves the most. Without them every choice has to go,
+// and starting with the first keeps the patterns in order.
+fn choice_to_split(parts: [Node], target: Dialect) -> Int? {
+  if target.syntax.alternatives is none { return parts.find_where(part => part is :choice(_)) }
+  parts.find_max_by(part => if part is :choice(_) { node_count(part) } else { 0 })
+}
+
+fn node_count(node: Node) -> Int {
+  match node {
+    :one(_) | :run(_) | :segments(_) => 1
+    :sequence(children) | :choice(children) => 1 + children.sum(child => node_count(child))
+  }
+}
+
+// Some of a simplified choice's options need no more simplifying.
+fn regrouped(options: [Node]) -> Node {
+  if options is [only] { only } else { :choice(options) }
+}
