@@ -6,7 +6,6 @@
 - Once a pattern or a dialect asks for U+0000, it isn't avoided anywhere in that translation. So a pattern that has both a literal U+0000 and `[^ -~]` may get another in the class. Should it be avoided there too?
 - The spec doesn't say what the size limit counts. Here it's the number of target patterns, and the bytes in each.
 - Some targets have no pattern that's wide enough, such as one with no wildcards. The translation then says to fetch everything, and doesn't fail.
-- Stars on both sides of a group's edge are kept apart here, but an engine that expands groups first joins them. So `{*,a/}*` is an exact path glob, yet in bash it has a `**` and finds more. Should that be refused and never written, as `{a,b/}**` is?
 - In a target that has groups but no escape or classes, a literal `,` or `}` is widened, even outside a group, where we'd read it as a literal. Should it be written bare there? That would be exact, if the engine agrees.
 - The limits are the only bound on the work done to stay exact, so huge limits or many large classes are slow (see Cost in README.md). Should a class be widened beyond some fixed number of alternatives, at the price of a second check?
 - A translation can nest groups deeper than the original, as when a class becomes alternatives. So from a pattern that's near the limit of 100, it may be too deep for `parse`. Should it be widened instead?
@@ -20,6 +19,7 @@
 6. The second check accepts just the strings that my pattern matches.
 7. A pattern that I get back has no U+0000 that I didn't ask for.
 8. No limit, however large, gets me more patterns than the ceiling. It's met by widening.
+9. A translation for a target that has a globstar has no stars that would meet once its groups were expanded.
 
 ## Other rules that a user would notice
 - An escape makes any character literal, even an ordinary one. A divider or a closing mark outside a group or a class is literal.
@@ -28,6 +28,7 @@
 - A reserved character that's typed bare is literal. One that's written is escaped, even in a class, unless that class has no escapes.
 - Where case is ignored, `[^a]` matches neither "a" nor "A".
 - Stars in a row are one run, unless they're a globstar. Stars on both sides of a group's edge never join into one.
+- Stars that would meet are moved into the group, so `{*,a/}*` becomes `{*,a/*}`, or else the later one is written as `{,?*}`, whichever is shorter. A target with no way to say `?` only has the first, which is given up if it adds about 1,000 characters. The groups are then shared among patterns, or widened.
 - `a/**` matches "a/" but not "a". A globstar is refused if a group hides whether it's a whole segment, as in `{a,b/}**` or `{a/**,b}/c`.
 - A dialect with a globstar has to have a separator, allow runs anywhere and match whole strings.
 - For the ceiling, each alternative of each group counts as it was typed, even a repeat. So `{a,a,{b,c}}` has five.

@@ -69,6 +69,8 @@ You can use a huge number to mean no limit. A translation is still widened to st
 | `separator` | A character that wildcards and classes don't match |
 | `globstar` | Lets `**` cross separators, `:anywhere` or only as a `:whole_segment` |
 
+Some engines, such as bash, expand groups first, and would find a `**` in `{*,a/}*`. So for a target that has a globstar, such stars are respelled, as in `{*,a/*}`. `simplify` may leave them as you typed them.
+
 A character is a Unicode code point. A translation is only as right as its dialects, and they can't describe an engine whose `?` matches a byte, or a collation that ignores accents.
 
 ## U+0000
@@ -96,6 +98,7 @@ The proofs would also hold of code that refused every pattern or always fetched 
 - A pattern is refused just when it's invalid, with the right problem and position.
 - A translation is exact when it can be, a wider one is narrow, and it names the right losses.
 - A target that can match all strings is never told to fetch `:everything`, and nor is one that has room for a pattern for each number of separators.
+- No translation has stars that would meet in a target that has a globstar.
 - `simplify` finds a simpler spelling.
 - A U+0000 that you asked for is passed on.
 - A call ends without a panic.

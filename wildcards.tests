@@ -376,3 +376,22 @@ test "stars aren't written where they'd meet once the groups were expanded" {
     parse(`*{*/,a/,b*}`, groups()).translate(dialects.path_glob, one) else panic("not exact")
   expect not glob.contains(`*{*`) and not glob.contains(`*{{`)
 }
+
+test "a long row of groups whose stars meet is respelled without multiplying it out" {
+  glob = `{b,*a*}`.repeat(40)
+  expect from_glob(glob, dialects.path_glob, Limits { max_length: each(1000, no_limit) })
+    == exact([`{b,*a*}` + `{b,{,?*}a*}`.repeat(39)])
+}
+
+test "stars that meet are only widened if no respelling fits" {
+  (glob, target) = (`{a/,bc/,*}*`, dialects.path_glob)
+  expect from_glob(glob, target, Limits { max_patterns: 1, max_length: 12 })
+    == exact([`{a/*,bc/*,*}`])
+  expect from_glob(glob, target, Limits { max_length: 11 }) is :exact(:any_of([_, _]))
+  expect from_glob(glob, target, Limits { max_patterns: 1, max_length: 11 }).needs_second_check()
+}
+
+test "a target with no globstar keeps stars that meet" {
+  target = Dialect(Syntax { ..dialects.path_glob.syntax, globstar: none })
+  expect from_glob(`{*,a/}*`, target) == exact([`{*,a/}*`])
+}

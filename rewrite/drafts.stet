@@ -7,6 +7,7 @@ import ../tree/nodes { Node }
 import ../tree/simplify { can_be_empty, parts_of, sequence }
 import ./losses { Loss, Rewrite, widened }
 import ./placing { add_implied_runs, keep_only, place_runs }
+import ./respelling { write_respelled }
 
 // A pattern and what it means. The text is none if the target can't say it.
 pub data Draft { meaning: Rewrite, text: Text? }
@@ -44,7 +45,8 @@ internal fn draft(placed: Rewrite, target: Dialect, max_length: Int) -> Draft {
   opened = placed.then(add_implied_runs(placed.node, target))
   Draft {
     meaning: Rewrite { node: sequence([opened.node]), lost: opened.lost },
-    text: write_pattern(opened.node, target, max_length),
+    text: write_pattern(opened.node, target, max_length)
+      else write_respelled(opened.node, target, max_length),
   }
 }
 

@@ -30,7 +30,7 @@ fn choice_to_split(parts: [Node], target: Dialect) -> Int? {
   parts.find_max_by(part => if part is :choice(_) { node_count(part) } else { 0 })
 }
 
-fn node_count(node: Node) -> Int {
+internal fn node_count(node: Node) -> Int {
   match node {
     :one(_) | :run(_) | :segments(_) => 1
     :sequence(children) | :choice(children) => 1 + children.sum(child => node_count(child))

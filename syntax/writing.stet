@@ -7,6 +7,7 @@ import ./dialect { Dialect, segment_separator, wildcard_chars }
 import ./laws { stands_for }
 import ./meaning { PatternText, is_well_formed }
 import ./spelling { keeps_ban, spell_set }
+import ./stars { stars_of }
 import ./writing_laws { Saying, is_segment_end, says, says_options, starts_without_star }
 
 // Where a node stands in the pattern that's being written.
@@ -30,6 +31,8 @@ pub spec fn is_written_for(pattern: [Char], node: Node, dialect: Dialect) -> Boo
 // Returns none if the dialect can't say this in one pattern.
 pub fn write_pattern(node: Node, dialect: Dialect, max_class_length: Int) -> Text? {
   claim if result is some(text) { is_written_for(text.chars.remaining(), node, dialect) }
+
+  if dialect.syntax.globstar is not none and stars_of(node).meet { return none }
 
   // The wildcards that the dialect implies have to be there, and aren't written.
   parts = parts_of(node)

@@ -17,6 +17,11 @@ test "two runs aren't written side by side, where they'd be read as a globstar" 
   expect write(tree(each("**", "a/**/b")), path_glob) is none
 }
 
+test "nor are runs that would meet once the groups were expanded" {
+  text = each(`{*,a/}*`, `*{*/,a}`, `*{,a/}{,b/}*`, `{a*,b}{c,{*d,e}f}`)
+  expect write(read_pattern(text, path_glob), path_glob) is none
+}
+
 test "what a dialect can't say isn't written" {
   expect write(tree(each("ab", "a%b%")), prefix) is none
   expect write(tree(each("a%", "a@b", "_")), path_glob) is none

@@ -2,7 +2,8 @@
 
 import ./chars { CharSet }
 import ./nodes {
-  Node, covers, covers_in_order, is_equivalent_in_order, is_pair, spans, spans_in_order,
+  Node, covers, covers_in_order, is_equivalent, is_equivalent_in_order, is_pair, spans,
+  spans_in_order,
 }
 
 pub proof fn run_covers_parts(set: CharSet, parts: [Node]) {
@@ -86,6 +87,16 @@ pub proof fn replaced(parts: [Node], from: Int, to: Int, wider: Node) {
   claim covers_in_order(parts[..from] + [wider] + parts[to..], parts)
 
   side_by_side(parts[..from] + [wider], parts[..from] + parts[from..to], parts[to..], parts[to..])
+}
+
+pub proof fn same_end(parts: [Node], from: Int, end: Node) {
+  require 0 <= from <= parts.size and is_equivalent(end, :sequence(parts[from..]))
+  claim is_equivalent_in_order(parts[..from] + [end], parts)
+
+  prove parts == parts[..from] + parts[from..]
+
+  side_by_side(parts[..from], parts[..from], [end], parts[from..])
+  side_by_side(parts[..from], parts[..from], parts[from..], [end])
 }
 
 // A sequence matches with `either` in its middle just when it does with `left` or `right` there.
