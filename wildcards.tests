@@ -395,3 +395,11 @@ test "a target with no globstar keeps stars that meet" {
   target = Dialect(Syntax { ..dialects.path_glob.syntax, globstar: none })
   expect from_glob(`{*,a/}*`, target) == exact([`{*,a/}*`])
 }
+
+test "a pattern that's nested 100 deep doesn't come back too deep to parse" {
+  (glob, bs) = (`{a,b`.repeat(100) + "[xy]" + "}".repeat(100), "b".repeat(100))
+  limits = Limits { max_patterns: each(16, 1) }
+  :any_of(patterns) = from_glob(glob, groups(), limits).filter() else panic("no patterns")
+  for pattern in patterns { expect parse(pattern, groups()) succeeds }
+  for text in ["a", "ba", "{bs}x", "{bs}y"] { expect finds(patterns, groups(), text) }
+}
