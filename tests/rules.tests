@@ -2,7 +2,8 @@
 
 import random { Rng }
 import wildcards {
-  Alternatives, Classes, Dialect, Extent, Limits, PatternError, RunPlaces, Syntax, parse, simplify,
+  Alternatives, Case, Classes, Dialect, Extent, Globstar, Limits, PatternError, RunPlaces, Syntax,
+  parse, simplify,
 }
 import wildcards/dialects
 import ./model { Invalid, Model, declared_chars }
@@ -112,6 +113,31 @@ test "stars around groups are kept apart, and stay exact in one pattern" (seed: 
       expect parse(pattern, source).translate(target, roomy) is :exact(_)
     }
   }
+}
+
+// Classes, cases, globstars and stars that meet can each become a group.
+test "what comes back for a deeply nested pattern is accepted by parse" (seed: Int) {
+  var rng = random.new(seed)
+  source = Dialect(Syntax {
+    ..dialects.path_glob.syntax,
+    case: pick(edit rng, Case.all),
+    globstar: pick(edit rng, Globstar.all),
+  })
+
+  (depth, core) = (100 - rng.below(2), pick(edit rng, ["[xy]", "x", "x/**/y", "x**", "?", "*x"]))
+  pattern = `{1,2`.repeat(depth - 1) + `*{3,` + core + "}".repeat(depth)
+  expect parse(simplify(pattern, source), source) succeeds
+
+  target = Dialect(Syntax {
+    ..some_dialect(edit rng).syntax,
+    alternatives: Alternatives {},
+  }) catch _ {
+    dialects.path_glob
+  }
+
+  limits = Limits { max_patterns: pick(edit rng, [1, 16]) }
+  :any_of(patterns) = parse(pattern, source).translate(target, limits).filter() else return
+  for written in patterns { expect parse(written, target) succeeds }
 }
 
 test "a simplified pattern matches what the original does" (seed: Int) {
