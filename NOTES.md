@@ -8,7 +8,6 @@
 - Some targets have no pattern that's wide enough, such as one with no wildcards. The translation then says to fetch everything, and doesn't fail.
 - In a target that has groups but no escape or classes, a literal `,` or `}` is widened, even outside a group, where we'd read it as a literal. Should it be written bare there? That would be exact, if the engine agrees.
 - The limits are the only bound on the work done to stay exact, so huge limits or many large classes are slow (see Cost in README.md). Should a class be widened beyond some fixed number of alternatives, at the price of a second check?
-- A translation can nest groups deeper than the original, as when a class becomes alternatives. So from a pattern that's near the limit of 100, it may be too deep for `parse`. Should it be widened instead?
 
 ## Rules that must always hold
 1. A translation never misses a string that my pattern matches.
@@ -20,6 +19,7 @@
 7. A pattern that I get back has no U+0000 that I didn't ask for.
 8. No limit, however large, gets me more patterns than the ceiling. It's met by widening.
 9. A translation for a target that has a globstar has no stars that would meet once its groups were expanded.
+10. Each pattern that I get back is one that `parse` accepts in the target's dialect.
 
 ## Other rules that a user would notice
 - An escape makes any character literal, even an ordinary one. A divider or a closing mark outside a group or a class is literal.
@@ -29,6 +29,7 @@
 - Where case is ignored, `[^a]` matches neither "a" nor "A".
 - Stars in a row are one run, unless they're a globstar. Stars on both sides of a group's edge never join into one.
 - Stars that would meet are moved into the group, so `{*,a/}*` becomes `{*,a/*}`, or else the later one is written as `{,?*}`, whichever is shorter. A target with no way to say `?` only has the first, which is given up if it adds about 1,000 characters. The groups are then shared among patterns, or widened.
+- A translation that would nest groups over 100 deep is shared among patterns, or else widened as `alternatives`.
 - `a/**` matches "a/" but not "a". A globstar is refused if a group hides whether it's a whole segment, as in `{a,b/}**` or `{a/**,b}/c`.
 - A dialect with a globstar has to have a separator, allow runs anywhere and match whole strings.
 - For the ceiling, each alternative of each group counts as it was typed, even a repeat. So `{a,a,{b,c}}` has five.

@@ -98,6 +98,7 @@ The proofs would also hold of code that refused every pattern or always fetched 
 - A pattern is refused just when it's invalid, with the right problem and position.
 - A translation is exact when it can be, a wider one is narrow, and it names the right losses.
 - A target that can match all strings is never told to fetch `:everything`, and nor is one that has room for a pattern for each number of separators.
+- `parse` accepts each translated pattern, so its groups are at most 100 deep.
 - No translation has stars that would meet in a target that has a globstar.
 - `simplify` finds a simpler spelling.
 - A U+0000 that you asked for is passed on.

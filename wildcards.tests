@@ -403,3 +403,8 @@ test "a pattern that's nested 100 deep doesn't come back too deep to parse" {
   for pattern in patterns { expect parse(pattern, groups()) succeeds }
   for text in ["a", "ba", "{bs}x", "{bs}y"] { expect finds(patterns, groups(), text) }
 }
+
+test "a pattern that needs no more than 100 groups stays in one piece" {
+  glob = `{a,b`.repeat(99) + "[xy]" + "}".repeat(99)
+  expect from_glob(glob, groups()) is :exact(:any_of([_]))
+}

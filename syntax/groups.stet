@@ -1,7 +1,10 @@
-// Finds where each group of a pattern ends.
+// How deep the groups of a pattern may be, and where each one ends.
 
 import ./meaning { PatternText }
 import ./tokens { Token, are_tokens, open_after, position_after, token_at }
+
+// Groups that are nested deeper than this are neither read nor written.
+internal const max_nesting = 100
 
 spec fn is_group_end(pattern: PatternText, tokens: [Token], inside: Int, end: Int) -> Bool {
   inside < end <= tokens.size

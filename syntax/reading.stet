@@ -4,7 +4,7 @@ import ../tree/chars { CharSet, nul }
 import ../tree/nodes { Node, any_spans, spans }
 import ../tree/simplify
 import ./dialect { Dialect, mentions_nul, wildcard_chars }
-import ./groups { are_group_ends, find_group_ends }
+import ./groups { are_group_ends, find_group_ends, max_nesting }
 import ./laws { is_piece, is_rest, means, stands_for }
 import ./letter_case { cases_of }
 import ./meaning { Cursor, PatternText, wants_nul }
@@ -80,7 +80,7 @@ pub fn asks_for_nul(text: Str, dialect: Dialect) -> Bool fails PatternError {
 // Reads to the end of the pattern, or of one alternative.
 fn Parser.read_sequence(edit self, outer: Neighbor) -> List<Node> {
   // Everything that walks a tree recurses, so this keeps a hostile pattern from using up the stack.
-  max_depth 101
+  max_depth max_nesting + 1
 
   spec pattern = old @pattern()
   spec start = old @cursor(@at, outer)

@@ -4,6 +4,7 @@ import ../tree/chars { CharSet }
 import ../tree/nodes { Node }
 import ../tree/simplify { parts_of }
 import ./dialect { Dialect, segment_separator, wildcard_chars }
+import ./groups { max_nesting }
 import ./laws { stands_for }
 import ./meaning { PatternText, is_well_formed }
 import ./spelling { keeps_ban, spell_set }
@@ -32,6 +33,7 @@ pub spec fn is_written_for(pattern: [Char], node: Node, dialect: Dialect) -> Boo
 pub fn write_pattern(node: Node, dialect: Dialect, max_class_length: Int) -> Text? {
   claim if result is some(text) { is_written_for(text.chars.remaining(), node, dialect) }
 
+  if nesting(node) > max_nesting { return none }
   if dialect.syntax.globstar is not none and stars_of(node).meet { return none }
 
   // The wildcards that the dialect implies have to be there, and aren't written.
@@ -53,6 +55,16 @@ pub fn write_pattern(node: Node, dialect: Dialect, max_class_length: Int) -> Tex
   proof writing_laws.says_pattern(written, :sequence(parts[from..to]), whole, dialect.syntax)
   proof laws.with_extent(pattern, parts[..from], parts[from..to], parts[to..])
   text_of(written)
+}
+
+// Each choice is written as a group.
+fn nesting(node: Node) -> Int {
+  var deepest = 0
+  if node is :sequence(children) | :choice(children) {
+    for child in children { deepest = max(deepest, nesting(child)) }
+  }
+
+  if node is :choice(_) { deepest + 1 } else { deepest }
 }
 
 fn are_all_open(parts: [Node]) -> Bool {
