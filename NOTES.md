@@ -1,13 +1,8 @@
 # Notes
 
 ## Open questions about the spec
-- "An exact equivalent where possible": deciding that for every pattern takes exponential time. So exactness comes from rewriting rules, and a translation can be marked wider although it matches nothing extra. That only costs a needless second check.
-- The same goes for staying exact without U+0000. A class is respelled, or shared among patterns, but not every spelling is tried. Five `?`s are widened in a target that has only classes, since they'd take 32 patterns of `[^0]` and `0`, though six cleverer ones would do.
-- Once a pattern or a dialect asks for U+0000, it isn't avoided anywhere in that translation. So a pattern that has both a literal U+0000 and `[^ -~]` may get another in the class. Should it be avoided there too?
-- The spec doesn't say what the size limit counts. Here it's the number of target patterns, and the bytes in each.
-- Some targets have no pattern that's wide enough, such as one with no wildcards. The translation then says to fetch everything, and doesn't fail.
-- In a target that has groups but no escape or classes, a literal `,` or `}` is widened, even outside a group, where we'd read it as a literal. Should it be written bare there? That would be exact, if the engine agrees.
-- The limits are the only bound on the work done to stay exact, so huge limits or many large classes are slow (see Cost in README.md). Should a class be widened beyond some fixed number of alternatives, at the price of a second check?
+- The ceilings bound the number of patterns, but not their total size. So with no limit on patterns, a filter of a few KB can still take a minute and a gigabyte (see Cost in README.md). Should there be a ceiling on the bytes in all the patterns together?
+- The ceiling of 1,000 characters is on alternatives and patterns. So a target whose classes have no ranges still gets a large class as one class that lists its members, if that fits `max_length`. Should that be widened too?
 
 ## Rules that must always hold
 1. A translation never misses a string that my pattern matches.
@@ -22,12 +17,16 @@
 10. Each pattern that I get back is one that `parse` accepts in the target's dialect.
 
 ## Other rules that a user would notice
+- Exactness comes from rewriting rules, since deciding it for every pattern takes exponential time. So a translation can be marked wider although it matches nothing extra, which only costs a needless second check.
+- The size limit counts the target patterns, and the bytes in each.
+- If the target has no pattern that's wide enough, as when it has no wildcards, the translation says to fetch everything and doesn't fail.
+- In a target that has groups but no escape or classes, a literal `,` or `}` is widened, even outside a group.
 - An escape makes any character literal, even an ordinary one. A divider or a closing mark outside a group or a class is literal.
 - A pattern is refused if it ends in an escape, leaves a class or a group open, has a backward range, has a run where its dialect allows none, or nests groups over 100 deep.
 - Classes have no POSIX names, so `[[:alpha:]]` is a class and then a `]`. That form is never written, and nor is a range that starts with a bare `]`.
 - A reserved character that's typed bare is literal. One that's written is escaped, even in a class, unless that class has no escapes.
 - Where case is ignored, `[^a]` matches neither "a" nor "A".
-- Stars in a row are one run, unless they're a globstar. Stars on both sides of a group's edge never join into one.
+- Stars in a row are one run, unless they're a globstar. Stars on both sides of a group's edge are never read as one.
 - Stars that would meet are moved into the group, so `{*,a/}*` becomes `{*,a/*}`, or else the later one is written as `{,?*}`, whichever is shorter. A target with no way to say `?` only has the first, which is given up if it adds about 1,000 characters. The groups are then shared among patterns, or widened.
 - A translation that would nest groups over 100 deep is shared among patterns, or else widened as `alternatives`.
 - `a/**` matches "a/" but not "a". A globstar is refused if a group hides whether it's a whole segment, as in `{a,b/}**` or `{a/**,b}/c`.
@@ -40,5 +39,7 @@
 - `*`, `*/*` and so on are only given in place of `:everything`, and keep none of the pattern's text.
 - A target whose runs go only at the ends gets the longest stretch between runs that it can match. So does one that can only cross separators by its `extent`.
 - U+0000 is only avoided when the usual spelling would have one. Classes are then written more tightly, so the same class can be spelled in two ways.
+- To stay exact without U+0000, a class is respelled or shared among patterns, but not every spelling is tried. So five `?`s are widened in a target that has only classes, where they'd take 32 patterns of `[^0]` and `0`.
+- Once a pattern or a dialect asks for U+0000, it isn't avoided anywhere in that translation.
 - If avoiding U+0000 makes an exact pattern too long, its longest classes are split or widened before its end is cut.
 - `simplify` returns the pattern as it is if it finds no exact spelling that's as short, both as usual and without a U+0000 that wasn't asked for.

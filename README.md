@@ -94,22 +94,35 @@ A U+0000 that you type is passed on, since some stores use it in their keys. Som
 
 The proofs stop at that definition, and at the tables that it shares with the code: which letters differ only by case, and what each `extent` and `run_places` allows. The case tables are tested against the `unicode` package's folding, for every character. The rest is tested from end to end against an independent matcher, on thousands of made-up dialects in which every mark varies. The two SQLite dialects are tested against SQLite itself, on short patterns. Nothing checks that any other dialect describes its engine rightly.
 
-The proofs would also hold of code that refused every pattern or always fetched everything. So these are only tested:
+The proofs would also hold of code that refused every pattern or always fetched everything, and that definition allows any depth of groups and keeps stars apart. So these are only tested:
 - A pattern is refused just when it's invalid, with the right problem and position.
 - A translation is exact when it can be, a wider one is narrow, and it names the right losses.
 - A target that can match all strings is never told to fetch `:everything`, and nor is one that has room for a pattern for each number of separators.
 - `parse` accepts each translated pattern, so its groups are at most 100 deep.
 - No translation has stars that would meet in a target that has a globstar.
 - `simplify` finds a simpler spelling.
+- A class or a wildcard of over 1,000 characters isn't spelled out.
 - A U+0000 that you asked for is passed on.
 - A call ends without a panic.
 
 ## Cost
-An everyday pattern takes well under a millisecond to translate. With the default limits, a group of 10,000 names, extensions or words between stars takes about a second at most. `matches` never backtracks.
-
-Some odd patterns are far slower, so limit the length of patterns from strangers:
-- Alternatives whose literal text doesn't differ, as in `{[ab][cd],[ab][ce]}`, are compared in pairs. 10,000 of them take 8 s.
+An everyday pattern takes well under a millisecond to translate. `matches` never backtracks. With the default limits:
+- A group of 10,000 names, extensions or words between stars takes about a second at most.
+- 10 KB of large classes takes 0.2 s and 25 MB in a target that has groups but no classes. As overlapping alternatives, they can take 3 s.
+- 10,000 alternatives that have classes but no literal text, as in `{[ab][cd],[ab][ce]}`, take 6 s.
 - Long repetitive text after a star, such as 60 KB of one letter, can take 10 s.
-- In a target that has groups but no classes, a class can become 1,000 alternatives. 1 KB of such classes takes 3 s, and 10 KB takes gigabytes of memory.
 
-Set the limits to what your target really takes, since they're used to stay exact: `[^a]` is a million alternatives, and where `?` becomes `[^0]` and `0`, each one doubles the patterns. So don't use a huge number to mean no limit. With an unlimited `max_patterns`, the glob `?.c` takes over 10 s to become `_.c`, since its `?` is `[^/]`.
+So limit the length of patterns from strangers. Keep the limits small for them too, since large ones are used to stay exact, and the cost grows with the number of patterns times their length. These are with no limit on patterns:
+
+| Pattern | Target | Patterns | Time | Memory |
+|-|-|-:|-:|-:|
+| `?.c` | `sql_like` | 1 | under 0.01 s | |
+| A phrase of 40 characters, from `sqlite_like` | `sql_like` | 8,192 | 0.3 s | 40 MB |
+| `[0-9]` 10 times | `sql_like` | 10,000 | 0.5 s | 30 MB |
+| A group of 20,000 names | `literal` | 20,000 | 1 s | 50 MB |
+| A class of 1,000 characters, 1,400 times | `sql_like` | 1,000 | 6 s | 300 MB |
+| `[0-9]` 1,000 times | `sql_like` | 10,000 | 6 s | 1 GB |
+| `[0-9]` 2,000 times, so that each pattern is cut | `sql_like` | 10,000 | 45 s | 1 GB |
+| 100 alternatives that start with large classes which overlap | `sql_like` | 1 | 17 s | 50 MB |
+
+The last grows with the square of the alternatives. With no limit on patterns, a long row of groups that have stars in them, such as `{*a*,b}` 100 times, can also take from seconds to minutes. With no limit on length, a target whose classes have no ranges takes 0.1 s for each class such as `[^a]`.
