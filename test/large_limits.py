@@ -38,3 +38,9 @@ with built() as program:
     for target, limit, wider in cases:
         answer = translate(program, "?.c", "path_glob", target, 0.1, **{limit: NO_LIMIT})
         assert answer["lost"] == ["separator"] and answer["patterns"] == [wider]
+
+    # Respelling a row of groups whose stars meet mustn't copy the row for each of them.
+    for group in ["{,/**}", "{,a/}", "{*a*,b}", "{*,a/}*x"]:
+        pattern = "*" + group * 3000 + "*"
+        answer = translate(program, pattern, "loose_glob", "loose_glob", 1, max_length=NO_LIMIT)
+        assert answer["is_exact"]

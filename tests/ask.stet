@@ -32,6 +32,7 @@ fn dialect_named(name: Str) -> Dialect {
     "prefix" => dialects.prefix
     "literal" => dialects.literal
     "caseless_glob" => Dialect(Syntax { ..dialects.path_glob.syntax, case: :ignore_ascii })
+    "loose_glob" => Dialect(Syntax { ..dialects.path_glob.syntax, globstar: :anywhere })
     "groups" => Dialect(Syntax { ..dialects.stars.syntax, alternatives: Alternatives {} })
     "substring" => Dialect(Syntax { extent: :substring })
     else => panic("the scripts only name these dialects")
