@@ -27,7 +27,7 @@
 - A reserved character that's typed bare is literal. One that's written is escaped, even in a class, unless that class has no escapes.
 - Where case is ignored, `[^a]` matches neither "a" nor "A".
 - Stars in a row are one run, unless they're a globstar. Stars on both sides of a group's edge are never read as one.
-- Stars that would meet are moved into the group, so `{*,a/}*` becomes `{*,a/*}`, or else the later one is written as `{,?*}`, whichever is shorter. A target with no way to say `?` only has the first, which is given up if it adds about 1,000 characters. The groups are then shared among patterns, or widened.
+- Stars that would meet are moved into the group, so `{*,a/}*` becomes `{*,a/*}`, or else the later one is written as `{,?*}`, whichever is shorter. A target with no way to say `?` only has the first, which is given up for a long row of such groups, or a very large one. They're then shared among patterns, or widened.
 - A translation that would nest groups over 100 deep is shared among patterns, or else widened as `alternatives`.
 - `a/**` matches "a/" but not "a". A globstar is refused if a group hides whether it's a whole segment, as in `{a,b/}**` or `{a/**,b}/c`.
 - A dialect with a globstar has to have a separator, allow runs anywhere and match whole strings.

@@ -125,4 +125,4 @@ So limit the length of patterns from strangers. Keep the limits small for them t
 | `[0-9]` 2,000 times, so that each pattern is cut | `sql_like` | 10,000 | 45 s | 1 GB |
 | 100 alternatives that start with large classes which overlap | `sql_like` | 1 | 17 s | 50 MB |
 
-The last grows with the square of the alternatives. With no limit on patterns, a long row of groups that have stars in them, such as `{*a*,b}` 100 times, can also take from seconds to minutes. With no limit on length, a target whose classes have no ranges takes 0.1 s for each class such as `[^a]`.
+The last grows with the square of the alternatives. With either limit lifted, a long row of groups that have stars in them, such as `{*a*,b}` 100 times, can also take from seconds to minutes. With no limit on length, a target whose classes have no ranges takes 0.1 s for each class such as `[^a]`.

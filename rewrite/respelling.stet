@@ -10,8 +10,8 @@ import ../tree/nodes { Node, is_equivalent, is_equivalent_in_order, spans }
 import ../tree/simplify { choice, parts_of, sequence }
 import ./halving { halves, node_count }
 
-// Multiplying out can double a tree for each group, so it stops once it has added this many nodes.
-const max_growth = 1000
+// Multiplying out can double a tree for each group, so it stops once it has copied this many nodes.
+const max_copied = 10_000
 
 // Returns none if the tree's stars don't meet, or if neither respelling can be written.
 internal fn write_respelled(node: Node, target: Dialect, max_length: Int) -> Text? {
@@ -20,15 +20,15 @@ internal fn write_respelled(node: Node, target: Dialect, max_length: Int) -> Tex
   if target.syntax.globstar is none or not stars_of(node).meet { return none }
 
   padded = write_pattern(with_padding(node, false, wildcard_chars(target)), target, max_length)
-  var room = max_growth
+  var room = max_copied
   multiplied = multiplied_out(node, target, edit room) else return padded
   text = write_pattern(multiplied, target, max_length) else return padded
   if padded is some(other) and other.size < text.size { padded } else { text }
 }
 
 // Moves the stars that meet into the group between them, where they merge: `{*,a/}*` is `{*,a/*}`.
-// Returns none once that has added more than `room` nodes.
-// allow(may-not-terminate): each call is on a part of the tree, or on fewer of its branches.
+// Returns none once that has copied more than `room` nodes.
+// allow(may-not-terminate): each call is on a part of the tree, or uses up some of the room.
 fn multiplied_out(node: Node, target: Dialect, edit room: Int) -> Node? {
   claim if result is some(same) { is_equivalent(same, node) }
 
@@ -69,9 +69,10 @@ fn without_meeting(stretch: Node, target: Dialect, edit room: Int) -> Node? {
   claim if result is some(same) { is_equivalent(same, stretch) }
 
   if not stars_of(stretch).meet { return stretch }
-  (first, second) = try halves(stretch, target)
-  room -= max(node_count(first) + node_count(second) - node_count(stretch), 0)
+  room -= node_count(stretch)
   if room < 0 { return none }
+
+  (first, second) = try halves(stretch, target)
   choice([
     try multiplied_out(first, target, edit room),
     try multiplied_out(second, target, edit room),
