@@ -97,20 +97,7 @@ proof fn none_inside(set: CharSet, separator: Char) {
     if spans(:run(set), text, from, to) {
       tally(text, to, separator) == tally(text, from, separator)
     }
-  } by {
-    stretch(text, from, to, separator)
   }
-}
-
-// The tally never falls, and stays the same just where there's no separator.
-proof fn stretch(text: [Char], from: Int, to: Int, separator: Char) {
-  require 0 <= from <= to <= text.size
-  decreases to
-  claim tally(text, from, separator) <= tally(text, to, separator)
-  claim (tally(text, from, separator) == tally(text, to, separator))
-    == every at in from..to { text[at] != separator }
-
-  if from < to { stretch(text, from, to - 1, separator) }
 }
 
 // Whether a tree matches all that has this many separators.

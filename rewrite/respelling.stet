@@ -102,9 +102,7 @@ fn with_padding(node: Node, follows_star: Bool, inside: CharSet) -> Node {
     :choice(options) => :choice(options.map(option => with_padding(option, follows_star, inside)))
     :sequence(parts) => {
       var padded = List<Node>(), so_far = Stars { at_end: follows_star }
-      for at, part in parts {
-        invariant padded.size == at and every i in 0..at { is_equivalent(padded[i], parts[i]) }
-
+      for part in parts {
         padded.push(with_padding(part, so_far.at_end, inside))
         so_far = so_far.then(stars_of(part))
       }
@@ -132,6 +130,5 @@ fn starting_in(first: CharSet, set: CharSet) -> Node {
         and spans(:run(set), text, from + 1, to))
   }
 
-  proof laws.sequence_of_two(:one(first), :run(set))
   :sequence([:one(first), :run(set)])
 }

@@ -93,10 +93,7 @@ pub proof fn same_end(parts: [Node], from: Int, end: Node) {
   require 0 <= from <= parts.size and is_equivalent(end, :sequence(parts[from..]))
   claim is_equivalent_in_order(parts[..from] + [end], parts)
 
-  prove parts == parts[..from] + parts[from..]
-
   side_by_side(parts[..from], parts[..from], [end], parts[from..])
-  side_by_side(parts[..from], parts[..from], parts[from..], [end])
 }
 
 // A sequence matches with `either` in its middle just when it does with `left` or `right` there.
