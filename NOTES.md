@@ -1,8 +1,7 @@
 # Notes
 
 ## Open questions about the spec
-- The ceilings bound the number of patterns, but not their total size. So with no limit on patterns, a filter of a few KB can still take a minute and a gigabyte (see Cost in README.md). Should there be a ceiling on the bytes in all the patterns together?
-- The ceiling of 1,000 characters is on alternatives and patterns. So a target whose classes have no ranges still gets a large class as one class that lists its members, if that fits `max_length`. Should that be widened too?
+- Does the rule that's implied before a leading exclude count toward the ceiling? It does here, as one alternative, so that 20,000 excludes can be exact beside the pattern that finds everything.
 
 ## Rules that must always hold
 1. A translation never misses a string that my pattern matches.
@@ -15,10 +14,17 @@
 8. No limit, however large, gets me more patterns than the ceiling. It's met by widening.
 9. A translation for a target that has a globstar has no stars that would meet once its groups were expanded.
 10. Each pattern that I get back is one that `parse` accepts in the target's dialect.
+11. A pattern that I'm told to leave out never matches a string that my list selects.
+12. A list's translation misses nothing that the list selects, and one marked exact finds nothing more.
+13. A list's patterns of both kinds together fit my limits and the ceiling.
+14. A list's second check accepts just the strings that it selects.
+
+Rules 3, 7, 9 and 10 hold for both kinds of a list's patterns. If any of its rules asks for U+0000, the list does.
 
 ## Other rules that a user would notice
 - Exactness comes from rewriting rules, since deciding it for every pattern takes exponential time. So a translation can be marked wider although it matches nothing extra, which only costs a needless second check.
-- The size limit counts the target patterns, and the bytes in each.
+- The size limit counts the target patterns, and the bytes in each. There's no ceiling on their total bytes.
+- The ceiling of 1,000 characters is on alternatives and patterns. So a target whose classes have no ranges gets a large class as one class that lists its members, if that fits `max_length`.
 - If the target has no pattern that's wide enough, as when it has no wildcards, the translation says to fetch everything and doesn't fail.
 - In a target that has groups but no escape or classes, a literal `,` or `}` is widened, even outside a group.
 - An escape makes any character literal, even an ordinary one. A divider or a closing mark outside a group or a class is literal.
@@ -43,3 +49,14 @@
 - Once a pattern or a dialect asks for U+0000, it isn't avoided anywhere in that translation.
 - If avoiding U+0000 makes an exact pattern too long, its longest classes are split or widened before its end is cut.
 - `simplify` returns the pattern as it is if it finds no exact spelling that's as short, both as usual and without a U+0000 that wasn't asked for.
+
+### Lists
+- The last rule that matches a string decides, and a string that none matches isn't selected. A list that starts with an exclude acts as if a rule including every string came first.
+- A list's text has a rule on each line, ending in LF, CRLF or the text's end. A leading `!` marks an exclude. Empty lines are skipped, and nothing is trimmed. The first bad line is refused.
+- Includes are widened, and share the limits as one group's alternatives would. Excludes are only narrowed or omitted, and `exclusion` is lost if one that matters wasn't sent whole.
+- Any part of an exclude that a later include may bring back isn't sent.
+- An include, or an alternative of one, that a later exclude covers isn't asked for.
+- An exclude that overlaps none of the remaining earlier includes isn't sent, and costs no exactness.
+- Covering and overlap are judged cautiously, but patterns whose literal starts or literal ends disagree are always seen to be apart.
+- The includes take their room first. Next come the excludes that fit whole, in order, and then parts of the others, earliest first.
+- The ceiling counts the alternatives of the whole list, and a rule with no group counts as one.
