@@ -3,6 +3,8 @@
 
 pub module
 
+part lists
+
 import ./rewrite/drafts { Draft }
 import ./rewrite/fitting
 import ./rewrite/losses
