@@ -27,6 +27,10 @@ pub data Limits {
 
 const pattern_ceiling = 10_000
 
+internal fn Limits.under_ceiling(self, alternatives: Int) -> Limits {
+  Limits { ..self, max_patterns: min(@max_patterns, max(pattern_ceiling, alternatives)) }
+}
+
 // Pieces often turn out to be covered by others, as `a` and `ab` are when they become prefixes. So
 // a tree is split into this many times the limit before its alternatives are merged.
 const slack = 4
@@ -54,10 +58,11 @@ pub spec fn are_true_to_trees(drafts: [Draft], target: Dialect) -> Bool {
   every each in drafts { each.is_true_to_tree(target) }
 }
 
-// `allows_nul` says whether the original pattern asked for U+0000.
+// `sources` are the dialects that the tree was read from, and `allows_nul` says whether U+0000 was
+// asked for.
 pub fn fit(
   node: Node,
-  source: Dialect,
+  sources: [Dialect],
   census: Census,
   target: Dialect,
   asked: Limits,
@@ -67,21 +72,20 @@ pub fn fit(
   claim result.size <= max(pattern_ceiling, census.alternatives)
   claim allows_nul or target.syntax.declares(nul) or every each in result { each.is_free_of_nul() }
 
-  ceiling = max(pattern_ceiling, census.alternatives)
-  limits = Limits { ..asked, max_patterns: min(asked.max_patterns, ceiling) }
+  limits = asked.under_ceiling(census.alternatives)
 
   // A ban changes what fits, so it's only imposed on a translation that turns out to need it.
-  usual = run_stages(node, source, census, target, limits, limits.max_length)
+  usual = run_stages(node, sources, census, target, limits, limits.max_length)
   has_nul = usual.any(each => each.text is some(text) and text.char_list().has(nul))
   if not has_nul or allows_nul or mentions_nul(target) { return usual }
 
   strict = without_nul(target)
-  drafts = run_stages(node, source, census, strict, limits, limits.max_length)
+  drafts = run_stages(node, sources, census, strict, limits, limits.max_length)
 
   // The search runs the stages many times, so it's only made where exactness is at stake.
   was_exact = usual.all(each => each.meaning.lost.is_empty())
   if not was_exact or not is_cut(drafts) { return drafts }
-  with_shorter_classes(node, source, census, strict, limits) else drafts
+  with_shorter_classes(node, sources, census, strict, limits) else drafts
 }
 
 fn is_cut(drafts: [Draft]) -> Bool { drafts.any(each => each.meaning.lost.has(:length)) }
@@ -89,7 +93,7 @@ fn is_cut(drafts: [Draft]) -> Bool { drafts.any(each => each.meaning.lost.has(:l
 // Finds the longest that classes can be and still leave room for the rest of the pattern.
 fn with_shorter_classes(
   node: Node,
-  source: Dialect,
+  sources: [Dialect],
   census: Census,
   target: Dialect,
   limits: Limits,
@@ -101,7 +105,7 @@ fn with_shorter_classes(
   var best: List<Draft>? = none, fitting = 0, too_long: Int = limits.max_length
   while too_long - fitting > 1 {
     length = (fitting + too_long) / 2
-    drafts = run_stages(node, source, census, target, limits, length)
+    drafts = run_stages(node, sources, census, target, limits, length)
     if is_cut(drafts) { too_long = length } else { (best, fitting) = (drafts, length) }
   }
 
@@ -110,7 +114,7 @@ fn with_shorter_classes(
 
 fn run_stages(
   node: Node,
-  source: Dialect,
+  sources: [Dialect],
   census: Census,
   target: Dialect,
   limits: Limits,
@@ -128,7 +132,15 @@ fn run_stages(
 
   // A character that's spelled out takes at least a byte. Small limits aren't worth the saving.
   max_spelled = max(total_bytes(limits), total_bytes(Limits {}))
-  lowering = Lowering { source, census, target, max_class_length, max_options: budget, max_spelled }
+  lowering = Lowering {
+    sources,
+    census,
+    target,
+    max_class_length,
+    max_options: budget,
+    max_spelled,
+  }
+
   lowered = lowering.lower(:sequence(run_outward(parts_of(node), target)))
   placed = lowered.then(place_runs(align_globstars(lowered.node, target), target))
   whole = placed.then(trimmed(placed.node, target, limits.max_length))

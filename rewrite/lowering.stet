@@ -9,7 +9,7 @@ import ../tree/nodes { Node, covers, is_equivalent }
 import ./losses { Loss, Rewrite, any_of, are_faithful, blurred, in_order, widened }
 
 internal data Lowering {
-  source: read Dialect,
+  sources: [Dialect],
   census: read Census,
   target: read Dialect,
   max_class_length: Int,
@@ -194,13 +194,14 @@ fn Lowering.can_spell(self, set: CharSet) -> Bool {
   spell_set(set, @target, @max_class_length) is not none
 }
 
-// The feature of the source that a set stands for.
+// The feature of a source that a set stands for.
 fn Lowering.feature_of(self, set: CharSet) -> Loss {
-  if set.has_all(wildcard_chars(@source)) {
+  if @sources.any(source => set.has_all(wildcard_chars(source))) {
     return if @can_spell(wildcard_chars(@target)) { :separator } else { :any_char }
   }
 
   first = set.first() else panic("a simplified tree has no empty sets")
   if cases_of(first, @target.syntax.case) == set { return :literal }
-  if cases_of(first, @source.syntax.case) == set { :letter_case } else { :class }
+  is_letter = @sources.any(source => cases_of(first, source.syntax.case) == set)
+  if is_letter { :letter_case } else { :class }
 }

@@ -6,9 +6,14 @@ import ../tree/sketch { parts, tree, trees }
 
 fn lower(text: Str, source: Dialect, target: Dialect, max_options: Int = 2) -> Rewrite {
   census = take_census(text, source)
-  Lowering { source, census, target, max_class_length: 100, max_options, max_spelled: 4 }.lower(
-    read_pattern(text, source)
-  )
+  Lowering {
+    sources: [source],
+    census,
+    target,
+    max_class_length: 100,
+    max_options,
+    max_spelled: 4,
+  }.lower(read_pattern(text, source))
 }
 
 fn exact(options: [Str]) -> Rewrite { Rewrite { node: :choice(trees(options)) } }
@@ -51,7 +56,7 @@ test "a large class isn't shared among classes that have one member each" {
   (text, source) = ("[{Text.from_chars(members)}]", sqlite_glob)
   (census, target) = (take_census(text, source), without_nul(source))
   lowering = Lowering {
-    source,
+    sources: [source],
     census,
     target,
     max_class_length: 5,

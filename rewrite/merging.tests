@@ -7,7 +7,7 @@ import ./losses { Loss }
 fn limit(text: Str, budget: Int) -> (Text, List<Loss>) {
   census = take_census(text, path_glob)
   lowering = Lowering {
-    source: path_glob,
+    sources: [path_glob],
     census,
     target: path_glob,
     max_class_length: 100,
