@@ -70,3 +70,78 @@ pub fn parse_list(text: Str, source: Dialect) -> RuleList fails ListError {
 
   RuleList { rules }
 }
+
+// What to ask the target for: `(A OR B) AND NOT (C OR D)`.
+pub data ListFilter { find: Filter, leave_out: List<Text> }
+
+spec fn ListFilter.finds(self, text: [Char], target: Dialect) -> Bool {
+  @find.finds(text, target) and not @leaves_out(text, target)
+}
+
+spec fn ListFilter.leaves_out(self, text: [Char], target: Dialect) -> Bool {
+  any pattern in @leave_out { accepts(pattern.chars.remaining(), target.syntax, text) }
+}
+
+pub type ListTranslation =
+  // The filter finds just what the list selects.
+  | exact(ListFilter)
+  // The filter may find more, so put what it finds through `RuleList.matches`.
+  | wider(ListFilter, List<Loss>)
+
+pub fn ListTranslation.filter(self) -> read ListFilter {
+  match self {
+    :exact(filter) | :wider(filter, _) => filter
+  }
+}
+
+pub fn ListTranslation.needs_second_check(self) -> Bool {
+  claim result == (self is not :exact(_))
+
+  self is :wider(_, _)
+}
+
+// Rewrites the list for the target. Includes may be widened, and excludes narrowed or omitted.
+pub fn RuleList.translate(self, target: Dialect, limits: Limits = Limits {}) -> ListTranslation {
+  claim every text: List<Char> {
+    if @wants(text) { result.filter().finds(text, target) }
+  }
+
+  claim if result is :exact(filter) {
+    every text: List<Char> { filter.finds(text, target) == @wants(text) }
+  }
+
+  claim if result is :wider(_, lost) { lost.size > 0 }
+
+  trees = @trees()
+  allows_nul = @rules.any(rule => rule.pattern().allows_nul)
+  drafts = including.fit_includes(trees, @alternatives(), target, limits, allows_nul)
+
+  var lost = losses.lost_by(drafts.map(draft => draft.meaning))
+  if trees.any(tree => not tree.is_include) { lost.push(:exclusion) }
+  filter = ListFilter { find: filter_of(drafts), leave_out: [] }
+  if lost.is_empty() { :exact(filter) } else { :wider(filter, lost) }
+}
+
+// What the ceiling counts. The rule that's implied before a leading exclude is one.
+fn RuleList.alternatives(self) -> Int {
+  typed = @rules.sum(rule => max(rule.pattern().census.alternatives, 1))
+  if @starts_with_exclude() { typed + 1 } else { typed }
+}
+
+fn RuleList.trees(self) -> List<RuleTree> {
+  claim every text: List<Char> { selects(result, text) == @wants(text) }
+
+  var trees = List<RuleTree>()
+  if @rules.first() is some(:exclude(Pattern { source, .. })) {
+    trees.push(RuleTree { is_include: true, node: :run(CharSet.full()), source, census: Census {} })
+  }
+
+  for at, rule in @rules {
+    invariant every text: List<Char> { selects(trees, text) == @wants_by(at, text) }
+
+    Pattern { node, source, census, .. } = rule.pattern()
+    trees.push(RuleTree { is_include: rule is :include(_), node, source, census })
+  }
+
+  trees
+}

@@ -7,7 +7,9 @@ part lists
 
 import ./rewrite/drafts { Draft }
 import ./rewrite/fitting
+import ./rewrite/including
 import ./rewrite/losses
+import ./rewrite/rules { RuleTree, selects }
 import ./syntax/census { Census, take_census }
 import ./syntax/dialect
 import ./syntax/laws { stands_for }
@@ -17,7 +19,7 @@ import ./syntax/reading
 import ./syntax/tokens
 import ./tree/chars { CharSet, nul }
 import ./tree/matching
-import ./tree/nodes { Node, covers, spans }
+import ./tree/nodes { Node, covers, spans, takes }
 
 pub type Dialect = dialect.Dialect
 pub type DialectError = dialect.DialectError

@@ -17,6 +17,7 @@ pub table Loss      | explanation: Str {
   wildcard_position | "the target's wildcards can't go just where the pattern's are"
   alternatives      | "alternatives were merged to fit the limits"
   length            | "a pattern was cut short to fit the length limit"
+  exclusion         | "an exclude couldn't be sent whole"
 }
 
 pub data Rewrite { node: Node, lost: List<Loss> = [] }

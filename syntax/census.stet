@@ -10,13 +10,13 @@ const class_ceiling = 1000
 
 pub data Census {
   // In all of the groups together.
-  alternatives: Int,
+  alternatives: Int = 0,
   // What each class or wildcard that's over the ceiling matches.
-  large_sets: Set<CharSet>,
+  large_sets: Set<CharSet> = Set(),
 }
 
 pub fn take_census(text: Str, dialect: Dialect) -> Census fails PatternError {
-  var census = Census { alternatives: 0, large_sets: Set() }
+  var census = Census {}
   for token in tokenize(text, dialect) {
     match token.kind {
       :open | :divider => census.alternatives += 1

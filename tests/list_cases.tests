@@ -1,9 +1,12 @@
 // Examples of lists, as a user would write them.
 
-import wildcards { ListError, PatternError, RuleList, parse, parse_list }
-import wildcards/dialects
+import wildcards {
+  Classes, Dialect, Syntax, Limits, ListError, ListFilter, ListTranslation, Loss, PatternError,
+  RuleList, parse, parse_list,
+}
+import wildcards/dialects { literal, path_glob, sql_like, sqlite_glob, sqlite_like }
 
-fn globs(lines: [Str]) -> RuleList { parse_list(lines.join("\n"), dialects.path_glob) }
+fn globs(lines: [Str]) -> RuleList { parse_list(lines.join("\n"), path_glob) }
 
 test "the last rule that matches decides" {
   list = globs(["logs/**", "!**/*.gz", "!logs/tmp/**", "logs/2026/keep.gz"])
@@ -20,22 +23,16 @@ test "a list that starts with an exclude selects the rest" {
 expect not globs([]).matches(each("", "a"))
 
 test "each rule matches by its own dialect" {
-  list = RuleList([
-    :include(parse("src/", dialects.prefix)),
-    :exclude(parse("%.tmp", dialects.sqlite_like)),
-  ])
+  list = RuleList([:include(parse("src/", dialects.prefix)), :exclude(parse("%.tmp", sqlite_like))])
 
   expect list.matches("src/a.c")
   expect not list.matches(each("src/a.TMP", "SRC/a.c"))
 }
 
 test "the first bad line is refused, with its pattern's problem and position" {
-  expect parse(`a{b`, dialects.path_glob) fails PatternError {
-    problem: :unclosed_group,
-    position: 1,
-  }
+  expect parse(`a{b`, path_glob) fails PatternError { problem: :unclosed_group, position: 1 }
 
-  expect parse_list("*.c\r\n\r\n!a\{b\n" + each("", "["), dialects.path_glob) fails ListError {
+  expect parse_list("*.c\r\n\r\n!a\{b\n" + each("", "["), path_glob) fails ListError {
     line: 3,
     problem: :unclosed_group,
     position: 1,
@@ -53,9 +50,50 @@ test "only a line's first `!` marks an exclude" {
 }
 
 test "empty lines are skipped, and nothing is trimmed" {
-  list = parse_list("\n\r\n a \r\n#b\r\r\nc\rd\n \ne\r", dialects.path_glob)
+  list = parse_list("\n\r\n a \r\n#b\r\r\nc\rd\n \ne\r", path_glob)
   expect list.matches(each(" a ", "#b\r", "c\rd", " ", "e\r"))
   expect not list.matches(each("", "a", "#b", "c", "e"))
   expect globs(["\u{feff}a"]).matches("\u{feff}a") and not globs(["\u{feff}a"]).matches("a")
   expect globs(["", "!a"]).matches("b")
+}
+
+fn exact(take find: List<Text>, take leave_out: List<Text>) -> ListTranslation {
+  :exact(ListFilter { find: :any_of(find), leave_out })
+}
+
+fn wider(
+  take find: List<Text>,
+  take leave_out: List<Text>,
+  take lost: List<Loss> = [:exclusion],
+) -> ListTranslation {
+  :wider(ListFilter { find: :any_of(find), leave_out }, lost)
+}
+
+fn room_for(max_patterns: Int) -> Limits { Limits { max_patterns } }
+
+expect globs([]).translate(each(sql_like, literal)) == exact([], [])
+
+test "includes share the limits" {
+  list = globs(["src/**", "lib/**", "src/gen/**"])
+  expect list.translate(sql_like) == exact(["src/%", "lib/%"], [])
+  expect list.translate(sql_like, room_for(1)) == wider(["___/%"], [], [:alternatives])
+  expect list.translate(path_glob, room_for(1)) == exact([`{src/**,lib/**}`], [])
+}
+
+test "an include's losses are named by its own dialect" {
+  list = RuleList([:include(parse("1?", path_glob)), :include(parse("a%", sqlite_like))])
+  expect list.translate(sql_like) == wider(["1_", "A%", "a%"], [], [:separator])
+  expect list.translate(sql_like, room_for(1)) is :wider(_, lost) and not lost.has(:class)
+}
+
+test "an exclude isn't widened" {
+  expect globs(["!*.tmp"]).translate(sql_like) == wider(["%"], [])
+}
+
+test "a list asks for U+0000 if any of its rules does" {
+  no_negators = Dialect(Syntax { any_char: '?', classes: Classes { negators: "" } })
+  class = "[^\u{2}-\u{10ffff}]"
+  expect parse_list(class, sqlite_glob).translate(no_negators) == wider(["?"], [], [:class])
+  expect parse_list("{class}\n!ab\u{0}", sqlite_glob).translate(no_negators).filter().find
+    == :any_of(["[\u{0}\u{1}]"])
 }

@@ -191,3 +191,12 @@ pub fn text_near(edit rng: Rng, pattern: Model) -> Text {
 
   if rng.chance(0.15) { text + some_chars(edit rng) } else { text }
 }
+
+// A valid path glob, from so few names that two often overlap.
+pub fn some_path(edit rng: Rng) -> Text {
+  names = ["a", "b", "ab", "*", "*b", "?", "[ab]", `{a,b}`, `{a,ba,*a}`, `{ab,b/a}`]
+  segments = List.filled_by(rng.below(2) + 1, _ => pick(edit rng, names))
+  pick(edit rng, ["", "", "**/"])
+    + segments.join(pick(edit rng, ["/", "/", "/**/"]))
+    + pick(edit rng, ["", "/**"])
+}

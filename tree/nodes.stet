@@ -40,6 +40,9 @@ pub spec fn any_spans(options: [Node], text: [Char], from: Int, to: Int) -> Bool
   any option in options { spans(option, text, from, to) }
 }
 
+// Whether a node matches the whole of a text.
+pub spec fn takes(node: Node, text: [Char]) -> Bool { spans(node, text, 0, text.size) }
+
 // Whether `wide` matches all that `narrow` does.
 pub spec fn covers(wide: Node, narrow: Node) -> Bool {
   every text: List<Char>, from: Int, to: Int {
