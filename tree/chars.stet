@@ -156,6 +156,22 @@ pub fn CharSet.has_all(self, other: CharSet) -> Bool {
   other.spans.all(span => @has_span(span))
 }
 
+// Whether two sets have a member in common.
+pub fn CharSet.meets(self, other: CharSet) -> Bool {
+  claim if not result {
+    every char: Char { not (@holds(char) and other.holds(char)) }
+  }
+
+  other.spans.any(span => @meets_span(span))
+}
+
+fn CharSet.meets_span(self, wanted: Span) -> Bool {
+  claim result == any span in @spans { span.first <= wanted.last and wanted.first <= span.last }
+
+  at = @spans.partition_point(span => span.last < wanted.first)
+  at < @spans.size and @spans[at].first <= wanted.last
+}
+
 pub fn CharSet.is_empty(self) -> Bool {
   claim if result {
     every char: Char { not @holds(char) }

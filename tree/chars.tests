@@ -24,3 +24,9 @@ test "sets obey the laws of sets" (a: List<(Probe, Probe)>, b: List<(Probe, Prob
   expect left.union(left.complement()).is_full()
   expect left.has_all(right) == right.without(left).is_empty()
 }
+
+test "sets meet just when they share a member" (first: List<u8>, second: List<u8>) {
+  a = CharSet.union_of(first.map(byte => CharSet.single(Char(byte))))
+  b = CharSet.union_of(second.map(byte => CharSet.single(Char(byte))))
+  expect a.meets(b) == first.any(byte => second.has(byte))
+}
