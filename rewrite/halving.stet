@@ -7,20 +7,35 @@ import ../tree/simplify { parts_of, sequence }
 
 // Returns two trees that each have half of one choice's options, or none if there's no choice.
 internal fn halves(node: Node, target: Dialect) -> (Node, Node)? {
-  claim if result is some((first, second)) {
-    every text: List<Char>, from: Int, to: Int {
-      spans(node, text, from, to) == (spans(first, text, from, to) or spans(second, text, from, to))
-    }
-  }
+  claim if result is some(both) { are_halves(both, node) }
 
   parts = parts_of(node)
   at = try choice_to_split(parts, target)
   :choice(options) = parts[at] else return none
-  (front, back) = (parts[..at], parts[at + 1..])
-  (left, right) = (regrouped(options[..options.size / 2]), regrouped(options[options.size / 2..]))
+  split_at(parts, at, halves_of_choice(options))
+}
 
-  proof laws.distributes(front, parts[at], [left], [right], back)
-  (sequence(front + [left] + back), sequence(front + [right] + back))
+internal spec fn are_halves(both: (Node, Node), node: Node) -> Bool {
+  every text: List<Char>, from: Int, to: Int {
+    spans(node, text, from, to) == (spans(both.0, text, from, to) or spans(both.1, text, from, to))
+  }
+}
+
+internal fn halves_of_choice(options: [Node]) -> (Node, Node) {
+  claim are_halves(result, :choice(options))
+
+  (regrouped(options[..options.size / 2]), regrouped(options[options.size / 2..]))
+}
+
+// Puts each half of one part in that part's place.
+internal fn split_at(parts: [Node], at: Int, both: (Node, Node)) -> (Node, Node) {
+  require 0 <= at < parts.size
+  proved require are_halves(both, parts[at])
+  claim are_halves(result, :sequence(parts))
+
+  (front, back) = (parts[..at], parts[at + 1..])
+  proof laws.distributes(front, parts[at], [both.0], [both.1], back)
+  (sequence(front + [both.0] + back), sequence(front + [both.1] + back))
 }
 
 // With groups, splitting the largest choice saves the most. Without them every choice has to go,

@@ -58,7 +58,7 @@ fn Lowering.lower_segments(self, separator: Char, edit spelled: Int) -> Rewrite 
   @lower_node(without_globstar(separator), edit spelled)
 }
 
-fn without_globstar(separator: Char) -> Node {
+internal fn without_globstar(separator: Char) -> Node {
   claim is_equivalent(result, :segments(separator))
 
   (anything, end) = (Node.run(CharSet.full()), Node.one(CharSet.single(separator)))

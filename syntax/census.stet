@@ -1,8 +1,9 @@
-// What the ceilings on a translation need to know about a pattern as it was typed. Its tree can't
-// tell, since that has been simplified.
+// What a translation needs to know about a pattern as it was typed. Its tree can't tell, since that
+// has been simplified.
 
-import ../tree/chars { CharSet }
+import ../tree/chars { CharSet, most_cases }
 import ./dialect { Dialect }
+import ./letter_case { Case, cases_of }
 import ./tokens { PatternError, tokenize }
 
 // A class or a wildcard that matches more characters than this is never spelled out.
@@ -13,6 +14,8 @@ pub data Census {
   alternatives: Int = 0,
   // What each class or wildcard that's over the ceiling matches.
   large_sets: Set<CharSet> = Set(),
+  // And what each of the others does.
+  small_sets: Set<CharSet> = Set(),
 }
 
 pub fn take_census(text: Str, dialect: Dialect) -> Census fails PatternError {
@@ -21,6 +24,7 @@ pub fn take_census(text: Str, dialect: Dialect) -> Census fails PatternError {
     match token.kind {
       :open | :divider => census.alternatives += 1
       :set(set) if set.count() > class_ceiling => _ = census.large_sets.add(set)
+      :set(set) => _ = census.small_sets.add(set)
       else => {}
     }
   }
@@ -33,4 +37,16 @@ pub fn take_census(text: Str, dialect: Dialect) -> Census fails PatternError {
 pub fn Census.is_too_large(self, set: CharSet) -> Bool {
   set.count() > class_ceiling
     and (set.is_full() or @large_sets.has(set) or @large_sets.any(large => set.has_all(large)))
+}
+
+// The characters, classes and wildcards that a group gathered into one set. It's none for a set
+// that was typed as one of those.
+pub fn Census.gathered_into(self, set: CharSet, case: Case) -> List<CharSet>? {
+  if @alternatives < 2 or cases_of(try set.first(), case) == set { return none }
+  if @small_sets.has(set) or @large_sets.has(set) { return none }
+
+  classes = (@small_sets.keys() + @large_sets.keys()).filter(class => set.has_all(class))
+  loose = set.without(CharSet.union_of(classes))
+  if loose.count() > most_cases * @alternatives { return none }
+  classes + Set.of(loose.members().map(char => cases_of(char, case))).keys()
 }

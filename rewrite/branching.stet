@@ -1,0 +1,105 @@
+// Takes a rule's tree apart at its alternatives, so that they can be compared with other rules'.
+
+import ../tree/chars { CharSet }
+import ../tree/edges { Edges, edges_of }
+import ../tree/nodes { Node, takes }
+import ../tree/simplify { parts_of }
+import ./halving { are_halves, halves_of_choice, node_count, split_at }
+import ./lowering { without_globstar }
+import ./rules { RuleTree }
+
+// One way to pick an option from each choice, or from the first few if there are too many ways.
+internal type Branch { pub readonly node: Node, pub readonly edges: Edges }
+  claim every text: List<Char> {
+    if takes(@node, text) { @edges.allow(text) }
+  }
+
+internal type Branches = List<Frozen<Branch>>
+
+internal spec fn any_takes(branches: [Frozen<Branch>], text: [Char]) -> Bool {
+  any branch in branches { takes(branch.node, text) }
+}
+
+// Groups in a row multiply, so splitting stops once the pieces come to about this many nodes.
+internal fn room_to_split(node: Node) -> Int { 100_000 + 100 * node_count(node) }
+
+// `node` is the rule's tree, or some of it.
+internal fn branches_of(node: Node, rule: RuleTree) -> Branches {
+  claim every text: List<Char> { any_takes(result, text) == takes(node, text) }
+
+  var branches = Branches()
+  add_branches(edit branches, node, rule, room_to_split(node))
+  branches
+}
+
+fn add_branches(edit branches: Branches, node: Node, rule: RuleTree, room: Int) {
+  decreases room
+  claim every text: List<Char> {
+    any_takes(branches, text) == (any_takes(old branches, text) or takes(node, text))
+  }
+
+  if node is :choice([]) { return }
+  var both = typed_halves(node, rule, room)
+  if both is none {
+    branches.push(Frozen.of(Branch { node, edges: edges_of(node) }))
+
+    // `includes` only sees that `**/a` covers `a` or `b/a` once that's spelled out too.
+    both = globstar_halves(node, room)
+  }
+
+  (first, second) = both else return
+  add_branches(edit branches, first, rule, room / 2)
+  add_branches(edit branches, second, rule, room / 2)
+}
+
+// Splits a tree at the first of the rule's groups, even one that has been gathered into a set.
+internal fn typed_halves(node: Node, rule: RuleTree, room: Int) -> (Node, Node)? {
+  claim if result is some(both) { room > 0 and are_halves(both, node) }
+
+  if room <= 0 or node_count(node) > room { return none }
+  parts = parts_of(node)
+  for at, part in parts {
+    both = match part {
+      :choice(options) if options.size > 1 => halves_of_choice(options)
+      :one(set) => halves_of_set(set, rule) else continue
+      else => continue
+    }
+
+    return split_at(parts, at, both)
+  }
+
+  none
+}
+
+fn halves_of_set(set: CharSet, rule: RuleTree) -> (Node, Node)? {
+  claim if result is some(both) { are_halves(both, :one(set)) }
+
+  sets = try rule.census.gathered_into(set, rule.source.syntax.case)
+  (left, right) = (CharSet.union_of(sets[..sets.size / 2]), CharSet.union_of(sets[sets.size / 2..]))
+  if left.is_empty() or left.union(right) != set { return none }
+  (:one(left), :one(right))
+}
+
+fn globstar_halves(node: Node, room: Int) -> (Node, Node)? {
+  claim if result is some(both) { room > 0 and are_halves(both, node) }
+
+  if room <= 0 or node_count(node) > room { return none }
+  parts = parts_of(node)
+  at = try parts.find_where(part => part is :segments(_))
+  :segments(separator) = parts[at] else return none
+  :choice(options) = without_globstar(separator) else return none
+  split_at(parts, at, halves_of_choice(options))
+}
+
+// The branches that a tree may have a match in common with.
+internal fn near(branches: [Frozen<Branch>], node: Node) -> Branches {
+  claim every text: List<Char> {
+    if takes(node, text) { any_takes(result, text) == any_takes(branches, text) }
+  }
+
+  claim every branch in result { branches.has(branch) }
+
+  if branches.is_empty() { return [] }
+  edges = edges_of(node)
+  branches.filter(branch => not branch.edges.are_apart_from(edges))
+}

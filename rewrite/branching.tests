@@ -1,0 +1,28 @@
+import ../dialects { path_glob }
+import ../syntax/census { take_census }
+import ../syntax/dialect { Dialect, Syntax }
+import ../syntax/reading { read_pattern }
+import ../syntax/writing { write_pattern }
+
+fn branches(text: Str, source: Dialect = path_glob) -> Text {
+  (node, census) = (read_pattern(text, source), take_census(text, source))
+  branches_of(node, RuleTree { is_include: true, node, source, census })
+    .map(branch => write_pattern(branch.node, source, 100) else "?")
+    .join(" ")
+}
+
+test branches {
+  `{ab,cd}/{x*,y*}` => "ab/x* ab/y* cd/x* cd/y*"
+  `{ab,c{de,f}}`    => "ab cf cde"
+  `{a,b,[x-z]}/**`  => "[x-z]/** a/** b/**"
+  `[ab]{1,2}`       => "[ab]1 [ab]2"
+  `{?,/}`           => "? /"
+  "**/a"            => "**/a a **/*/a"
+  "a[/]"            => ""
+}
+
+expect branches(`{a,B}c`, Dialect(Syntax { ..path_glob.syntax, case: :ignore_ascii })) == "ac bc"
+
+test "2^100 branches are never listed" {
+  expect branches(`{ab,cd}`.repeat(100)).split(' ').count() < 1000
+}
