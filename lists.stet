@@ -112,9 +112,8 @@ pub fn RuleList.translate(self, target: Dialect, limits: Limits = Limits {}) -> 
 
   claim if result is :wider(_, lost) { lost.size > 0 }
 
-  trees = @trees()
   allows_nul = @rules.any(rule => rule.pattern().allows_nul)
-  drafts = including.fit_includes(trees, @alternatives(), target, limits, allows_nul)
+  (trees, drafts) = including.fit_includes(@trees(), @alternatives(), target, limits, allows_nul)
 
   var lost = losses.lost_by(drafts.map(draft => draft.meaning))
   if trees.any(tree => not tree.is_include) { lost.push(:exclusion) }

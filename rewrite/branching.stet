@@ -103,3 +103,33 @@ internal fn near(branches: [Frozen<Branch>], node: Node) -> Branches {
   edges = edges_of(node)
   branches.filter(branch => not branch.edges.are_apart_from(edges))
 }
+
+// The branches of each rule of one kind. A rule of the other kind gets none.
+internal fn branches_by_rule(rules: [RuleTree], is_include: Bool) -> List<Branches> {
+  claim result.size == rules.size and every at, rule in rules {
+    every text: List<Char> {
+      any_takes(result[at], text) == (rule.is_include == is_include and takes(rule.node, text))
+    }
+  }
+
+  rules.map(rule => if rule.is_include == is_include { branches_of(rule.node, rule) } else { [] })
+}
+
+// Like `near`, for the branches of several rules.
+internal fn near_in(by_rule: [Branches], node: Node) -> Branches {
+  claim every text: List<Char> {
+    if takes(node, text) {
+      any_takes(result, text) == any branches in by_rule { any_takes(branches, text) }
+    }
+  }
+
+  edges = edges_of(node)
+  var found = Branches()
+  for branches in by_rule {
+    for branch in branches {
+      if not branch.edges.are_apart_from(edges) { found.push(branch) }
+    }
+  }
+
+  found
+}

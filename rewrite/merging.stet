@@ -123,7 +123,7 @@ fn merge_two(first: Node, second: Node, target: Dialect) -> Rewrite {
   Rewrite { node: sequence(front + [middle.node] + back), lost: middle.lost }
 }
 
-fn common_start(a: [Node], b: [Node]) -> Size {
+internal fn common_start(a: [Node], b: [Node]) -> Size {
   claim result <= min(a.size, b.size) and a[..result] == b[..result]
 
   var size: Size = 0

@@ -97,3 +97,31 @@ test "a list asks for U+0000 if any of its rules does" {
   expect parse_list("{class}\n!ab\u{0}", sqlite_glob).translate(no_negators).filter().find
     == :any_of(["[\u{0}\u{1}]"])
 }
+
+fn to_find(lines: [Str], target: Dialect, limits: Limits = Limits {}) -> List<Text> {
+  :any_of(patterns) = globs(lines).translate(target, limits).filter().find else panic("no patterns")
+  patterns
+}
+
+test "an include that a later exclude covers isn't asked for" {
+  expect to_find(["src/**", "test/a/*.c", "!test/**"], sql_like) == ["src/%"]
+  expect to_find(["src/**", "test/**", `!{docs,test}/**`], sql_like) == ["src/%"]
+  expect to_find(["src/**", "build/a", "x/build/**", "!**/build/**"], sql_like) == ["src/%"]
+  expect to_find(["src/**", "!test/**", "test/a"], sql_like) == ["src/%", "test/a"]
+}
+
+test "nor is an alternative of one" {
+  expect to_find([`{app,lib,test}/**`, "!test/**"], path_glob) == [`{app,lib}/**`]
+  expect to_find([`{a,b,c}/**`, "!b/**"], sqlite_glob) == ["[ac]/*"]
+  expect to_find([`{src,lib}/**/*.{c,h,tmp}`, "!**/*.tmp"], sqlite_glob)
+    == ["src/*.[ch]", "lib/*.[ch]"]
+  expect to_find([`{src,lib}/{a,bc}`, "!lib/a"], sql_like) == ["src/a", "src/bc", "lib/bc"]
+}
+
+expect to_find(["log-[0-9][0-9]", "!log-20"], sqlite_glob) == ["log-[0-9][0-9]"]
+
+test "an include isn't widened to do without one way of combining its groups" {
+  glob = `{ab,cd}{ef,gh}{ij,kl}`
+  expect to_find([glob, "!abefij"], path_glob, Limits { max_patterns: 1, max_length: glob.size })
+    == [glob]
+}

@@ -1,0 +1,72 @@
+// Drops some of a rule's alternatives, by how they compare with the branches of other rules.
+
+import ../tree/inclusion { includes }
+import ../tree/laws
+import ../tree/nodes { Node, takes }
+import ../tree/simplify { choice_with_class, parts_of, sequence }
+import ./branching { Branch, any_takes, near, room_to_split, typed_halves }
+import ./halving { are_halves }
+import ./merging { common_start }
+import ./rules { RuleTree }
+
+// Whether to keep an alternative that one of the branches covers, one that's apart from them all,
+// and one that may be neither.
+internal table Sieve | keeps_covered: Bool | keeps_apart: Bool | keeps_unsure: Bool {
+  not_covered        | false               | true              | true
+}
+
+spec fn Sieve.sifts(self, kept: Node, node: Node, others: [Frozen<Branch>]) -> Bool {
+  every text: List<Char> {
+    is_wanted = takes(node, text)
+      and if any_takes(others, text) { @keeps_covered } else { @keeps_apart }
+    if @keeps_unsure {
+      (not is_wanted or takes(kept, text)) and (not takes(kept, text) or takes(node, text))
+    } else {
+      not takes(kept, text) or is_wanted
+    }
+  }
+}
+
+// `node` is the rule's tree, or some of it. It comes back just as it was if nothing is dropped.
+internal fn sifted(node: Node, rule: RuleTree, others: [Frozen<Branch>], sieve: Sieve) -> Node {
+  claim sieve.sifts(result, node, others)
+
+  sift(node, rule, others, sieve, room_to_split(node))
+}
+
+fn sift(node: Node, rule: RuleTree, others: [Frozen<Branch>], sieve: Sieve, room: Int) -> Node {
+  decreases room
+  claim sieve.sifts(result, node, others)
+
+  rivals = near(others, node)
+  if rivals.is_empty() { return kept_if(sieve.keeps_apart, node) }
+  if rivals.any(rival => includes(rival.node, node)) { return kept_if(sieve.keeps_covered, node) }
+
+  (first, second) = typed_halves(node, rule, room) else return kept_if(sieve.keeps_unsure, node)
+  left = sift(first, rule, rivals, sieve, room / 2)
+  right = sift(second, rule, rivals, sieve, room / 2)
+  if left == first and right == second { node } else { rejoined(left, right) }
+}
+
+fn kept_if(is_kept: Bool, node: Node) -> Node {
+  if is_kept { node } else { :choice([]) }
+}
+
+// Says what the halves start and end with only once, so `a/x` and `bc/x` are `{a,bc}/x` again.
+fn rejoined(first: Node, second: Node) -> Node {
+  claim are_halves((first, second), result)
+
+  if first is :choice([]) { return second }
+  if second is :choice([]) { return first }
+
+  (a, b) = (parts_of(first), parts_of(second))
+  start = common_start(a, b)
+  end = common_start(a[start..].reversed(), b[start..].reversed())
+  (front, back) = (a[..start], a[a.size - end..])
+  (left, right) = (a[start..a.size - end], b[start..b.size - end])
+  either = choice_with_class([sequence(left), sequence(right)])
+
+  prove a == front + left + back and b == front + right + back
+  proof laws.distributes(front, either, left, right, back)
+  sequence(front + [either] + back)
+}
