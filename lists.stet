@@ -82,6 +82,10 @@ spec fn ListFilter.leaves_out(self, text: [Char], target: Dialect) -> Bool {
   any pattern in @leave_out { accepts(pattern.chars.remaining(), target.syntax, text) }
 }
 
+fn Filter.patterns(self) -> [Text] {
+  if self is :any_of(patterns) { patterns } else { [] }
+}
+
 pub type ListTranslation =
   // The filter finds just what the list selects.
   | exact(ListFilter)
@@ -100,8 +104,14 @@ pub fn ListTranslation.needs_second_check(self) -> Bool {
   self is :wider(_, _)
 }
 
-// Rewrites the list for the target. Includes may be widened, and excludes narrowed or omitted.
-pub fn RuleList.translate(self, target: Dialect, limits: Limits = Limits {}) -> ListTranslation {
+// Rewrites the list for the target. Includes may be widened, and excludes narrowed or omitted. A
+// target that can't exclude gets nothing to leave out.
+pub fn RuleList.translate(
+  self,
+  target: Dialect,
+  limits: Limits = Limits {},
+  can_exclude: Bool = true,
+) -> ListTranslation {
   claim every text: List<Char> {
     if @wants(text) { result.filter().finds(text, target) }
   }
@@ -111,13 +121,19 @@ pub fn RuleList.translate(self, target: Dialect, limits: Limits = Limits {}) -> 
   }
 
   claim if result is :wider(_, lost) { lost.size > 0 }
+  claim can_exclude or result.filter().leave_out.size == 0
 
-  allows_nul = @rules.any(rule => rule.pattern().allows_nul)
-  (trees, drafts) = including.fit_includes(@trees(), @alternatives(), target, limits, allows_nul)
+  (alternatives, allows_nul) = (@alternatives(), @rules.any(rule => rule.pattern().allows_nul))
+  (trees, drafts) = including.fit_includes(@trees(), alternatives, target, limits, allows_nul)
+  find = filter_of(drafts)
+
+  spare = limits.under_ceiling(alternatives).max_patterns - find.patterns().size
+  room = if can_exclude { spare } else { 0 }
+  exclusions = excluding.fit_excludes(trees, target, room, limits.max_length, allows_nul)
 
   var lost = losses.lost_by(drafts.map(draft => draft.meaning))
-  if trees.any(tree => not tree.is_include) { lost.push(:exclusion) }
-  filter = ListFilter { find: filter_of(drafts), leave_out: [] }
+  if not exclusions.are_complete { lost.push(:exclusion) }
+  filter = ListFilter { find, leave_out: exclusions.patterns }
   if lost.is_empty() { :exact(filter) } else { :wider(filter, lost) }
 }
 

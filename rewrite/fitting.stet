@@ -27,7 +27,7 @@ pub data Limits {
 
 const pattern_ceiling = 10_000
 
-internal fn Limits.under_ceiling(self, alternatives: Int) -> Limits {
+pub fn Limits.under_ceiling(self, alternatives: Int) -> Limits {
   Limits { ..self, max_patterns: min(@max_patterns, max(pattern_ceiling, alternatives)) }
 }
 

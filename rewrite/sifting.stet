@@ -13,6 +13,8 @@ import ./rules { RuleTree }
 // and one that may be neither.
 internal table Sieve | keeps_covered: Bool | keeps_apart: Bool | keeps_unsure: Bool {
   not_covered        | false               | true              | true
+  not_apart          | true                | false             | true
+  apart              | false               | true              | false
 }
 
 spec fn Sieve.sifts(self, kept: Node, node: Node, others: [Frozen<Branch>]) -> Bool {

@@ -4,7 +4,7 @@ import wildcards {
   Classes, Dialect, Syntax, Limits, ListError, ListFilter, ListTranslation, Loss, PatternError,
   RuleList, parse, parse_list,
 }
-import wildcards/dialects { literal, path_glob, sql_like, sqlite_glob, sqlite_like }
+import wildcards/dialects { literal, path_glob, prefix, sql_like, sqlite_glob, sqlite_like }
 
 fn globs(lines: [Str]) -> RuleList { parse_list(lines.join("\n"), path_glob) }
 
@@ -23,7 +23,7 @@ test "a list that starts with an exclude selects the rest" {
 expect not globs([]).matches(each("", "a"))
 
 test "each rule matches by its own dialect" {
-  list = RuleList([:include(parse("src/", dialects.prefix)), :exclude(parse("%.tmp", sqlite_like))])
+  list = RuleList([:include(parse("src/", prefix)), :exclude(parse("%.tmp", sqlite_like))])
 
   expect list.matches("src/a.c")
   expect not list.matches(each("src/a.TMP", "SRC/a.c"))
@@ -124,4 +124,82 @@ test "an include isn't widened to do without one way of combining its groups" {
   glob = `{ab,cd}{ef,gh}{ij,kl}`
   expect to_find([glob, "!abefij"], path_glob, Limits { max_patterns: 1, max_length: glob.size })
     == [glob]
+}
+
+test "excludes that the target can say are left out" {
+  list = globs(["src/**", "!**/*.tmp", "!src/vendor/**", "!docs/**"])
+  expect list.translate(sql_like) == exact(["src/%"], ["%.tmp", "src/vendor/%"])
+  expect list.translate(sqlite_like) == wider(["src/%"], [], [:letter_case, :exclusion])
+  expect list.matches(each("src/A.TMP", "src/Vendor/x"))
+}
+
+test "what a later include may bring back isn't left out" {
+  expect globs(["logs/**", "!**/*.gz", "!logs/tmp/**", "logs/2026/keep.gz"]).translate(sql_like)
+    == wider(["logs/%"], ["logs/tmp/%"])
+}
+
+test "a later include brings back nothing once it's covered itself" {
+  expect globs(["a/**", "!a/b/**", "a/b/c", "!a/b/c"]).translate(sql_like)
+    == exact(["a/%"], ["a/b/%"])
+}
+
+test "a target that can't exclude gets nothing to leave out" {
+  lines = [`{app,lib,test}/**`, "!test/**"]
+  expect globs(lines).translate(prefix, can_exclude: false) == exact(["app/", "lib/"], [])
+
+  longer = globs(lines[..] + ["!lib/old/**"])
+  expect longer.translate(prefix, can_exclude: false) == wider(["app/", "lib/"], [])
+  expect longer.translate(prefix) == exact(["app/", "lib/"], ["lib/old/"])
+}
+
+test "an exclude that decides nothing isn't sent, and costs no exactness" {
+  exclude = each("!docs/*.md", "!*.tmp", "!src", "!src/a/*\nsrc/a/**")
+  expect globs(["src/**", exclude]).translate(sql_like) == exact(["src/%"], [])
+  expect globs(["**/*.c", "!**/a*.h"]).translate(sql_like) == exact(["%.c"], [])
+  expect globs(["src/**", "!lib/a/**", "lib/b/**"]).translate(sql_like)
+    == exact(["src/%", "lib/b/%"], [])
+  expect globs(["src/**", `!{docs/*.md,src/gen/**}`]).translate(sql_like)
+    == exact(["src/%"], ["src/gen/%"])
+}
+
+test "an exclude that another leaves out costs no room and no exactness" {
+  expect globs(["!**/*.tmp", each("!**/*.tmp", "!*.tmp"), "!a"]).translate(sql_like, room_for(3))
+    == exact(["%"], ["%.tmp", "a"])
+  expect globs(["!*.tmp", "!**/*.tmp"]).translate(sql_like) == exact(["%"], ["%.tmp"])
+}
+
+test "an exclude is sent as it was typed if that takes fewer patterns" {
+  expect globs(["a1/**", "b2/**", `!{a,b}{1,2}/x`]).translate(sqlite_glob, room_for(3))
+    == exact(["a1/*", "b2/*"], ["[ab][12]/x"])
+}
+
+expect globs(["!**"]).translate(each(sql_like, literal)) == exact([], [])
+
+test "fetching everything takes no room" {
+  expect globs(["!a"]).translate(literal, room_for(1))
+    == :exact(ListFilter { find: :everything, leave_out: ["a"] })
+}
+
+test "the includes take their room first" {
+  list = globs([`{src,lib}/**`, `!**/*.{bak,old,swp}`, "!**/*.tmp"])
+  expect list.translate(sql_like, room_for(6))
+    == exact(["src/%", "lib/%"], ["%.bak", "%.old", "%.swp", "%.tmp"])
+  expect list.translate(sql_like, room_for(1)) == wider(["___/%"], [], [:alternatives, :exclusion])
+}
+
+test "an exclude that's too long isn't cut" {
+  expect globs(["src/**", "!src/generated/**"]).translate(sql_like, Limits { max_length: 8 })
+    == wider(["src/%"], [])
+}
+
+const spellings: List<Text> = [
+  "%.TMP", "%.TMp", "%.TmP", "%.Tmp", "%.tMP", "%.tMp", "%.tmP", "%.tmp",
+]
+
+expect parse_list("!%.tmp", sqlite_like).translate(sql_like) == exact(["%"], spellings)
+
+test "an exclude is written without a U+0000 that wasn't asked for" {
+  target = Dialect(Syntax { any_run: '*', classes: Classes {} })
+  expect parse_list("!a?", sqlite_glob).translate(target) == exact(["*"], ["a[^0]", "a0"])
+  expect parse_list("!a\u{0}", sqlite_glob).translate(target) == exact(["*"], ["a\u{0}"])
 }

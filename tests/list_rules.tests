@@ -52,16 +52,17 @@ test "a list's translation misses nothing, and an exact one finds nothing more" 
       some_dialect(edit rng),
     ])
     limits = pick(edit rng, [Limits {}, some_limits(edit rng)])
-    check_list(edit rng, lines, target, limits)
+    check_list(edit rng, lines, target, limits, can_exclude: rng.chance(0.9))
   }
 }
 
-fn check_list(edit rng: Rng, lines: [Line], target: Dialect, limits: Limits) {
+fn check_list(edit rng: Rng, lines: [Line], target: Dialect, limits: Limits, can_exclude: Bool) {
   list = list_of(lines)
-  translation = list.translate(target, limits)
+  translation = list.translate(target, limits, can_exclude)
   ListFilter { find, leave_out } = translation.filter()
   to_find: List<Text> = if find is :any_of(patterns) { patterns } else { [] }
   expect to_find.size + leave_out.size <= limits.max_patterns
+  expect can_exclude or leave_out.is_empty()
   if translation is :wider(_, lost) { expect lost.size > 0 }
 
   models = lines.map(line => Model(line.pattern, line.source.syntax))
@@ -125,5 +126,19 @@ test "includes get the answer of one group" (seed: Int) {
     lines = patterns.map(pattern => Line { is_include: true, pattern, source })
     group = `{` + patterns.join(",") + "}"
     expect_same_answer(lines, group, source, some_dialect(edit rng), some_limits(edit rng))
+  }
+}
+
+// Without this, a translator that sent no excludes would pass.
+test "an exclude that's exact by itself is sent whole, if there's room" (seed: Int) {
+  var rng = random.new(seed)
+  for _ in 0..rounds {
+    (line, target) = (some_line(edit rng, some_dialect(edit rng)), some_dialect(edit rng))
+    limits = some_limits(edit rng)
+    :exact(:any_of(_)) = parse(line.pattern, line.source).translate(target, limits) else continue
+
+    list = list_of([Line { ..line, is_include: false }])
+    translation = list.translate(target, Limits { ..limits, max_patterns: limits.max_patterns + 1 })
+    expect not (translation is :wider(_, lost) and lost.has(:exclusion))
   }
 }
