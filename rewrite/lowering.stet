@@ -73,7 +73,7 @@ fn Lowering.lower_set(self, set: CharSet, edit spelled: Int) -> Rewrite {
 }
 
 // Returns a tree that the target can write and that matches just this set, if there is one.
-fn Lowering.exactly(self, set: CharSet, edit spelled: Int) -> Node? {
+internal fn Lowering.exactly(self, set: CharSet, edit spelled: Int) -> Node? {
   claim if result is some(node) { is_equivalent(node, :one(set)) }
 
   if @can_spell(set) { return :one(set) }
@@ -190,7 +190,7 @@ fn Lowering.wildcard_for(self, set: CharSet, edit spelled: Int) -> Node {
   blurred(:one(set), @target)
 }
 
-fn Lowering.can_spell(self, set: CharSet) -> Bool {
+internal fn Lowering.can_spell(self, set: CharSet) -> Bool {
   spell_set(set, @target, @max_class_length) is not none
 }
 

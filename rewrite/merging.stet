@@ -40,7 +40,7 @@ internal fn limit_branches(node: Node, budget: Int, lowering: Lowering) -> Rewri
 }
 
 // This is only for trees that are within a budget, since others can have too many to count.
-fn branch_count(node: Node) -> Int {
+internal fn branch_count(node: Node) -> Int {
   match node {
     :one(_) | :run(_) | :segments(_) => 1
     :choice(options) => options.sum(option => branch_count(option))
