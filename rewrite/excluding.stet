@@ -2,13 +2,23 @@
 // so only exact translations are sent, of an exclude or of a part of it.
 
 import ../syntax/census { Census }
-import ../syntax/dialect { Dialect }
+import ../syntax/dialect { Dialect, mentions_nul, without_nul }
+import ../tree/inclusion { includes }
 import ../tree/nodes { Node }
-import ./branching { Branches, branches_by_rule, branches_of, near_in }
-import ./fitting { Limit, Limits, fit }
-import ./halving { node_count }
+import ./branching { Branch, Branches, branches_by_rule, branches_of, near, near_in }
+import ./fitting { Limit, Limits, fit, total_bytes }
+import ./globstars { align_globstars }
+import ./halving { halves, node_count }
+import ./lowering { Lowering }
+import ./narrowing { narrowed }
 import ./rules { RuleTree }
 import ./sifting { sifted }
+
+// The search for an exclude's parts looks among this many spellings, and gives up after a few that
+// it can't use. Each alternative still gets its own try.
+const max_spellings = 1 << 30
+const max_dead_ends = 64
+const min_dead_ends = 4
 
 // They're complete if they match all that the includes do and the list doesn't select.
 pub data Exclusions { patterns: List<Text>, are_complete: Bool }
@@ -22,27 +32,35 @@ pub fn fit_excludes(
 ) -> Exclusions {
   if rules.all(rule => rule.is_include) { return Exclusions { patterns: [], are_complete: true } }
 
-  includes = branches_by_rule(rules, is_include: true)
+  included = branches_by_rule(rules, is_include: true)
   var sender = Sender { target, max_patterns, max_length, allows_nul }, unsent = List<Int>()
   for at, rule in rules {
     if rule.is_include { continue }
-    if sender.room() == 0 or not sender.send_whole(exclude_at(at, rules, includes)) {
+    if sender.room() == 0 or not sender.send_whole(exclude_at(at, rules, included)) {
       unsent.push(at)
     }
   }
 
-  are_complete = unsent.all(at => sender.has_left_out(exclude_at(at, rules, includes)))
+  for at in unsent {
+    if sender.room() > 0 { sender.send_parts(exclude_at(at, rules, included)) }
+  }
+
+  are_complete = unsent.all(at => sender.has_left_out(exclude_at(at, rules, included)))
   Exclusions { patterns: sender.patterns, are_complete }
 }
 
-// `node` is the part of the rule that matters. The branches are those of the includes near it.
-type Exclude { rule: read RuleTree, node: Node, earlier: Branches, later: Branches }
+// The branches are those of the includes that the rule may overlap.
+type Exclude { rule: read RuleTree, earlier: Branches, later: Branches }
 
-fn exclude_at(at: Int, rules: [RuleTree], includes: [Branches]) -> Exclude {
+fn exclude_at(at: Int, rules: [RuleTree], included: [Branches]) -> Exclude {
   rule = rules[at]
-  (earlier, later) = (near_in(includes[..at], rule.node), near_in(includes[at + 1..], rule.node))
-  overlapping = sifted(rule.node, rule, earlier, :not_apart)
-  Exclude { rule, node: sifted(overlapping, rule, later, :not_covered), earlier, later }
+  (earlier, later) = (near_in(included[..at], rule.node), near_in(included[at + 1..], rule.node))
+  Exclude { rule, earlier, later }
+}
+
+// The alternatives that overlap an earlier include, and that no later one brings back whole.
+fn Exclude.part_that_matters(self, node: Node) -> Node {
+  sifted(sifted(node, @rule, @earlier, :not_apart), @rule, @later, :not_covered)
 }
 
 // The alternatives that no later include can bring back.
@@ -60,18 +78,23 @@ type Sender {
 
 fn Sender.room(self) -> Int { @max_patterns - @patterns.size }
 
-// The alternatives that aren't known to be left out already.
-fn Sender.rest_of(self, node: Node, rule: RuleTree) -> Node {
-  sifted(node, rule, @left_out, :not_covered)
+// The alternatives that matter, and aren't known to be left out already.
+fn Sender.rest_of(self, node: Node, exclude: Exclude) -> Node {
+  sifted(exclude.part_that_matters(node), exclude.rule, @left_out, :not_covered)
 }
 
 fn Sender.has_left_out(self, exclude: Exclude) -> Bool {
-  @rest_of(exclude.node, exclude.rule) is :choice([])
+  rest = @rest_of(exclude.rule.node, exclude)
+  if rest is :choice([]) { return true }
+  if @patterns.is_empty() { return false }
+
+  // It may have been sent a spelling at a time.
+  @rest_of(@lowering(exclude.rule, @target).lower(rest).node, exclude) is :choice([])
 }
 
 // Sends all of an exclude that matters, or else nothing.
 fn Sender.send_whole(edit self, exclude: Exclude) -> Bool {
-  rest = @rest_of(exclude.node, exclude.rule)
+  rest = @rest_of(exclude.rule.node, exclude)
   if rest is :choice([]) { return true }
 
   // Dropping one way to combine groups makes a tree larger, and then all of it may take less room.
@@ -82,6 +105,77 @@ fn Sender.send_whole(edit self, exclude: Exclude) -> Bool {
     .filter_map(node => @exactly(node, exclude.rule, @room()))
   @send(sendable.min_by(each => each.patterns.size) else return false, exclude.rule)
   true
+}
+
+// Sends as much of an exclude as there's room for.
+fn Sender.send_parts(edit self, exclude: Exclude) {
+  // Alternatives that are kept together can share a pattern.
+  safe = exclude.safe_part_of(@rest_of(exclude.rule.node, exclude))
+  @send_spellings(safe, exclude, later: [], patience: max_dead_ends)
+  if @room() == 0 { return }
+
+  // An alternative that isn't safe can still have spellings that are.
+  branches = branches_of(@rest_of(exclude.rule.node, exclude), exclude.rule)
+  for branch in branches {
+    patience = max(max_dead_ends / branches.size, min_dead_ends)
+    @send_spellings(branch.node, exclude, near(exclude.later, branch.node), patience)
+    if @room() == 0 { return }
+  }
+}
+
+// Splits a tree until each piece can be sent as one pattern. `later` is what may bring some of it
+// back.
+fn Sender.send_spellings(
+  edit self,
+  node: Node,
+  exclude: Exclude,
+  later: [Frozen<Branch>],
+  patience: Int,
+) {
+  (earlier, left_out) = (near(exclude.earlier, node), near(@left_out, node))
+  var pending: List<Node> = [@spellings(node, exclude.rule, max_spellings)], dead_ends = 0
+
+  // allow(may-not-terminate): each pass finishes a piece or replaces it with two smaller ones.
+  while @room() > 0 and dead_ends < patience and pending.pop() is some(piece) {
+    if piece is :choice([]) { continue }
+    if near(earlier, piece).is_empty() or left_out.any(branch => includes(branch.node, piece)) {
+      dead_ends += 1
+      continue
+    }
+
+    both = halves(piece, @target)
+    has_groups = @target.syntax.alternatives is not none
+    may_be_one = both is none or (has_groups and node_count(piece) / 2 <= @max_length)
+    if may_be_one
+        and near(later, piece).is_empty()
+        and @exactly(piece, exclude.rule, 1) is some(exact) {
+      room = @room()
+      @send(exact, exclude.rule)
+      if @room() == room { dead_ends += 1 }
+    } else if both is some((first, second)) {
+      pending.push(second)
+      pending.push(first)
+    } else {
+      dead_ends += 1
+    }
+  }
+}
+
+fn Sender.spellings(self, node: Node, rule: RuleTree, ways: Int) -> Node {
+  target = if @allows_nul or mentions_nul(@target) { copy @target } else { without_nul(@target) }
+  align_globstars(narrowed(node, ways, @lowering(rule, target)), @target)
+}
+
+// It needs no sources, since they only serve to name losses.
+fn Sender.lowering(self, rule: RuleTree, target: Dialect) -> Lowering {
+  Lowering {
+    sources: [],
+    census: rule.census,
+    target,
+    max_class_length: @max_length,
+    max_options: @max_patterns,
+    max_spelled: total_bytes(Limits {}),
+  }
 }
 
 // Patterns that together match just what a tree does.

@@ -186,7 +186,7 @@ fn outlined(
   )
 }
 
-fn total_bytes(limits: Limits) -> Int {
+internal fn total_bytes(limits: Limits) -> Int {
   limits.max_patterns.checked_mul(limits.max_length) else Int.max_value()
 }
 

@@ -203,3 +203,57 @@ test "an exclude is written without a U+0000 that wasn't asked for" {
   expect parse_list("!a?", sqlite_glob).translate(target) == exact(["*"], ["a[^0]", "a0"])
   expect parse_list("!a\u{0}", sqlite_glob).translate(target) == exact(["*"], ["a\u{0}"])
 }
+
+test "the alternatives of an exclude that the target can say are sent" {
+  expect globs([`!{*.tmp,build/**}`]).translate(sql_like) == wider(["%"], ["build/%"])
+  expect globs(["!**/build/**"]).translate(prefix) == wider([""], ["build/"])
+  expect globs(["!x[1a]"]).translate(sqlite_like) == wider(["%"], [])
+  expect globs(["!0[1a]"]).translate(sqlite_like) == wider(["%"], ["01"])
+}
+
+test "so are those that no later include may bring back" {
+  expect globs([`!{src,lib}/**/*.{o,a}`, "src/keep.o"]).translate(sql_like)
+    == wider(["%"], ["src/%.a", "lib/%.a", "lib/%.o"])
+  expect globs([`!{a,b,c}/**`, "a/keep"]).translate(sqlite_glob) == wider(["*"], ["[bc]/*"])
+
+  list = RuleList([:exclude(parse("%.tmp", sqlite_like)), :include(parse("a.TMP", path_glob))])
+  expect list.translate(sql_like) == wider(["%"], spellings[1..])
+}
+
+test "the parts of an exclude share a pattern if the target has groups" {
+  target = Dialect(Syntax { ..sql_like.syntax, alternatives: wildcards.Alternatives {} })
+  expect globs([`!{a/**,*.x,bc/**,*.y}`]).translate(target, room_for(2))
+    == wider(["%"], [`{a/%,bc/%}`])
+}
+
+test "excludes that fit whole come before parts of the others" {
+  expect globs([`{src,lib}/**`, `!**/*.{bak,old,swp}`, "!**/*.tmp"])
+      .translate(sql_like, room_for(4))
+    == wider(["src/%", "lib/%"], ["%.tmp", "%.bak"])
+  expect globs([`!{a1,a2,a3}`, `!{b1,b2,b3}`]).translate(sql_like, room_for(3))
+    == wider(["%"], ["a1", "a2"])
+}
+
+test "as many spellings are sent as there's room for" {
+  expect parse_list("!%.tmp", sqlite_like).translate(sql_like, room_for(5))
+    == wider(["%"], spellings[..4])
+  expect parse_list("!" + "a".repeat(100), sqlite_like).translate(sql_like).filter().leave_out.size
+    == 15
+}
+
+test "spellings that overlap no include take no room" {
+  list = RuleList([:include(parse("src/**", path_glob)), :exclude(parse("src/gen/%", sqlite_like))])
+  expect list.translate(sql_like) is :exact(filter) and filter.leave_out.size == 8
+}
+
+test "an alternative that's hopeless doesn't keep the next from being sent" {
+  hopeless = `{ab,cd}`.repeat(40)
+  expect globs(["!\{{hopeless},a/**}"]).translate(sql_like, Limits { max_length: 20 })
+    == wider(["%"], ["a/%"])
+}
+
+test "branches that are spelled alike are only sent once" {
+  leave_out =
+    globs(["!" + `{a,aa}`.repeat(40)]).translate(sql_like, room_for(64)).filter().leave_out
+  expect leave_out.size > 1 and Set.of(leave_out).size == leave_out.size
+}
