@@ -13,10 +13,18 @@ data Question is Json {
   max_patterns: Limit = Limits {}.max_patterns,
   max_length: Limit = Limits {}.max_length,
   texts: List<Text> = [],
+  // Whether `pattern` is the text of a list.
+  is_list: Bool = false,
 }
 
 // `patterns` is none if the filter is `:everything`.
-data Translated { patterns: List<Text>?, is_exact: Bool, lost: List<Text>, matches: List<Bool> }
+data Translated {
+  patterns: List<Text>?,
+  leave_out: List<Text> = [],
+  is_exact: Bool,
+  lost: List<Text>,
+  matches: List<Bool>,
+}
 
 type Answer = refused(Text) | translated(Translated)
 
@@ -39,14 +47,35 @@ fn dialect_named(name: Str) -> Dialect {
   }
 }
 
+fn Question.limits(self) -> Limits {
+  Limits { max_patterns: @max_patterns, max_length: @max_length }
+}
+
+fn answer_for_list(question: Question) -> Answer {
+  (source, target) = (dialect_named(question.source), dialect_named(question.target))
+  list = wildcards.parse_list(question.pattern, source) catch error {
+    return :refused(error.problem.name)
+  }
+
+  translation = list.translate(target, question.limits())
+  :translated(Translated {
+    patterns: if translation.filter().find is :any_of(patterns) { patterns } else { none },
+    leave_out: translation.filter().leave_out,
+    is_exact: not translation.needs_second_check(),
+    lost: if translation is :wider(_, lost) { lost.map(loss => "{loss.name}") } else { [] },
+    matches: question.texts.map(text => list.matches(text)),
+  })
+}
+
 fn answer(question: Question) -> Answer {
+  if question.is_list { return answer_for_list(question) }
+
   (source, target) = (dialect_named(question.source), dialect_named(question.target))
   pattern = wildcards.parse(question.pattern, source) catch error {
     return :refused(error.problem.name)
   }
 
-  limits = Limits { max_patterns: question.max_patterns, max_length: question.max_length }
-  translation = pattern.translate(target, limits)
+  translation = pattern.translate(target, question.limits())
   :translated(Translated {
     patterns: if translation.filter() is :any_of(patterns) { patterns } else { none },
     is_exact: not translation.needs_second_check(),

@@ -1,0 +1,48 @@
+#!/usr/bin/env python3
+"""Checks that long lists, and lists whose rules multiply out, are quick."""
+
+import random
+import string
+
+from support.ask import built, translate
+
+NO_LIMIT = 1_000_000_000
+
+rng = random.Random(1)
+
+
+def words(count, size):
+    return ["".join(rng.choices(string.ascii_lowercase, k=size)) for _ in range(count)]
+
+
+def group(options):
+    return "{" + ",".join(options) + "}"
+
+
+with built() as program:
+
+    def translate_list(lines, source, target, seconds=5, **limits):
+        return translate(program, "\n".join(lines), source, target, seconds, is_list=True, **limits)
+
+    lines = [line for n in range(1000) for line in [f"p{n}/**", f"!p{n}/build/**"]]
+    answer = translate_list(lines, "path_glob", "sql_like", max_patterns=NO_LIMIT)
+    assert answer["is_exact"]
+    assert answer["patterns"] == [f"p{n}/%" for n in range(1000)]
+    assert answer["leave_out"] == [f"p{n}/build/%" for n in range(1000)]
+
+    answer = translate_list(lines, "path_glob", "sql_like")
+    assert not answer["is_exact"] and len(answer["patterns"] + answer["leave_out"]) <= 16
+
+    # The ceiling is for both kinds together, and the whole list's alternatives raise it.
+    lines = ["a[0-9][0-9][0-9]/**", "!**/[0-9][0-9][0-9][0-9]x"]
+    answer = translate_list(lines, "path_glob", "sql_like", 10, max_patterns=NO_LIMIT)
+    assert answer["lost"] == ["exclusion"]
+    assert (len(answer["patterns"]), len(answer["leave_out"])) == (1000, 9000)
+
+    lines = [f"!a{n}" for n in range(6000)] + ["!" + group(f"b{n}" for n in range(6000))]
+    answer = translate_list(lines, "path_glob", "sql_like", 10, max_patterns=NO_LIMIT)
+    assert answer["is_exact"] and len(answer["leave_out"]) == 12_000
+
+    lines.append("!c[0-9]")
+    answer = translate_list(lines, "path_glob", "sql_like", 10, max_patterns=NO_LIMIT)
+    assert answer["lost"] == ["exclusion"] and len(answer["leave_out"]) == 12_001
