@@ -46,3 +46,9 @@ with built() as program:
     lines.append("!c[0-9]")
     answer = translate_list(lines, "path_glob", "sql_like", 10, max_patterns=NO_LIMIT)
     assert answer["lost"] == ["exclusion"] and len(answer["leave_out"]) == 12_001
+
+    # Each alternative of one large group isn't compared with all those of another.
+    names = words(15_000, 6)
+    lines = [group(names[:10_000]) + "/**", "!" + group(names[5000:]) + "/x/**"]
+    answer = translate_list(lines, "path_glob", "sql_like", 10, max_patterns=NO_LIMIT)
+    assert answer["is_exact"] and len(answer["leave_out"]) == 5000

@@ -4,26 +4,16 @@
 import ./chars { CharSet }
 import ./laws
 import ./nodes { Node, covers, spans, spans_in_order, takes }
-import ./simplify { parts_of }
 
 // What all of a tree's matches are known to have.
 pub type Edges {
-  // Their first characters, and their last ones from the outside in.
-  start: List<CharSet>,
-  end: List<CharSet>,
-  // Whether `start` is all that there is.
-  is_whole: Bool,
+  ends: Ends,
   // The characters that they're made of.
   chars: CharSet,
 }
 
 pub spec fn Edges.allow(self, text: [Char]) -> Bool {
-  @start.size <= text.size
-    and @end.size <= text.size
-    and (not @is_whole or @start.size == text.size)
-    and (every at, set in @start { set.holds(text[at]) })
-    and (every at, set in @end { set.holds(text[text.size - 1 - at]) })
-    and every char in text { @chars.holds(char) }
+  @ends.allow(text, 0, text.size) and every char in text { @chars.holds(char) }
 }
 
 pub fn edges_of(node: Node) -> Edges {
@@ -31,21 +21,82 @@ pub fn edges_of(node: Node) -> Edges {
     if takes(node, text) { result.allow(text) }
   }
 
-  parts = parts_of(node)
-  (start, end) = (leading_sets(parts), leading_sets(parts.reversed()))
-  Edges { is_whole: start.size == parts.size, start, end, chars: chars_in(node) }
+  Edges { ends: ends_of(node), chars: chars_in(node) }
 }
 
-fn leading_sets(parts: [Node]) -> List<CharSet> {
-  claim result.size <= parts.size and every at, set in result { parts[at] == :one(set) }
+// The first characters of some matches, and their last ones. If they're whole, each list has all.
+type Ends { start: List<CharSet> = [], end: List<CharSet> = [], are_whole: Bool }
 
-  var sets = List<CharSet>()
-  for part in parts {
-    :one(set) = part else break
-    sets.push(set)
+spec fn Ends.allow(self, text: [Char], from: Int, to: Int) -> Bool {
+  0 <= from <= to <= text.size
+    and is_at(@start, text, from, to, from)
+    and is_at(@end, text, from, to, to - @end.size)
+    and (not @are_whole or @start.size == @end.size == to - from)
+}
+
+// Whether the characters from `first` on are in these sets, and inside text[from..to].
+spec fn is_at(sets: [CharSet], text: [Char], from: Int, to: Int, first: Int) -> Bool {
+  0 <= from <= first
+    and first + sets.size <= to <= text.size
+    and every at in first..first + sets.size { sets[at - first].holds(text[at]) }
+}
+
+fn ends_of(node: Node) -> Ends {
+  claim every text: List<Char>, from: Int, to: Int {
+    if spans(node, text, from, to) { result.allow(text, from, to) }
   }
 
-  sets
+  match node {
+    :one(set) => Ends { start: [set], end: [set], are_whole: true }
+    :run(_) | :segments(_) => Ends { are_whole: false }
+    :sequence(parts) => {
+      var ends = Ends { are_whole: true }
+      for at, part in parts {
+        invariant every text: List<Char>, from: Int, to: Int {
+          if spans_in_order(parts[..at], text, from, to) { ends.allow(text, from, to) }
+        }
+
+        ends.add(ends_of(part))
+      }
+
+      ends
+    }
+    :choice(options) => ends_of_any(options.map(option => ends_of(option)))
+  }
+}
+
+fn Ends.add(edit self, next: Ends) {
+  claim every text: List<Char>, from: Int, middle: Int, to: Int {
+    if (old self).allow(text, from, middle) and next.allow(text, middle, to) {
+      @allow(text, from, to)
+    }
+  }
+
+  if @are_whole { @start.extend(next.start) }
+  if not next.are_whole { @end.clear() }
+  @end.extend(next.end)
+  @are_whole = @are_whole and next.are_whole
+}
+
+// With a set for each position, a few alternatives are still apart from most other patterns.
+fn ends_of_any(all: [Ends]) -> Ends {
+  claim every text: List<Char>, from: Int, to: Int {
+    if any ends in all { ends.allow(text, from, to) } { result.allow(text, from, to) }
+  }
+
+  start_size = all.map(ends => ends.start.size).min() else 0
+  end_size = all.map(ends => ends.end.size).min() else 0
+  Ends {
+    start: unions(all.map(ends => ends.start[..start_size]), start_size),
+    end: unions(all.map(ends => ends.end[ends.end.size - end_size..]), end_size),
+    are_whole: all.all(ends => ends.are_whole and ends.start.size == start_size),
+  }
+}
+
+fn unions(rows: [[CharSet]], size: Size) -> List<CharSet> {
+  claim result.size == size
+
+  List.filled_by(size, at => CharSet.union_of(rows.map(row => row[at])))
 }
 
 fn chars_in(node: Node) -> CharSet {
@@ -67,17 +118,19 @@ pub fn Edges.are_apart_from(self, other: Edges) -> Bool {
     every text: List<Char> { not (@allow(text) and other.allow(text)) }
   }
 
-  disagree(@start, other.start)
-    or disagree(@end, other.end)
+  (a, b) = (@ends, other.ends)
+  (start_size, end_size) = (min(a.start.size, b.start.size), min(a.end.size, b.end.size))
+  disagree(a.start[..start_size], b.start[..start_size])
+    or disagree(a.end[a.end.size - end_size..], b.end[b.end.size - end_size..])
     or @need_more_than(other)
     or other.need_more_than(self)
 }
 
 fn disagree(first: [CharSet], second: [CharSet]) -> Bool {
-  claim result == any at in 0..min(first.size, second.size) { not first[at].meets(second[at]) }
+  require first.size == second.size
 
-  for at in 0..min(first.size, second.size) {
-    if not first[at].meets(second[at]) { return true }
+  for at, set in first {
+    if not set.meets(second[at]) { return true }
   }
 
   false
@@ -85,7 +138,7 @@ fn disagree(first: [CharSet], second: [CharSet]) -> Bool {
 
 // Whether these edges are longer than the other's matches, or have a character that those lack.
 fn Edges.need_more_than(self, other: Edges) -> Bool {
-  (other.is_whole and max(@start.size, @end.size) > other.start.size)
-    or @start.any(set => not set.meets(other.chars))
-    or @end.any(set => not set.meets(other.chars))
+  (other.ends.are_whole and max(@ends.start.size, @ends.end.size) > other.ends.start.size)
+    or @ends.start.any(set => not set.meets(other.chars))
+    or @ends.end.any(set => not set.meets(other.chars))
 }

@@ -1,4 +1,4 @@
-import ./sketch { tree }
+import ./sketch { parts, tree, trees }
 
 fn are_apart(first: Str, second: Str) -> Bool {
   answer = edges_of(tree(first)).are_apart_from(edges_of(tree(second)))
@@ -20,4 +20,10 @@ test are_apart {
   "*.tmp", "src/%"    => true
   "*.tmp", "%/_"      => true
   "@x", "a/%"         => false
+}
+
+test "a choice has a set for each position that all of its options have" {
+  edges = edges_of(:sequence([Node.choice(trees(["ab", "cde"]))] + parts("/%")))
+  expect edges.are_apart_from(edges_of(tree(each("b%", "ac%"))))
+  expect not edges.are_apart_from(edges_of(tree(each("ab/", "cde/x"))))
 }
