@@ -5,20 +5,24 @@ import ../syntax/census { Census }
 import ../syntax/dialect { Dialect, mentions_nul, without_nul }
 import ../tree/inclusion { includes }
 import ../tree/nodes { Node }
-import ./branching { Branch, Branches, branches_by_rule, branches_of, near, near_in }
+import ./branching { Branch, Branches, branches_by_rule, branches_of, near, near_in, room_to_split }
 import ./fitting { Limit, Limits, fit, total_bytes }
 import ./globstars { align_globstars }
 import ./halving { halves, node_count }
 import ./lowering { Lowering }
+import ./merging { branch_count }
 import ./narrowing { narrowed }
 import ./rules { RuleTree }
-import ./sifting { sifted }
+import ./sifting { is_covered, sifted }
 
 // The search for an exclude's parts looks among this many spellings, and gives up after a few that
 // it can't use. Each alternative still gets its own try.
 const max_spellings = 1 << 30
 const max_dead_ends = 64
 const min_dead_ends = 4
+
+// With room for no more than this, a translation that fails is still quick.
+const few_patterns = 64
 
 // They're complete if they match all that the includes do and the list doesn't select.
 pub data Exclusions { patterns: List<Text>, are_complete: Bool }
@@ -89,7 +93,8 @@ fn Sender.has_left_out(self, exclude: Exclude) -> Bool {
   if @patterns.is_empty() { return false }
 
   // It may have been sent a spelling at a time.
-  @rest_of(@lowering(exclude.rule, @target).lower(rest).node, exclude) is :choice([])
+  spelled = exclude.part_that_matters(@lowering(exclude.rule, @target).lower(rest).node)
+  is_covered(spelled, exclude.rule, @left_out, room_to_split(spelled))
 }
 
 // Sends all of an exclude that matters, or else nothing.
@@ -102,9 +107,22 @@ fn Sender.send_whole(edit self, exclude: Exclude) -> Bool {
   if node_count(rest) > node_count(exclude.rule.node) { ways.push(exclude.rule.node) }
   sendable = ways
     .filter(node => exclude.safe_part_of(node) == node)
+    .filter(node => @room() <= few_patterns or @may_fit_whole(node, exclude.rule))
     .filter_map(node => @exactly(node, exclude.rule, @room()))
   @send(sendable.min_by(each => each.patterns.size) else return false, exclude.rule)
   true
+}
+
+// `fit` fills all the room before it gives up, which would be slow to do for each of many excludes.
+fn Sender.may_fit_whole(self, node: Node, rule: RuleTree) -> Bool {
+  has_groups = @target.syntax.alternatives is not none
+  count = branch_count(@spellings(node, rule, max_spellings))
+  if not has_groups and count > max(@room(), rule.census.alternatives) { return false }
+
+  branches_of(node, rule).all(branch => {
+    first = @spellings(branch.node, rule, 1)
+    first is not :choice([]) and @exactly(first, rule, few_patterns) is not none
+  })
 }
 
 // Sends as much of an exclude as there's room for.

@@ -72,3 +72,22 @@ fn rejoined(first: Node, second: Node) -> Node {
   proof laws.distributes(front, either, left, right, back)
   sequence(front + [either] + back)
 }
+
+// Whether `sifted` would find all of a tree covered. This stops at the first alternative that
+// isn't.
+internal fn is_covered(node: Node, rule: RuleTree, others: [Frozen<Branch>], room: Int) -> Bool {
+  decreases room
+  claim if result {
+    every text: List<Char> {
+      if takes(node, text) { any_takes(others, text) }
+    }
+  }
+
+  if node is :choice([]) { return true }
+  rivals = near(others, node)
+  if rivals.is_empty() { return false }
+  if rivals.any(rival => includes(rival.node, node)) { return true }
+
+  (first, second) = typed_halves(node, rule, room) else return false
+  is_covered(first, rule, rivals, room / 2) and is_covered(second, rule, rivals, room / 2)
+}

@@ -47,6 +47,12 @@ with built() as program:
     answer = translate_list(lines, "path_glob", "sql_like", 10, max_patterns=NO_LIMIT)
     assert answer["lost"] == ["exclusion"] and len(answer["leave_out"]) == 12_001
 
+    # Each of these has thousands of spellings, and few of them can be sent whole.
+    for shape, target in [("!%s/**", "sql_like"), ("!**/%s/**", "prefix"), ("!{*%s,1}", "sql_like")]:
+        lines = [shape % word for word in words(1000, 11)]
+        answer = translate_list(lines, "caseless_glob", target, 10, max_patterns=NO_LIMIT)
+        assert answer["lost"] == ["exclusion"]
+
     # Each alternative of one large group isn't compared with all those of another.
     names = words(15_000, 6)
     lines = [group(names[:10_000]) + "/**", "!" + group(names[5000:]) + "/x/**"]
