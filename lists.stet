@@ -146,16 +146,23 @@ fn RuleList.alternatives(self) -> Int {
 fn RuleList.trees(self) -> List<RuleTree> {
   claim every text: List<Char> { selects(result, text) == @wants(text) }
 
+  list_size = Limit.of(@rules.size) else return []
   var trees = List<RuleTree>()
   if @rules.first() is some(:exclude(Pattern { source, .. })) {
-    trees.push(RuleTree { is_include: true, node: :run(CharSet.full()), source, census: Census {} })
+    trees.push(RuleTree {
+      is_include: true,
+      node: :run(CharSet.full()),
+      source,
+      census: Census {},
+      list_size,
+    })
   }
 
   for at, rule in @rules {
     invariant every text: List<Char> { selects(trees, text) == @wants_by(at, text) }
 
     Pattern { node, source, census, .. } = rule.pattern()
-    trees.push(RuleTree { is_include: rule is :include(_), node, source, census })
+    trees.push(RuleTree { is_include: rule is :include(_), node, source, census, list_size })
   }
 
   trees

@@ -20,15 +20,18 @@ internal spec fn any_takes(branches: [Frozen<Branch>], text: [Char]) -> Bool {
   any branch in branches { takes(branch.node, text) }
 }
 
-// Groups in a row multiply, so splitting stops once the pieces come to about this many nodes.
-internal fn room_to_split(node: Node) -> Int { 100_000 + 100 * node_count(node) }
+// Groups in a row multiply, so splitting stops once the pieces come to about this many nodes. One
+// group of any size fits, unless the text around it is far longer than its alternatives.
+internal fn room_to_split(node: Node, rule: RuleTree) -> Int {
+  max(200_000 / rule.list_size, 1000) + 16 * node_count(node)
+}
 
 // `node` is the rule's tree, or some of it.
 internal fn branches_of(node: Node, rule: RuleTree) -> Branches {
   claim every text: List<Char> { any_takes(result, text) == takes(node, text) }
 
   var branches = Branches()
-  add_branches(edit branches, node, rule, room_to_split(node))
+  add_branches(edit branches, node, rule, room_to_split(node, rule))
   branches
 }
 

@@ -94,7 +94,7 @@ fn Sender.has_left_out(self, exclude: Exclude) -> Bool {
 
   // It may have been sent a spelling at a time.
   spelled = exclude.part_that_matters(@lowering(exclude.rule, @target).lower(rest).node)
-  is_covered(spelled, exclude.rule, @left_out, room_to_split(spelled))
+  is_covered(spelled, exclude.rule, @left_out, room_to_split(spelled, exclude.rule))
 }
 
 // Sends all of an exclude that matters, or else nothing.

@@ -33,7 +33,7 @@ spec fn Sieve.sifts(self, kept: Node, node: Node, others: [Frozen<Branch>]) -> B
 internal fn sifted(node: Node, rule: RuleTree, others: [Frozen<Branch>], sieve: Sieve) -> Node {
   claim sieve.sifts(result, node, others)
 
-  sift(node, rule, others, sieve, room_to_split(node))
+  sift(node, rule, others, sieve, room_to_split(node, rule))
 }
 
 fn sift(node: Node, rule: RuleTree, others: [Frozen<Branch>], sieve: Sieve, room: Int) -> Node {

@@ -7,6 +7,7 @@ import string
 from support.ask import built, translate
 
 NO_LIMIT = 1_000_000_000
+ENDS = [("", "*"), ("!", "*x")]
 
 rng = random.Random(1)
 
@@ -52,6 +53,11 @@ with built() as program:
         lines = [shape % word for word in words(1000, 11)]
         answer = translate_list(lines, "caseless_glob", target, 10, max_patterns=NO_LIMIT)
         assert answer["lost"] == ["exclusion"]
+
+    # Each of these has 4,096 branches, which together would take gigabytes.
+    lines = [f"{mark}p{n}/" + "{ab,cd}" * 12 + end for n in range(500) for mark, end in ENDS]
+    answer = translate_list(lines, "groups", "sql_like", 10)
+    assert "exclusion" in answer["lost"]
 
     # Each alternative of one large group isn't compared with all those of another.
     names = words(15_000, 6)
