@@ -129,27 +129,31 @@ fn Sender.may_fit_whole(self, node: Node, rule: RuleTree) -> Bool {
 fn Sender.send_parts(edit self, exclude: Exclude) {
   // Alternatives that are kept together can share a pattern.
   safe = exclude.safe_part_of(@rest_of(exclude.rule.node, exclude))
-  @send_spellings(safe, exclude, later: [], patience: max_dead_ends)
+  has_tried_safe = @send_spellings(safe, exclude, later: [], patience: max_dead_ends)
   if @room() == 0 { return }
 
-  // An alternative that isn't safe can still have spellings that are.
+  // An alternative that isn't safe can still have spellings that are. And one that's hopeless
+  // mustn't have kept the others from being tried.
   branches = branches_of(@rest_of(exclude.rule.node, exclude), exclude.rule)
   for branch in branches {
+    later = near(exclude.later, branch.node)
+    if has_tried_safe and later.is_empty() { continue }
+
     patience = max(max_dead_ends / branches.size, min_dead_ends)
-    @send_spellings(branch.node, exclude, near(exclude.later, branch.node), patience)
+    _ = @send_spellings(branch.node, exclude, later, patience)
     if @room() == 0 { return }
   }
 }
 
 // Splits a tree until each piece can be sent as one pattern. `later` is what may bring some of it
-// back.
+// back. Returns whether every piece was tried.
 fn Sender.send_spellings(
   edit self,
   node: Node,
   exclude: Exclude,
   later: [Frozen<Branch>],
   patience: Int,
-) {
+) -> Bool {
   (earlier, left_out) = (near(exclude.earlier, node), near(@left_out, node))
   var pending: List<Node> = [@spellings(node, exclude.rule, max_spellings)], dead_ends = 0
 
@@ -177,6 +181,8 @@ fn Sender.send_spellings(
       dead_ends += 1
     }
   }
+
+  pending.is_empty()
 }
 
 fn Sender.spellings(self, node: Node, rule: RuleTree, ways: Int) -> Node {

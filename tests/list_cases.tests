@@ -257,3 +257,10 @@ test "branches that are spelled alike are only sent once" {
     globs(["!" + `{a,aa}`.repeat(40)]).translate(sql_like, room_for(64)).filter().leave_out
   expect leave_out.size > 1 and Set.of(leave_out).size == leave_out.size
 }
+
+test "an alternative that was spelled out in a group isn't sent again by itself" {
+  caseless = Dialect(Syntax { ..path_glob.syntax, case: :ignore_ascii })
+  target = Dialect(Syntax { ..sql_like.syntax, alternatives: wildcards.Alternatives {} })
+  expect parse_list(`!{ab,*.x,cd}`, caseless).translate(target)
+    == wider(["%"], [`{{A,a}{B,b},{C,c}{D,d}}`])
+}
