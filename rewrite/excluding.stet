@@ -15,8 +15,8 @@ import ./narrowing { narrowed }
 import ./rules { RuleTree }
 import ./sifting { is_covered, sifted }
 
-// The search for an exclude's parts looks among this many spellings, and gives up after a few that
-// it can't use. Each alternative still gets its own try.
+// The search for an exclude's parts looks among this many spellings, and gives up after a few in a
+// row that it can't use. Each alternative still gets its own try.
 const max_spellings = 1 << 30
 const max_dead_ends = 64
 const min_dead_ends = 4
@@ -173,7 +173,7 @@ fn Sender.send_spellings(
         and @exactly(piece, exclude.rule, 1) is some(exact) {
       room = @room()
       @send(exact, exclude.rule)
-      if @room() == room { dead_ends += 1 }
+      dead_ends = if @room() < room { 0 } else { dead_ends + 1 }
     } else if both is some((first, second)) {
       pending.push(second)
       pending.push(first)
@@ -187,7 +187,7 @@ fn Sender.send_spellings(
 
 fn Sender.spellings(self, node: Node, rule: RuleTree, ways: Int) -> Node {
   target = if @allows_nul or mentions_nul(@target) { copy @target } else { without_nul(@target) }
-  align_globstars(narrowed(node, ways, @lowering(rule, target)), @target)
+  narrowed(align_globstars(node, target), ways, @lowering(rule, target))
 }
 
 // It needs no sources, since they only serve to name losses.

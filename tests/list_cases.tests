@@ -4,7 +4,7 @@ import wildcards {
   Classes, Dialect, Syntax, Limits, ListError, ListFilter, ListTranslation, Loss, PatternError,
   RuleList, parse, parse_list,
 }
-import wildcards/dialects { literal, path_glob, prefix, sql_like, sqlite_glob, sqlite_like }
+import wildcards/dialects { literal, path_glob, prefix, sql_like, sqlite_glob, sqlite_like, stars }
 
 fn globs(lines: [Str]) -> RuleList { parse_list(lines.join("\n"), path_glob) }
 
@@ -263,4 +263,16 @@ test "an alternative that was spelled out in a group isn't sent again by itself"
   target = Dialect(Syntax { ..sql_like.syntax, alternatives: wildcards.Alternatives {} })
   expect parse_list(`!{ab,*.x,cd}`, caseless).translate(target)
     == wider(["%"], [`{{A,a}{B,b},{C,c}{D,d}}`])
+}
+
+test "spellings that can't be sent don't end the search while others can" {
+  list = RuleList([:exclude(parse("%abcdefghij", sqlite_like)), :include(parse("*IJ", stars))])
+  expect list.translate(sql_like, room_for(2000)).filter().leave_out.size == 768
+}
+
+test "an exclude with 2^70 spellings in a glob is sent in part" {
+  no_groups = Dialect(Syntax { ..path_glob.syntax, alternatives: none })
+  expect parse_list("!" + "a%".repeat(70), sql_like).translate(no_groups, room_for(66))
+      is :wider(filter, [:exclusion])
+    and filter.leave_out.size == 65
 }
