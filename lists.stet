@@ -13,7 +13,11 @@ fn Rule.pattern(self) -> read Pattern {
 // The rules' patterns can be of different dialects.
 pub type RuleList { rules: List<Rule> }
 
-pub fn RuleList.new(take rules: List<Rule>) -> RuleList { RuleList { rules } }
+pub fn RuleList.new(take rules: List<Rule>) -> RuleList {
+  claim identical(result.rules, old rules)
+
+  RuleList { rules }
+}
 
 // Whether the list selects a string.
 spec fn RuleList.wants(self, text: [Char]) -> Bool { @wants_by(@rules.size, text) }
@@ -82,8 +86,8 @@ spec fn ListFilter.leaves_out(self, text: [Char], target: Dialect) -> Bool {
   any pattern in @leave_out { accepts(pattern.chars.remaining(), target.syntax, text) }
 }
 
-fn Filter.patterns(self) -> [Text] {
-  if self is :any_of(patterns) { patterns } else { [] }
+spec fn ListFilter.patterns(self) -> [Text] {
+  if @find is :any_of(to_find) { to_find + @leave_out } else { @leave_out }
 }
 
 pub type ListTranslation =
@@ -112,6 +116,7 @@ pub fn RuleList.translate(
   limits: Limits = Limits {},
   can_exclude: Bool = true,
 ) -> ListTranslation {
+  // A string that the list selects is found, and no pattern leaves it out.
   claim every text: List<Char> {
     if @wants(text) { result.filter().finds(text, target) }
   }
@@ -123,12 +128,24 @@ pub fn RuleList.translate(
   claim if result is :wider(_, lost) { lost.size > 0 }
   claim can_exclude or result.filter().leave_out.size == 0
 
+  spec patterns = result.filter().patterns()
+  claim patterns.size <= limits.max_patterns
+  claim patterns.size <= 10_000 or patterns.size <= @alternatives()
+  claim every pattern in patterns {
+    is_well_formed(pattern.chars.remaining(), target.syntax) and pattern.size <= limits.max_length
+  }
+
+  claim if not @rules.any(rule => rule.pattern().allows_nul) and not target.syntax.declares(nul) {
+    every pattern in patterns { not pattern.chars.remaining().has(nul) }
+  }
+
   (alternatives, allows_nul) = (@alternatives(), @rules.any(rule => rule.pattern().allows_nul))
   (trees, drafts) = including.fit_includes(@trees(), alternatives, target, limits, allows_nul)
   find = filter_of(drafts)
+  proof finds_what_drafts_do(find, drafts, target, limits.max_length)
 
-  spare = limits.under_ceiling(alternatives).max_patterns - find.patterns().size
-  room = if can_exclude { spare } else { 0 }
+  used = if find is :any_of(to_find) { to_find.size } else { 0 }
+  room = if can_exclude { limits.under_ceiling(alternatives).max_patterns - used } else { 0 }
   exclusions = excluding.fit_excludes(trees, target, room, limits.max_length, allows_nul)
 
   var lost = losses.lost_by(drafts.map(draft => draft.meaning))

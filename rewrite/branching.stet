@@ -107,13 +107,21 @@ internal fn near(branches: [Frozen<Branch>], node: Node) -> Branches {
   branches.filter(branch => not branch.edges.are_apart_from(edges))
 }
 
-// The branches of each rule of one kind. A rule of the other kind gets none.
-internal fn branches_by_rule(rules: [RuleTree], is_include: Bool) -> List<Branches> {
-  claim result.size == rules.size and every at, rule in rules {
+internal spec fn are_branches_by_rule(
+  by_rule: [Branches],
+  rules: [RuleTree],
+  is_include: Bool,
+) -> Bool {
+  by_rule.size == rules.size and every at, rule in rules {
     every text: List<Char> {
-      any_takes(result[at], text) == (rule.is_include == is_include and takes(rule.node, text))
+      any_takes(by_rule[at], text) == (rule.is_include == is_include and takes(rule.node, text))
     }
   }
+}
+
+// The branches of each rule of one kind. A rule of the other kind gets none.
+internal fn branches_by_rule(rules: [RuleTree], is_include: Bool) -> List<Branches> {
+  claim are_branches_by_rule(result, rules, is_include)
 
   rules.map(rule => if rule.is_include == is_include { branches_of(rule.node, rule) } else { [] })
 }

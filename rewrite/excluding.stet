@@ -3,16 +3,21 @@
 
 import ../syntax/census { Census }
 import ../syntax/dialect { Dialect, mentions_nul, without_nul }
+import ../syntax/meaning { accepts, is_well_formed }
+import ../tree/chars { nul }
 import ../tree/inclusion { includes }
-import ../tree/nodes { Node }
-import ./branching { Branch, Branches, branches_by_rule, branches_of, near, near_in, room_to_split }
+import ../tree/nodes { Node, covers, takes }
+import ./branching {
+  Branch, Branches, any_takes, are_branches_by_rule, branches_by_rule, branches_of, near, near_in,
+  room_to_split,
+}
 import ./fitting { Limit, Limits, fit, total_bytes }
 import ./globstars { align_globstars }
 import ./halving { halves, node_count }
 import ./lowering { Lowering }
 import ./merging { branch_count }
 import ./narrowing { narrowed }
-import ./rules { RuleTree }
+import ./rules { RuleTree, any_includes, each_text_is_decided, selects, takes_away }
 import ./sifting { is_covered, sifted }
 
 // The search for an exclude's parts looks among this many spellings, and gives up after a few in a
@@ -27,6 +32,23 @@ const few_patterns = 64
 // They're complete if they match all that the includes do and the list doesn't select.
 pub data Exclusions { patterns: List<Text>, are_complete: Bool }
 
+pub spec fn any_accepts(patterns: [Text], target: Dialect, text: [Char]) -> Bool {
+  any pattern in patterns { accepts(pattern.chars.remaining(), target.syntax, text) }
+}
+
+pub spec fn can_be_sent(
+  patterns: [Text],
+  target: Dialect,
+  max_length: Int,
+  allows_nul: Bool,
+) -> Bool {
+  every pattern in patterns {
+    is_well_formed(pattern.chars.remaining(), target.syntax)
+      and pattern.size <= max_length
+      and (allows_nul or target.syntax.declares(nul) or not pattern.chars.remaining().has(nul))
+  }
+}
+
 pub fn fit_excludes(
   rules: [RuleTree],
   target: Dialect,
@@ -34,11 +56,27 @@ pub fn fit_excludes(
   max_length: Limit,
   allows_nul: Bool,
 ) -> Exclusions {
+  claim result.patterns.size <= max_patterns
+  claim can_be_sent(result.patterns, target, max_length, allows_nul)
+  claim every text: List<Char> {
+    not (selects(rules, text) and any_accepts(result.patterns, target, text))
+  }
+
+  claim if result.are_complete {
+    every text: List<Char> {
+      if any_includes(rules, 0, rules.size, text) {
+        selects(rules, text) or any_accepts(result.patterns, target, text)
+      }
+    }
+  }
+
   if rules.all(rule => rule.is_include) { return Exclusions { patterns: [], are_complete: true } }
 
   included = branches_by_rule(rules, is_include: true)
   var sender = Sender { target, max_patterns, max_length, allows_nul }, unsent = List<Int>()
   for at, rule in rules {
+    invariant sender.is_on_course(rules, at, unsent)
+
     if rule.is_include { continue }
     if sender.room() == 0 or not sender.send_whole(exclude_at(at, rules, included)) {
       unsent.push(at)
@@ -46,17 +84,44 @@ pub fn fit_excludes(
   }
 
   for at in unsent {
+    invariant sender.is_on_course(rules, rules.size, unsent)
+
     if sender.room() > 0 { sender.send_parts(exclude_at(at, rules, included)) }
   }
 
   are_complete = unsent.all(at => sender.has_left_out(exclude_at(at, rules, included)))
+  proof each_text_is_decided(rules)
   Exclusions { patterns: sender.patterns, are_complete }
+}
+
+// Nothing that's selected is left out, and each of the first `count` rules is done or in `unsent`.
+spec fn Sender.is_on_course(self, rules: [RuleTree], count: Int, unsent: [Int]) -> Bool {
+  (every text: List<Char> { not (selects(rules, text) and @leaves_out(text)) })
+    and (every at in unsent { 0 <= at < rules.size and not rules[at].is_include })
+    and every at in 0..count, text: List<Char> {
+      if takes_away(rules, at, text) { unsent.has(at) or @leaves_out(text) }
+    }
 }
 
 // The branches are those of the includes that the rule may overlap.
 type Exclude { rule: read RuleTree, earlier: Branches, later: Branches }
 
+spec fn Exclude.may_remove(self, text: [Char]) -> Bool {
+  takes(@rule.node, text) and not any_takes(@later, text)
+}
+
+spec fn Exclude.must_remove(self, text: [Char]) -> Bool {
+  @may_remove(text) and any_takes(@earlier, text)
+}
+
 fn exclude_at(at: Int, rules: [RuleTree], included: [Branches]) -> Exclude {
+  proved require are_branches_by_rule(included, rules, true)
+  proved require 0 <= at < rules.size and not rules[at].is_include
+  claim every text: List<Char> { not (result.may_remove(text) and selects(rules, text)) }
+  claim every text: List<Char> {
+    if takes_away(rules, at, text) { result.must_remove(text) }
+  }
+
   rule = rules[at]
   (earlier, later) = (near_in(included[..at], rule.node), near_in(included[at + 1..], rule.node))
   Exclude { rule, earlier, later }
@@ -79,16 +144,46 @@ type Sender {
   // What the patterns match.
   left_out: Branches = [],
 }
+  claim @patterns.size <= @max_patterns
+  claim can_be_sent(@patterns, @target, @max_length, @allows_nul)
+  claim every text: List<Char> {
+    if any_takes(@left_out, text) { any_accepts(@patterns, @target, text) }
+  }
+
+spec fn Sender.leaves_out(self, text: [Char]) -> Bool { any_accepts(@patterns, @target, text) }
+
+// Whether all that has been sent since `before` is safe to remove.
+spec fn Sender.follows(self, before: Sender, exclude: Exclude) -> Bool {
+  every text: List<Char> {
+    @leaves_out(text) == before.leaves_out(text) or (@leaves_out(text) and exclude.may_remove(text))
+  }
+}
+
+spec fn Sender.is_done_with(self, exclude: Exclude) -> Bool {
+  every text: List<Char> {
+    if exclude.must_remove(text) { @leaves_out(text) }
+  }
+}
 
 fn Sender.room(self) -> Int { @max_patterns - @patterns.size }
 
 // The alternatives that matter, and aren't known to be left out already.
-fn Sender.rest_of(self, node: Node, exclude: Exclude) -> Node {
-  sifted(exclude.part_that_matters(node), exclude.rule, @left_out, :not_covered)
+fn Sender.rest_of(self, exclude: Exclude) -> Node {
+  claim every text: List<Char> {
+    if takes(result, text) {
+      takes(exclude.rule.node, text)
+    } else {
+      not exclude.must_remove(text) or @leaves_out(text)
+    }
+  }
+
+  sifted(exclude.part_that_matters(exclude.rule.node), exclude.rule, @left_out, :not_covered)
 }
 
 fn Sender.has_left_out(self, exclude: Exclude) -> Bool {
-  rest = @rest_of(exclude.rule.node, exclude)
+  claim if result { @is_done_with(exclude) }
+
+  rest = @rest_of(exclude)
   if rest is :choice([]) { return true }
   if @patterns.is_empty() { return false }
 
@@ -99,7 +194,10 @@ fn Sender.has_left_out(self, exclude: Exclude) -> Bool {
 
 // Sends all of an exclude that matters, or else nothing.
 fn Sender.send_whole(edit self, exclude: Exclude) -> Bool {
-  rest = @rest_of(exclude.rule.node, exclude)
+  claim @follows(old self, exclude)
+  claim if result { @is_done_with(exclude) }
+
+  rest = @rest_of(exclude)
   if rest is :choice([]) { return true }
 
   // Dropping one way to combine groups makes a tree larger, and then all of it may take less room.
@@ -127,15 +225,19 @@ fn Sender.may_fit_whole(self, node: Node, rule: RuleTree) -> Bool {
 
 // Sends as much of an exclude as there's room for.
 fn Sender.send_parts(edit self, exclude: Exclude) {
+  claim @follows(old self, exclude)
+
   // Alternatives that are kept together can share a pattern.
-  safe = exclude.safe_part_of(@rest_of(exclude.rule.node, exclude))
+  safe = exclude.safe_part_of(@rest_of(exclude))
   has_tried_safe = @send_spellings(safe, exclude, later: [], patience: max_dead_ends)
   if @room() == 0 { return }
 
   // An alternative that isn't safe can still have spellings that are. And one that's hopeless
   // mustn't have kept the others from being tried.
-  branches = branches_of(@rest_of(exclude.rule.node, exclude), exclude.rule)
+  branches = branches_of(@rest_of(exclude), exclude.rule)
   for branch in branches {
+    invariant @follows(old self, exclude)
+
     later = near(exclude.later, branch.node)
     if has_tried_safe and later.is_empty() { continue }
 
@@ -154,11 +256,19 @@ fn Sender.send_spellings(
   later: [Frozen<Branch>],
   patience: Int,
 ) -> Bool {
+  proved require every text: List<Char> {
+    if takes(node, text) { any_takes(later, text) or exclude.may_remove(text) }
+  }
+
+  claim @follows(old self, exclude)
+
   (earlier, left_out) = (near(exclude.earlier, node), near(@left_out, node))
   var pending: List<Node> = [@spellings(node, exclude.rule, max_spellings)], dead_ends = 0
 
   // allow(may-not-terminate): each pass finishes a piece or replaces it with two smaller ones.
   while @room() > 0 and dead_ends < patience and pending.pop() is some(piece) {
+    invariant @follows(old self, exclude) and every each in pending { covers(node, each) }
+
     if piece is :choice([]) { continue }
     if near(earlier, piece).is_empty() or left_out.any(branch => includes(branch.node, piece)) {
       dead_ends += 1
@@ -186,6 +296,8 @@ fn Sender.send_spellings(
 }
 
 fn Sender.spellings(self, node: Node, rule: RuleTree, ways: Int) -> Node {
+  claim covers(node, result)
+
   target = if @allows_nul or mentions_nul(@target) { copy @target } else { without_nul(@target) }
   narrowed(align_globstars(node, target), ways, @lowering(rule, target))
 }
@@ -205,7 +317,17 @@ fn Sender.lowering(self, rule: RuleTree, target: Dialect) -> Lowering {
 // Patterns that together match just what a tree does.
 type Exact { node: Node, patterns: List<Text> }
 
+spec fn Sender.can_send(self, exact: Exact) -> Bool {
+  can_be_sent(exact.patterns, @target, @max_length, @allows_nul) and every text: List<Char> {
+    any_accepts(exact.patterns, @target, text) == takes(exact.node, text)
+  }
+}
+
 fn Sender.exactly(self, node: Node, rule: RuleTree, max_patterns: Int) -> Exact? {
+  claim if result is some(exact) {
+    exact.node == node and exact.patterns.size <= max_patterns and @can_send(exact)
+  }
+
   limits = Limits { max_patterns: try Limit.of(max_patterns), max_length: @max_length }
 
   // The room is already under the list's ceiling, which can be higher than this rule's own.
@@ -220,6 +342,11 @@ fn Sender.exactly(self, node: Node, rule: RuleTree, max_patterns: Int) -> Exact?
 }
 
 fn Sender.send(edit self, exact: Exact, rule: RuleTree) {
-  for pattern in exact.patterns { _ = @patterns.push_unique(pattern) }
+  proved require @can_send(exact) and exact.patterns.size <= @room()
+  claim every text: List<Char> {
+    @leaves_out(text) == ((old self).leaves_out(text) or takes(exact.node, text))
+  }
+
+  @patterns.append(exact.patterns.filter(pattern => not @patterns.has(pattern)))
   @left_out.append(branches_of(exact.node, rule))
 }

@@ -2,12 +2,14 @@
 
 import ../syntax/census { Census }
 import ../syntax/dialect { Dialect }
+import ../tree/chars { nul }
+import ../tree/nodes { takes }
 import ../tree/simplify { choice_with_class }
 import ./branching { branches_by_rule, near_in }
 import ./drafts { Draft }
-import ./fitting { Limits, fit }
+import ./fitting { Limits, are_true_to_trees, fit }
 import ./halving { node_count }
-import ./rules { RuleTree, selects }
+import ./rules { RuleTree, any_excludes, any_includes, selects }
 import ./sifting { sifted }
 
 // Returns the rules without what later excludes cover, and the drafts for the includes that remain.
@@ -19,7 +21,12 @@ pub fn fit_includes(
   limits: Limits,
   allows_nul: Bool,
 ) -> (List<RuleTree>, List<Draft>) {
+  claim every text: List<Char> { selects(result.0, text) == selects(rules, text) }
+  claim stand_for_includes(result.1, result.0)
+  claim are_ready(result.1, target, limits.under_ceiling(alternatives), allows_nul)
+
   remaining = without_covered(rules)
+  proof select_the_same(remaining, rules)
   drafts = fit_group(remaining, alternatives, target, limits, allows_nul)
   is_cramped = drafts.any(each => each.meaning.lost.any(loss => loss is :alternatives | :length))
   if not is_cramped { return (remaining, drafts) }
@@ -31,15 +38,61 @@ pub fn fit_includes(
   })
 
   if compact == remaining { return (remaining, drafts) }
+  proof select_the_same(compact, rules)
   (compact, fit_group(compact, alternatives, target, limits, allows_nul))
 }
 
+// The drafts miss nothing that an include matches, and each that reports no loss matches no more.
+pub spec fn stand_for_includes(drafts: [Draft], rules: [RuleTree]) -> Bool {
+  every text: List<Char> {
+    if any_includes(rules, 0, rules.size, text) {
+      any each in drafts { takes(each.meaning.node, text) }
+    } else {
+      every each in drafts {
+        each.meaning.lost.size > 0 or not takes(each.meaning.node, text)
+      }
+    }
+  }
+}
+
+pub spec fn are_ready(drafts: [Draft], target: Dialect, limits: Limits, allows_nul: Bool) -> Bool {
+  drafts.size <= limits.max_patterns
+    and are_true_to_trees(drafts, target)
+    and every each in drafts {
+      each.is_finished(limits.max_length)
+        and (allows_nul or target.syntax.declares(nul) or each.is_free_of_nul())
+    }
+}
+
+// Whether a rule is rules[at], or an include that lacks only what later excludes match.
+spec fn is_what_remains(rule: RuleTree, rules: [RuleTree], at: Int) -> Bool {
+  0 <= at < rules.size and rule.is_include == rules[at].is_include and every text: List<Char> {
+    takes(rule.node, text) == takes(rules[at].node, text)
+      or (rule.is_include
+        and not takes(rule.node, text)
+        and any_excludes(rules, at + 1, rules.size, text))
+  }
+}
+
+spec fn are_what_remains(remaining: [RuleTree], rules: [RuleTree]) -> Bool {
+  remaining.size == rules.size and every at, rule in remaining { is_what_remains(rule, rules, at) }
+}
+
+proof fn select_the_same(remaining: [RuleTree], rules: [RuleTree]) {
+  require are_what_remains(remaining, rules)
+  claim every text: List<Char> { selects(remaining, text) == selects(rules, text) }
+}
+
 fn without_covered(rules: [RuleTree]) -> List<RuleTree> {
+  claim are_what_remains(result, rules)
+
   if rules.all(rule => rule.is_include) { return rules }
 
   excludes = branches_by_rule(rules, is_include: false)
   var remaining = copy rules
   for at, rule in rules {
+    invariant are_what_remains(remaining, rules)
+
     if not rule.is_include { continue }
     later = near_in(excludes[at + 1..], rule.node)
     remaining[at].node = sifted(rule.node, rule, later, :not_covered)
@@ -55,6 +108,9 @@ fn fit_group(
   limits: Limits,
   allows_nul: Bool,
 ) -> List<Draft> {
+  claim stand_for_includes(result, rules)
+  claim are_ready(result, target, limits.under_ceiling(alternatives), allows_nul)
+
   includes = rules.filter(rule => rule.is_include and rule.node is not :choice([]))
   var sources = List<Dialect>(), census = Census { alternatives }
   for rule in includes {

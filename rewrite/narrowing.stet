@@ -72,6 +72,8 @@ fn narrowed_set(set: CharSet, ways: Int, lowering: Lowering) -> Node {
 
   var literals = List<Node>()
   for char in closed.members() {
+    invariant every literal in literals { covers(:one(set), literal) }
+
     cases = cases_of(char, case)
     if set.has_all(cases) and lowering.can_spell(cases) { literals.push(:one(cases)) }
     if literals.size == ways { break }

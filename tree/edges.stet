@@ -89,7 +89,8 @@ fn ends_of_any(all: [Ends]) -> Ends {
   Ends {
     start: unions(all.map(ends => ends.start[..start_size]), start_size),
     end: unions(all.map(ends => ends.end[ends.end.size - end_size..]), end_size),
-    are_whole: all.all(ends => ends.are_whole and ends.start.size == start_size),
+    are_whole: start_size == end_size
+      and all.all(ends => ends.are_whole and ends.start.size == start_size),
   }
 }
 
