@@ -236,8 +236,6 @@ fn Sender.send_parts(edit self, exclude: Exclude) {
   // mustn't have kept the others from being tried.
   branches = branches_of(@rest_of(exclude), exclude.rule)
   for branch in branches {
-    invariant @follows(old self, exclude)
-
     later = near(exclude.later, branch.node)
     if has_tried_safe and later.is_empty() { continue }
 

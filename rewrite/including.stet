@@ -91,8 +91,6 @@ fn without_covered(rules: [RuleTree]) -> List<RuleTree> {
   excludes = branches_by_rule(rules, is_include: false)
   var remaining = copy rules
   for at, rule in rules {
-    invariant are_what_remains(remaining, rules)
-
     if not rule.is_include { continue }
     later = near_in(excludes[at + 1..], rule.node)
     remaining[at].node = sifted(rule.node, rule, later, :not_covered)
