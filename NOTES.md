@@ -51,12 +51,13 @@ Rules 3, 7, 9 and 10 hold for both kinds of a list's patterns. If any of its rul
 - `simplify` returns the pattern as it is if it finds no exact spelling that's as short, both as usual and without a U+0000 that wasn't asked for.
 
 ### Lists
-- The last rule that matches a string decides, and a string that none matches isn't selected. A list that starts with an exclude acts as if a rule including every string came first.
-- A list's text has a rule on each line, ending in LF, CRLF or the text's end. A leading `!` marks an exclude. Empty lines are skipped, and nothing is trimmed. The first bad line is refused.
-- Includes are widened, and share the limits as one group's alternatives would. Excludes are only narrowed or omitted, and `exclusion` is lost if one that matters wasn't sent whole.
-- Any part of an exclude that a later include may bring back isn't sent.
-- An include, or an alternative of one, that a later exclude covers isn't asked for.
-- An exclude that overlaps none of the remaining earlier includes isn't sent, and costs no exactness.
-- Covering and overlap are judged cautiously, but patterns whose literal starts or literal ends disagree are always seen to be apart.
-- The includes take their room first. Next come the excludes that fit whole, in order, and then parts of the others, earliest first.
-- The ceiling counts the alternatives of the whole list, and a rule with no group counts as one.
+- A line's position doesn't count its `!`. A lone `!` excludes the empty string. A byte order mark, and a CR that no LF follows, are part of the pattern.
+- An exclude that overlaps none of the remaining earlier includes isn't sent, and costs no exactness. The same goes for one of its alternatives, and for what a later include brings back whole or another pattern already leaves out.
+- If the part of an exclude that matters is larger to write than all of it, and takes more patterns, all of it is sent.
+- Covering and overlap are judged cautiously, but patterns whose literal starts or literal ends disagree are always seen to be apart. So `**/*.gz` and a later `logs/**` overlap, and none of the first is sent.
+- An include's alternative is dropped if a later exclude covers it, even a single character as in `{a,b}/**`. A member of a class isn't, as in `[ab]/**`.
+- One way of combining several groups is dropped too, unless that makes the include larger and the includes then don't fit. Only the first few groups of a long row are compared, and fewer in a long list.
+- `:everything` takes no room, so all of `max_patterns` is left for the excludes.
+- An exclude is narrowed by dropping alternatives, spellings and members of classes, and never by choosing what a run matches. So nothing of the glob `*.tmp` is sent to `sql_like`.
+- The search for an exclude's parts gives up after 64 spellings in a row that can't be sent, but each alternative gets a few tries.
+- If the includes have different dialects, a class that one of them would read as a letter or a wildcard is lost under that name.

@@ -35,6 +35,45 @@ fn main() {
 
 demo/main.stet is a longer example, which runs a glob on a store of prefixes.
 
+## Lists of includes and excludes
+Don't translate an exclude by itself and put `NOT` before it. It may be widened, and then loses strings that no second check can bring back. Translate the whole list:
+
+```stet
+import local/wildcards
+import local/wildcards/dialects
+
+fn any_like(patterns: [Text]) -> Text {
+  if patterns.is_empty() { return "FALSE" }
+  patterns.map(_ => `path LIKE ? ESCAPE '\'`).join(" OR ")
+}
+
+fn main() {
+  list = wildcards.parse_list("src/**\n!src/vendor/**\n!src/*.tmp", dialects.path_glob)
+  translation = list.translate(dialects.sql_like)
+  filter = translation.filter()
+  (find, to_find) = match filter.find {
+    :any_of(patterns) => (any_like(patterns), copy patterns)
+    :everything => (Text("TRUE"), List<Text>())
+  }
+
+  // (path LIKE ? ESCAPE '\') AND NOT (path LIKE ? ESCAPE '\')
+  condition = "({find}) AND NOT ({any_like(filter.leave_out)})"
+  parameters = to_find + filter.leave_out  // src/% and src/vendor/%
+  Console.print("{condition} with {parameters}")
+
+  // LIKE can't say `src/*.tmp`. Say that the query found these. The second check drops src/a.tmp.
+  var found: List<Text> = ["src/a.c", "src/a.tmp", "src/old/b.tmp"]
+  if translation.needs_second_check() { found.retain(path => list.matches(path)) }
+  Console.print("{found}")
+}
+```
+
+The last rule that matches a string decides, and a string that none matches isn't selected. A list that starts with an exclude acts as if a rule including every string came first. Its text has a rule on each line, and a leading `!` marks an exclude. Empty lines are skipped, and nothing is trimmed.
+
+The includes are widened like one group's alternatives, less those that a later exclude covers. Of an exclude, you only get what the target can say exactly and no later include may bring back. If that isn't all of it that matters, `lost` has `exclusion`.
+
+`max_patterns` counts both kinds together. The includes take their room first. Next come the excludes that fit whole, in order, and then parts of the others.
+
 ## Calls
 | Call | What it does |
 |-|-|
@@ -43,14 +82,18 @@ demo/main.stet is a longer example, which runs a glob on a store of prefixes.
 | `pattern.translate(target, limits)` | Returns `:exact(filter)` or `:wider(filter, lost)`. The default limits are 16 patterns of 1,000 bytes each. |
 | `pattern.matches(text)` | The second check, by the rules of the pattern's own dialect. |
 | `simplify(text, dialect)` | Tidies a pattern in its own dialect, so the glob `**/**/{b,a,c}.{txt,t*}` becomes `**/[a-c].t*`. |
+| `parse_list(text, dialect)` | Reads a list, or fails with the first bad line's number, and its pattern's problem and position. |
+| `RuleList([:include(a), :exclude(b)])` | Builds a list from patterns, which can be of different dialects. |
+| `list.translate(target, limits, can_exclude)` | Like a pattern's, but its filter has `find` and the patterns to `leave_out`. With `can_exclude: false`, as for a store that lists prefixes, there are none of those. |
+| `list.matches(text)` | The second check, which says whether the list selects a string. |
 
-A filter is `:any_of(patterns)`, or `:everything` if no pattern of the target was found that's wide enough. That only happens if the target can't match all strings within your limits. If its runs may go anywhere but stop at a separator, you get one pattern for each number of separators that your matches can have instead, such as `*/*` and `*/*/*`, so long as those fit. No patterns means that nothing can match. Patterns may overlap, so remove duplicates if you run them one at a time. They aren't quoted for SQL or a shell, so pass them as parameters.
+A pattern's filter, or a list's `find`, is `:any_of(patterns)`, or `:everything` if no pattern of the target was found that's wide enough. That only happens if the target can't match all strings within your limits. If its runs may go anywhere but stop at a separator, you get one pattern for each number of separators that your matches can have instead, such as `*/*` and `*/*/*`, so long as those fit. No patterns means that nothing can match. Patterns may overlap, so remove duplicates if you run them one at a time. They aren't quoted for SQL or a shell, so pass them as parameters.
 
-`lost` lists some of `literal`, `letter_case`, `any_char`, `class`, `separator`, `wildcard_position`, `alternatives` and `length`. Each has an `explanation` to show people.
+`lost` lists some of `literal`, `letter_case`, `any_char`, `class`, `separator`, `wildcard_position`, `alternatives`, `length` and `exclusion`. Each has an `explanation` to show people.
 
 ## Ceilings
 You can use a huge number to mean no limit. A translation is still widened to stay under these, and names what was lost:
-- A `max_patterns` above 10,000 counts as 10,000. If you typed more alternatives than that, in all your groups together, the ceiling is their number instead.
+- A `max_patterns` above 10,000 counts as 10,000. If you typed more alternatives than that, in all your groups together, the ceiling is their number instead. In a list, they're counted over all the rules, and a rule with no group counts as one.
 - A class or a wildcard that matches over 1,000 characters is never spelled out one character at a time, as alternatives or as patterns.
 
 ## Dialects
@@ -74,7 +117,7 @@ Some engines, such as bash, expand groups first, and would find a `**` in `{*,a/
 A character is a Unicode code point. A translation is only as right as its dialects, and they can't describe an engine whose `?` matches a byte, or a collation that ignores accents.
 
 ## U+0000
-SQLite stops reading a pattern at U+0000, and many other engines stop there or refuse it. So no translated or simplified pattern contains U+0000, unless your pattern or one of the two dialects contains it, or one of your classes matches that character alone.
+SQLite stops reading a pattern at U+0000, and many other engines stop there or refuse it. So no translated or simplified pattern contains U+0000, unless your pattern or one of the two dialects contains it, or one of your classes matches that character alone. If one rule of a list asks for it in these ways, the whole list does.
 
 The translation stays exact if the target has another spelling within your limits, even one that's longer or takes more patterns, as `?` can become `[^0]` and `0`. Otherwise it's widened, and names what was lost. A string that contains U+0000 is matched like any other.
 
@@ -92,6 +135,13 @@ A U+0000 that you type is passed on, since some stores use it in their keys. Som
 - No pattern that you get has a U+0000 that you didn't ask for.
 - `Dialect` accepts a syntax just when no character has two meanings or is a mark whose case is ignored, and any globstar has the features that it needs.
 
+These are proved for every list of patterns, and its translation:
+- `matches` accepts just what the list selects.
+- The translation finds all that the list selects, so no pattern to leave out matches any of it.
+- If it's marked exact, it finds nothing more. Otherwise it names at least one loss.
+- The patterns of both kinds are well formed, and have no U+0000 that wasn't asked for. Together they fit your limits and the ceiling. As above, the number of patterns to find is checked on every call, and counting the alternatives is only tested.
+- A target that can't exclude gets nothing to leave out.
+
 The proofs stop at that definition, and at the tables that it shares with the code: which letters differ only by case, and what each `extent` and `run_places` allows. The case tables are tested against the `unicode` package's folding, for every character. The rest is tested from end to end against an independent matcher, on thousands of made-up dialects in which every mark varies. The two SQLite dialects are tested against SQLite itself, on short patterns. Nothing checks that any other dialect describes its engine rightly.
 
 The proofs would also hold of code that refused every pattern or always fetched everything, and that definition allows any depth of groups and keeps stars apart. So these are only tested:
@@ -103,6 +153,9 @@ The proofs would also hold of code that refused every pattern or always fetched 
 - `simplify` finds a simpler spelling.
 - A class or a wildcard of over 1,000 characters isn't spelled out.
 - A U+0000 that you asked for is passed on.
+- `parse_list` finds the right rules, and refuses the right line.
+- A list's includes get the answer of one group, less what later excludes cover.
+- An exclude is sent when it can be, in the right order, and one that doesn't matter costs nothing.
 - A call ends without a panic.
 
 ## Cost
@@ -126,3 +179,5 @@ So limit the length of patterns from strangers. Keep the limits small for them t
 | 100 alternatives that start with large classes which overlap | `sql_like` | 1 | 17 s | 50 MB |
 
 The last grows with the square of the alternatives. With either limit lifted, a long row of groups that have stars in them, such as `{*a*,b}` 100 times, can also take from seconds to minutes. With no limit on length, a target whose classes have no ranges takes 0.1 s for each class such as `[^a]`.
+
+A list's cost grows with the square of its rules or alternatives. 2,000 everyday rules take 0.1 s, and 20,000 take 1 s, or 5 s with no limit on patterns. Two overlapping groups of 10,000 names take up to 5 s. Groups in a row multiply, so 1,000 rules of twelve groups each, all of which overlap, take over a minute, and several with no limit on patterns. An exclude that's sent in thousands of parts costs about what those patterns do in the table.
