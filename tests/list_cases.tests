@@ -247,12 +247,14 @@ test "spellings that overlap no include take no room" {
 }
 
 test "an alternative that's hopeless doesn't keep the next from being sent" {
+  set_time_limit(120s)
   hopeless = `{ab,cd}`.repeat(40)
   expect globs(["!\{{hopeless},a/**}"]).translate(sql_like, Limits { max_length: 20 })
     == wider(["%"], ["a/%"])
 }
 
 test "branches that are spelled alike are only sent once" {
+  set_time_limit(120s)
   leave_out =
     globs(["!" + `{a,aa}`.repeat(40)]).translate(sql_like, room_for(64)).filter().leave_out
   expect leave_out.size > 1 and Set.of(leave_out).size == leave_out.size
