@@ -61,6 +61,8 @@ fn narrowed_set(set: CharSet, ways: Int, lowering: Lowering) -> Node {
     set.without(with_other_cases(set.complement(), case))
   }
 
+  if closed.is_empty() { return :choice([]) }
+
   is_too_large = lowering.census.is_too_large(set)
   max_options = min(ways, if is_too_large { 2 } else { set.count() })
   var spelled = 0

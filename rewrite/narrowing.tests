@@ -29,7 +29,8 @@ test "what the target can't say is dropped" {
 test "a target that ignores case only gets a letter that's there in every case" {
   expect narrow("[1aAb]", sqlite_like.syntax) == `{1,a}`
   expect narrow("[!a]", Syntax { ..path_glob.syntax, case: :ignore_ascii }) == "[!Aa]"
-  expect narrow("1a", sqlite_like.syntax) == "nothing"
+  expect narrow("1a", each(sqlite_like.syntax, Syntax { ..path_glob.syntax, case: :ignore_ascii }))
+    == "nothing"
 }
 
 test "later choices keep one option once there are enough spellings" {
