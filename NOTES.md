@@ -1,7 +1,7 @@
 # Notes
 
 ## Open questions about the spec
-- Does the rule that's implied before a leading exclude count toward the ceiling? It does here, as one alternative, so that 20,000 excludes can be exact beside the pattern that finds everything.
+- Which characters are the marks that can't be a dot or a digit, in a dialect with number ranges? Here they include a class's marks, and a separator that's a digit. Reserved characters aren't marks, so those can be either.
 
 ## Rules that must always hold
 1. A translation never misses a string that my pattern matches.
@@ -18,8 +18,11 @@
 12. A list's translation misses nothing that the list selects, and one marked exact finds nothing more.
 13. A list's patterns of both kinds together fit my limits and the ceiling.
 14. A list's second check accepts just the strings that it selects.
+15. A number range matches just what its numbers would, typed out as alternatives.
+16. Where no dialect involved has number ranges, they make no difference to any answer.
+17. A translation has no number range in it, even for a target that has them.
 
-Rules 3, 7, 9 and 10 hold for both kinds of a list's patterns. If any of its rules asks for U+0000, the list does.
+Rules 3, 7, 9, 10 and 17 hold for both kinds of a list's patterns. If any of its rules asks for U+0000, the list does.
 
 ## Other rules that a user would notice
 - Exactness comes from rewriting rules, since deciding it for every pattern takes exponential time. So a translation can be marked wider although it matches nothing extra, which only costs a needless second check.
@@ -50,7 +53,16 @@ Rules 3, 7, 9 and 10 hold for both kinds of a list's patterns. If any of its rul
 - If avoiding U+0000 makes an exact pattern too long, its longest classes are split or widened before its end is cut.
 - `simplify` returns the pattern as it is if it finds no exact spelling that's as short, both as usual and without a U+0000 that wasn't asked for.
 
+### Number ranges
+- A range is translated as its numbers would be, typed out from its first end to its last. Only the ceiling differs, so eleven ranges of 1,000 numbers in one group are widened to 10,000 patterns at most.
+- An alternative with an escape, a class or a group in it isn't a range, and nor is text outside any group.
+- An end's leading zeros count toward its 18 digits.
+- A range that's too large is only refused as that once its alternative ends, so `{1..5000` is an unclosed group.
+- Literal text that the target would read as a range is written as `1\..3`. With no escape it's `[1]..3`, and with no classes either it's `{1}..3`.
+- `simplify` writes no ranges either. So `{1..9}` becomes `[1-9]`, but a pattern whose numbers take more room spelled out comes back as it was typed, with the rest of it untidied.
+
 ### Lists
+- The rule that's implied before a leading exclude counts as one alternative toward the ceiling.
 - A line's position doesn't count its `!`. A lone `!` excludes the empty string. A byte order mark, and a CR that no LF follows, are part of the pattern.
 - An exclude that overlaps none of the remaining earlier includes isn't sent, and costs no exactness. The same goes for one of its alternatives, and for what a later include brings back whole or another pattern already leaves out.
 - If the part of an exclude that matters is larger to write than all of it, and takes more patterns, all of it is sent.
