@@ -65,7 +65,15 @@ pub data Classes {
 }
 
 // A group such as `{jpg,png}`. Groups can be nested, and an alternative can be empty.
-pub data Alternatives { open: Char = '{', divider: Char = ',', close: Char = '}' }
+pub data Alternatives {
+  open: Char = '{',
+  divider: Char = ',',
+  close: Char = '}',
+  // Whether an alternative such as `1..12` stands for each of those numbers.
+  has_number_ranges: Bool = false,
+}
+
+internal fn Syntax.has_number_ranges(self) -> Bool { @alternatives?.has_number_ranges == true }
 
 pub type DialectError = two_meanings(Char) | has_other_case(Char) | unusable_globstar
 
@@ -121,6 +129,7 @@ pub spec fn Syntax.is_unambiguous(self) -> Bool {
     and (every char: Char { is_clear(char, @inner_meanings(char), @case) })
     and not (@separator is some(separator) and @reserves(separator))
     and (@globstar is none or @can_have_globstar())
+    and (not @has_number_ranges() or @can_have_number_ranges())
 }
 
 pub spec fn is_clear(char: Char, meanings: Int, case: Case) -> Bool {
@@ -133,6 +142,15 @@ pub spec fn has_one_case(char: Char, case: Case) -> Bool {
 
 spec fn Syntax.can_have_globstar(self) -> Bool {
   @separator is not none and @any_run is not none and @run_places == :anywhere and @extent == :whole
+}
+
+// No dot or digit is a mark, though a dot can be the separator.
+spec fn Syntax.can_have_number_ranges(self) -> Bool {
+  every char: Char {
+    if char is '.' | '0'..='9' {
+      @outer_meanings(char) + @inner_meanings(char) == tally(char == '.' and @separator == char)
+    }
+  }
 }
 
 // A syntax that has been checked, so that each of its patterns has one meaning.
@@ -158,7 +176,19 @@ pub fn Dialect.new(take syntax: Syntax) -> Dialect fails DialectError {
   has_free_runs = syntax.any_run is not none and syntax.run_places == :anywhere
   can_have_globstar = syntax.separator is not none and has_free_runs and syntax.extent == :whole
   if syntax.globstar is not none and not can_have_globstar { fail :unusable_globstar }
+  if syntax.has_number_ranges() { check_marks_against_ranges(syntax) }
   Dialect { syntax }
+}
+
+fn check_marks_against_ranges(syntax: Syntax) fails DialectError {
+  claim succeeds == syntax.can_have_number_ranges()
+
+  var chars = marks(syntax)
+  if syntax.separator != '.' { add_mark(edit chars, syntax.separator) }
+  if syntax.classes is some(classes) { chars.append(class_marks(classes)) }
+  if chars.first_where(char => char == '.' or char.is_digit()) is some(mark) {
+    fail :two_meanings(mark)
+  }
 }
 
 fn check_marks(chars: [Char], case: Case) fails DialectError {
