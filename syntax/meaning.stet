@@ -19,7 +19,7 @@ pub spec fn accepts(pattern: [Char], syntax: Syntax, text: [Char]) -> Bool {
 
 // Whether a pattern is fit to hand to an engine. Its escapes, classes and groups are complete, its
 // ranges run forward, its runs are where the dialect allows them, its doubled stars are globstars,
-// and it has no bare reserved character.
+// and it has no bare reserved character and no range of numbers.
 pub spec fn is_well_formed(pattern: [Char], syntax: Syntax) -> Bool {
   opaque
 
@@ -248,6 +248,32 @@ pub spec fn PatternText.next_option(self, option: Cursor) -> Cursor {
   Cursor { ..option, at: @option_end(option.at) + 1 }
 }
 
+// The text of the alternative that starts here.
+pub spec fn PatternText.option_text(self, at: Int) -> [Char] {
+  if 0 <= at <= @chars.size { @chars[at..@option_end(at)] } else { [] }
+}
+
+// Number ranges
+
+pub spec fn is_number_range(option: [Char], syntax: Syntax) -> Bool {
+  opaque
+
+  syntax.alternatives?.has_number_ranges == true
+    and option == first_end(option) + ['.', '.'] + last_end(option)
+    and is_number(first_end(option))
+    and is_number(last_end(option))
+}
+
+pub spec fn first_end(range: [Char]) -> [Char] { range[..range.find('.') else 0] }
+
+pub spec fn last_end(range: [Char]) -> [Char] {
+  range[min(first_end(range).size + 2, range.size)..]
+}
+
+pub spec fn is_number(digits: [Char]) -> Bool {
+  digits.size > 0 and every digit in digits { '0' <= digit <= '9' }
+}
+
 // Pieces. A piece is a token, a whole group, or a globstar and its separator.
 
 pub spec type Reach = within_segment | anything | whole_segments
@@ -336,6 +362,8 @@ pub spec fn PatternText.is_rest_legal(self, piece: Cursor) -> Bool {
 
 pub spec fn PatternText.are_options_legal(self, option: Cursor) -> Bool {
   decreases (@chars.size - option.at, 1)
+
+  if is_number_range(@option_text(option.at), @syntax) { return false }
 
   @is_rest_legal(option) and match @symbol(@option_end(option.at)) {
     :divider => @are_options_legal(@next_option(option))

@@ -35,6 +35,15 @@ pub fn spell_set(set: CharSet, dialect: Dialect, max_length: Int) -> List<Char>?
   spell_class(set, dialect, max_length)
 }
 
+// Spells a set with an escape or as a class, even if it could be a bare literal.
+internal fn spell_protected(set: CharSet, dialect: Dialect, max_length: Int) -> List<Char>? {
+  claim if result is some(written) {
+    spells(written, set, dialect.syntax) and keeps_ban(written, dialect)
+  }
+
+  spell_literal(set, dialect, must_escape: true) else spell_class(set, dialect, max_length)
+}
+
 pub spec fn keeps_ban(written: [Char], dialect: Dialect) -> Bool {
   not (bans_nul(dialect) and written.has(nul))
 }
@@ -43,7 +52,7 @@ fn can_list(set: CharSet, dialect: Dialect) -> Bool { not (bans_nul(dialect) and
 
 fn byte_count(chars: [Char]) -> Int { chars.sum(char => char.utf8_size()) }
 
-fn spell_literal(set: CharSet, dialect: Dialect) -> List<Char>? {
+fn spell_literal(set: CharSet, dialect: Dialect, must_escape: Bool = false) -> List<Char>? {
   claim if result is some(written) {
     spells(written, set, dialect.syntax) and keeps_ban(written, dialect)
   }
@@ -54,7 +63,7 @@ fn spell_literal(set: CharSet, dialect: Dialect) -> List<Char>? {
   char = if set.has(folded) { folded } else { first }
   if set != cases_of(char, dialect.syntax.case) or not can_list(set, dialect) { return none }
 
-  written: List<Char> = if is_special(dialect, char) {
+  written: List<Char> = if must_escape or is_special(dialect, char) {
     [try dialect.syntax.escape, char]
   } else {
     [char]

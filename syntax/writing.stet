@@ -6,8 +6,9 @@ import ../tree/simplify { parts_of }
 import ./dialect { Dialect, segment_separator, wildcard_chars }
 import ./groups { max_nesting }
 import ./laws { stands_for }
-import ./meaning { PatternText, is_well_formed }
-import ./spelling { keeps_ban, spell_set }
+import ./meaning { PatternText, is_number_range, is_well_formed }
+import ./number_ranges { as_number_range }
+import ./spelling { keeps_ban, spell_protected, spell_set }
 import ./stars { stars_of }
 import ./writing_laws { Saying, is_segment_end, says, says_options, starts_without_star }
 
@@ -20,7 +21,7 @@ internal data Place {
   may_precede_star: Bool,
 }
 
-type Writer { dialect: read Dialect, max_class_length: Int }
+type Writer { dialect: read Dialect, max_class_length: Int, can_nest_deeper: Bool }
 
 // Whether a pattern can be given to an engine of this dialect, and matches just what the tree does.
 pub spec fn is_written_for(pattern: [Char], node: Node, dialect: Dialect) -> Bool {
@@ -33,7 +34,8 @@ pub spec fn is_written_for(pattern: [Char], node: Node, dialect: Dialect) -> Boo
 pub fn write_pattern(node: Node, dialect: Dialect, max_class_length: Int) -> Text? {
   claim if result is some(text) { is_written_for(text.chars.remaining(), node, dialect) }
 
-  if nesting(node) > max_nesting { return none }
+  depth = nesting(node)
+  if depth > max_nesting { return none }
   if dialect.syntax.globstar is not none and stars_of(node).meet { return none }
 
   // The wildcards that the dialect implies have to be there, and aren't written.
@@ -50,7 +52,8 @@ pub fn write_pattern(node: Node, dialect: Dialect, max_class_length: Int) -> Tex
     may_precede_star: false,
   }
 
-  written = try Writer { dialect, max_class_length }.write_sequence(parts[from..to], whole)
+  writer = Writer { dialect, max_class_length, can_nest_deeper: depth < max_nesting }
+  written = try writer.write_sequence(parts[from..to], whole)
   spec pattern = PatternText { chars: written, syntax: dialect.syntax }
   proof writing_laws.says_pattern(written, :sequence(parts[from..to]), whole, dialect.syntax)
   proof laws.with_extent(pattern, parts[..from], parts[from..to], parts[to..])
@@ -96,6 +99,8 @@ spec fn Writer.wrote(self, written: [Char], node: Node, place: Place) -> Bool {
     and keeps_ban(written, @dialect)
 }
 
+// allow(may-not-terminate): each call is on a part of the tree, or on a group of one character,
+// which can't look like a range.
 fn Writer.write(self, node: Node, place: Place) -> List<Char>? {
   claim if result is some(written) { @wrote(written, node, place) }
   claim if result is some(written) {
@@ -115,7 +120,8 @@ fn Writer.write(self, node: Node, place: Place) -> List<Char>? {
   }
 }
 
-fn Writer.write_sequence(self, parts: [Node], place: Place) -> List<Char>? {
+// `protected` is the position of a part that mustn't be written bare.
+fn Writer.write_sequence(self, parts: [Node], place: Place, protected: Int? = none) -> List<Char>? {
   claim if result is some(written) { @wrote(written, :sequence(parts), place) }
 
   spec syntax = @dialect.syntax
@@ -148,7 +154,7 @@ fn Writer.write_sequence(self, parts: [Node], place: Place) -> List<Char>? {
       },
     }
 
-    more = try @write(part, own)
+    more = try if at == protected { @write_protected(part, own) } else { @write(part, own) }
     spec front = Saying {
       written,
       node: :sequence(parts[..at]),
@@ -197,7 +203,7 @@ fn Writer.write_choice(self, options: [Node], place: Place) -> List<Char>? {
       says_options(written, :choice(options[..at]), inside, syntax)
     }
 
-    more = try @write(option, inside)
+    more = try @write_option(option, inside)
     spec saying = Saying {
       written: more,
       node: option,
@@ -227,6 +233,39 @@ fn Writer.write_choice(self, options: [Node], place: Place) -> List<Char>? {
 
   proof writing_laws.says_group(group, written, :choice(options), place, syntax)
   [group.open] + written + [group.close]
+}
+
+// Writes one of a group's alternatives, so that literal text such as `1..3` isn't read as a range.
+fn Writer.write_option(self, option: Node, place: Place) -> List<Char>? {
+  claim if result is some(written) {
+    @wrote(written, option, place) and not is_number_range(written, @dialect.syntax)
+  }
+
+  bare = try @write(option, place)
+  first_dot = as_number_range(bare, @dialect)?.first.size else return bare
+  :sequence(parts) = option else return none
+
+  // Some engines give `\1` a meaning of its own, and no class matches a dot that's the separator.
+  protected = if @dialect.syntax.escape is none { 0 } else { first_dot }
+  written = try @write_sequence(parts, place, protected)
+  if as_number_range(written, @dialect) is none { written } else { none }
+}
+
+// Writes a character as `\.` or `[1]`, or failing those as `{1}`.
+fn Writer.write_protected(self, node: Node, place: Place) -> List<Char>? {
+  claim if result is some(written) {
+    @wrote(written, node, place) and starts_without_star(written, @dialect.syntax)
+  }
+
+  :one(set) = node else return none
+  if spell_protected(set, @dialect, @max_class_length) is some(written) {
+    proof writing_laws.says_one(written, set, place, @dialect.syntax)
+    return written
+  }
+
+  // A group would hide a separator from a globstar.
+  if not @can_nest_deeper or not wildcard_chars(@dialect).has_all(set) { return none }
+  @write_choice([node], place)
 }
 
 fn Writer.write_run(self, set: CharSet, place: Place) -> List<Char>? {

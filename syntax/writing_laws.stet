@@ -6,7 +6,9 @@ import ../tree/nodes { Node, is_equivalent, is_pair, spans }
 import ./dialect { Alternatives, Syntax }
 import ./laws { means }
 import ./letter_case { alike_both_ways }
-import ./meaning { Cursor, PatternText, beginning, first_option, is_well_formed, symbol_of }
+import ./meaning {
+  Cursor, PatternText, beginning, first_option, is_number_range, is_well_formed, symbol_of,
+}
 import ./spelling_laws { has_at, has_both, is_token_for, spells }
 import ./writing { Place }
 
@@ -360,6 +362,7 @@ proof fn options_read_back(
 
 pub proof fn says_option(option: Saying, alone: Node, syntax: Syntax) {
   require option.holds(syntax) and is_equivalent(alone, option.node)
+  require not is_number_range(option.written, syntax)
   claim says_options(option.written, alone, option.place, syntax)
 
   prove every pattern: PatternText, start: Cursor {
