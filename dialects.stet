@@ -8,11 +8,12 @@ import ./wildcards { Alternatives, Classes, Dialect, Syntax }
 // What people type in a search box: `*`, `?` and a backslash to escape them.
 pub const stars: Dialect = declare(Syntax { any_run: '*', any_char: '?', escape: '\\' })
 
-// Globs for paths, with classes, `{a,b}` and `**`. A leading dot is an ordinary character.
+// Globs for paths, with classes, `{a,b}`, `{1..9}` and `**`. A leading dot is an ordinary
+// character.
 pub const path_glob: Dialect = declare(Syntax {
   ..stars.syntax,
   classes: Classes { negators: "!^" },
-  alternatives: Alternatives {},
+  alternatives: Alternatives { has_number_ranges: true },
   separator: '/',
   globstar: :whole_segment,
 })

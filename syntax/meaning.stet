@@ -274,6 +274,31 @@ pub spec fn is_number(digits: [Char]) -> Bool {
   digits.size > 0 and every digit in digits { '0' <= digit <= '9' }
 }
 
+pub spec fn value_of(digits: [Char]) -> Int {
+  last = digits.last() else return 0
+  10 * value_of(digits[..digits.size - 1]) + Int(last) - Int('0')
+}
+
+// A number's digits, with zeros before them if there are fewer than `width`.
+pub spec fn numeral(number: Int, width: Int) -> [Char] {
+  decreases max(number, 0) + max(width, 0)
+
+  if number <= 0 and width <= 0 { return [] }
+  digits: [Char] = ['0', '1', '2', '3', '4', '5', '6', '7', '8', '9']
+  numeral(number / 10, width - 1) + [digits[number.floor_mod(10)]]
+}
+
+pub spec fn is_padded(end: [Char]) -> Bool { end.size >= 2 and end[0] == '0' }
+
+// Whether a text is one of the numbers from one end to the other.
+pub spec fn is_in_range(text: [Char], first: [Char], last: [Char]) -> Bool {
+  opaque
+
+  width = if is_padded(first) or is_padded(last) { max(first.size, last.size) } else { 1 }
+  (a, b) = (value_of(first), value_of(last))
+  any number in min(a, b)..=max(a, b) { text == numeral(number, width) }
+}
+
 // Pieces. A piece is a token, a whole group, or a globstar and its separator.
 
 pub spec type Reach = within_segment | anything | whole_segments
@@ -340,7 +365,14 @@ pub spec fn PatternText.options_span(
 ) -> Bool {
   decreases (@chars.size - option.at, 2)
 
-  @rest_spans(option, text, from, to)
+  typed = @option_text(option.at)
+  is_match = if is_number_range(typed, @syntax) {
+    0 <= from <= to <= text.size and is_in_range(text[from..to], first_end(typed), last_end(typed))
+  } else {
+    @rest_spans(option, text, from, to)
+  }
+
+  is_match
     or (@symbol(@option_end(option.at)) == :divider
       and @options_span(@next_option(option), text, from, to))
 }

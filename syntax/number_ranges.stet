@@ -1,7 +1,13 @@
 // Ranges of numbers, such as the `01..12` of `{01..12}`.
 
+import ../tree/chars { CharSet }
+import ../tree/nodes { Node, any_spans, spans }
+import ../tree/simplify
 import ./dialect { Dialect }
-import ./meaning { first_end, is_number, is_number_range, last_end }
+import ./meaning { first_end, is_in_range, is_number, is_number_range, last_end, numeral, value_of }
+
+const max_numbers = 1000
+const max_digits = 18
 
 // The digits of each end, as they were typed.
 internal type NumberRange { pub readonly first: [Char], pub readonly last: [Char] }
@@ -21,4 +27,72 @@ internal fn as_number_range(option: [Char], dialect: Dialect) -> NumberRange? {
   last = option[dots + 2..]
   if last.is_empty() or not last.all(char => char.is_digit()) { return none }
   NumberRange { first: option[..dots], last }
+}
+
+// The trees that its numbers would have if they were typed out, so that it translates just as well.
+// Returns none if the range is too large.
+internal fn NumberRange.options(self) -> List<Node>? {
+  claim if result is some(options) {
+    every text: List<Char>, from: Int, to: Int {
+      any_spans(options, text, from, to)
+        == (0 <= from <= to <= text.size and is_in_range(text[from..to], @first, @last))
+    }
+  }
+
+  count = try @count()
+  (first, last) = (read_number(@first), read_number(@last))
+  is_padded = @first is ['0', _, ..] or @last is ['0', _, ..]
+  width = if is_padded { max(@first.size, @last.size) } else { 1 }
+  List.filled_by(count, step => {
+    literal_tree(digits_of(if first <= last { first + step } else { first - step }, width))
+  })
+}
+
+// How many numbers it has. Returns none if the range is too large.
+internal fn NumberRange.count(self) -> Int? {
+  spec count = (value_of(@first) - value_of(@last)).abs() + 1
+  claim (result is none) == (count > 1000 or @first.size > 18 or @last.size > 18)
+  claim if result is some(counted) { counted == count }
+
+  if max(@first.size, @last.size) > max_digits { return none }
+  distance = (read_number(@first) - read_number(@last)).abs()
+  if distance < max_numbers { distance + 1 } else { none }
+}
+
+fn read_number(digits: [Char]) -> Int {
+  proved require is_number(digits)
+  claim result == value_of(digits) and result >= 0
+
+  var number = 0
+  for at, digit in digits {
+    invariant number == value_of(digits[..at]) and number >= 0
+
+    number = 10 * number + Int(digit) - Int('0')
+  }
+
+  number
+}
+
+fn digits_of(number: Int, width: Int) -> List<Char> {
+  require number >= 0
+  claim result == numeral(number, width)
+
+  var digits = List<Char>(), rest = number
+  while rest > 0 or digits.size < width {
+    invariant rest >= 0 and numeral(rest, width - digits.size) + digits == numeral(number, width)
+    decreases (rest, width - digits.size)
+
+    digits.insert(0, Char('0' + u8(rest % 10)))
+    rest /= 10
+  }
+
+  digits
+}
+
+fn literal_tree(chars: [Char]) -> Node {
+  claim every text: List<Char>, from: Int, to: Int {
+    spans(result, text, from, to) == (0 <= from <= to <= text.size and text[from..to] == chars)
+  }
+
+  simplify.sequence(chars.map(char => Node.one(CharSet.single(char))))
 }

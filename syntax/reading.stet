@@ -8,6 +8,7 @@ import ./groups { are_group_ends, find_group_ends, max_nesting }
 import ./laws { is_piece, is_rest, means, stands_for }
 import ./letter_case { cases_of }
 import ./meaning { Cursor, PatternText, wants_nul }
+import ./number_ranges { as_number_range }
 import ./tokens { PatternError, Token, are_tokens, open_after, position_after, token_at, tokenize }
 
 // What's on one side of a token. A segment's edge is a separator or an end of the pattern.
@@ -15,7 +16,7 @@ type Neighbor = segment_edge | group | other
 
 type Parser {
   dialect: read Dialect,
-  chars: ProofOnly<List<Char>>,
+  chars: List<Char>,
   tokens: List<Token>,
   group_ends: List<Int>,
   at: Int = 0,
@@ -45,7 +46,7 @@ pub fn read_pattern(text: Str, dialect: Dialect) -> Node fails PatternError {
 
   found = tokenize(text, dialect)
   group_ends = find_group_ends(found, proof_only(PatternText { chars, syntax: dialect.syntax }))
-  var parser = Parser { dialect, chars: proof_only(chars), tokens: found, group_ends }
+  var parser = Parser { dialect, chars: text.char_list(), tokens: found, group_ends }
   written = parser.read_sequence(:segment_edge) catch TooDeep(_) {
     fail PatternError { problem: :too_deep, position: parser.tokens[parser.at - 1].position }
   }
@@ -154,10 +155,18 @@ fn Parser.read_group(edit self, open: Token, before: Neighbor) -> Node {
           or pattern.options_span(@cursor(@at, before), text, from, to))
     }
 
-    options.push(simplify.sequence(@read_sequence(before)))
+    start = @at
+    parts = @read_sequence(before)
     proof token_at(pattern, @tokens, @at)
     end = @tokens.get(@at)
       else fail PatternError { problem: :unclosed_group, position: open.position }
+    position = @tokens[start].position
+    if as_number_range(@chars[position..end.position], @dialect) is some(range) {
+      options.append(range.options() else fail PatternError { problem: :range_too_large, position })
+    } else {
+      options.push(simplify.sequence(parts))
+    }
+
     is_closed = end.kind is :close
     @at += 1
     if is_closed { return simplify.choice_with_class(options) }

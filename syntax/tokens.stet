@@ -15,6 +15,7 @@ pub table Problem  | message: Str {
   misplaced_run    | "this dialect doesn't allow a wildcard here"
   // Engines that expand groups first read `{a,b/}**` one way, and the others another.
   unclear_globstar | "a group hides whether the globstar is a whole segment"
+  range_too_large  | "the range has over 1,000 numbers, or an end of over 18 digits"
 }
 
 // `position` counts characters, from 0.
