@@ -215,7 +215,7 @@ fn Sender.send_whole(edit self, exclude: Exclude) -> Bool {
 fn Sender.may_fit_whole(self, node: Node, rule: RuleTree) -> Bool {
   has_groups = @target.syntax.alternatives is not none
   count = branch_count(@spellings(node, rule, max_spellings))
-  if not has_groups and count > max(@room(), rule.census.alternatives) { return false }
+  if not has_groups and count > max(@room(), rule.census.typed_out) { return false }
 
   branches_of(node, rule).all(branch => {
     first = @spellings(branch.node, rule, 1)

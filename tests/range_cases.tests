@@ -1,8 +1,8 @@
 // Examples of number ranges, as a user would write them.
 
 import wildcards {
-  Alternatives, Classes, Dialect, Limits, ListError, PatternError, Syntax, Translation, parse,
-  parse_list, simplify,
+  Alternatives, Classes, Dialect, Limits, ListError, ListFilter, ListTranslation, PatternError,
+  Syntax, Translation, parse, parse_list, simplify,
 }
 import wildcards/dialects { literal, path_glob, prefix, sql_like }
 
@@ -155,4 +155,33 @@ test "a range is simplified if its numbers have a spelling that's as short" {
   expect simplify(`**/**/{1..5,3..9}`, path_glob) == "**/[1-9]"
   expect simplify(`a{05..5}`, path_glob) == "a05"
   expect simplify(`a{1..1000}`, path_glob) == `a{1..1000}`
+}
+
+fn globs(lines: [Str]) -> wildcards.RuleList { parse_list(lines.join("\n"), path_glob) }
+
+fn exact_list(take find: List<Text>, take leave_out: List<Text>) -> ListTranslation {
+  :exact(ListFilter { find: :any_of(find), leave_out })
+}
+
+test "the numbers that a later exclude covers aren't asked for" {
+  expect globs([`logs/{2020..2026}/**`, `!logs/{2020..2023}/**`])
+      .translate(prefix, can_exclude: false)
+    == exact_list(["logs/2024/", "logs/2025/", "logs/2026/"], [])
+}
+
+test "a range of single digits is taken apart as alternatives are, and isn't a class" {
+  expect globs([`{0..9}/**`, `!{1..8}/**`]).translate(prefix, can_exclude: false)
+      is :exact(ListFilter { find: :any_of(found), leave_out: [] })
+    and found.sorted() == ["0/", "9/"]
+}
+
+test "an exclude's numbers are left out" {
+  expect globs(["logs/**", `!logs/{2020..2023}/**`]).translate(sql_like)
+    == exact_list(["logs/%"], ["logs/2020/%", "logs/2021/%", "logs/2022/%", "logs/2023/%"])
+}
+
+test "an exclude's range is sent whole if its numbers cover each other until they fit" {
+  list = parse_list(`!{299..10}*`, with_ranges(Syntax { any_run: '*' }))
+  expect list.translate(sql_like, Limits { max_patterns: 100 })
+    == exact_list(["%"], List.filled_by(90, at => "{99 - at}%"))
 }
