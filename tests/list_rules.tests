@@ -3,7 +3,7 @@
 import random { Rng }
 import wildcards { Dialect, Limits, ListFilter, Rule, RuleList, parse }
 import wildcards/dialects
-import ./model { Model, declared_chars }
+import ./model { Model, declared_chars, without_ranges }
 import ./samples { pick, some_dialect, some_limits, some_path, some_pattern, text_near }
 
 const rounds = 10
@@ -74,6 +74,7 @@ fn check_list(edit rng: Rng, lines: [Line], target: Dialect, limits: Limits, can
     _ = parse(written, target)
     result = Model(written, target.syntax)
     expect not result.has_bare_reserved() and not result.has_stars_that_meet()
+    expect result.branches == Model(written, without_ranges(target.syntax)).branches
   }
 
   finders = to_find.map(written => Model(written, target.syntax))

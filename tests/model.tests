@@ -3,7 +3,7 @@
 // apart from groups that are nested too deep.
 
 import unicode
-import wildcards { Case, Classes, Syntax }
+import wildcards { Alternatives, Case, Classes, Syntax }
 
 pub type Piece =
   | literal(Char)
@@ -79,9 +79,9 @@ fn read_branches(
     var endings = List<List<Piece>>()
     if char == group?.open {
       while next(edit unread) != group?.close {
-        for option in read_branches(edit unread, edit bare, syntax, is_in_group: true) {
-          endings.push([Piece.enter] + option + [Piece.leave])
-        }
+        options = read_range(edit unread, syntax)
+          else read_branches(edit unread, edit bare, syntax, is_in_group: true)
+        for option in options { endings.push([Piece.enter] + option + [Piece.leave]) }
       }
     } else {
       endings.push([read_piece(edit unread, edit bare, syntax)])
@@ -91,6 +91,44 @@ fn read_branches(
   }
 
   branches
+}
+
+// Reads the next alternative if it's a range.
+fn read_range(edit unread: List<Char>, syntax: Syntax) -> List<List<Piece>>? {
+  group = try syntax.alternatives
+  if not group.has_number_ranges { return none }
+  end = try unread.find_last_where(char => char == group.divider or char == group.close)
+  numbers = try numbers_of(Text.from_chars(unread[end + 1..].reversed()))
+  unread.truncate(end + 1)
+  numbers.map(number => number.char_list().map(digit => Piece.literal(digit)))
+}
+
+// Returns none if the alternative isn't a range.
+pub fn numbers_of(option: Str) -> List<Text>? {
+  ends = option.split_text("..").list()
+  if ends.size != 2
+      or ends.any(end => end.is_empty() or end.bytes.any(byte => not byte.is_digit())) {
+    return none
+  }
+
+  longer = max(ends[0].size, ends[1].size)
+  if longer > 18 { fail Invalid {} }
+  [first, last] = ends.filter_map(end => end.to_int()) else panic("18 digits fit in an Int")
+  width = if ends.any(end => end.size >= 2 and end.starts_with("0")) { longer } else { 0 }
+
+  var numbers = List<Text>()
+  for number in min(first, last)..=max(first, last) {
+    numbers.push(number.zero_pad(width))
+    if numbers.size > 1000 { fail Invalid {} }
+  }
+
+  if first <= last { numbers } else { numbers.reversed() }
+}
+
+// The syntax as an engine that doesn't know ranges reads it.
+pub fn without_ranges(syntax: Syntax) -> Syntax {
+  group = syntax.alternatives else return syntax
+  Syntax { ..syntax, alternatives: Alternatives { ..group, has_number_ranges: false } }
 }
 
 fn next(edit unread: List<Char>) -> Char { unread.pop() else fail Invalid {} }

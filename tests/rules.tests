@@ -6,7 +6,7 @@ import wildcards {
   parse, simplify,
 }
 import wildcards/dialects
-import ./model { Invalid, Model, declared_chars }
+import ./model { Invalid, Model, declared_chars, without_ranges }
 import ./samples {
   pick, some_attempt, some_dialect, some_limits, some_pattern, stars_and_groups, text_near,
 }
@@ -71,6 +71,7 @@ fn check_translation(
       _ = parse(written, target)
       result = Model(written, target.syntax)
       expect not result.has_bare_reserved() and not result.has_stars_that_meet()
+      expect result.branches == Model(written, without_ranges(target.syntax)).branches
       results.push(result)
     }
   }

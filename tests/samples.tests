@@ -65,6 +65,7 @@ fn some_syntax(edit rng: Rng, oddness: F64) -> Syntax {
     open: some_mark(edit rng, oddness, `{`),
     divider: some_mark(edit rng, oddness, ","),
     close: some_mark(edit rng, oddness, "}"),
+    has_number_ranges: rng.chance(0.5),
   }
 
   Syntax {
@@ -132,13 +133,32 @@ fn some_piece(edit rng: Rng, syntax: Syntax, max_pieces: Int) -> Text? {
     }
     7 | 8 => {
       group = try syntax.alternatives
-      options = List.filled_by(rng.below(3) + 1, _ => some_pieces(edit rng, syntax, max_pieces / 2))
+      options = List.filled_by(rng.below(3) + 1, _ => some_option(edit rng, syntax, max_pieces / 2))
       "{group.open}{options.join("{group.divider}")}{group.close}"
     }
     9 => class_of(pick(edit rng, ["", "^"]) + pick(edit rng, wide_ranges), "", try syntax.classes)
     10 => "{try syntax.separator}"
     else => none
   }
+}
+
+// Some are ranges, whatever the dialect makes of those, and some are nearly ranges.
+fn some_option(edit rng: Rng, syntax: Syntax, max_pieces: Int) -> Text {
+  if rng.chance(0.85) { return some_pieces(edit rng, syntax, max_pieces) }
+  var range = some_range(edit rng, max_numbers: 3)
+  if rng.chance(0.3) {
+    range.insert(rng.below(range.size + 1), "{pick(edit rng, [syntax.escape else '-', '.'])}")
+  }
+
+  if rng.chance(0.05) { "9".repeat(pick(edit rng, [4, 18])) + range } else { range }
+}
+
+// It often reaches a number that has one more digit.
+pub fn some_range(edit rng: Rng, max_numbers: Int) -> Text {
+  low = pick(edit rng, [0, 1, 5, 8, 9, 98])
+  var ends = [low, low + rng.below(max_numbers)]
+  if rng.chance(0.3) { ends.reverse() }
+  ends.map(end => end.zero_pad(pick(edit rng, [0, 0, 0, 0, 0, 2, 3]))).join("..")
 }
 
 // In `start`, `^` and `¬` stand for the first and last negators, `-` for the mark of a range, and
