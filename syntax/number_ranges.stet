@@ -1,7 +1,7 @@
 // Ranges of numbers, such as the `01..12` of `{01..12}`.
 
 import ../tree/chars { CharSet }
-import ../tree/nodes { Node, any_spans, spans }
+import ../tree/nodes { Node, any_spans, spans, spans_in_order }
 import ../tree/simplify
 import ./dialect { Dialect }
 import ./meaning { first_end, is_in_range, is_number, is_number_range, last_end, numeral, value_of }
@@ -43,9 +43,29 @@ internal fn NumberRange.options(self) -> List<Node>? {
   (first, last) = (read_number(@first), read_number(@last))
   is_padded = @first is ['0', _, ..] or @last is ['0', _, ..]
   width = if is_padded { max(@first.size, @last.size) } else { 1 }
-  List.filled_by(count, step => {
-    literal_tree(digits_of(if first <= last { first + step } else { first - step }, width))
-  })
+  rising = number_trees(min(first, last), count, width)
+  if first <= last { rising } else { rising.reversed() }
+}
+
+fn number_trees(lowest: Int, count: Int, width: Int) -> List<Node> {
+  claim every text: List<Char>, from: Int, to: Int {
+    any_spans(result, text, from, to)
+      == (0 <= from <= to <= text.size
+        and any number in lowest..lowest + count { text[from..to] == numeral(number, width) })
+  }
+
+  var trees = List<Node>()
+  for number in lowest..lowest + count {
+    invariant every text: List<Char>, from: Int, to: Int {
+      any_spans(trees, text, from, to)
+        == (0 <= from <= to <= text.size
+          and any done in lowest..number { text[from..to] == numeral(done, width) })
+    }
+
+    trees.push(literal_tree(digits_of(number, width)))
+  }
+
+  trees
 }
 
 // How many numbers it has. Returns none if the range is too large.
@@ -94,5 +114,15 @@ fn literal_tree(chars: [Char]) -> Node {
     spans(result, text, from, to) == (0 <= from <= to <= text.size and text[from..to] == chars)
   }
 
-  simplify.sequence(chars.map(char => Node.one(CharSet.single(char))))
+  var parts = List<Node>()
+  for at, char in chars {
+    invariant every text: List<Char>, from: Int, to: Int {
+      spans_in_order(parts, text, from, to)
+        == (0 <= from <= to <= text.size and text[from..to] == chars[..at])
+    }
+
+    parts.push(:one(CharSet.single(char)))
+  }
+
+  simplify.sequence(parts)
 }

@@ -265,7 +265,9 @@ fn Writer.write_protected(self, node: Node, place: Place) -> List<Char>? {
 
   // A group would hide a separator from a globstar.
   if not @can_nest_deeper or not wildcard_chars(@dialect).has_all(set) { return none }
-  @write_choice([node], place)
+  group = try @write_choice([node], place)
+  proof writing_laws.says_the_same(group, :choice([node]), node, place, @dialect.syntax)
+  group
 }
 
 fn Writer.write_run(self, set: CharSet, place: Place) -> List<Char>? {

@@ -115,6 +115,11 @@ pub proof fn says_less(
   claim says(written, node, place, false, syntax)
 }
 
+pub proof fn says_the_same(written: [Char], node: Node, same: Node, place: Place, syntax: Syntax) {
+  require says(written, node, place, false, syntax) and is_equivalent(node, same)
+  claim says(written, same, place, false, syntax)
+}
+
 pub proof fn says_nothing(place: Place, syntax: Syntax) {
   claim says([], :sequence([]), place, place.starts_segment, syntax)
 }
