@@ -55,15 +55,7 @@ fn number_trees(lowest: Int, count: Int, width: Int) -> List<Node> {
   }
 
   var trees = List<Node>()
-  for number in lowest..lowest + count {
-    invariant every text: List<Char>, from: Int, to: Int {
-      any_spans(trees, text, from, to)
-        == (0 <= from <= to <= text.size
-          and any done in lowest..number { text[from..to] == numeral(done, width) })
-    }
-
-    trees.push(literal_tree(digits_of(number, width)))
-  }
+  for number in lowest..lowest + count { trees.push(literal_tree(digits_of(number, width))) }
 
   trees
 }
@@ -84,11 +76,7 @@ fn read_number(digits: [Char]) -> Int {
   claim result == value_of(digits) and result >= 0
 
   var number = 0
-  for at, digit in digits {
-    invariant number == value_of(digits[..at]) and number >= 0
-
-    number = 10 * number + Int(digit) - Int('0')
-  }
+  for digit in digits { number = 10 * number + Int(digit) - Int('0') }
 
   number
 }
