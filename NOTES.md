@@ -2,6 +2,7 @@
 
 ## Open questions about the spec
 - Which characters are the marks that can't be a dot or a digit, in a dialect with number ranges? Here they include a class's marks, and a separator that's a digit. Reserved characters aren't marks, so those can be either.
+- May `simplify` keep a range and tidy what's around it? Here it writes no ranges, like a translation, so `**/**/{1..100}` comes back as it is.
 
 ## Rules that must always hold
 1. A translation never misses a string that my pattern matches.
@@ -59,10 +60,9 @@ Rules 3, 7, 9, 10 and 17 hold for both kinds of a list's patterns. If any of its
 - An end's leading zeros count toward its 18 digits.
 - A range that's too large is only refused as that once its alternative ends, so `{1..5000` is an unclosed group.
 - Literal text that the target would read as a range is written as `1\..3`. With no escape it's `[1]..3`, and with no classes either it's `{1}..3`.
-- `simplify` writes no ranges either. So `{1..9}` becomes `[1-9]`, but a pattern whose numbers take more room spelled out comes back as it was typed, with the rest of it untidied.
+- `simplify` spells a range's numbers out if the pattern is then no longer, so `{1..9}` becomes `[1-9]`.
 
 ### Lists
-- The rule that's implied before a leading exclude counts as one alternative toward the ceiling.
 - A line's position doesn't count its `!`. A lone `!` excludes the empty string. A byte order mark, and a CR that no LF follows, are part of the pattern.
 - An exclude that overlaps none of the remaining earlier includes isn't sent, and costs no exactness. The same goes for one of its alternatives, and for what a later include brings back whole or another pattern already leaves out.
 - If the part of an exclude that matters is larger to write than all of it, and takes more patterns, all of it is sent.

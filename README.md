@@ -74,6 +74,17 @@ The includes are widened like one group's alternatives, less those that a later 
 
 `max_patterns` counts both kinds together. The includes take their room first. Next come the excludes that fit whole, in order, and then parts of the others.
 
+## Ranges of numbers
+In `path_glob`, `logs/2026-{01..06}/**` matches six months' folders. A range is an alternative that's just two numbers in ASCII digits with `..` between them. It can be alone in its group or among others, as in `{1..3,7,10..12}`.
+- It matches each whole number from one end to the other, both included. The larger may come first.
+- If either end has two or more digits and starts with 0, every number is padded with zeros to the longer end's width. So `{08..100}` matches `008` and not `08`.
+- A range of over 1,000 numbers, or with an end of over 18 digits, is refused as `range_too_large`, at its first digit.
+- There are no signs, steps or ranges of letters. Those stay plain text, so `{-1..1}`, `{1..9..2}` and `{a..e}` match just `-1..1`, `1..9..2` and `a..e`. To match the text `1..3` in a group, type `{1\..3}`.
+
+A translation is as exact as it would be with the numbers typed out, except that a range counts as one alternative for the ceiling. It spells them with classes, groups or several patterns, and never as a range.
+
+To give your own dialect ranges, say `alternatives: Alternatives { has_number_ranges: true }`. One that copies `path_glob`'s `alternatives` has them too. It's refused with `two_meanings` if a dot or an ASCII digit is one of its marks, though its separator may be a dot.
+
 ## Calls
 | Call | What it does |
 |-|-|
@@ -93,7 +104,7 @@ A pattern's filter, or a list's `find`, is `:any_of(patterns)`, or `:everything`
 
 ## Ceilings
 You can use a huge number to mean no limit. A translation is still widened to stay under these, and names what was lost:
-- A `max_patterns` above 10,000 counts as 10,000. If you typed more alternatives than that, in all your groups together, the ceiling is their number instead. In a list, they're counted over all the rules, and a rule with no group counts as one.
+- A `max_patterns` above 10,000 counts as 10,000. If you typed more alternatives than that, in all your groups together, the ceiling is their number instead. A range counts as one. In a list, they're counted over all the rules, and a rule with no group counts as one, as does the rule that's implied before a leading exclude.
 - A class or a wildcard that matches over 1,000 characters is never spelled out one character at a time, as alternatives or as patterns.
 
 ## Dialects
@@ -105,7 +116,7 @@ You can use a huge number to mean no limit. A translation is still widened to st
 | `run_places` | Where `any_run` may go: `:anywhere` (the default), `:start`, `:end` or `:both_ends` |
 | `extent` | How much of a string a pattern matches: `:whole` (the default), `:prefix`, `:suffix` or `:substring` |
 | `classes` | `Classes {}` for `[^a-z]`. Its fields are `open`, `close`, `negators`, `range`, `has_escapes` and `close_starts_range`, which is false if `[]-a]` is three characters, as in SQLite |
-| `alternatives` | `Alternatives {}` for `{a,b}`. Its fields are `open`, `divider` and `close` |
+| `alternatives` | `Alternatives {}` for `{a,b}`. Its fields are `open`, `divider`, `close` and `has_number_ranges`, which is false by default |
 | `escape` | The character that makes the next one literal |
 | `reserved` | Other characters that must be escaped when they're written |
 | `case` | `:sensitive` (the default), `:ignore_ascii` or `:ignore_unicode` (simple case folding) |
@@ -124,16 +135,16 @@ The translation stays exact if the target has another spelling within your limit
 A U+0000 that you type is passed on, since some stores use it in their keys. Some engines can't take it, so if yours can't, don't send it a pattern that has one.
 
 ## What's proved and what's tested
-`accepts` in syntax/meaning.stet defines which strings the text of a pattern matches in a dialect. By that definition, these are proved for every pattern, dialect and limit, of the calls that return:
+`accepts` in syntax/meaning.stet defines which strings the text of a pattern matches in a dialect, including a range's numbers and their padding. By that definition, these are proved for every pattern, dialect and limit, of the calls that return:
 - The patterns that you get miss nothing that yours matches.
 - If the translation is marked exact, they match nothing extra, so a literal stays literal. Otherwise it names at least one loss, and `needs_second_check` is true.
-- Each translated pattern is well formed. Its escapes, classes and groups are complete, and its runs are where the target allows them. Each reserved character that it uses as a literal is escaped, or is in a class that has no escapes.
+- Each translated pattern is well formed. Its escapes, classes and groups are complete, and its runs are where the target allows them. Each reserved character that it uses as a literal is escaped, or is in a class that has no escapes. It has nothing that the target would read as a range of numbers.
 - The patterns fit your limits. Their number is checked on every call, and that merging always brings it down far enough is only tested.
 - No limit gets you more patterns than the ceiling. Counting the alternatives that you typed is only tested.
 - `matches` accepts just what your pattern does.
 - What `simplify` returns matches just what your pattern does, and is no longer.
 - No pattern that you get has a U+0000 that you didn't ask for.
-- `Dialect` accepts a syntax just when no character has two meanings or is a mark whose case is ignored, and any globstar has the features that it needs.
+- `Dialect` accepts a syntax just when no character has two meanings or is a mark whose case is ignored, and any globstar has the features that it needs. With number ranges, no mark can be a dot or a digit either, apart from a dot as the separator.
 
 These are proved for every list of patterns, and its translation:
 - `matches` accepts just what the list selects.
@@ -145,7 +156,8 @@ These are proved for every list of patterns, and its translation:
 The proofs stop at that definition, and at the tables that it shares with the code: which letters differ only by case, and what each `extent` and `run_places` allows. The case tables are tested against the `unicode` package's folding, for every character. The rest is tested from end to end against an independent matcher, on thousands of made-up dialects in which every mark varies. The two SQLite dialects are tested against SQLite itself, on short patterns. Nothing checks that any other dialect describes its engine rightly.
 
 The proofs would also hold of code that refused every pattern or always fetched everything, and that definition allows any depth of groups and keeps stars apart. So these are only tested:
-- A pattern is refused just when it's invalid, with the right problem and position.
+- A pattern is refused just when it's invalid or has a range that's too large, with the right problem and position.
+- A range gets the same translation as its numbers typed out, in a pattern or a list.
 - A translation is exact when it can be, a wider one is narrow, and it names the right losses.
 - A target that can match all strings is never told to fetch `:everything`, and nor is one that has room for a pattern for each number of separators.
 - `parse` accepts each translated pattern, so its groups are at most 100 deep.
@@ -164,6 +176,7 @@ An everyday pattern takes well under a millisecond to translate. `matches` never
 - 10 KB of large classes takes 0.2 s and 25 MB in a target that has groups but no classes. As overlapping alternatives, they can take 3 s.
 - 10,000 alternatives that have classes but no literal text, as in `{[ab][cd],[ab][ce]}`, take 6 s.
 - Long repetitive text after a star, such as 60 KB of one letter, can take 10 s.
+- A range costs what its numbers would typed out, in the second check too. `{1..1000}` takes 0.01 s to read and translate, but each KB of such ranges takes up to a second and 130 MB.
 
 So limit the length of patterns from strangers. Keep the limits small for them too, since large ones are used to stay exact, and the cost grows with the number of patterns times their length. These are with no limit on patterns:
 

@@ -66,7 +66,8 @@ pub fn parse(text: Str, source: Dialect) -> Pattern fails PatternError {
   }
 }
 
-// The second check. Its time is at most the pattern's length times the text's.
+// The second check. Its time is at most the pattern's length, with any ranges typed out, times the
+// text's.
 pub fn Pattern.matches(self, text: Str) -> Bool {
   claim result == spans(@node, text.char_list(), 0, text.char_list().size)
   claim result == @wants(text.chars.remaining())
