@@ -135,30 +135,35 @@ The translation stays exact if the target has another spelling within your limit
 A U+0000 that you type is passed on, since some stores use it in their keys. Some engines can't take it, so if yours can't, don't send it a pattern that has one.
 
 ## What's proved and what's tested
-`accepts` in syntax/meaning.stet defines which strings the text of a pattern matches in a dialect, including a range's numbers and their padding. By that definition, these are proved for every pattern, dialect and limit, of the calls that return:
+The proofs rest on one definition of which strings a pattern matches in a dialect, including a range's numbers and their padding. It's `accepts`, in syntax/meaning.stet. They cover every pattern, dialect and limit, but only say what a call returns. That it ends in good time, and without a panic, is only tested.
+
+Proved for a pattern:
 - The patterns that you get miss nothing that yours matches.
-- If the translation is marked exact, they match nothing extra, so a literal stays literal. Otherwise it names at least one loss, and `needs_second_check` is true.
-- Each translated pattern is well formed. Its escapes, classes and groups are complete, and its runs are where the target allows them. Each reserved character that it uses as a literal is escaped, or is in a class that has no escapes. It has nothing that the target would read as a range of numbers.
-- The patterns fit your limits. Their number is checked on every call, and that merging always brings it down far enough is only tested.
-- No limit gets you more patterns than the ceiling. Counting the alternatives that you typed is only tested.
+- If the translation is marked exact, they match nothing extra, so your literal characters stay literal. Otherwise it names at least one loss, and `needs_second_check` is true.
+- Each translated pattern is well formed. Its escapes, classes and groups are complete, and its runs are where the target allows them. A reserved character that it uses as a literal is escaped, or is in a class that has no escapes. It has nothing that the target would read as a range of numbers.
+- No pattern is longer than `max_length`.
+- You get no more patterns than `max_patterns` or the ceiling. This is checked on every call, which would panic if it couldn't merge them into few enough. Counting the alternatives that you typed, which can raise the ceiling, is only tested.
 - `matches` accepts just what your pattern does.
 - What `simplify` returns matches just what your pattern does, and is no longer.
 - No pattern that you get has a U+0000 that you didn't ask for.
-- `Dialect` accepts a syntax just when no character has two meanings or is a mark whose case is ignored, and any globstar has the features that it needs. With number ranges, no mark can be a dot or a digit either, apart from a dot as the separator.
 
-These are proved for every list of patterns, and its translation:
+Proved for a list:
 - `matches` accepts just what the list selects.
 - The translation finds all that the list selects, so no pattern to leave out matches any of it.
 - If it's marked exact, it finds nothing more. Otherwise it names at least one loss.
-- The patterns of both kinds are well formed, and have no U+0000 that wasn't asked for. Together they fit your limits and the ceiling. As above, the number of patterns to find is checked on every call, and counting the alternatives is only tested.
+- The rules above on form, length and U+0000 hold for the patterns to find and those to leave out. The rule on their number holds for both kinds together.
 - A target that can't exclude gets nothing to leave out.
 
-The proofs stop at that definition, and at the tables that it shares with the code: which letters differ only by case, and what each `extent` and `run_places` allows. The case tables are tested against the `unicode` package's folding, for every character. The rest is tested from end to end against an independent matcher, on thousands of made-up dialects in which every mark varies. The two SQLite dialects are tested against SQLite itself, on short patterns. Nothing checks that any other dialect describes its engine rightly.
+Proved for a dialect:
+- `Dialect` accepts a syntax just when no character has two meanings, no mark is a letter whose case is ignored, and any globstar has the features that it needs. With number ranges, no mark can be a dot or a digit either, apart from a dot as the separator.
 
-The proofs would also hold of code that refused every pattern or always fetched everything, and that definition allows any depth of groups and keeps stars apart. So these are only tested:
+The definition itself is only tested, against an independent matcher on thousands of made-up dialects in which every mark varies. So are the tables that it shares with the code, which say what each `extent` and `run_places` allows, and which letters differ only by case. The case tables are compared with the `unicode` package's folding, for every character. The two SQLite dialects are tested against SQLite itself, on short patterns. Nothing checks that any other dialect describes its engine rightly.
+
+Nothing is proved about how narrow a wider translation is, or about which patterns are refused. Code that refused every pattern or always fetched everything would meet the proofs. So these are only tested:
 - A pattern is refused just when it's invalid or has a range that's too large, with the right problem and position.
 - A range gets the same translation as its numbers typed out, in a pattern or a list.
-- A translation is exact when it can be, a wider one is narrow, and it names the right losses.
+- Everyday translations are exact when they can be. Others may be marked wider although the target could say them exactly, as `part-{000..199}` is for `sqlite_glob`.
+- A wider translation is narrow, keeps literal characters literal, and names the right losses.
 - A target that can match all strings is never told to fetch `:everything`, and nor is one that has room for a pattern for each number of separators.
 - `parse` accepts each translated pattern, so its groups are at most 100 deep.
 - No translation has stars that would meet in a target that has a globstar.
@@ -166,9 +171,10 @@ The proofs would also hold of code that refused every pattern or always fetched 
 - A class or a wildcard of over 1,000 characters isn't spelled out.
 - A U+0000 that you asked for is passed on.
 - `parse_list` finds the right rules, and refuses the right line.
-- A list's includes get the answer of one group, less what later excludes cover.
-- An exclude is sent when it can be, in the right order, and one that doesn't matter costs nothing.
-- A call ends without a panic.
+- A list's includes are translated like one group's alternatives, less those that later excludes cover.
+- An exclude is sent when it can be, in the right order, and one that doesn't matter costs no exactness.
+
+REVIEWS.md has lists that break those last two, and so get a wider answer than they need. It also has short lists with ranges that take minutes, far longer than the costs below.
 
 ## Cost
 An everyday pattern takes well under a millisecond to translate. `matches` never backtracks. With the default limits:
