@@ -53,7 +53,6 @@ test "empty lines are skipped, and nothing is trimmed" {
   list = parse_list("\n\r\n a \r\n#b\r\r\nc\rd\n \ne\r", path_glob)
   expect list.matches(each(" a ", "#b\r", "c\rd", " ", "e\r"))
   expect not list.matches(each("", "a", "#b", "c", "e"))
-  expect globs(["\u{feff}a"]).matches("\u{feff}a") and not globs(["\u{feff}a"]).matches("a")
   expect globs(["", "!a"]).matches("b")
 }
 
@@ -72,6 +71,35 @@ fn wider(
 fn room_for(max_patterns: Int) -> Limits { Limits { max_patterns } }
 
 expect globs([]).translate(each(sql_like, literal)) == exact([], [])
+
+const byte_order_mark = "\u{feff}"
+
+test "a byte order mark isn't part of the first rule" {
+  keys = globs(["{byte_order_mark}!**/*.key"])
+  expect keys.translate(sql_like) == exact(["%"], ["%.key"])
+  expect keys.matches("a.c") and not keys.matches(each("a.key", "x/a.key"))
+  expect globs(["{byte_order_mark}src/**", "lib/**"]).translate(prefix)
+    == exact(["src/", "lib/"], [])
+}
+
+test "a byte order mark isn't counted in positions, and is no rule by itself" {
+  expect globs([byte_order_mark + `a{b`]) fails ListError {
+    line: 1,
+    problem: :unclosed_group,
+    position: 1,
+  }
+
+  expect globs([byte_order_mark]).translate(sql_like) == exact([], [])
+  expect not globs([byte_order_mark]).matches(each("", byte_order_mark))
+}
+
+test "anywhere else, U+FEFF is an ordinary character" {
+  marked = "{byte_order_mark}x"
+  list = globs([each("\n", byte_order_mark) + marked])
+  expect list.translate(literal) == exact([marked], [])
+  expect list.matches(marked) and not list.matches("x")
+  expect parse(marked, path_glob).matches(marked) and not parse(marked, path_glob).matches("x")
+}
 
 test "includes share the limits" {
   list = globs(["src/**", "lib/**", "src/gen/**"])
