@@ -1,10 +1,14 @@
 // Tries NOTES.md's rules for lists from end to end, against the model.
 
 import random { Rng }
-import wildcards { Dialect, Limits, ListFilter, Rule, RuleList, parse }
+import wildcards {
+  Dialect, Limits, ListError, ListFilter, ListTranslation, Rule, RuleList, parse, parse_list,
+}
 import wildcards/dialects
 import ./model { Model, declared_chars, without_ranges }
-import ./samples { pick, some_dialect, some_limits, some_path, some_pattern, text_near }
+import ./samples {
+  pick, some_attempt, some_dialect, some_limits, some_path, some_pattern, text_near,
+}
 
 const rounds = 10
 
@@ -141,5 +145,26 @@ test "an exclude that's exact by itself is sent whole, if there's room" (seed: I
     list = list_of([Line { ..line, is_include: false }])
     translation = list.translate(target, Limits { ..limits, max_patterns: limits.max_patterns + 1 })
     expect not (translation is :wider(_, lost) and lost.has(:exclusion))
+  }
+}
+
+type Outcome = translated(ListTranslation) | refused(ListError)
+
+fn outcome_of(text: Str, source: Dialect) -> Outcome {
+  list = parse_list(text, source) catch error { return :refused(error) }
+  :translated(list.translate(dialects.path_glob))
+}
+
+test "a byte order mark before a list's text changes nothing" (seed: Int) {
+  var rng = random.new(seed)
+  for _ in 0..rounds {
+    var text = ""
+    source = some_dialect(edit rng)
+    for _ in 0..rng.below(4) {
+      text += pick(edit rng, ["", "!"]) + some_attempt(edit rng, source.syntax)
+      text += pick(edit rng, ["\n", "\r\n", ""])
+    }
+
+    expect outcome_of("\u{feff}{text}", source) == outcome_of(text, source)
   }
 }
