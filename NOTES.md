@@ -22,6 +22,7 @@
 15. A number range matches just what its numbers would, typed out as alternatives.
 16. Where no dialect involved has number ranges, they make no difference to any answer.
 17. A translation has no number range in it, even for a target that has them.
+18. Putting a byte order mark before a list's text that has none changes nothing.
 
 Rules 3, 7, 9, 10 and 17 hold for both kinds of a list's patterns. If any of its rules asks for U+0000, the list does.
 
@@ -63,7 +64,7 @@ Rules 3, 7, 9, 10 and 17 hold for both kinds of a list's patterns. If any of its
 - `simplify` spells a range's numbers out if the pattern is then no longer, so `{1..9}` becomes `[1-9]`.
 
 ### Lists
-- A line's position doesn't count its `!`. A lone `!` excludes the empty string. A byte order mark, and a CR that no LF follows, are part of the pattern.
+- A line's position doesn't count its `!`. A lone `!` excludes the empty string. A CR that no LF follows is part of the pattern.
 - An exclude that overlaps none of the remaining earlier includes isn't sent, and costs no exactness. The same goes for one of its alternatives, and for what a later include brings back whole or another pattern already leaves out.
 - If the part of an exclude that matters is larger to write than all of it, and takes more patterns, all of it is sent.
 - Covering and overlap are judged cautiously, but patterns whose literal starts or literal ends disagree are always seen to be apart. So `**/*.gz` and a later `logs/**` overlap, and none of the first is sent.

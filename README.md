@@ -68,7 +68,7 @@ fn main() {
 }
 ```
 
-The last rule that matches a string decides, and a string that none matches isn't selected. A list that starts with an exclude acts as if a rule including every string came first. Its text has a rule on each line, and a leading `!` marks an exclude. Empty lines are skipped, and nothing is trimmed.
+The last rule that matches a string decides, and a string that none matches isn't selected. A list that starts with an exclude acts as if a rule including every string came first. Its text has a rule on each line, and a leading `!` marks an exclude. Empty lines are skipped, and nothing is trimmed. One byte order mark, U+FEFF, is skipped at the very start of the text, and isn't counted in positions. Anywhere else, and in a single pattern, it's an ordinary character.
 
 The includes are widened like one group's alternatives, less those that a later exclude covers. Of an exclude, you only get what the target can say exactly and no later include may bring back. If that isn't all of it that matters, `lost` has `exclusion`.
 
@@ -170,7 +170,7 @@ Nothing is proved about how narrow a wider translation is, or about which patter
 - `simplify` finds a simpler spelling.
 - A class or a wildcard of over 1,000 characters isn't spelled out.
 - A U+0000 that you asked for is passed on.
-- `parse_list` finds the right rules, and refuses the right line.
+- `parse_list` finds the right rules, and refuses the right line, with or without a byte order mark.
 - A list's includes are translated like one group's alternatives, less those that later excludes cover.
 - An exclude is sent when it can be, in the right order, and one that doesn't matter costs no exactness.
 

@@ -59,10 +59,8 @@ ListError is Shown {
 pub fn parse_list(text: Str, source: Dialect) -> RuleList fails ListError {
   var rules = List<Rule>()
 
-  // `lines` would drop a byte order mark, which is a character like any other here.
-  pieces = text.split('\n').list()
-  for at, piece in pieces {
-    line = if at + 1 < pieces.size { piece.trim_suffix("\r") } else { piece }
+  // `lines` drops the byte order mark that some editors start a file with.
+  for at, line in text.lines() {
     if line.is_empty() { continue }
 
     pattern = parse(line.trim_prefix("!"), source) catch error {
