@@ -6,15 +6,16 @@ import ../tree/chars { nul }
 import ../tree/laws
 import ../tree/nodes { Node, covers, spans }
 import ../tree/pruning { are_needed, only_where }
-import ../tree/simplify { can_be_empty, parts_of, sequence }
+import ../tree/simplify { can_be_empty, choice, parts_of, sequence }
 import ./drafts { Draft, draft, finished, trimmed }
 import ./globstars { align_globstars }
-import ./halving { halves }
+import ./halving { halves, node_count, spread_out }
 import ./losses { Loss, Rewrite }
 import ./lowering { Lowering }
 import ./merging { limit_branches }
 import ./outlines { outlines_of }
 import ./placing { place_runs, run_outward }
+import ./starts { shortest_start }
 
 pub type Limit = Int where it >= 1
 
@@ -34,6 +35,9 @@ pub fn Limits.under_ceiling(self, alternatives: Int) -> Limits {
 // Pieces often turn out to be covered by others, as `a` and `ab` are when they become prefixes. So
 // a tree is split into this many times the limit before its alternatives are merged.
 const slack = 4
+
+// A tree isn't multiplied out to more nodes than this, since that's only to merge it better.
+const max_spread = 100_000
 
 // The drafts miss nothing, and each one that reports no loss matches nothing extra.
 pub spec fn stand_for(drafts: [Draft], node: Node) -> Bool {
@@ -149,17 +153,48 @@ fn run_stages(
   }
 
   // How many branches fit in a pattern's groups depends on their lengths, so try fewer and fewer.
+  merging = Lowering { ..lowering, max_options: 1 }
   loop {
     decreases budget
 
-    merged = whole.then(limit_branches(whole.node, budget, Lowering { ..lowering, max_options: 1 }))
-    if divide(merged, target, limits) is some(drafts) {
+    merged = whole.then(limit_branches(whole.node, budget, merging))
+    if divide(merged, target, limits) is some(in_turn) {
+      drafts = with_longer_starts(whole, in_turn, budget, merging, limits) else in_turn
       return outlined(node, drafts, merged.lost, target, limits) else drafts
     }
 
     if budget <= limits.max_patterns { panic("each branch needs only one pattern") }
     budget = max(budget / 2, limits.max_patterns)
   }
+}
+
+// Choices are served in turn, so an early one's fine points can take the room that a later one
+// needed to keep its start. This merges all the branches side by side, in case that does better.
+fn with_longer_starts(
+  whole: Rewrite,
+  drafts: [Draft],
+  budget: Int,
+  merging: Lowering,
+  limits: Limits,
+) -> List<Draft>? {
+  require budget >= 1 and merging.max_options == 1
+  claim if result is some(longer) {
+    are_fitted(longer, whole.node, limits)
+      and are_true_to_trees(longer, merging.target)
+      and every each in longer { keeps_losses(each.meaning, whole) }
+  }
+
+  size = node_count(whole.node)
+  if size > max_spread or drafts.all(each => each.meaning.lost.is_empty()) { return none }
+
+  room = min(1000 + 16 * size, max_spread)
+  merged = limit_branches(choice([spread_out(whole.node, room)]), budget, merging)
+  start = shortest_start(:choice(drafts.map(each => each.meaning.node)), merging.target)
+  if shortest_start(merged.node, merging.target) <= start { return none }
+
+  longer = try divide(whole.then(merged), merging.target, limits)
+  is_longer = longer.all(each => shortest_start(each.meaning.node, merging.target) > start)
+  if is_longer { longer } else { none }
 }
 
 // If the drafts would fetch everything, returns the tree's outlines in their place, if those fit.

@@ -2,7 +2,7 @@
 
 import ../syntax/dialect { Dialect }
 import ../tree/laws
-import ../tree/nodes { Node, spans }
+import ../tree/nodes { Node, is_equivalent, spans }
 import ../tree/simplify { parts_of, sequence }
 
 // Returns two trees that each have half of one choice's options, or none if there's no choice.
@@ -13,6 +13,19 @@ internal fn halves(node: Node, target: Dialect) -> (Node, Node)? {
   at = try choice_to_split(parts, target)
   :choice(options) = parts[at] else return none
   split_at(parts, at, halves_of_choice(options))
+}
+
+// Multiplies a tree's choices out from its start, until the pieces come to about `room` nodes.
+internal fn spread_out(node: Node, room: Int) -> Node {
+  decreases room
+  claim is_equivalent(result, node)
+
+  if room <= 0 or node_count(node) > room { return node }
+  parts = parts_of(node)
+  at = parts.find_where(part => part is :choice(_)) else return node
+  :choice(options) = parts[at] else return node
+  (first, second) = split_at(parts, at, halves_of_choice(options))
+  :choice([spread_out(first, room / 2), spread_out(second, room / 2)])
 }
 
 internal spec fn are_halves(both: (Node, Node), node: Node) -> Bool {
