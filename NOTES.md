@@ -23,6 +23,7 @@
 16. Where no dialect involved has number ranges, they make no difference to any answer.
 17. A translation has no number range in it, even for a target that has them.
 18. Putting a byte order mark before a list's text that has none changes nothing.
+19. If all my includes' alternatives start with literal text, `prefix` never gets the whole store while my limits have room for a prefix for each character that they can start with.
 
 Rules 3, 7, 9, 10 and 17 hold for both kinds of a list's patterns. If any of its rules asks for U+0000, the list does.
 

@@ -38,6 +38,8 @@ internal fn Draft.fits(self, max_length: Int) -> Bool {
   @text is some(text) and text.size <= max_length
 }
 
+internal fn Draft.matches_everything(self) -> Bool { @meaning.node is :run(set) and set.is_full() }
+
 // Drafts a tree whose runs have been placed.
 internal fn draft(placed: Rewrite, target: Dialect, max_length: Int) -> Draft {
   claim result.meaning.follows(placed) and result.is_true_to_tree(target)

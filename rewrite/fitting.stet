@@ -15,7 +15,7 @@ import ./lowering { Lowering }
 import ./merging { limit_branches }
 import ./outlines { outlines_of }
 import ./placing { place_runs, run_outward }
-import ./starts { shortest_start }
+import ./starts { by_first_char, shortest_start }
 
 pub type Limit = Int where it >= 1
 
@@ -149,7 +149,9 @@ fn run_stages(
   placed = lowered.then(place_runs(align_globstars(lowered.node, target), target))
   whole = placed.then(trimmed(placed.node, target, limits.max_length))
   if divide(whole, target, limits) is some(drafts) {
-    return outlined(node, drafts, whole.lost, target, limits) else drafts
+    return outlined(node, drafts, whole.lost, target, limits)
+      else with_first_chars(node, drafts, lowering, limits)
+      else drafts
   }
 
   // How many branches fit in a pattern's groups depends on their lengths, so try fewer and fewer.
@@ -160,7 +162,9 @@ fn run_stages(
     merged = whole.then(limit_branches(whole.node, budget, merging))
     if divide(merged, target, limits) is some(in_turn) {
       drafts = with_longer_starts(whole, in_turn, budget, merging, limits) else in_turn
-      return outlined(node, drafts, merged.lost, target, limits) else drafts
+      return outlined(node, drafts, merged.lost, target, limits)
+        else with_first_chars(node, drafts, lowering, limits)
+        else drafts
     }
 
     if budget <= limits.max_patterns { panic("each branch needs only one pattern") }
@@ -219,6 +223,26 @@ fn outlined(
     target,
     limits,
   )
+}
+
+// If the drafts would fetch everything, returns one for each character that the tree can start
+// with, if those fit. Any stage may have lost the start, so this goes back to the tree itself.
+fn with_first_chars(
+  node: Node,
+  drafts: [Draft],
+  lowering: Lowering,
+  limits: Limits,
+) -> List<Draft>? {
+  claim if result is some(starts) {
+    are_fitted(starts, node, limits) and are_true_to_trees(starts, lowering.target)
+  }
+
+  lost = (try drafts.first_where(each => each.matches_everything())).meaning.lost
+  if lost.is_empty() { return none }
+
+  wider = Rewrite { node: try by_first_char(node, lowering.census, limits.max_patterns), lost }
+  starts = try divide(wider.then(lowering.lower(wider.node)), lowering.target, limits)
+  if starts.any(each => each.matches_everything()) { none } else { starts }
 }
 
 internal fn total_bytes(limits: Limits) -> Int {
