@@ -50,3 +50,36 @@ test "folders are kept apart under a parent too, and keep what comes after them"
   expect outside("a/logs/202", to_find(["a/{months}", `a/{images,icons,css}/**/*.png`], sql_like))
     == ["a/css/%.png", "a/icons/%.png", "a/images/%.png"]
 }
+
+const extensions = "jpg,png,gif,bmp,tiff,webp,svg,ico,heic,avif,raw,cr2,nef,dng,eps,xcf"
+
+test "one extension too many doesn't lose the others" {
+  (target, run) = each((sql_like, "%"), (sqlite_glob, "*"))
+  expect parse("**/*.\{{extensions}}", path_glob).translate(target) is :exact(_)
+
+  all = "{extensions},mp4".split(',').list()
+  lines: List<Text> = each(["**/*.\{{all.join(",")}}"], all.map(end => "**/*.{end}"))
+  patterns = to_find(lines.map(line => line[..]), target)
+  expect patterns.size <= 16 and all.count(end => patterns.has("{run}.{end}")) >= 12
+  expect all.all(end => finds(patterns, target, "a/b.{end}"))
+  expect not finds(patterns, target, each("notes.txt", "index.html", "data.json"))
+}
+
+test "nor does it lose the other rules" {
+  lines = "{extensions},mp4".split(',').map(end => "**/*.{end}") + [".gitignore", "src/**"]
+  patterns = to_find(lines.map(line => line[..]), sql_like)
+  expect patterns.has(each(".gitignore", "src/%", "%.raw"))
+  expect not finds(patterns, sql_like, "notes.txt")
+}
+
+test "if neither starts nor ends are alike, the last are merged and may swallow the rest" {
+  expect parse(`**/*.{jpg,tiff,webp}`, path_glob).translate(sql_like, Limits { max_patterns: 2 })
+    == :wider(:any_of(["%.jpg", "%.____"]), [:alternatives])
+  expect parse(`**/*.{jpg,mp4,webp}`, path_glob).translate(sql_like, Limits { max_patterns: 2 })
+    == :wider(:any_of(["%.%"]), [:alternatives])
+}
+
+test "ends aren't merged for a store that would lose them anyway" {
+  expect to_find(["a/\{{extensions},mp4}/**", `b/{x,y,z}/**`], prefix)
+    == ["a/", "b/x/", "b/y/", "b/z/"]
+}
