@@ -1,8 +1,8 @@
 // Tries NOTES.md's rules on what's kept when alternatives don't all fit.
 
 import random { Rng }
-import wildcards { Case, Dialect, Limits, Syntax, parse_list }
-import wildcards/dialects { path_glob, prefix, sql_like, sqlite_like }
+import wildcards { Case, Dialect, Limits, Syntax, parse, parse_list }
+import wildcards/dialects { path_glob, prefix, sql_like, sqlite_glob, sqlite_like, stars }
 import ./model { Model }
 import ./samples { pick }
 
@@ -71,4 +71,34 @@ test "nor is it for a list that's too long to spell out" {
         .filter().find
       is :any_of(starts)
     and not starts.has("")
+}
+
+fn some_word(edit rng: Rng) -> Text {
+  letters = List.filled_by(rng.below(4) + 1, _ => pick(edit rng, "abcdefghijkl".char_list()))
+  Text.from_chars(letters) + pick(edit rng, ["f", "g", "p", "4"])
+}
+
+test "alternatives aren't swallowed while there's room for each start, or each end" (seed: Int) {
+  var rng = random.new(seed)
+  for _ in 0..rounds {
+    words = List.filled_by(rng.below(20) + 2, _ => some_word(edit rng))
+    starts = Set.of(words.map(word => word[0])).size
+    ends = Set.of(words.map(word => word[word.size - 1])).size
+    limits = Limits { max_patterns: min(starts, ends) + rng.below(6) }
+
+    (front, back) = pick(edit rng, [("**/*.", ""), ("", "/**"), ("a/", ".c")])
+    text = pick(edit rng, [
+      "{front}\{{words.join(",")}}{back}",
+      words.map(word => "{front}{word}{back}").join("\n"),
+    ])
+
+    target = pick(edit rng, [sql_like, sqlite_glob, stars])
+    :any_of(patterns) = parse_list(text, path_glob).translate(target, limits).filter().find
+      else panic("the target can match all strings")
+
+    // A word that neither starts nor ends like any of them, and is longer.
+    stranger = "{front.trim_prefix("**/*")}zzzzzzzz{back.trim_suffix("**")}"
+    expect not patterns.any(pattern => parse(pattern, target).matches(stranger))
+    if target == sql_like { expect patterns.size >= min(starts, ends) }
+  }
 }
