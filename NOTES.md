@@ -47,6 +47,7 @@ Rules 3, 7, 9, 10 and 17 hold for both kinds of a list's patterns. If any of its
 - Characters or small classes that are typed as alternatives aren't one class, so they can be spelled out even if they match over 1,000 characters together. They aren't if they take in all of a large class from elsewhere in the pattern.
 - Classes are spelled out from the start of a pattern. Once they come to more characters than all the patterns could hold, and to over 16,000, the later ones are widened.
 - When alternatives don't fit, the earliest are kept apart, and those that start most alike are merged first. The earliest give way if all the patterns can then keep a longer start, though that isn't tried for a very large pattern.
+- Alternatives are merged either by their starts or by their ends, and a mix of the two isn't tried on the same ones.
 - A pattern that's too long keeps its start, or its end if the target can only match suffixes.
 - `*`, `*/*` and so on are only given in place of `:everything`, and keep none of the pattern's text.
 - A target whose runs go only at the ends gets the longest stretch between runs that it can match. So does one that can only cross separators by its `extent`.

@@ -102,6 +102,13 @@ A pattern's filter, or a list's `find`, is `:any_of(patterns)`, or `:everything`
 
 `lost` lists some of `literal`, `letter_case`, `any_char`, `class`, `separator`, `wildcard_position`, `alternatives`, `length` and `exclusion`. Each has an `explanation` to show people.
 
+## When alternatives don't fit
+Those that start most alike are merged first, since an index can only use a pattern's start. So the list `logs/{2020..2026}/{01..12}/**`, `{images,css,fonts}/**` loses its months and keeps its folders, in either order. If that would still fetch everything, and your limits have room for a pattern for each character that a match can start with, you get those.
+
+Merging two that start differently can swallow the rest, as `%.webp` and `%.xcf` become `%.%`. Those that end alike are then merged instead, as `%.dng` and `%.png` become `%._ng`, if that keeps more patterns apart. A target that can't match an end, such as `prefix`, gains nothing from it.
+
+Neither helps if the alternatives have more first characters than there's room for, and more last characters too. You may then get only what they all share. With room for two, `**/*.{jpg,mp4,webp}` becomes `%.%`, which is every name with a dot, and names `alternatives`. Raise `max_patterns` to keep them apart.
+
 ## Ceilings
 You can use a huge number to mean no limit. A translation is still widened to stay under these, and names what was lost:
 - A `max_patterns` above 10,000 counts as 10,000. If you typed more alternatives than that, in all your groups together, the ceiling is their number instead. A range counts as one. In a list, they're counted over all the rules, and a rule with no group counts as one, as does the rule that's implied before a leading exclude.

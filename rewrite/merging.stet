@@ -4,9 +4,11 @@
 import ../syntax/dialect { Dialect }
 import ../tree/laws
 import ../tree/nodes { Node, any_spans, covers }
+import ../tree/pruning { only_where }
 import ../tree/simplify { choice, parts_of, sequence }
 import ./losses { Rewrite, any_of, blurred, in_order, widened }
 import ./lowering { Lowering }
+import ./placing { place_runs }
 
 // `lowering` is for the sets that merging makes, and mustn't turn them back into alternatives.
 internal fn limit_branches(node: Node, budget: Int, lowering: Lowering) -> Rewrite {
@@ -59,7 +61,45 @@ fn merge_into(options: [Node], budget: Int, lowering: Lowering) -> Rewrite {
   singles = any_of(options.map(option => limit_branches(option, 1, lowering)))
   :choice(branches) = singles.node else return singles
   sorted = branches.sorted_by(branch => sort_key(branch))
-  singles.then(merge_neighbors(sorted, group_starts(sorted, budget), lowering))
+  starts = group_starts(sorted, budget)
+  by_starts = merge_neighbors(sorted, starts, lowering)
+  if by_starts.lost.is_empty() { return singles.then(by_starts) }
+
+  // Branches that have only their start in common merge into a run, which swallows their neighbors.
+  kept = surviving(by_starts.node, lowering.target)
+  if kept < min(budget, sorted.size)
+      and merge_by_ends(sorted, starts, lowering) is some(by_ends)
+      and surviving(by_ends.node, lowering.target) > kept {
+    return singles.then(by_ends)
+  }
+
+  singles.then(by_starts)
+}
+
+// How many branches would still be apart in the target, which may not be able to keep their ends.
+fn surviving(merged: Node, target: Dialect) -> Int {
+  :choice(branches) = merged else return 1
+  branch_count(choice(branches.map(branch => sequence([place_runs(branch, target).node]))))
+}
+
+// Finds the neighbors in a group that have the least in common, and so would swallow all that start
+// with that much. Those share the same room by their ends instead.
+fn merge_by_ends(sorted: [Node], starts: Set<Int>, lowering: Lowering) -> Rewrite? {
+  claim if result is some(merged) { merged.is_faithful_to(:choice(sorted)) }
+
+  (size, at) = try shared_starts(sorted).first_where(((_, at)) => not starts.has(at))
+  shared = parts_of(sorted[at])
+  is_alike = sorted.map(branch => common_start(parts_of(branch), shared) >= size)
+  room = starts.count(start => is_alike[start]) + if is_alike[0] { 1 } else { 0 }
+  if room < 2 { return none }
+
+  others = only_where(is_alike.map(each => not each), sorted)
+  alike = only_where(is_alike, sorted).sorted_by(branch => sort_key(branch).reversed())
+  mirrored = alike.map(branch => Node.sequence(parts_of(branch).reversed()))
+  any_of([
+    merge_neighbors(others, group_starts(others, starts.size + 1 - room), lowering),
+    merge_neighbors(alike, group_starts(mirrored, room), lowering),
+  ])
 }
 
 fn sort_key(branch: Node) -> List<Char> {
@@ -68,11 +108,18 @@ fn sort_key(branch: Node) -> List<Char> {
 
 // Divides sorted branches at the places where neighbors have the least in common.
 fn group_starts(sorted: [Node], group_count: Int) -> Set<Int> {
-  shared = List.filled_by(
-    sorted.size - 1,
-    at => (common_start(parts_of(sorted[at]), parts_of(sorted[at + 1])), at + 1),
-  )
-  Set.of(shared.sorted().first_items(group_count - 1).map(((_, start)) => start))
+  if sorted.is_empty() { return Set() }
+  Set.of(shared_starts(sorted).first_items(group_count - 1).map(((_, start)) => start))
+}
+
+// How many parts each branch shares with the one before it, and its position. The least come first.
+fn shared_starts(sorted: [Node]) -> List<(Int, Int)> {
+  List
+    .filled_by(
+      sorted.size - 1,
+      at => (Int(common_start(parts_of(sorted[at]), parts_of(sorted[at + 1]))), at + 1),
+    )
+    .sorted()
 }
 
 fn merge_neighbors(branches: [Node], starts: Set<Int>, lowering: Lowering) -> Rewrite {
