@@ -15,6 +15,7 @@ data Question is Json {
   texts: List<Text> = [],
   // Whether `pattern` is the text of a list.
   is_list: Bool = false,
+  can_exclude: Bool = true,
 }
 
 // `patterns` is none if the filter is `:everything`.
@@ -57,7 +58,7 @@ fn answer_for_list(question: Question) -> Answer {
     return :refused(error.problem.name)
   }
 
-  translation = list.translate(target, question.limits())
+  translation = list.translate(target, question.limits(), question.can_exclude)
   :translated(Translated {
     patterns: if translation.filter().find is :any_of(patterns) { patterns } else { none },
     leave_out: translation.filter().leave_out,
