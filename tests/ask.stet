@@ -42,6 +42,8 @@ fn dialect_named(name: Str) -> Dialect {
     "literal" => dialects.literal
     "caseless_glob" => Dialect(Syntax { ..dialects.path_glob.syntax, case: :ignore_ascii })
     "loose_glob" => Dialect(Syntax { ..dialects.path_glob.syntax, globstar: :anywhere })
+    "flat_glob" => Dialect(Syntax { ..dialects.path_glob.syntax, globstar: none })
+    "groupless_glob" => Dialect(Syntax { ..dialects.path_glob.syntax, alternatives: none })
     "groups" => Dialect(Syntax { ..dialects.stars.syntax, alternatives: Alternatives {} })
     "substring" => Dialect(Syntax { extent: :substring })
     else => panic("the scripts only name these dialects")
