@@ -2,14 +2,16 @@
 
 import ../tree/chars { CharSet }
 import ../tree/edges { Edges, edges_of }
+import ../tree/inclusion { includes }
 import ../tree/nodes { Node, takes }
+import ../tree/pruning { first_option, literals_of }
 import ../tree/simplify { parts_of }
 import ./halving { are_halves, halves_of_choice, node_count, split_at }
 import ./lowering { without_globstar }
 import ./rules { RuleTree }
 
 // One way to pick an option from each choice, or from the first few if there are too many ways.
-internal type Branch { pub readonly node: Node, pub readonly edges: Edges }
+internal type Branch { pub readonly node: Node, pub readonly edges: Edges, literals: List<Char> }
   claim every text: List<Char> {
     if takes(@node, text) { @edges.allow(text) }
   }
@@ -44,7 +46,7 @@ fn add_branches(edit branches: Branches, node: Node, rule: RuleTree, room: Int) 
   if node is :choice([]) { return }
   var both = typed_halves(node, rule, room)
   if both is none {
-    branches.push(Frozen.of(Branch { node, edges: edges_of(node) }))
+    branches.push(Frozen.of(Branch { node, edges: edges_of(node), literals: literals_of(node) }))
 
     // `includes` only sees that `**/a` covers `a` or `b/a` once that's spelled out too.
     both = globstar_halves(node, room)
@@ -103,8 +105,41 @@ internal fn near(branches: [Frozen<Branch>], node: Node) -> Branches {
   claim every branch in result { branches.has(branch) }
 
   if branches.is_empty() { return [] }
-  edges = edges_of(node)
+  near_edges(branches, edges_of(node))
+}
+
+internal fn near_edges(branches: [Frozen<Branch>], edges: Edges) -> Branches {
+  claim every text: List<Char> {
+    if edges.allow(text) { any_takes(result, text) == any_takes(branches, text) }
+  }
+
+  claim every branch in result { branches.has(branch) }
+
   branches.filter(branch => not branch.edges.are_apart_from(edges))
+}
+
+// Whether one of the branches is seen to match all that a tree does.
+internal fn any_covers(branches: [Frozen<Branch>], node: Node) -> Bool {
+  claim if result {
+    every text: List<Char> {
+      if takes(node, text) { any_takes(branches, text) }
+    }
+  }
+
+  // Whatever includes a choice includes its first option.
+  literals = literals_of(first_option(node))
+  branches.any(branch => are_among(branch.literals, literals) and includes(branch.node, node))
+}
+
+// Whether `chars` has all the wanted ones, in the same order.
+fn are_among(wanted: [Char], chars: [Char]) -> Bool {
+  var found = 0
+  for at, char in chars {
+    if found == wanted.size or wanted.size - found > chars.size - at { break }
+    if char == wanted[found] { found += 1 }
+  }
+
+  found == wanted.size
 }
 
 internal spec fn are_branches_by_rule(

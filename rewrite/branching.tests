@@ -1,8 +1,11 @@
+import random
 import ../dialects { path_glob }
 import ../syntax/census { take_census }
 import ../syntax/dialect { Dialect, Syntax }
 import ../syntax/reading { read_pattern }
 import ../syntax/writing { write_pattern }
+import ../tests/samples { pick, some_path }
+import ../tree/inclusion { includes }
 
 fn branches(text: Str, source: Dialect = path_glob) -> Text {
   (node, census) = (read_pattern(text, source), take_census(text, source))
@@ -25,4 +28,16 @@ expect branches(`{a,B}c`, Dialect(Syntax { ..path_glob.syntax, case: :ignore_asc
 
 test "2^100 branches are never listed" {
   expect branches(`{ab,cd}`.repeat(100)).split(' ').count() < 1000
+}
+
+test "looking at literals first doesn't change which branches are seen to cover" (seed: Int) {
+  var rng = random.new(seed)
+  caseless = Dialect(Syntax { ..path_glob.syntax, case: :ignore_ascii })
+  (source, text) = (pick(edit rng, [path_glob, caseless]), some_path(edit rng))
+  (node, census) = (read_pattern(text, source), take_census(text, source))
+  rivals = branches_of(node, RuleTree { is_include: true, node, source, census })
+  for _ in 0..20 {
+    other = read_pattern(some_path(edit rng), pick(edit rng, [path_glob, caseless]))
+    expect any_covers(rivals, other) == rivals.any(rival => includes(rival.node, other))
+  }
 }

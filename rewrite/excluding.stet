@@ -5,11 +5,10 @@ import ../syntax/census { Census }
 import ../syntax/dialect { Dialect, mentions_nul, without_nul }
 import ../syntax/meaning { accepts, is_well_formed }
 import ../tree/chars { nul }
-import ../tree/inclusion { includes }
 import ../tree/nodes { Node, covers, takes }
 import ./branching {
-  Branch, Branches, any_takes, are_branches_by_rule, branches_by_rule, branches_of, near, near_in,
-  room_to_split,
+  Branch, Branches, any_covers, any_takes, are_branches_by_rule, branches_by_rule, branches_of,
+  near, near_in, room_to_split,
 }
 import ./fitting { Limit, Limits, fit, total_bytes }
 import ./globstars { align_globstars }
@@ -268,7 +267,7 @@ fn Sender.send_spellings(
     invariant @follows(old self, exclude) and every each in pending { covers(node, each) }
 
     if piece is :choice([]) { continue }
-    if near(earlier, piece).is_empty() or left_out.any(branch => includes(branch.node, piece)) {
+    if near(earlier, piece).is_empty() or any_covers(left_out, piece) {
       dead_ends += 1
       continue
     }

@@ -1,10 +1,12 @@
 // Drops some of a rule's alternatives, by how they compare with the branches of other rules.
 
-import ../tree/inclusion { includes }
+import ../tree/edges { Edges, edges_of }
 import ../tree/laws
 import ../tree/nodes { Node, takes }
 import ../tree/simplify { choice_with_class, parts_of, sequence }
-import ./branching { Branch, any_takes, near, room_to_split, typed_halves }
+import ./branching {
+  Branch, Branches, any_covers, any_takes, near, near_edges, room_to_split, typed_halves,
+}
 import ./halving { are_halves }
 import ./merging { common_start }
 import ./rules { RuleTree }
@@ -33,20 +35,33 @@ spec fn Sieve.sifts(self, kept: Node, node: Node, others: [Frozen<Branch>]) -> B
 internal fn sifted(node: Node, rule: RuleTree, others: [Frozen<Branch>], sieve: Sieve) -> Node {
   claim sieve.sifts(result, node, others)
 
-  sift(node, rule, others, sieve, room_to_split(node, rule))
+  if others.is_empty() { return kept_if(sieve.keeps_apart, node) }
+  sift(node, rule, others, sieve, room_to_split(node, rule), chosen_for: none)
 }
 
-fn sift(node: Node, rule: RuleTree, others: [Frozen<Branch>], sieve: Sieve, room: Int) -> Node {
+// `chosen_for` is the edges that the others are already known to be near.
+fn sift(
+  node: Node,
+  rule: RuleTree,
+  others: [Frozen<Branch>],
+  sieve: Sieve,
+  room: Int,
+  chosen_for: Edges?,
+) -> Node {
   decreases room
   claim sieve.sifts(result, node, others)
 
-  rivals = near(others, node)
+  // Splitting a group that's between two runs leaves the edges as they were.
+  edges = edges_of(node)
+  are_chosen = chosen_for == edges
+  fewer = if are_chosen { Branches() } else { near_edges(others, edges) }
+  rivals = if are_chosen { others } else { fewer[..] }
   if rivals.is_empty() { return kept_if(sieve.keeps_apart, node) }
-  if rivals.any(rival => includes(rival.node, node)) { return kept_if(sieve.keeps_covered, node) }
+  if any_covers(rivals, node) { return kept_if(sieve.keeps_covered, node) }
 
   (first, second) = typed_halves(node, rule, room) else return kept_if(sieve.keeps_unsure, node)
-  left = sift(first, rule, rivals, sieve, room / 2)
-  right = sift(second, rule, rivals, sieve, room / 2)
+  left = sift(first, rule, rivals, sieve, room / 2, edges)
+  right = sift(second, rule, rivals, sieve, room / 2, edges)
   if left == first and right == second { node } else { rejoined(left, right) }
 }
 
@@ -86,7 +101,7 @@ internal fn is_covered(node: Node, rule: RuleTree, others: [Frozen<Branch>], roo
   if node is :choice([]) { return true }
   rivals = near(others, node)
   if rivals.is_empty() { return false }
-  if rivals.any(rival => includes(rival.node, node)) { return true }
+  if any_covers(rivals, node) { return true }
 
   (first, second) = typed_halves(node, rule, room) else return false
   is_covered(first, rule, rivals, room / 2) and is_covered(second, rule, rivals, room / 2)

@@ -8,7 +8,7 @@ import ./nodes { Node, covers, covers_in_order }
 pub fn includes(wide: Node, narrow: Node) -> Bool {
   claim if result { covers(wide, narrow) }
 
-  if wide == narrow { return true }
+  if wide == narrow or (wide is :run(set) and set.is_full()) { return true }
   if narrow is :choice(options) { return options.all(option => includes(wide, option)) }
 
   match wide {

@@ -206,13 +206,19 @@ fn PartIndex.has_stand_in(self, wanted: Int, nodes: [Node], is_needed: [Bool]) -
   false
 }
 
-fn first_option(node: Node) -> read Node {
+pub fn first_option(node: Node) -> read Node {
   if node is :choice(options) and options.size > 0 { first_option(options[0]) } else { node }
 }
 
 fn part_at(node: Node, at: Int) -> read Node? {
   if node is :sequence(parts) { return parts.get(at) }
   if at == 0 { node } else { none }
+}
+
+// A tree only includes another if these are among the other's, in the same order.
+pub fn literals_of(node: Node) -> List<Char> {
+  :sequence(parts) = node else return [literal_of(node) else return []]
+  parts.filter_map(part => literal_of(part))
 }
 
 // The character that a node matches, if it matches only one apart from case.
