@@ -277,7 +277,7 @@ fn Sender.send_spellings(
     may_be_one = both is none or (has_groups and node_count(piece) / 2 <= @max_length)
     if may_be_one
         and near(later, piece).is_empty()
-        and @exactly(piece, exclude.rule, 1) is some(exact) {
+        and @exactly(piece, exclude.rule, 1, is_hasty: true) is some(exact) {
       room = @room()
       @send(exact, exclude.rule)
       dead_ends = if @room() < room { 0 } else { dead_ends + 1 }
@@ -320,7 +320,13 @@ spec fn Sender.can_send(self, exact: Exact) -> Bool {
   }
 }
 
-fn Sender.exactly(self, node: Node, rule: RuleTree, max_patterns: Int) -> Exact? {
+fn Sender.exactly(
+  self,
+  node: Node,
+  rule: RuleTree,
+  max_patterns: Int,
+  is_hasty: Bool = false,
+) -> Exact? {
   claim if result is some(exact) {
     exact.node == node and exact.patterns.size <= max_patterns and @can_send(exact)
   }
@@ -330,7 +336,7 @@ fn Sender.exactly(self, node: Node, rule: RuleTree, max_patterns: Int) -> Exact?
   // The room is already under the list's ceiling, which can be higher than this rule's own.
   census = Census { alternatives: max_patterns, large_sets: rule.census.large_sets }
   var patterns = List<Text>()
-  for draft in fit(node, [rule.source], census, @target, limits, @allows_nul) {
+  for draft in fit(node, [rule.source], census, @target, limits, @allows_nul, is_hasty) {
     if not draft.meaning.lost.is_empty() { return none }
     patterns.push(try draft.text)
   }

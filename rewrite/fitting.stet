@@ -2,7 +2,7 @@
 
 import ../syntax/census { Census }
 import ../syntax/dialect { Dialect, mentions_nul, without_nul }
-import ../tree/chars { nul }
+import ../tree/chars { CharSet, nul }
 import ../tree/laws
 import ../tree/nodes { Node, covers, spans }
 import ../tree/pruning { are_needed, only_where }
@@ -63,7 +63,8 @@ pub spec fn are_true_to_trees(drafts: [Draft], target: Dialect) -> Bool {
 }
 
 // `sources` are the dialects that the tree was read from, and `allows_nul` says whether U+0000 was
-// asked for.
+// asked for. A caller that has no use for a wider answer can say `is_hasty`, and may get a far
+// wider one sooner.
 pub fn fit(
   node: Node,
   sources: [Dialect],
@@ -71,6 +72,7 @@ pub fn fit(
   target: Dialect,
   asked: Limits,
   allows_nul: Bool,
+  is_hasty: Bool = false,
 ) -> List<Draft> {
   claim are_fitted(result, node, asked) and are_true_to_trees(result, target)
   claim result.size <= max(pattern_ceiling, census.alternatives)
@@ -79,12 +81,12 @@ pub fn fit(
   limits = asked.under_ceiling(census.alternatives)
 
   // A ban changes what fits, so it's only imposed on a translation that turns out to need it.
-  usual = run_stages(node, sources, census, target, limits, limits.max_length)
+  usual = run_stages(node, sources, census, target, limits, limits.max_length, is_hasty)
   has_nul = usual.any(each => each.text is some(text) and text.char_list().has(nul))
   if not has_nul or allows_nul or mentions_nul(target) { return usual }
 
   strict = without_nul(target)
-  drafts = run_stages(node, sources, census, strict, limits, limits.max_length)
+  drafts = run_stages(node, sources, census, strict, limits, limits.max_length, is_hasty)
 
   // The search runs the stages many times, so it's only made where exactness is at stake.
   was_exact = usual.all(each => each.meaning.lost.is_empty())
@@ -123,6 +125,7 @@ fn run_stages(
   target: Dialect,
   limits: Limits,
   max_class_length: Int,
+  is_hasty: Bool = false,
 ) -> List<Draft> {
   claim are_fitted(result, node, limits) and are_true_to_trees(result, target)
 
@@ -160,7 +163,12 @@ fn run_stages(
     decreases budget
 
     merged = whole.then(limit_branches(whole.node, budget, merging))
+    if is_hasty and not merged.lost.is_empty() {
+      return [Draft { meaning: Rewrite { ..merged, node: :run(CharSet.full()) }, text: none }]
+    }
+
     if divide(merged, target, limits) is some(in_turn) {
+      if is_hasty { return in_turn }
       drafts = with_longer_starts(whole, in_turn, budget, merging, limits) else in_turn
       return outlined(node, drafts, merged.lost, target, limits)
         else with_first_chars(node, drafts, lowering, limits)
