@@ -24,6 +24,7 @@
 17. A translation has no number range in it, even for a target that has them.
 18. Putting a byte order mark before a list's text that has none changes nothing.
 19. If all my includes' alternatives start with literal text, `prefix` never gets the whole store while my limits have room for a prefix for each character that they can start with.
+20. With the default limits, a list of up to 100 bytes is translated in a few seconds at most.
 
 Rules 3, 7, 9, 10 and 17 hold for both kinds of a list's patterns. If any of its rules asks for U+0000, the list does.
 
@@ -74,5 +75,6 @@ Rules 3, 7, 9, 10 and 17 hold for both kinds of a list's patterns. If any of its
 - One way of combining several groups is dropped too, unless that makes the include larger and the includes then don't fit. Only the first few groups of a long row are compared, and fewer in a long list.
 - `:everything` takes no room, so all of `max_patterns` is left for the excludes.
 - An exclude is narrowed by dropping alternatives, spellings and members of classes, and never by choosing what a run matches. So nothing of the glob `*.tmp` is sent to `sql_like`.
+- Comparing a list's alternatives and searching for its excludes' parts stop after about a second's work, or more for a long list or a large `max_patterns`. From then on no alternative is dropped for being covered, and an exclude is sent whole or not at all. The rules above hold until then.
 - The search for an exclude's parts gives up after 64 spellings in a row that can't be sent, but each alternative gets a few tries.
 - If the includes have different dialects, a class that one of them would read as a letter or a wildcard is lost under that name.

@@ -6,6 +6,7 @@ pub module
 part lists
 
 import ./rewrite/drafts { Draft }
+import ./rewrite/effort { Effort }
 import ./rewrite/excluding
 import ./rewrite/fitting
 import ./rewrite/including

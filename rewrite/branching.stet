@@ -2,10 +2,11 @@
 
 import ../tree/chars { CharSet }
 import ../tree/edges { Edges, edges_of }
-import ../tree/inclusion { includes }
+import ../tree/inclusion { includes_counting }
 import ../tree/nodes { Node, takes }
 import ../tree/pruning { first_option, literals_of }
 import ../tree/simplify { parts_of }
+import ./effort { Effort }
 import ./halving { are_halves, halves_of_choice, node_count, split_at }
 import ./lowering { without_globstar }
 import ./rules { RuleTree }
@@ -34,6 +35,22 @@ internal fn branches_of(node: Node, rule: RuleTree) -> Branches {
 
   var branches = Branches()
   add_branches(edit branches, node, rule, room_to_split(node, rule))
+  branches
+}
+
+// Like `branches_of`, for a stage that may take a rule apart many times.
+internal fn branches_within(node: Node, rule: RuleTree, edit effort: Effort) -> Branches {
+  claim every text: List<Char> { any_takes(result, text) == takes(node, text) }
+
+  var branches = Branches()
+  add_branches(
+    edit branches,
+    node,
+    rule,
+    if effort.is_spent() { 0 } else { room_to_split(node, rule) },
+  )
+  effort.spend(:branch, branches.size)
+  effort.spend(:branch_node, branches.sum(branch => node_count(branch.node)))
   branches
 }
 
@@ -97,7 +114,7 @@ fn globstar_halves(node: Node, room: Int) -> (Node, Node)? {
 }
 
 // The branches that a tree may have a match in common with.
-internal fn near(branches: [Frozen<Branch>], node: Node) -> Branches {
+internal fn near(branches: [Frozen<Branch>], node: Node, edit effort: Effort) -> Branches {
   claim every text: List<Char> {
     if takes(node, text) { any_takes(result, text) == any_takes(branches, text) }
   }
@@ -105,21 +122,25 @@ internal fn near(branches: [Frozen<Branch>], node: Node) -> Branches {
   claim every branch in result { branches.has(branch) }
 
   if branches.is_empty() { return [] }
-  near_edges(branches, edges_of(node))
+  effort.spend(:sifted_node, node_count(node))
+  near_edges(branches, edges_of(node), edit effort)
 }
 
-internal fn near_edges(branches: [Frozen<Branch>], edges: Edges) -> Branches {
+internal fn near_edges(branches: [Frozen<Branch>], edges: Edges, edit effort: Effort) -> Branches {
   claim every text: List<Char> {
     if edges.allow(text) { any_takes(result, text) == any_takes(branches, text) }
   }
 
   claim every branch in result { branches.has(branch) }
 
-  branches.filter(branch => not branch.edges.are_apart_from(edges))
+  found = branches.filter(branch => not branch.edges.are_apart_from(edges))
+  effort.spend(:edges, branches.size)
+  effort.spend(:edge_set, found.sum(branch => branch.edges.set_count() + edges.set_count()))
+  found
 }
 
 // Whether one of the branches is seen to match all that a tree does.
-internal fn any_covers(branches: [Frozen<Branch>], node: Node) -> Bool {
+internal fn any_covers(branches: [Frozen<Branch>], node: Node, edit effort: Effort) -> Bool {
   claim if result {
     every text: List<Char> {
       if takes(node, text) { any_takes(branches, text) }
@@ -128,7 +149,14 @@ internal fn any_covers(branches: [Frozen<Branch>], node: Node) -> Bool {
 
   // Whatever includes a choice includes its first option.
   literals = literals_of(first_option(node))
-  branches.any(branch => are_among(branch.literals, literals) and includes(branch.node, node))
+  var steps = 0
+  at = branches.find_where(branch => {
+    are_among(branch.literals, literals) and includes_counting(branch.node, node, edit steps)
+  })
+
+  effort.spend(:literals, at else branches.size)
+  effort.spend(:node_pair, steps)
+  at is not none
 }
 
 // Whether `chars` has all the wanted ones, in the same order.

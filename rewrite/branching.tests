@@ -36,8 +36,10 @@ test "looking at literals first doesn't change which branches are seen to cover"
   (source, text) = (pick(edit rng, [path_glob, caseless]), some_path(edit rng))
   (node, census) = (read_pattern(text, source), take_census(text, source))
   rivals = branches_of(node, RuleTree { is_include: true, node, source, census })
+  var effort = Effort(0)
   for _ in 0..20 {
     other = read_pattern(some_path(edit rng), pick(edit rng, [path_glob, caseless]))
-    expect any_covers(rivals, other) == rivals.any(rival => includes(rival.node, other))
+    expect any_covers(rivals, other, edit effort)
+      == rivals.any(rival => includes(rival.node, other))
   }
 }

@@ -8,8 +8,9 @@ import ../tree/chars { nul }
 import ../tree/nodes { Node, covers, takes }
 import ./branching {
   Branch, Branches, any_covers, any_takes, are_branches_by_rule, branches_by_rule, branches_of,
-  near, near_in, room_to_split,
+  branches_within, near, near_in, room_to_split,
 }
+import ./effort { Effort }
 import ./fitting { Limit, Limits, fit, total_bytes }
 import ./globstars { align_globstars }
 import ./halving { halves, node_count }
@@ -54,6 +55,7 @@ pub fn fit_excludes(
   max_patterns: Size,
   max_length: Limit,
   allows_nul: Bool,
+  edit effort: Effort,
 ) -> Exclusions {
   claim result.patterns.size <= max_patterns
   claim can_be_sent(result.patterns, target, max_length, allows_nul)
@@ -77,7 +79,7 @@ pub fn fit_excludes(
     invariant sender.is_on_course(rules, at, unsent)
 
     if rule.is_include { continue }
-    if sender.room() == 0 or not sender.send_whole(exclude_at(at, rules, included)) {
+    if sender.room() == 0 or not sender.send_whole(exclude_at(at, rules, included), edit effort) {
       unsent.push(at)
     }
   }
@@ -85,10 +87,12 @@ pub fn fit_excludes(
   for at in unsent {
     invariant sender.is_on_course(rules, rules.size, unsent)
 
-    if sender.room() > 0 { sender.send_parts(exclude_at(at, rules, included)) }
+    if sender.can_go_on(effort) {
+      sender.send_parts(exclude_at(at, rules, included), edit effort)
+    }
   }
 
-  are_complete = unsent.all(at => sender.has_left_out(exclude_at(at, rules, included)))
+  are_complete = unsent.all(at => sender.has_left_out(exclude_at(at, rules, included), edit effort))
   proof each_text_is_decided(rules)
   Exclusions { patterns: sender.patterns, are_complete }
 }
@@ -127,12 +131,15 @@ fn exclude_at(at: Int, rules: [RuleTree], included: [Branches]) -> Exclude {
 }
 
 // The alternatives that overlap an earlier include, and that no later one brings back whole.
-fn Exclude.part_that_matters(self, node: Node) -> Node {
-  sifted(sifted(node, @rule, @earlier, :not_apart), @rule, @later, :not_covered)
+fn Exclude.part_that_matters(self, node: Node, edit effort: Effort) -> Node {
+  overlapping = sifted(node, @rule, @earlier, :not_apart, edit effort)
+  sifted(overlapping, @rule, @later, :not_covered, edit effort)
 }
 
 // The alternatives that no later include can bring back.
-fn Exclude.safe_part_of(self, node: Node) -> Node { sifted(node, @rule, @later, :apart) }
+fn Exclude.safe_part_of(self, node: Node, edit effort: Effort) -> Node {
+  sifted(node, @rule, @later, :apart, edit effort)
+}
 
 type Sender {
   target: read Dialect,
@@ -166,8 +173,10 @@ spec fn Sender.is_done_with(self, exclude: Exclude) -> Bool {
 
 fn Sender.room(self) -> Int { @max_patterns - @patterns.size }
 
+fn Sender.can_go_on(self, effort: Effort) -> Bool { @room() > 0 and not effort.is_spent() }
+
 // The alternatives that matter, and aren't known to be left out already.
-fn Sender.rest_of(self, exclude: Exclude) -> Node {
+fn Sender.rest_of(self, exclude: Exclude, edit effort: Effort) -> Node {
   claim every text: List<Char> {
     if takes(result, text) {
       takes(exclude.rule.node, text)
@@ -176,37 +185,39 @@ fn Sender.rest_of(self, exclude: Exclude) -> Node {
     }
   }
 
-  sifted(exclude.part_that_matters(exclude.rule.node), exclude.rule, @left_out, :not_covered)
+  part = exclude.part_that_matters(exclude.rule.node, edit effort)
+  sifted(part, exclude.rule, @left_out, :not_covered, edit effort)
 }
 
-fn Sender.has_left_out(self, exclude: Exclude) -> Bool {
+fn Sender.has_left_out(self, exclude: Exclude, edit effort: Effort) -> Bool {
   claim if result { @is_done_with(exclude) }
 
-  rest = @rest_of(exclude)
+  rest = @rest_of(exclude, edit effort)
   if rest is :choice([]) { return true }
   if @patterns.is_empty() { return false }
 
   // It may have been sent a spelling at a time.
-  spelled = exclude.part_that_matters(@lowering(exclude.rule, @target).lower(rest).node)
-  is_covered(spelled, exclude.rule, @left_out, room_to_split(spelled, exclude.rule))
+  spelled =
+    exclude.part_that_matters(@lowering(exclude.rule, @target).lower(rest).node, edit effort)
+  is_covered(spelled, exclude.rule, @left_out, room_to_split(spelled, exclude.rule), edit effort)
 }
 
 // Sends all of an exclude that matters, or else nothing.
-fn Sender.send_whole(edit self, exclude: Exclude) -> Bool {
+fn Sender.send_whole(edit self, exclude: Exclude, edit effort: Effort) -> Bool {
   claim @follows(old self, exclude)
   claim if result { @is_done_with(exclude) }
 
-  rest = @rest_of(exclude)
+  rest = @rest_of(exclude, edit effort)
   if rest is :choice([]) { return true }
 
   // Dropping one way to combine groups makes a tree larger, and then all of it may take less room.
   var ways: List<Node> = [rest]
   if node_count(rest) > node_count(exclude.rule.node) { ways.push(exclude.rule.node) }
   sendable = ways
-    .filter(node => exclude.safe_part_of(node) == node)
+    .filter(node => exclude.safe_part_of(node, edit effort) == node)
     .filter(node => @room() <= few_patterns or @may_fit_whole(node, exclude.rule))
     .filter_map(node => @exactly(node, exclude.rule, @room()))
-  @send(sendable.min_by(each => each.patterns.size) else return false, exclude.rule)
+  @send(sendable.min_by(each => each.patterns.size) else return false, exclude.rule, edit effort)
   true
 }
 
@@ -223,24 +234,24 @@ fn Sender.may_fit_whole(self, node: Node, rule: RuleTree) -> Bool {
 }
 
 // Sends as much of an exclude as there's room for.
-fn Sender.send_parts(edit self, exclude: Exclude) {
+fn Sender.send_parts(edit self, exclude: Exclude, edit effort: Effort) {
   claim @follows(old self, exclude)
 
   // Alternatives that are kept together can share a pattern.
-  safe = exclude.safe_part_of(@rest_of(exclude))
-  has_tried_safe = @send_spellings(safe, exclude, later: [], patience: max_dead_ends)
-  if @room() == 0 { return }
+  safe = exclude.safe_part_of(@rest_of(exclude, edit effort), edit effort)
+  has_tried_safe = @send_spellings(safe, exclude, later: [], patience: max_dead_ends, edit effort)
+  if not @can_go_on(effort) { return }
 
   // An alternative that isn't safe can still have spellings that are. And one that's hopeless
   // mustn't have kept the others from being tried.
-  branches = branches_of(@rest_of(exclude), exclude.rule)
+  branches = branches_within(@rest_of(exclude, edit effort), exclude.rule, edit effort)
   for branch in branches {
-    later = near(exclude.later, branch.node)
+    later = near(exclude.later, branch.node, edit effort)
     if has_tried_safe and later.is_empty() { continue }
 
     patience = max(max_dead_ends / branches.size, min_dead_ends)
-    _ = @send_spellings(branch.node, exclude, later, patience)
-    if @room() == 0 { return }
+    _ = @send_spellings(branch.node, exclude, later, patience, edit effort)
+    if not @can_go_on(effort) { return }
   }
 }
 
@@ -252,6 +263,7 @@ fn Sender.send_spellings(
   exclude: Exclude,
   later: [Frozen<Branch>],
   patience: Int,
+  edit effort: Effort,
 ) -> Bool {
   proved require every text: List<Char> {
     if takes(node, text) { any_takes(later, text) or exclude.may_remove(text) }
@@ -259,15 +271,16 @@ fn Sender.send_spellings(
 
   claim @follows(old self, exclude)
 
-  (earlier, left_out) = (near(exclude.earlier, node), near(@left_out, node))
+  earlier = near(exclude.earlier, node, edit effort)
+  left_out = near(@left_out, node, edit effort)
   var pending: List<Node> = [@spellings(node, exclude.rule, max_spellings)], dead_ends = 0
 
   // allow(may-not-terminate): each pass finishes a piece or replaces it with two smaller ones.
-  while @room() > 0 and dead_ends < patience and pending.pop() is some(piece) {
+  while @can_go_on(effort) and dead_ends < patience and pending.pop() is some(piece) {
     invariant @follows(old self, exclude) and every each in pending { covers(node, each) }
 
     if piece is :choice([]) { continue }
-    if near(earlier, piece).is_empty() or any_covers(left_out, piece) {
+    if near(earlier, piece, edit effort).is_empty() or any_covers(left_out, piece, edit effort) {
       dead_ends += 1
       continue
     }
@@ -275,11 +288,11 @@ fn Sender.send_spellings(
     both = halves(piece, @target)
     has_groups = @target.syntax.alternatives is not none
     may_be_one = both is none or (has_groups and node_count(piece) / 2 <= @max_length)
-    if may_be_one
-        and near(later, piece).is_empty()
-        and @exactly(piece, exclude.rule, 1, is_hasty: true) is some(exact) {
+    is_worth_trying = may_be_one and near(later, piece, edit effort).is_empty()
+    if is_worth_trying { effort.spend(:fitted_range, range_count(piece)) }
+    if is_worth_trying and @exactly(piece, exclude.rule, 1, is_hasty: true) is some(exact) {
       room = @room()
-      @send(exact, exclude.rule)
+      @send(exact, exclude.rule, edit effort)
       dead_ends = if @room() < room { 0 } else { dead_ends + 1 }
     } else if both is some((first, second)) {
       pending.push(second)
@@ -290,6 +303,15 @@ fn Sender.send_spellings(
   }
 
   pending.is_empty()
+}
+
+// A class whose case is ignored can have hundreds, and each has to be written.
+fn range_count(node: Node) -> Int {
+  match node {
+    :one(set) => set.ranges().size
+    :run(_) | :segments(_) => 1
+    :sequence(children) | :choice(children) => children.sum(child => range_count(child))
+  }
 }
 
 fn Sender.spellings(self, node: Node, rule: RuleTree, ways: Int) -> Node {
@@ -344,12 +366,12 @@ fn Sender.exactly(
   Exact { node, patterns }
 }
 
-fn Sender.send(edit self, exact: Exact, rule: RuleTree) {
+fn Sender.send(edit self, exact: Exact, rule: RuleTree, edit effort: Effort) {
   proved require @can_send(exact) and exact.patterns.size <= @room()
   claim every text: List<Char> {
     @leaves_out(text) == ((old self).leaves_out(text) or takes(exact.node, text))
   }
 
   @patterns.append(exact.patterns.filter(pattern => not @patterns.has(pattern)))
-  @left_out.append(branches_of(exact.node, rule))
+  @left_out.append(branches_within(exact.node, rule, edit effort))
 }

@@ -7,6 +7,7 @@ import ../tree/nodes { takes }
 import ../tree/simplify { choice_with_class }
 import ./branching { branches_by_rule, near_in }
 import ./drafts { Draft }
+import ./effort { Effort }
 import ./fitting { Limits, are_true_to_trees, fit }
 import ./halving { node_count }
 import ./rules { RuleTree, any_excludes, any_includes, selects }
@@ -20,12 +21,13 @@ pub fn fit_includes(
   target: Dialect,
   limits: Limits,
   allows_nul: Bool,
+  edit effort: Effort,
 ) -> (List<RuleTree>, List<Draft>) {
   claim every text: List<Char> { selects(result.0, text) == selects(rules, text) }
   claim stand_for_includes(result.1, result.0)
   claim are_ready(result.1, target, limits.under_ceiling(alternatives), allows_nul)
 
-  remaining = without_covered(rules)
+  remaining = without_covered(rules, edit effort)
   proof select_the_same(remaining, rules)
   drafts = fit_group(remaining, alternatives, target, limits, allows_nul)
   is_cramped = drafts.any(each => each.meaning.lost.any(loss => loss is :alternatives | :length))
@@ -83,7 +85,7 @@ proof fn select_the_same(remaining: [RuleTree], rules: [RuleTree]) {
   claim every text: List<Char> { selects(remaining, text) == selects(rules, text) }
 }
 
-fn without_covered(rules: [RuleTree]) -> List<RuleTree> {
+fn without_covered(rules: [RuleTree], edit effort: Effort) -> List<RuleTree> {
   claim are_what_remains(result, rules)
 
   if rules.all(rule => rule.is_include) { return rules }
@@ -93,7 +95,7 @@ fn without_covered(rules: [RuleTree]) -> List<RuleTree> {
   for at, rule in rules {
     if not rule.is_include { continue }
     later = near_in(excludes[at + 1..], rule.node)
-    remaining[at].node = sifted(rule.node, rule, later, :not_covered)
+    remaining[at].node = sifted(rule.node, rule, later, :not_covered, edit effort)
   }
 
   remaining

@@ -7,7 +7,8 @@ import ../tree/simplify { choice_with_class, parts_of, sequence }
 import ./branching {
   Branch, Branches, any_covers, any_takes, near, near_edges, room_to_split, typed_halves,
 }
-import ./halving { are_halves }
+import ./effort { Effort }
+import ./halving { are_halves, node_count }
 import ./merging { common_start }
 import ./rules { RuleTree }
 
@@ -32,11 +33,17 @@ spec fn Sieve.sifts(self, kept: Node, node: Node, others: [Frozen<Branch>]) -> B
 }
 
 // `node` is the rule's tree, or some of it. It comes back just as it was if nothing is dropped.
-internal fn sifted(node: Node, rule: RuleTree, others: [Frozen<Branch>], sieve: Sieve) -> Node {
+internal fn sifted(
+  node: Node,
+  rule: RuleTree,
+  others: [Frozen<Branch>],
+  sieve: Sieve,
+  edit effort: Effort,
+) -> Node {
   claim sieve.sifts(result, node, others)
 
   if others.is_empty() { return kept_if(sieve.keeps_apart, node) }
-  sift(node, rule, others, sieve, room_to_split(node, rule), chosen_for: none)
+  sift(node, rule, others, sieve, room_to_split(node, rule), chosen_for: none, edit effort)
 }
 
 // `chosen_for` is the edges that the others are already known to be near.
@@ -47,21 +54,25 @@ fn sift(
   sieve: Sieve,
   room: Int,
   chosen_for: Edges?,
+  edit effort: Effort,
 ) -> Node {
   decreases room
   claim sieve.sifts(result, node, others)
 
+  effort.spend(:sifted_node, node_count(node))
+
   // Splitting a group that's between two runs leaves the edges as they were.
   edges = edges_of(node)
   are_chosen = chosen_for == edges
-  fewer = if are_chosen { Branches() } else { near_edges(others, edges) }
+  fewer = if are_chosen { Branches() } else { near_edges(others, edges, edit effort) }
   rivals = if are_chosen { others } else { fewer[..] }
   if rivals.is_empty() { return kept_if(sieve.keeps_apart, node) }
-  if any_covers(rivals, node) { return kept_if(sieve.keeps_covered, node) }
+  if effort.is_spent() { return kept_if(sieve.keeps_unsure, node) }
+  if any_covers(rivals, node, edit effort) { return kept_if(sieve.keeps_covered, node) }
 
   (first, second) = typed_halves(node, rule, room) else return kept_if(sieve.keeps_unsure, node)
-  left = sift(first, rule, rivals, sieve, room / 2, edges)
-  right = sift(second, rule, rivals, sieve, room / 2, edges)
+  left = sift(first, rule, rivals, sieve, room / 2, edges, edit effort)
+  right = sift(second, rule, rivals, sieve, room / 2, edges, edit effort)
   if left == first and right == second { node } else { rejoined(left, right) }
 }
 
@@ -90,7 +101,13 @@ fn rejoined(first: Node, second: Node) -> Node {
 
 // Whether `sifted` would find all of a tree covered. This stops at the first alternative that
 // isn't.
-internal fn is_covered(node: Node, rule: RuleTree, others: [Frozen<Branch>], room: Int) -> Bool {
+internal fn is_covered(
+  node: Node,
+  rule: RuleTree,
+  others: [Frozen<Branch>],
+  room: Int,
+  edit effort: Effort,
+) -> Bool {
   decreases room
   claim if result {
     every text: List<Char> {
@@ -99,10 +116,11 @@ internal fn is_covered(node: Node, rule: RuleTree, others: [Frozen<Branch>], roo
   }
 
   if node is :choice([]) { return true }
-  rivals = near(others, node)
-  if rivals.is_empty() { return false }
-  if any_covers(rivals, node) { return true }
+  rivals = near(others, node, edit effort)
+  if rivals.is_empty() or effort.is_spent() { return false }
+  if any_covers(rivals, node, edit effort) { return true }
 
   (first, second) = typed_halves(node, rule, room) else return false
-  is_covered(first, rule, rivals, room / 2) and is_covered(second, rule, rivals, room / 2)
+  is_covered(first, rule, rivals, room / 2, edit effort)
+    and is_covered(second, rule, rivals, room / 2, edit effort)
 }

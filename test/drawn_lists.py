@@ -27,7 +27,8 @@ def some_list():
         start = rng.choice(["", "!", "!"]) + rng.choice(["**/", "**/", "*", ""])
         lines.append(start + "".join(pieces) + rng.choice(["/**", "*", ""]))
     text = "\n".join(lines)
-    return text if len(text.encode()) <= 100 and "}**" not in text else some_list()
+    hides_globstar = "}**" in text or "**{" in text
+    return text if len(text.encode()) <= 100 and not hides_globstar else some_list()
 
 
 with built() as program:

@@ -39,3 +39,8 @@ with built() as program:
 
     answer = translate_list(["!**/*{1..1000}*{1..1000}*"], "path_glob", texts=["a/b7c8.txt"])
     assert finds(answer, "path_glob", "a/b7.txt") and answer["matches"] == [False]
+
+    # A plain exclude is still sent after the comparing has been given up.
+    lines = ["**/run-{1..100}/step-{1..100}/**", "!**/run-{1..50}/step-{1..50}/**", "!**/*.key"]
+    answer = translate_list(lines, "sql_like")
+    assert "%.key" in answer["leave_out"] and "exclusion" in answer["lost"]

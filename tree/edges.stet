@@ -16,6 +16,8 @@ pub spec fn Edges.allow(self, text: [Char]) -> Bool {
   @ends.allow(text, 0, text.size) and every char in text { @chars.holds(char) }
 }
 
+pub fn Edges.set_count(self) -> Int { @ends.start.size + @ends.end.size }
+
 pub fn edges_of(node: Node) -> Edges {
   claim every text: List<Char> {
     if takes(node, text) { result.allow(text) }
@@ -140,6 +142,7 @@ fn disagree(first: [CharSet], second: [CharSet]) -> Bool {
 // Whether these edges are longer than the other's matches, or have a character that those lack.
 fn Edges.need_more_than(self, other: Edges) -> Bool {
   (other.ends.are_whole and max(@ends.start.size, @ends.end.size) > other.ends.start.size)
-    or @ends.start.any(set => not set.meets(other.chars))
-    or @ends.end.any(set => not set.meets(other.chars))
+    or (not other.chars.is_full()
+      and (@ends.start.any(set => not set.meets(other.chars))
+        or @ends.end.any(set => not set.meets(other.chars))))
 }

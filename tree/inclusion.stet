@@ -8,24 +8,35 @@ import ./nodes { Node, covers, covers_in_order }
 pub fn includes(wide: Node, narrow: Node) -> Bool {
   claim if result { covers(wide, narrow) }
 
+  var steps = 0
+  includes_counting(wide, narrow, edit steps)
+}
+
+// Adds a step for each two nodes that it compares, since the trees' sizes say little about that.
+pub fn includes_counting(wide: Node, narrow: Node, edit steps: Int) -> Bool {
+  claim if result { covers(wide, narrow) }
+
+  steps += 1
   if wide == narrow or (wide is :run(set) and set.is_full()) { return true }
-  if narrow is :choice(options) { return options.all(option => includes(wide, option)) }
+  if narrow is :choice(options) {
+    return options.all(option => includes_counting(wide, option, edit steps))
+  }
 
   match wide {
     :one(set) => narrow is :one(other) and set.has_all(other)
     :run(set) => stays_within(narrow, set)
     :segments(_) => false
-    :choice(options) => options.any(option => includes(option, narrow))
+    :choice(options) => options.any(option => includes_counting(option, narrow, edit steps))
     :sequence(parts) => if narrow is :sequence(others) {
-      lines_up(parts, others)
+      lines_up(parts, others, edit steps)
     } else {
-      lines_up(parts, [copy narrow])
+      lines_up(parts, [copy narrow], edit steps)
     }
   }
 }
 
 // Pairs the parts off from the left. When that fails, the latest run takes one more narrow part.
-fn lines_up(wide: [Node], narrow: [Node]) -> Bool {
+fn lines_up(wide: [Node], narrow: [Node], edit steps: Int) -> Bool {
   claim if result { covers_in_order(wide, narrow) }
 
   // Each part but a run needs one of its own. Finding that out later can take a long time.
@@ -43,12 +54,14 @@ fn lines_up(wide: [Node], narrow: [Node]) -> Bool {
     if used < wide.size and wide[used] is :run(_) {
       used += 1
       (used_at_run, done_at_run) = (used, done)
-    } else if used < wide.size and done < narrow.size and includes(wide[used], narrow[done]) {
+    } else if used < wide.size
+        and done < narrow.size
+        and includes_counting(wide[used], narrow[done], edit steps) {
       used += 1
       done += 1
     } else if used_at_run > 0
         and done_at_run < narrow.size
-        and includes(wide[used_at_run - 1], narrow[done_at_run]) {
+        and includes_counting(wide[used_at_run - 1], narrow[done_at_run], edit steps) {
       done_at_run += 1
       (used, done) = (used_at_run, done_at_run)
     } else {
