@@ -2,6 +2,7 @@
 
 import ../syntax/census { Census }
 import ../syntax/dialect { Dialect, mentions_nul, without_nul }
+import ../syntax/writing { nesting }
 import ../tree/chars { CharSet, nul }
 import ../tree/laws
 import ../tree/nodes { Node, covers, spans }
@@ -10,7 +11,7 @@ import ../tree/simplify { can_be_empty, choice, parts_of, sequence }
 import ./drafts { Draft, draft, finished, trimmed }
 import ./globstars { align_globstars }
 import ./halving { halves, node_count, spread_out }
-import ./losses { Loss, Rewrite }
+import ./losses { Loss, Rewrite, lost_by }
 import ./lowering { Lowering }
 import ./merging { limit_branches }
 import ./outlines { outlines_of }
@@ -196,14 +197,18 @@ fn with_longer_starts(
       and every each in longer { keeps_losses(each.meaning, whole) }
   }
 
+  // Only an alternative that has choices of its own can take another's room.
   size = node_count(whole.node)
-  if size > max_spread or drafts.all(each => each.meaning.lost.is_empty()) { return none }
+  if nesting(whole.node) < 2 or size > max_spread { return none }
+
+  // Unless a start is gone, it's not worth merging what was only widened a character at a time.
+  start = shortest_start(:choice(drafts.map(each => each.meaning.node)), merging.target)
+  lost = lost_by(drafts.map(each => each.meaning))
+  if lost.is_empty() or (start > 0 and not lost.has(:alternatives)) { return none }
+  if shortest_start(whole.node, merging.target) <= start { return none }
 
   room = min(1000 + 16 * size, max_spread)
   merged = limit_branches(choice([spread_out(whole.node, room)]), budget, merging)
-  start = shortest_start(:choice(drafts.map(each => each.meaning.node)), merging.target)
-  if shortest_start(merged.node, merging.target) <= start { return none }
-
   longer = try divide(whole.then(merged), merging.target, limits)
   is_longer = longer.all(each => shortest_start(each.meaning.node, merging.target) > start)
   if is_longer { longer } else { none }

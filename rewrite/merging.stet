@@ -83,7 +83,7 @@ fn surviving(merged: Node, target: Dialect) -> Int {
 }
 
 // Finds the neighbors in a group that have the least in common, and so would swallow all that start
-// with that much. Those share the same room by their ends instead.
+// with that much. Those share the same room by their ends instead, if it has space for each end.
 fn merge_by_ends(sorted: [Node], starts: Set<Int>, lowering: Lowering) -> Rewrite? {
   claim if result is some(merged) { merged.is_faithful_to(:choice(sorted)) }
 
@@ -96,6 +96,9 @@ fn merge_by_ends(sorted: [Node], starts: Set<Int>, lowering: Lowering) -> Rewrit
   others = only_where(is_alike.map(each => not each), sorted)
   alike = only_where(is_alike, sorted).sorted_by(branch => sort_key(branch).reversed())
   mirrored = alike.map(branch => Node.sequence(parts_of(branch).reversed()))
+  ends = shared_starts(mirrored)
+  if (try ends.get(room - 1)).0 == ends[0].0 { return none }
+
   any_of([
     merge_neighbors(others, group_starts(others, starts.size + 1 - room), lowering),
     merge_neighbors(alike, group_starts(mirrored, room), lowering),

@@ -7,14 +7,32 @@ import ../tree/nodes { Node, covers, spans }
 
 // Every branch has at least this many characters before its first wildcard.
 internal fn shortest_start(node: Node, target: Dialect) -> Int {
+  start_of(node, wildcard_chars(target)).size
+}
+
+// It's whole if no branch has a wildcard.
+type Start { size: Int = 0, is_whole: Bool }
+
+fn start_of(node: Node, wildcard: CharSet) -> Start {
   match node {
-    :one(set) => if set.has_all(wildcard_chars(target)) { 0 } else { 1 }
-    :run(_) | :segments(_) => 0
-    :choice(options) => options.map(option => shortest_start(option, target)).min() else 0
+    :one(set) if not set.has_all(wildcard) => Start { size: 1, is_whole: true }
+    :one(_) | :run(_) | :segments(_) => Start { is_whole: false }
     :sequence(parts) => {
-      end = parts.find_where(part => part is not :one(_) or shortest_start(part, target) == 0)
-        else return parts.size
-      end + shortest_start(parts[end], target)
+      var size = 0
+      for part in parts {
+        start = start_of(part, wildcard)
+        size += start.size
+        if not start.is_whole { return Start { size, is_whole: false } }
+      }
+
+      Start { size, is_whole: true }
+    }
+    :choice(options) => {
+      all = options.map(option => start_of(option, wildcard))
+      Start {
+        size: all.map(start => start.size).min() else 0,
+        is_whole: all.all(start => start.is_whole),
+      }
     }
   }
 }
@@ -54,7 +72,7 @@ fn first_char_of(node: Node, census: Census) -> FirstChar? {
 
         if not first.is_optional { continue }
         next = try first_char_of(part, census)
-        first = FirstChar { ..next, chars: first.chars.union(next.chars) }
+        first = FirstChar { ..next, chars: CharSet.union_of([first.chars, next.chars]) }
       }
 
       first

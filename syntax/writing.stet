@@ -61,7 +61,7 @@ pub fn write_pattern(node: Node, dialect: Dialect, max_class_length: Int) -> Tex
 }
 
 // Each choice is written as a group.
-fn nesting(node: Node) -> Int {
+pub fn nesting(node: Node) -> Int {
   var deepest = 0
   if node is :sequence(children) | :choice(children) {
     for child in children { deepest = max(deepest, nesting(child)) }

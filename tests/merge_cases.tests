@@ -83,3 +83,12 @@ test "ends aren't merged for a store that would lose them anyway" {
   expect to_find(["a/\{{extensions},mp4}/**", `b/{x,y,z}/**`], prefix)
     == ["a/", "b/x/", "b/y/", "b/z/"]
 }
+
+test "ends aren't merged unless those that end alike would fit" {
+  expect to_find([`{r,s}/{1..16}/**`], sql_like) == ["r/1%/%", "r/_/%", "s/1%/%", "s/_/%"]
+}
+
+test "rules that lose only a character aren't merged any further" {
+  patterns = to_find([`r{1..10}/s{1..10}/**`, `!r{2..10}/s{2..10}/**`], sql_like)
+  expect patterns.has("r_/s1/%") and not finds(patterns, sql_like, "r2/s2/a")
+}
