@@ -92,9 +92,18 @@ pub fn fit_excludes(
     }
   }
 
-  are_complete = unsent.all(at => sender.has_left_out(exclude_at(at, rules, included), edit effort))
+  for done, at in unsent {
+    invariant every earlier in unsent[..done], text: List<Char> {
+      if takes_away(rules, earlier, text) { sender.leaves_out(text) }
+    }
+
+    if not sender.has_left_out(exclude_at(at, rules, included), edit effort) {
+      return Exclusions { patterns: sender.patterns, are_complete: false }
+    }
+  }
+
   proof each_text_is_decided(rules)
-  Exclusions { patterns: sender.patterns, are_complete }
+  Exclusions { patterns: sender.patterns, are_complete: true }
 }
 
 // Nothing that's selected is left out, and each of the first `count` rules is done or in `unsent`.

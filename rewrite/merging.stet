@@ -3,10 +3,10 @@
 
 import ../syntax/dialect { Dialect }
 import ../tree/laws
-import ../tree/nodes { Node, any_spans, covers }
+import ../tree/nodes { Node, any_spans, covers, is_equivalent }
 import ../tree/pruning { only_where }
 import ../tree/simplify { choice, parts_of, sequence }
-import ./losses { Rewrite, any_of, blurred, in_order, widened }
+import ./losses { Rewrite, any_of, are_faithful, blurred, in_order, widened }
 import ./lowering { Lowering }
 import ./placing { place_runs }
 
@@ -95,14 +95,22 @@ fn merge_by_ends(sorted: [Node], starts: Set<Int>, lowering: Lowering) -> Rewrit
 
   others = only_where(is_alike.map(each => not each), sorted)
   alike = only_where(is_alike, sorted).sorted_by(branch => sort_key(branch).reversed())
+  prove every branch in sorted { others.has(branch) or alike.has(branch) }
+  prove every branch in alike { sorted.has(branch) }
+  spec halves: List<Node> = [:choice(others), :choice(alike)]
+  prove is_equivalent(:choice(halves), :choice(sorted))
+
   mirrored = alike.map(branch => Node.sequence(parts_of(branch).reversed()))
   ends = shared_starts(mirrored)
   if (try ends.get(room - 1)).0 == ends[0].0 { return none }
 
-  any_of([
+  merged: List<Rewrite> = [
     merge_neighbors(others, group_starts(others, starts.size + 1 - room), lowering),
     merge_neighbors(alike, group_starts(mirrored, room), lowering),
-  ])
+  ]
+
+  prove are_faithful(merged, halves)
+  any_of(merged)
 }
 
 fn sort_key(branch: Node) -> List<Char> {

@@ -3,6 +3,7 @@
 import ../syntax/census { Census }
 import ../syntax/dialect { Dialect, wildcard_chars }
 import ../tree/chars { CharSet }
+import ../tree/laws
 import ../tree/nodes { Node, covers, spans }
 
 // Every branch has at least this many characters before its first wildcard.
@@ -45,7 +46,16 @@ internal fn by_first_char(node: Node, census: Census, max_chars: Int) -> Node? {
   first = try first_char_of(node, census)
   if first.is_optional or first.chars.count() > max_chars { return none }
   options = first.chars.members().map(char => Node.one(CharSet.single(char)))
-  :sequence([:choice(options), :run(CharSet.full())])
+  (start, rest) = (Node.choice(options), Node.run(CharSet.full()))
+  prove covers(start, :one(first.chars))
+  proof laws.sequence_of_two(start, rest)
+  prove every text: List<Char>, from: Int, to: Int {
+    if spans(node, text, from, to) {
+      spans(:one(first.chars), text, from, from + 1) and spans(rest, text, from + 1, to)
+    }
+  }
+
+  :sequence([start, rest])
 }
 
 type FirstChar { chars: CharSet = CharSet.empty(), is_optional: Bool }
@@ -79,7 +89,12 @@ fn first_char_of(node: Node, census: Census) -> FirstChar? {
     }
     :choice(options) => {
       var all = List<FirstChar>()
-      for option in options { all.push(try first_char_of(option, census)) }
+      for at, option in options {
+        invariant all.size == at and every i in 0..at { all[i].is_true_of(options[i]) }
+
+        all.push(try first_char_of(option, census))
+      }
+
       FirstChar {
         chars: CharSet.union_of(all.map(first => first.chars)),
         is_optional: all.any(first => first.is_optional),
