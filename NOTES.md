@@ -1,8 +1,7 @@
 # Notes
 
 ## Open questions about the spec
-- Which characters are the marks that can't be a dot or a digit, in a dialect with number ranges? Here they include a class's marks, and a separator that's a digit. Reserved characters aren't marks, so those can be either.
-- May `simplify` keep a range and tidy what's around it? Here it writes no ranges, like a translation, so `**/**/{1..100}` comes back as it is.
+None.
 
 ## Rules that must always hold
 1. A translation never misses a string that my pattern matches.
@@ -47,7 +46,7 @@ Rules 3, 7, 9, 10 and 17 hold for both kinds of a list's patterns. If any of its
 - For the ceiling, each alternative of each group counts as it was typed, even a repeat. So `{a,a,{b,c}}` has five.
 - Characters or small classes that are typed as alternatives aren't one class, so they can be spelled out even if they match over 1,000 characters together. They aren't if they take in all of a large class from elsewhere in the pattern.
 - Classes are spelled out from the start of a pattern. Once they come to more characters than all the patterns could hold, and to over 16,000, the later ones are widened.
-- When alternatives don't fit, the earliest are kept apart, and those that start most alike are merged first. The earliest give way if all the patterns can then keep a longer start, though that isn't tried for a very large pattern.
+- When alternatives don't fit, the earliest are kept apart, and those that start most alike are merged first. The earliest give way if all the patterns can then keep a longer start. That isn't tried for a very large pattern, or where every pattern has a start and no alternatives are named as lost.
 - Alternatives are merged either by their starts or by their ends, and a mix of the two isn't tried on the same ones.
 - A pattern that's too long keeps its start, or its end if the target can only match suffixes.
 - `*`, `*/*` and so on are only given in place of `:everything`, and keep none of the pattern's text.
@@ -59,6 +58,8 @@ Rules 3, 7, 9, 10 and 17 hold for both kinds of a list's patterns. If any of its
 - `simplify` returns the pattern as it is if it finds no exact spelling that's as short, both as usual and without a U+0000 that wasn't asked for.
 
 ### Number ranges
+- The marks that can't be a dot or a digit include a class's marks, and a separator that's a digit. Reserved characters aren't marks, so those can be either.
+- `simplify` writes no ranges, like a translation, so `**/**/{1..100}` comes back as it is.
 - A range is translated as its numbers would be, typed out from its first end to its last. Only the ceiling differs, so eleven ranges of 1,000 numbers in one group are widened to 10,000 patterns at most.
 - An alternative with an escape, a class or a group in it isn't a range, and nor is text outside any group.
 - An end's leading zeros count toward its 18 digits.

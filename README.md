@@ -170,7 +170,10 @@ Nothing is proved about how narrow a wider translation is, or about which patter
 - A pattern is refused just when it's invalid or has a range that's too large, with the right problem and position.
 - A range gets the same translation as its numbers typed out, in a pattern or a list.
 - Everyday translations are exact when they can be. Others may be marked wider although the target could say them exactly, as `part-{000..199}` is for `sqlite_glob`.
-- A wider translation is narrow, keeps literal characters literal, and names the right losses.
+- Everyday wider translations are narrow and name the right losses, and any wider one keeps literal characters literal.
+- If all your includes' alternatives start with literal text, `prefix` isn't given the whole store while there's room for a prefix for each character that they can start with.
+- Alternatives aren't all swallowed by one pattern while there's room for each of their first characters, or each of their last.
+- With the default limits, a list of up to 100 bytes takes a few seconds at most.
 - A target that can match all strings is never told to fetch `:everything`, and nor is one that has room for a pattern for each number of separators.
 - `parse` accepts each translated pattern, so its groups are at most 100 deep.
 - No translation has stars that would meet in a target that has a globstar.
@@ -181,7 +184,7 @@ Nothing is proved about how narrow a wider translation is, or about which patter
 - A list's includes are translated like one group's alternatives, less those that later excludes cover.
 - An exclude is sent when it can be, in the right order, and one that doesn't matter costs no exactness.
 
-REVIEWS.md has lists that break those last two, and so get a wider answer than they need. It also has short lists with ranges that take minutes, far longer than the costs below.
+Bugs 3 and 4 in REVIEWS.md are lists that break those last two, and so get a wider answer than they need. Bug 6 there loses a start for a target with a whole-segment globstar, bug 8 is slow with a very large `max_length`, and bug 9 names the wrong loss.
 
 ## Cost
 An everyday pattern takes well under a millisecond to translate. `matches` never backtracks. With the default limits:
@@ -206,4 +209,6 @@ So limit the length of patterns from strangers. Keep the limits small for them t
 
 The last grows with the square of the alternatives. With either limit lifted, a long row of groups that have stars in them, such as `{*a*,b}` 100 times, can also take from seconds to minutes. With no limit on length, a target whose classes have no ranges takes 0.1 s for each class such as `[^a]`.
 
-A list's cost grows with the square of its rules or alternatives. 2,000 everyday rules take 0.1 s, and 20,000 take 1 s, or 5 s with no limit on patterns. Two overlapping groups of 10,000 names take up to 5 s. Groups in a row multiply, so 1,000 rules of twelve groups each, all of which overlap, take over a minute, and several with no limit on patterns. An exclude that's sent in thousands of parts costs about what those patterns do in the table.
+A short list's groups can multiply into far more branches than it has bytes. So comparing them stops after a fixed amount of work, about a second's, and the answer is then wider than it might have been. Work is counted and not timed, so a list gets the same answer on every machine. That amount is allowed again for each 1,000 alternatives that you typed, and each 1,000 of `max_patterns`. With the default limits, the slowest lists of 100 bytes that a search found take about 3 s.
+
+A long list's cost grows with the square of its rules or alternatives. 2,000 everyday rules take 0.1 s, and 20,000 take 1 s, or 5 s with no limit on patterns. Two overlapping groups of 10,000 names take up to 5 s. Groups in a row multiply, so 1,000 rules of twelve groups each, all of which overlap, take over a minute, and several with no limit on patterns. An exclude that's sent in thousands of parts costs about what those patterns do in the table.

@@ -1,4 +1,5 @@
 # Reviews
+Bugs 1, 2, 5 and 7 have since been fixed, and a byte order mark is now skipped. The rest are open.
 
 ## 2027-01-09, at bdd5800
 Four bugs, all in lists: two are minutes of work on a short list, and two are answers that are wider than README.md and NOTES.md promise. I saw no missed string, no wrong `exact` and no panic.
