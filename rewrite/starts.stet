@@ -3,7 +3,6 @@
 import ../syntax/census { Census }
 import ../syntax/dialect { Dialect, wildcard_chars }
 import ../tree/chars { CharSet }
-import ../tree/laws
 import ../tree/nodes { Node, covers, spans }
 
 // Every branch has at least this many characters before its first wildcard.
@@ -47,8 +46,6 @@ internal fn by_first_char(node: Node, census: Census, max_chars: Int) -> Node? {
   if first.is_optional or first.chars.count() > max_chars { return none }
   options = first.chars.members().map(char => Node.one(CharSet.single(char)))
   (start, rest) = (Node.choice(options), Node.run(CharSet.full()))
-  prove covers(start, :one(first.chars))
-  proof laws.sequence_of_two(start, rest)
   prove every text: List<Char>, from: Int, to: Int {
     if spans(node, text, from, to) {
       spans(:one(first.chars), text, from, from + 1) and spans(rest, text, from + 1, to)
