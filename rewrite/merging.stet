@@ -106,7 +106,7 @@ fn merge_by_ends(sorted: [Node], starts: Set<Int>, lowering: Lowering) -> Rewrit
 
   merged: List<Rewrite> = [
     merge_neighbors(others, group_starts(others, starts.size + 1 - room), lowering),
-    merge_neighbors(alike, group_starts(mirrored, room), lowering),
+    merge_neighbors(alike, group_starts(mirrored, room), lowering, is_by_ends: true),
   ]
 
   prove are_faithful(merged, halves)
@@ -133,7 +133,12 @@ fn shared_starts(sorted: [Node]) -> List<(Int, Int)> {
     .sorted()
 }
 
-fn merge_neighbors(branches: [Node], starts: Set<Int>, lowering: Lowering) -> Rewrite {
+fn merge_neighbors(
+  branches: [Node],
+  starts: Set<Int>,
+  lowering: Lowering,
+  is_by_ends: Bool = false,
+) -> Rewrite {
   claim result.is_faithful_to(:choice(branches))
 
   var merged = List<Node>(), is_exact = true
@@ -149,7 +154,7 @@ fn merge_neighbors(branches: [Node], starts: Set<Int>, lowering: Lowering) -> Re
     }
 
     if not starts.has(at) and merged.pop() is some(group) {
-      both = merge_two(group, branch, lowering.target)
+      both = merge_two(group, branch, lowering.target, is_by_ends)
       is_exact = is_exact and both.lost.is_empty()
       merged.push(both.node)
     } else {
@@ -163,11 +168,14 @@ fn merge_neighbors(branches: [Node], starts: Set<Int>, lowering: Lowering) -> Re
 }
 
 // Keeps what two branches start and end with, and finds one way to match what's between.
-fn merge_two(first: Node, second: Node, target: Dialect) -> Rewrite {
+fn merge_two(first: Node, second: Node, target: Dialect, is_by_ends: Bool) -> Rewrite {
   claim result.is_faithful_to(:choice([first, second]))
 
   (a, b) = (parts_of(first), parts_of(second))
-  start = common_start(a, b)
+
+  // The `f` of `bf` is in both the start and the end that it shares with `bff`.
+  reserved = if is_by_ends { common_start(a.reversed(), b.reversed()) } else { 0 }
+  start = min(common_start(a, b), min(a.size, b.size) - reserved)
   end = common_start(a[start..].reversed(), b[start..].reversed())
   (front, back) = (a[..start], a[a.size - end..])
   (left, right) = (a[start..a.size - end], b[start..b.size - end])

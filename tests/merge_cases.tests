@@ -92,3 +92,9 @@ test "rules that lose only a character aren't merged any further" {
   patterns = to_find([`r{1..10}/s{1..10}/**`, `!r{2..10}/s{2..10}/**`], sql_like)
   expect patterns.has("r_/s1/%") and not finds(patterns, sql_like, "r2/s2/a")
 }
+
+test "an end is kept even if it's also part of a shared start" {
+  pattern = parse(`{bdg,cfff,df,dff,bg,fdbg}/**`, path_glob)
+  expect pattern.translate(sql_like, Limits { max_patterns: 2 })
+    == :wider(:any_of(["%f/%", "%g/%"]), [:alternatives])
+}

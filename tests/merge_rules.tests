@@ -98,7 +98,10 @@ test "alternatives aren't swallowed while there's room for each start, or each e
 
     // A word that neither starts nor ends like any of them, and is longer.
     stranger = "{front.trim_prefix("**/*")}zzzzzzzz{back.trim_suffix("**")}"
-    expect not patterns.any(pattern => parse(pattern, target).matches(stranger))
+    is_swallowed = patterns.any(pattern => parse(pattern, target).matches(stranger))
+
+    // If they all end alike, their ends can't keep any of them apart.
+    expect not is_swallowed or (ends == 1 and starts > limits.max_patterns)
     if target == sql_like { expect patterns.size >= min(starts, ends) }
   }
 }
