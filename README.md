@@ -209,6 +209,6 @@ So limit the length of patterns from strangers. Keep the limits small for them t
 
 The last grows with the square of the alternatives. With either limit lifted, a long row of groups that have stars in them, such as `{*a*,b}` 100 times, can also take from seconds to minutes. With no limit on length, a target whose classes have no ranges takes 0.1 s for each class such as `[^a]`.
 
-A short list's groups can multiply into far more branches than it has bytes. So comparing them stops after a fixed amount of work, about a second's, and the answer is then wider than it might have been. Work is counted and not timed, so a list gets the same answer on every machine. That amount is allowed again for each 1,000 alternatives that you typed, and each 1,000 of `max_patterns`. With the default limits, the slowest lists of 100 bytes that a search found take about 3 s.
+A short list's groups can multiply into far more branches than it has bytes. So comparing them stops after a fixed amount of work, about a second's, and the answer is then wider than it might have been. Work is counted and not timed, so a list gets the same answer on every machine. That amount is allowed again for each 1,000 alternatives that you typed, and each 1,000 of `max_patterns`. With the default limits, the slowest lists of 100 bytes that a search found take 3 or 4 s.
 
 A long list's cost grows with the square of its rules or alternatives. 2,000 everyday rules take 0.1 s, and 20,000 take 1 s, or 5 s with no limit on patterns. Two overlapping groups of 10,000 names take up to 5 s. Groups in a row multiply, so 1,000 rules of twelve groups each, all of which overlap, take over a minute, and several with no limit on patterns. An exclude that's sent in thousands of parts costs about what those patterns do in the table.

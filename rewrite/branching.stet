@@ -136,6 +136,7 @@ internal fn near_edges(branches: [Frozen<Branch>], edges: Edges, edit effort: Ef
   found = branches.filter(branch => not branch.edges.are_apart_from(edges))
   effort.spend(:edges, branches.size)
   effort.spend(:edge_set, found.sum(branch => branch.edges.set_count() + edges.set_count()))
+  effort.spend(:edge_gap, branches.size * (edges.range_count() - edges.set_count()))
   found
 }
 

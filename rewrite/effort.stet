@@ -4,9 +4,10 @@
 
 // Each cost is about the nanoseconds that it was measured to take, rounded up.
 internal table Work | cost: Int {
-  // Comparing a branch's edges with a tree's, and each set that those have.
-  edges             | 24
+  // Comparing a branch's edges with a tree's, each set that those have, and each gap in a set.
+  edges             | 48
   edge_set          | 4
+  edge_gap          | 10
   // Comparing their literals, and then each two of their nodes.
   literals          | 8
   node_pair         | 10

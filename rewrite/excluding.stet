@@ -314,10 +314,9 @@ fn Sender.send_spellings(
   pending.is_empty()
 }
 
-// A class whose case is ignored can have hundreds, and each has to be written.
 fn range_count(node: Node) -> Int {
   match node {
-    :one(set) => set.ranges().size
+    :one(set) => set.range_count()
     :run(_) | :segments(_) => 1
     :sequence(children) | :choice(children) => children.sum(child => range_count(child))
   }

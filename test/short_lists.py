@@ -5,8 +5,8 @@ from support.ask import ask, built, translate
 
 with built() as program:
 
-    def translate_list(lines, target, **more):
-        return translate(program, "\n".join(lines), "path_glob", target, 3, is_list=True, **more)
+    def translate_list(lines, target, source="path_glob", **more):
+        return translate(program, "\n".join(lines), source, target, 3, is_list=True, **more)
 
     def any_matches(patterns, dialect, text):
         common = {"source": dialect, "target": "prefix", "texts": [text]}
@@ -44,3 +44,9 @@ with built() as program:
     lines = ["**/run-{1..100}/step-{1..100}/**", "!**/run-{1..50}/step-{1..50}/**", "!**/*.key"]
     answer = translate_list(lines, "sql_like")
     assert "%.key" in answer["leave_out"] and "exclusion" in answer["lost"]
+
+    # With their other cases, these classes have so many ranges that they're slow to compare.
+    some, others = "[\u0100-\u04e0]", "[!\u0100-\u04e0]"
+    start = "**/{1..99}" + others + some
+    lines = ["!" + start + "{1..99}" + others, start + "{1..50}[!a-\u04e0]" + others + "?"]
+    assert "exclusion" in translate_list(lines, "stars", source="unicode_glob")["lost"]

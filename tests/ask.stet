@@ -41,6 +41,7 @@ fn dialect_named(name: Str) -> Dialect {
     "prefix" => dialects.prefix
     "literal" => dialects.literal
     "caseless_glob" => Dialect(Syntax { ..dialects.path_glob.syntax, case: :ignore_ascii })
+    "unicode_glob" => Dialect(Syntax { ..dialects.path_glob.syntax, case: :ignore_unicode })
     "loose_glob" => Dialect(Syntax { ..dialects.path_glob.syntax, globstar: :anywhere })
     "flat_glob" => Dialect(Syntax { ..dialects.path_glob.syntax, globstar: none })
     "groupless_glob" => Dialect(Syntax { ..dialects.path_glob.syntax, alternatives: none })

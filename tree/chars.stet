@@ -190,6 +190,9 @@ pub fn CharSet.is_full(self) -> Bool {
 
 pub fn CharSet.count(self) -> Int { @spans.sum(span => span.last - span.first + 1) }
 
+// A class whose case is ignored can have hundreds.
+pub fn CharSet.range_count(self) -> Int { @spans.size }
+
 pub fn CharSet.first(self) -> Char? {
   claim if result is some(char) { @holds(char) }
   claim if result is none {

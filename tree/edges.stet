@@ -18,6 +18,10 @@ pub spec fn Edges.allow(self, text: [Char]) -> Bool {
 
 pub fn Edges.set_count(self) -> Int { @ends.start.size + @ends.end.size }
 
+pub fn Edges.range_count(self) -> Int {
+  @ends.start.sum(set => set.range_count()) + @ends.end.sum(set => set.range_count())
+}
+
 pub fn edges_of(node: Node) -> Edges {
   claim every text: List<Char> {
     if takes(node, text) { result.allow(text) }

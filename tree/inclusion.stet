@@ -12,11 +12,11 @@ pub fn includes(wide: Node, narrow: Node) -> Bool {
   includes_counting(wide, narrow, edit steps)
 }
 
-// Adds a step for each two nodes that it compares, since the trees' sizes say little about that.
+// Counts the nodes and ranges that it compares, since the trees' sizes say little about that.
 pub fn includes_counting(wide: Node, narrow: Node, edit steps: Int) -> Bool {
   claim if result { covers(wide, narrow) }
 
-  steps += 1
+  steps += if narrow is :one(set) { set.range_count() } else { 1 }
   if wide == narrow or (wide is :run(set) and set.is_full()) { return true }
   if narrow is :choice(options) {
     return options.all(option => includes_counting(wide, option, edit steps))
