@@ -25,6 +25,8 @@ None.
 19. If all my includes' alternatives start with literal text, `prefix` never gets the whole store while my limits have room for a prefix for each character that they can start with.
 20. With the default limits, a list of up to 100 bytes is translated in a few seconds at most.
 
+Rule 19 doesn't spell out what the ceiling of 1,000 characters forbids: single characters that take in all of a large class from elsewhere in the list.
+
 Rules 3, 7, 9, 10 and 17 hold for both kinds of a list's patterns. If any of its rules asks for U+0000, the list does.
 
 ## Other rules that a user would notice

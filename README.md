@@ -172,7 +172,7 @@ Nothing is proved about how narrow a wider translation is, or about which patter
 - Everyday translations are exact when they can be. Others may be marked wider although the target could say them exactly, as `part-{000..199}` is for `sqlite_glob`.
 - Everyday wider translations are narrow and name the right losses, and any wider one keeps literal characters literal.
 - If all your includes' alternatives start with literal text, `prefix` isn't given the whole store while there's room for a prefix for each character that they can start with.
-- Alternatives that start differently stay apart while there's room for each first character. Failing that, those that end differently do, while there's room for each last one.
+- In a target whose runs may go anywhere, words that start differently aren't all swallowed by one pattern while there's room for each first character. Nor are words that end differently, while there's room for each last one.
 - With the default limits, a list of up to 100 bytes takes a few seconds at most.
 - A target that can match all strings is never told to fetch `:everything`, and nor is one that has room for a pattern for each number of separators.
 - `parse` accepts each translated pattern, so its groups are at most 100 deep.
