@@ -4,30 +4,20 @@
 None.
 
 ## Rules that must always hold
-1. A translation never misses a string that my pattern matches.
-2. A translation that's marked exact matches nothing extra, and any other says what was lost.
-3. A literal character stays literal, even if it's special in the target.
-4. A translation fits my size limit, and gets there by widening and never by dropping an alternative.
+A translation is of a pattern or a list. A list's patterns are both those to find and those to leave out.
+
+1. A translation never misses a string that I asked for, so no pattern to leave out matches one. A translation that's marked exact finds nothing more, and any other names at least one loss.
+2. A literal character stays literal, even if it's special in the target.
+3. A translation's patterns together fit my limits, and the ceiling however large those are. It gets there by widening, and never by dropping an alternative that I asked for.
+4. The second check accepts just the strings that my pattern matches, or my list selects.
 5. Simplifying my pattern doesn't change what it matches.
-6. The second check accepts just the strings that my pattern matches.
-7. A pattern that I get back has no U+0000 that I didn't ask for.
-8. No limit, however large, gets me more patterns than the ceiling. It's met by widening.
-9. A translation for a target that has a globstar has no stars that would meet once its groups were expanded.
-10. Each pattern that I get back is one that `parse` accepts in the target's dialect.
-11. A pattern that I'm told to leave out never matches a string that my list selects.
-12. A list's translation misses nothing that the list selects, and one marked exact finds nothing more.
-13. A list's patterns of both kinds together fit my limits and the ceiling.
-14. A list's second check accepts just the strings that it selects.
-15. A number range matches just what its numbers would, typed out as alternatives.
-16. Where no dialect involved has number ranges, they make no difference to any answer.
-17. A translation has no number range in it, even for a target that has them.
-18. Putting a byte order mark before a list's text that has none changes nothing.
-19. If all my includes' alternatives start with literal text, `prefix` never gets the whole store while my limits have room for a prefix for each character that they can start with.
-20. With the default limits, a list of up to 100 bytes is translated in a few seconds at most.
-
-Rule 19 doesn't spell out what the ceiling of 1,000 characters forbids: single characters that take in all of a large class from elsewhere in the list.
-
-Rules 3, 7, 9, 10 and 17 hold for both kinds of a list's patterns. If any of its rules asks for U+0000, the list does.
+6. Each pattern that I get back is one that `parse` accepts in the target's dialect.
+7. No pattern that I get back has a U+0000 that I didn't ask for. If any of a list's rules asks for one, the list does.
+8. A translation has no number range in it, even for a target that has them. For a target that has a globstar, it has no stars that would meet once its groups were expanded.
+9. A number range matches just what its numbers would, typed out as alternatives.
+10. Putting a byte order mark before a list's text that has none changes nothing.
+11. If all my includes' alternatives start with literal text, `prefix` never gets the whole store while my limits have room for a prefix for each character that they can start with. This gives way to the ceiling of 1,000 characters, where single characters take in all of a large class from elsewhere in the list.
+12. With the default limits, a list of up to 100 bytes is translated in a few seconds at most.
 
 ## Other rules that a user would notice
 - Exactness comes from rewriting rules, since deciding it for every pattern takes exponential time. So a translation can be marked wider although it matches nothing extra, which only costs a needless second check.
