@@ -1,4 +1,5 @@
 import ./dialects
+import ./tests/helpers { caseless_glob, exact, finds, wider }
 
 test "a pattern matches by the rules of its own dialect" {
   pictures = parse(`photos/**/[!.]*.{jpg,png}`, dialects.path_glob)
@@ -14,12 +15,6 @@ fn from_glob(text: Str, target: Dialect, limits: Limits = Limits {}) -> Translat
 
 fn from_stars(text: Str, target: Dialect, limits: Limits = Limits {}) -> Translation {
   parse(text, dialects.stars).translate(target, limits)
-}
-
-fn exact(take patterns: List<Text>) -> Translation { :exact(:any_of(patterns)) }
-
-fn wider(take patterns: List<Text>, take lost: List<Loss>) -> Translation {
-  :wider(:any_of(patterns), lost)
 }
 
 test "stars become percent signs, and literals stay literal" {
@@ -120,12 +115,6 @@ test "a negated class can stand in for a missing wildcard" {
 
 fn from_sqlite(text: Str, target: Dialect, limits: Limits = Limits {}) -> Translation {
   parse(text, dialects.sqlite_glob).translate(target, limits)
-}
-
-// Whether the target finds a text, by patterns that have to be free of U+0000.
-fn finds(patterns: [Text], target: Dialect, text: Str) -> Bool {
-  expect not patterns.any(pattern => pattern.contains("\u{0}"))
-  patterns.any(pattern => parse(pattern, target).matches(text))
 }
 
 test "a class that matches U+0000 is written without it" {
@@ -302,8 +291,7 @@ test "many extensions are quickly widened to a prefix" {
 }
 
 test "many names whose case is ignored are quickly widened" {
-  caseless = Dialect(Syntax { ..dialects.path_glob.syntax, case: :ignore_ascii })
-  expect parse(group_of("customer", ""), caseless).translate(dialects.sql_like).filter()
+  expect parse(group_of("customer", ""), caseless_glob()).translate(dialects.sql_like).filter()
     == :any_of(["_".repeat(12)])
 }
 

@@ -1,9 +1,10 @@
 import random
 import ../dialects { path_glob }
 import ../syntax/census { take_census }
-import ../syntax/dialect { Dialect, Syntax }
+import ../syntax/dialect { Dialect }
 import ../syntax/reading { read_pattern }
 import ../syntax/writing { write_pattern }
+import ../tests/helpers { caseless_glob }
 import ../tests/samples { pick, some_path }
 import ../tree/inclusion { includes }
 
@@ -24,7 +25,7 @@ test branches {
   "a[/]"            => ""
 }
 
-expect branches(`{a,B}c`, Dialect(Syntax { ..path_glob.syntax, case: :ignore_ascii })) == "ac bc"
+expect branches(`{a,B}c`, caseless_glob()) == "ac bc"
 
 test "2^100 branches are never listed" {
   expect branches(`{ab,cd}`.repeat(100)).split(' ').count() < 1000
@@ -32,13 +33,12 @@ test "2^100 branches are never listed" {
 
 test "looking at literals first doesn't change which branches are seen to cover" (seed: Int) {
   var rng = random.new(seed)
-  caseless = Dialect(Syntax { ..path_glob.syntax, case: :ignore_ascii })
-  (source, text) = (pick(edit rng, [path_glob, caseless]), some_path(edit rng))
+  (source, text) = (pick(edit rng, [path_glob, caseless_glob()]), some_path(edit rng))
   (node, census) = (read_pattern(text, source), take_census(text, source))
   rivals = branches_of(node, RuleTree { is_include: true, node, source, census })
   var effort = Effort(0)
   for _ in 0..20 {
-    other = read_pattern(some_path(edit rng), pick(edit rng, [path_glob, caseless]))
+    other = read_pattern(some_path(edit rng), pick(edit rng, [path_glob, caseless_glob()]))
     expect any_covers(rivals, other, edit effort)
       == rivals.any(rival => includes(rival.node, other))
   }

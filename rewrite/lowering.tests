@@ -16,22 +16,22 @@ fn lower(text: Str, source: Dialect, target: Dialect, max_options: Int = 2) -> R
   }.lower(read_pattern(text, source))
 }
 
-fn exact(options: [Str]) -> Rewrite { Rewrite { node: :choice(trees(options)) } }
-fn wider(text: Str, loss: Loss) -> Rewrite { Rewrite { node: tree(text), lost: [loss] } }
+fn spelled_as(options: [Str]) -> Rewrite { Rewrite { node: :choice(trees(options)) } }
+fn widened_to(text: Str, loss: Loss) -> Rewrite { Rewrite { node: tree(text), lost: [loss] } }
 
 test "a set that the target can't spell becomes alternatives" {
-  expect lower("[ab]", path_glob, sql_like) == exact(["a", "b"])
-  expect lower("a", sqlite_like, sql_like) == exact(["A", "a"])
-  expect lower("_", sql_like, path_glob) == exact(["?", "/"])
+  expect lower("[ab]", path_glob, sql_like) == spelled_as(["a", "b"])
+  expect lower("a", sqlite_like, sql_like) == spelled_as(["A", "a"])
+  expect lower("_", sql_like, path_glob) == spelled_as(["?", "/"])
 }
 
 test "otherwise it becomes the narrowest wildcard, and the loss is named" {
-  expect lower("[abc]", path_glob, sql_like) == wider("_", :class)
+  expect lower("[abc]", path_glob, sql_like) == widened_to("_", :class)
   expect lower("[1-5]", path_glob, Dialect(Syntax { any_char: '?', any_digit: '#' }))
-    == wider("#", :class)
-  expect lower("a1", sqlite_like, sql_like, max_options: 1) == wider("_1", :letter_case)
-  expect lower("a_", sql_like, prefix) == wider("a%", :any_char)
-  expect lower("a?", sql_like, Dialect(Syntax { any_char: '?' })) == wider("a_", :literal)
+    == widened_to("#", :class)
+  expect lower("a1", sqlite_like, sql_like, max_options: 1) == widened_to("_1", :letter_case)
+  expect lower("a_", sql_like, prefix) == widened_to("a%", :any_char)
+  expect lower("a?", sql_like, Dialect(Syntax { any_char: '?' })) == widened_to("a_", :literal)
 }
 
 test "once too many characters have been spelled out, the later classes are widened" {
@@ -41,9 +41,9 @@ test "once too many characters have been spelled out, the later classes are wide
 }
 
 test "wildcards that stop at a separator are widened if the target's don't" {
-  expect lower("?a*", path_glob, sql_like) == wider("_a%", :separator)
+  expect lower("?a*", path_glob, sql_like) == widened_to("_a%", :separator)
   expect lower("?", path_glob, sqlite_glob) == Rewrite { node: tree("?") }
-  expect lower("**/", path_glob, sql_like) == exact(["", "%/"])
+  expect lower("**/", path_glob, sql_like) == spelled_as(["", "%/"])
 }
 
 test "a target that ignores case only loses something if case mattered" {
@@ -64,5 +64,5 @@ test "a large class isn't shared among classes that have one member each" {
     max_spelled: 2000,
   }
 
-  expect lowering.lower(read_pattern(text, source)) == wider("_", :class)
+  expect lowering.lower(read_pattern(text, source)) == widened_to("_", :class)
 }

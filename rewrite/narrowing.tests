@@ -3,6 +3,7 @@ import ../syntax/census { take_census }
 import ../syntax/dialect { Alternatives, Dialect, Syntax }
 import ../syntax/reading { read_pattern }
 import ../syntax/writing { write_pattern }
+import ../tests/helpers { caseless_glob }
 
 // The target is given groups, so that the result can be written as one pattern.
 fn narrow(glob: Str, syntax: Syntax, ways: Int = 10_000) -> Text {
@@ -28,9 +29,8 @@ test "what the target can't say is dropped" {
 
 test "a target that ignores case only gets a letter that's there in every case" {
   expect narrow("[1aAb]", sqlite_like.syntax) == `{1,a}`
-  expect narrow("[!a]", Syntax { ..path_glob.syntax, case: :ignore_ascii }) == "[!Aa]"
-  expect narrow("1a", each(sqlite_like.syntax, Syntax { ..path_glob.syntax, case: :ignore_ascii }))
-    == "nothing"
+  expect narrow("[!a]", caseless_glob().syntax) == "[!Aa]"
+  expect narrow("1a", each(sqlite_like.syntax, caseless_glob().syntax)) == "nothing"
 }
 
 test "later choices keep one option once there are enough spellings" {

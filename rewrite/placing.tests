@@ -10,25 +10,25 @@ fn opened(text: Str, extent: Extent) -> Rewrite {
   add_implied_runs(tree(text), Dialect(Syntax { extent }))
 }
 
-fn exact(text: Str) -> Rewrite { Rewrite { node: :sequence(parts(text)) } }
-fn wider(text: Str) -> Rewrite { Rewrite { ..exact(text), lost: [:wildcard_position] } }
+fn kept_as(text: Str) -> Rewrite { Rewrite { node: :sequence(parts(text)) } }
+fn moved_to(text: Str) -> Rewrite { Rewrite { ..kept_as(text), lost: [:wildcard_position] } }
 
 test "the longest stretch that the target can match is kept" {
-  expect placed("a%bcd%ef", :anywhere) == exact("a%bcd%ef")
-  expect placed("a%bcd%ef", :end) == wider("a%")
-  expect placed("a%bcd%ef", :start) == wider("%ef")
-  expect placed("a%bcd%ef", :both_ends) == wider("%bcd%")
-  expect placed("a%b", :both_ends) == wider("a%")
-  expect place_runs(tree("%a"), prefix) == wider("%")
+  expect placed("a%bcd%ef", :anywhere) == kept_as("a%bcd%ef")
+  expect placed("a%bcd%ef", :end) == moved_to("a%")
+  expect placed("a%bcd%ef", :start) == moved_to("%ef")
+  expect placed("a%bcd%ef", :both_ends) == moved_to("%bcd%")
+  expect placed("a%b", :both_ends) == moved_to("a%")
+  expect place_runs(tree("%a"), prefix) == moved_to("%")
 }
 
-expect placed("_%a", :start) == exact("%_a")
-expect place_runs(tree("a/b%c/%"), path_glob) == wider("a/%c/%")
+expect placed("_%a", :start) == kept_as("%_a")
+expect place_runs(tree("a/b%c/%"), path_glob) == moved_to("a/%c/%")
 
 test "an implied run only loses something if the pattern had none there" {
-  expect opened("a%", :prefix) == exact("a%")
-  expect opened(each("a", "a*"), :prefix) == wider("a%")
-  expect opened("%a", :substring) == wider("%a%")
-  expect opened("%", :substring) == exact("%%")
-  expect opened("%_", :substring) == exact("%_%")
+  expect opened("a%", :prefix) == kept_as("a%")
+  expect opened(each("a", "a*"), :prefix) == moved_to("a%")
+  expect opened("%a", :substring) == moved_to("%a%")
+  expect opened("%", :substring) == kept_as("%%")
+  expect opened("%_", :substring) == kept_as("%_%")
 }

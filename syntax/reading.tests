@@ -2,12 +2,12 @@ import ../dialects
 import ../tree/sketch { tree, trees }
 import ./dialect { Syntax }
 
-fn glob(text: Str) -> Node { read_pattern(text, dialects.path_glob) }
+fn read_glob(text: Str) -> Node { read_pattern(text, dialects.path_glob) }
 
 expect read_pattern("a**?", dialects.stars) == tree("a_%")
 expect read_pattern("ab", dialects.prefix) == tree("ab%")
 expect read_pattern("a#", Dialect(Syntax { any_digit: '#', extent: :substring })) == tree("%a#%")
-expect glob(`{ab,{cd,}}`) == :choice(trees(["ab", "cd", ""]))
+expect read_glob(`{ab,{cd,}}`) == :choice(trees(["ab", "cd", ""]))
 
 test "a globstar counts only as a whole segment" {
   (text, meaning) = each(
@@ -19,7 +19,7 @@ test "a globstar counts only as a whole segment" {
     ("a**/b", "a*/b"),
     ("**a", "*a"),
   )
-  expect glob(text) == tree(meaning)
+  expect read_glob(text) == tree(meaning)
 }
 
 test "a globstar can count anywhere, or nowhere" {
@@ -29,9 +29,9 @@ test "a globstar can count anywhere, or nowhere" {
 }
 
 test "a globstar in a group looks at what's around the group" {
-  expect glob(`{a/**,**/b,c/**}`) == :choice(trees(["a/%", "@b", "c/%"]))
-  expect glob(`x{**/a}`) == tree("x*/a") and glob(`{a/**}x`) == tree("a/*x")
-  expect glob(each(`{a,b/}**`, `**{/a,b}`, `{a/**,b}/c`)) fails PatternError {
+  expect read_glob(`{a/**,**/b,c/**}`) == :choice(trees(["a/%", "@b", "c/%"]))
+  expect read_glob(`x{**/a}`) == tree("x*/a") and read_glob(`{a/**}x`) == tree("a/*x")
+  expect read_glob(each(`{a,b/}**`, `**{/a,b}`, `{a/**,b}/c`)) fails PatternError {
     problem: :unclear_globstar,
     ..,
   }
@@ -43,11 +43,11 @@ test "a wildcard is refused where its dialect has none" {
   expect read_pattern("a*b", trailing) fails PatternError { problem: :misplaced_run, position: 1 }
 }
 
-expect glob(`a{b,{c}`) fails PatternError { problem: :unclosed_group, position: 1 }
+expect read_glob(`a{b,{c}`) fails PatternError { problem: :unclosed_group, position: 1 }
 
 test "groups can be nested 100 deep" {
-  expect glob(`{`.repeat(100) + "a" + `}`.repeat(100)) == tree("a")
-  expect glob(`{`.repeat(101) + "a" + `}`.repeat(101)) fails PatternError {
+  expect read_glob(`{`.repeat(100) + "a" + `}`.repeat(100)) == tree("a")
+  expect read_glob(`{`.repeat(101) + "a" + `}`.repeat(101)) fails PatternError {
     problem: :too_deep,
     position: 100,
   }

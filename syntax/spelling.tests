@@ -1,10 +1,7 @@
 import ../dialects { literal, path_glob, sql_like, sqlite_glob, sqlite_like }
+import ../tree/sketch { set_of }
 import ./dialect { Syntax, without_nul }
 import ./reading { read_pattern }
-
-fn set_of(members: Str) -> CharSet {
-  CharSet.union_of(members.char_list().map(char => CharSet.single(char)))
-}
 
 fn spelling(set: CharSet, dialect: Dialect, max_length: Int) -> Text? {
   Text.from_chars(try spell_set(set, dialect, max_length))

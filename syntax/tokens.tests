@@ -1,12 +1,9 @@
 import ../dialects
+import ../tree/sketch { set_of }
 import ./dialect { Syntax }
 
 fn kinds(text: Str, dialect: Dialect) -> List<Kind> {
   tokenize(text, dialect).map(token => token.kind)
-}
-
-fn set_of(members: Str) -> CharSet {
-  CharSet.union_of(members.char_list().map(char => CharSet.single(char)))
 }
 
 expect kinds(`\%%*`, dialects.sql_like) == [:literal('%'), :star, :literal('*')]

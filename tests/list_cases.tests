@@ -1,12 +1,11 @@
 // Examples of lists, as a user would write them.
 
 import wildcards {
-  Classes, Dialect, Syntax, Limits, ListError, ListFilter, ListTranslation, Loss, PatternError,
-  RuleList, parse, parse_list,
+  Classes, Dialect, Syntax, Limits, ListError, ListFilter, PatternError, RuleList, parse,
+  parse_list,
 }
 import wildcards/dialects { literal, path_glob, prefix, sql_like, sqlite_glob, sqlite_like, stars }
-
-fn globs(lines: [Str]) -> RuleList { parse_list(lines.join("\n"), path_glob) }
+import ./helpers { caseless_glob, exact_list, globs, room_for, to_find, wider_list }
 
 test "the last rule that matches decides" {
   list = globs(["logs/**", "!**/*.gz", "!logs/tmp/**", "logs/2026/keep.gz"])
@@ -56,30 +55,16 @@ test "empty lines are skipped, and nothing is trimmed" {
   expect globs(["", "!a"]).matches("b")
 }
 
-fn exact(take find: List<Text>, take leave_out: List<Text>) -> ListTranslation {
-  :exact(ListFilter { find: :any_of(find), leave_out })
-}
-
-fn wider(
-  take find: List<Text>,
-  take leave_out: List<Text>,
-  take lost: List<Loss> = [:exclusion],
-) -> ListTranslation {
-  :wider(ListFilter { find: :any_of(find), leave_out }, lost)
-}
-
-fn room_for(max_patterns: Int) -> Limits { Limits { max_patterns } }
-
-expect globs([]).translate(each(sql_like, literal)) == exact([], [])
+expect globs([]).translate(each(sql_like, literal)) == exact_list([], [])
 
 const byte_order_mark = "\u{feff}"
 
 test "a byte order mark isn't part of the first rule" {
   keys = globs(["{byte_order_mark}!**/*.key"])
-  expect keys.translate(sql_like) == exact(["%"], ["%.key"])
+  expect keys.translate(sql_like) == exact_list(["%"], ["%.key"])
   expect keys.matches("a.c") and not keys.matches(each("a.key", "x/a.key"))
   expect globs(["{byte_order_mark}src/**", "lib/**"]).translate(prefix)
-    == exact(["src/", "lib/"], [])
+    == exact_list(["src/", "lib/"], [])
 }
 
 test "a byte order mark isn't counted in positions, and is no rule by itself" {
@@ -89,46 +74,41 @@ test "a byte order mark isn't counted in positions, and is no rule by itself" {
     position: 1,
   }
 
-  expect globs([byte_order_mark]).translate(sql_like) == exact([], [])
+  expect globs([byte_order_mark]).translate(sql_like) == exact_list([], [])
   expect not globs([byte_order_mark]).matches(each("", byte_order_mark))
 }
 
 test "anywhere else, U+FEFF is an ordinary character" {
   marked = "{byte_order_mark}x"
   list = globs([each("\n", byte_order_mark) + marked])
-  expect list.translate(literal) == exact([marked], [])
+  expect list.translate(literal) == exact_list([marked], [])
   expect list.matches(marked) and not list.matches("x")
   expect parse(marked, path_glob).matches(marked) and not parse(marked, path_glob).matches("x")
 }
 
 test "includes share the limits" {
   list = globs(["src/**", "lib/**", "src/gen/**"])
-  expect list.translate(sql_like) == exact(["src/%", "lib/%"], [])
-  expect list.translate(sql_like, room_for(1)) == wider(["___/%"], [], [:alternatives])
-  expect list.translate(path_glob, room_for(1)) == exact([`{src/**,lib/**}`], [])
+  expect list.translate(sql_like) == exact_list(["src/%", "lib/%"], [])
+  expect list.translate(sql_like, room_for(1)) == wider_list(["___/%"], [], [:alternatives])
+  expect list.translate(path_glob, room_for(1)) == exact_list([`{src/**,lib/**}`], [])
 }
 
 test "an include's losses are named by its own dialect" {
   list = RuleList([:include(parse("1?", path_glob)), :include(parse("a%", sqlite_like))])
-  expect list.translate(sql_like) == wider(["1_", "A%", "a%"], [], [:separator])
+  expect list.translate(sql_like) == wider_list(["1_", "A%", "a%"], [], [:separator])
   expect list.translate(sql_like, room_for(1)) is :wider(_, lost) and not lost.has(:class)
 }
 
 test "an exclude isn't widened" {
-  expect globs(["!*.tmp"]).translate(sql_like) == wider(["%"], [])
+  expect globs(["!*.tmp"]).translate(sql_like) == wider_list(["%"], [])
 }
 
 test "a list asks for U+0000 if any of its rules does" {
   no_negators = Dialect(Syntax { any_char: '?', classes: Classes { negators: "" } })
   class = "[^\u{2}-\u{10ffff}]"
-  expect parse_list(class, sqlite_glob).translate(no_negators) == wider(["?"], [], [:class])
+  expect parse_list(class, sqlite_glob).translate(no_negators) == wider_list(["?"], [], [:class])
   expect parse_list("{class}\n!ab\u{0}", sqlite_glob).translate(no_negators).filter().find
     == :any_of(["[\u{0}\u{1}]"])
-}
-
-fn to_find(lines: [Str], target: Dialect, limits: Limits = Limits {}) -> List<Text> {
-  :any_of(patterns) = globs(lines).translate(target, limits).filter().find else panic("no patterns")
-  patterns
 }
 
 test "an include that a later exclude covers isn't asked for" {
@@ -156,52 +136,52 @@ test "an include isn't widened to do without one way of combining its groups" {
 
 test "excludes that the target can say are left out" {
   list = globs(["src/**", "!**/*.tmp", "!src/vendor/**", "!docs/**"])
-  expect list.translate(sql_like) == exact(["src/%"], ["%.tmp", "src/vendor/%"])
-  expect list.translate(sqlite_like) == wider(["src/%"], [], [:letter_case, :exclusion])
+  expect list.translate(sql_like) == exact_list(["src/%"], ["%.tmp", "src/vendor/%"])
+  expect list.translate(sqlite_like) == wider_list(["src/%"], [], [:letter_case, :exclusion])
   expect list.matches(each("src/A.TMP", "src/Vendor/x"))
 }
 
 test "what a later include may bring back isn't left out" {
   expect globs(["logs/**", "!**/*.gz", "!logs/tmp/**", "logs/2026/keep.gz"]).translate(sql_like)
-    == wider(["logs/%"], ["logs/tmp/%"])
+    == wider_list(["logs/%"], ["logs/tmp/%"])
 }
 
 test "a later include brings back nothing once it's covered itself" {
   expect globs(["a/**", "!a/b/**", "a/b/c", "!a/b/c"]).translate(sql_like)
-    == exact(["a/%"], ["a/b/%"])
+    == exact_list(["a/%"], ["a/b/%"])
 }
 
 test "a target that can't exclude gets nothing to leave out" {
   lines = [`{app,lib,test}/**`, "!test/**"]
-  expect globs(lines).translate(prefix, can_exclude: false) == exact(["app/", "lib/"], [])
+  expect globs(lines).translate(prefix, can_exclude: false) == exact_list(["app/", "lib/"], [])
 
   longer = globs(lines[..] + ["!lib/old/**"])
-  expect longer.translate(prefix, can_exclude: false) == wider(["app/", "lib/"], [])
-  expect longer.translate(prefix) == exact(["app/", "lib/"], ["lib/old/"])
+  expect longer.translate(prefix, can_exclude: false) == wider_list(["app/", "lib/"], [])
+  expect longer.translate(prefix) == exact_list(["app/", "lib/"], ["lib/old/"])
 }
 
 test "an exclude that decides nothing isn't sent, and costs no exactness" {
   exclude = each("!docs/*.md", "!*.tmp", "!src", "!src/a/*\nsrc/a/**")
-  expect globs(["src/**", exclude]).translate(sql_like) == exact(["src/%"], [])
-  expect globs(["**/*.c", "!**/a*.h"]).translate(sql_like) == exact(["%.c"], [])
+  expect globs(["src/**", exclude]).translate(sql_like) == exact_list(["src/%"], [])
+  expect globs(["**/*.c", "!**/a*.h"]).translate(sql_like) == exact_list(["%.c"], [])
   expect globs(["src/**", "!lib/a/**", "lib/b/**"]).translate(sql_like)
-    == exact(["src/%", "lib/b/%"], [])
+    == exact_list(["src/%", "lib/b/%"], [])
   expect globs(["src/**", `!{docs/*.md,src/gen/**}`]).translate(sql_like)
-    == exact(["src/%"], ["src/gen/%"])
+    == exact_list(["src/%"], ["src/gen/%"])
 }
 
 test "an exclude that another leaves out costs no room and no exactness" {
   expect globs(["!**/*.tmp", each("!**/*.tmp", "!*.tmp"), "!a"]).translate(sql_like, room_for(3))
-    == exact(["%"], ["%.tmp", "a"])
-  expect globs(["!*.tmp", "!**/*.tmp"]).translate(sql_like) == exact(["%"], ["%.tmp"])
+    == exact_list(["%"], ["%.tmp", "a"])
+  expect globs(["!*.tmp", "!**/*.tmp"]).translate(sql_like) == exact_list(["%"], ["%.tmp"])
 }
 
 test "an exclude is sent as it was typed if that takes fewer patterns" {
   expect globs(["a1/**", "b2/**", `!{a,b}{1,2}/x`]).translate(sqlite_glob, room_for(3))
-    == exact(["a1/*", "b2/*"], ["[ab][12]/x"])
+    == exact_list(["a1/*", "b2/*"], ["[ab][12]/x"])
 }
 
-expect globs(["!**"]).translate(each(sql_like, literal)) == exact([], [])
+expect globs(["!**"]).translate(each(sql_like, literal)) == exact_list([], [])
 
 test "fetching everything takes no room" {
   expect globs(["!a"]).translate(literal, room_for(1))
@@ -211,60 +191,61 @@ test "fetching everything takes no room" {
 test "the includes take their room first" {
   list = globs([`{src,lib}/**`, `!**/*.{bak,old,swp}`, "!**/*.tmp"])
   expect list.translate(sql_like, room_for(6))
-    == exact(["src/%", "lib/%"], ["%.bak", "%.old", "%.swp", "%.tmp"])
-  expect list.translate(sql_like, room_for(1)) == wider(["___/%"], [], [:alternatives, :exclusion])
+    == exact_list(["src/%", "lib/%"], ["%.bak", "%.old", "%.swp", "%.tmp"])
+  expect list.translate(sql_like, room_for(1))
+    == wider_list(["___/%"], [], [:alternatives, :exclusion])
 }
 
 test "an exclude that's too long isn't cut" {
   expect globs(["src/**", "!src/generated/**"]).translate(sql_like, Limits { max_length: 8 })
-    == wider(["src/%"], [])
+    == wider_list(["src/%"], [])
 }
 
 const spellings: List<Text> = [
   "%.TMP", "%.TMp", "%.TmP", "%.Tmp", "%.tMP", "%.tMp", "%.tmP", "%.tmp",
 ]
 
-expect parse_list("!%.tmp", sqlite_like).translate(sql_like) == exact(["%"], spellings)
+expect parse_list("!%.tmp", sqlite_like).translate(sql_like) == exact_list(["%"], spellings)
 
 test "an exclude is written without a U+0000 that wasn't asked for" {
   target = Dialect(Syntax { any_run: '*', classes: Classes {} })
-  expect parse_list("!a?", sqlite_glob).translate(target) == exact(["*"], ["a[^0]", "a0"])
-  expect parse_list("!a\u{0}", sqlite_glob).translate(target) == exact(["*"], ["a\u{0}"])
+  expect parse_list("!a?", sqlite_glob).translate(target) == exact_list(["*"], ["a[^0]", "a0"])
+  expect parse_list("!a\u{0}", sqlite_glob).translate(target) == exact_list(["*"], ["a\u{0}"])
 }
 
 test "the alternatives of an exclude that the target can say are sent" {
-  expect globs([`!{*.tmp,build/**}`]).translate(sql_like) == wider(["%"], ["build/%"])
-  expect globs(["!**/build/**"]).translate(prefix) == wider([""], ["build/"])
-  expect globs(["!x[1a]"]).translate(sqlite_like) == wider(["%"], [])
-  expect globs(["!0[1a]"]).translate(sqlite_like) == wider(["%"], ["01"])
+  expect globs([`!{*.tmp,build/**}`]).translate(sql_like) == wider_list(["%"], ["build/%"])
+  expect globs(["!**/build/**"]).translate(prefix) == wider_list([""], ["build/"])
+  expect globs(["!x[1a]"]).translate(sqlite_like) == wider_list(["%"], [])
+  expect globs(["!0[1a]"]).translate(sqlite_like) == wider_list(["%"], ["01"])
 }
 
 test "so are those that no later include may bring back" {
   expect globs([`!{src,lib}/**/*.{o,a}`, "src/keep.o"]).translate(sql_like)
-    == wider(["%"], ["src/%.a", "lib/%.a", "lib/%.o"])
-  expect globs([`!{a,b,c}/**`, "a/keep"]).translate(sqlite_glob) == wider(["*"], ["[bc]/*"])
+    == wider_list(["%"], ["src/%.a", "lib/%.a", "lib/%.o"])
+  expect globs([`!{a,b,c}/**`, "a/keep"]).translate(sqlite_glob) == wider_list(["*"], ["[bc]/*"])
 
   list = RuleList([:exclude(parse("%.tmp", sqlite_like)), :include(parse("a.TMP", path_glob))])
-  expect list.translate(sql_like) == wider(["%"], spellings[1..])
+  expect list.translate(sql_like) == wider_list(["%"], spellings[1..])
 }
 
 test "the parts of an exclude share a pattern if the target has groups" {
   target = Dialect(Syntax { ..sql_like.syntax, alternatives: wildcards.Alternatives {} })
   expect globs([`!{a/**,*.x,bc/**,*.y}`]).translate(target, room_for(2))
-    == wider(["%"], [`{a/%,bc/%}`])
+    == wider_list(["%"], [`{a/%,bc/%}`])
 }
 
 test "excludes that fit whole come before parts of the others" {
   expect globs([`{src,lib}/**`, `!**/*.{bak,old,swp}`, "!**/*.tmp"])
       .translate(sql_like, room_for(4))
-    == wider(["src/%", "lib/%"], ["%.tmp", "%.bak"])
+    == wider_list(["src/%", "lib/%"], ["%.tmp", "%.bak"])
   expect globs([`!{a1,a2,a3}`, `!{b1,b2,b3}`]).translate(sql_like, room_for(3))
-    == wider(["%"], ["a1", "a2"])
+    == wider_list(["%"], ["a1", "a2"])
 }
 
 test "as many spellings are sent as there's room for" {
   expect parse_list("!%.tmp", sqlite_like).translate(sql_like, room_for(5))
-    == wider(["%"], spellings[..4])
+    == wider_list(["%"], spellings[..4])
   expect parse_list("!" + "a".repeat(100), sqlite_like).translate(sql_like).filter().leave_out.size
     == 15
 }
@@ -278,7 +259,7 @@ test "an alternative that's hopeless doesn't keep the next from being sent" {
   set_time_limit(120s)
   hopeless = `{ab,cd}`.repeat(40)
   expect globs(["!\{{hopeless},a/**}"]).translate(sql_like, Limits { max_length: 20 })
-    == wider(["%"], ["a/%"])
+    == wider_list(["%"], ["a/%"])
 }
 
 test "branches that are spelled alike are only sent once" {
@@ -289,10 +270,9 @@ test "branches that are spelled alike are only sent once" {
 }
 
 test "an alternative that was spelled out in a group isn't sent again by itself" {
-  caseless = Dialect(Syntax { ..path_glob.syntax, case: :ignore_ascii })
   target = Dialect(Syntax { ..sql_like.syntax, alternatives: wildcards.Alternatives {} })
-  expect parse_list(`!{ab,*.x,cd}`, caseless).translate(target)
-    == wider(["%"], [`{{A,a}{B,b},{C,c}{D,d}}`])
+  expect parse_list(`!{ab,*.x,cd}`, caseless_glob()).translate(target)
+    == wider_list(["%"], [`{{A,a}{B,b},{C,c}{D,d}}`])
 }
 
 test "spellings that can't be sent don't end the search while others can" {

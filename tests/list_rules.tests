@@ -5,6 +5,7 @@ import wildcards {
   Dialect, Limits, ListError, ListFilter, ListTranslation, Rule, RuleList, parse, parse_list,
 }
 import wildcards/dialects
+import ./helpers { caseless_glob }
 import ./model { Model, declared_chars, without_ranges }
 import ./samples {
   pick, some_attempt, some_dialect, some_limits, some_path, some_pattern, text_near,
@@ -45,9 +46,8 @@ fn some_line(edit rng: Rng, usual: Dialect) -> Line {
 
 test "a list's translation misses nothing, and an exact one finds nothing more" (seed: Int) {
   var rng = random.new(seed)
-  caseless = Dialect(wildcards.Syntax { ..dialects.path_glob.syntax, case: :ignore_ascii })
   for _ in 0..rounds {
-    usual = pick(edit rng, [dialects.path_glob, caseless, some_dialect(edit rng)])
+    usual = pick(edit rng, [dialects.path_glob, caseless_glob(), some_dialect(edit rng)])
     lines = List.filled_by(rng.below(6), _ => some_line(edit rng, usual))
     target = pick(edit rng, [
       dialects.sql_like,

@@ -1,17 +1,8 @@
 // Examples of alternatives that don't all fit, as a user would write them.
 
-import wildcards { Dialect, Limits, parse, parse_list }
+import wildcards { Limits, parse, parse_list }
 import wildcards/dialects { path_glob, prefix, sql_like, sqlite_glob, sqlite_like }
-
-fn to_find(lines: [Str], target: Dialect, source: Dialect = path_glob) -> List<Text> {
-  :any_of(patterns) =
-    parse_list(lines.join("\n"), source).translate(target).filter().find else panic("no patterns")
-  patterns
-}
-
-fn finds(patterns: [Text], target: Dialect, text: Str) -> Bool {
-  patterns.any(pattern => parse(pattern, target).matches(text))
-}
+import ./helpers { finds, to_find }
 
 // The patterns that don't start this way, in order.
 fn outside(start: Str, patterns: [Text]) -> List<Text> {
@@ -41,7 +32,7 @@ test "nor do the spellings of a folder whose case is ignored" {
   lines = ["logs/%", "data/%", "images/%", "reports/%", "backup/%"]
   expect parse_list(lines.join("\n"), sqlite_like).translate(prefix).needs_second_check()
 
-  starts = to_find(lines, prefix, sqlite_like)
+  starts = to_find(lines, prefix, source: sqlite_like)
   expect starts.all(start => start.size > 0 and "LlDdIiRrBb".has(start[0]))
   expect finds(starts, prefix, each("LOGS/a", "Backup/a")) and not finds(starts, prefix, "tmp/a")
 }

@@ -1,12 +1,11 @@
 // Examples of number ranges, as a user would write them.
 
 import wildcards {
-  Alternatives, Classes, Dialect, Limits, ListError, ListFilter, ListTranslation, PatternError,
-  Syntax, Translation, parse, parse_list, simplify,
+  Alternatives, Classes, Dialect, Limits, ListError, ListFilter, PatternError, Syntax, parse,
+  parse_list, simplify,
 }
 import wildcards/dialects { literal, path_glob, prefix, sql_like }
-
-fn exact(take patterns: List<Text>) -> Translation { :exact(:any_of(patterns)) }
+import ./helpers { exact, exact_list, glob, globs }
 
 fn with_ranges(syntax: Syntax) -> Dialect {
   Dialect(Syntax { ..syntax, alternatives: Alternatives { has_number_ranges: true } })
@@ -48,8 +47,6 @@ test "keeping text literal doesn't nest groups too deep" {
   for written in patterns { expect parse(written, target) succeeds }
   expect patterns.any(written => parse(written, target).matches("c".repeat(99) + "1..3"))
 }
-
-fn glob(text: Str) -> wildcards.Pattern { parse(text, path_glob) }
 
 // All that a pattern matches.
 fn matched_by(text: Str) -> List<Text> {
@@ -155,12 +152,6 @@ test "a range is simplified if its numbers have a spelling that's as short" {
   expect simplify(`**/**/{1..5,3..9}`, path_glob) == "**/[1-9]"
   expect simplify(`a{05..5}`, path_glob) == "a05"
   expect simplify(`a{1..1000}`, path_glob) == `a{1..1000}`
-}
-
-fn globs(lines: [Str]) -> wildcards.RuleList { parse_list(lines.join("\n"), path_glob) }
-
-fn exact_list(take find: List<Text>, take leave_out: List<Text>) -> ListTranslation {
-  :exact(ListFilter { find: :any_of(find), leave_out })
 }
 
 test "the numbers that a later exclude covers aren't asked for" {

@@ -3,7 +3,7 @@ const probes: List<Char> = ['\u{0}', 'a', 'b', 'c', 'e', '\u{d7ff}', '\u{e000}',
 
 type Probe = Int where 0 <= it < 8
 
-fn set_of(ends: [(Probe, Probe)]) -> CharSet {
+fn set_between(ends: [(Probe, Probe)]) -> CharSet {
   CharSet.union_of(ends.map(((a, b)) => CharSet.range(probes[min(a, b)], probes[max(a, b)])))
 }
 
@@ -14,11 +14,12 @@ expect CharSet.single('b').union(CharSet.single('a')) == CharSet.range('a', 'b')
 expect CharSet.range('x', 'z').first() == 'x' and CharSet.empty().first() is none
 
 test "a set has the characters of its ranges" (ends: List<(Probe, Probe)>, probe: Probe) {
-  expect set_of(ends).has(probes[probe]) == ends.any(((a, b)) => min(a, b) <= probe <= max(a, b))
+  expect set_between(ends).has(probes[probe])
+    == ends.any(((a, b)) => min(a, b) <= probe <= max(a, b))
 }
 
 test "sets obey the laws of sets" (a: List<(Probe, Probe)>, b: List<(Probe, Probe)>) {
-  (left, right) = (set_of(a), set_of(b))
+  (left, right) = (set_between(a), set_between(b))
   expect left.union(right) == right.union(left)
   expect left.complement().complement() == left
   expect left.union(left.complement()).is_full()

@@ -1,4 +1,4 @@
-// A short way for tests to write trees.
+// A short way for tests to write trees and sets.
 
 import ./chars { CharSet }
 import ./nodes { Node }
@@ -24,3 +24,7 @@ pub fn tree(text: Str) -> Node {
 }
 
 pub fn trees(texts: [Str]) -> List<Node> { texts.map(text => tree(text)) }
+
+pub fn set_of(members: Str) -> CharSet {
+  CharSet.union_of(members.char_list().map(char => CharSet.single(char)))
+}

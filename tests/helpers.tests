@@ -1,0 +1,52 @@
+// Short ways for tests to ask for a translation, and to say what they expect of it.
+
+import wildcards {
+  Dialect, Limits, ListFilter, ListTranslation, Loss, Pattern, RuleList, Syntax, Translation, parse,
+  parse_list,
+}
+import wildcards/dialects { path_glob }
+
+pub fn caseless_glob() -> Dialect { Dialect(Syntax { ..path_glob.syntax, case: :ignore_ascii }) }
+
+pub fn glob(text: Str) -> Pattern { parse(text, path_glob) }
+
+pub fn globs(lines: [Str]) -> RuleList { parse_list(lines.join("\n"), path_glob) }
+
+pub fn room_for(max_patterns: Int) -> Limits { Limits { max_patterns } }
+
+pub fn exact(take patterns: List<Text>) -> Translation { :exact(:any_of(patterns)) }
+
+pub fn wider(take patterns: List<Text>, take lost: List<Loss>) -> Translation {
+  :wider(:any_of(patterns), lost)
+}
+
+pub fn exact_list(take find: List<Text>, take leave_out: List<Text>) -> ListTranslation {
+  :exact(ListFilter { find: :any_of(find), leave_out })
+}
+
+pub fn wider_list(
+  take find: List<Text>,
+  take leave_out: List<Text>,
+  take lost: List<Loss> = [:exclusion],
+) -> ListTranslation {
+  :wider(ListFilter { find: :any_of(find), leave_out }, lost)
+}
+
+// The patterns that the target is asked to find, for a list with these lines.
+pub fn to_find(
+  lines: [Str],
+  target: Dialect,
+  limits: Limits = Limits {},
+  source: Dialect = path_glob,
+) -> List<Text> {
+  list = parse_list(lines.join("\n"), source)
+  :any_of(patterns) = list.translate(target, limits).filter().find else panic("no patterns")
+  patterns
+}
+
+// Whether the target finds a text by these patterns. The test fails if one of them has a U+0000,
+// since an engine may stop reading there.
+pub fn finds(patterns: [Text], target: Dialect, text: Str) -> Bool {
+  expect not patterns.any(pattern => pattern.contains("\u{0}"))
+  patterns.any(pattern => parse(pattern, target).matches(text))
+}
