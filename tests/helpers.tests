@@ -5,6 +5,7 @@ import wildcards {
   parse_list,
 }
 import wildcards/dialects { path_glob }
+import ./model { Model, without_ranges }
 
 pub fn caseless_glob() -> Dialect { Dialect(Syntax { ..path_glob.syntax, case: :ignore_ascii }) }
 
@@ -49,4 +50,15 @@ pub fn to_find(
 pub fn finds(patterns: [Text], target: Dialect, text: Str) -> Bool {
   expect not patterns.any(pattern => pattern.contains("\u{0}"))
   patterns.any(pattern => parse(pattern, target).matches(text))
+}
+
+// Checks the rules that each translated pattern has to keep, and returns the model's reading of it.
+pub fn check_written(written: Str, target: Dialect, limits: Limits) -> Model {
+  expect written.size <= limits.max_length
+  expect parse(written, target) succeeds
+
+  model = Model(written, target.syntax)
+  expect not model.has_bare_reserved() and not model.has_stars_that_meet()
+  expect model.branches == Model(written, without_ranges(target.syntax)).branches
+  model
 }

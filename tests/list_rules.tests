@@ -5,8 +5,8 @@ import wildcards {
   Dialect, Limits, ListError, ListFilter, ListTranslation, Rule, RuleList, parse, parse_list,
 }
 import wildcards/dialects
-import ./helpers { caseless_glob }
-import ./model { Model, declared_chars, without_ranges }
+import ./helpers { caseless_glob, check_written }
+import ./model { Model, declared_chars }
 import ./samples {
   pick, some_attempt, some_dialect, some_limits, some_path, some_pattern, text_near,
 }
@@ -73,16 +73,10 @@ fn check_list(edit rng: Rng, lines: [Line], target: Dialect, limits: Limits, can
   allows_nul = declared_chars(target.syntax).has('\u{0}')
     or models.any(model => model.has_class_of_nul())
     or lines.any(line => line.pattern.has(0) or declared_chars(line.source.syntax).has('\u{0}'))
-  for written in to_find + leave_out {
-    expect written.size <= limits.max_length and (allows_nul or not written.has(0))
-    _ = parse(written, target)
-    result = Model(written, target.syntax)
-    expect not result.has_bare_reserved() and not result.has_stars_that_meet()
-    expect result.branches == Model(written, without_ranges(target.syntax)).branches
-  }
+  expect allows_nul or not (to_find + leave_out).any(written => written.has(0))
 
-  finders = to_find.map(written => Model(written, target.syntax))
-  leavers = leave_out.map(written => Model(written, target.syntax))
+  finders = to_find.map(written => check_written(written, target, limits))
+  leavers = leave_out.map(written => check_written(written, target, limits))
   for model in models + models + finders + leavers {
     for _ in 0..4 {
       text = text_near(edit rng, model)

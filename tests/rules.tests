@@ -6,7 +6,8 @@ import wildcards {
   parse, simplify,
 }
 import wildcards/dialects
-import ./model { Invalid, Model, declared_chars, without_ranges }
+import ./helpers { check_written }
+import ./model { Invalid, Model, declared_chars }
 import ./samples {
   pick, some_attempt, some_dialect, some_limits, some_pattern, stars_and_groups, text_near,
 }
@@ -66,14 +67,7 @@ fn check_translation(
   var results = List<Model>()
   if translation.filter() is :any_of(patterns) {
     expect patterns.size <= limits.max_patterns
-    for written in patterns {
-      expect written.size <= limits.max_length
-      _ = parse(written, target)
-      result = Model(written, target.syntax)
-      expect not result.has_bare_reserved() and not result.has_stars_that_meet()
-      expect result.branches == Model(written, without_ranges(target.syntax)).branches
-      results.push(result)
-    }
+    results = patterns.map(written => check_written(written, target, limits))
   }
 
   for model in List.filled(4, original) + results {
