@@ -1,9 +1,8 @@
 #!/usr/bin/env python3
 """Checks that large limits don't make a short pattern slow."""
 
-from support.ask import built, translate
+from support.ask import NO_LIMIT, built, translate
 
-NO_LIMIT = 1_000_000_000
 PHRASE = "%quarterly report for the northern region%"
 
 with built() as program:

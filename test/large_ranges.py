@@ -1,9 +1,8 @@
 #!/usr/bin/env python3
 """Checks that the largest ranges are quick, and count as one alternative each for the ceiling."""
 
-from support.ask import built, translate
+from support.ask import NO_LIMIT, built, translate
 
-NO_LIMIT = 1_000_000_000
 LONGEST = "{999999999999999000..999999999999999999}"
 
 with built() as program:

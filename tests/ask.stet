@@ -3,7 +3,7 @@
 
 import io
 import json { Json }
-import wildcards { Alternatives, Dialect, Limit, Limits, Syntax }
+import wildcards { Alternatives, Dialect, Filter, Limit, Limits, Loss, Syntax }
 import wildcards/dialects
 
 data Question is Json {
@@ -51,40 +51,44 @@ fn dialect_named(name: Str) -> Dialect {
   }
 }
 
-fn Question.limits(self) -> Limits {
-  Limits { max_patterns: @max_patterns, max_length: @max_length }
-}
-
-fn answer_for_list(question: Question) -> Answer {
+fn answer(question: Question) -> Answer {
   (source, target) = (dialect_named(question.source), dialect_named(question.target))
-  list = wildcards.parse_list(question.pattern, source) catch error {
-    return :refused(error.problem.name)
+  limits = Limits { max_patterns: question.max_patterns, max_length: question.max_length }
+  if question.is_list {
+    list = wildcards.parse_list(question.pattern, source) catch error {
+      return :refused(error.problem.name)
+    }
+
+    translation = list.translate(target, limits, question.can_exclude)
+    return translated(
+      translation.filter().find,
+      translation.filter().leave_out,
+      if translation is :wider(_, lost) { lost } else { none },
+      question.texts.map(text => list.matches(text)),
+    )
   }
 
-  translation = list.translate(target, question.limits(), question.can_exclude)
-  :translated(Translated {
-    patterns: if translation.filter().find is :any_of(patterns) { patterns } else { none },
-    leave_out: translation.filter().leave_out,
-    is_exact: not translation.needs_second_check(),
-    lost: if translation is :wider(_, lost) { lost.map(loss => "{loss.name}") } else { [] },
-    matches: question.texts.map(text => list.matches(text)),
-  })
-}
-
-fn answer(question: Question) -> Answer {
-  if question.is_list { return answer_for_list(question) }
-
-  (source, target) = (dialect_named(question.source), dialect_named(question.target))
   pattern = wildcards.parse(question.pattern, source) catch error {
     return :refused(error.problem.name)
   }
 
-  translation = pattern.translate(target, question.limits())
+  translation = pattern.translate(target, limits)
+  translated(
+    translation.filter(),
+    leave_out: [],
+    if translation is :wider(_, lost) { lost } else { none },
+    question.texts.map(text => pattern.matches(text)),
+  )
+}
+
+// `lost` is none for a translation that's exact.
+fn translated(find: Filter, leave_out: [Text], lost: List<Loss>?, matches: [Bool]) -> Answer {
   :translated(Translated {
-    patterns: if translation.filter() is :any_of(patterns) { patterns } else { none },
-    is_exact: not translation.needs_second_check(),
-    lost: if translation is :wider(_, lost) { lost.map(loss => "{loss.name}") } else { [] },
-    matches: question.texts.map(text => pattern.matches(text)),
+    patterns: if find is :any_of(patterns) { patterns } else { none },
+    leave_out,
+    is_exact: lost is none,
+    lost: lost.map(all => all.map(loss => "{loss.name}")) else [],
+    matches,
   })
 }
 

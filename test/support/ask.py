@@ -6,6 +6,8 @@ import resource
 import subprocess
 import tempfile
 
+NO_LIMIT = 1_000_000_000
+
 
 @contextlib.contextmanager
 def built():
@@ -35,3 +37,7 @@ def translate(program, pattern, source, target, seconds, **limits):
     spent = after.ru_utime + after.ru_stime - before.ru_utime - before.ru_stime
     assert spent < seconds, f"took {spent:.1f} s"
     return answer["translated"]
+
+
+def translate_list(program, lines, source, target, seconds, **limits):
+    return translate(program, "\n".join(lines), source, target, seconds, is_list=True, **limits)
