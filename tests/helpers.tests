@@ -1,17 +1,36 @@
 // Short ways for tests to ask for a translation, and to say what they expect of it.
 
 import wildcards {
-  Dialect, Limits, ListFilter, ListTranslation, Loss, Pattern, RuleList, Syntax, Translation, parse,
-  parse_list,
+  Alternatives, Dialect, Limits, ListFilter, ListTranslation, Loss, Pattern, RuleList, Syntax,
+  Translation, parse, parse_list,
 }
-import wildcards/dialects { path_glob }
+import wildcards/dialects { path_glob, sqlite_glob, stars }
 import ./model { Model, without_ranges }
+
+pub const no_limit = 1_000_000_000
+
+// `stars` with groups, and so a dialect that has groups but no classes.
+pub fn groups() -> Dialect {
+  Dialect(Syntax { ..stars.syntax, alternatives: Alternatives {} })
+}
 
 pub fn caseless_glob() -> Dialect { Dialect(Syntax { ..path_glob.syntax, case: :ignore_ascii }) }
 
 pub fn glob(text: Str) -> Pattern { parse(text, path_glob) }
 
 pub fn globs(lines: [Str]) -> RuleList { parse_list(lines.join("\n"), path_glob) }
+
+pub fn from_glob(text: Str, target: Dialect, limits: Limits = Limits {}) -> Translation {
+  parse(text, path_glob).translate(target, limits)
+}
+
+pub fn from_stars(text: Str, target: Dialect, limits: Limits = Limits {}) -> Translation {
+  parse(text, stars).translate(target, limits)
+}
+
+pub fn from_sqlite(text: Str, target: Dialect, limits: Limits = Limits {}) -> Translation {
+  parse(text, sqlite_glob).translate(target, limits)
+}
 
 pub fn room_for(max_patterns: Int) -> Limits { Limits { max_patterns } }
 
