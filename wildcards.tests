@@ -1,5 +1,5 @@
 import ./dialects
-import ./tests/helpers { exact, from_glob, from_sqlite, from_stars, wider }
+import ./tests/helpers { exact, from_glob, from_sqlite, from_stars, glob, wider }
 
 test "a pattern matches by the rules of its own dialect" {
   pictures = parse(`photos/**/[!.]*.{jpg,png}`, dialects.path_glob)
@@ -13,6 +13,11 @@ test "stars become percent signs, and literals stay literal" {
   expect from_stars("report-??.*", dialects.sql_like) == exact(["report-__.%"])
   expect from_stars(`100%_\*\\*`, dialects.sql_like) == exact([`100\%\_*\\%`])
   expect from_stars(`[\?]*`, dialects.sqlite_glob) == exact(["[[][?]]*"])
+}
+
+test "a group's mark that can't be escaped is widened, even outside a group" {
+  target = Dialect(Syntax { any_run: '*', any_char: '?', alternatives: Alternatives {} })
+  expect parse(each("a,b", "a}b"), dialects.literal).translate(target) == wider(["a?b"], [:literal])
 }
 
 test "a store of prefixes gets what comes before the first wildcard" {
@@ -61,3 +66,10 @@ test "a leading `]` starts no range in SQLite's GLOB" {
 }
 
 expect from_glob("[]-_]", dialects.sql_like) == exact(["]", "^", `\_`])
+
+test "classes have no POSIX names" {
+  pattern = glob("log[[:digit:]]")
+  expect pattern.matches("logd]") and not pattern.matches("log1")
+  expect pattern.translate(dialects.literal)
+    == exact(["log:]", "log[]", "logd]", "logg]", "logi]", "logt]"])
+}

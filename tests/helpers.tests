@@ -1,8 +1,8 @@
 // Short ways for tests to ask for a translation, and to say what they expect of it.
 
 import wildcards {
-  Alternatives, Dialect, Limits, ListFilter, ListTranslation, Loss, Pattern, RuleList, Syntax,
-  Translation, parse, parse_list,
+  Alternatives, Classes, Dialect, Limits, ListFilter, ListTranslation, Loss, Pattern, RuleList,
+  Syntax, Translation, parse, parse_list,
 }
 import wildcards/dialects { path_glob, sqlite_glob, stars }
 import ./model { Model, without_ranges }
@@ -12,6 +12,11 @@ pub const no_limit = 1_000_000_000
 // `stars` with groups, and so a dialect that has groups but no classes.
 pub fn groups() -> Dialect {
   Dialect(Syntax { ..stars.syntax, alternatives: Alternatives {} })
+}
+
+// A dialect whose runs can't cross its separator.
+pub fn flat() -> Dialect {
+  Dialect(Syntax { ..stars.syntax, classes: Classes {}, separator: '/' })
 }
 
 pub fn caseless_glob() -> Dialect { Dialect(Syntax { ..path_glob.syntax, case: :ignore_ascii }) }

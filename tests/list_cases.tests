@@ -1,11 +1,11 @@
 // Examples of lists, as a user would write them.
 
 import wildcards {
-  Classes, Dialect, Syntax, Limits, ListError, ListFilter, PatternError, RuleList, parse,
-  parse_list,
+  Dialect, Syntax, Limits, ListError, ListFilter, PatternError, RuleList, parse, parse_list,
+  simplify,
 }
 import wildcards/dialects { literal, path_glob, prefix, sql_like, sqlite_glob, sqlite_like, stars }
-import ./helpers { caseless_glob, exact_list, globs, room_for, to_find, wider_list }
+import ./helpers { caseless_glob, exact, exact_list, flat, globs, room_for, to_find, wider_list }
 
 test "the last rule that matches decides" {
   list = globs(["logs/**", "!**/*.gz", "!logs/tmp/**", "logs/2026/keep.gz"])
@@ -48,11 +48,27 @@ test "only a line's first `!` marks an exclude" {
   expect globs(["!"]).matches("x") and not globs(["!"]).matches("")
 }
 
+test "a line's `!` wins over a dialect's escape" {
+  source = Dialect(Syntax { ..sql_like.syntax, escape: '!' })
+  expect parse_list("!%abc", source).translate(sql_like) == exact_list(["%"], ["%abc"])
+  expect parse("!%abc", source).translate(sql_like) == exact([`\%abc`])
+}
+
+test "simplifying a line can turn an include into an exclude" {
+  expect simplify(`\!x`, path_glob) == "!x"
+}
+
 test "empty lines are skipped, and nothing is trimmed" {
   list = parse_list("\n\r\n a \r\n#b\r\r\nc\rd\n \ne\r", path_glob)
   expect list.matches(each(" a ", "#b\r", "c\rd", " ", "e\r"))
   expect not list.matches(each("", "a", "#b", "c", "e"))
   expect globs(["", "!a"]).matches("b")
+}
+
+test "a list has no comments, so one above its excludes is its only include" {
+  list = globs(["# secrets", "!**/*.key"])
+  expect list.translate(sql_like) == exact_list(["# secrets"], [])
+  expect not list.matches("a.c")
 }
 
 expect globs([]).translate(each(sql_like, literal)) == exact_list([], [])
@@ -101,14 +117,6 @@ test "an include's losses are named by its own dialect" {
 
 test "an exclude isn't widened" {
   expect globs(["!*.tmp"]).translate(sql_like) == wider_list(["%"], [])
-}
-
-test "a list asks for U+0000 if any of its rules does" {
-  no_negators = Dialect(Syntax { any_char: '?', classes: Classes { negators: "" } })
-  class = "[^\u{2}-\u{10ffff}]"
-  expect parse_list(class, sqlite_glob).translate(no_negators) == wider_list(["?"], [], [:class])
-  expect parse_list("{class}\n!ab\u{0}", sqlite_glob).translate(no_negators).filter().find
-    == :any_of(["[\u{0}\u{1}]"])
 }
 
 test "an include that a later exclude covers isn't asked for" {
@@ -201,17 +209,19 @@ test "an exclude that's too long isn't cut" {
     == wider_list(["src/%"], [])
 }
 
+test "an exclude gets the room that a pattern for each number of separators leaves" {
+  list = globs(["reports/2026/*.csv", "!*/*/a.csv"])
+  expect list.translate(flat(), Limits { max_patterns: 2, max_length: 12 })
+    == wider_list(["*/*/*"], ["*/*/a.csv"], [:length])
+  expect list.translate(flat(), Limits { max_patterns: 1, max_length: 12 })
+    == wider_list(["*/*/*"], [], [:length, :exclusion])
+}
+
 const spellings: List<Text> = [
   "%.TMP", "%.TMp", "%.TmP", "%.Tmp", "%.tMP", "%.tMp", "%.tmP", "%.tmp",
 ]
 
 expect parse_list("!%.tmp", sqlite_like).translate(sql_like) == exact_list(["%"], spellings)
-
-test "an exclude is written without a U+0000 that wasn't asked for" {
-  target = Dialect(Syntax { any_run: '*', classes: Classes {} })
-  expect parse_list("!a?", sqlite_glob).translate(target) == exact_list(["*"], ["a[^0]", "a0"])
-  expect parse_list("!a\u{0}", sqlite_glob).translate(target) == exact_list(["*"], ["a\u{0}"])
-}
 
 test "the alternatives of an exclude that the target can say are sent" {
   expect globs([`!{*.tmp,build/**}`]).translate(sql_like) == wider_list(["%"], ["build/%"])
@@ -227,6 +237,12 @@ test "so are those that no later include may bring back" {
 
   list = RuleList([:exclude(parse("%.tmp", sqlite_like)), :include(parse("a.TMP", path_glob))])
   expect list.translate(sql_like) == wider_list(["%"], spellings[1..])
+}
+
+test "an exclude's globstar is only sent where no later include may bring it back" {
+  list = globs(["!**/build/**", "docs/keep.txt"])
+  expect list.translate(sql_like) == wider_list(["%"], ["build/%"])
+  expect list.matches(each("docs/keep.txt", "a.c")) and not list.matches("x/build/a")
 }
 
 test "the parts of an exclude share a pattern if the target has groups" {

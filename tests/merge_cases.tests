@@ -1,8 +1,8 @@
 // Examples of alternatives that don't all fit, as a user would write them.
 
-import wildcards { Limits, parse, parse_list }
+import wildcards { Limits, Loss, parse, parse_list }
 import wildcards/dialects { path_glob, prefix, sql_like, sqlite_glob, sqlite_like }
-import ./helpers { finds, to_find }
+import ./helpers { finds, room_for, to_find, wider_list }
 
 // The patterns that don't start this way, in order.
 fn outside(start: Str, patterns: [Text]) -> List<Text> {
@@ -35,6 +35,13 @@ test "nor do the spellings of a folder whose case is ignored" {
   starts = to_find(lines, prefix, source: sqlite_like)
   expect starts.all(start => start.size > 0 and "LlDdIiRrBb".has(start[0]))
   expect finds(starts, prefix, each("LOGS/a", "Backup/a")) and not finds(starts, prefix, "tmp/a")
+}
+
+test "each first character gets a prefix, but only if they all fit" {
+  list = parse_list("logs/%\ndata/%", sqlite_like)
+  lost: List<Loss> = [:letter_case, :wildcard_position]
+  expect list.translate(prefix, room_for(4)) == wider_list(["L", "l", "D", "d"], [], lost)
+  expect list.translate(prefix, room_for(3)) == wider_list([""], [], lost)
 }
 
 test "folders are kept apart under a parent too, and keep what comes after them" {

@@ -1,8 +1,10 @@
 // Examples of U+0000, which is only written if it was asked for.
 
-import wildcards { Alternatives, Classes, Dialect, Limits, Syntax, parse, simplify }
+import wildcards { Alternatives, Classes, Dialect, Limits, Syntax, parse, parse_list, simplify }
 import wildcards/dialects
-import ./helpers { exact, finds, from_glob, from_sqlite, from_stars, wider }
+import ./helpers {
+  exact, exact_list, finds, from_glob, from_sqlite, from_stars, room_for, wider, wider_list,
+}
 
 const nul: Char = '\u{0}'
 
@@ -39,6 +41,13 @@ test "a missing wildcard takes more patterns, and not a U+0000" {
   :exact(:any_of(patterns)) = from_stars("a?c", target) else panic("not exact")
   expect finds(patterns, target, each("abc", "a0c", "a\u{0}c"))
   expect not finds(patterns, target, each("ac", "abbc"))
+}
+
+test "each missing wildcard doubles the patterns, until they don't fit" {
+  target = Dialect(Syntax { classes: Classes {} })
+  :exact(:any_of(patterns)) = from_stars("????", target) else panic("not exact")
+  expect patterns.size == 16 and finds(patterns, target, each("a0b0", "0000", "abc\u{0}"))
+  expect from_stars("?????", target) == :wider(:everything, [:any_char, :wildcard_position])
 }
 
 test "a U+0000 that was asked for is passed on" {
@@ -121,4 +130,27 @@ test "a class that's too long without U+0000 is shared among patterns" {
 test "if it can't be shared, the class is widened and the rest is kept" {
   expect from_sqlite("[\u{1}-\u{10ffff}].txt", dialects.sqlite_glob, Limits { max_length: 8 })
     == wider(["?.txt"], [:class])
+}
+
+test "a list asks for U+0000 if any of its rules does" {
+  no_negators = Dialect(Syntax { any_char: '?', classes: Classes { negators: "" } })
+  class = "[^\u{2}-\u{10ffff}]"
+  expect parse_list(class, dialects.sqlite_glob).translate(no_negators)
+    == wider_list(["?"], [], [:class])
+  expect parse_list("{class}\n!ab\u{0}", dialects.sqlite_glob).translate(no_negators).filter().find
+    == :any_of(["[\u{0}\u{1}]"])
+}
+
+test "an exclude is written without a U+0000 that wasn't asked for" {
+  target = Dialect(Syntax { any_run: '*', classes: Classes {} })
+  expect parse_list("!a?", dialects.sqlite_glob).translate(target)
+    == exact_list(["*"], ["a[^0]", "a0"])
+  expect parse_list("!a\u{0}", dialects.sqlite_glob).translate(target)
+    == exact_list(["*"], ["a\u{0}"])
+}
+
+test "so is the part of an exclude that there's room for" {
+  target = Dialect(Syntax { any_run: '*', classes: Classes {} })
+  expect parse_list("!a?", dialects.sqlite_glob).translate(target, room_for(2))
+    == wider_list(["*"], ["a[^0]"])
 }

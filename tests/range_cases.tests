@@ -152,6 +152,7 @@ test "a range is simplified if its numbers have a spelling that's as short" {
   expect simplify(`**/**/{1..5,3..9}`, path_glob) == "**/[1-9]"
   expect simplify(`a{05..5}`, path_glob) == "a05"
   expect simplify(`a{1..1000}`, path_glob) == `a{1..1000}`
+  expect simplify(`**/**/{1..100}`, path_glob) == `**/**/{1..100}`
 }
 
 test "the numbers that a later exclude covers aren't asked for" {

@@ -2,7 +2,7 @@
 
 import wildcards { Classes, Dialect, Limits, RunPlaces, Syntax, parse }
 import wildcards/dialects
-import ./helpers { exact, from_glob, from_stars, groups, no_limit, wider }
+import ./helpers { exact, flat, from_glob, from_stars, groups, no_limit, wider }
 
 test "a globstar also matches no segments at all" {
   expect from_glob("src/**/main.c", dialects.sql_like) == exact(["src/main.c", "src/%/main.c"])
@@ -56,10 +56,6 @@ test "a star that stops at separators is kept where it can be" {
     == wider([".gz"], [:wildcard_position])
   expect from_glob("a/b*.json", Dialect(Syntax { ..stars, run_places: :both_ends }))
     == wider(["a/b*"], [:wildcard_position])
-}
-
-fn flat() -> Dialect {
-  Dialect(Syntax { ..dialects.stars.syntax, classes: Classes {}, separator: '/' })
 }
 
 test "a merge or a cut that takes in a separator doesn't fetch everything" {
