@@ -3,11 +3,12 @@
 import ../tree/chars { CharSet }
 import ../tree/edges { Edges, edges_of }
 import ../tree/inclusion { includes_counting }
+import ../tree/measures { node_count }
 import ../tree/nodes { Node, takes }
 import ../tree/pruning { first_option, literals_of }
 import ../tree/simplify { parts_of }
 import ./effort { Effort }
-import ./halving { are_halves, halves_of_choice, node_count, split_at }
+import ./halving { are_halves, halves_of_choice, split_at }
 import ./lowering { without_globstar }
 import ./rules { RuleTree }
 

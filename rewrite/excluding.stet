@@ -5,6 +5,7 @@ import ../syntax/census { Census }
 import ../syntax/dialect { Dialect, mentions_nul, without_nul }
 import ../syntax/meaning { accepts, is_well_formed }
 import ../tree/chars { nul }
+import ../tree/measures { branch_count, node_count, range_count }
 import ../tree/nodes { Node, covers, takes }
 import ./branching {
   Branch, Branches, any_covers, any_takes, are_branches_by_rule, branches_by_rule, branches_of,
@@ -13,9 +14,8 @@ import ./branching {
 import ./effort { Effort }
 import ./fitting { Limit, Limits, fit, total_bytes }
 import ./globstars { align_globstars }
-import ./halving { halves, node_count }
+import ./halving { halves }
 import ./lowering { Lowering }
-import ./merging { branch_count }
 import ./narrowing { narrowed }
 import ./rules { RuleTree, any_includes, each_text_is_decided, selects, takes_away }
 import ./sifting { is_covered, sifted }
@@ -312,14 +312,6 @@ fn Sender.send_spellings(
   }
 
   pending.is_empty()
-}
-
-fn range_count(node: Node) -> Int {
-  match node {
-    :one(set) => set.range_count()
-    :run(_) | :segments(_) => 1
-    :sequence(children) | :choice(children) => children.sum(child => range_count(child))
-  }
 }
 
 fn Sender.spellings(self, node: Node, rule: RuleTree, ways: Int) -> Node {

@@ -2,15 +2,15 @@
 
 import ../syntax/census { Census }
 import ../syntax/dialect { Dialect, mentions_nul, without_nul }
-import ../syntax/writing { nesting }
 import ../tree/chars { CharSet, nul }
 import ../tree/laws
+import ../tree/measures { has_run, nesting, node_count }
 import ../tree/nodes { Node, covers, spans }
 import ../tree/pruning { are_needed, only_where }
-import ../tree/simplify { can_be_empty, choice, parts_of, sequence }
+import ../tree/simplify { can_be_empty, choice, parts_of }
 import ./drafts { Draft, draft, finished, trimmed }
 import ./globstars { align_globstars }
-import ./halving { halves, node_count, spread_out }
+import ./halving { halves, spread_out }
 import ./losses { Loss, Rewrite, lost_by }
 import ./lowering { Lowering }
 import ./merging { limit_branches }
@@ -338,14 +338,6 @@ fn is_hopeless(node: Node, target: Dialect, limits: Limits) -> Bool {
   var kept = sizes.sorted(), pieces = 1
   while pieces <= slack * limits.max_patterns and kept.pop() is not none { pieces *= 2 }
   kept.sum() > if target.syntax.alternatives is none { 0 } else { limits.max_length }
-}
-
-fn has_run(node: Node) -> Bool {
-  match node {
-    :one(_) => false
-    :run(_) | :segments(_) => true
-    :sequence(children) | :choice(children) => children.any(child => has_run(child))
-  }
 }
 
 spec fn keeps_losses(piece: Rewrite, whole: Rewrite) -> Bool {

@@ -2,6 +2,7 @@
 
 import ../syntax/dialect { Dialect }
 import ../tree/laws
+import ../tree/measures { node_count }
 import ../tree/nodes { Node, is_equivalent, spans }
 import ../tree/simplify { parts_of, sequence }
 
@@ -56,13 +57,6 @@ internal fn split_at(parts: [Node], at: Int, both: (Node, Node)) -> (Node, Node)
 fn choice_to_split(parts: [Node], target: Dialect) -> Int? {
   if target.syntax.alternatives is none { return parts.find_where(part => part is :choice(_)) }
   parts.find_max_by(part => if part is :choice(_) { node_count(part) } else { 0 })
-}
-
-internal fn node_count(node: Node) -> Int {
-  match node {
-    :one(_) | :run(_) | :segments(_) => 1
-    :sequence(children) | :choice(children) => 1 + children.sum(child => node_count(child))
-  }
 }
 
 // Some of a simplified choice's options need no more simplifying.

@@ -3,13 +3,13 @@
 import ../syntax/census { Census }
 import ../syntax/dialect { Dialect }
 import ../tree/chars { nul }
+import ../tree/measures { node_count }
 import ../tree/nodes { takes }
 import ../tree/simplify { choice_with_class }
 import ./branching { branches_by_rule, near_in }
 import ./drafts { Draft }
 import ./effort { Effort }
 import ./fitting { Limits, are_true_to_trees, fit }
-import ./halving { node_count }
 import ./rules { RuleTree, any_excludes, any_includes, selects }
 import ./sifting { sifted }
 

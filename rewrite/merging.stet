@@ -3,6 +3,7 @@
 
 import ../syntax/dialect { Dialect }
 import ../tree/laws
+import ../tree/measures { branch_count }
 import ../tree/nodes { Node, any_spans, covers, is_equivalent }
 import ../tree/pruning { only_where }
 import ../tree/simplify { choice, parts_of, sequence }
@@ -37,19 +38,6 @@ internal fn limit_branches(node: Node, budget: Int, lowering: Lowering) -> Rewri
       }
 
       any_of(done)
-    }
-  }
-}
-
-// This is only for trees that are within a budget, since others can have too many to count.
-internal fn branch_count(node: Node) -> Int {
-  match node {
-    :one(_) | :run(_) | :segments(_) => 1
-    :choice(options) => options.sum(option => branch_count(option))
-    :sequence(parts) => {
-      var count = 1
-      for part in parts { count *= branch_count(part) }
-      count
     }
   }
 }

@@ -5,11 +5,11 @@ import ../syntax/dialect { segment_separator }
 import ../syntax/letter_case { cases_of, with_other_cases }
 import ../tree/chars { CharSet }
 import ../tree/laws
+import ../tree/measures { branch_count }
 import ../tree/nodes { Node, covers }
 import ../tree/simplify { choice, sequence }
 import ./losses { blurred }
 import ./lowering { Lowering, without_globstar }
-import ./merging { branch_count }
 
 // Once a branch can be spelled in about this many `ways`, its later choices keep only one option.
 // allow(may-not-terminate): each call is on a part of the tree, or on one that has no segments.

@@ -6,9 +6,10 @@ import ../syntax/stars { Stars, stars_of }
 import ../syntax/writing { is_written_for, write_pattern }
 import ../tree/chars { CharSet }
 import ../tree/laws
+import ../tree/measures { node_count }
 import ../tree/nodes { Node, is_equivalent, is_equivalent_in_order, spans }
 import ../tree/simplify { choice, parts_of, sequence }
-import ./halving { halves, node_count }
+import ./halving { halves }
 
 // Multiplying out can double a tree for each group, so it stops once it has copied this many nodes.
 const max_copied = 10_000

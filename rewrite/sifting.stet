@@ -2,13 +2,14 @@
 
 import ../tree/edges { Edges, edges_of }
 import ../tree/laws
+import ../tree/measures { node_count }
 import ../tree/nodes { Node, takes }
 import ../tree/simplify { choice_with_class, parts_of, sequence }
 import ./branching {
   Branch, Branches, any_covers, any_takes, near, near_edges, room_to_split, typed_halves,
 }
 import ./effort { Effort }
-import ./halving { are_halves, node_count }
+import ./halving { are_halves }
 import ./merging { common_start }
 import ./rules { RuleTree }
 

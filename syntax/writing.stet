@@ -1,6 +1,7 @@
 // Writes a tree as a pattern that means just the same.
 
 import ../tree/chars { CharSet }
+import ../tree/measures { nesting }
 import ../tree/nodes { Node }
 import ../tree/simplify { parts_of }
 import ./dialect { Dialect, segment_separator, wildcard_chars }
@@ -58,16 +59,6 @@ pub fn write_pattern(node: Node, dialect: Dialect, max_class_length: Int) -> Tex
   proof writing_laws.says_pattern(written, :sequence(parts[from..to]), whole, dialect.syntax)
   proof laws.with_extent(pattern, parts[..from], parts[from..to], parts[to..])
   text_of(written)
-}
-
-// Each choice is written as a group.
-pub fn nesting(node: Node) -> Int {
-  var deepest = 0
-  if node is :sequence(children) | :choice(children) {
-    for child in children { deepest = max(deepest, nesting(child)) }
-  }
-
-  if node is :choice(_) { deepest + 1 } else { deepest }
 }
 
 fn are_all_open(parts: [Node]) -> Bool {
