@@ -2,9 +2,10 @@
 // one way to pick an option from each choice.
 
 import ../syntax/dialect { Dialect }
+import ../tree/factoring { Factors, factored, shared_size }
 import ../tree/laws
 import ../tree/measures { branch_count }
-import ../tree/nodes { Node, any_spans, covers, is_equivalent }
+import ../tree/nodes { Node, Side, any_spans, covers, is_equivalent }
 import ../tree/pruning { only_where }
 import ../tree/simplify { choice, parts_of, sequence }
 import ./losses { Rewrite, any_of, are_faithful, blurred, in_order, widened }
@@ -77,7 +78,7 @@ fn merge_by_ends(sorted: [Node], starts: Set<Int>, lowering: Lowering) -> Rewrit
 
   (size, at) = try shared_starts(sorted).first_where(((_, at)) => not starts.has(at))
   shared = parts_of(sorted[at])
-  is_alike = sorted.map(branch => common_start(parts_of(branch), shared) >= size)
+  is_alike = sorted.map(branch => shared_size(parts_of(branch), shared, :start) >= size)
   room = starts.count(start => is_alike[start]) + if is_alike[0] { 1 } else { 0 }
   if room < 2 { return none }
 
@@ -94,7 +95,7 @@ fn merge_by_ends(sorted: [Node], starts: Set<Int>, lowering: Lowering) -> Rewrit
 
   merged: List<Rewrite> = [
     merge_neighbors(others, group_starts(others, starts.size + 1 - room), lowering),
-    merge_neighbors(alike, group_starts(mirrored, room), lowering, is_by_ends: true),
+    merge_neighbors(alike, group_starts(mirrored, room), lowering, side: :end),
   ]
 
   prove are_faithful(merged, halves)
@@ -116,7 +117,7 @@ fn shared_starts(sorted: [Node]) -> List<(Int, Int)> {
   List
     .filled_by(
       sorted.size - 1,
-      at => (Int(common_start(parts_of(sorted[at]), parts_of(sorted[at + 1]))), at + 1),
+      at => (Int(shared_size(parts_of(sorted[at]), parts_of(sorted[at + 1]), :start)), at + 1),
     )
     .sorted()
 }
@@ -125,7 +126,7 @@ fn merge_neighbors(
   branches: [Node],
   starts: Set<Int>,
   lowering: Lowering,
-  is_by_ends: Bool = false,
+  side: Side = :start,
 ) -> Rewrite {
   claim result.is_faithful_to(:choice(branches))
 
@@ -142,7 +143,7 @@ fn merge_neighbors(
     }
 
     if not starts.has(at) and merged.pop() is some(group) {
-      both = merge_two(group, branch, lowering.target, is_by_ends)
+      both = merge_two(group, branch, lowering.target, side)
       is_exact = is_exact and both.lost.is_empty()
       merged.push(both.node)
     } else {
@@ -156,33 +157,18 @@ fn merge_neighbors(
 }
 
 // Keeps what two branches start and end with, and finds one way to match what's between.
-fn merge_two(first: Node, second: Node, target: Dialect, is_by_ends: Bool) -> Rewrite {
+fn merge_two(first: Node, second: Node, target: Dialect, favored: Side) -> Rewrite {
   claim result.is_faithful_to(:choice([first, second]))
 
   (a, b) = (parts_of(first), parts_of(second))
-
-  // The `f` of `bf` is in both the start and the end that it shares with `bff`.
-  reserved = if is_by_ends { common_start(a.reversed(), b.reversed()) } else { 0 }
-  start = min(common_start(a, b), min(a.size, b.size) - reserved)
-  end = common_start(a[start..].reversed(), b[start..].reversed())
-  (front, back) = (a[..start], a[a.size - end..])
-  (left, right) = (a[start..a.size - end], b[start..b.size - end])
+  Factors { start, left, right, end } = factored(a, b, favored)
   middle = merge_middles(left, right, target)
 
   spec either = Node.choice([:sequence(left), :sequence(right)])
-  prove a == front + left + back and b == front + right + back
-  proof laws.distributes(front, either, left, right, back)
-  proof laws.in_the_middle(front, middle.node, either, back)
-  proof laws.in_the_middle(front, either, middle.node, back)
-  Rewrite { node: sequence(front + [middle.node] + back), lost: middle.lost }
-}
-
-internal fn common_start(a: [Node], b: [Node]) -> Size {
-  claim result <= min(a.size, b.size) and a[..result] == b[..result]
-
-  var size: Size = 0
-  while size < min(a.size, b.size) and a[size] == b[size] { size += 1 }
-  size
+  proof laws.distributes(start, either, left, right, end)
+  proof laws.in_the_middle(start, middle.node, either, end)
+  proof laws.in_the_middle(start, either, middle.node, end)
+  Rewrite { node: sequence(start + [middle.node] + end), lost: middle.lost }
 }
 
 fn merge_middles(left: [Node], right: [Node], target: Dialect) -> Rewrite {

@@ -1,6 +1,7 @@
 // Drops some of a rule's alternatives, by how they compare with the branches of other rules.
 
 import ../tree/edges { Edges, edges_of }
+import ../tree/factoring { Factors, factored }
 import ../tree/laws
 import ../tree/measures { node_count }
 import ../tree/nodes { Node, takes }
@@ -10,7 +11,6 @@ import ./branching {
 }
 import ./effort { Effort }
 import ./halving { are_halves }
-import ./merging { common_start }
 import ./rules { RuleTree }
 
 // Whether to keep an alternative that one of the branches covers, one that's apart from them all,
@@ -89,15 +89,10 @@ fn rejoined(first: Node, second: Node) -> Node {
   if second is :choice([]) { return first }
 
   (a, b) = (parts_of(first), parts_of(second))
-  start = common_start(a, b)
-  end = common_start(a[start..].reversed(), b[start..].reversed())
-  (front, back) = (a[..start], a[a.size - end..])
-  (left, right) = (a[start..a.size - end], b[start..b.size - end])
+  Factors { start, left, right, end } = factored(a, b)
   either = choice_with_class([sequence(left), sequence(right)])
-
-  prove a == front + left + back and b == front + right + back
-  proof laws.distributes(front, either, left, right, back)
-  sequence(front + [either] + back)
+  proof laws.distributes(start, either, left, right, end)
+  sequence(start + [either] + end)
 }
 
 // Whether `sifted` would find all of a tree covered. This stops at the first alternative that

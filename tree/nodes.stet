@@ -13,6 +13,9 @@ pub type Node =
   | sequence(List<Node>)
   | choice(List<Node>)
 
+// One end of a sequence.
+pub type Side = start | end
+
 // Whether a node matches text[from..to]. This is the definition that every claim rests on.
 pub spec fn spans(node: Node, text: [Char], from: Int, to: Int) -> Bool {
   if not (0 <= from <= to <= text.size) { return false }

@@ -3,7 +3,7 @@
 import unicode
 import ./chars { CharSet, most_cases }
 import ./inclusion { includes }
-import ./nodes { Node, covers }
+import ./nodes { Node, Side, covers }
 
 // Comparing a tree with this many others is quicker than looking up its parts.
 const few = 64
@@ -87,8 +87,6 @@ fn EdgeIndex.rivals(self, at: Int) -> Rivals {
 
   rivals
 }
-
-type Side = start | end
 
 // The literal text at one end of a tree, from the outside in.
 fn literal_edge(node: Node, side: Side) -> List<Char> {
