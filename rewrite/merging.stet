@@ -2,12 +2,13 @@
 // one way to pick an option from each choice.
 
 import ../syntax/dialect { Dialect }
-import ../tree/factoring { Factors, factored, shared_size }
+import ../tree/factoring { Factors, factored }
 import ../tree/laws
 import ../tree/measures { branch_count }
 import ../tree/nodes { Node, Side, any_spans, covers, is_equivalent }
 import ../tree/pruning { only_where }
 import ../tree/simplify { choice, parts_of, sequence }
+import ./grouping { fork_count, group_heads, have_weakest_start, sorted_from }
 import ./losses { Rewrite, any_of, are_faithful, blurred, in_order, widened }
 import ./lowering { Lowering }
 import ./placing { place_runs }
@@ -49,15 +50,15 @@ fn merge_into(options: [Node], budget: Int, lowering: Lowering) -> Rewrite {
 
   singles = any_of(options.map(option => limit_branches(option, 1, lowering)))
   :choice(branches) = singles.node else return singles
-  sorted = branches.sorted_by(branch => sort_key(branch))
-  starts = group_starts(sorted, budget)
-  by_starts = merge_neighbors(sorted, starts, lowering)
+  sorted = sorted_from(:start, branches)
+  heads = group_heads(sorted, :start, budget)
+  by_starts = merge_groups(sorted, heads, :start, lowering)
   if by_starts.lost.is_empty() { return singles.then(by_starts) }
 
   // Branches that have only their start in common merge into a run, which swallows their neighbors.
   kept = surviving(by_starts.node, lowering.target)
   if kept < min(budget, sorted.size)
-      and merge_by_ends(sorted, starts, lowering) is some(by_ends)
+      and merge_by_ends(sorted, heads, lowering) is some(by_ends)
       and surviving(by_ends.node, lowering.target) > kept {
     return singles.then(by_ends)
   }
@@ -71,63 +72,35 @@ fn surviving(merged: Node, target: Dialect) -> Int {
   branch_count(choice(branches.map(branch => sequence([place_runs(branch, target).node]))))
 }
 
-// Finds the neighbors in a group that have the least in common, and so would swallow all that start
-// with that much. Those share the same room by their ends instead, if it has space for each end.
-fn merge_by_ends(sorted: [Node], starts: Set<Int>, lowering: Lowering) -> Rewrite? {
+// The weakest merge would swallow all the branches that have its start. So those are merged by
+// their ends instead, into as many groups as they had. Returns none unless each end can have its
+// own.
+fn merge_by_ends(sorted: [Node], heads: Set<Int>, lowering: Lowering) -> Rewrite? {
   claim if result is some(merged) { merged.is_faithful_to(:choice(sorted)) }
 
-  (size, at) = try shared_starts(sorted).first_where(((_, at)) => not starts.has(at))
-  shared = parts_of(sorted[at])
-  is_alike = sorted.map(branch => shared_size(parts_of(branch), shared, :start) >= size)
-  room = starts.count(start => is_alike[start]) + if is_alike[0] { 1 } else { 0 }
+  is_swallowed = try have_weakest_start(sorted, heads)
+  room = heads.count(head => is_swallowed[head])
   if room < 2 { return none }
 
-  others = only_where(is_alike.map(each => not each), sorted)
-  alike = only_where(is_alike, sorted).sorted_by(branch => sort_key(branch).reversed())
-  prove every branch in sorted { others.has(branch) or alike.has(branch) }
-  prove every branch in alike { sorted.has(branch) }
-  spec halves: List<Node> = [:choice(others), :choice(alike)]
-  prove is_equivalent(:choice(halves), :choice(sorted))
+  swallowed = sorted_from(:end, only_where(is_swallowed, sorted))
+  if fork_count(swallowed, :end) > room { return none }
 
-  mirrored = alike.map(branch => Node.sequence(parts_of(branch).reversed()))
-  ends = shared_starts(mirrored)
-  if (try ends.get(room - 1)).0 == ends[0].0 { return none }
-
+  others = only_where(is_swallowed.map(each => not each), sorted)
   merged: List<Rewrite> = [
-    merge_neighbors(others, group_starts(others, starts.size + 1 - room), lowering),
-    merge_neighbors(alike, group_starts(mirrored, room), lowering, side: :end),
+    merge_groups(others, group_heads(others, :start, heads.size - room), :start, lowering),
+    merge_groups(swallowed, group_heads(swallowed, :end, room), :end, lowering),
   ]
 
+  prove every branch in sorted { others.has(branch) or swallowed.has(branch) }
+  prove every branch in swallowed { sorted.has(branch) }
+  spec halves: List<Node> = [:choice(others), :choice(swallowed)]
+  prove is_equivalent(:choice(halves), :choice(sorted))
   prove are_faithful(merged, halves)
   any_of(merged)
 }
 
-fn sort_key(branch: Node) -> List<Char> {
-  parts_of(branch).filter_map(part => if part is :one(set) { set.first() } else { none })
-}
-
-// Divides sorted branches at the places where neighbors have the least in common.
-fn group_starts(sorted: [Node], group_count: Int) -> Set<Int> {
-  if sorted.is_empty() { return Set() }
-  Set.of(shared_starts(sorted).first_items(group_count - 1).map(((_, start)) => start))
-}
-
-// How many parts each branch shares with the one before it, and its position. The least come first.
-fn shared_starts(sorted: [Node]) -> List<(Int, Int)> {
-  List
-    .filled_by(
-      sorted.size - 1,
-      at => (Int(shared_size(parts_of(sorted[at]), parts_of(sorted[at + 1]), :start)), at + 1),
-    )
-    .sorted()
-}
-
-fn merge_neighbors(
-  branches: [Node],
-  starts: Set<Int>,
-  lowering: Lowering,
-  side: Side = :start,
-) -> Rewrite {
+// Merges each group into one branch. `side` is the one that they were grouped by.
+fn merge_groups(branches: [Node], heads: Set<Int>, side: Side, lowering: Lowering) -> Rewrite {
   claim result.is_faithful_to(:choice(branches))
 
   var merged = List<Node>(), is_exact = true
@@ -142,7 +115,7 @@ fn merge_neighbors(
       }
     }
 
-    if not starts.has(at) and merged.pop() is some(group) {
+    if not heads.has(at) and merged.pop() is some(group) {
       both = merge_two(group, branch, lowering.target, side)
       is_exact = is_exact and both.lost.is_empty()
       merged.push(both.node)
