@@ -10,6 +10,7 @@ import ./rewrite/effort { Effort }
 import ./rewrite/excluding
 import ./rewrite/fitting
 import ./rewrite/including
+import ./rewrite/limits as size_limits
 import ./rewrite/losses
 import ./rewrite/rules { RuleTree, selects }
 import ./syntax/census { Census, take_census }
@@ -34,8 +35,8 @@ pub type Globstar = dialect.Globstar
 pub type Case = letter_case.Case
 pub type PatternError = tokens.PatternError
 pub type Problem = tokens.Problem
-pub type Limit = fitting.Limit
-pub type Limits = fitting.Limits
+pub type Limit = size_limits.Limit
+pub type Limits = size_limits.Limits
 pub type Loss = losses.Loss
 
 // A pattern that has been read and simplified.

@@ -12,9 +12,10 @@ import ./branching {
   branches_within, near, near_in, room_to_split,
 }
 import ./effort { Effort }
-import ./fitting { Limit, Limits, fit, total_bytes }
+import ./fitting { fit }
 import ./globstars { align_globstars }
 import ./halving { halves }
+import ./limits { Limit, Limits }
 import ./lowering { Lowering }
 import ./narrowing { narrowed }
 import ./rules { RuleTree, any_includes, each_text_is_decided, selects, takes_away }
@@ -329,7 +330,7 @@ fn Sender.lowering(self, rule: RuleTree, target: Dialect) -> Lowering {
     target,
     max_class_length: @max_length,
     max_options: @max_patterns,
-    max_spelled: total_bytes(Limits {}),
+    max_spelled: Limits {}.total_bytes(),
   }
 }
 

@@ -3,14 +3,14 @@
 import ../syntax/census { Census }
 import ../syntax/dialect { Dialect, mentions_nul, without_nul }
 import ../tree/chars { CharSet, nul }
-import ../tree/laws
-import ../tree/measures { has_run, nesting, node_count }
-import ../tree/nodes { Node, covers, spans }
-import ../tree/pruning { are_needed, only_where }
-import ../tree/simplify { can_be_empty, choice, parts_of }
-import ./drafts { Draft, draft, finished, trimmed }
+import ../tree/measures { nesting, node_count }
+import ../tree/nodes { Node }
+import ../tree/simplify { choice, parts_of }
+import ./dividing { are_fitted, are_true_to_trees, divide, keeps_losses }
+import ./drafts { Draft, trimmed }
 import ./globstars { align_globstars }
-import ./halving { halves, spread_out }
+import ./halving { spread_out }
+import ./limits { Limits, pattern_ceiling }
 import ./losses { Loss, Rewrite, lost_by }
 import ./lowering { Lowering }
 import ./merging { limit_branches }
@@ -18,50 +18,8 @@ import ./outlines { outlines_of }
 import ./placing { place_runs, run_outward }
 import ./starts { by_first_char, shortest_start }
 
-pub type Limit = Int where it >= 1
-
-pub data Limits {
-  // Over 10,000 counts as 10,000, or as the number of alternatives typed if that's more.
-  max_patterns: Limit = 16,
-  // The bytes of UTF-8 in each pattern.
-  max_length: Limit = 1000,
-}
-
-const pattern_ceiling = 10_000
-
-pub fn Limits.under_ceiling(self, alternatives: Int) -> Limits {
-  Limits { ..self, max_patterns: min(@max_patterns, max(pattern_ceiling, alternatives)) }
-}
-
-// Pieces often turn out to be covered by others, as `a` and `ab` are when they become prefixes. So
-// a tree is split into this many times the limit before its alternatives are merged.
-const slack = 4
-
 // A tree isn't multiplied out to more nodes than this, since that's only to merge it better.
 const max_spread = 100_000
-
-// The drafts miss nothing, and each one that reports no loss matches nothing extra.
-pub spec fn stand_for(drafts: [Draft], node: Node) -> Bool {
-  (every text: List<Char>, from: Int, to: Int {
-    if spans(node, text, from, to) {
-      any each in drafts { spans(each.meaning.node, text, from, to) }
-    }
-  }) and every each in drafts { is_honest(each.meaning, node) }
-}
-
-spec fn is_honest(piece: Rewrite, whole: Node) -> Bool {
-  piece.lost.size > 0 or covers(whole, piece.node)
-}
-
-pub spec fn are_fitted(drafts: [Draft], node: Node, limits: Limits) -> Bool {
-  stand_for(drafts, node)
-    and drafts.size <= limits.max_patterns
-    and every each in drafts { each.is_finished(limits.max_length) }
-}
-
-pub spec fn are_true_to_trees(drafts: [Draft], target: Dialect) -> Bool {
-  every each in drafts { each.is_true_to_tree(target) }
-}
 
 // `sources` are the dialects that the tree was read from, and `allows_nul` says whether U+0000 was
 // asked for. A caller that has no use for a wider answer can say `is_hasty`, and may get a far
@@ -139,7 +97,7 @@ fn run_stages(
   }
 
   // A character that's spelled out takes at least a byte. Small limits aren't worth the saving.
-  max_spelled = max(total_bytes(limits), total_bytes(Limits {}))
+  max_spelled = max(limits.total_bytes(), Limits {}.total_bytes())
   lowering = Lowering {
     sources,
     census,
@@ -256,90 +214,4 @@ fn with_first_chars(
   wider = Rewrite { node: try by_first_char(node, lowering.census, limits.max_patterns), lost }
   starts = try divide(wider.then(lowering.lower(wider.node)), lowering.target, limits)
   if starts.any(each => each.matches_everything()) { none } else { starts }
-}
-
-internal fn total_bytes(limits: Limits) -> Int {
-  limits.max_patterns.checked_mul(limits.max_length) else Int.max_value()
-}
-
-// Returns none if the tree needs too many patterns.
-fn divide(whole: Rewrite, target: Dialect, limits: Limits) -> List<Draft>? {
-  claim if result is some(drafts) {
-    stand_for(drafts, whole.node) and drafts.size <= limits.max_patterns and every each in drafts {
-      keeps_losses(each.meaning, whole) and each.is_finished(limits.max_length)
-    }
-  }
-
-  claim if result is some(drafts) { are_true_to_trees(drafts, target) }
-
-  drafts =
-    (try split(whole, target, limits)).map(attempt => finished(attempt, target, limits.max_length))
-
-  // A draft that's left out takes its losses with it, since the one that covers it has its own.
-  needed = only_where(are_needed(drafts.map(each => each.meaning.node)), drafts)
-  if needed.size <= limits.max_patterns { needed } else { none }
-}
-
-// Splits a tree at its choices until each piece fits or has no choice left. Returns none as soon as
-// there are far too many pieces.
-fn split(whole: Rewrite, target: Dialect, limits: Limits) -> List<Draft>? {
-  claim if result is some(drafts) {
-    stand_for(drafts, whole.node) and every each in drafts { keeps_losses(each.meaning, whole) }
-  }
-
-  claim if result is some(drafts) { are_true_to_trees(drafts, target) }
-
-  var pending: List<Rewrite> = [whole], drafts = List<Draft>()
-
-  // allow(may-not-terminate): each pass finishes a piece or replaces it with two smaller ones.
-  while pending.pop() is some(next) {
-    invariant every text: List<Char>, from: Int, to: Int {
-      if spans(whole.node, text, from, to) {
-        (any each in drafts { spans(each.meaning.node, text, from, to) })
-          or any each in pending { spans(each.node, text, from, to) }
-      }
-    }
-
-    invariant every each in pending { is_honest(each, whole.node) and keeps_losses(each, whole) }
-    invariant are_true_to_trees(drafts, target)
-
-    if (drafts.size + pending.size) / slack >= limits.max_patterns { return none }
-    if next.node is :choice([]) { continue }
-
-    piece = next.then(place_runs(next.node, target))
-    if is_hopeless(piece.node, target, limits) { return none }
-
-    attempt = draft(piece, target, limits.max_length)
-    if not attempt.fits(limits.max_length) and halves(piece.node, target) is some((first, second)) {
-      pending.push(Rewrite { node: second, lost: piece.lost })
-      pending.push(Rewrite { node: first, lost: piece.lost })
-    } else {
-      drafts.push(attempt)
-    }
-  }
-
-  drafts
-}
-
-// Whether a tree is sure to have far too many pieces. To find that out by splitting a long one
-// would take gigabytes.
-fn is_hopeless(node: Node, target: Dialect, limits: Limits) -> Bool {
-  :sequence(parts) = node else return false
-
-  // A run can take in other choices once its own is split, and any run can absorb an empty one.
-  if parts.any(part => part is :choice(_) and has_run(part)) { return false }
-  sizes = parts.filter_map(part => if part is :choice(options) and not can_be_empty(part) {
-    options.size
-  } else {
-    none
-  })
-
-  // Each split doubles the pieces, so some piece keeps all but a few of these choices whole.
-  var kept = sizes.sorted(), pieces = 1
-  while pieces <= slack * limits.max_patterns and kept.pop() is not none { pieces *= 2 }
-  kept.sum() > if target.syntax.alternatives is none { 0 } else { limits.max_length }
-}
-
-spec fn keeps_losses(piece: Rewrite, whole: Rewrite) -> Bool {
-  piece.lost.size > 0 or whole.lost.size == 0
 }

@@ -7,9 +7,11 @@ import ../tree/measures { node_count }
 import ../tree/nodes { takes }
 import ../tree/simplify { choice_with_class }
 import ./branching { branches_by_rule, near_in }
+import ./dividing { are_true_to_trees }
 import ./drafts { Draft }
 import ./effort { Effort }
-import ./fitting { Limits, are_true_to_trees, fit }
+import ./fitting { fit }
+import ./limits { Limits }
 import ./rules { RuleTree, any_excludes, any_includes, selects }
 import ./sifting { sifted }
 

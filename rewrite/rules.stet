@@ -3,7 +3,7 @@
 import ../syntax/census { Census }
 import ../syntax/dialect { Dialect }
 import ../tree/nodes { Node, takes }
-import ./fitting { Limit }
+import ./limits { Limit }
 
 pub data RuleTree {
   is_include: Bool,
