@@ -138,15 +138,14 @@ pub fn RuleList.translate(
   }
 
   (alternatives, allows_nul) = (@alternatives(), @rules.any(rule => rule.pattern().allows_nul))
-  max_patterns = limits.under_ceiling(alternatives).max_patterns
-  var effort = Effort(alternatives + max_patterns)
-  (trees, drafts) =
-    including.fit_includes(@trees(), alternatives, target, limits, allows_nul, edit effort)
+  allowed = limits.under_ceiling(alternatives)
+  var effort = Effort(alternatives + allowed.max_patterns)
+  (trees, drafts) = including.fit_includes(@trees(), target, allowed, allows_nul, edit effort)
   find = filter_of(drafts)
   proof finds_what_drafts_do(find, drafts, target, limits.max_length)
 
   used = if find is :any_of(to_find) { to_find.size } else { 0 }
-  room = if can_exclude { max_patterns - used } else { 0 }
+  room = if can_exclude { allowed.max_patterns - used } else { 0 }
   exclusions =
     excluding.fit_excludes(trees, target, room, limits.max_length, allows_nul, edit effort)
 

@@ -142,7 +142,14 @@ pub fn Pattern.translate(self, target: Dialect, limits: Limits = Limits {}) -> T
   claim if result is :wider(_, lost) { lost.size > 0 }
 
   // The filter has every draft's text, so `fit`'s claims are about what the caller gets.
-  spec fitted = fitting.fit(@node, [@source], @census, target, limits, @allows_nul)
+  spec fitted = fitting.fit(
+    @node,
+    [@source],
+    @census.large_sets,
+    target,
+    limits.under_ceiling(@census.alternatives),
+    @allows_nul,
+  )
   claim if result.filter() is :any_of(patterns) {
     patterns.size == fitted.size and every at, draft in fitted { draft.text == patterns[at] }
   }
@@ -152,7 +159,14 @@ pub fn Pattern.translate(self, target: Dialect, limits: Limits = Limits {}) -> T
     every draft in fitted { covers(@node, draft.meaning.node) }
   }
 
-  drafts = fitting.fit(@node, [@source], @census, target, limits, @allows_nul)
+  drafts = fitting.fit(
+    @node,
+    [@source],
+    @census.large_sets,
+    target,
+    limits.under_ceiling(@census.alternatives),
+    @allows_nul,
+  )
   lost = losses.lost_by(drafts.map(draft => draft.meaning))
   filter = filter_of(drafts)
   proof finds_what_drafts_do(filter, drafts, target, limits.max_length)

@@ -1,7 +1,7 @@
 // Chooses the target patterns to leave out. One that matched too much would lose strings for good,
 // so only exact translations are sent, of an exclude or of a part of it.
 
-import ../syntax/census { Census }
+import ../syntax/census
 import ../syntax/dialect { Dialect, mentions_nul, without_nul }
 import ../syntax/meaning { accepts, is_well_formed }
 import ../tree/chars { nul }
@@ -326,7 +326,7 @@ fn Sender.spellings(self, node: Node, rule: RuleTree, ways: Int) -> Node {
 fn Sender.lowering(self, rule: RuleTree, target: Dialect) -> Lowering {
   Lowering {
     sources: [],
-    census: rule.census,
+    large_sets: rule.census.large_sets,
     target,
     max_class_length: @max_length,
     max_options: @max_patterns,
@@ -355,11 +355,16 @@ fn Sender.exactly(
   }
 
   limits = Limits { max_patterns: try Limit.of(max_patterns), max_length: @max_length }
-
-  // The room is already under the list's ceiling, which can be higher than this rule's own.
-  census = Census { alternatives: max_patterns, large_sets: rule.census.large_sets }
   var patterns = List<Text>()
-  for draft in fit(node, [rule.source], census, @target, limits, @allows_nul, is_hasty) {
+  for draft in fit(
+    node,
+    [rule.source],
+    rule.census.large_sets,
+    @target,
+    limits,
+    @allows_nul,
+    is_hasty,
+  ) {
     if not draft.meaning.lost.is_empty() { return none }
     patterns.push(try draft.text)
   }

@@ -1,6 +1,6 @@
 // Runs the stages of a translation, and divides the result among patterns that fit the limits.
 
-import ../syntax/census { Census }
+import ../syntax/census { LargeSets }
 import ../syntax/dialect { Dialect, mentions_nul, without_nul }
 import ../tree/chars { CharSet, nul }
 import ../tree/measures { nesting, node_count }
@@ -10,7 +10,7 @@ import ./dividing { are_fitted, are_true_to_trees, divide, keeps_losses }
 import ./drafts { Draft, trimmed }
 import ./globstars { align_globstars }
 import ./halving { spread_out }
-import ./limits { Limits, pattern_ceiling }
+import ./limits { Limits }
 import ./losses { Loss, Rewrite, lost_by }
 import ./lowering { Lowering }
 import ./merging { limit_branches }
@@ -27,30 +27,27 @@ const max_spread = 100_000
 pub fn fit(
   node: Node,
   sources: [Dialect],
-  census: Census,
+  large_sets: LargeSets,
   target: Dialect,
-  asked: Limits,
+  limits: Limits,
   allows_nul: Bool,
   is_hasty: Bool = false,
 ) -> List<Draft> {
-  claim are_fitted(result, node, asked) and are_true_to_trees(result, target)
-  claim result.size <= max(pattern_ceiling, census.alternatives)
+  claim are_fitted(result, node, limits) and are_true_to_trees(result, target)
   claim allows_nul or target.syntax.declares(nul) or every each in result { each.is_free_of_nul() }
 
-  limits = asked.under_ceiling(census.alternatives)
-
   // A ban changes what fits, so it's only imposed on a translation that turns out to need it.
-  usual = run_stages(node, sources, census, target, limits, limits.max_length, is_hasty)
+  usual = run_stages(node, sources, large_sets, target, limits, limits.max_length, is_hasty)
   has_nul = usual.any(each => each.text is some(text) and text.char_list().has(nul))
   if not has_nul or allows_nul or mentions_nul(target) { return usual }
 
   strict = without_nul(target)
-  drafts = run_stages(node, sources, census, strict, limits, limits.max_length, is_hasty)
+  drafts = run_stages(node, sources, large_sets, strict, limits, limits.max_length, is_hasty)
 
   // The search runs the stages many times, so it's only made where exactness is at stake.
   was_exact = usual.all(each => each.meaning.lost.is_empty())
   if not was_exact or not is_cut(drafts) { return drafts }
-  with_shorter_classes(node, sources, census, strict, limits) else drafts
+  with_shorter_classes(node, sources, large_sets, strict, limits) else drafts
 }
 
 fn is_cut(drafts: [Draft]) -> Bool { drafts.any(each => each.meaning.lost.has(:length)) }
@@ -59,7 +56,7 @@ fn is_cut(drafts: [Draft]) -> Bool { drafts.any(each => each.meaning.lost.has(:l
 fn with_shorter_classes(
   node: Node,
   sources: [Dialect],
-  census: Census,
+  large_sets: LargeSets,
   target: Dialect,
   limits: Limits,
 ) -> List<Draft>? {
@@ -70,7 +67,7 @@ fn with_shorter_classes(
   var best: List<Draft>? = none, fitting = 0, too_long: Int = limits.max_length
   while too_long - fitting > 1 {
     length = (fitting + too_long) / 2
-    drafts = run_stages(node, sources, census, target, limits, length)
+    drafts = run_stages(node, sources, large_sets, target, limits, length)
     if is_cut(drafts) { too_long = length } else { (best, fitting) = (drafts, length) }
   }
 
@@ -80,7 +77,7 @@ fn with_shorter_classes(
 fn run_stages(
   node: Node,
   sources: [Dialect],
-  census: Census,
+  large_sets: LargeSets,
   target: Dialect,
   limits: Limits,
   max_class_length: Int,
@@ -100,7 +97,7 @@ fn run_stages(
   max_spelled = max(limits.total_bytes(), Limits {}.total_bytes())
   lowering = Lowering {
     sources,
-    census,
+    large_sets,
     target,
     max_class_length,
     max_options: budget,
@@ -211,7 +208,7 @@ fn with_first_chars(
   lost = (try drafts.first_where(each => each.matches_everything())).meaning.lost
   if lost.is_empty() { return none }
 
-  wider = Rewrite { node: try by_first_char(node, lowering.census, limits.max_patterns), lost }
+  wider = Rewrite { node: try by_first_char(node, lowering.large_sets, limits.max_patterns), lost }
   starts = try divide(wider.then(lowering.lower(wider.node)), lowering.target, limits)
   if starts.any(each => each.matches_everything()) { none } else { starts }
 }

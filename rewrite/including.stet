@@ -1,6 +1,6 @@
 // Translates a list's includes, as the alternatives of one group.
 
-import ../syntax/census { Census }
+import ../syntax/census { LargeSets }
 import ../syntax/dialect { Dialect }
 import ../tree/chars { nul }
 import ../tree/measures { node_count }
@@ -16,10 +16,8 @@ import ./rules { RuleTree, any_excludes, any_includes, selects }
 import ./sifting { sifted }
 
 // Returns the rules without what later excludes cover, and the drafts for the includes that remain.
-// `alternatives` is the whole list's count, for the ceiling.
 pub fn fit_includes(
   rules: [RuleTree],
-  alternatives: Int,
   target: Dialect,
   limits: Limits,
   allows_nul: Bool,
@@ -27,11 +25,11 @@ pub fn fit_includes(
 ) -> (List<RuleTree>, List<Draft>) {
   claim every text: List<Char> { selects(result.0, text) == selects(rules, text) }
   claim stand_for_includes(result.1, result.0)
-  claim are_ready(result.1, target, limits.under_ceiling(alternatives), allows_nul)
+  claim are_ready(result.1, target, limits, allows_nul)
 
   remaining = without_covered(rules, edit effort)
   proof select_the_same(remaining, rules)
-  drafts = fit_group(remaining, alternatives, target, limits, allows_nul)
+  drafts = fit_group(remaining, target, limits, allows_nul)
   is_cramped = drafts.any(each => each.meaning.lost.any(loss => loss is :alternatives | :length))
   if not is_cramped { return (remaining, drafts) }
 
@@ -43,7 +41,7 @@ pub fn fit_includes(
 
   if compact == remaining { return (remaining, drafts) }
   proof select_the_same(compact, rules)
-  (compact, fit_group(compact, alternatives, target, limits, allows_nul))
+  (compact, fit_group(compact, target, limits, allows_nul))
 }
 
 // The drafts miss nothing that an include matches, and each that reports no loss matches no more.
@@ -103,24 +101,18 @@ fn without_covered(rules: [RuleTree], edit effort: Effort) -> List<RuleTree> {
   remaining
 }
 
-fn fit_group(
-  rules: [RuleTree],
-  alternatives: Int,
-  target: Dialect,
-  limits: Limits,
-  allows_nul: Bool,
-) -> List<Draft> {
+fn fit_group(rules: [RuleTree], target: Dialect, limits: Limits, allows_nul: Bool) -> List<Draft> {
   claim stand_for_includes(result, rules)
-  claim are_ready(result, target, limits.under_ceiling(alternatives), allows_nul)
+  claim are_ready(result, target, limits, allows_nul)
 
   includes = rules.filter(rule => rule.is_include and rule.node is not :choice([]))
-  var sources = List<Dialect>(), census = Census { alternatives }
+  var sources = List<Dialect>(), large_sets = LargeSets()
   for rule in includes {
     _ = sources.push_unique(rule.source)
-    census.large_sets.add_all(rule.census.large_sets)
+    large_sets.add_all(rule.census.large_sets)
   }
 
   nodes = includes.map(rule => rule.node)
   group = if nodes is [only] { only } else { choice_with_class(nodes) }
-  fit(group, sources, census, target, limits, allows_nul)
+  fit(group, sources, large_sets, target, limits, allows_nul)
 }

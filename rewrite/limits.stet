@@ -9,8 +9,10 @@ pub data Limits {
   max_length: Limit = 1000,
 }
 
-internal const pattern_ceiling = 10_000
+const pattern_ceiling = 10_000
 
+// `alternatives` is how many were typed. The stages are only given limits that have been through
+// this.
 pub fn Limits.under_ceiling(self, alternatives: Int) -> Limits {
   Limits { ..self, max_patterns: min(@max_patterns, max(pattern_ceiling, alternatives)) }
 }

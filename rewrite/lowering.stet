@@ -1,6 +1,6 @@
 // Replaces each literal, class and wildcard with what the target has for it.
 
-import ../syntax/census { Census }
+import ../syntax/census { LargeSets, is_too_large }
 import ../syntax/dialect { Dialect, bans_nul, digits, segment_separator, wildcard_chars }
 import ../syntax/letter_case { cases_of, with_other_cases }
 import ../syntax/spelling { spell_set }
@@ -10,7 +10,7 @@ import ./losses { Loss, Rewrite, any_of, are_faithful, blurred, in_order, widene
 
 internal data Lowering {
   sources: [Dialect],
-  census: read Census,
+  large_sets: read LargeSets,
   target: read Dialect,
   max_class_length: Int,
   // How many alternatives may stand in for one class.
@@ -109,7 +109,11 @@ fn Lowering.split_into_classes(self, set: CharSet) -> List<CharSet>? {
   pieces = try @split_by(set, (rest, _) => @longest_class(rest))
 
   // Classes that are this short would spell the set out.
-  if set.count() <= pieces.size * most_cases and @census.is_too_large(set) { none } else { pieces }
+  if set.count() <= pieces.size * most_cases and is_too_large(set, @large_sets) {
+    none
+  } else {
+    pieces
+  }
 }
 
 // As many of a set's ranges as one class can hold, and at least the first. A separator comes last.
@@ -141,7 +145,7 @@ fn Lowering.split_into_literals(self, set: CharSet, edit spelled: Int) -> List<C
   claim if result is some(pieces) { make_up(pieces, set) }
 
   if set.count().ceil_div(most_cases) > @max_options or spelled > @max_spelled { return none }
-  if @census.is_too_large(set) { return none }
+  if is_too_large(set, @large_sets) { return none }
 
   // An attempt that fails can cost as much as one that doesn't.
   spelled += min(set.count(), @max_options)

@@ -8,7 +8,7 @@ fn lower(text: Str, source: Dialect, target: Dialect, max_options: Int = 2) -> R
   census = take_census(text, source)
   Lowering {
     sources: [source],
-    census,
+    large_sets: census.large_sets,
     target,
     max_class_length: 100,
     max_options,
@@ -57,7 +57,7 @@ test "a large class isn't shared among classes that have one member each" {
   (census, target) = (take_census(text, source), without_nul(source))
   lowering = Lowering {
     sources: [source],
-    census,
+    large_sets: census.large_sets,
     target,
     max_class_length: 5,
     max_options: 2000,

@@ -8,7 +8,7 @@ fn limit(text: Str, budget: Int) -> (Text, List<Loss>) {
   census = take_census(text, path_glob)
   lowering = Lowering {
     sources: [path_glob],
-    census,
+    large_sets: census.large_sets,
     target: path_glob,
     max_class_length: 100,
     max_options: 1,

@@ -1,6 +1,7 @@
 // Keeps the spellings of a tree that the target has the marks for. This is lowering for an exclude,
 // which loses what it can't say where a pattern would be widened.
 
+import ../syntax/census { is_too_large }
 import ../syntax/dialect { segment_separator }
 import ../syntax/letter_case { cases_of, with_other_cases }
 import ../tree/chars { CharSet }
@@ -63,14 +64,14 @@ fn narrowed_set(set: CharSet, ways: Int, lowering: Lowering) -> Node {
 
   if closed.is_empty() { return :choice([]) }
 
-  is_too_large = lowering.census.is_too_large(set)
-  max_options = min(ways, if is_too_large { 2 } else { set.count() })
+  is_large = is_too_large(set, lowering.large_sets)
+  max_options = min(ways, if is_large { 2 } else { set.count() })
   var spelled = 0
   if Lowering { ..lowering, max_options }.exactly(closed, edit spelled) is some(node) {
     return node
   }
 
-  if is_too_large { return :choice([]) }
+  if is_large { return :choice([]) }
 
   var literals = List<Node>()
   for char in closed.members() {

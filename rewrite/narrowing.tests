@@ -11,7 +11,7 @@ fn narrow(glob: Str, syntax: Syntax, ways: Int = 10_000) -> Text {
     (take_census(glob, path_glob), Dialect(Syntax { ..syntax, alternatives: Alternatives {} }))
   lowering = Lowering {
     sources: [path_glob],
-    census,
+    large_sets: census.large_sets,
     target,
     max_class_length: 100,
     max_options: 1,

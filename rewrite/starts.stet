@@ -1,6 +1,6 @@
 // How a tree's matches start, which is all that a store of prefixes or an index can use.
 
-import ../syntax/census { Census }
+import ../syntax/census { LargeSets, is_too_large }
 import ../syntax/dialect { Dialect, wildcard_chars }
 import ../tree/chars { CharSet }
 import ../tree/nodes { Node, covers, spans }
@@ -39,10 +39,10 @@ fn start_of(node: Node, wildcard: CharSet) -> Start {
 
 // Widens a tree to all that starts with a character that it can start with. Returns none if it can
 // be empty or start with a run, or if there are more than `max_chars` of them.
-internal fn by_first_char(node: Node, census: Census, max_chars: Int) -> Node? {
+internal fn by_first_char(node: Node, large_sets: LargeSets, max_chars: Int) -> Node? {
   claim if result is some(wider) { covers(wider, node) }
 
-  first = try first_char_of(node, census)
+  first = try first_char_of(node, large_sets)
   if first.is_optional or first.chars.count() > max_chars { return none }
   options = first.chars.members().map(char => Node.one(CharSet.single(char)))
   (start, rest) = (Node.choice(options), Node.run(CharSet.full()))
@@ -66,11 +66,11 @@ spec fn FirstChar.is_true_of(self, node: Node) -> Bool {
 }
 
 // Returns none if it may be a run's, or one of a class that's never spelled out.
-fn first_char_of(node: Node, census: Census) -> FirstChar? {
+fn first_char_of(node: Node, large_sets: LargeSets) -> FirstChar? {
   claim if result is some(first) { first.is_true_of(node) }
 
   match node {
-    :one(set) if not census.is_too_large(set) => FirstChar { chars: set, is_optional: false }
+    :one(set) if not is_too_large(set, large_sets) => FirstChar { chars: set, is_optional: false }
     :one(_) | :run(_) | :segments(_) => none
     :sequence(parts) => {
       var first = FirstChar { is_optional: true }
@@ -78,7 +78,7 @@ fn first_char_of(node: Node, census: Census) -> FirstChar? {
         invariant first.is_true_of(:sequence(parts[..at]))
 
         if not first.is_optional { continue }
-        next = try first_char_of(part, census)
+        next = try first_char_of(part, large_sets)
         first = FirstChar { ..next, chars: CharSet.union_of([first.chars, next.chars]) }
       }
 
@@ -89,7 +89,7 @@ fn first_char_of(node: Node, census: Census) -> FirstChar? {
       for at, option in options {
         invariant all.size == at and every i in 0..at { all[i].is_true_of(options[i]) }
 
-        all.push(try first_char_of(option, census))
+        all.push(try first_char_of(option, large_sets))
       }
 
       FirstChar {

@@ -10,14 +10,16 @@ import ./tokens { PatternError, tokenize }
 // A class or a wildcard that matches more characters than this is never spelled out.
 const class_ceiling = 1000
 
+// What each class or wildcard that's over the ceiling matches.
+pub type LargeSets = Set<CharSet>
+
 pub data Census {
   // In all of the groups together. A range counts as one, as it does for the ceiling.
   alternatives: Int = 0,
   // How many there would be with each range's numbers typed out.
   typed_out: Int = 0,
-  // What each class or wildcard that's over the ceiling matches.
-  large_sets: Set<CharSet> = Set(),
-  // And what each of the others does.
+  large_sets: LargeSets = Set(),
+  // What each of the other classes and wildcards matches.
   small_sets: Set<CharSet> = Set(),
 }
 
@@ -50,9 +52,9 @@ pub fn take_census(text: Str, dialect: Dialect) -> Census fails PatternError {
 
 // Whether a set has all of a class or a wildcard that's over the ceiling. One that doesn't can be
 // just as large, if a group gathered it from many alternatives.
-pub fn Census.is_too_large(self, set: CharSet) -> Bool {
+pub fn is_too_large(set: CharSet, large_sets: LargeSets) -> Bool {
   set.count() > class_ceiling
-    and (set.is_full() or @large_sets.has(set) or @large_sets.any(large => set.has_all(large)))
+    and (set.is_full() or large_sets.has(set) or large_sets.any(large => set.has_all(large)))
 }
 
 // The characters, classes and wildcards that a group gathered into one set. It's none for a set
