@@ -139,7 +139,7 @@ pub fn RuleList.translate(
 
   (alternatives, allows_nul) = (@alternatives(), @rules.any(rule => rule.pattern().allows_nul))
   allowed = limits.under_ceiling(alternatives)
-  var effort = Effort(alternatives + allowed.max_patterns)
+  var effort = Effort(@rules.size, alternatives + allowed.max_patterns)
   (trees, drafts) = including.fit_includes(@trees(), target, allowed, allows_nul, edit effort)
   find = filter_of(drafts)
   proof finds_what_drafts_do(find, drafts, target, limits.max_length)
@@ -164,23 +164,16 @@ fn RuleList.alternatives(self) -> Int {
 fn RuleList.trees(self) -> List<RuleTree> {
   claim every text: List<Char> { selects(result, text) == @wants(text) }
 
-  list_size = Limit.of(@rules.size) else return []
   var trees = List<RuleTree>()
   if @rules.first() is some(:exclude(Pattern { source, .. })) {
-    trees.push(RuleTree {
-      is_include: true,
-      node: :run(CharSet.full()),
-      source,
-      census: Census {},
-      list_size,
-    })
+    trees.push(RuleTree { is_include: true, node: :run(CharSet.full()), source, census: Census {} })
   }
 
   for at, rule in @rules {
     invariant every text: List<Char> { selects(trees, text) == @wants_by(at, text) }
 
     Pattern { node, source, census, .. } = rule.pattern()
-    trees.push(RuleTree { is_include: rule is :include(_), node, source, census, list_size })
+    trees.push(RuleTree { is_include: rule is :include(_), node, source, census })
   }
 
   trees

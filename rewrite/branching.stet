@@ -1,4 +1,7 @@
 // Takes a rule's tree apart at its alternatives, so that they can be compared with other rules'.
+//
+// What may be done for each branch or piece of a rule counts its work, and so edits an `Effort`.
+// What's only done a few times for each rule doesn't, and has a name that starts with `uncounted`.
 
 import ../tree/chars { CharSet }
 import ../tree/edges { Edges, edges_of }
@@ -24,34 +27,23 @@ internal spec fn any_takes(branches: [Frozen<Branch>], text: [Char]) -> Bool {
   any branch in branches { takes(branch.node, text) }
 }
 
-// Groups in a row multiply, so splitting stops once the pieces come to about this many nodes. One
-// group of any size fits, unless the text around it is far longer than its alternatives.
-internal fn room_to_split(node: Node, rule: RuleTree) -> Int {
-  max(200_000 / rule.list_size, 1000) + 16 * node_count(node)
-}
-
-// `node` is the rule's tree, or some of it.
-internal fn branches_of(node: Node, rule: RuleTree) -> Branches {
+// `node` is the rule's tree, or some of it. Once the effort is spent, it's left as one branch.
+internal fn branches_of(node: Node, rule: RuleTree, edit effort: Effort) -> Branches {
   claim every text: List<Char> { any_takes(result, text) == takes(node, text) }
 
-  var branches = Branches()
-  add_branches(edit branches, node, rule, room_to_split(node, rule))
+  room = if effort.is_spent() { 0 } else { effort.room_to_split(node) }
+  branches = uncounted_branches_of(node, rule, room)
+  effort.spend(:branch, branches.size)
+  effort.spend(:branch_node, branches.sum(branch => node_count(branch.node)))
   branches
 }
 
-// Like `branches_of`, for a stage that may take a rule apart many times.
-internal fn branches_within(node: Node, rule: RuleTree, edit effort: Effort) -> Branches {
+// Splits a tree until its branches have about `room` nodes.
+internal fn uncounted_branches_of(node: Node, rule: RuleTree, room: Int) -> Branches {
   claim every text: List<Char> { any_takes(result, text) == takes(node, text) }
 
   var branches = Branches()
-  add_branches(
-    edit branches,
-    node,
-    rule,
-    if effort.is_spent() { 0 } else { room_to_split(node, rule) },
-  )
-  effort.spend(:branch, branches.size)
-  effort.spend(:branch_node, branches.sum(branch => node_count(branch.node)))
+  add_branches(edit branches, node, rule, room)
   branches
 }
 
@@ -185,14 +177,22 @@ internal spec fn are_branches_by_rule(
 }
 
 // The branches of each rule of one kind. A rule of the other kind gets none.
-internal fn branches_by_rule(rules: [RuleTree], is_include: Bool) -> List<Branches> {
+internal fn uncounted_branches_by_rule(
+  rules: [RuleTree],
+  is_include: Bool,
+  effort: Effort,
+) -> List<Branches> {
   claim are_branches_by_rule(result, rules, is_include)
 
-  rules.map(rule => if rule.is_include == is_include { branches_of(rule.node, rule) } else { [] })
+  rules.map(rule => if rule.is_include == is_include {
+    uncounted_branches_of(rule.node, rule, effort.room_to_split(rule.node))
+  } else {
+    []
+  })
 }
 
 // Like `near`, for the branches of several rules.
-internal fn near_in(by_rule: [Branches], node: Node) -> Branches {
+internal fn uncounted_near(by_rule: [Branches], node: Node) -> Branches {
   claim every text: List<Char> {
     if takes(node, text) {
       any_takes(result, text) == any branches in by_rule { any_takes(branches, text) }

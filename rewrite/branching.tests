@@ -10,7 +10,8 @@ import ../tree/inclusion { includes }
 
 fn branches(text: Str, source: Dialect = path_glob) -> Text {
   (node, census) = (read_pattern(text, source), take_census(text, source))
-  branches_of(node, RuleTree { is_include: true, node, source, census })
+  var effort = Effort(rule_count: 1, size: 0)
+  branches_of(node, RuleTree { is_include: true, node, source, census }, edit effort)
     .map(branch => write_pattern(branch.node, source, 100) else "?")
     .join(" ")
 }
@@ -35,8 +36,8 @@ test "looking at literals first doesn't change which branches are seen to cover"
   var rng = random.new(seed)
   (source, text) = (pick(edit rng, [path_glob, caseless_glob()]), some_path(edit rng))
   (node, census) = (read_pattern(text, source), take_census(text, source))
-  rivals = branches_of(node, RuleTree { is_include: true, node, source, census })
-  var effort = Effort(0)
+  var effort = Effort(rule_count: 1, size: 0)
+  rivals = branches_of(node, RuleTree { is_include: true, node, source, census }, edit effort)
   for _ in 0..20 {
     other = read_pattern(some_path(edit rng), pick(edit rng, [path_glob, caseless_glob()]))
     expect any_covers(rivals, other, edit effort)

@@ -2,6 +2,10 @@
 // so a few dozen bytes could take minutes. Work is counted and not timed, so that a list gets the
 // same answer on every machine.
 
+import ../tree/measures { node_count }
+import ../tree/nodes { Node }
+import ./halving { room_for_pieces }
+
 // Each cost is about the nanoseconds that it was measured to take, rounded up.
 internal table Work | cost: Int {
   // Comparing a branch's edges with a tree's, each set that those have, and each gap in a set.
@@ -26,11 +30,22 @@ const allowance = 1_500_000_000
 // A list gets the allowance again for each this many alternatives and patterns.
 const size_per_allowance = 1000
 
-pub type Effort { left: Int }
+// A list's rules share this many nodes for their branches, beyond what their own sizes earn them.
+const spare_nodes_per_list = 200_000
+
+pub type Effort { left: Int, spare_nodes_per_rule: Int }
 
 // `size` is the alternatives that were typed, and the patterns that there's room for.
-pub fn Effort.new(size: Int) -> Effort {
-  Effort { left: allowance + size * (allowance / size_per_allowance) }
+pub fn Effort.new(rule_count: Int, size: Int) -> Effort {
+  Effort {
+    left: allowance + size * (allowance / size_per_allowance),
+    spare_nodes_per_rule: spare_nodes_per_list / max(rule_count, 1),
+  }
+}
+
+// A rule's tree, or some of it, is only taken apart until the pieces have about this many nodes.
+internal fn Effort.room_to_split(self, node: Node) -> Int {
+  room_for_pieces(node_count(node), @spare_nodes_per_rule)
 }
 
 internal fn Effort.spend(edit self, work: Work, count: Int) { @left -= work.cost * count }

@@ -8,8 +8,8 @@ import ../tree/chars { nul }
 import ../tree/measures { branch_count, node_count, range_count }
 import ../tree/nodes { Node, covers, takes }
 import ./branching {
-  Branch, Branches, any_covers, any_takes, are_branches_by_rule, branches_by_rule, branches_of,
-  branches_within, near, near_in, room_to_split,
+  Branch, Branches, any_covers, any_takes, are_branches_by_rule, branches_of, near,
+  uncounted_branches_by_rule, uncounted_branches_of, uncounted_near,
 }
 import ./effort { Effort }
 import ./fitting { fit }
@@ -74,7 +74,7 @@ pub fn fit_excludes(
 
   if rules.all(rule => rule.is_include) { return Exclusions { patterns: [], are_complete: true } }
 
-  included = branches_by_rule(rules, is_include: true)
+  included = uncounted_branches_by_rule(rules, is_include: true, effort)
   var sender = Sender { target, max_patterns, max_length, allows_nul }, unsent = List<Int>()
   for at, rule in rules {
     invariant sender.is_on_course(rules, at, unsent)
@@ -136,7 +136,8 @@ fn exclude_at(at: Int, rules: [RuleTree], included: [Branches]) -> Exclude {
   }
 
   rule = rules[at]
-  (earlier, later) = (near_in(included[..at], rule.node), near_in(included[at + 1..], rule.node))
+  earlier = uncounted_near(included[..at], rule.node)
+  later = uncounted_near(included[at + 1..], rule.node)
   Exclude { rule, earlier, later }
 }
 
@@ -209,7 +210,7 @@ fn Sender.has_left_out(self, exclude: Exclude, edit effort: Effort) -> Bool {
   // It may have been sent a spelling at a time.
   spelled =
     exclude.part_that_matters(@lowering(exclude.rule, @target).lower(rest).node, edit effort)
-  is_covered(spelled, exclude.rule, @left_out, room_to_split(spelled, exclude.rule), edit effort)
+  is_covered(spelled, exclude.rule, @left_out, effort.room_to_split(spelled), edit effort)
 }
 
 // Sends all of an exclude that matters, or else nothing.
@@ -225,19 +226,19 @@ fn Sender.send_whole(edit self, exclude: Exclude, edit effort: Effort) -> Bool {
   if node_count(rest) > node_count(exclude.rule.node) { ways.push(exclude.rule.node) }
   sendable = ways
     .filter(node => exclude.safe_part_of(node, edit effort) == node)
-    .filter(node => @room() <= few_patterns or @may_fit_whole(node, exclude.rule))
+    .filter(node => @room() <= few_patterns or @may_fit_whole(node, exclude.rule, effort))
     .filter_map(node => @exactly(node, exclude.rule, @room()))
   @send(sendable.min_by(each => each.patterns.size) else return false, exclude.rule, edit effort)
   true
 }
 
 // `fit` fills all the room before it gives up, which would be slow to do for each of many excludes.
-fn Sender.may_fit_whole(self, node: Node, rule: RuleTree) -> Bool {
+fn Sender.may_fit_whole(self, node: Node, rule: RuleTree, effort: Effort) -> Bool {
   has_groups = @target.syntax.alternatives is not none
   count = branch_count(@spellings(node, rule, max_spellings))
   if not has_groups and count > max(@room(), rule.census.typed_out) { return false }
 
-  branches_of(node, rule).all(branch => {
+  uncounted_branches_of(node, rule, effort.room_to_split(node)).all(branch => {
     first = @spellings(branch.node, rule, 1)
     first is not :choice([]) and @exactly(first, rule, few_patterns) is not none
   })
@@ -254,7 +255,7 @@ fn Sender.send_parts(edit self, exclude: Exclude, edit effort: Effort) {
 
   // An alternative that isn't safe can still have spellings that are. And one that's hopeless
   // mustn't have kept the others from being tried.
-  branches = branches_within(@rest_of(exclude, edit effort), exclude.rule, edit effort)
+  branches = branches_of(@rest_of(exclude, edit effort), exclude.rule, edit effort)
   for branch in branches {
     later = near(exclude.later, branch.node, edit effort)
     if has_tried_safe and later.is_empty() { continue }
@@ -379,5 +380,5 @@ fn Sender.send(edit self, exact: Exact, rule: RuleTree, edit effort: Effort) {
   }
 
   @patterns.append(exact.patterns.filter(pattern => not @patterns.has(pattern)))
-  @left_out.append(branches_within(exact.node, rule, edit effort))
+  @left_out.append(branches_of(exact.node, rule, edit effort))
 }

@@ -9,7 +9,7 @@ import ../tree/simplify { choice, parts_of }
 import ./dividing { are_fitted, are_true_to_trees, divide, keeps_losses }
 import ./drafts { Draft, trimmed }
 import ./globstars { align_globstars }
-import ./halving { spread_out }
+import ./halving { room_for_pieces, spread_out }
 import ./limits { Limits }
 import ./losses { Loss, Rewrite, lost_by }
 import ./lowering { Lowering }
@@ -162,7 +162,7 @@ fn with_longer_starts(
   if lost.is_empty() or (start > 0 and not lost.has(:alternatives)) { return none }
   if shortest_start(whole.node, merging.target) <= start { return none }
 
-  room = min(1000 + 16 * size, max_spread)
+  room = min(room_for_pieces(size), max_spread)
   merged = limit_branches(choice([spread_out(whole.node, room)]), budget, merging)
   longer = try divide(whole.then(merged), merging.target, limits)
   is_longer = longer.all(each => shortest_start(each.meaning.node, merging.target) > start)

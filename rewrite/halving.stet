@@ -6,6 +6,17 @@ import ../tree/measures { node_count }
 import ../tree/nodes { Node, is_equivalent, spans }
 import ../tree/simplify { parts_of, sequence }
 
+// Choices in a row multiply, so a tree's pieces may only come to this many times its own nodes, and
+// some to spare. One group of any size fits, unless the text around it is far longer than its
+// alternatives.
+const max_growth = 16
+const min_spare_nodes = 1000
+
+// About how many nodes the pieces may have, when a tree that has `size` is multiplied out.
+internal fn room_for_pieces(size: Int, spare_nodes: Int = min_spare_nodes) -> Int {
+  max_growth * size + max(spare_nodes, min_spare_nodes)
+}
+
 // Returns two trees that each have half of one choice's options, or none if there's no choice.
 internal fn halves(node: Node, target: Dialect) -> (Node, Node)? {
   claim if result is some(both) { are_halves(both, node) }

@@ -6,7 +6,7 @@ import ../tree/chars { nul }
 import ../tree/measures { node_count }
 import ../tree/nodes { takes }
 import ../tree/simplify { choice_with_class }
-import ./branching { branches_by_rule, near_in }
+import ./branching { uncounted_branches_by_rule, uncounted_near }
 import ./dividing { are_true_to_trees }
 import ./drafts { Draft }
 import ./effort { Effort }
@@ -90,11 +90,11 @@ fn without_covered(rules: [RuleTree], edit effort: Effort) -> List<RuleTree> {
 
   if rules.all(rule => rule.is_include) { return rules }
 
-  excludes = branches_by_rule(rules, is_include: false)
+  excludes = uncounted_branches_by_rule(rules, is_include: false, effort)
   var remaining = copy rules
   for at, rule in rules {
     if not rule.is_include { continue }
-    later = near_in(excludes[at + 1..], rule.node)
+    later = uncounted_near(excludes[at + 1..], rule.node)
     remaining[at].node = sifted(rule.node, rule, later, :not_covered, edit effort)
   }
 

@@ -3,16 +3,8 @@
 import ../syntax/census { Census }
 import ../syntax/dialect { Dialect }
 import ../tree/nodes { Node, takes }
-import ./limits { Limit }
 
-pub data RuleTree {
-  is_include: Bool,
-  node: Node,
-  source: Dialect,
-  census: Census,
-  // How many rules the list has, since they share the effort of comparing their alternatives.
-  list_size: Limit = 1,
-}
+pub data RuleTree { is_include: Bool, node: Node, source: Dialect, census: Census }
 
 pub spec fn selects(rules: [RuleTree], text: [Char]) -> Bool {
   any at, rule in rules {

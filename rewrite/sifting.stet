@@ -6,9 +6,7 @@ import ../tree/laws
 import ../tree/measures { node_count }
 import ../tree/nodes { Node, takes }
 import ../tree/simplify { choice_with_class, parts_of, sequence }
-import ./branching {
-  Branch, Branches, any_covers, any_takes, near, near_edges, room_to_split, typed_halves,
-}
+import ./branching { Branch, Branches, any_covers, any_takes, near, near_edges, typed_halves }
 import ./effort { Effort }
 import ./halving { are_halves }
 import ./rules { RuleTree }
@@ -44,7 +42,7 @@ internal fn sifted(
   claim sieve.sifts(result, node, others)
 
   if others.is_empty() { return kept_if(sieve.keeps_apart, node) }
-  sift(node, rule, others, sieve, room_to_split(node, rule), chosen_for: none, edit effort)
+  sift(node, rule, others, sieve, effort.room_to_split(node), chosen_for: none, edit effort)
 }
 
 // `chosen_for` is the edges that the others are already known to be near.
