@@ -137,17 +137,17 @@ pub fn RuleList.translate(
     every pattern in patterns { not pattern.chars.remaining().has(nul) }
   }
 
-  (alternatives, allows_nul) = (@alternatives(), @rules.any(rule => rule.pattern().allows_nul))
+  styled = Target(target, allows_nul: @rules.any(rule => rule.pattern().allows_nul))
+  alternatives = @alternatives()
   allowed = limits.under_ceiling(alternatives)
   var effort = Effort(@rules.size, alternatives + allowed.max_patterns)
-  (trees, drafts) = including.fit_includes(@trees(), target, allowed, allows_nul, edit effort)
+  (trees, drafts) = including.fit_includes(@trees(), styled, allowed, edit effort)
   find = filter_of(drafts)
-  proof finds_what_drafts_do(find, drafts, target, limits.max_length)
+  proof finds_what_drafts_do(find, drafts, styled, limits.max_length)
 
   used = if find is :any_of(to_find) { to_find.size } else { 0 }
   room = if can_exclude { allowed.max_patterns - used } else { 0 }
-  exclusions =
-    excluding.fit_excludes(trees, target, room, limits.max_length, allows_nul, edit effort)
+  exclusions = excluding.fit_excludes(trees, styled, room, limits.max_length, edit effort)
 
   var lost = losses.lost_by(drafts.map(draft => draft.meaning))
   if not exclusions.are_complete { lost.push(:exclusion) }

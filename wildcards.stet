@@ -19,6 +19,7 @@ import ./syntax/laws { stands_for }
 import ./syntax/letter_case
 import ./syntax/meaning { accepts, is_well_formed, wants_nul }
 import ./syntax/reading
+import ./syntax/target { Target, keeps_ban }
 import ./syntax/tokens
 import ./tree/chars { CharSet, nul }
 import ./tree/matching
@@ -146,9 +147,8 @@ pub fn Pattern.translate(self, target: Dialect, limits: Limits = Limits {}) -> T
     @node,
     [@source],
     @census.large_sets,
-    target,
+    Target(target, @allows_nul),
     limits.under_ceiling(@census.alternatives),
-    @allows_nul,
   )
   claim if result.filter() is :any_of(patterns) {
     patterns.size == fitted.size and every at, draft in fitted { draft.text == patterns[at] }
@@ -163,30 +163,31 @@ pub fn Pattern.translate(self, target: Dialect, limits: Limits = Limits {}) -> T
     @node,
     [@source],
     @census.large_sets,
-    target,
+    Target(target, @allows_nul),
     limits.under_ceiling(@census.alternatives),
-    @allows_nul,
   )
   lost = losses.lost_by(drafts.map(draft => draft.meaning))
   filter = filter_of(drafts)
-  proof finds_what_drafts_do(filter, drafts, target, limits.max_length)
+  proof finds_what_drafts_do(filter, drafts, Target(target, @allows_nul), limits.max_length)
   if lost.is_empty() { :exact(filter) } else { :wider(filter, lost) }
 }
 
-proof fn finds_what_drafts_do(filter: Filter, drafts: [Draft], target: Dialect, max_length: Int) {
+proof fn finds_what_drafts_do(filter: Filter, drafts: [Draft], target: Target, max_length: Int) {
   require has_texts_of(filter, drafts)
   require every draft in drafts {
     draft.is_true_to_tree(target) and draft.is_finished(max_length)
   }
 
   claim every text: List<Char> {
-    filter.finds(text, target)
+    filter.finds(text, target.dialect)
       == any draft in drafts { spans(draft.meaning.node, text, 0, text.size) }
   }
 
   claim if filter is :any_of(patterns) {
     every pattern in patterns {
-      is_well_formed(pattern.chars.remaining(), target.syntax) and pattern.size <= max_length
+      is_well_formed(pattern.chars.remaining(), target.dialect.syntax)
+        and pattern.size <= max_length
+        and keeps_ban(pattern.chars.remaining(), target)
     }
   }
 }

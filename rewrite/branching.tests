@@ -3,6 +3,7 @@ import ../dialects { path_glob }
 import ../syntax/census { take_census }
 import ../syntax/dialect { Dialect }
 import ../syntax/reading { read_pattern }
+import ../syntax/target { Target }
 import ../syntax/writing { write_pattern }
 import ../tests/helpers { caseless_glob }
 import ../tests/samples { pick, some_path }
@@ -12,7 +13,7 @@ fn branches(text: Str, source: Dialect = path_glob) -> Text {
   (node, census) = (read_pattern(text, source), take_census(text, source))
   var effort = Effort(rule_count: 1, size: 0)
   branches_of(node, RuleTree { is_include: true, node, source, census }, edit effort)
-    .map(branch => write_pattern(branch.node, source, 100) else "?")
+    .map(branch => write_pattern(branch.node, Target.usual(source), 100) else "?")
     .join(" ")
 }
 

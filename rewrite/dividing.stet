@@ -1,6 +1,7 @@
 // Divides a tree among patterns that fit the limits.
 
 import ../syntax/dialect { Dialect }
+import ../syntax/target { Target }
 import ../tree/measures { has_run }
 import ../tree/nodes { Node, covers, spans }
 import ../tree/pruning { are_needed, only_where }
@@ -34,7 +35,7 @@ pub spec fn are_fitted(drafts: [Draft], node: Node, limits: Limits) -> Bool {
     and every each in drafts { each.is_finished(limits.max_length) }
 }
 
-pub spec fn are_true_to_trees(drafts: [Draft], target: Dialect) -> Bool {
+pub spec fn are_true_to_trees(drafts: [Draft], target: Target) -> Bool {
   every each in drafts { each.is_true_to_tree(target) }
 }
 
@@ -43,7 +44,7 @@ internal spec fn keeps_losses(piece: Rewrite, whole: Rewrite) -> Bool {
 }
 
 // Returns none if the tree needs too many patterns.
-internal fn divide(whole: Rewrite, target: Dialect, limits: Limits) -> List<Draft>? {
+internal fn divide(whole: Rewrite, target: Target, limits: Limits) -> List<Draft>? {
   claim if result is some(drafts) {
     stand_for(drafts, whole.node) and drafts.size <= limits.max_patterns and every each in drafts {
       keeps_losses(each.meaning, whole) and each.is_finished(limits.max_length)
@@ -62,7 +63,7 @@ internal fn divide(whole: Rewrite, target: Dialect, limits: Limits) -> List<Draf
 
 // Splits a tree at its choices until each piece fits or has no choice left. Returns none as soon as
 // there are far too many pieces.
-fn split(whole: Rewrite, target: Dialect, limits: Limits) -> List<Draft>? {
+fn split(whole: Rewrite, target: Target, limits: Limits) -> List<Draft>? {
   claim if result is some(drafts) {
     stand_for(drafts, whole.node) and every each in drafts { keeps_losses(each.meaning, whole) }
   }
@@ -86,11 +87,12 @@ fn split(whole: Rewrite, target: Dialect, limits: Limits) -> List<Draft>? {
     if (drafts.size + pending.size) / slack >= limits.max_patterns { return none }
     if next.node is :choice([]) { continue }
 
-    piece = next.then(place_runs(next.node, target))
-    if is_hopeless(piece.node, target, limits) { return none }
+    piece = next.then(place_runs(next.node, target.dialect))
+    if is_hopeless(piece.node, target.dialect, limits) { return none }
 
     attempt = draft(piece, target, limits.max_length)
-    if not attempt.fits(limits.max_length) and halves(piece.node, target) is some((first, second)) {
+    if not attempt.fits(limits.max_length)
+        and halves(piece.node, target.dialect) is some((first, second)) {
       pending.push(Rewrite { node: second, lost: piece.lost })
       pending.push(Rewrite { node: first, lost: piece.lost })
     } else {

@@ -1,6 +1,7 @@
 // Turns one tree into one target pattern, and cuts it short if it has to.
 
 import ../syntax/dialect { Dialect, can_open_end }
+import ../syntax/target { Target }
 import ../syntax/writing { is_written_for, write_pattern }
 import ../tree/chars { CharSet, nul }
 import ../tree/nodes { Node }
@@ -13,16 +14,12 @@ import ./respelling { write_respelled }
 pub data Draft { meaning: Rewrite, text: Text? }
 
 // The text, if there is one, is a pattern of the target that matches just what the tree does.
-pub spec fn Draft.is_true_to_tree(self, target: Dialect) -> Bool {
+pub spec fn Draft.is_true_to_tree(self, target: Target) -> Bool {
   if @text is some(text) {
     is_written_for(text.chars.remaining(), @meaning.node, target)
   } else {
     true
   }
-}
-
-pub spec fn Draft.is_free_of_nul(self) -> Bool {
-  not (@text is some(text) and text.chars.remaining().has(nul))
 }
 
 // A finished draft has a text that fits, unless it matches everything.
@@ -40,11 +37,13 @@ internal fn Draft.fits(self, max_length: Int) -> Bool {
 
 internal fn Draft.matches_everything(self) -> Bool { @meaning.node is :run(set) and set.is_full() }
 
+internal fn Draft.has_nul(self) -> Bool { @text is some(text) and text.char_list().has(nul) }
+
 // Drafts a tree whose runs have been placed.
-internal fn draft(placed: Rewrite, target: Dialect, max_length: Int) -> Draft {
+internal fn draft(placed: Rewrite, target: Target, max_length: Int) -> Draft {
   claim result.meaning.follows(placed) and result.is_true_to_tree(target)
 
-  opened = placed.then(add_implied_runs(placed.node, target))
+  opened = placed.then(add_implied_runs(placed.node, target.dialect))
   Draft {
     meaning: Rewrite { node: sequence([opened.node]), lost: opened.lost },
     text: write_pattern(opened.node, target, max_length)
@@ -54,7 +53,7 @@ internal fn draft(placed: Rewrite, target: Dialect, max_length: Int) -> Draft {
 
 // Keeps as much of a draft as fits, and has a run match the rest. If that can't be written either,
 // the result matches everything and has no text.
-internal fn finished(attempt: Draft, target: Dialect, max_length: Int) -> Draft {
+internal fn finished(attempt: Draft, target: Target, max_length: Int) -> Draft {
   proved require attempt.is_true_to_tree(target)
   claim result.meaning.follows(attempt.meaning) and result.is_finished(max_length)
   claim result.is_true_to_tree(target)
@@ -68,14 +67,15 @@ internal fn finished(attempt: Draft, target: Dialect, max_length: Int) -> Draft 
   var fitting = 0, too_many = min(parts.size - 2, max_length) + 2
   while too_many - fitting > 1 {
     count = (fitting + too_many) / 2
-    is_too_long = draft(cut(parts, count, target), target, max_length).is_longer_than(max_length)
+    is_too_long =
+      draft(cut(parts, count, target.dialect), target, max_length).is_longer_than(max_length)
     if is_too_long { too_many = count } else { fitting = count }
   }
 
-  longest = draft(branch.then(cut(parts, fitting, target)), target, max_length)
+  longest = draft(branch.then(cut(parts, fitting, target.dialect)), target, max_length)
   if longest.fits(max_length) { return longest }
 
-  loss = obstacle(attempt, target)
+  loss = obstacle(attempt, target.dialect)
   Draft { meaning: branch.then(widened(branch.node, :run(CharSet.full()), loss)), text: none }
 }
 

@@ -2,7 +2,8 @@ import ../dialects { literal, path_glob, prefix, stars }
 import ../syntax/dialect { Syntax }
 import ../tree/sketch { tree }
 
-fn short(text: Str, target: Dialect, max_length: Int) -> Text? {
+fn short(text: Str, dialect: Dialect, max_length: Int) -> Text? {
+  target = Target.usual(dialect)
   found = finished(draft(Rewrite { node: tree(text) }, target, max_length), target, max_length)
   expect found.meaning.lost.has(:length)
   found.text

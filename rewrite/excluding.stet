@@ -2,9 +2,8 @@
 // so only exact translations are sent, of an exclude or of a part of it.
 
 import ../syntax/census
-import ../syntax/dialect { Dialect, mentions_nul, without_nul }
 import ../syntax/meaning { accepts, is_well_formed }
-import ../tree/chars { nul }
+import ../syntax/target { Target, keeps_ban }
 import ../tree/measures { branch_count, node_count, range_count }
 import ../tree/nodes { Node, covers, takes }
 import ./branching {
@@ -33,33 +32,29 @@ const few_patterns = 64
 // They're complete if they match all that the includes do and the list doesn't select.
 pub data Exclusions { patterns: List<Text>, are_complete: Bool }
 
-pub spec fn any_accepts(patterns: [Text], target: Dialect, text: [Char]) -> Bool {
-  any pattern in patterns { accepts(pattern.chars.remaining(), target.syntax, text) }
+pub spec fn any_accepts(patterns: [Text], target: Target, text: [Char]) -> Bool {
+  any pattern in patterns {
+    accepts(pattern.chars.remaining(), target.dialect.syntax, text)
+  }
 }
 
-pub spec fn can_be_sent(
-  patterns: [Text],
-  target: Dialect,
-  max_length: Int,
-  allows_nul: Bool,
-) -> Bool {
+pub spec fn can_be_sent(patterns: [Text], target: Target, max_length: Int) -> Bool {
   every pattern in patterns {
-    is_well_formed(pattern.chars.remaining(), target.syntax)
+    is_well_formed(pattern.chars.remaining(), target.dialect.syntax)
       and pattern.size <= max_length
-      and (allows_nul or target.syntax.declares(nul) or not pattern.chars.remaining().has(nul))
+      and keeps_ban(pattern.chars.remaining(), target)
   }
 }
 
 pub fn fit_excludes(
   rules: [RuleTree],
-  target: Dialect,
+  target: Target,
   max_patterns: Size,
   max_length: Limit,
-  allows_nul: Bool,
   edit effort: Effort,
 ) -> Exclusions {
   claim result.patterns.size <= max_patterns
-  claim can_be_sent(result.patterns, target, max_length, allows_nul)
+  claim can_be_sent(result.patterns, target, max_length)
   claim every text: List<Char> {
     not (selects(rules, text) and any_accepts(result.patterns, target, text))
   }
@@ -75,7 +70,7 @@ pub fn fit_excludes(
   if rules.all(rule => rule.is_include) { return Exclusions { patterns: [], are_complete: true } }
 
   included = uncounted_branches_by_rule(rules, is_include: true, effort)
-  var sender = Sender { target, max_patterns, max_length, allows_nul }, unsent = List<Int>()
+  var sender = Sender { target, max_patterns, max_length }, unsent = List<Int>()
   for at, rule in rules {
     invariant sender.is_on_course(rules, at, unsent)
 
@@ -153,16 +148,15 @@ fn Exclude.safe_part_of(self, node: Node, edit effort: Effort) -> Node {
 }
 
 type Sender {
-  target: read Dialect,
+  target: Target,
   max_patterns: Size,
   max_length: Limit,
-  allows_nul: Bool,
   patterns: List<Text> = [],
   // What the patterns match.
   left_out: Branches = [],
 }
   claim @patterns.size <= @max_patterns
-  claim can_be_sent(@patterns, @target, @max_length, @allows_nul)
+  claim can_be_sent(@patterns, @target, @max_length)
   claim every text: List<Char> {
     if any_takes(@left_out, text) { any_accepts(@patterns, @target, text) }
   }
@@ -208,8 +202,8 @@ fn Sender.has_left_out(self, exclude: Exclude, edit effort: Effort) -> Bool {
   if @patterns.is_empty() { return false }
 
   // It may have been sent a spelling at a time.
-  spelled =
-    exclude.part_that_matters(@lowering(exclude.rule, @target).lower(rest).node, edit effort)
+  lowered = @lowering(exclude.rule, Target.usual(@target.dialect)).lower(rest)
+  spelled = exclude.part_that_matters(lowered.node, edit effort)
   is_covered(spelled, exclude.rule, @left_out, effort.room_to_split(spelled), edit effort)
 }
 
@@ -234,7 +228,7 @@ fn Sender.send_whole(edit self, exclude: Exclude, edit effort: Effort) -> Bool {
 
 // `fit` fills all the room before it gives up, which would be slow to do for each of many excludes.
 fn Sender.may_fit_whole(self, node: Node, rule: RuleTree, effort: Effort) -> Bool {
-  has_groups = @target.syntax.alternatives is not none
+  has_groups = @target.dialect.syntax.alternatives is not none
   count = branch_count(@spellings(node, rule, max_spellings))
   if not has_groups and count > max(@room(), rule.census.typed_out) { return false }
 
@@ -296,8 +290,8 @@ fn Sender.send_spellings(
       continue
     }
 
-    both = halves(piece, @target)
-    has_groups = @target.syntax.alternatives is not none
+    both = halves(piece, @target.dialect)
+    has_groups = @target.dialect.syntax.alternatives is not none
     may_be_one = both is none or (has_groups and node_count(piece) / 2 <= @max_length)
     is_worth_trying = may_be_one and near(later, piece, edit effort).is_empty()
     if is_worth_trying { effort.spend(:fitted_range, range_count(piece)) }
@@ -319,12 +313,11 @@ fn Sender.send_spellings(
 fn Sender.spellings(self, node: Node, rule: RuleTree, ways: Int) -> Node {
   claim covers(node, result)
 
-  target = if @allows_nul or mentions_nul(@target) { copy @target } else { without_nul(@target) }
-  narrowed(align_globstars(node, target), ways, @lowering(rule, target))
+  narrowed(align_globstars(node, @target.dialect), ways, @lowering(rule, @target))
 }
 
 // It needs no sources, since they only serve to name losses.
-fn Sender.lowering(self, rule: RuleTree, target: Dialect) -> Lowering {
+fn Sender.lowering(self, rule: RuleTree, target: Target) -> Lowering {
   Lowering {
     sources: [],
     large_sets: rule.census.large_sets,
@@ -339,7 +332,7 @@ fn Sender.lowering(self, rule: RuleTree, target: Dialect) -> Lowering {
 type Exact { node: Node, patterns: List<Text> }
 
 spec fn Sender.can_send(self, exact: Exact) -> Bool {
-  can_be_sent(exact.patterns, @target, @max_length, @allows_nul) and every text: List<Char> {
+  can_be_sent(exact.patterns, @target, @max_length) and every text: List<Char> {
     any_accepts(exact.patterns, @target, text) == takes(exact.node, text)
   }
 }
@@ -357,15 +350,7 @@ fn Sender.exactly(
 
   limits = Limits { max_patterns: try Limit.of(max_patterns), max_length: @max_length }
   var patterns = List<Text>()
-  for draft in fit(
-    node,
-    [rule.source],
-    rule.census.large_sets,
-    @target,
-    limits,
-    @allows_nul,
-    is_hasty,
-  ) {
+  for draft in fit(node, [rule.source], rule.census.large_sets, @target, limits, is_hasty) {
     if not draft.meaning.lost.is_empty() { return none }
     patterns.push(try draft.text)
   }

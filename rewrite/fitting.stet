@@ -1,8 +1,9 @@
 // Runs the stages of a translation, and divides the result among patterns that fit the limits.
 
 import ../syntax/census { LargeSets }
-import ../syntax/dialect { Dialect, mentions_nul, without_nul }
-import ../tree/chars { CharSet, nul }
+import ../syntax/dialect { Dialect }
+import ../syntax/target { Target }
+import ../tree/chars { CharSet }
 import ../tree/measures { nesting, node_count }
 import ../tree/nodes { Node }
 import ../tree/simplify { choice, parts_of }
@@ -21,33 +22,29 @@ import ./starts { by_first_char, shortest_start }
 // A tree isn't multiplied out to more nodes than this, since that's only to merge it better.
 const max_spread = 100_000
 
-// `sources` are the dialects that the tree was read from, and `allows_nul` says whether U+0000 was
-// asked for. A caller that has no use for a wider answer can say `is_hasty`, and may get a far
-// wider one sooner.
+// `sources` are the dialects that the tree was read from. A caller that has no use for a wider
+// answer can say `is_hasty`, and may get a far wider one sooner.
 pub fn fit(
   node: Node,
   sources: [Dialect],
   large_sets: LargeSets,
-  target: Dialect,
+  target: Target,
   limits: Limits,
-  allows_nul: Bool,
   is_hasty: Bool = false,
 ) -> List<Draft> {
   claim are_fitted(result, node, limits) and are_true_to_trees(result, target)
-  claim allows_nul or target.syntax.declares(nul) or every each in result { each.is_free_of_nul() }
 
   // A ban changes what fits, so it's only imposed on a translation that turns out to need it.
-  usual = run_stages(node, sources, large_sets, target, limits, limits.max_length, is_hasty)
-  has_nul = usual.any(each => each.text is some(text) and text.char_list().has(nul))
-  if not has_nul or allows_nul or mentions_nul(target) { return usual }
+  lenient = Target.usual(target.dialect)
+  usual = run_stages(node, sources, large_sets, lenient, limits, limits.max_length, is_hasty)
+  if not target.style.bans_nul or not usual.any(each => each.has_nul()) { return usual }
 
-  strict = without_nul(target)
-  drafts = run_stages(node, sources, large_sets, strict, limits, limits.max_length, is_hasty)
+  drafts = run_stages(node, sources, large_sets, target, limits, limits.max_length, is_hasty)
 
   // The search runs the stages many times, so it's only made where exactness is at stake.
   was_exact = usual.all(each => each.meaning.lost.is_empty())
   if not was_exact or not is_cut(drafts) { return drafts }
-  with_shorter_classes(node, sources, large_sets, strict, limits) else drafts
+  with_shorter_classes(node, sources, large_sets, target, limits) else drafts
 }
 
 fn is_cut(drafts: [Draft]) -> Bool { drafts.any(each => each.meaning.lost.has(:length)) }
@@ -57,7 +54,7 @@ fn with_shorter_classes(
   node: Node,
   sources: [Dialect],
   large_sets: LargeSets,
-  target: Dialect,
+  target: Target,
   limits: Limits,
 ) -> List<Draft>? {
   claim if result is some(drafts) {
@@ -78,7 +75,7 @@ fn run_stages(
   node: Node,
   sources: [Dialect],
   large_sets: LargeSets,
-  target: Dialect,
+  target: Target,
   limits: Limits,
   max_class_length: Int,
   is_hasty: Bool = false,
@@ -86,7 +83,7 @@ fn run_stages(
   claim are_fitted(result, node, limits) and are_true_to_trees(result, target)
 
   // A target that has groups can hold many alternatives in one pattern.
-  has_groups = target.syntax.alternatives is not none
+  has_groups = target.dialect.syntax.alternatives is not none
   var budget = if has_groups {
     max(limits.max_patterns, limits.max_length)
   } else {
@@ -104,9 +101,9 @@ fn run_stages(
     max_spelled,
   }
 
-  lowered = lowering.lower(:sequence(run_outward(parts_of(node), target)))
-  placed = lowered.then(place_runs(align_globstars(lowered.node, target), target))
-  whole = placed.then(trimmed(placed.node, target, limits.max_length))
+  lowered = lowering.lower(:sequence(run_outward(parts_of(node), target.dialect)))
+  placed = lowered.then(place_runs(align_globstars(lowered.node, target.dialect), target.dialect))
+  whole = placed.then(trimmed(placed.node, target.dialect, limits.max_length))
   if divide(whole, target, limits) is some(drafts) {
     return outlined(node, drafts, whole.lost, target, limits)
       else with_first_chars(node, drafts, lowering, limits)
@@ -157,15 +154,15 @@ fn with_longer_starts(
   if nesting(whole.node) < 2 or size > max_spread { return none }
 
   // Unless a start is gone, it's not worth merging what was only widened a character at a time.
-  start = shortest_start(:choice(drafts.map(each => each.meaning.node)), merging.target)
+  start = shortest_start(:choice(drafts.map(each => each.meaning.node)), merging.target.dialect)
   lost = lost_by(drafts.map(each => each.meaning))
   if lost.is_empty() or (start > 0 and not lost.has(:alternatives)) { return none }
-  if shortest_start(whole.node, merging.target) <= start { return none }
+  if shortest_start(whole.node, merging.target.dialect) <= start { return none }
 
   room = min(room_for_pieces(size), max_spread)
   merged = limit_branches(choice([spread_out(whole.node, room)]), budget, merging)
   longer = try divide(whole.then(merged), merging.target, limits)
-  is_longer = longer.all(each => shortest_start(each.meaning.node, merging.target) > start)
+  is_longer = longer.all(each => shortest_start(each.meaning.node, merging.target.dialect) > start)
   if is_longer { longer } else { none }
 }
 
@@ -174,7 +171,7 @@ fn outlined(
   node: Node,
   drafts: [Draft],
   lost_earlier: [Loss],
-  target: Dialect,
+  target: Target,
   limits: Limits,
 ) -> List<Draft>? {
   claim if result is some(outlines) {
@@ -182,7 +179,7 @@ fn outlined(
   }
 
   everything = try drafts.first_where(each => each.text is none)
-  outlines = try outlines_of(node, target, limits.max_patterns, limits.max_length)
+  outlines = try outlines_of(node, target.dialect, limits.max_patterns, limits.max_length)
 
   // That draft blames the separator for the run that it couldn't write, which is no longer needed.
   lost = everything.meaning.lost.filter(loss => loss != :separator or lost_earlier.has(loss))

@@ -2,7 +2,7 @@
 
 import ../syntax/census { LargeSets }
 import ../syntax/dialect { Dialect }
-import ../tree/chars { nul }
+import ../syntax/target { Target }
 import ../tree/measures { node_count }
 import ../tree/nodes { takes }
 import ../tree/simplify { choice_with_class }
@@ -18,18 +18,17 @@ import ./sifting { sifted }
 // Returns the rules without what later excludes cover, and the drafts for the includes that remain.
 pub fn fit_includes(
   rules: [RuleTree],
-  target: Dialect,
+  target: Target,
   limits: Limits,
-  allows_nul: Bool,
   edit effort: Effort,
 ) -> (List<RuleTree>, List<Draft>) {
   claim every text: List<Char> { selects(result.0, text) == selects(rules, text) }
   claim stand_for_includes(result.1, result.0)
-  claim are_ready(result.1, target, limits, allows_nul)
+  claim are_ready(result.1, target, limits)
 
   remaining = without_covered(rules, edit effort)
   proof select_the_same(remaining, rules)
-  drafts = fit_group(remaining, target, limits, allows_nul)
+  drafts = fit_group(remaining, target, limits)
   is_cramped = drafts.any(each => each.meaning.lost.any(loss => loss is :alternatives | :length))
   if not is_cramped { return (remaining, drafts) }
 
@@ -41,7 +40,7 @@ pub fn fit_includes(
 
   if compact == remaining { return (remaining, drafts) }
   proof select_the_same(compact, rules)
-  (compact, fit_group(compact, target, limits, allows_nul))
+  (compact, fit_group(compact, target, limits))
 }
 
 // The drafts miss nothing that an include matches, and each that reports no loss matches no more.
@@ -57,13 +56,10 @@ pub spec fn stand_for_includes(drafts: [Draft], rules: [RuleTree]) -> Bool {
   }
 }
 
-pub spec fn are_ready(drafts: [Draft], target: Dialect, limits: Limits, allows_nul: Bool) -> Bool {
+pub spec fn are_ready(drafts: [Draft], target: Target, limits: Limits) -> Bool {
   drafts.size <= limits.max_patterns
     and are_true_to_trees(drafts, target)
-    and every each in drafts {
-      each.is_finished(limits.max_length)
-        and (allows_nul or target.syntax.declares(nul) or each.is_free_of_nul())
-    }
+    and every each in drafts { each.is_finished(limits.max_length) }
 }
 
 // Whether a rule is rules[at], or an include that lacks only what later excludes match.
@@ -101,9 +97,9 @@ fn without_covered(rules: [RuleTree], edit effort: Effort) -> List<RuleTree> {
   remaining
 }
 
-fn fit_group(rules: [RuleTree], target: Dialect, limits: Limits, allows_nul: Bool) -> List<Draft> {
+fn fit_group(rules: [RuleTree], target: Target, limits: Limits) -> List<Draft> {
   claim stand_for_includes(result, rules)
-  claim are_ready(result, target, limits, allows_nul)
+  claim are_ready(result, target, limits)
 
   includes = rules.filter(rule => rule.is_include and rule.node is not :choice([]))
   var sources = List<Dialect>(), large_sets = LargeSets()
@@ -114,5 +110,5 @@ fn fit_group(rules: [RuleTree], target: Dialect, limits: Limits, allows_nul: Boo
 
   nodes = includes.map(rule => rule.node)
   group = if nodes is [only] { only } else { choice_with_class(nodes) }
-  fit(group, sources, large_sets, target, limits, allows_nul)
+  fit(group, sources, large_sets, target, limits)
 }

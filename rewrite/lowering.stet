@@ -1,9 +1,10 @@
 // Replaces each literal, class and wildcard with what the target has for it.
 
 import ../syntax/census { LargeSets, is_too_large }
-import ../syntax/dialect { Dialect, bans_nul, digits, segment_separator, wildcard_chars }
+import ../syntax/dialect { Dialect, digits, segment_separator, wildcard_chars }
 import ../syntax/letter_case { cases_of, with_other_cases }
 import ../syntax/spelling { spell_set }
+import ../syntax/target { Target }
 import ../tree/chars { CharSet, most_cases, nul }
 import ../tree/nodes { Node, covers, is_equivalent }
 import ./losses { Loss, Rewrite, any_of, are_faithful, blurred, in_order, widened }
@@ -11,7 +12,7 @@ import ./losses { Loss, Rewrite, any_of, are_faithful, blurred, in_order, widene
 internal data Lowering {
   sources: [Dialect],
   large_sets: read LargeSets,
-  target: read Dialect,
+  target: Target,
   max_class_length: Int,
   // How many alternatives may stand in for one class.
   max_options: Int,
@@ -32,10 +33,10 @@ fn Lowering.lower_node(self, node: Node, edit spelled: Int) -> Rewrite {
 
   match node {
     :one(set) => {
-      cased = with_other_cases(set, @target.syntax.case)
+      cased = with_other_cases(set, @target.dialect.syntax.case)
       widened(node, :one(cased), :letter_case).then(@lower_set(cased, edit spelled))
     }
-    :run(_) => widened(node, blurred(node, @target), :separator)
+    :run(_) => widened(node, blurred(node, @target.dialect), :separator)
     :segments(separator) => @lower_segments(separator, edit spelled)
     :sequence(parts) => in_order(@lower_each(parts, edit spelled))
     :choice(options) => any_of(@lower_each(options, edit spelled))
@@ -54,7 +55,10 @@ fn Lowering.lower_each(self, nodes: [Node], edit spelled: Int) -> List<Rewrite> 
 fn Lowering.lower_segments(self, separator: Char, edit spelled: Int) -> Rewrite {
   claim result.is_faithful_to(:segments(separator))
 
-  if segment_separator(@target) == separator { return Rewrite { node: :segments(separator) } }
+  if segment_separator(@target.dialect) == separator {
+    return Rewrite { node: :segments(separator) }
+  }
+
   @lower_node(without_globstar(separator), edit spelled)
 }
 
@@ -94,18 +98,21 @@ spec fn make_up(pieces: [CharSet], set: CharSet) -> Bool {
 fn Lowering.split_in_two(self, set: CharSet) -> List<CharSet>? {
   claim if result is some(pieces) { make_up(pieces, set) }
 
-  char = @target.syntax.separator else '0'
+  char = @target.dialect.syntax.separator else '0'
   if @max_options < 2 or not set.has(char) { return none }
   odd = CharSet.single(char)
   rest = set.without(odd)
   if @can_spell(rest) and @can_spell(odd) { [rest, odd] } else { none }
 }
 
-// A class that's too long without U+0000 can still be exact as several.
+// A tight class that's too long can still be exact as several.
 fn Lowering.split_into_classes(self, set: CharSet) -> List<CharSet>? {
   claim if result is some(pieces) { make_up(pieces, set) }
 
-  if not bans_nul(@target) or @target.syntax.classes?.range is none { return none }
+  if not @target.style.has_tight_classes or @target.dialect.syntax.classes?.range is none {
+    return none
+  }
+
   pieces = try @split_by(set, (rest, _) => @longest_class(rest))
 
   // Classes that are this short would spell the set out.
@@ -118,7 +125,7 @@ fn Lowering.split_into_classes(self, set: CharSet) -> List<CharSet>? {
 
 // As many of a set's ranges as one class can hold, and at least the first. A separator comes last.
 fn Lowering.longest_class(self, set: CharSet) -> CharSet {
-  listable = set.without(wildcard_chars(@target).complement())
+  listable = set.without(wildcard_chars(@target.dialect).complement())
   var ranges = listable.ranges().map(((first, last)) => CharSet.range(first, last))
   if ranges.is_empty() { return set }
 
@@ -138,7 +145,7 @@ fn Lowering.longest_class(self, set: CharSet) -> CharSet {
 }
 
 fn Lowering.class_of(self, ranges: [CharSet]) -> CharSet {
-  with_other_cases(CharSet.union_of(ranges), @target.syntax.case)
+  with_other_cases(CharSet.union_of(ranges), @target.dialect.syntax.case)
 }
 
 fn Lowering.split_into_literals(self, set: CharSet, edit spelled: Int) -> List<CharSet>? {
@@ -149,7 +156,7 @@ fn Lowering.split_into_literals(self, set: CharSet, edit spelled: Int) -> List<C
 
   // An attempt that fails can cost as much as one that doesn't.
   spelled += min(set.count(), @max_options)
-  @split_by(set, (_, first) => cases_of(first, @target.syntax.case))
+  @split_by(set, (_, first) => cases_of(first, @target.dialect.syntax.case))
 }
 
 // `next_piece` is given what's left of the set, and its first member.
@@ -182,16 +189,16 @@ fn Lowering.split_by(
 fn Lowering.wildcard_for(self, set: CharSet, edit spelled: Int) -> Node {
   claim covers(result, :one(set))
 
-  for wider in [digits(@target), wildcard_chars(@target)] {
+  for wider in [digits(@target.dialect), wildcard_chars(@target.dialect)] {
     if wider.has_all(set) and @can_spell(wider) { return :one(wider) }
   }
 
-  if not wildcard_chars(@target).has_all(set)
+  if not wildcard_chars(@target.dialect).has_all(set)
       and @exactly(CharSet.full(), edit spelled) is some(node) {
     return node
   }
 
-  blurred(:one(set), @target)
+  blurred(:one(set), @target.dialect)
 }
 
 internal fn Lowering.can_spell(self, set: CharSet) -> Bool {
@@ -201,11 +208,11 @@ internal fn Lowering.can_spell(self, set: CharSet) -> Bool {
 // The feature of a source that a set stands for.
 fn Lowering.feature_of(self, set: CharSet) -> Loss {
   if @sources.any(source => set.has_all(wildcard_chars(source))) {
-    return if @can_spell(wildcard_chars(@target)) { :separator } else { :any_char }
+    return if @can_spell(wildcard_chars(@target.dialect)) { :separator } else { :any_char }
   }
 
   first = set.first() else panic("a simplified tree has no empty sets")
-  if cases_of(first, @target.syntax.case) == set { return :literal }
+  if cases_of(first, @target.dialect.syntax.case) == set { return :literal }
   is_letter = @sources.any(source => cases_of(first, source.syntax.case) == set)
   if is_letter { :letter_case } else { :class }
 }

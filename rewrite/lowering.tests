@@ -1,6 +1,6 @@
 import ../dialects { path_glob, prefix, sql_like, sqlite_glob, sqlite_like }
 import ../syntax/census { take_census }
-import ../syntax/dialect { Syntax, without_nul }
+import ../syntax/dialect { Syntax }
 import ../syntax/reading { read_pattern }
 import ../tree/sketch { parts, tree, trees }
 
@@ -9,7 +9,7 @@ fn lower(text: Str, source: Dialect, target: Dialect, max_options: Int = 2) -> R
   Lowering {
     sources: [source],
     large_sets: census.large_sets,
-    target,
+    target: Target.usual(target),
     max_class_length: 100,
     max_options,
     max_spelled: 4,
@@ -54,7 +54,7 @@ test "a target that ignores case only loses something if case mattered" {
 test "a large class isn't shared among classes that have one member each" {
   members = List.filled_by(1001, at => Char.of(u32(0x4e00 + 2 * at)) else panic("no surrogate"))
   (text, source) = ("[{Text.from_chars(members)}]", sqlite_glob)
-  (census, target) = (take_census(text, source), without_nul(source))
+  (census, target) = (take_census(text, source), Target(source, allows_nul: false))
   lowering = Lowering {
     sources: [source],
     large_sets: census.large_sets,

@@ -56,10 +56,10 @@ fn merge_into(options: [Node], budget: Int, lowering: Lowering) -> Rewrite {
   if by_starts.lost.is_empty() { return singles.then(by_starts) }
 
   // Branches that have only their start in common merge into a run, which swallows their neighbors.
-  kept = surviving(by_starts.node, lowering.target)
+  kept = surviving(by_starts.node, lowering.target.dialect)
   if kept < min(budget, sorted.size)
       and merge_by_ends(sorted, heads, lowering) is some(by_ends)
-      and surviving(by_ends.node, lowering.target) > kept {
+      and surviving(by_ends.node, lowering.target.dialect) > kept {
     return singles.then(by_ends)
   }
 
@@ -116,7 +116,7 @@ fn merge_groups(branches: [Node], heads: Set<Int>, side: Side, lowering: Lowerin
     }
 
     if not heads.has(at) and merged.pop() is some(group) {
-      both = merge_two(group, branch, lowering.target, side)
+      both = merge_two(group, branch, lowering.target.dialect, side)
       is_exact = is_exact and both.lost.is_empty()
       merged.push(both.node)
     } else {

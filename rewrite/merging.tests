@@ -1,6 +1,7 @@
 import ../dialects { path_glob }
 import ../syntax/census { take_census }
 import ../syntax/reading { read_pattern }
+import ../syntax/target { Target }
 import ../syntax/writing { write_pattern }
 import ./losses { Loss }
 
@@ -9,14 +10,14 @@ fn limit(text: Str, budget: Int) -> (Text, List<Loss>) {
   lowering = Lowering {
     sources: [path_glob],
     large_sets: census.large_sets,
-    target: path_glob,
+    target: Target.usual(path_glob),
     max_class_length: 100,
     max_options: 1,
     max_spelled: 100,
   }
 
   limited = limit_branches(read_pattern(text, path_glob), budget, lowering)
-  (write_pattern(limited.node, path_glob, 100) else panic("it's still a glob"), limited.lost)
+  (write_pattern(limited.node, lowering.target, 100) else panic("it's still a glob"), limited.lost)
 }
 
 expect limit(`{ab,cd}{ef,gh}`, 4) == (`{ab,cd}{ef,gh}`, [])

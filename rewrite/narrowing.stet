@@ -19,8 +19,8 @@ internal fn narrowed(node: Node, ways: Int, lowering: Lowering) -> Node {
 
   match node {
     :one(set) => narrowed_set(set, ways, lowering)
-    :run(_) => if blurred(node, lowering.target) == node { node } else { :choice([]) }
-    :segments(separator) if segment_separator(lowering.target) == separator => node
+    :run(_) => if blurred(node, lowering.target.dialect) == node { node } else { :choice([]) }
+    :segments(separator) if segment_separator(lowering.target.dialect) == separator => node
     :segments(separator) => narrowed(without_globstar(separator), ways, lowering)
     :sequence(parts) => {
       var kept = List<Node>(), left = ways
@@ -55,7 +55,7 @@ fn narrowed_set(set: CharSet, ways: Int, lowering: Lowering) -> Node {
   if lowering.can_spell(set) { return :one(set) }
 
   // A target that ignores case can't match a letter without its other cases.
-  case = lowering.target.syntax.case
+  case = lowering.target.dialect.syntax.case
   closed = if with_other_cases(set, case) == set {
     copy set
   } else {

@@ -2,13 +2,15 @@ import ../dialects { path_glob, sql_like, sqlite_like }
 import ../syntax/census { take_census }
 import ../syntax/dialect { Alternatives, Dialect, Syntax }
 import ../syntax/reading { read_pattern }
+import ../syntax/target { Target }
 import ../syntax/writing { write_pattern }
 import ../tests/helpers { caseless_glob }
 
 // The target is given groups, so that the result can be written as one pattern.
 fn narrow(glob: Str, syntax: Syntax, ways: Int = 10_000) -> Text {
-  (census, target) =
+  (census, dialect) =
     (take_census(glob, path_glob), Dialect(Syntax { ..syntax, alternatives: Alternatives {} }))
+  target = Target.usual(dialect)
   lowering = Lowering {
     sources: [path_glob],
     large_sets: census.large_sets,

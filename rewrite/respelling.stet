@@ -3,6 +3,7 @@
 
 import ../syntax/dialect { Dialect, wildcard_chars }
 import ../syntax/stars { Stars, stars_of }
+import ../syntax/target { Target }
 import ../syntax/writing { is_written_for, write_pattern }
 import ../tree/chars { CharSet }
 import ../tree/laws
@@ -15,14 +16,15 @@ import ./halving { halves }
 const max_copied = 10_000
 
 // Returns none if the tree's stars don't meet, or if neither respelling can be written.
-internal fn write_respelled(node: Node, target: Dialect, max_length: Int) -> Text? {
+internal fn write_respelled(node: Node, target: Target, max_length: Int) -> Text? {
   claim if result is some(text) { is_written_for(text.chars.remaining(), node, target) }
 
-  if target.syntax.globstar is none or not stars_of(node).meet { return none }
+  if target.dialect.syntax.globstar is none or not stars_of(node).meet { return none }
 
-  padded = write_pattern(with_padding(node, false, wildcard_chars(target)), target, max_length)
+  padded =
+    write_pattern(with_padding(node, false, wildcard_chars(target.dialect)), target, max_length)
   var room = max_copied
-  multiplied = multiplied_out(node, target, edit room) else return padded
+  multiplied = multiplied_out(node, target.dialect, edit room) else return padded
   text = write_pattern(multiplied, target, max_length) else return padded
   if padded is some(other) and other.size < text.size { padded } else { text }
 }

@@ -154,15 +154,14 @@ spec fn Syntax.can_have_number_ranges(self) -> Bool {
 }
 
 // A syntax that has been checked, so that each of its patterns has one meaning.
-pub type Dialect { pub readonly syntax: Syntax, bans_nul: Bool = false }
+pub type Dialect { pub readonly syntax: Syntax }
   claim @syntax.is_unambiguous()
-  claim not (@bans_nul and @syntax.declares(nul))
 
 Dialect is Equal
 
 pub fn Dialect.new(take syntax: Syntax) -> Dialect fails DialectError {
   claim succeeds == (old syntax).is_unambiguous()
-  claim if succeeds { result.syntax == old syntax and not bans_nul(result) }
+  claim if succeeds { result.syntax == old syntax }
 
   check_marks(marks(syntax) + present([syntax.separator]), syntax.case)
   if syntax.classes is some(classes) {
@@ -274,16 +273,6 @@ pub fn mentions_nul(dialect: Dialect) -> Bool {
     or dialect.syntax.separator == nul
     or (dialect.syntax.classes is some(classes) and class_marks(classes).has(nul))
 }
-
-// The same dialect, in which U+0000 can still be matched but can't be written.
-pub fn without_nul(dialect: Dialect) -> Dialect {
-  require not mentions_nul(dialect)
-  claim result.syntax == dialect.syntax and bans_nul(result)
-
-  Dialect { ..dialect, bans_nul: true }
-}
-
-pub fn bans_nul(dialect: Dialect) -> Bool { dialect.bans_nul }
 
 // The characters that `any_run`, `any_char` and classes can match.
 pub fn wildcard_chars(dialect: Dialect) -> CharSet {

@@ -3,23 +3,23 @@
 import unicode
 import ../tree/chars { CharSet, in_ranges, nul }
 import ./dialect {
-  Classes, Dialect, bans_nul, class_escape, class_marks, digits, is_special, wildcard_chars,
+  Classes, Dialect, class_escape, class_marks, digits, is_special, wildcard_chars,
   without_separator,
 }
 import ./letter_case { cases_of, with_other_cases }
 import ./spelling_laws as laws { are_placed, item_text, items_text, lists_set, member_text, spells }
+import ./target { Target, keeps_ban }
 
 // A range of a class, or one member if both ends are the same.
 type Item = (Char, Char)
 
-// Returns none if the dialect can't match just this set, or needs a class of over `max_length`
-// bytes for it.
-pub fn spell_set(set: CharSet, dialect: Dialect, max_length: Int) -> List<Char>? {
-  claim if result is some(written) {
-    spells(written, set, dialect.syntax) and keeps_ban(written, dialect)
-  }
+// Returns none if the target can't match just this set, or needs a class of over `max_length` bytes
+// for it.
+pub fn spell_set(set: CharSet, target: Target, max_length: Int) -> List<Char>? {
+  claim if result is some(written) { is_spelling(written, set, target) }
 
-  if spell_literal(set, dialect) is some(literal) { return literal }
+  dialect = target.dialect
+  if spell_literal(set, target) is some(literal) { return literal }
   if dialect.syntax.any_char is some(mark) and set == wildcard_chars(dialect) {
     proof laws.spelled_wildcard(mark, set, dialect.syntax)
     return [mark]
@@ -32,58 +32,54 @@ pub fn spell_set(set: CharSet, dialect: Dialect, max_length: Int) -> List<Char>?
     return [mark]
   }
 
-  spell_class(set, dialect, max_length)
+  spell_class(set, target, max_length)
 }
 
 // Spells a set with an escape or as a class, even if it could be a bare literal.
-internal fn spell_protected(set: CharSet, dialect: Dialect, max_length: Int) -> List<Char>? {
-  claim if result is some(written) {
-    spells(written, set, dialect.syntax) and keeps_ban(written, dialect)
-  }
+internal fn spell_protected(set: CharSet, target: Target, max_length: Int) -> List<Char>? {
+  claim if result is some(written) { is_spelling(written, set, target) }
 
-  spell_literal(set, dialect, must_escape: true) else spell_class(set, dialect, max_length)
+  spell_literal(set, target, must_escape: true) else spell_class(set, target, max_length)
 }
 
-pub spec fn keeps_ban(written: [Char], dialect: Dialect) -> Bool {
-  not (bans_nul(dialect) and written.has(nul))
+spec fn is_spelling(written: [Char], set: CharSet, target: Target) -> Bool {
+  spells(written, set, target.dialect.syntax) and keeps_ban(written, target)
 }
 
-fn can_list(set: CharSet, dialect: Dialect) -> Bool { not (bans_nul(dialect) and set.has(nul)) }
+fn can_list(set: CharSet, target: Target) -> Bool { not (target.style.bans_nul and set.has(nul)) }
 
 fn byte_count(chars: [Char]) -> Int { chars.sum(char => char.utf8_size()) }
 
-fn spell_literal(set: CharSet, dialect: Dialect, must_escape: Bool = false) -> List<Char>? {
-  claim if result is some(written) {
-    spells(written, set, dialect.syntax) and keeps_ban(written, dialect)
-  }
+fn spell_literal(set: CharSet, target: Target, must_escape: Bool = false) -> List<Char>? {
+  claim if result is some(written) { is_spelling(written, set, target) }
 
   // Any member would do, and lower case is the easiest to read.
   first = try set.first()
   folded = unicode.fold_char(first)
   char = if set.has(folded) { folded } else { first }
-  if set != cases_of(char, dialect.syntax.case) or not can_list(set, dialect) { return none }
+  if set != cases_of(char, target.dialect.syntax.case) or not can_list(set, target) { return none }
 
-  written: List<Char> = if must_escape or is_special(dialect, char) {
-    [try dialect.syntax.escape, char]
+  written: List<Char> = if must_escape or is_special(target.dialect, char) {
+    [try target.dialect.syntax.escape, char]
   } else {
     [char]
   }
 
-  proof laws.spelled_literal(written, char, set, dialect.syntax)
+  proof laws.spelled_literal(written, char, set, target.dialect.syntax)
   written
 }
 
-fn spell_class(set: CharSet, dialect: Dialect, max_length: Int) -> List<Char>? {
-  claim if result is some(written) {
-    spells(written, set, dialect.syntax) and keeps_ban(written, dialect)
+fn spell_class(set: CharSet, target: Target, max_length: Int) -> List<Char>? {
+  claim if result is some(written) { is_spelling(written, set, target) }
+
+  classes = try target.dialect.syntax.classes
+  if set != without_separator(target.dialect, with_other_cases(set, target.dialect.syntax.case)) {
+    return none
   }
 
-  classes = try dialect.syntax.classes
-  if set != without_separator(dialect, with_other_cases(set, dialect.syntax.case)) { return none }
-
   class = try shorter(
-    spell_listed(set, dialect, classes, max_length),
-    spell_negated(set, dialect, classes, max_length),
+    spell_listed(set, target, classes, max_length),
+    spell_negated(set, target, classes, max_length),
   )
 
   if byte_count(class) <= max_length { class } else { none }
@@ -96,24 +92,23 @@ fn shorter(take first: List<Char>?, take second: List<Char>?) -> List<Char>? {
   first else second
 }
 
-fn spell_listed(set: CharSet, dialect: Dialect, classes: Classes, max_length: Int) -> List<Char>? {
-  proved require dialect.syntax.classes == classes and laws.suits_class(set, dialect.syntax)
-  claim if result is some(written) {
-    spells(written, set, dialect.syntax) and keeps_ban(written, dialect)
-  }
+fn spell_listed(set: CharSet, target: Target, classes: Classes, max_length: Int) -> List<Char>? {
+  proved require target.dialect.syntax.classes == classes
+    and laws.suits_class(set, target.dialect.syntax)
+  claim if result is some(written) { is_spelling(written, set, target) }
 
-  body = try spell_members(set, dialect, classes, max_length)
+  body = try spell_members(set, target, classes, max_length)
   if classes.negators.char_list().has(body[0]) { return none }
-  proof laws.spelled_class([classes.open], body, set, set, classes, dialect.syntax)
+  proof laws.spelled_class([classes.open], body, set, set, classes, target.dialect.syntax)
   [classes.open] + body + [classes.close]
 }
 
-fn spell_negated(set: CharSet, dialect: Dialect, classes: Classes, max_length: Int) -> List<Char>? {
-  proved require dialect.syntax.classes == classes and laws.suits_class(set, dialect.syntax)
-  claim if result is some(written) {
-    spells(written, set, dialect.syntax) and keeps_ban(written, dialect)
-  }
+fn spell_negated(set: CharSet, target: Target, classes: Classes, max_length: Int) -> List<Char>? {
+  proved require target.dialect.syntax.classes == classes
+    and laws.suits_class(set, target.dialect.syntax)
+  claim if result is some(written) { is_spelling(written, set, target) }
 
+  dialect = target.dialect
   negator = try classes.negators.char_list().first()
 
   // A negated class leaves out the separator anyway, but it has to list something.
@@ -123,43 +118,45 @@ fn spell_negated(set: CharSet, dialect: Dialect, classes: Classes, max_length: I
     wildcard_chars(dialect).without(set)
   }
 
-  body = try spell_members(others, dialect, classes, max_length)
+  body = try spell_members(others, target, classes, max_length)
   proof laws.spelled_class([classes.open, negator], body, others, set, classes, dialect.syntax)
   [classes.open, negator] + body + [classes.close]
 }
 
-fn spell_members(set: CharSet, dialect: Dialect, classes: Classes, max_length: Int) -> List<Char>? {
-  proved require dialect.syntax.classes == classes
+fn spell_members(set: CharSet, target: Target, classes: Classes, max_length: Int) -> List<Char>? {
+  proved require target.dialect.syntax.classes == classes
   claim if result is some(body) {
-    body.size > 0 and lists_set(body, set, dialect.syntax) and keeps_ban(body, dialect)
+    body.size > 0 and lists_set(body, set, target.dialect.syntax) and keeps_ban(body, target)
   }
 
+  dialect = target.dialect
   first = try set.first()
-  if not can_list(set, dialect) { return none }
+  if not can_list(set, target) { return none }
   if classes.range is none and set.count() > max_length { return none }
-  plain = items_for(set, dialect, classes)
+  plain = items_for(set, target, classes)
   prove in_ranges(plain, first)
   proof laws.listed(plain, set, dialect.syntax)
-  if not bans_nul(dialect) or classes.range is none { return spell_items(plain, dialect, classes) }
+  if not target.style.has_tight_classes or classes.range is none {
+    return spell_items(plain, dialect, classes)
+  }
 
-  // Avoiding U+0000 costs bytes. A range can save some by spanning the separator, which it won't
-  // match.
+  // A range can save bytes by spanning the separator, which it won't match.
   bridged = set.union(wildcard_chars(dialect).complement())
   if bridged.ranges().size >= set.ranges().size { return spell_items(plain, dialect, classes) }
-  spanning = items_for(bridged, dialect, classes)
+  spanning = items_for(bridged, target, classes)
   proof laws.listed(spanning, set, dialect.syntax)
   shorter(spell_items(plain, dialect, classes), spell_items(spanning, dialect, classes))
 }
 
 // The items that list a set, in an order that they can be written in.
-fn items_for(set: CharSet, dialect: Dialect, classes: Classes) -> List<Item> {
-  proved require dialect.syntax.classes == classes
-  claim are_placed(result, dialect.syntax) and make_up(result, set)
+fn items_for(set: CharSet, target: Target, classes: Classes) -> List<Item> {
+  proved require target.dialect.syntax.classes == classes
+  claim are_placed(result, target.dialect.syntax) and make_up(result, set)
 
-  if class_escape(dialect.syntax) is not none { return items_of(set, classes) }
+  if class_escape(target.dialect.syntax) is not none { return items_of(set, classes) }
 
   // Without escapes, a class's own marks are members only in certain places.
-  (ranged, loose) = without_marks(set, dialect, classes)
+  (ranged, loose) = without_marks(set, target, classes)
   front = if_member(classes.close, loose) + ranged
   negators = classes.negators.char_list()
     .filter(negator => loose.has(negator))
@@ -191,8 +188,8 @@ spec fn can_write(item: Item, classes: Classes) -> Bool {
 }
 
 // Divides a set into items that don't start or end with a mark, and the marks that are left over.
-// To make up for avoiding U+0000, a mark is left where it's inside a range and so isn't written.
-fn without_marks(set: CharSet, dialect: Dialect, classes: Classes) -> (List<Item>, CharSet) {
+// In a tight class, a mark is left where it's inside a range and so isn't written.
+fn without_marks(set: CharSet, target: Target, classes: Classes) -> (List<Item>, CharSet) {
   claim every item in result.0 {
     can_write(item, classes) and not is_mark(item.0, classes) and not is_mark(item.1, classes)
   }
@@ -207,7 +204,7 @@ fn without_marks(set: CharSet, dialect: Dialect, classes: Classes) -> (List<Item
 
   marks = CharSet.union_of(class_marks(classes).map(mark => CharSet.single(mark)))
   prove every char: Char { marks.holds(char) == is_mark(char, classes) }
-  var rest = if bans_nul(dialect) and classes.range is not none {
+  var rest = if target.style.has_tight_classes and classes.range is not none {
     copy set
   } else {
     set.without(marks)
@@ -261,7 +258,9 @@ fn items_of(set: CharSet, classes: Classes) -> List<Item> {
 fn spell_items(items: [Item], dialect: Dialect, classes: Classes) -> List<Char> {
   proved require dialect.syntax.classes == classes
   claim result == items_text(items, dialect.syntax)
-  claim if every item in items { item.0 != nul and item.1 != nul } { keeps_ban(result, dialect) }
+  claim if every item in items { item.0 != nul and item.1 != nul } {
+    dialect.syntax.declares(nul) or not result.has(nul)
+  }
 
   var written = List<Char>()
   for item in items {
@@ -281,7 +280,9 @@ fn spell_items(items: [Item], dialect: Dialect, classes: Classes) -> List<Char> 
 fn add_member(edit written: List<Char>, member: Char, dialect: Dialect, classes: Classes) {
   proved require dialect.syntax.classes == classes
   claim written == old written + member_text(member, dialect.syntax)
-  claim if member != nul and keeps_ban(old written, dialect) { keeps_ban(written, dialect) }
+  claim if member != nul and not (old written).has(nul) {
+    dialect.syntax.declares(nul) or not written.has(nul)
+  }
 
   if class_escape(dialect.syntax) is some(escape)
       and (class_marks(classes).has(member) or is_special(dialect, member)) {

@@ -1,13 +1,17 @@
 import ../dialects { literal, path_glob, sql_like, sqlite_glob, sqlite_like }
 import ../tree/sketch { set_of }
-import ./dialect { Syntax, without_nul }
+import ./dialect { Dialect, Syntax }
 import ./reading { read_pattern }
 
-fn spelling(set: CharSet, dialect: Dialect, max_length: Int) -> Text? {
-  Text.from_chars(try spell_set(set, dialect, max_length))
+fn spelling(set: CharSet, dialect: Dialect, max_length: Int, allows_nul: Bool = true) -> Text? {
+  Text.from_chars(try spell_set(set, Target(dialect, allows_nul), max_length))
 }
 
 fn spell(members: Str, dialect: Dialect) -> Text? { spelling(set_of(members), dialect, 100) }
+
+fn spell_without_nul(members: Str, dialect: Dialect) -> Text? {
+  spelling(set_of(members), dialect, 100, allows_nul: false)
+}
 
 expect spell("%", sql_like) == `\%` and spell("*", sql_like) == "*"
 expect spell("*", sqlite_glob) == "[*]" and spell("[", sqlite_glob) == "[[]"
@@ -31,15 +35,16 @@ expect spelling(set_of("a/").complement(), path_glob, 100) == "[!a]"
 expect spelling(set_of("aceg"), path_glob, 5) is none
 
 test "where U+0000 is banned, a mark is only listed by itself if it would end a range" {
-  dialect = without_nul(sqlite_glob)
-  expect spell(`[\]^_`, dialect) == "[[-_]" and spell(`Z[\]^`, dialect) == `[]Z-\^]`
-  expect spell("\u{0}", dialect) == "[^\u{1}-\u{10ffff}]"
-  expect spell("\u{0}", without_nul(sql_like)) is none
+  expect spell_without_nul(`[\]^_`, sqlite_glob) == "[[-_]"
+  expect spell_without_nul(`Z[\]^`, sqlite_glob) == `[]Z-\^]`
+  expect spell_without_nul("\u{0}", sqlite_glob) == "[^\u{1}-\u{10ffff}]"
+  expect spell_without_nul("\u{0}", sql_like) is none
 }
 
 test "every class of awkward characters reads back" {
-  usual = Dialect(Syntax { classes: Classes { range: each('-', none) }, escape: each('\\', none) })
-  dialect = if each(false, true) { without_nul(usual) } else { usual }
+  dialect =
+    Dialect(Syntax { classes: Classes { range: each('-', none) }, escape: each('\\', none) })
+  allows_nul = each(true, false)
   awkward = `,-.[\]^_`.char_list()
   for bits in 1..256 {
     var members = ""
@@ -48,7 +53,8 @@ test "every class of awkward characters reads back" {
     }
 
     for set in [set_of(members), set_of(members).complement()] {
-      expect spelling(set, dialect, 100) is some(text) and read_pattern(text, dialect) == :one(set)
+      expect spelling(set, dialect, 100, allows_nul) is some(text)
+        and read_pattern(text, dialect) == :one(set)
     }
   }
 }

@@ -9,8 +9,9 @@ import ./groups { max_nesting }
 import ./laws { stands_for }
 import ./meaning { PatternText, is_number_range, is_well_formed }
 import ./number_ranges { as_number_range }
-import ./spelling { keeps_ban, spell_protected, spell_set }
+import ./spelling { spell_protected, spell_set }
 import ./stars { stars_of }
+import ./target { Target, keeps_ban }
 import ./writing_laws { Saying, is_segment_end, says, says_options, starts_without_star }
 
 // Where a node stands in the pattern that's being written.
@@ -22,20 +23,20 @@ internal data Place {
   may_precede_star: Bool,
 }
 
-type Writer { dialect: read Dialect, max_class_length: Int, can_nest_deeper: Bool }
+type Writer { target: Target, max_class_length: Int, can_nest_deeper: Bool }
 
 // Whether a pattern can be given to an engine of this dialect, and matches just what the tree does.
-pub spec fn is_written_for(pattern: [Char], node: Node, dialect: Dialect) -> Bool {
-  is_well_formed(pattern, dialect.syntax)
-    and stands_for(pattern, dialect.syntax, node)
-    and keeps_ban(pattern, dialect)
+pub spec fn is_written_for(pattern: [Char], node: Node, target: Target) -> Bool {
+  is_well_formed(pattern, target.dialect.syntax)
+    and stands_for(pattern, target.dialect.syntax, node)
+    and keeps_ban(pattern, target)
 }
 
 // Returns none if the dialect can't say this in one pattern.
-pub fn write_pattern(node: Node, dialect: Dialect, max_class_length: Int) -> Text? {
-  claim if result is some(text) { is_written_for(text.chars.remaining(), node, dialect) }
+pub fn write_pattern(node: Node, target: Target, max_class_length: Int) -> Text? {
+  claim if result is some(text) { is_written_for(text.chars.remaining(), node, target) }
 
-  depth = nesting(node)
+  (dialect, depth) = (target.dialect, nesting(node))
   if depth > max_nesting { return none }
   if dialect.syntax.globstar is not none and stars_of(node).meet { return none }
 
@@ -53,7 +54,7 @@ pub fn write_pattern(node: Node, dialect: Dialect, max_class_length: Int) -> Tex
     may_precede_star: false,
   }
 
-  writer = Writer { dialect, max_class_length, can_nest_deeper: depth < max_nesting }
+  writer = Writer { target, max_class_length, can_nest_deeper: depth < max_nesting }
   written = try writer.write_sequence(parts[from..to], whole)
   spec pattern = PatternText { chars: written, syntax: dialect.syntax }
   proof writing_laws.says_pattern(written, :sequence(parts[from..to]), whole, dialect.syntax)
@@ -86,8 +87,8 @@ pub fn ends_segment(node: Node, dialect: Dialect) -> Bool {
 fn may_start_with_star(node: Node) -> Bool { node is not :one(_) | :choice(_) }
 
 spec fn Writer.wrote(self, written: [Char], node: Node, place: Place) -> Bool {
-  says(written, node, place, is_segment_end(node, @dialect.syntax), @dialect.syntax)
-    and keeps_ban(written, @dialect)
+  says(written, node, place, is_segment_end(node, @target.dialect.syntax), @target.dialect.syntax)
+    and keeps_ban(written, @target)
 }
 
 // allow(may-not-terminate): each call is on a part of the tree, or on a group of one character,
@@ -95,13 +96,13 @@ spec fn Writer.wrote(self, written: [Char], node: Node, place: Place) -> Bool {
 fn Writer.write(self, node: Node, place: Place) -> List<Char>? {
   claim if result is some(written) { @wrote(written, node, place) }
   claim if result is some(written) {
-    may_start_with_star(node) or starts_without_star(written, @dialect.syntax)
+    may_start_with_star(node) or starts_without_star(written, @target.dialect.syntax)
   }
 
   match node {
     :one(set) => {
-      written = try spell_set(set, @dialect, @max_class_length)
-      proof writing_laws.says_one(written, set, place, @dialect.syntax)
+      written = try spell_set(set, @target, @max_class_length)
+      proof writing_laws.says_one(written, set, place, @target.dialect.syntax)
       written
     }
     :run(set) => @write_run(set, place)
@@ -115,7 +116,7 @@ fn Writer.write(self, node: Node, place: Place) -> List<Char>? {
 fn Writer.write_sequence(self, parts: [Node], place: Place, protected: Int? = none) -> List<Char>? {
   claim if result is some(written) { @wrote(written, :sequence(parts), place) }
 
-  spec syntax = @dialect.syntax
+  spec syntax = @target.dialect.syntax
   var written = List<Char>()
   spec var is_after_segment = place.starts_segment
   proof writing_laws.says_nothing(place.before(parts, 0), syntax)
@@ -141,7 +142,7 @@ fn Writer.write_sequence(self, parts: [Node], place: Place, protected: Int? = no
       starts_segment: if at == 0 {
         place.starts_segment
       } else {
-        ends_segment(parts[at - 1], @dialect)
+        ends_segment(parts[at - 1], @target.dialect)
       },
     }
 
@@ -177,13 +178,14 @@ fn Place.before(self, parts: [Node], at: Int) -> Place {
 
 fn Writer.write_choice(self, options: [Node], place: Place) -> List<Char>? {
   claim if result is some(written) {
-    @wrote(written, :choice(options), place) and starts_without_star(written, @dialect.syntax)
+    @wrote(written, :choice(options), place)
+      and starts_without_star(written, @target.dialect.syntax)
   }
 
-  group = try @dialect.syntax.alternatives
+  group = try @target.dialect.syntax.alternatives
   if options.is_empty() { return none }
 
-  spec syntax = @dialect.syntax
+  spec syntax = @target.dialect.syntax
   proof writing_laws.group_marks(group, syntax)
   inside = Place { ..place, is_in_group: true, may_precede_star: false }
   var written = List<Char>()
@@ -229,49 +231,49 @@ fn Writer.write_choice(self, options: [Node], place: Place) -> List<Char>? {
 // Writes one of a group's alternatives, so that literal text such as `1..3` isn't read as a range.
 fn Writer.write_option(self, option: Node, place: Place) -> List<Char>? {
   claim if result is some(written) {
-    @wrote(written, option, place) and not is_number_range(written, @dialect.syntax)
+    @wrote(written, option, place) and not is_number_range(written, @target.dialect.syntax)
   }
 
   bare = try @write(option, place)
-  first_dot = as_number_range(bare, @dialect)?.first.size else return bare
+  first_dot = as_number_range(bare, @target.dialect)?.first.size else return bare
   :sequence(parts) = option else return none
 
   // Some engines give `\1` a meaning of its own, and no class matches a dot that's the separator.
-  protected = if @dialect.syntax.escape is none { 0 } else { first_dot }
+  protected = if @target.dialect.syntax.escape is none { 0 } else { first_dot }
   written = try @write_sequence(parts, place, protected)
-  if as_number_range(written, @dialect) is none { written } else { none }
+  if as_number_range(written, @target.dialect) is none { written } else { none }
 }
 
 // Writes a character as `\.` or `[1]`, or failing those as `{1}`.
 fn Writer.write_protected(self, node: Node, place: Place) -> List<Char>? {
   claim if result is some(written) {
-    @wrote(written, node, place) and starts_without_star(written, @dialect.syntax)
+    @wrote(written, node, place) and starts_without_star(written, @target.dialect.syntax)
   }
 
   :one(set) = node else return none
-  if spell_protected(set, @dialect, @max_class_length) is some(written) {
-    proof writing_laws.says_one(written, set, place, @dialect.syntax)
+  if spell_protected(set, @target, @max_class_length) is some(written) {
+    proof writing_laws.says_one(written, set, place, @target.dialect.syntax)
     return written
   }
 
   // A group would hide a separator from a globstar.
-  if not @can_nest_deeper or not wildcard_chars(@dialect).has_all(set) { return none }
+  if not @can_nest_deeper or not wildcard_chars(@target.dialect).has_all(set) { return none }
   group = try @write_choice([node], place)
-  proof writing_laws.says_the_same(group, :choice([node]), node, place, @dialect.syntax)
+  proof writing_laws.says_the_same(group, :choice([node]), node, place, @target.dialect.syntax)
   group
 }
 
 fn Writer.write_run(self, set: CharSet, place: Place) -> List<Char>? {
   claim if result is some(written) { @wrote(written, :run(set), place) }
 
-  syntax = @dialect.syntax
+  syntax = @target.dialect.syntax
   star = try syntax.any_run
   is_first = place.starts_pattern and not place.is_in_group
   is_last = place.ends_pattern and not place.is_in_group
 
   // Two runs side by side would be read as one, which could be a globstar.
   if place.may_precede_star or not syntax.run_places.allows(is_first, is_last) { return none }
-  inside = wildcard_chars(@dialect)
+  inside = wildcard_chars(@target.dialect)
   if set == inside {
     proof writing_laws.says_star(star, set, place, syntax)
     return [star]
@@ -295,8 +297,8 @@ fn Writer.write_run(self, set: CharSet, place: Place) -> List<Char>? {
 fn Writer.write_segments(self, separator: Char, place: Place) -> List<Char>? {
   claim if result is some(written) { @wrote(written, :segments(separator), place) }
 
-  if segment_separator(@dialect) != separator or not place.starts_segment { return none }
-  star = try @dialect.syntax.any_run
-  proof writing_laws.says_segments(star, separator, place, @dialect.syntax)
+  if segment_separator(@target.dialect) != separator or not place.starts_segment { return none }
+  star = try @target.dialect.syntax.any_run
+  proof writing_laws.says_segments(star, separator, place, @target.dialect.syntax)
   [star, star, separator]
 }

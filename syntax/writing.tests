@@ -3,7 +3,7 @@ import ../tree/sketch { tree, trees }
 import ./dialect { Alternatives, Syntax }
 import ./reading { read_pattern }
 
-fn write(node: Node, dialect: Dialect) -> Text? { write_pattern(node, dialect, 100) }
+fn write(node: Node, dialect: Dialect) -> Text? { write_pattern(node, Target.usual(dialect), 100) }
 
 expect write(tree("a_%"), stars) == "a?*"
 expect write(tree("ab%"), prefix) == "ab" and write(tree("%"), prefix) == ""
