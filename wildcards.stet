@@ -10,6 +10,7 @@ import ./rewrite/effort { Effort }
 import ./rewrite/excluding
 import ./rewrite/fitting
 import ./rewrite/including
+import ./rewrite/job { Job }
 import ./rewrite/limits as size_limits
 import ./rewrite/losses
 import ./rewrite/rules { RuleTree, selects }
@@ -109,6 +110,16 @@ pub fn Translation.needs_second_check(self) -> Bool {
   self is :wider(_, _)
 }
 
+fn Pattern.job(self, target: Dialect, limits: Limits) -> Job {
+  Job {
+    node: @node,
+    sources: [@source],
+    large_sets: @census.large_sets,
+    target: Target(target, @allows_nul),
+    limits: limits.under_ceiling(@census.alternatives),
+  }
+}
+
 // Rewrites the pattern for the target. What the target can't say within the limits is widened.
 pub fn Pattern.translate(self, target: Dialect, limits: Limits = Limits {}) -> Translation {
   // The target finds all that the pattern matches, and nothing more if the translation is exact.
@@ -143,13 +154,7 @@ pub fn Pattern.translate(self, target: Dialect, limits: Limits = Limits {}) -> T
   claim if result is :wider(_, lost) { lost.size > 0 }
 
   // The filter has every draft's text, so `fit`'s claims are about what the caller gets.
-  spec fitted = fitting.fit(
-    @node,
-    [@source],
-    @census.large_sets,
-    Target(target, @allows_nul),
-    limits.under_ceiling(@census.alternatives),
-  )
+  spec fitted = fitting.fit(@job(target, limits))
   claim if result.filter() is :any_of(patterns) {
     patterns.size == fitted.size and every at, draft in fitted { draft.text == patterns[at] }
   }
@@ -159,13 +164,7 @@ pub fn Pattern.translate(self, target: Dialect, limits: Limits = Limits {}) -> T
     every draft in fitted { covers(@node, draft.meaning.node) }
   }
 
-  drafts = fitting.fit(
-    @node,
-    [@source],
-    @census.large_sets,
-    Target(target, @allows_nul),
-    limits.under_ceiling(@census.alternatives),
-  )
+  drafts = fitting.fit(@job(target, limits))
   lost = losses.lost_by(drafts.map(draft => draft.meaning))
   filter = filter_of(drafts)
   proof finds_what_drafts_do(filter, drafts, Target(target, @allows_nul), limits.max_length)

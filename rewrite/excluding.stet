@@ -1,7 +1,6 @@
 // Chooses the target patterns to leave out. One that matched too much would lose strings for good,
 // so only exact translations are sent, of an exclude or of a part of it.
 
-import ../syntax/census
 import ../syntax/meaning { accepts, is_well_formed }
 import ../syntax/target { Target, keeps_ban }
 import ../tree/measures { branch_count, node_count, range_count }
@@ -14,6 +13,7 @@ import ./effort { Effort }
 import ./fitting { fit }
 import ./globstars { align_globstars }
 import ./halving { halves }
+import ./job { Job }
 import ./limits { Limit, Limits }
 import ./lowering { Lowering }
 import ./narrowing { narrowed }
@@ -349,8 +349,16 @@ fn Sender.exactly(
   }
 
   limits = Limits { max_patterns: try Limit.of(max_patterns), max_length: @max_length }
+  job = Job {
+    node,
+    sources: [rule.source],
+    large_sets: rule.census.large_sets,
+    target: @target,
+    limits,
+  }
+
   var patterns = List<Text>()
-  for draft in fit(node, [rule.source], rule.census.large_sets, @target, limits, is_hasty) {
+  for draft in fit(job, is_hasty) {
     if not draft.meaning.lost.is_empty() { return none }
     patterns.push(try draft.text)
   }

@@ -11,6 +11,7 @@ import ./dividing { are_true_to_trees }
 import ./drafts { Draft }
 import ./effort { Effort }
 import ./fitting { fit }
+import ./job { Job }
 import ./limits { Limits }
 import ./rules { RuleTree, any_excludes, any_includes, selects }
 import ./sifting { sifted }
@@ -102,7 +103,7 @@ fn fit_group(rules: [RuleTree], target: Target, limits: Limits) -> List<Draft> {
   claim are_ready(result, target, limits)
 
   includes = rules.filter(rule => rule.is_include and rule.node is not :choice([]))
-  var sources = List<Dialect>(), large_sets = LargeSets()
+  var sources = List<read Dialect>(), large_sets = LargeSets()
   for rule in includes {
     _ = sources.push_unique(rule.source)
     large_sets.add_all(rule.census.large_sets)
@@ -110,5 +111,9 @@ fn fit_group(rules: [RuleTree], target: Target, limits: Limits) -> List<Draft> {
 
   nodes = includes.map(rule => rule.node)
   group = if nodes is [only] { only } else { choice_with_class(nodes) }
-  fit(group, sources, large_sets, target, limits)
+  prove every text: List<Char> {
+    takes(group, text) == any_includes(rules, 0, rules.size, text)
+  }
+
+  fit(Job { node: group, sources, large_sets, target, limits })
 }

@@ -10,7 +10,7 @@ import ../tree/nodes { Node, covers, is_equivalent }
 import ./losses { Loss, Rewrite, any_of, are_faithful, blurred, in_order, widened }
 
 internal data Lowering {
-  sources: [Dialect],
+  sources: [read Dialect],
   large_sets: read LargeSets,
   target: Target,
   max_class_length: Int,
