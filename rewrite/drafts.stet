@@ -3,7 +3,7 @@
 import ../syntax/dialect { Dialect, can_open_end }
 import ../syntax/target { Target }
 import ../syntax/writing { is_written_for, write_pattern }
-import ../tree/chars { CharSet, nul }
+import ../tree/chars { CharSet }
 import ../tree/nodes { Node }
 import ../tree/simplify { can_be_empty, parts_of, sequence }
 import ./losses { Loss, Rewrite, widened }
@@ -36,8 +36,6 @@ internal fn Draft.fits(self, max_length: Int) -> Bool {
 }
 
 internal fn Draft.matches_everything(self) -> Bool { @meaning.node is :run(set) and set.is_full() }
-
-internal fn Draft.has_nul(self) -> Bool { @text is some(text) and text.char_list().has(nul) }
 
 // Drafts a tree whose runs have been placed.
 internal fn draft(placed: Rewrite, target: Target, max_length: Int) -> Draft {

@@ -10,7 +10,7 @@ import ./branching {
   uncounted_branches_by_rule, uncounted_branches_of, uncounted_near,
 }
 import ./effort { Effort }
-import ./fitting { fit }
+import ./fitting { fit, fit_hastily }
 import ./globstars { align_globstars }
 import ./halving { halves }
 import ./job { Job }
@@ -357,8 +357,9 @@ fn Sender.exactly(
     limits,
   }
 
+  drafts = if is_hasty { try fit_hastily(job) } else { fit(job) }
   var patterns = List<Text>()
-  for draft in fit(job, is_hasty) {
+  for draft in drafts {
     if not draft.meaning.lost.is_empty() { return none }
     patterns.push(try draft.text)
   }
