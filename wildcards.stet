@@ -5,7 +5,7 @@ pub module
 
 part lists
 
-import ./rewrite/drafts { Draft }
+import ./rewrite/drafts { Draft, exact_texts }
 import ./rewrite/effort { Effort }
 import ./rewrite/excluding
 import ./rewrite/fitting
@@ -226,11 +226,11 @@ pub fn simplify(text: Str, source: Dialect) -> Text fails PatternError {
   }
 
   max_length = Limit.of(text.size) else return text
-  (pattern, limits) = (parse(text, source), Limits { max_patterns: 1, max_length })
+  pattern = parse(text, source)
+  job = pattern.job(source, Limits { max_patterns: 1, max_length })
 
-  // As in a translation, U+0000 is only avoided if the usual answer would have one.
-  usual = Pattern { ..pattern, allows_nul: true }.translate(source, limits)
-  :exact(:any_of([simpler])) = usual else return text
-  if not simpler.char_list().has(nul) { return simpler }
-  if pattern.translate(source, limits) is :exact(:any_of([respelled])) { respelled } else { text }
+  // The spelling has to be exact as usual, and still be once any ban on U+0000 is imposed.
+  usual = fitting.first_try(job)
+  if exact_texts(usual) is not some([_]) { return text }
+  if exact_texts(fitting.impose_ban(job, usual)) is some([simpler]) { simpler } else { text }
 }

@@ -37,6 +37,22 @@ internal fn Draft.fits(self, max_length: Int) -> Bool {
 
 internal fn Draft.matches_everything(self) -> Bool { @meaning.node is :run(set) and set.is_full() }
 
+// Returns the drafts' patterns, if each has one and has lost nothing.
+pub fn exact_texts(drafts: [Draft]) -> List<Text>? {
+  claim if result is some(texts) {
+    texts.size == drafts.size
+      and every at, each in drafts { each.text == texts[at] and each.meaning.lost.size == 0 }
+  }
+
+  var texts = List<Text>()
+  for each in drafts {
+    if not each.meaning.lost.is_empty() { return none }
+    texts.push(try each.text)
+  }
+
+  texts
+}
+
 // Drafts a tree whose runs have been placed.
 internal fn draft(placed: Rewrite, target: Target, max_length: Int) -> Draft {
   claim result.meaning.follows(placed) and result.is_true_to_tree(target)

@@ -9,6 +9,7 @@ import ./branching {
   Branch, Branches, any_covers, any_takes, are_branches_by_rule, branches_of, near,
   uncounted_branches_by_rule, uncounted_branches_of, uncounted_near,
 }
+import ./drafts { exact_texts }
 import ./effort { Effort }
 import ./fitting { fit, fit_hastily }
 import ./globstars { align_globstars }
@@ -358,10 +359,9 @@ fn Sender.exactly(
   }
 
   drafts = if is_hasty { try fit_hastily(job) } else { fit(job) }
-  var patterns = List<Text>()
-  for draft in drafts {
-    if not draft.meaning.lost.is_empty() { return none }
-    patterns.push(try draft.text)
+  patterns = try exact_texts(drafts)
+  prove every text: List<Char> {
+    any_accepts(patterns, @target, text) == any each in drafts { takes(each.meaning.node, text) }
   }
 
   Exact { node, patterns }

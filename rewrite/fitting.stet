@@ -10,7 +10,20 @@ import ./stages { run_stages, run_stages_hastily }
 pub fn fit(job: Job) -> List<Draft> {
   claim job.is_done_by(result)
 
-  usual = run_stages(in_usual_style(job))
+  impose_ban(job, first_try(job))
+}
+
+pub fn first_try(job: Job) -> List<Draft> {
+  claim in_usual_style(job).is_done_by(result)
+
+  run_stages(in_usual_style(job))
+}
+
+// Keeps the first try's drafts, unless they have a U+0000 that's banned.
+pub fn impose_ban(job: Job, take usual: List<Draft>) -> List<Draft> {
+  proved require in_usual_style(job).is_done_by(usual)
+  claim job.is_done_by(result)
+
   if not breaks_ban(usual, job.target) { return usual }
 
   drafts = run_stages(job)
