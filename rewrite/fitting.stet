@@ -45,7 +45,7 @@ fn in_usual_style(job: Job) -> Job { Job { ..job, target: Target.usual(job.targe
 
 fn breaks_ban(drafts: [Draft], target: Target) -> Bool {
   target.style.bans_nul
-    and drafts.any(each => each.text is some(text) and text.char_list().has(nul))
+    and drafts.any(each => each.text is some(text) and text.chars.any(char => char == nul))
 }
 
 // If the ban has cut a translation that was exact, finds the longest that classes can be and still
