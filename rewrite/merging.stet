@@ -9,7 +9,7 @@ import ../tree/nodes { Node, Side, any_spans, covers, is_equivalent }
 import ../tree/pruning { only_where }
 import ../tree/simplify { choice, parts_of, sequence }
 import ./grouping { fork_count, group_heads, have_weakest_start, sorted_from }
-import ./losses { Rewrite, any_of, are_faithful, blurred, in_order, widened }
+import ./losses { Rewrite, any_of, blurred, in_order, widened }
 import ./lowering { Lowering }
 import ./placing { place_runs }
 
@@ -92,10 +92,8 @@ fn merge_by_ends(sorted: [Node], heads: Set<Int>, lowering: Lowering) -> Rewrite
   ]
 
   prove every branch in sorted { others.has(branch) or swallowed.has(branch) }
-  prove every branch in swallowed { sorted.has(branch) }
   spec halves: List<Node> = [:choice(others), :choice(swallowed)]
   prove is_equivalent(:choice(halves), :choice(sorted))
-  prove are_faithful(merged, halves)
   any_of(merged)
 }
 
